@@ -1,0 +1,128 @@
+// A table of gains at the points of a grid, and the blending between them.
+
+import ./grid { Axis }
+import ./number { Bounded, is_bounded }
+
+// The multipliers of the error (kp), of its total over time in seconds (ki), and of the reading's
+// change per second (kd). Make them negative if more output lowers the reading, as in a cooler.
+pub data Gains { kp: F64, ki: F64 = 0.0, kd: F64 = 0.0 }
+
+pub fn are_bounded(gains: Gains) -> Bool {
+  is_bounded(gains.kp) and is_bounded(gains.ki) and is_bounded(gains.kd)
+}
+
+// The gains to use at one combination of operating conditions, such as [airspeed, payload].
+pub data GridPoint { conditions: List<F64>, gains: Gains }
+
+// Why a table was refused. An Int is the point's position in the list that was given.
+pub type ScheduleError =
+  | no_points
+  | wrong_condition_count(Int)
+  | bad_number(Int)
+  | duplicate_point(List<F64>)
+  | missing_point(List<F64>)
+
+ScheduleError is Shown {
+  fn text(self) -> Text {
+    match self {
+      :no_points => "a schedule needs at least one point"
+      :wrong_condition_count(at) => "points 0 and {at} have different numbers of conditions"
+      :bad_number(at) => "point {at} has a number that isn't between -1e100 and 1e100"
+      :duplicate_point(conditions) => "gains are given twice for {conditions}"
+      :missing_point(conditions) => "the grid has no gains for {conditions}"
+    }
+  }
+}
+
+// Gains for every point of a grid. The points are sorted by their conditions.
+pub type Schedule { axes: List<Axis>, pub readonly points: List<GridPoint> }
+  claim every point in @points { are_bounded(point.gains) }
+
+// Makes a schedule of points in any order. They have to fill a grid, with one point for every
+// combination of the values that they use. A single point with no conditions gives fixed gains.
+pub fn Schedule.new(take points: List<GridPoint>) -> Schedule fails ScheduleError {
+  if points.is_empty() { fail :no_points }
+  condition_count = points[0].conditions.size
+  for at, point in points {
+    if point.conditions.size != condition_count { fail :wrong_condition_count(at) }
+    if not point.conditions.all(is_bounded) or not are_bounded(point.gains) { fail :bad_number(at) }
+  }
+
+  points.sort_with((a, b) => a.conditions < b.conditions)
+  places = points.map(point => copy point.conditions)
+  for at in 1..places.size {
+    if places[at - 1] == places[at] { fail :duplicate_point(places[at]) }
+  }
+
+  axes = List.filled_by(condition_count, at => Axis(places.map(place => Bounded(place[at]))))
+  if grid.first_gap(axes, places) is some(gap) { fail :missing_point(gap) }
+  Schedule { axes, points }
+}
+
+// How many conditions each point has.
+pub fn Schedule.condition_count(self) -> Size { @axes.size }
+
+// Whether these are as many conditions as each point has, and all between -1e100 and 1e100.
+pub fn Schedule.accepts(self, conditions: [F64]) -> Bool {
+  conditions.size == @axes.size and conditions.all(is_bounded)
+}
+
+// Returns the position in `points` of the point that's nearest to these conditions.
+pub fn Schedule.region_of(self, conditions: [F64]) -> Size {
+  require @accepts(conditions)
+
+  grid.nearest_point(@axes, conditions)
+}
+
+// Blends the gains of the surrounding points, linearly in each condition. Beyond the grid's edge,
+// the gains are those at the edge.
+pub fn Schedule.gains_at(self, conditions: [F64]) -> Gains {
+  require @accepts(conditions)
+
+  claim is_spanned_by(result, @points)
+
+  @blend(conditions, 0, 0)
+}
+
+// Blends along the axes from number `from` on. `block` numbers the run of points that's been chosen
+// by the earlier axes.
+fn Schedule.blend(self, conditions: [F64], from: Size, block: Size) -> Gains {
+  decreases @axes.size - from
+
+  claim is_spanned_by(result, @points)
+
+  var point = block
+  for at in from..@axes.size {
+    position = @axes[at].locate(conditions[at])
+    point = point * @axes[at].marks.size + position.mark
+    if position.fraction > 0.0 {
+      // allow(deep-input): each level at least halves the points that are left to choose from.
+      below = @blend(conditions, at + 1, point)
+      above = @blend(conditions, at + 1, point + 1)
+      return Gains {
+        kp: mix(below.kp, above.kp, position.fraction),
+        ki: mix(below.ki, above.ki, position.fraction),
+        kd: mix(below.kd, above.kd, position.fraction),
+      }
+    }
+  }
+
+  @points[point].gains
+}
+
+fn mix(from: F64, to: F64, fraction: F64) -> Bounded {
+  claim from <= result <= to or to <= result <= from
+
+  // Rounding alone could carry it past `to`.
+  (from + (to - from) * fraction).clamp(min(from, to), max(from, to))
+}
+
+// Whether no gain is under all those of its kind in the table, or over them all.
+pub spec fn is_spanned_by(gains: Gains, points: [GridPoint]) -> Bool {
+  (any point in points { gains.kp >= point.gains.kp })
+    and (any point in points { gains.kp <= point.gains.kp })
+    and (any point in points { gains.ki >= point.gains.ki })
+    and (any point in points { gains.ki <= point.gains.ki })
+    and (any point in points { gains.kd >= point.gains.kd })
+    and (any point in points { gains.kd <= point.gains.kd })
+}

@@ -1,0 +1,83 @@
+fn point(conditions: [F64], kp: F64) -> GridPoint {
+  GridPoint { conditions, gains: Gains { kp, ki: kp / 2.0, kd: -kp } }
+}
+
+fn square() -> Schedule {
+  Schedule([
+    point([10.0, 4.0], 16.0),
+    point([0.0, 0.0], 0.0),
+    point([10.0, 0.0], 8.0),
+    point([0.0, 4.0], 4.0),
+  ])
+}
+
+test "gains are blended between the surrounding points" {
+  expect square().gains_at([5.0, 0.0]) == Gains { kp: 4.0, ki: 2.0, kd: -4.0 }
+  expect square().gains_at([0.0, 1.0]).kp == 1.0
+  expect square().gains_at([5.0, 1.0]).kp == 5.5
+}
+
+test "beyond the grid, the gains are those at its edge" {
+  expect square().gains_at([1e100, 99.0]).kp == 16.0
+  expect square().gains_at([-5.0, 2.0]).kp == 2.0
+}
+
+test "one point gives the same gains everywhere, with no conditions or very many" {
+  count = each(0, 1, 100_000)
+  schedule = Schedule([point(List.filled(count, 1.0), 3.0)])
+  expect schedule.gains_at(List.filled(count, 7.0)).kp == 3.0
+  expect schedule.region_of(List.filled(count, 7.0)) == 0
+}
+
+test "a table that isn't a full grid of usable numbers is refused" {
+  bad = each(F64.nan(), F64.infinity(), -1e101)
+  good = point([0.0], 1.0)
+  expect Schedule([]) fails :no_points
+  expect Schedule([good, point([1.0, 2.0], 1.0)]) fails :wrong_condition_count(1)
+  expect Schedule([good, point([bad], 1.0)]) fails :bad_number(1)
+  for gains in [Gains { kp: bad }, Gains { kp: 1.0, ki: bad }, Gains { kp: 1.0, kd: bad }] {
+    expect Schedule([GridPoint { ..good, gains }]) fails :bad_number(0)
+  }
+
+  expect refusal([good, point([1.0], 1.0), point([-0.0], 2.0)]) == "gains are given twice for [0]"
+  expect refusal([point([0.0, 0.0], 1.0), point([1.0, 1.0], 1.0)])
+    == "the grid has no gains for [0, 1]"
+}
+
+fn refusal(points: [GridPoint]) -> Text {
+  _ = Schedule(points) catch e { return "{e}" }
+  "accepted"
+}
+
+test "scattered points are refused, however large a grid they imply" {
+  points = List.filled_by(50, at => point(List.filled(50, F64(at)), 1.0))
+  expect Schedule(points) fails :missing_point(_)
+}
+
+// Linear blending has to reproduce any formula that's linear in each condition.
+fn surface(x: F64, y: F64, z: F64) -> F64 { 1.0 + 2.0 * x - 3.0 * y + x * z + 0.1 * x * y * z }
+
+fn uneven_cube() -> Schedule {
+  var points = List<GridPoint>()
+  for z in [127.0, -128.0] {
+    for x in [-128.0, 3.0, 5.0, 127.0] {
+      for y in [0.0, 127.0, -128.0] { points.push(point([x, y, z], surface(x, y, z))) }
+    }
+  }
+
+  Schedule(points)
+}
+
+test "blending follows a multilinear surface over an uneven grid" (x: i8, y: i8, z: i8) {
+  gains = uneven_cube().gains_at([F64(x), F64(y), F64(z)])
+  expect gains.kp.is_near(surface(F64(x), F64(y), F64(z)), 1e-9)
+  expect gains.ki == gains.kp / 2.0 and gains.kd == -gains.kp
+}
+
+test "each grid point has exactly its own gains, and is in its own region" {
+  schedule = uneven_cube()
+  for at, given in schedule.points {
+    expect schedule.gains_at(given.conditions) == given.gains
+    expect schedule.region_of(given.conditions) == at
+  }
+}
