@@ -1,0 +1,28 @@
+// What the controller tells the actuator to do, and the limits that it keeps to.
+
+import ./number { Bounded }
+import ./schedule { Gains }
+
+pub data Limits { low: Bounded, high: Bounded } where low < high
+
+pub fn Limits.contain(self, output: F64) -> Bool { @low <= output <= @high }
+
+// The parts of a command, in the output's units.
+pub data Parts {
+  proportional: F64 = 0.0,
+  // The accumulated error. Each share of it was multiplied by the ki of its own time.
+  integral: F64 = 0.0,
+  derivative: F64 = 0.0,
+}
+
+pub data Command {
+  // What to send to the actuator, which is `demand` held within the limits.
+  output: F64,
+  // The sum of the parts, to within rounding.
+  demand: F64,
+  parts: Parts,
+  // The target minus the reading.
+  error: F64,
+  // The blended gains at the reading's conditions.
+  gains: Gains,
+}
