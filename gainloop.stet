@@ -31,7 +31,7 @@ pub data Reading {
 }
 
 // Why a controller refused a call. A call that's refused changes nothing.
-pub type Refusal = not_newer | wrong_condition_count | bad_number | empty_limits
+pub type Refusal = not_newer | wrong_condition_count | bad_number | empty_limits | no_such_point
 
 Refusal is Shown {
   fn text(self) -> Text {
@@ -40,6 +40,7 @@ Refusal is Shown {
       :wrong_condition_count => "the number of conditions isn't the schedule's"
       :bad_number => "a number isn't between -1e100 and 1e100"
       :empty_limits => "the low limit isn't below the high one"
+      :no_such_point => "the grid has no point at those conditions"
     }
   }
 }
@@ -58,6 +59,7 @@ pub type Controller {
   pub readonly options: Options,
   latest: Latest? = none,
 }
+  claim if @latest is some(latest) { @limits.contain(latest.step.command.output) }
 
 // Makes a controller whose output stays between `low` and `high`.
 pub fn Controller.new(
@@ -95,6 +97,14 @@ pub fn Controller.update(edit self, reading: Reading) -> Command fails Refusal {
     law.has_no_windup(before, result, @limits)
   }
 
+  // Neither retuning nor a move across the grid shifts the output by itself.
+  claim if succeeds
+      and old @latest is some(before)
+      and @latest is some(after)
+      and law.is_at_rest(before.step.sample, after.step.sample, result.gains) {
+    result.output == before.step.command.output
+  }
+
   if @refusal(reading) is some(reason) { fail reason }
   step = @step_for(reading, @schedule.gains_at(reading.conditions))
   @latest = Latest { time: reading.time, measured: reading.measured, step }
@@ -121,6 +131,17 @@ fn Controller.rate_at(self, reading: Reading) -> Finite {
   lag = @options.derivative_filter.float_seconds()
   seconds = (reading.time - latest.time).float_seconds()
   (latest.step.sample.rate * lag + (reading.measured - latest.measured)) / (lag + seconds)
+}
+
+// Changes the gains at one grid point. The next command carries on from the last one's output.
+pub fn Controller.retune(edit self, conditions: [F64], gains: Gains) fails Refusal {
+  claim succeeds == (scheduling.are_bounded(gains) and (old @schedule).find(conditions) is not none)
+  claim if fails { identical(self, old self) }
+  claim identical(@latest, old @latest)
+
+  if not scheduling.are_bounded(gains) { fail :bad_number }
+  point = @schedule.find(conditions) else fail :no_such_point
+  scheduling.set_gains(edit @schedule, point, gains)
 }
 
 // The time of the last reading that was accepted.

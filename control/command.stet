@@ -6,6 +6,7 @@ import ./schedule { Gains }
 pub data Limits { low: Bounded, high: Bounded } where low < high
 
 pub fn Limits.contain(self, output: F64) -> Bool { @low <= output <= @high }
+pub fn Limits.apply(self, demand: F64) -> F64 { demand.clamp(@low, @high) }
 
 // The parts of a command, in the output's units.
 pub data Parts {
@@ -13,6 +14,8 @@ pub data Parts {
   // The accumulated error. Each share of it was multiplied by the ki of its own time.
   integral: F64 = 0.0,
   derivative: F64 = 0.0,
+  // What's added to keep the output from jumping when the gains change.
+  offset: F64 = 0.0,
 }
 
 pub data Command {

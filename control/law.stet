@@ -8,8 +8,16 @@ import ./schedule { Gains }
 // the error's keeps a new target from kicking the derivative part.
 pub data Sample { error: Finite, rate: Finite }
 
+// Ties one value of the PID sum to one output, and so sets the offset, which is their difference.
+// The two are kept apart so that this sum gives exactly this output. Adding their difference to the
+// sum would round, and after a large change of gains that rounding would be a jump.
+pub data Anchor { output: Finite, sum: Finite }
+
+fn Anchor.demand(self, sum: Finite) -> Finite { @output + (sum - @sum) }
+fn Anchor.offset(self) -> Finite { @output - @sum }
+
 // A command, and what the next step needs to know of how it was reached.
-pub data Step { sample: Sample, command: Command }
+pub data Step { sample: Sample, anchor: Anchor, command: Command }
 
 fn proportional(sample: Sample, gains: Gains) -> Finite { gains.kp * sample.error }
 fn derivative(sample: Sample, gains: Gains) -> Finite { -gains.kd * sample.rate }
@@ -20,16 +28,46 @@ fn pid_sum(sample: Sample, gains: Gains, integral: Finite) -> Finite {
 
 // The step for a controller's first reading, before any time has passed.
 pub fn first(sample: Sample, gains: Gains, limits: Limits) -> Step {
-  step(sample, gains, 0.0, pid_sum(sample, gains, 0.0), limits)
+  anchor = Anchor { output: limits.apply(0.0), sum: 0.0 }
+  step(sample, gains, anchor, 0.0, anchor.demand(pid_sum(sample, gains, 0.0)), limits)
 }
 
 pub fn next(last: Step, sample: Sample, gains: Gains, elapsed: Duration, limits: Limits) -> Step {
   claim has_no_windup(last.command, result.command, limits)
 
+  // Whatever the gains were and are, only a new sample or accumulating error moves the output.
+  claim if limits.contain(last.command.output) and is_at_rest(last.sample, sample, gains) {
+    result.command.output == last.command.output
+  }
+
+  anchor = anchor_for(last, gains, limits)
   integral = last.command.parts.integral
-  before = pid_sum(sample, gains, integral)
+  before = anchor.demand(pid_sum(sample, gains, integral))
   demand = integrate(before, gains.ki * sample.error * elapsed.float_seconds(), limits)
-  step(sample, gains, integral + (demand - before), demand, limits)
+  step(sample, gains, anchor, integral + (demand - before), demand, limits)
+}
+
+// Returns an anchor with which these gains would have given the last output for the last sample.
+fn anchor_for(last: Step, gains: Gains, limits: Limits) -> Anchor {
+  claim if limits.contain(last.command.output) {
+    limits.apply(result.demand(pid_sum(last.sample, gains, last.command.parts.integral)))
+      == last.command.output
+  }
+
+  output = last.command.output
+  integral = last.command.parts.integral
+  sum = pid_sum(last.sample, gains, integral)
+
+  // It's the output that has to match and not the demand, since making up for demand that the
+  // limits cut off would be windup by another name.
+  if limits.apply(last.anchor.demand(sum)) != output { return Anchor { output, sum } }
+
+  // An old offset mustn't be what holds the output at a limit, or it would stay there after the
+  // error had turned. So drop as much of it as lies beyond the limit and isn't needed to reach it.
+  stored = last.anchor.demand(integral)
+  if output == limits.high and stored > output { return Anchor { output, sum: min(sum, integral) } }
+  if output == limits.low and stored < output { return Anchor { output, sum: max(sum, integral) } }
+  last.anchor
 }
 
 // Adds one reading's accumulated error to the demand. That may carry the demand up to a limit, or
@@ -45,21 +83,34 @@ fn integrate(demand: Finite, growth: Finite, limits: Limits) -> Finite {
   (demand + growth.clamp(-span, span)).clamp(min(demand, limits.low), max(demand, limits.high))
 }
 
-fn step(sample: Sample, gains: Gains, integral: Finite, demand: Finite, limits: Limits) -> Step {
+fn step(
+  sample: Sample,
+  gains: Gains,
+  anchor: Anchor,
+  integral: Finite,
+  demand: Finite,
+  limits: Limits,
+) -> Step {
   claim limits.contain(result.command.output)
 
   parts = Parts {
     proportional: proportional(sample, gains),
     integral,
     derivative: derivative(sample, gains),
+    offset: anchor.offset(),
   }
 
-  output = demand.clamp(limits.low, limits.high)
-  Step { sample, command: Command { output, demand, parts, error: sample.error, gains } }
+  output = limits.apply(demand)
+  Step { sample, anchor, command: Command { output, demand, parts, error: sample.error, gains } }
 }
 
 // Whether the accumulated error hasn't moved toward a limit that the demand is beyond.
 pub spec fn has_no_windup(before: Command, after: Command, limits: Limits) -> Bool {
   (after.demand <= limits.high or after.parts.integral <= before.parts.integral)
     and (after.demand >= limits.low or after.parts.integral >= before.parts.integral)
+}
+
+// Whether the output has no reason to move: the sample is the same, and no error is accumulating.
+pub spec fn is_at_rest(before: Sample, after: Sample, gains: Gains) -> Bool {
+  identical(before, after) and (gains.ki == 0.0 or after.error == 0.0)
 }

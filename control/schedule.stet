@@ -74,6 +74,20 @@ pub fn Schedule.region_of(self, conditions: [F64]) -> Size {
   grid.nearest_point(@axes, conditions)
 }
 
+// Returns the position in `points` of the point that has exactly these conditions.
+pub fn Schedule.find(self, conditions: [F64]) -> Size? {
+  if not @accepts(conditions) { return none }
+  nearest = @region_of(conditions)
+  if @points[nearest].conditions == conditions { nearest } else { none }
+}
+
+// Changes the gains of one point, given by its position in `points`.
+pub fn set_gains(edit schedule: Schedule, point: Size, gains: Gains) {
+  require point < schedule.points.size, are_bounded(gains)
+
+  schedule.points[point].gains = gains
+}
+
 // Blends the gains of the surrounding points, linearly in each condition. Beyond the grid's edge,
 // the gains are those at the edge.
 pub fn Schedule.gains_at(self, conditions: [F64]) -> Gains {

@@ -1,0 +1,59 @@
+import gainloop { Controller, Gains, Parts }
+import ./helpers { feed, heater, two_loads }
+
+test "retuning leaves the output exactly where it was, however large the change" {
+  var controller = heater()
+  before = feed(edit controller, 0s, 30.1, 20.0).output
+  controller.retune([0.0], Gains { kp: each(0.0, 0.3, -7.0, 1e100), kd: 5.0 })
+  expect feed(edit controller, 1s, 30.1, 20.0).output == before
+}
+
+test "new gains act in full on what changes after them" {
+  var controller = heater()
+  expect feed(edit controller, 0s, 30.0, 20.0).output == 10.0
+  controller.retune([0.0], Gains { kp: 5.0, ki: 1.0 })
+  command = feed(edit controller, 1s, 32.0, 20.0)
+  expect command.parts == Parts { proportional: 60.0, integral: 12.0, offset: -40.0 }
+  expect command.output == 10.0 + 5.0 * 2.0 + 12.0
+}
+
+test "a leap across the grid moves the output by just that reading's accumulated error" {
+  var controller = heater()
+  expect feed(edit controller, 0s, 30.0, 20.0, 0.0).output == 10.0
+  expect feed(edit controller, 1s, 30.0, 20.0, 10.0).output == 17.5
+  expect feed(edit controller, 2s, 30.0, 20.0, 0.0).output == 20.0
+}
+
+test "gains that fall while the output is at a limit store only enough to keep it there" {
+  var controller = heater()
+  expect feed(edit controller, 0s, 200.0, 0.0, 10.0).demand == 600.0
+  expect feed(edit controller, 1s, 200.0, 0.0).parts == Parts { proportional: 200.0 }
+  controller.retune([0.0], Gains { kp: 0.25, ki: 1.0 })
+  expect feed(edit controller, 2s, 200.0, 0.0).parts == Parts { proportional: 50.0, offset: 50.0 }
+}
+
+test "an offset from retuning doesn't hold the output at a limit once the error turns" {
+  side = each(1.0, -1.0)
+  var controller = Controller(two_loads(), -100.0, 100.0)
+  _ = feed(edit controller, 0s, -50.0 * side, 0.0)
+  controller.retune([0.0], Gains { kp: 21.0 })
+  expect feed(edit controller, 1s, -50.0 * side, 0.0).parts.offset == 1000.0 * side
+  expect feed(edit controller, 2s, side, 0.0).output == 100.0 * side
+  expect feed(edit controller, 3s, -side, 0.0).output == 79.0 * side
+}
+
+test "limits that leave out zero start the output from the nearer one" {
+  var valve = Controller(two_loads(), 4.0, 20.0)
+  expect feed(edit valve, 0s, 1.0, 0.0).parts == Parts { proportional: 1.0, offset: 4.0 }
+}
+
+test "only a point of the grid can be retuned, and only with usable gains" {
+  var controller = heater()
+  gains = Gains { kp: 9.0 }
+  expect controller.retune([each(1.0, F64.nan())], gains) fails :no_such_point
+  expect controller.retune([0.0, 0.0], gains) fails :no_such_point
+  expect controller.retune([0.0], Gains { kp: F64.nan() }) fails :bad_number
+
+  controller.retune([10.0], gains)
+  expect controller.schedule.points.map(point => point.gains.kp) == [1.0, 9.0]
+}
