@@ -31,7 +31,13 @@ pub data Reading {
 }
 
 // Why a controller refused a call. A call that's refused changes nothing.
-pub type Refusal = not_newer | wrong_condition_count | bad_number | empty_limits | no_such_point
+pub type Refusal =
+  | not_newer
+  | wrong_condition_count
+  | bad_number
+  | empty_limits
+  | no_such_point
+  | outside_limits
 
 Refusal is Shown {
   fn text(self) -> Text {
@@ -41,6 +47,7 @@ Refusal is Shown {
       :bad_number => "a number isn't between -1e100 and 1e100"
       :empty_limits => "the low limit isn't below the high one"
       :no_such_point => "the grid has no point at those conditions"
+      :outside_limits => "the manual output isn't within the limits"
     }
   }
 }
@@ -50,6 +57,10 @@ pub data Options {
   derivative_filter: Duration = 0s,
 } where derivative_filter >= 0s
 
+// Who sets the output. A controller is `resuming` from when it leaves manual mode until its next
+// reading, which still gets the manual output.
+pub type Mode = automatic | manual(F64) | resuming(F64)
+
 // The last reading that was accepted, and what came of it.
 data Latest { time: Duration, measured: F64, step: Step }
 
@@ -57,9 +68,11 @@ pub type Controller {
   pub readonly schedule: Schedule,
   pub readonly limits: Limits,
   pub readonly options: Options,
+  pub readonly mode: Mode = :automatic,
   latest: Latest? = none,
 }
   claim if @latest is some(latest) { @limits.contain(latest.step.command.output) }
+  claim if @mode is :manual(output) | :resuming(output) { @limits.contain(output) }
 
 // Makes a controller whose output stays between `low` and `high`.
 pub fn Controller.new(
@@ -99,15 +112,25 @@ pub fn Controller.update(edit self, reading: Reading) -> Command fails Refusal {
 
   // Neither retuning nor a move across the grid shifts the output by itself.
   claim if succeeds
+      and old @mode is :automatic
       and old @latest is some(before)
       and @latest is some(after)
       and law.is_at_rest(before.step.sample, after.step.sample, result.gains) {
     result.output == before.step.command.output
   }
 
+  // A manual output is obeyed, up to and including the first command after manual mode.
+  claim if succeeds and old @mode is :manual(output) {
+    result.output == output and identical(@mode, old @mode)
+  }
+
+  claim if succeeds and old @mode is :resuming(output) { result.output == output }
+  claim if succeeds and old @mode is not :manual(_) { @mode is :automatic }
+
   if @refusal(reading) is some(reason) { fail reason }
   step = @step_for(reading, @schedule.gains_at(reading.conditions))
   @latest = Latest { time: reading.time, measured: reading.measured, step }
+  if @mode is :resuming(_) { @mode = :automatic }
   step.command
 }
 
@@ -121,6 +144,10 @@ fn Controller.refusal(self, reading: Reading) -> Refusal? {
 
 fn Controller.step_for(self, reading: Reading, gains: Gains) -> Step {
   sample = Sample { error: reading.target - reading.measured, rate: @rate_at(reading) }
+  if @mode is :manual(output) | :resuming(output) {
+    return law.held(output, sample, gains, @limits)
+  }
+
   latest = @latest else return law.first(sample, gains, @limits)
   law.next(latest.step, sample, gains, reading.time - latest.time, @limits)
 }
@@ -137,11 +164,36 @@ fn Controller.rate_at(self, reading: Reading) -> Finite {
 pub fn Controller.retune(edit self, conditions: [F64], gains: Gains) fails Refusal {
   claim succeeds == (scheduling.are_bounded(gains) and (old @schedule).find(conditions) is not none)
   claim if fails { identical(self, old self) }
-  claim identical(@latest, old @latest)
+  claim identical(self, Controller { ..old self, schedule: @schedule })
 
   if not scheduling.are_bounded(gains) { fail :bad_number }
   point = @schedule.find(conditions) else fail :no_such_point
   scheduling.set_gains(edit @schedule, point, gains)
+}
+
+// Takes over by hand, or changes the manual output. Keep calling `update`, which returns this
+// output.
+pub fn Controller.set_manual(edit self, output: F64) fails Refusal {
+  claim succeeds == (@limits.low <= output <= @limits.high)
+  claim if fails { identical(self, old self) }
+  claim if succeeds {
+    identical(self, Controller { ..old self, mode: :manual(output) })
+  }
+
+  if not @limits.contain(output) { fail :outside_limits }
+  @mode = :manual(output)
+}
+
+// Leaves manual mode. The next command has exactly the manual output, whatever has happened since
+// the last reading, and control carries on from there.
+pub fn Controller.set_automatic(edit self) {
+  claim if old @mode is :manual(output) {
+    identical(self, Controller { ..old self, mode: :resuming(output) })
+  } else {
+    identical(self, old self)
+  }
+
+  if @mode is :manual(output) { @mode = :resuming(output) }
 }
 
 // The time of the last reading that was accepted.

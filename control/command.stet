@@ -14,7 +14,8 @@ pub data Parts {
   // The accumulated error. Each share of it was multiplied by the ki of its own time.
   integral: F64 = 0.0,
   derivative: F64 = 0.0,
-  // What's added to keep the output from jumping when the gains change.
+  // What's added to keep the output from jumping when the gains change, or to match a manual
+  // output.
   offset: F64 = 0.0,
 }
 

@@ -47,6 +47,13 @@ pub fn next(last: Step, sample: Sample, gains: Gains, elapsed: Duration, limits:
   step(sample, gains, anchor, integral + (demand - before), demand, limits)
 }
 
+// The step for an output that was set by hand, from which `next` can carry on. The offset takes
+// over from the accumulated error, or else the two would grow in opposite directions with each
+// takeover.
+pub fn held(output: Finite, sample: Sample, gains: Gains, limits: Limits) -> Step {
+  step(sample, gains, Anchor { output, sum: pid_sum(sample, gains, 0.0) }, 0.0, output, limits)
+}
+
 // Returns an anchor with which these gains would have given the last output for the last sample.
 fn anchor_for(last: Step, gains: Gains, limits: Limits) -> Anchor {
   claim if limits.contain(last.command.output) {
