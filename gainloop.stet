@@ -10,6 +10,7 @@ import ./control/command
 import ./control/law { Sample, Step }
 import ./control/number { Finite, is_bounded }
 import ./control/schedule as scheduling
+import ./control/score { Tally }
 
 pub type Bounded = number.Bounded
 
@@ -20,6 +21,8 @@ pub type ScheduleError = scheduling.ScheduleError
 pub type Limits = command.Limits
 pub type Command = command.Command
 pub type Parts = command.Parts
+pub type Region = score.Region
+pub type Score = score.Score
 
 pub data Reading {
   // When it was measured, counted from any fixed moment, such as the program's start.
@@ -70,7 +73,12 @@ pub type Controller {
   pub readonly options: Options,
   pub readonly mode: Mode = :automatic,
   latest: Latest? = none,
+  // How many readings have been accepted since the regions' record was started.
+  pub readonly accepted: Int = 0,
+  tallies: List<Tally>,
 }
+  claim @tallies.size == @schedule.points.size
+  claim @tallies.sum(tally => tally.readings) == @accepted
   claim if @latest is some(latest) { @limits.contain(latest.step.command.output) }
   claim if @mode is :manual(output) | :resuming(output) { @limits.contain(output) }
 
@@ -86,7 +94,8 @@ pub fn Controller.new(
 
   if not is_bounded(low) or not is_bounded(high) { fail :bad_number }
   if low >= high { fail :empty_limits }
-  Controller { schedule, limits: Limits { low, high }, options }
+  tallies = List.filled(schedule.points.size, Tally())
+  Controller { schedule, limits: Limits { low, high }, options, tallies }
 }
 
 // Takes in a reading, and returns the command to apply until the next one.
@@ -127,9 +136,26 @@ pub fn Controller.update(edit self, reading: Reading) -> Command fails Refusal {
   claim if succeeds and old @mode is :resuming(output) { result.output == output }
   claim if succeeds and old @mode is not :manual(_) { @mode is :automatic }
 
+  // The reading is counted once in its own region, and no other region's record changes.
+  claim if succeeds { @accepted == old @accepted + 1 }
+  claim if succeeds {
+    every region, tally in @tallies {
+      if region == @schedule.region_of(reading.conditions) {
+        tally.readings == (old @tallies)[region].readings + 1
+      } else {
+        identical(tally, (old @tallies)[region])
+      }
+    }
+  }
+
   if @refusal(reading) is some(reason) { fail reason }
   step = @step_for(reading, @schedule.gains_at(reading.conditions))
   @latest = Latest { time: reading.time, measured: reading.measured, step }
+
+  edit tally = @tallies[@schedule.region_of(reading.conditions)]
+  if @mode is :manual(_) { tally.add_manual() } else { tally.add_automatic(step.command, @limits) }
+  @accepted += 1
+
   if @mode is :resuming(_) { @mode = :automatic }
   step.command
 }
@@ -201,3 +227,56 @@ pub fn Controller.last_time(self) -> Duration? { @latest?.time }
 
 // The command for the last reading that was accepted.
 pub fn Controller.last_command(self) -> Command? { (try @latest).step.command }
+
+// Returns every region's record, in the order of the schedule's points.
+pub fn Controller.regions(self) -> List<Region> {
+  claim result.size == @tallies.size
+  claim every at, region in result { region.readings == @tallies[at].readings }
+  claim result.sum(region => region.readings) == @accepted
+
+  var regions = List<Region>()
+  for at, tally in @tallies {
+    regions.push(Region {
+      point: @schedule.points[at],
+      readings: tally.readings,
+      score: tally.score(),
+    })
+  }
+
+  regions
+}
+
+// Returns the regions that have had at least `min_readings` readings in automatic mode, with the
+// largest RMS error first. Ties are in the order of the schedule's points.
+pub fn Controller.worst_regions(self, min_readings: Int = 1) -> List<Region> {
+  score.worst_first(@regions(), min_readings)
+}
+
+// Returns every region's record and starts a new one, as you might after retuning.
+pub fn Controller.take_regions(edit self) -> List<Region> {
+  claim result.sum(region => region.readings) == old @accepted
+  claim identical(self, Controller { ..old self, accepted: 0, tallies: @tallies })
+
+  regions = @regions()
+  @tallies = List.filled(@tallies.size, Tally())
+  @accepted = 0
+  regions
+}
+
+// Swaps in a whole new table, which may have a different grid. The next command carries on from the
+// last one's output. The old regions no longer exist, so their record is returned.
+pub fn Controller.replace_schedule(edit self, take schedule: Schedule) -> List<Region> {
+  claim result.sum(region => region.readings) == old @accepted
+  claim identical(self, Controller {
+    ..old self,
+    schedule: old schedule,
+    accepted: 0,
+    tallies: @tallies,
+  })
+
+  regions = @regions()
+  @tallies = List.filled(schedule.points.size, Tally())
+  @accepted = 0
+  @schedule = schedule
+  regions
+}

@@ -1,4 +1,4 @@
-import gainloop { Controller, Gains, Parts }
+import gainloop { Controller, Gains, GridPoint, Parts, Schedule }
 import ./helpers { feed, heater, two_loads }
 
 test "retuning leaves the output exactly where it was, however large the change" {
@@ -56,4 +56,15 @@ test "only a point of the grid can be retuned, and only with usable gains" {
 
   controller.retune([10.0], gains)
   expect controller.schedule.points.map(point => point.gains.kp) == [1.0, 9.0]
+}
+
+test "a table with a different grid takes over with no jump, and the old record is handed back" {
+  var controller = heater()
+  before = feed(edit controller, 0s, 30.1, 20.0, 10.0).output
+  fixed = Schedule([GridPoint { conditions: [7.0], gains: Gains { kp: 8.0 } }])
+  expect controller.replace_schedule(fixed).map(region => region.readings) == [0, 1]
+
+  command = feed(edit controller, 1s, 30.1, 20.0, 10.0)
+  expect command.output == before and command.gains.kp == 8.0
+  expect controller.regions().map(region => region.readings) == [1]
 }

@@ -1,0 +1,76 @@
+// The record of how well each region tracks its target.
+
+import ./command { Command, Limits }
+import ./schedule { GridPoint }
+
+// How well the controller did over a region's readings in automatic mode. Each counts equally.
+pub data Score {
+  readings: Int,
+  // The root mean square of the error, by which regions are ranked.
+  rms_error: F64,
+  // Above zero if the readings tend to fall short of the target. If it's small beside rms_error,
+  // they swing around the target.
+  mean_error: F64,
+  // The size of the largest error.
+  peak_error: F64,
+  // How many commands were at an output limit. If most were, higher gains won't help.
+  readings_at_limit: Int,
+}
+
+// The record for all the conditions that are nearest to one grid point.
+pub data Region {
+  point: GridPoint,
+  // All of its readings, including those in manual mode.
+  readings: Int,
+  // This is none until the region has had a reading in automatic mode.
+  score: Score?,
+}
+
+// A region's running totals.
+pub type Tally {
+  pub readonly readings: Int = 0,
+  scored: Int = 0,
+  at_limit: Int = 0,
+  error_sum: F64 = 0.0,
+  square_sum: F64 = 0.0,
+  peak_error: F64 = 0.0,
+}
+
+pub fn Tally.new() -> Tally { Tally {} }
+
+// The error under manual control says nothing about the gains, so it isn't scored.
+pub fn Tally.add_manual(edit self) { @readings += 1 }
+
+pub fn Tally.add_automatic(edit self, command: Command, limits: Limits) {
+  @readings += 1
+  @scored += 1
+  if command.output == limits.low or command.output == limits.high { @at_limit += 1 }
+  @error_sum += command.error
+  @square_sum += command.error * command.error
+  @peak_error = max(@peak_error, command.error.abs())
+}
+
+pub fn Tally.score(self) -> Score? {
+  if @scored == 0 { return none }
+
+  Score {
+    readings: @scored,
+    rms_error: (@square_sum / F64(@scored)).sqrt(),
+    mean_error: @error_sum / F64(@scored),
+    peak_error: @peak_error,
+    readings_at_limit: @at_limit,
+  }
+}
+
+// Returns the regions whose score covers enough readings, with the largest RMS error first.
+pub fn worst_first(regions: [Region], min_readings: Int) -> List<Region> {
+  var ranked = List<(F64, Region)>()
+  for region in regions {
+    if region.score is some(score) and score.readings >= min_readings {
+      ranked.push((score.rms_error, region))
+    }
+  }
+
+  ranked.sort_by(((rms_error, _)) => -rms_error)
+  ranked.map(((_, region)) => region)
+}
