@@ -58,7 +58,11 @@ Refusal is Shown {
 pub data Options {
   // The time constant of a low-pass filter on the derivative part, for noisy readings. 0s is none.
   derivative_filter: Duration = 0s,
-} where derivative_filter >= 0s
+  // The time constant with which the offset dies away. Set it if your ki is 0, since there's then
+  // no integral to work an offset off, and it would stay as a steady error. With none, it never
+  // fades.
+  offset_fade: Duration? = none,
+} where derivative_filter >= 0s, if offset_fade is some(fade) { fade > 0s }
 
 // Who sets the output. A controller is `resuming` from when it leaves manual mode until its next
 // reading, which still gets the manual output.
@@ -122,6 +126,7 @@ pub fn Controller.update(edit self, reading: Reading) -> Command fails Refusal {
   // Neither retuning nor a move across the grid shifts the output by itself.
   claim if succeeds
       and old @mode is :automatic
+      and @options.offset_fade is none
       and old @latest is some(before)
       and @latest is some(after)
       and law.is_at_rest(before.step.sample, after.step.sample, result.gains) {
@@ -175,7 +180,7 @@ fn Controller.step_for(self, reading: Reading, gains: Gains) -> Step {
   }
 
   latest = @latest else return law.first(sample, gains, @limits)
-  law.next(latest.step, sample, gains, reading.time - latest.time, @limits)
+  law.next(latest.step, sample, gains, reading.time - latest.time, @limits, @options.offset_fade)
 }
 
 // Returns the reading's filtered change per second.

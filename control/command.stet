@@ -8,6 +8,9 @@ pub data Limits { low: Bounded, high: Bounded } where low < high
 pub fn Limits.contain(self, output: F64) -> Bool { @low <= output <= @high }
 pub fn Limits.apply(self, demand: F64) -> F64 { demand.clamp(@low, @high) }
 
+// The output with no error, past or present. It's zero, or the limit that's nearest to zero.
+pub fn Limits.resting_output(self) -> F64 { @apply(0.0) }
+
 // The parts of a command, in the output's units.
 pub data Parts {
   proportional: F64 = 0.0,

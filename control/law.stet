@@ -16,6 +16,12 @@ pub data Anchor { output: Finite, sum: Finite }
 fn Anchor.demand(self, sum: Finite) -> Finite { @output + (sum - @sum) }
 fn Anchor.offset(self) -> Finite { @output - @sum }
 
+// Moves the offset toward `rest`, as a low-pass filter with the time constant `lag` would.
+fn Anchor.faded(self, rest: F64, lag: Duration, elapsed: Duration) -> Anchor {
+  kept = lag.float_seconds() / (lag.float_seconds() + elapsed.float_seconds())
+  Anchor { output: rest + (@output - rest) * kept, sum: @sum * kept }
+}
+
 // A command, and what the next step needs to know of how it was reached.
 pub data Step { sample: Sample, anchor: Anchor, command: Command }
 
@@ -28,19 +34,29 @@ fn pid_sum(sample: Sample, gains: Gains, integral: Finite) -> Finite {
 
 // The step for a controller's first reading, before any time has passed.
 pub fn first(sample: Sample, gains: Gains, limits: Limits) -> Step {
-  anchor = Anchor { output: limits.apply(0.0), sum: 0.0 }
+  anchor = Anchor { output: limits.resting_output(), sum: 0.0 }
   step(sample, gains, anchor, 0.0, anchor.demand(pid_sum(sample, gains, 0.0)), limits)
 }
 
-pub fn next(last: Step, sample: Sample, gains: Gains, elapsed: Duration, limits: Limits) -> Step {
+pub fn next(
+  last: Step,
+  sample: Sample,
+  gains: Gains,
+  elapsed: Duration,
+  limits: Limits,
+  fade: Duration? = none,
+) -> Step {
   claim has_no_windup(last.command, result.command, limits)
 
   // Whatever the gains were and are, only a new sample or accumulating error moves the output.
-  claim if limits.contain(last.command.output) and is_at_rest(last.sample, sample, gains) {
+  claim if fade is none
+      and limits.contain(last.command.output)
+      and is_at_rest(last.sample, sample, gains) {
     result.command.output == last.command.output
   }
 
-  anchor = anchor_for(last, gains, limits)
+  var anchor = anchor_for(last, gains, limits)
+  if fade is some(lag) { anchor = anchor.faded(limits.resting_output(), lag, elapsed) }
   integral = last.command.parts.integral
   before = anchor.demand(pid_sum(sample, gains, integral))
   demand = integrate(before, gains.ki * sample.error * elapsed.float_seconds(), limits)

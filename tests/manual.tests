@@ -1,4 +1,4 @@
-import gainloop { Gains, Parts }
+import gainloop { Gains, Options, Parts }
 import ./helpers { feed, heater }
 
 test "a manual output is obeyed, and no error accumulates behind it" {
@@ -40,4 +40,17 @@ test "a manual output outside the limits is refused" {
   var controller = heater()
   expect controller.set_manual(each(-0.1, 100.1, F64.nan())) fails :outside_limits
   expect controller.mode == :automatic
+}
+
+test "with no integral gain, a fading offset glides from the manual output to the gains' own" {
+  var controller = heater(Options { offset_fade: 3s })
+  controller.retune([0.0], Gains { kp: 1.0 })
+  controller.set_manual(74.0)
+  controller.set_automatic()
+  for second, output in [74.0, 58.0, 46.0, 37.0] {
+    expect feed(edit controller, second * 1s, 30.0, 20.0).output == output
+  }
+
+  for second in 4..200 { _ = feed(edit controller, second * 1s, 30.0, 20.0) }
+  expect feed(edit controller, 200s, 30.0, 20.0).output == 10.0
 }
