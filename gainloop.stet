@@ -77,6 +77,8 @@ pub type Controller {
   pub readonly options: Options,
   pub readonly mode: Mode = :automatic,
   latest: Latest? = none,
+  // Whether the schedule has been changed since the latest reading.
+  is_retuned: Bool = false,
   // How many readings have been accepted since the regions' record was started.
   pub readonly accepted: Int = 0,
   tallies: List<Tally>,
@@ -156,6 +158,7 @@ pub fn Controller.update(edit self, reading: Reading) -> Command fails Refusal {
   if @refusal(reading) is some(reason) { fail reason }
   step = @step_for(reading, @schedule.gains_at(reading.conditions))
   @latest = Latest { time: reading.time, measured: reading.measured, step }
+  @is_retuned = false
 
   edit tally = @tallies[@schedule.region_of(reading.conditions)]
   if @mode is :manual(_) { tally.add_manual() } else { tally.add_automatic(step.command, @limits) }
@@ -180,7 +183,8 @@ fn Controller.step_for(self, reading: Reading, gains: Gains) -> Step {
   }
 
   latest = @latest else return law.first(sample, gains, @limits)
-  law.next(latest.step, sample, gains, reading.time - latest.time, @limits, @options.offset_fade)
+  last = if @is_retuned { law.retuned(latest.step, gains) } else { latest.step }
+  law.next(last, sample, gains, reading.time - latest.time, @limits, @options.offset_fade)
 }
 
 // Returns the reading's filtered change per second.
@@ -195,11 +199,12 @@ fn Controller.rate_at(self, reading: Reading) -> Finite {
 pub fn Controller.retune(edit self, conditions: [F64], gains: Gains) fails Refusal {
   claim succeeds == (scheduling.are_bounded(gains) and (old @schedule).find(conditions) is not none)
   claim if fails { identical(self, old self) }
-  claim identical(self, Controller { ..old self, schedule: @schedule })
+  claim identical(self, Controller { ..old self, schedule: @schedule, is_retuned: @is_retuned })
 
   if not scheduling.are_bounded(gains) { fail :bad_number }
   point = @schedule.find(conditions) else fail :no_such_point
   scheduling.set_gains(edit @schedule, point, gains)
+  @is_retuned = true
 }
 
 // Takes over by hand, or changes the manual output. Keep calling `update`, which returns this
@@ -275,6 +280,7 @@ pub fn Controller.replace_schedule(edit self, take schedule: Schedule) -> List<R
   claim identical(self, Controller {
     ..old self,
     schedule: old schedule,
+    is_retuned: true,
     accepted: 0,
     tallies: @tallies,
   })
@@ -283,5 +289,6 @@ pub fn Controller.replace_schedule(edit self, take schedule: Schedule) -> List<R
   @tallies = List.filled(schedule.points.size, Tally())
   @accepted = 0
   @schedule = schedule
+  @is_retuned = true
   regions
 }

@@ -23,7 +23,13 @@ fn Anchor.faded(self, rest: F64, lag: Duration, elapsed: Duration) -> Anchor {
 }
 
 // A command, and what the next step needs to know of how it was reached.
-pub data Step { sample: Sample, anchor: Anchor, command: Command }
+pub data Step {
+  sample: Sample,
+  // The gains that the sample was multiplied by, which trail the schedule's after a move.
+  applied: Gains,
+  anchor: Anchor,
+  command: Command,
+}
 
 fn proportional(sample: Sample, gains: Gains) -> Finite { gains.kp * sample.error }
 fn derivative(sample: Sample, gains: Gains) -> Finite { -gains.kd * sample.rate }
@@ -35,7 +41,7 @@ fn pid_sum(sample: Sample, gains: Gains, integral: Finite) -> Finite {
 // The step for a controller's first reading, before any time has passed.
 pub fn first(sample: Sample, gains: Gains, limits: Limits) -> Step {
   anchor = Anchor { output: limits.resting_output(), sum: 0.0 }
-  step(sample, gains, anchor, 0.0, anchor.demand(pid_sum(sample, gains, 0.0)), limits)
+  step(sample, gains, gains, anchor, 0.0, anchor.demand(pid_sum(sample, gains, 0.0)), limits)
 }
 
 pub fn next(
@@ -55,31 +61,62 @@ pub fn next(
     result.command.output == last.command.output
   }
 
-  var anchor = anchor_for(last, gains, limits)
+  var anchor = anchor_for(last, limits)
   if fade is some(lag) { anchor = anchor.faded(limits.resting_output(), lag, elapsed) }
+  applied = Gains {
+    kp: ease(last.applied.kp, gains.kp, last.sample.error, sample.error),
+    ki: gains.ki,
+    kd: ease(last.applied.kd, gains.kd, last.sample.rate, sample.rate),
+  }
+
   integral = last.command.parts.integral
-  before = anchor.demand(pid_sum(sample, gains, integral))
+  before = anchor.demand(pid_sum(sample, applied, integral))
   demand = integrate(before, gains.ki * sample.error * elapsed.float_seconds(), limits)
-  step(sample, gains, anchor, integral + (demand - before), demand, limits)
+  step(sample, gains, applied, anchor, integral + (demand - before), demand, limits)
 }
 
 // The step for an output that was set by hand, from which `next` can carry on. The offset takes
 // over from the accumulated error, or else the two would grow in opposite directions with each
 // takeover.
 pub fn held(output: Finite, sample: Sample, gains: Gains, limits: Limits) -> Step {
-  step(sample, gains, Anchor { output, sum: pid_sum(sample, gains, 0.0) }, 0.0, output, limits)
+  step(
+    sample,
+    gains,
+    gains,
+    Anchor { output, sum: pid_sum(sample, gains, 0.0) },
+    0.0,
+    output,
+    limits,
+  )
 }
 
-// Returns an anchor with which these gains would have given the last output for the last sample.
-fn anchor_for(last: Step, gains: Gains, limits: Limits) -> Anchor {
+// Puts new gains into effect at once. `next` makes up the difference with a lasting offset.
+pub fn retuned(last: Step, gains: Gains) -> Step { Step { ..last, applied: gains } }
+
+// Moves a gain toward the schedule's, by the same proportion as the signal that it multiplies has
+// changed. So the product stands still while the signal does.
+//
+// A move across the grid mustn't be made up for by a lasting offset, as a retune is. If a condition
+// is related to the reading, noise makes those offsets add up in one direction (tests/noise.tests).
+fn ease(applied: F64, scheduled: F64, before: Finite, after: Finite) -> F64 {
+  claim if before == after { identical(result, applied) }
+
+  if before == after { return applied }
+  if (before < 0.0) != (after < 0.0) { return scheduled }
+  kept = min(before.abs(), after.abs()) / max(before.abs(), after.abs())
+  scheduled + (applied - scheduled) * kept
+}
+
+// Returns an anchor with which the last step's sample and applied gains give its output.
+fn anchor_for(last: Step, limits: Limits) -> Anchor {
   claim if limits.contain(last.command.output) {
-    limits.apply(result.demand(pid_sum(last.sample, gains, last.command.parts.integral)))
+    limits.apply(result.demand(pid_sum(last.sample, last.applied, last.command.parts.integral)))
       == last.command.output
   }
 
   output = last.command.output
   integral = last.command.parts.integral
-  sum = pid_sum(last.sample, gains, integral)
+  sum = pid_sum(last.sample, last.applied, integral)
 
   // It's the output that has to match and not the demand, since making up for demand that the
   // limits cut off would be windup by another name.
@@ -109,6 +146,7 @@ fn integrate(demand: Finite, growth: Finite, limits: Limits) -> Finite {
 fn step(
   sample: Sample,
   gains: Gains,
+  applied: Gains,
   anchor: Anchor,
   integral: Finite,
   demand: Finite,
@@ -120,11 +158,16 @@ fn step(
     proportional: proportional(sample, gains),
     integral,
     derivative: derivative(sample, gains),
-    offset: anchor.offset(),
+    offset: anchor.offset() + (pid_sum(sample, applied, 0.0) - pid_sum(sample, gains, 0.0)),
   }
 
   output = limits.apply(demand)
-  Step { sample, anchor, command: Command { output, demand, parts, error: sample.error, gains } }
+  Step {
+    sample,
+    applied,
+    anchor,
+    command: Command { output, demand, parts, error: sample.error, gains },
+  }
 }
 
 // Whether the accumulated error hasn't moved toward a limit that the demand is beyond.

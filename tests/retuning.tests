@@ -27,9 +27,18 @@ test "a leap across the grid moves the output by just that reading's accumulated
 test "gains that fall while the output is at a limit store only enough to keep it there" {
   var controller = heater()
   expect feed(edit controller, 0s, 200.0, 0.0, 10.0).demand == 600.0
-  expect feed(edit controller, 1s, 200.0, 0.0).parts == Parts { proportional: 200.0 }
-  controller.retune([0.0], Gains { kp: 0.25, ki: 1.0 })
-  expect feed(edit controller, 2s, 200.0, 0.0).parts == Parts { proportional: 50.0, offset: 50.0 }
+  controller.retune([10.0], Gains { kp: 1.0, ki: 1.0 })
+  expect feed(edit controller, 1s, 200.0, 0.0, 10.0).parts == Parts { proportional: 200.0 }
+  controller.retune([10.0], Gains { kp: 0.25, ki: 1.0 })
+  parts = feed(edit controller, 2s, 200.0, 0.0, 10.0).parts
+  expect parts == Parts { proportional: 50.0, offset: 50.0 }
+}
+
+test "a move to lower gains while the output is at a limit leaves nothing stored" {
+  var controller = heater()
+  expect feed(edit controller, 0s, 200.0, 0.0, 10.0).demand == 600.0
+  expect feed(edit controller, 1s, 200.0, 0.0).output == 100.0
+  expect feed(edit controller, 2s, 0.0, 0.0).parts == Parts {}
 }
 
 test "an offset from retuning doesn't hold the output at a limit once the error turns" {
@@ -67,4 +76,12 @@ test "a table with a different grid takes over with no jump, and the old record 
   command = feed(edit controller, 1s, 30.1, 20.0, 10.0)
   expect command.output == before and command.gains.kp == 8.0
   expect controller.regions().map(region => region.readings) == [1]
+}
+
+test "after a move across the grid, the old gains are gone once the error has crossed zero" {
+  var controller = Controller(two_loads(), -100.0, 100.0)
+  _ = feed(edit controller, 0s, 8.0, 0.0, 0.0)
+  for second, (target, offset) in [(8.0, -16.0), (16.0, -16.0), (8.0, -4.0), (-1.0, 0.0)] {
+    expect feed(edit controller, (second + 1) * 1s, target, 0.0, 10.0).parts.offset == offset
+  }
 }

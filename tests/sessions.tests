@@ -11,16 +11,38 @@ type Call = reading(Input) | retune(Bool, Small, Small, Small) | manual(Small) |
 
 const rounding = 1e-6
 
+// One gain and its signal. `owed` is the output that a move across the grid has held back.
+data Term { gain: F64 = 0.0, signal: F64 = 0.0, owed: F64 = 0.0 }
+
+// Returns how far the term moves the output. What's owed is paid as the signal shrinks, and a
+// retune writes it off.
+fn Term.move(edit self, gain: F64, signal: F64, is_written_off: Bool) -> F64 {
+  due = if is_written_off { 0.0 } else { @owed + (gain - @gain) * @signal }
+  owed = if due == 0.0 { 0.0 } else { due * (signal / @signal).clamp(0.0, 1.0).powi(2) }
+  moved = gain * (signal - @signal) + (due - owed)
+  self = Term { gain, signal, owed }
+  moved
+}
+
 // The textbook's incremental PID, which has no jumps by construction, and no limits.
-data Textbook { time: Duration = 0s, measured: F64 = 0.0, error: F64 = 0.0, rate: F64 = 0.0 }
+data Textbook {
+  time: Duration = 0s,
+  measured: F64 = 0.0,
+  proportional: Term = Term {},
+  derivative: Term = Term {},
+  is_written_off: Bool = false,
+}
 
 // Returns how far the proportional, integral and derivative terms each move the output.
 fn Textbook.moves(edit self, time: Duration, target: F64, measured: F64, gains: Gains) -> [F64; 3] {
   seconds = (time - @time).float_seconds()
-  error = target - measured
-  rate = (measured - @measured) / seconds
-  moves = [gains.kp * (error - @error), gains.ki * error * seconds, gains.kd * (@rate - rate)]
-  self = Textbook { time, measured, error, rate }
+  moves = [
+    @proportional.move(gains.kp, target - measured, @is_written_off),
+    gains.ki * (target - measured) * seconds,
+    @derivative.move(gains.kd, (@measured - measured) / seconds, @is_written_off),
+  ]
+
+  self = Textbook { ..self, time, measured, is_written_off: false }
   moves
 }
 
@@ -59,6 +81,7 @@ test "any session keeps the rules" (calls: List<Call>) {
         }
 
         command = feed(edit controller, time, target, measured, load)
+        if by_hand is not none { textbook.is_written_off = true }
         moves = textbook.moves(time, target, measured, command.gains)
         if by_hand is some(output) {
           expect command.output == output
@@ -73,6 +96,7 @@ test "any session keeps the rules" (calls: List<Call>) {
       :retune(is_heavy, kp, ki, kd) => {
         gains = Gains { kp: F64(kp * kp), ki: F64(ki) / 5.0, kd: F64(kd) }
         controller.retune([if is_heavy { 10.0 } else { 0.0 }], gains)
+        textbook.is_written_off = true
       }
       :manual(tenths) => {
         controller.set_manual(F64(tenths) * 10.0)

@@ -1,0 +1,22 @@
+import gainloop { Controller, Gains, GridPoint, Options, Schedule }
+import random
+import ./helpers { feed }
+
+// The noise moves the gains and the error together. If each of those small changes of gains left a
+// lasting offset, they would add up in one direction, and hold the oven off its target.
+test "a loop that's scheduled on its own noisy reading settles on its target" {
+  schedule = Schedule([
+    GridPoint { conditions: [100.0], gains: Gains { kp: 1.0, ki: 0.01, kd: 10.0 } },
+    GridPoint { conditions: [200.0], gains: Gains { kp: 2.0, ki: 0.01, kd: 30.0 } },
+  ])
+
+  var controller = Controller(schedule, 0.0, 100.0, Options { derivative_filter: 2s })
+  var noise = random.new(1), temperature = 150.0
+  for tick in 0..30_000 {
+    measured = temperature + noise.float() - 0.5
+    command = feed(edit controller, tick * 100ms, 150.0, measured, measured)
+    temperature += (command.output * 4.0 - temperature) / 1000.0
+  }
+
+  expect (temperature - 150.0).abs() <= 0.1
+}
