@@ -120,9 +120,16 @@ pub fn Controller.update(edit self, reading: Reading) -> Command fails Refusal {
     @last_time() == reading.time and identical(@last_command(), some(result))
   }
 
+  claim identical(@schedule, old @schedule) and identical(@limits, old @limits)
+  claim if succeeds { scheduling.is_spanned_by(result.gains, @schedule.points) }
   claim if succeeds { @limits.low <= result.output <= @limits.high }
   claim if succeeds and (old self).last_command() is some(before) {
     law.has_no_windup(before, result, @limits)
+  }
+
+  claim if succeeds and @latest is some(after) {
+    after.step.sample.error == reading.target - reading.measured
+      and after.step.sample.rate == (old self).rate_at(reading)
   }
 
   // Neither retuning nor a move across the grid shifts the output by itself.
@@ -200,6 +207,14 @@ pub fn Controller.retune(edit self, conditions: [F64], gains: Gains) fails Refus
   claim succeeds == (scheduling.are_bounded(gains) and (old @schedule).find(conditions) is not none)
   claim if fails { identical(self, old self) }
   claim identical(self, Controller { ..old self, schedule: @schedule, is_retuned: @is_retuned })
+  claim if succeeds {
+    every at, point in (old @schedule).points {
+      identical(
+        @schedule.points[at].gains,
+        if at == (old @schedule).find(conditions) { gains } else { point.gains },
+      )
+    }
+  }
 
   if not scheduling.are_bounded(gains) { fail :bad_number }
   point = @schedule.find(conditions) else fail :no_such_point

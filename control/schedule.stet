@@ -41,6 +41,8 @@ pub type Schedule { axes: List<Axis>, pub readonly points: List<GridPoint> }
 // Makes a schedule of points in any order. They have to fill a grid, with one point for every
 // combination of the values that they use. A single point with no conditions gives fixed gains.
 pub fn Schedule.new(take points: List<GridPoint>) -> Schedule fails ScheduleError {
+  claim if succeeds { is_permutation(result.points, old points) }
+
   if points.is_empty() { fail :no_points }
   condition_count = points[0].conditions.size
   for at, point in points {
