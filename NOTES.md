@@ -16,3 +16,14 @@
 5. Every accepted reading is counted in exactly one region.
 6. A reading with an older time changes nothing, and nor does any other call that's refused.
 7. Blending never gives a gain outside those that I supplied.
+
+## Other rules
+- The first reading has no derivative part, and accumulates no error.
+- A reading's error counts for the whole time since the last one, however long. It adds at most the
+  distance between the limits to the integral part.
+- With no error the output starts at zero, or at the limit nearest to zero.
+- A manual output outside the limits is refused. Manual mode clears the accumulated error.
+- An offset that would by itself hold the output beyond a limit is cut back to that limit.
+- A reading halfway between two points belongs to the higher one, and one beyond the grid to the edge.
+- A reading in manual mode is counted in its region, but isn't scored.
+- Scores weigh each reading equally, whatever the time between them. Retuning doesn't reset them.
