@@ -48,7 +48,7 @@ fn Textbook.moves(edit self, time: Duration, target: F64, measured: F64, gains: 
 
 fn is_free(command: Command) -> Bool { 0.0 < command.output < 100.0 }
 
-fn expect_automatic_step(before: Command, after: Command, moves: [F64; 3]) {
+fn expect_automatic_step(before: Command, after: Command, moves: [F64; 3], owed: F64) {
   moved = after.output - before.output
   expect moved.abs() <= moves.sum(move => move.abs()) + rounding
   if is_free(before) and is_free(after) { expect moved.is_near(moves.sum(), rounding) }
@@ -61,12 +61,25 @@ fn expect_automatic_step(before: Command, after: Command, moves: [F64; 3]) {
   if parts.integral < before.parts.integral { expect total >= -rounding }
 
   // Nothing that's stored keeps the output at a limit when everything present pulls it away.
-  pulls = [parts.proportional + parts.derivative, moves[0] + moves[2], after.error]
+  pulls = [parts.proportional + parts.derivative - owed, moves[0] + moves[2], after.error]
   if pulls.all(pull => pull < -rounding) { expect after.output < 100.0 }
   if pulls.all(pull => pull > rounding) { expect after.output > 0.0 }
 }
 
-test "any session keeps the rules" (calls: List<Call>) {
+test "any session keeps the rules" (calls: List<Call>) { check_session(calls) }
+
+test "a kd that's still easing in may outweigh an error that has just turned" {
+  check_session([
+    :retune(false, 5, 0, 3),
+    :manual(0),
+    :automatic,
+    :reading(Input { wait: 2, target: 0, measured: 6, load: 0 }),
+    :reading(Input { wait: 2, target: 3, measured: 5, load: 1 }),
+    :reading(Input { wait: 2, target: 1, measured: 3, load: 0 }),
+  ])
+}
+
+fn check_session(calls: [Call]) {
   var controller = heater(), textbook = Textbook {}, counts = [1, 0], is_manual = false
   var by_hand: F64? = none
   var last = feed(edit controller, 0s, 0.0, 0.0)
@@ -86,7 +99,8 @@ test "any session keeps the rules" (calls: List<Call>) {
         if by_hand is some(output) {
           expect command.output == output
         } else {
-          expect_automatic_step(last, command, moves)
+          owed = textbook.proportional.owed + textbook.derivative.owed
+          expect_automatic_step(last, command, moves, owed)
         }
 
         if not is_manual { by_hand = none }
