@@ -1,0 +1,77 @@
+// A sensor's blip that lands on a handover or a change of gains.
+
+import gainloop { Controller, Gains, GridPoint, Options, Reading, Schedule }
+
+const oven_gains = Gains { kp: 4.0, kd: 20.0 }
+
+fn fixed(gains: Gains) -> Schedule { Schedule([GridPoint { conditions: [], gains }]) }
+
+fn output_at(edit controller: Controller, time: Duration, target: F64, measured: F64) -> F64 {
+  controller.update(Reading { time, target, measured, conditions: [] }).output
+}
+
+// Returns the outputs for readings that follow the last one, with a target of 150.
+fn outputs(edit controller: Controller, readings: [F64], apart: Duration = 1s) -> List<F64> {
+  readings.map(measured => {
+    output_at(edit controller, (controller.last_time() else -apart) + apart, 150.0, measured)
+  })
+}
+
+// An oven that was held at 40% by hand, and has just been handed back.
+fn handed_back(gains: Gains, measured: F64 = 150.0, options: Options = Options {}) -> Controller {
+  var oven = Controller(fixed(gains), 0.0, 100.0, options)
+  oven.set_manual(40.0)
+  _ = outputs(edit oven, [measured])
+  oven.set_automatic()
+  oven
+}
+
+test "a blip at a handover doesn't leave the heater at full power, or off" {
+  (blip, expected) = each((150.5, [40.0, 100.0, 42.0, 42.0]), (149.5, [40.0, 0.0, 38.0, 38.0]))
+  var oven = handed_back(Gains { ..oven_gains, ki: 0.02 })
+  for at, output in outputs(edit oven, [blip, 150.0, 150.0, 150.0], 100ms) {
+    expect output.is_near(expected[at], 1e-9)
+  }
+}
+
+test "of a blip at a handover, only the proportional part lasts" {
+  var oven = handed_back(oven_gains)
+  expect outputs(edit oven, [150.5, 150.0, 150.0, 150.0]) == [40.0, 52.0, 42.0, 42.0]
+}
+
+test "with a filter, a blip at a handover is gone once the filtered rate has turned" {
+  var oven = handed_back(oven_gains, options: Options { derivative_filter: 1s })
+  expect outputs(edit oven, [150.5, 150.0, 150.0]) == [40.0, 44.5, 43.25]
+}
+
+test "after a handover on a ramp, the output stays put when the ramp ends" {
+  var oven = handed_back(oven_gains)
+  for at, (measured, output) in [
+    (151.0, 40.0),
+    (152.0, 40.0),
+    (153.0, 40.0),
+    (153.0, 40.0),
+    (154.0, 20.0),
+  ] {
+    expect output_at(edit oven, (at + 1) * 1s, measured, measured) == output
+  }
+}
+
+test "raising kd just after a blip leaves no offset" {
+  var oven = Controller(fixed(Gains { kp: 4.0 }), -100.0, 100.0)
+  expect outputs(edit oven, [150.0, 150.5]) == [0.0, -2.0]
+  if each(true, false) {
+    oven.retune([], oven_gains)
+  } else {
+    _ = oven.replace_schedule(fixed(oven_gains))
+  }
+
+  expect outputs(edit oven, [150.0, 150.0]) == [10.0, 0.0]
+}
+
+test "dropping kd just after a blip leaves no offset" {
+  var oven = Controller(fixed(oven_gains), -100.0, 100.0)
+  expect outputs(edit oven, [150.0, 150.5]) == [0.0, -12.0]
+  oven.retune([], Gains { kp: 4.0 })
+  expect outputs(edit oven, [150.0, 150.0]) == [0.0, 0.0]
+}
