@@ -180,3 +180,23 @@ pub spec fn has_no_windup(before: Command, after: Command, limits: Limits) -> Bo
 pub spec fn is_at_rest(before: Sample, after: Sample, gains: Gains) -> Bool {
   identical(before, after) and (gains.ki == 0.0 or after.error == 0.0)
 }
+
+// However fast the reading was changing at a handover, it's back to the manual output once the
+// reading steadies at the same error.
+pub proof fn handover_leaves_no_offset(
+  output: Finite,
+  sample: Sample,
+  gains: Gains,
+  elapsed: Duration,
+  limits: Limits,
+) {
+  require limits.contain(output), gains.ki == 0.0 or sample.error == 0.0
+
+  claim next(
+    held(output, sample, gains, limits),
+    Sample { ..sample, rate: 0.0 },
+    gains,
+    elapsed,
+    limits,
+  ).command.output == output
+}

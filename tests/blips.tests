@@ -75,3 +75,60 @@ test "dropping kd just after a blip leaves no offset" {
   oven.retune([], Gains { kp: 4.0 })
   expect outputs(edit oven, [150.0, 150.0]) == [0.0, 0.0]
 }
+
+type Small = Int where -10 <= it <= 10
+type Tenths = Int where 0 <= it <= 10
+
+data Tuning { kp: Small, kd: Small }
+
+fn Tuning.gains(self) -> Gains { Gains { kp: F64(@kp), kd: F64(@kd) * 5.0 } }
+
+type Change = handover(Tenths) | retune(Tuning) | swap(Tuning)
+
+// An oven that starts from a manual output, and then has one change made to it.
+data Story {
+  tuning: Tuning,
+  start: Tenths,
+  first_error: Small,
+  error: Small,
+  change: Change,
+  is_filtered: Bool,
+}
+
+// Returns the outputs for a few errors, long after the change. The reading moves by `blip` at the
+// change, and by `sequel` just after it. The target moves with it, so those only affect the rate.
+fn Story.ending(self, blip: F64, sequel: F64) -> List<F64> {
+  options = Options { derivative_filter: if @is_filtered { 1s } else { 0s } }
+  var oven = Controller(fixed(@tuning.gains()), -1e4, 1e4, options)
+  oven.set_manual(F64(@start) * 10.0)
+  oven.set_automatic()
+  _ = output_at(edit oven, 0s, F64(@first_error), 0.0)
+
+  if @change is :handover(tenths) {
+    oven.set_manual(F64(tenths) * 10.0)
+    oven.set_automatic()
+  }
+
+  _ = output_at(edit oven, 1s, blip + F64(@error), blip)
+  if @change is :retune(tuning) { oven.retune([], tuning.gains()) }
+  if @change is :swap(tuning) { _ = oven.replace_schedule(fixed(tuning.gains())) }
+
+  measured = blip + sequel
+  for second in 2..60 {
+    _ = output_at(edit oven, second * 1s, measured + F64(@error), measured)
+  }
+
+  [@error, 0, -10, 10].map(error => {
+    output_at(edit oven, (oven.last_time() else 0s) + 1s, measured + F64(error), measured)
+  })
+}
+
+test "once the reading is steady, its rate at a change has left no trace" (
+  story: Story,
+  blip: Small,
+) {
+  calm = story.ending(0.0, 0.0)
+  for at, output in story.ending(F64(blip), F64(blip) * each(-1.0, 0.0, 0.5, 2.0)) {
+    expect output.is_near(calm[at], 1e-9)
+  }
+}
