@@ -25,7 +25,7 @@ fn Anchor.faded(self, rest: F64, lag: Duration, elapsed: Duration) -> Anchor {
 // A command, and what the next step needs to know of how it was reached.
 pub data Step {
   sample: Sample,
-  // The gains that the sample was multiplied by, which trail the schedule's after a move.
+  // The gains that the sample was multiplied by, which trail the schedule's after a change.
   applied: Gains,
   anchor: Anchor,
   command: Command,
@@ -77,26 +77,22 @@ pub fn next(
 
 // The step for an output that was set by hand, from which `next` can carry on. The offset takes
 // over from the accumulated error, or else the two would grow in opposite directions with each
-// takeover.
+// takeover. kd eases in from zero, which keeps the rate out of that lasting offset.
 pub fn held(output: Finite, sample: Sample, gains: Gains, limits: Limits) -> Step {
-  step(
-    sample,
-    gains,
-    gains,
-    Anchor { output, sum: pid_sum(sample, gains, 0.0) },
-    0.0,
-    output,
-    limits,
-  )
+  anchor = Anchor { output, sum: proportional(sample, gains) }
+  step(sample, gains, Gains { ..gains, kd: 0.0 }, anchor, 0.0, output, limits)
 }
 
-// Puts new gains into effect at once. `next` makes up the difference with a lasting offset.
-pub fn retuned(last: Step, gains: Gains) -> Step { Step { ..last, applied: gains } }
+// Puts a new kp into effect at once, and `next` makes up the difference with a lasting offset. A
+// new kd eases in, as it does after a move across the grid.
+pub fn retuned(last: Step, gains: Gains) -> Step {
+  Step { ..last, applied: Gains { ..gains, kd: last.applied.kd } }
+}
 
 // Moves a gain toward the schedule's, by the same proportion as the signal that it multiplies has
 // changed. So the product stands still while the signal does.
 //
-// A move across the grid mustn't be made up for by a lasting offset, as a retune is. If a condition
+// A move across the grid mustn't be made up for by a lasting offset, as a new kp is. If a condition
 // is related to the reading, noise makes those offsets add up in one direction (tests/noise.tests).
 fn ease(applied: F64, scheduled: F64, before: Finite, after: Finite) -> F64 {
   claim if before == after { identical(result, applied) }

@@ -11,12 +11,12 @@ type Call = reading(Input) | retune(Bool, Small, Small, Small) | manual(Small) |
 
 const rounding = 1e-6
 
-// One gain and its signal. `owed` is the output that a move across the grid has held back.
+// One gain and its signal. `owed` is the output that a change of gains has held back.
 data Term { gain: F64 = 0.0, signal: F64 = 0.0, owed: F64 = 0.0 }
 
-// Returns how far the term moves the output. What's owed is paid as the signal shrinks, and a
-// retune writes it off.
-fn Term.move(edit self, gain: F64, signal: F64, is_written_off: Bool) -> F64 {
+// Returns how far the term moves the output. What's owed is paid as the signal shrinks, unless
+// it's written off, as the proportional term's is by a retune.
+fn Term.move(edit self, gain: F64, signal: F64, is_written_off: Bool = false) -> F64 {
   due = if is_written_off { 0.0 } else { @owed + (gain - @gain) * @signal }
   owed = if due == 0.0 { 0.0 } else { due * (signal / @signal).clamp(0.0, 1.0).powi(2) }
   moved = gain * (signal - @signal) + (due - owed)
@@ -39,11 +39,17 @@ fn Textbook.moves(edit self, time: Duration, target: F64, measured: F64, gains: 
   moves = [
     @proportional.move(gains.kp, target - measured, @is_written_off),
     gains.ki * (target - measured) * seconds,
-    @derivative.move(gains.kd, (@measured - measured) / seconds, @is_written_off),
+    @derivative.move(gains.kd, (@measured - measured) / seconds),
   ]
 
   self = Textbook { ..self, time, measured, is_written_off: false }
   moves
+}
+
+// A manual output holds back the whole derivative term.
+fn Textbook.hold(edit self) {
+  @proportional.owed = 0.0
+  @derivative.owed = @derivative.gain * @derivative.signal
 }
 
 fn is_free(command: Command) -> Bool { 0.0 < command.output < 100.0 }
@@ -94,10 +100,10 @@ fn check_session(calls: [Call]) {
         }
 
         command = feed(edit controller, time, target, measured, load)
-        if by_hand is not none { textbook.is_written_off = true }
         moves = textbook.moves(time, target, measured, command.gains)
         if by_hand is some(output) {
           expect command.output == output
+          textbook.hold()
         } else {
           owed = textbook.proportional.owed + textbook.derivative.owed
           expect_automatic_step(last, command, moves, owed)
