@@ -76,6 +76,33 @@ test "dropping kd just after a blip leaves no offset" {
   expect outputs(edit oven, [150.0, 150.0]) == [0.0, 0.0]
 }
 
+test "a retune at full power stores the same offset, however fast the oven is warming" {
+  var oven = Controller(fixed(oven_gains), 0.0, 100.0)
+  expect outputs(edit oven, [each(50.0, 49.0), 50.0]) == [100.0, 100.0]
+  oven.retune([], Gains { ..oven_gains, kp: 0.5 })
+  expect outputs(edit oven, [50.0, 70.0, 70.0]) == [100.0, 0.0, 90.0]
+}
+
+test "a new kp is made up for, even if a blip had the output at a limit" {
+  var oven = Controller(fixed(oven_gains), 0.0, 100.0)
+  expect outputs(edit oven, [145.0, 140.0]) == [20.0, 100.0]
+  oven.retune([], Gains { ..oven_gains, kp: 1.0 })
+  expect outputs(edit oven, [140.0]) == [40.0]
+}
+
+test "a new kp leaves no offset if only a blip had the output off its limit" {
+  var oven = Controller(fixed(oven_gains), 0.0, 100.0)
+  expect outputs(edit oven, [118.0, 120.0]) == [100.0, 80.0]
+  oven.retune([], Gains { ..oven_gains, kp: 8.0 })
+  expect output_at(edit oven, 2s, 152.0, 122.0) == 80.0
+  expect output_at(edit oven, 3s, 127.0, 122.0) == 40.0
+}
+
+test "a blip at a handover far from the target doesn't cut the offset back" {
+  var oven = handed_back(oven_gains, 130.0)
+  expect outputs(edit oven, [127.0, 130.0, 130.0, 130.0]) == [40.0, 0.0, 28.0, 28.0]
+}
+
 type Small = Int where -10 <= it <= 10
 type Tenths = Int where 0 <= it <= 10
 
@@ -93,13 +120,15 @@ data Story {
   error: Small,
   change: Change,
   is_filtered: Bool,
+  has_wide_limits: Bool,
 }
 
 // Returns the outputs for a few errors, long after the change. The reading moves by `blip` at the
 // change, and by `sequel` just after it. The target moves with it, so those only affect the rate.
 fn Story.ending(self, blip: F64, sequel: F64) -> List<F64> {
   options = Options { derivative_filter: if @is_filtered { 1s } else { 0s } }
-  var oven = Controller(fixed(@tuning.gains()), -1e4, 1e4, options)
+  (low, high) = if @has_wide_limits { (-1e4, 1e4) } else { (0.0, 100.0) }
+  var oven = Controller(fixed(@tuning.gains()), low, high, options)
   oven.set_manual(F64(@start) * 10.0)
   oven.set_automatic()
   _ = output_at(edit oven, 0s, F64(@first_error), 0.0)
