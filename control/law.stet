@@ -196,3 +196,15 @@ pub proof fn handover_leaves_no_offset(
     limits,
   ).command.output == output
 }
+
+// If the reading was changing at a retune, then once it steadies at the same error, the output is
+// what the old gains and offset give for a steady reading.
+pub proof fn retune_leaves_no_offset(last: Step, gains: Gains, elapsed: Duration, limits: Limits) {
+  require last.sample.rate != 0.0, gains.ki == 0.0 or last.sample.error == 0.0
+
+  spec steady = Sample { ..last.sample, rate: 0.0 }
+  spec old_sum = last.applied.kp * steady.error + last.command.parts.integral
+
+  claim next(retuned(last, gains), steady, gains, elapsed, limits).command.output
+    == limits.apply(last.anchor.demand(old_sum))
+}
