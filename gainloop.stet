@@ -190,7 +190,7 @@ fn Controller.step_for(self, reading: Reading, gains: Gains) -> Step {
   }
 
   latest = @latest else return law.first(sample, gains, @limits)
-  last = if @is_retuned { law.retuned(latest.step, gains) } else { latest.step }
+  last = if @is_retuned { law.retuned(latest.step, gains, @limits) } else { latest.step }
   law.next(last, sample, gains, reading.time - latest.time, @limits, @options.offset_fade)
 }
 

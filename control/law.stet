@@ -16,6 +16,23 @@ pub data Anchor { output: Finite, sum: Finite }
 fn Anchor.demand(self, sum: Finite) -> Finite { @output + (sum - @sum) }
 fn Anchor.offset(self) -> Finite { @output - @sum }
 
+// Returns an anchor with which `sum` gives `output`, and this one if it will do. It's the output
+// that has to match and not the demand, since making up for demand that the limits cut off would be
+// windup by another name.
+fn Anchor.fitted(self, output: Finite, sum: Finite, limits: Limits) -> Anchor {
+  if limits.apply(@demand(sum)) == output { self } else { Anchor { output, sum } }
+}
+
+// An old offset mustn't be what holds the output at a limit, or it would stay there after the error
+// had turned. So this drops as much of it as lies beyond a limit with every one of these sums.
+fn Anchor.cut_back(self, sums: [Finite; 3], limits: Limits) -> Anchor {
+  [a, b, c] = sums
+  (least, greatest) = (min(min(a, b), c), max(max(a, b), c))
+  if @demand(least) > limits.high { return Anchor { output: limits.high, sum: least } }
+  if @demand(greatest) < limits.low { return Anchor { output: limits.low, sum: greatest } }
+  self
+}
+
 // Moves the offset toward `rest`, as a low-pass filter with the time constant `lag` would.
 fn Anchor.faded(self, rest: F64, lag: Duration, elapsed: Duration) -> Anchor {
   kept = lag.float_seconds() / (lag.float_seconds() + elapsed.float_seconds())
@@ -27,8 +44,18 @@ pub data Step {
   sample: Sample,
   // The gains that the sample was multiplied by, which trail the schedule's after a change.
   applied: Gains,
+  // The lasting offset.
   anchor: Anchor,
+  // A further offset, which goes as the rate shrinks. If the reading is changing at a handover or a
+  // retune, there's one until the reading steadies. For that long it's this, and never `anchor`,
+  // that is fitted to an output with the rate in it.
+  passing: Anchor?,
   command: Command,
+}
+
+// The passing offset to carry on with after a handover or a retune.
+fn passing_from(sample: Sample, earlier: Anchor?) -> Anchor? {
+  if sample.rate == 0.0 { none } else { earlier else Anchor { output: 0.0, sum: 0.0 } }
 }
 
 fn proportional(sample: Sample, gains: Gains) -> Finite { gains.kp * sample.error }
@@ -38,10 +65,26 @@ fn pid_sum(sample: Sample, gains: Gains, integral: Finite) -> Finite {
   proportional(sample, gains) + derivative(sample, gains) + integral
 }
 
+// The PID sum that the step's error and integral would give if the reading were steady.
+fn Step.steady_sum(self, gains: Gains) -> Finite {
+  proportional(@sample, gains) + @command.parts.integral
+}
+
+fn Step.depends_on_rate(self) -> Bool {
+  derivative(@sample, @applied) != 0.0 or (@passing?.offset() else 0.0) != 0.0
+}
+
+// If the rate had no part in the output, this mustn't work it out again. Rounding could take it
+// just off a limit that it had reached.
+fn Step.steady_output(self, limits: Limits) -> F64 {
+  if not @depends_on_rate() { return @command.output }
+  limits.apply(@anchor.demand(@steady_sum(@applied)))
+}
+
 // The step for a controller's first reading, before any time has passed.
 pub fn first(sample: Sample, gains: Gains, limits: Limits) -> Step {
   anchor = Anchor { output: limits.resting_output(), sum: 0.0 }
-  step(sample, gains, gains, anchor, 0.0, anchor.demand(pid_sum(sample, gains, 0.0)), limits)
+  step(sample, gains, gains, anchor, none, 0.0, anchor.demand(pid_sum(sample, gains, 0.0)), limits)
 }
 
 pub fn next(
@@ -62,6 +105,7 @@ pub fn next(
   }
 
   var anchor = anchor_for(last, limits)
+  passing = passing_for(last, anchor, sample.rate, limits)
   if fade is some(lag) { anchor = anchor.faded(limits.resting_output(), lag, elapsed) }
   applied = Gains {
     kp: ease(last.applied.kp, gains.kp, last.sample.error, sample.error),
@@ -70,9 +114,10 @@ pub fn next(
   }
 
   integral = last.command.parts.integral
-  before = anchor.demand(pid_sum(sample, applied, integral))
+  var before = anchor.demand(pid_sum(sample, applied, integral))
+  if passing is some(offset) { before = offset.demand(before) }
   demand = integrate(before, gains.ki * sample.error * elapsed.float_seconds(), limits)
-  step(sample, gains, applied, anchor, integral + (demand - before), demand, limits)
+  step(sample, gains, applied, anchor, passing, integral + (demand - before), demand, limits)
 }
 
 // The step for an output that was set by hand, from which `next` can carry on. The offset takes
@@ -80,13 +125,19 @@ pub fn next(
 // takeover. kd eases in from zero, which keeps the rate out of that lasting offset.
 pub fn held(output: Finite, sample: Sample, gains: Gains, limits: Limits) -> Step {
   anchor = Anchor { output, sum: proportional(sample, gains) }
-  step(sample, gains, Gains { ..gains, kd: 0.0 }, anchor, 0.0, output, limits)
+  applied = Gains { ..gains, kd: 0.0 }
+  step(sample, gains, applied, anchor, passing_from(sample, none), 0.0, output, limits)
 }
 
-// Puts a new kp into effect at once, and `next` makes up the difference with a lasting offset. A
-// new kd eases in, as it does after a move across the grid.
-pub fn retuned(last: Step, gains: Gains) -> Step {
-  Step { ..last, applied: Gains { ..gains, kd: last.applied.kd } }
+// Puts a new kp into effect at once, and makes up for it with the lasting offset that a steady
+// reading would need. A new kd eases in, as it does after a move across the grid.
+pub fn retuned(last: Step, gains: Gains, limits: Limits) -> Step {
+  Step {
+    ..last,
+    applied: Gains { ..gains, kd: last.applied.kd },
+    anchor: last.anchor.fitted(last.steady_output(limits), last.steady_sum(gains), limits),
+    passing: passing_from(last.sample, last.passing),
+  }
 }
 
 // Moves a gain toward the schedule's, by the same proportion as the signal that it multiplies has
@@ -103,27 +154,35 @@ fn ease(applied: F64, scheduled: F64, before: Finite, after: Finite) -> F64 {
   scheduled + (applied - scheduled) * kept
 }
 
-// Returns an anchor with which the last step's sample and applied gains give its output.
+// Returns the lasting offset to carry on with. Unless there's a passing one too, the last step's
+// sample and applied gains give its output with this.
 fn anchor_for(last: Step, limits: Limits) -> Anchor {
-  claim if limits.contain(last.command.output) {
+  claim if last.passing is none and limits.contain(last.command.output) {
     limits.apply(result.demand(pid_sum(last.sample, last.applied, last.command.parts.integral)))
       == last.command.output
   }
 
-  output = last.command.output
   integral = last.command.parts.integral
   sum = pid_sum(last.sample, last.applied, integral)
+  if passing_for(last, last.anchor, last.sample.rate, limits) is some(passing) {
+    // The rate mustn't cost the offset anything that it will need once the reading is steady.
+    steady = last.steady_sum(last.applied)
+    return last.anchor.cut_back([integral, passing.demand(sum), steady], limits)
+  }
 
-  // It's the output that has to match and not the demand, since making up for demand that the
-  // limits cut off would be windup by another name.
-  if limits.apply(last.anchor.demand(sum)) != output { return Anchor { output, sum } }
+  last.anchor.fitted(last.command.output, sum, limits).cut_back([integral, sum, sum], limits)
+}
 
-  // An old offset mustn't be what holds the output at a limit, or it would stay there after the
-  // error had turned. So drop as much of it as lies beyond the limit and isn't needed to reach it.
-  stored = last.anchor.demand(integral)
-  if output == limits.high and stored > output { return Anchor { output, sum: min(sum, integral) } }
-  if output == limits.low and stored < output { return Anchor { output, sum: max(sum, integral) } }
-  last.anchor
+// Returns the passing offset for the new `rate`. It's first fitted to the last step's output, and
+// then shrinks by the square of the rate's proportion, as what `ease` holds back does.
+fn passing_for(last: Step, anchor: Anchor, rate: Finite, limits: Limits) -> Anchor? {
+  earlier = try last.passing
+  sum = pid_sum(last.sample, last.applied, last.command.parts.integral)
+  passing = earlier.fitted(last.command.output, anchor.demand(sum), limits)
+  if rate == last.sample.rate { return passing }
+  if rate == 0.0 { return none }
+  kept = (rate / last.sample.rate).clamp(0.0, 1.0).powi(2)
+  Anchor { output: passing.output * kept, sum: passing.sum * kept }
 }
 
 // Adds one reading's accumulated error to the demand. That may carry the demand up to a limit, or
@@ -144,17 +203,19 @@ fn step(
   gains: Gains,
   applied: Gains,
   anchor: Anchor,
+  passing: Anchor?,
   integral: Finite,
   demand: Finite,
   limits: Limits,
 ) -> Step {
   claim limits.contain(result.command.output)
 
+  eased = pid_sum(sample, applied, 0.0) - pid_sum(sample, gains, 0.0)
   parts = Parts {
     proportional: proportional(sample, gains),
     integral,
     derivative: derivative(sample, gains),
-    offset: anchor.offset() + (pid_sum(sample, applied, 0.0) - pid_sum(sample, gains, 0.0)),
+    offset: anchor.offset() + eased + (passing?.offset() else 0.0),
   }
 
   output = limits.apply(demand)
@@ -162,6 +223,7 @@ fn step(
     sample,
     applied,
     anchor,
+    passing,
     command: Command { output, demand, parts, error: sample.error, gains },
   }
 }
@@ -200,11 +262,16 @@ pub proof fn handover_leaves_no_offset(
 // If the reading was changing at a retune, then once it steadies at the same error, the output is
 // what the old gains and offset give for a steady reading.
 pub proof fn retune_leaves_no_offset(last: Step, gains: Gains, elapsed: Duration, limits: Limits) {
-  require last.sample.rate != 0.0, gains.ki == 0.0 or last.sample.error == 0.0
+  require limits.contain(last.command.output), last.sample.rate != 0.0
+  require gains.ki == 0.0 or last.sample.error == 0.0
 
   spec steady = Sample { ..last.sample, rate: 0.0 }
   spec old_sum = last.applied.kp * steady.error + last.command.parts.integral
 
-  claim next(retuned(last, gains), steady, gains, elapsed, limits).command.output
-    == limits.apply(last.anchor.demand(old_sum))
+  claim next(retuned(last, gains, limits), steady, gains, elapsed, limits).command.output
+    == if last.depends_on_rate() {
+      limits.apply(last.anchor.demand(old_sum))
+    } else {
+      last.command.output
+    }
 }

@@ -14,6 +14,8 @@ const rounding = 1e-6
 // One gain and its signal. `owed` is the output that a change of gains has held back.
 data Term { gain: F64 = 0.0, signal: F64 = 0.0, owed: F64 = 0.0 }
 
+fn Term.value(self) -> F64 { @gain * @signal - @owed }
+
 // Returns how far the term moves the output. What's owed is paid as the signal shrinks, unless
 // it's written off, as the proportional term's is by a retune.
 fn Term.move(edit self, gain: F64, signal: F64, is_written_off: Bool = false) -> F64 {
@@ -24,13 +26,18 @@ fn Term.move(edit self, gain: F64, signal: F64, is_written_off: Bool = false) ->
   moved
 }
 
-// The textbook's incremental PID, which has no jumps by construction, and no limits.
+// The textbook's incremental PID, which has no jumps by construction. Only a retune sees its
+// limits.
 data Textbook {
   time: Duration = 0s,
   measured: F64 = 0.0,
   proportional: Term = Term {},
   derivative: Term = Term {},
   is_written_off: Bool = false,
+  // Whether the reading has been changing ever since a handover or a retune.
+  is_unsettled: Bool = false,
+  // What the derivative term may or may not owe, after a retune that rounding decided.
+  doubt: Term = Term {},
 }
 
 // Returns how far the proportional, integral and derivative terms each move the output.
@@ -42,22 +49,54 @@ fn Textbook.moves(edit self, time: Duration, target: F64, measured: F64, gains: 
     @derivative.move(gains.kd, (@measured - measured) / seconds),
   ]
 
-  self = Textbook { ..self, time, measured, is_written_off: false }
+  _ = @doubt.move(0.0, @derivative.signal)
+  is_unsettled = @is_unsettled and measured != @measured
+  self = Textbook { ..self, time, measured, is_written_off: false, is_unsettled }
   moves
 }
 
 // A manual output holds back the whole derivative term.
 fn Textbook.hold(edit self) {
   @proportional.owed = 0.0
+  @doubt.owed = 0.0
   @derivative.owed = @derivative.gain * @derivative.signal
+  @is_unsettled = @derivative.signal != 0.0
+}
+
+// What lasts of a new kp is what a steady reading would need, which at a limit may be less than all
+// of it. Whatever else it takes to hold the output still goes with the derivative term.
+fn Textbook.retune(edit self, before: Command, kp: F64) {
+  if @derivative.signal == 0.0 { return }
+  steady = before.demand - @derivative.value()
+  unaided = steady + kp * @proportional.signal - @proportional.value()
+  var aided = steady
+  if steady >= 100.0 - rounding { aided = max(unaided, 100.0) }
+  if steady <= rounding { aided = min(unaided, 0.0) }
+
+  // On a tie, rounding may put the steady demand either at the limit or just inside it.
+  if steady.is_near(0.0, rounding) or steady.is_near(100.0, rounding) {
+    @doubt.owed += (aided - steady).abs()
+  }
+
+  demand = aided + @derivative.value()
+  if demand.clamp(0.0, 100.0) != before.output { @derivative.owed += demand - before.output }
+  @is_unsettled = true
 }
 
 fn is_free(command: Command) -> Bool { 0.0 < command.output < 100.0 }
 
-fn expect_automatic_step(before: Command, after: Command, moves: [F64; 3], owed: F64) {
+// `was` and `now` are the textbook before and after it made its `moves`.
+fn expect_automatic_step(
+  before: Command,
+  after: Command,
+  moves: [F64; 3],
+  was: Textbook,
+  now: Textbook,
+) {
   moved = after.output - before.output
-  expect moved.abs() <= moves.sum(move => move.abs()) + rounding
-  if is_free(before) and is_free(after) { expect moved.is_near(moves.sum(), rounding) }
+  slack = rounding + was.doubt.owed
+  expect moved.abs() <= moves.sum(move => move.abs()) + slack
+  if is_free(before) and is_free(after) { expect moved.is_near(moves.sum(), slack) }
 
   // While the output stays at a limit, the integral grows only to make up for the other parts.
   parts = after.parts
@@ -66,10 +105,15 @@ fn expect_automatic_step(before: Command, after: Command, moves: [F64; 3], owed:
   if parts.integral > before.parts.integral { expect total <= 100.0 + rounding }
   if parts.integral < before.parts.integral { expect total >= -rounding }
 
-  // Nothing that's stored keeps the output at a limit when everything present pulls it away.
-  pulls = [parts.proportional + parts.derivative - owed, moves[0] + moves[2], after.error]
-  if pulls.all(pull => pull < -rounding) { expect after.output < 100.0 }
-  if pulls.all(pull => pull > rounding) { expect after.output > 0.0 }
+  // Nothing that's stored keeps the output at a limit when everything present pulls it away. While
+  // the reading is unsettled, that has to hold from where a steady one would have had the output
+  // too.
+  owed = now.proportional.owed + now.derivative.owed
+  push = moves[0] + moves[2]
+  from_steady = if was.is_unsettled { push + was.derivative.value() } else { push }
+  pulls = [parts.proportional + parts.derivative - owed, push, from_steady, after.error]
+  if pulls.all(pull => pull < -slack) { expect after.output < 100.0 }
+  if pulls.all(pull => pull > slack) { expect after.output > 0.0 }
 }
 
 test "any session keeps the rules" (calls: List<Call>) { check_session(calls) }
@@ -82,6 +126,36 @@ test "a kd that's still easing in may outweigh an error that has just turned" {
     :reading(Input { wait: 2, target: 0, measured: 6, load: 0 }),
     :reading(Input { wait: 2, target: 3, measured: 5, load: 1 }),
     :reading(Input { wait: 2, target: 1, measured: 3, load: 0 }),
+  ])
+}
+
+test "cutting back the offset just after a retune doesn't make it larger" {
+  check_session([
+    :reading(Input { wait: 2, target: 5, measured: 6, load: 0 }),
+    :retune(false, 2, 0, 0),
+    :reading(Input { wait: 2, target: 3, measured: 5, load: 2 }),
+    :retune(false, 8, 0, 3),
+    :reading(Input { wait: 2, target: 6, measured: 10, load: 0 }),
+  ])
+}
+
+test "a retune doesn't get the offset cut back while the output is off its limits" {
+  check_session([
+    :reading(Input { wait: 2, target: 0, measured: 6, load: 0 }),
+    :reading(Input { wait: 4, target: 0, measured: 2, load: 0 }),
+    :retune(false, 3, 0, 0),
+    :reading(Input { wait: 2, target: 0, measured: 1, load: 0 }),
+  ])
+}
+
+test "a retune may find the steady demand at a limit to within rounding" {
+  check_session([
+    :reading(Input { wait: 8, target: 8, measured: 8, load: 3 }),
+    :reading(Input { wait: 3, target: 5, measured: 6, load: 3 }),
+    :retune(true, 8, 5, 0),
+    :reading(Input { wait: 9, target: 8, measured: 8, load: 3 }),
+    :retune(false, 2, 0, 0),
+    :reading(Input { wait: 2, target: 2, measured: 0, load: 3 }),
   ])
 }
 
@@ -100,13 +174,14 @@ fn check_session(calls: [Call]) {
         }
 
         command = feed(edit controller, time, target, measured, load)
+        if textbook.is_written_off { textbook.retune(last, command.gains.kp) }
+        was = textbook
         moves = textbook.moves(time, target, measured, command.gains)
         if by_hand is some(output) {
           expect command.output == output
           textbook.hold()
         } else {
-          owed = textbook.proportional.owed + textbook.derivative.owed
-          expect_automatic_step(last, command, moves, owed)
+          expect_automatic_step(last, command, moves, was, textbook)
         }
 
         if not is_manual { by_hand = none }
