@@ -150,6 +150,26 @@ pub fn Controller.update(edit self, reading: Reading) -> Command fails Refusal {
   claim if succeeds and old @mode is :resuming(output) { result.output == output }
   claim if succeeds and old @mode is not :manual(_) { @mode is :automatic }
 
+  // The rate at a handover or a retune leaves no lasting offset. What lasts of a handover gives the
+  // manual output, and when the reading steadies after either, the output is what lasted before.
+  claim if succeeds and old @mode is :resuming(output) and @latest is some(after) {
+    law.lasting_output(after.step, @limits) == output
+      and (after.step.passing is none) == (after.step.sample.rate == 0.0)
+  }
+
+  claim if succeeds
+      and old @mode is :automatic
+      and @options.offset_fade is none
+      and old @latest is some(before)
+      and @latest is some(after)
+      and law.has_steadied(before.step.sample, after.step.sample, result.gains) {
+    if old @is_retuned and not before.step.depends_on_rate() {
+      result.output == before.step.command.output
+    } else if old @is_retuned or before.step.passing is not none {
+      result.output == law.lasting_output(before.step, @limits)
+    }
+  }
+
   // The reading is counted once in its own region, and no other region's record changes.
   claim if succeeds { @accepted == old @accepted + 1 }
   claim if succeeds {

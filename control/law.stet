@@ -20,14 +20,23 @@ fn Anchor.offset(self) -> Finite { @output - @sum }
 // that has to match and not the demand, since making up for demand that the limits cut off would be
 // windup by another name.
 fn Anchor.fitted(self, output: Finite, sum: Finite, limits: Limits) -> Anchor {
+  claim if limits.contain(output) { limits.apply(result.demand(sum)) == output }
+
   if limits.apply(@demand(sum)) == output { self } else { Anchor { output, sum } }
 }
 
 // An old offset mustn't be what holds the output at a limit, or it would stay there after the error
-// had turned. So this drops as much of it as lies beyond a limit with every one of these sums.
-fn Anchor.cut_back(self, sums: [Finite; 3], limits: Limits) -> Anchor {
-  [a, b, c] = sums
-  (least, greatest) = (min(min(a, b), c), max(max(a, b), c))
+// had turned. So this drops as much of it as lies beyond the limit, and isn't needed to reach it
+// from either of the sums `a` and `b`.
+fn Anchor.cut_back(self, integral: Finite, a: Finite, b: Finite, limits: Limits) -> Anchor {
+  claim limits.apply(result.demand(a)) == limits.apply(@demand(a))
+  claim limits.apply(result.demand(b)) == limits.apply(@demand(b))
+
+  (least, greatest) = (min(min(a, b), integral), max(max(a, b), integral))
+  proof demand_rises(self, least, a)
+  proof demand_rises(self, least, b)
+  proof demand_rises(self, a, greatest)
+  proof demand_rises(self, b, greatest)
   if @demand(least) > limits.high { return Anchor { output: limits.high, sum: least } }
   if @demand(greatest) < limits.low { return Anchor { output: limits.low, sum: greatest } }
   self
@@ -70,7 +79,7 @@ fn Step.steady_sum(self, gains: Gains) -> Finite {
   proportional(@sample, gains) + @command.parts.integral
 }
 
-fn Step.depends_on_rate(self) -> Bool {
+pub fn Step.depends_on_rate(self) -> Bool {
   derivative(@sample, @applied) != 0.0 or (@passing?.offset() else 0.0) != 0.0
 }
 
@@ -104,6 +113,11 @@ pub fn next(
     result.command.output == last.command.output
   }
 
+  // Once the reading steadies after a handover or a retune, only the lasting offset is left.
+  claim if fade is none and last.passing is not none and has_steadied(last.sample, sample, gains) {
+    result.command.output == lasting_output(last, limits)
+  }
+
   var anchor = anchor_for(last, limits)
   passing = passing_for(last, anchor, sample.rate, limits)
   if fade is some(lag) { anchor = anchor.faded(limits.resting_output(), lag, elapsed) }
@@ -114,7 +128,13 @@ pub fn next(
   }
 
   integral = last.command.parts.integral
-  var before = anchor.demand(pid_sum(sample, applied, integral))
+  sum = pid_sum(sample, applied, integral)
+  prove if sample.rate == 0.0 { sum == proportional(sample, applied) + integral }
+  var before = anchor.demand(sum)
+  prove if sample.rate == 0.0 and identical(sample.error, last.sample.error) {
+    before == anchor.demand(last.steady_sum(last.applied))
+  }
+
   if passing is some(offset) { before = offset.demand(before) }
   demand = integrate(before, gains.ki * sample.error * elapsed.float_seconds(), limits)
   step(sample, gains, applied, anchor, passing, integral + (demand - before), demand, limits)
@@ -124,6 +144,9 @@ pub fn next(
 // over from the accumulated error, or else the two would grow in opposite directions with each
 // takeover. kd eases in from zero, which keeps the rate out of that lasting offset.
 pub fn held(output: Finite, sample: Sample, gains: Gains, limits: Limits) -> Step {
+  claim if limits.contain(output) { lasting_output(result, limits) == output }
+  claim identical(result.sample, sample) and (result.passing is none) == (sample.rate == 0.0)
+
   anchor = Anchor { output, sum: proportional(sample, gains) }
   applied = Gains { ..gains, kd: 0.0 }
   step(sample, gains, applied, anchor, passing_from(sample, none), 0.0, output, limits)
@@ -132,6 +155,17 @@ pub fn held(output: Finite, sample: Sample, gains: Gains, limits: Limits) -> Ste
 // Puts a new kp into effect at once, and makes up for it with the lasting offset that a steady
 // reading would need. A new kd eases in, as it does after a move across the grid.
 pub fn retuned(last: Step, gains: Gains, limits: Limits) -> Step {
+  claim if last.depends_on_rate() {
+    lasting_output(result, limits) == lasting_output(last, limits)
+  }
+
+  claim if not last.depends_on_rate() and limits.contain(last.command.output) {
+    lasting_output(result, limits) == last.command.output
+  }
+
+  claim identical(result.sample, last.sample)
+    and (result.passing is none) == (last.sample.rate == 0.0)
+
   Step {
     ..last,
     applied: Gains { ..gains, kd: last.applied.kd },
@@ -162,20 +196,34 @@ fn anchor_for(last: Step, limits: Limits) -> Anchor {
       == last.command.output
   }
 
+  claim if last.passing is not none {
+    limits.apply(result.demand(last.steady_sum(last.applied)))
+      == limits.apply(last.anchor.demand(last.steady_sum(last.applied)))
+  }
+
   integral = last.command.parts.integral
   sum = pid_sum(last.sample, last.applied, integral)
   if passing_for(last, last.anchor, last.sample.rate, limits) is some(passing) {
     // The rate mustn't cost the offset anything that it will need once the reading is steady.
     steady = last.steady_sum(last.applied)
-    return last.anchor.cut_back([integral, passing.demand(sum), steady], limits)
+    return last.anchor.cut_back(integral, passing.demand(sum), steady, limits)
   }
 
-  last.anchor.fitted(last.command.output, sum, limits).cut_back([integral, sum, sum], limits)
+  last.anchor.fitted(last.command.output, sum, limits).cut_back(integral, sum, sum, limits)
 }
 
 // Returns the passing offset for the new `rate`. It's first fitted to the last step's output, and
 // then shrinks by the square of the rate's proportion, as what `ease` holds back does.
 fn passing_for(last: Step, anchor: Anchor, rate: Finite, limits: Limits) -> Anchor? {
+  claim (result is none) == (last.passing is none or (rate == 0.0 and last.sample.rate != 0.0))
+  claim if rate == last.sample.rate
+      and limits.contain(last.command.output)
+      and result is some(same) {
+    limits.apply(
+      same.demand(anchor.demand(pid_sum(last.sample, last.applied, last.command.parts.integral)))
+    ) == last.command.output
+  }
+
   earlier = try last.passing
   sum = pid_sum(last.sample, last.applied, last.command.parts.integral)
   passing = earlier.fitted(last.command.output, anchor.demand(sum), limits)
@@ -239,39 +287,19 @@ pub spec fn is_at_rest(before: Sample, after: Sample, gains: Gains) -> Bool {
   identical(before, after) and (gains.ki == 0.0 or after.error == 0.0)
 }
 
-// However fast the reading was changing at a handover, it's back to the manual output once the
-// reading steadies at the same error.
-pub proof fn handover_leaves_no_offset(
-  output: Finite,
-  sample: Sample,
-  gains: Gains,
-  elapsed: Duration,
-  limits: Limits,
-) {
-  require limits.contain(output), gains.ki == 0.0 or sample.error == 0.0
-
-  claim next(
-    held(output, sample, gains, limits),
-    Sample { ..sample, rate: 0.0 },
-    gains,
-    elapsed,
-    limits,
-  ).command.output == output
+// Whether the only news is that the reading has stopped changing, and no error is accumulating.
+pub spec fn has_steadied(before: Sample, after: Sample, gains: Gains) -> Bool {
+  before.rate != 0.0 and is_at_rest(Sample { ..before, rate: 0.0 }, after, gains)
 }
 
-// If the reading was changing at a retune, then once it steadies at the same error, the output is
-// what the old gains and offset give for a steady reading.
-pub proof fn retune_leaves_no_offset(last: Step, gains: Gains, elapsed: Duration, limits: Limits) {
-  require limits.contain(last.command.output), last.sample.rate != 0.0
-  require gains.ki == 0.0 or last.sample.error == 0.0
+// The output from the step's error, integral and lasting offset, with nothing from its rate.
+pub spec fn lasting_output(last: Step, limits: Limits) -> F64 {
+  sum = last.applied.kp * last.sample.error + last.command.parts.integral
+  limits.apply(last.anchor.output + (sum - last.anchor.sum))
+}
 
-  spec steady = Sample { ..last.sample, rate: 0.0 }
-  spec old_sum = last.applied.kp * steady.error + last.command.parts.integral
+proof fn demand_rises(anchor: Anchor, low: Finite, high: Finite) {
+  require low <= high
 
-  claim next(retuned(last, gains, limits), steady, gains, elapsed, limits).command.output
-    == if last.depends_on_rate() {
-      limits.apply(last.anchor.demand(old_sum))
-    } else {
-      last.command.output
-    }
+  claim anchor.output + (low - anchor.sum) <= anchor.output + (high - anchor.sum)
 }
