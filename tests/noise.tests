@@ -20,3 +20,17 @@ test "a loop that's scheduled on its own noisy reading settles on its target" {
 
   expect (temperature - 150.0).abs() <= 0.1
 }
+
+test "a handover on a noisy reading leaves the oven on its target" {
+  gains = Gains { kp: 4.0, ki: 0.02, kd: 20.0 }
+  var controller = Controller(Schedule([GridPoint { conditions: [0.0], gains }]), 0.0, 100.0)
+  var noise = random.new(each(0..20)), temperature = 150.0
+  controller.set_manual(40.0)
+  for tick in 0..3000 {
+    if tick == 10 { controller.set_automatic() }
+    measured = temperature + (noise.float() - 0.5) * 0.2
+    command = feed(edit controller, tick * 100ms, 150.0, measured)
+    temperature += (command.output * 3.75 - temperature) / 5000.0
+    expect (temperature - 150.0).abs() <= 0.25
+  }
+}
