@@ -1,7 +1,12 @@
 # Notes
 
 ## Open questions about the spec
-None.
+- **How much of a new kp is made up for when only the rate has the output on a limit, or off one?**
+  What lasts is what a steady reading would need, so that rule 8 holds. Whatever else it takes to
+  hold the output still goes as the rate shrinks. It could have meant that all of it lasts.
+- **Should a blip at any other time be able to cut the offset back?** It can, if the offset lies
+  beyond a limit and the derivative part drives the output to that limit. Only the time from a
+  handover or a retune until the reading steadies is exempt.
 
 ## Rules that must always hold
 1. The output never leaves its limits.
@@ -22,7 +27,10 @@ None.
   distance between the limits to the integral part.
 - With no error the output starts at zero, or at the limit nearest to zero.
 - A manual output outside the limits is refused. Manual mode clears the accumulated error.
-- An offset that would by itself hold the output beyond a limit is cut back to that limit.
+- An offset that would by itself hold the output beyond a limit is cut back to that limit, once the
+  output is there. If the reading was changing at a handover or a retune, then until its rate is
+  next zero, the offset keeps whatever a steady reading would need.
+- `offset_fade` only acts on the lasting offset, and not on what goes as the error or the rate shrinks.
 - A region is all the conditions that are nearest to one grid point. A reading halfway between two
   points belongs to the higher one, and one beyond the grid to the edge.
 - A reading in manual mode is counted in its region, but isn't scored.

@@ -58,9 +58,9 @@ Refusal is Shown {
 pub data Options {
   // The time constant of a low-pass filter on the derivative part, for noisy readings. 0s is none.
   derivative_filter: Duration = 0s,
-  // The time constant with which the offset dies away. Set it if your ki is 0, since there's then
-  // no integral to work an offset off, and it would stay as a steady error. With none, it never
-  // fades.
+  // The time constant with which a lasting offset dies away. Set it if your ki is 0, since there's
+  // then no integral to work an offset off, and it would stay as a steady error. With none, it
+  // never fades.
   offset_fade: Duration? = none,
 } where derivative_filter >= 0s, if offset_fade is some(fade) { fade > 0s }
 

@@ -79,12 +79,13 @@ fn Step.steady_sum(self, gains: Gains) -> Finite {
   proportional(@sample, gains) + @command.parts.integral
 }
 
+// Whether the rate had any part in the step's demand.
 pub fn Step.depends_on_rate(self) -> Bool {
   derivative(@sample, @applied) != 0.0 or (@passing?.offset() else 0.0) != 0.0
 }
 
-// If the rate had no part in the output, this mustn't work it out again. Rounding could take it
-// just off a limit that it had reached.
+// The output if the reading were steady. If the rate had no part in it, it mustn't be worked out
+// again, since rounding could take it just off a limit that it had reached.
 fn Step.steady_output(self, limits: Limits) -> F64 {
   if not @depends_on_rate() { return @command.output }
   limits.apply(@anchor.demand(@steady_sum(@applied)))
