@@ -97,6 +97,16 @@ pub fn Controller.new(
 ) -> Controller fails Refusal {
   claim succeeds == (-1e100 <= low < high <= 1e100)
   claim if succeeds { result.limits.low == low and result.limits.high == high }
+  claim if succeeds {
+    identical(result.schedule, old schedule) and identical(result.options, options)
+  }
+
+  claim if succeeds {
+    result.mode is :automatic
+      and result.latest is none
+      and not result.is_retuned
+      and result.accepted == 0
+  }
 
   if not is_bounded(low) or not is_bounded(high) { fail :bad_number }
   if low >= high { fail :empty_limits }
@@ -121,6 +131,7 @@ pub fn Controller.update(edit self, reading: Reading) -> Command fails Refusal {
   }
 
   claim identical(@schedule, old @schedule) and identical(@limits, old @limits)
+  claim identical(@options, old @options)
   claim if succeeds { scheduling.is_spanned_by(result.gains, @schedule.points) }
   claim if succeeds { @limits.low <= result.output <= @limits.high }
   claim if succeeds and (old self).last_command() is some(before) {
@@ -140,6 +151,12 @@ pub fn Controller.update(edit self, reading: Reading) -> Command fails Refusal {
       and @latest is some(after)
       and law.is_at_rest(before.step.sample, after.step.sample, result.gains) {
     result.output == before.step.command.output
+  }
+
+  // A retune puts the new kp into effect on the next reading, and is then done with.
+  claim if succeeds { not @is_retuned }
+  claim if succeeds and old @is_retuned and @latest is some(after) {
+    after.step.applied.kp == result.gains.kp
   }
 
   // A manual output is obeyed, up to and including the first command after manual mode.
@@ -226,12 +243,16 @@ fn Controller.rate_at(self, reading: Reading) -> Finite {
 pub fn Controller.retune(edit self, conditions: [F64], gains: Gains) fails Refusal {
   claim succeeds == (scheduling.are_bounded(gains) and (old @schedule).find(conditions) is not none)
   claim if fails { identical(self, old self) }
-  claim identical(self, Controller { ..old self, schedule: @schedule, is_retuned: @is_retuned })
+  claim if succeeds {
+    identical(self, Controller { ..old self, schedule: @schedule, is_retuned: true })
+  }
+
+  claim @schedule.points.size == (old @schedule).points.size
   claim if succeeds {
     every at, point in (old @schedule).points {
       identical(
-        @schedule.points[at].gains,
-        if at == (old @schedule).find(conditions) { gains } else { point.gains },
+        @schedule.points[at],
+        if at == (old @schedule).find(conditions) { GridPoint { ..point, gains } } else { point },
       )
     }
   }

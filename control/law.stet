@@ -106,6 +106,7 @@ pub fn next(
   fade: Duration? = none,
 ) -> Step {
   claim has_no_windup(last.command, result.command, limits)
+  claim if last.applied.kp == gains.kp { result.applied.kp == gains.kp }
 
   // Whatever the gains were and are, only a new sample or accumulating error moves the output.
   claim if fade is none
@@ -182,6 +183,7 @@ pub fn retuned(last: Step, gains: Gains, limits: Limits) -> Step {
 // is related to the reading, noise makes those offsets add up in one direction (tests/noise.tests).
 fn ease(applied: F64, scheduled: F64, before: Finite, after: Finite) -> F64 {
   claim if before == after { identical(result, applied) }
+  claim if applied == scheduled and scheduled.is_finite() { result == scheduled }
 
   if before == after { return applied }
   if (before < 0.0) != (after < 0.0) { return scheduled }

@@ -85,3 +85,13 @@ test "after a move across the grid, the old gains are gone once the error has cr
     expect feed(edit controller, (second + 1) * 1s, target, 0.0, 10.0).parts.offset == offset
   }
 }
+
+test "a retune is made up for once, so a later move across the grid leaves nothing lasting" {
+  var controller = Controller(two_loads(), -100.0, 100.0)
+  _ = feed(edit controller, 0s, 8.0, 0.0, 0.0)
+  controller.retune([0.0], Gains { kp: 2.0 })
+  expect controller.retune([5.0], Gains { kp: 9.0 }) fails :no_such_point
+  for second, (target, load, offset) in [(8.0, 0.0, -8.0), (8.0, 10.0, -16.0), (0.0, 10.0, -8.0)] {
+    expect feed(edit controller, (second + 1) * 1s, target, 0.0, load).parts.offset == offset
+  }
+}
