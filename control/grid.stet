@@ -3,8 +3,13 @@
 
 import ./number { Bounded }
 
+part proofs/grid
+
 // The values of one condition at which the grid has points, in rising order.
 pub type Axis { pub readonly marks: List<Bounded> } where marks.size > 0
+  claim every low in 0..@marks.size {
+    every high in low + 1..@marks.size { @marks[low] < @marks[high] }
+  }
 
 // A place on an axis, which is `fraction` of the way from mark number `mark` to the next.
 pub data Position { mark: Size, fraction: F64 }
@@ -12,6 +17,8 @@ pub data Position { mark: Size, fraction: F64 }
 // Makes an axis of some values, which may be in any order and may repeat.
 pub fn Axis.new(take values: List<Bounded>) -> Axis {
   require values.size > 0
+
+  claim every value in old values { result.marks.has(value) }
 
   values.sort_by(value => value)
   values.dedup()
@@ -53,10 +60,27 @@ pub fn nearest_point(axes: [Axis], conditions: [F64]) -> Size {
 // Returns the first point of the grid that isn't in `points`, which are sorted and all different.
 // It doesn't work out the grid's size, since for scattered points that may not fit in an Int.
 pub fn first_gap(axes: [Axis], points: [List<F64>]) -> List<F64>? {
+  claim if result is none {
+    point_count(axes, axes.size) <= points.size
+      and every point in 0..point_count(axes, axes.size) { is_point(axes, point, points[point]) }
+  }
+
   var marks = List<Size>.filled(axes.size, 0)
-  for point in points {
+  proof first_marks(axes, axes.size)
+  for number, point in points {
+    invariant number < point_count(axes, axes.size) and marks.size == axes.size
+    invariant every at, mark in marks { mark == marks_of(axes, axes.size, number)[at] }
+    invariant every earlier in 0..number { is_point(axes, earlier, points[earlier]) }
+
     if point != conditions_at(axes, marks) { break }
-    if not advance(axes, edit marks) { return none }
+    prove is_point(axes, number, point)
+    spec before = marks
+    if not advance(axes, edit marks) {
+      proof last_marks(axes, axes.size, number)
+      return none
+    }
+
+    proof next_marks(axes, axes.size, number, before, marks)
   }
 
   conditions_at(axes, marks)
@@ -64,9 +88,26 @@ pub fn first_gap(axes: [Axis], points: [List<F64>]) -> List<F64>? {
 
 // Moves on to the next point, like an odometer. Returns false if that was the last.
 fn advance(axes: [Axis], edit marks: [Size]) -> Bool {
+  proved require marks.size == axes.size
+
+  claim if result {
+    any at in 0..axes.size { turns_at(axes, axes.size, at, old marks, marks) }
+  } else {
+    every at, axis in axes { (old marks)[at] + 1 >= axis.marks.size }
+  }
+
   for at, axis in reverse axes {
+    invariant every i in 0..at { marks[i] == (old marks)[i] }
+    invariant every i in at..axes.size {
+      marks[i] == 0 and (old marks)[i] + 1 >= axes[i].marks.size
+    }
+
     marks[at] += 1
-    if marks[at] < axis.marks.size { return true }
+    if marks[at] < axis.marks.size {
+      prove turns_at(axes, axes.size, at, old marks, marks)
+      return true
+    }
+
     marks[at] = 0
   }
 
@@ -75,4 +116,29 @@ fn advance(axes: [Axis], edit marks: [Size]) -> Bool {
 
 fn conditions_at(axes: [Axis], marks: [Size]) -> List<F64> {
   List.filled_by(axes.size, at => F64(axes[at].marks[marks[at]]))
+}
+
+// How many points there are in the grid of the first `count` axes.
+pub spec fn point_count(axes: [Axis], count: Int) -> Int {
+  claim result >= 1
+
+  if 0 < count <= axes.size { point_count(axes, count - 1) * axes[count - 1].marks.size } else { 1 }
+}
+
+// The numbers of a point's marks, in the grid of the first `count` axes.
+pub spec fn marks_of(axes: [Axis], count: Int, point: Int) -> [Int] {
+  claim if 0 <= count <= axes.size {
+    result.size == count and every at in 0..count { 0 <= result[at] < axes[at].marks.size }
+  }
+
+  if not (0 < count <= axes.size) { return [] }
+  size = axes[count - 1].marks.size
+  marks_of(axes, count - 1, point.floor_div(size)) + [point.floor_mod(size)]
+}
+
+// Whether these are the conditions of the grid's point with this number.
+pub spec fn is_point(axes: [Axis], point: Int, conditions: [F64]) -> Bool {
+  conditions.size == axes.size and every at, axis in axes {
+    conditions[at] == axis.marks[marks_of(axes, axes.size, point)[at]]
+  }
 }

@@ -3,6 +3,8 @@
 import ./grid { Axis }
 import ./number { Bounded, is_bounded }
 
+part proofs/schedule
+
 // The multipliers of the error (kp), of its total over time in seconds (ki), and of the reading's
 // change per second (kd). Make them negative if more output lowers the reading, as in a cooler.
 pub data Gains { kp: F64, ki: F64 = 0.0, kd: F64 = 0.0 }
@@ -37,6 +39,9 @@ ScheduleError is Shown {
 // Gains for every point of a grid. The points are sorted by their conditions.
 pub type Schedule { axes: List<Axis>, pub readonly points: List<GridPoint> }
   claim every point in @points { are_bounded(point.gains) }
+  // The points fill the grid, with no gap or repeat, and each is where the grid's numbering says.
+  claim @points.size == grid.point_count(@axes, @axes.size)
+  claim every at, point in @points { grid.is_point(@axes, at, point.conditions) }
 
 // Makes a schedule of points in any order. They have to fill a grid, with one point for every
 // combination of the values that they use. A single point with no conditions gives fixed gains.
@@ -46,19 +51,60 @@ pub fn Schedule.new(take points: List<GridPoint>) -> Schedule fails ScheduleErro
   if points.is_empty() { fail :no_points }
   condition_count = points[0].conditions.size
   for at, point in points {
+    invariant every earlier in points[..at] { is_usable(earlier, condition_count) }
+
     if point.conditions.size != condition_count { fail :wrong_condition_count(at) }
     if not point.conditions.all(is_bounded) or not are_bounded(point.gains) { fail :bad_number(at) }
   }
 
+  sort_by_conditions(edit points, condition_count)
+  axes = axes_of(points.map(point => copy point.conditions), condition_count)
+  Schedule { axes, points }
+}
+
+fn sort_by_conditions(edit points: List<GridPoint>, condition_count: Size) {
+  proved require every point in points { is_usable(point, condition_count) }
+
+  claim is_permutation(points, old points)
+  claim every point in points { is_usable(point, condition_count) }
+  claim every at in 1..points.size { not (points[at].conditions < points[at - 1].conditions) }
+
+  proof can_be_sorted(points, condition_count)
   points.sort_with((a, b) => a.conditions < b.conditions)
-  places = points.map(point => copy point.conditions)
+}
+
+// Returns the axes of the grid that these sorted places fill.
+fn axes_of(places: [List<F64>], condition_count: Size) -> List<Axis> fails ScheduleError {
+  proved require every place in places { place.size == condition_count }
+  proved require every at in 1..places.size { not (places[at] < places[at - 1]) }
+
+  claim if succeeds { places.size == grid.point_count(result, result.size) }
+  claim if succeeds {
+    every at, place in places { grid.is_point(result, at, place) }
+  }
+
   for at in 1..places.size {
+    invariant every earlier in 1..at { places[earlier - 1] != places[earlier] }
+
     if places[at - 1] == places[at] { fail :duplicate_point(places[at]) }
   }
 
-  axes = List.filled_by(condition_count, at => Axis(places.map(place => Bounded(place[at]))))
+  axes = List.filled_by(condition_count, at => axis_of(places, at))
   if grid.first_gap(axes, places) is some(gap) { fail :missing_point(gap) }
-  Schedule { axes, points }
+  prove every place in places {
+    every at, axis in axes { axis.marks.has(place[at]) }
+  }
+
+  proof grid.none_left_over(axes, places)
+  axes
+}
+
+fn axis_of(places: [List<F64>], condition: Size) -> Axis {
+  claim every place in places {
+    condition < place.size and result.marks.has(place[condition])
+  }
+
+  Axis(places.map(place => Bounded(place[condition])))
 }
 
 // How many conditions each point has.

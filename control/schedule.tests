@@ -49,6 +49,19 @@ fn refusal(points: [GridPoint]) -> Text {
   "accepted"
 }
 
+test "a table is accepted exactly when it has each combination of its values once" {
+  // Each of six places is given 0, 1 or 2 times, by a digit of `choice` in base 3.
+  for choice in 1..729 {
+    var places = List<(F64, F64)>()
+    for at in reverse 0..6 {
+      for _ in 0..choice / Int(3).pow(at) % 3 { places.push((F64(at % 3), F64(at / 3))) }
+    }
+
+    is_full = places.all(a => places.all(b => places.count(place => place == (a.0, b.1)) == 1))
+    expect (refusal(places.map(((x, y)) => point([x, y], 1.0))) == "accepted") == is_full
+  }
+}
+
 test "scattered points are refused, however large a grid they imply" {
   points = List.filled_by(50, at => point(List.filled(50, F64(at)), 1.0))
   expect Schedule(points) fails :missing_point(_)

@@ -1,0 +1,110 @@
+// Lemmas about how the grid's points are numbered.
+
+part of grid
+
+proof fn first_marks(axes: [Axis], count: Int) {
+  require 0 <= count <= axes.size
+
+  claim every mark in marks_of(axes, count, 0) { mark == 0 }
+
+  if count > 0 { first_marks(axes, count - 1) }
+}
+
+// The last point is the one that has the last mark of every axis.
+proof fn last_marks(axes: [Axis], count: Int, point: Int) {
+  require 0 <= count <= axes.size, 0 <= point < point_count(axes, count)
+
+  claim (point + 1 == point_count(axes, count))
+    == every at in 0..count { marks_of(axes, count, point)[at] + 1 == axes[at].marks.size }
+
+  if count > 0 {
+    size = axes[count - 1].marks.size
+    last_marks(axes, count - 1, point.floor_div(size))
+    one_more_axis(axes, count - 1, point.floor_div(size), point.floor_mod(size))
+    prove (point + 1 == point_count(axes, count))
+      == (point.floor_div(size) + 1 == point_count(axes, count - 1)
+        and point.floor_mod(size) + 1 == size)
+    prove every at in 0..count - 1 {
+      marks_of(axes, count, point)[at] == marks_of(axes, count - 1, point.floor_div(size))[at]
+    }
+  }
+}
+
+pub proof fn one_more_axis(axes: [Axis], count: Int, block: Int, mark: Int) {
+  require 0 <= count < axes.size, 0 <= mark < axes[count].marks.size
+  require 0 <= block < point_count(axes, count)
+
+  spec point = block * axes[count].marks.size + mark
+
+  claim 0 <= point < point_count(axes, count + 1)
+  claim marks_of(axes, count + 1, point) == marks_of(axes, count, block) + [mark]
+
+  prove point.floor_div(axes[count].marks.size) == block
+  prove point.floor_mod(axes[count].marks.size) == mark
+}
+
+// Whether an odometer's wheel number `wheel` has moved on, and those after it have wrapped around.
+spec fn turns_at(axes: [Axis], count: Int, wheel: Int, before: [Size], after: [Size]) -> Bool {
+  0 <= wheel < count <= axes.size
+    and before.size == axes.size
+    and after.size == axes.size
+    and (every at in 0..wheel { after[at] == before[at] })
+    and before[wheel] + 1 == after[wheel] < axes[wheel].marks.size
+    and (every at in wheel + 1..count { after[at] == 0 and before[at] + 1 >= axes[at].marks.size })
+}
+
+proof fn next_marks(axes: [Axis], count: Int, point: Int, before: [Size], after: [Size]) {
+  require 0 <= count <= axes.size, 0 <= point < point_count(axes, count)
+  require before.size == axes.size, after.size == axes.size
+  require every at in 0..count { before[at] == marks_of(axes, count, point)[at] }
+  require any wheel in 0..count { turns_at(axes, count, wheel, before, after) }
+
+  claim point + 1 < point_count(axes, count)
+  claim every at in 0..count { after[at] == marks_of(axes, count, point + 1)[at] }
+
+  size = axes[count - 1].marks.size
+  (block, mark) = (point.floor_div(size), point.floor_mod(size))
+  one_more_axis(axes, count - 1, block, mark)
+  if mark + 1 < size {
+    prove turns_at(axes, count, count - 1, before, after)
+    one_more_axis(axes, count - 1, block, mark + 1)
+  } else {
+    prove every wheel in 0..count {
+      if turns_at(axes, count, wheel, before, after) {
+        turns_at(axes, count - 1, wheel, before, after)
+      }
+    }
+
+    next_marks(axes, count - 1, block, before, after)
+    one_more_axis(axes, count - 1, block + 1, 0)
+    prove point + 1 == (block + 1) * size
+  }
+}
+
+// No point that's made of the axes' marks can be sorted after the grid's last one.
+pub proof fn none_left_over(axes: [Axis], points: [List<F64>]) {
+  spec count = point_count(axes, axes.size)
+
+  require count <= points.size, is_point(axes, count - 1, points[count - 1])
+  require every point in points {
+    point.size == axes.size and every at, axis in axes { axis.marks.has(point[at]) }
+  }
+
+  require every at in 1..points.size {
+    points[at - 1] != points[at] and not (points[at] < points[at - 1])
+  }
+
+  claim points.size == count
+
+  last_marks(axes, axes.size, count - 1)
+  if points.size > count {
+    prove every at in 0..axes.size { points[count][at] <= points[count - 1][at] }
+    sorts_no_later(points[count], points[count - 1])
+  }
+}
+
+proof fn sorts_no_later(a: [F64], b: [F64]) {
+  require a.size == b.size, every at in 0..a.size { a[at] <= b[at] }
+
+  claim a == b or a < b
+}

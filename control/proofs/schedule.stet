@@ -1,0 +1,44 @@
+// Lemmas about a schedule's points.
+
+part of schedule
+
+spec fn is_usable(point: GridPoint, condition_count: Int) -> Bool {
+  point.conditions.size == condition_count
+    and (every value in point.conditions { -1e100 <= value <= 1e100 })
+    and are_bounded(point.gains)
+}
+
+// With no NaN among them, conditions are in a proper order.
+proof fn can_be_sorted(points: [GridPoint], condition_count: Int) {
+  require every point in points { is_usable(point, condition_count) }
+
+  claim is_strict_weak_order(points, (a, b) => a.conditions < b.conditions)
+
+  prove every a in points {
+    every b in points {
+      not (a.conditions < b.conditions and b.conditions < a.conditions)
+    }
+  } by {
+    are_ordered(a.conditions, b.conditions, b.conditions)
+  }
+
+  prove every a in points {
+    every b in points {
+      every c in points {
+        not (a.conditions < c.conditions)
+          or a.conditions < b.conditions
+          or b.conditions < c.conditions
+      }
+    }
+  } by {
+    are_ordered(a.conditions, b.conditions, c.conditions)
+  }
+}
+
+proof fn are_ordered(a: [F64], b: [F64], c: [F64]) {
+  require a.size == b.size, a.size == c.size
+  require every x in a { x == x }, every x in b { x == x }, every x in c { x == x }
+
+  claim not (a < b and b < a)
+  claim not (a < c) or a < b or b < c
+}
