@@ -133,6 +133,16 @@ pub fn Controller.update(edit self, reading: Reading) -> Command fails Refusal {
   claim identical(@schedule, old @schedule) and identical(@limits, old @limits)
   claim identical(@options, old @options)
   claim if succeeds { scheduling.is_spanned_by(result.gains, @schedule.points) }
+  claim if succeeds {
+    scheduling.is_spanned_by_neighbors(result.gains, @schedule.points, reading.conditions)
+  }
+
+  claim if succeeds {
+    every point in @schedule.points {
+      if point.conditions == reading.conditions { result.gains == point.gains }
+    }
+  }
+
   claim if succeeds { @limits.low <= result.output <= @limits.high }
   claim if succeeds and (old self).last_command() is some(before) {
     law.has_no_windup(before, result, @limits)

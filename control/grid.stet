@@ -29,6 +29,8 @@ pub fn Axis.new(take values: List<Bounded>) -> Axis {
 pub fn Axis.locate(self, value: Bounded) -> Position {
   claim result.mark < @marks.size
   claim result.fraction == 0.0 or result.mark + 1 < @marks.size
+  claim @is_beside(result.mark, value)
+  claim if result.fraction > 0.0 { @is_beside(result.mark + 1, value) }
 
   above = @marks.partition_point(mark => mark <= value)
   if above == 0 { return Position { mark: 0, fraction: 0.0 } }
@@ -141,4 +143,25 @@ pub spec fn is_point(axes: [Axis], point: Int, conditions: [F64]) -> Bool {
   conditions.size == axes.size and every at, axis in axes {
     conditions[at] == axis.marks[marks_of(axes, axes.size, point)[at]]
   }
+}
+
+// Whether no other mark is at the value, or between it and mark number `mark`.
+pub spec fn Axis.is_beside(self, mark: Int, value: F64) -> Bool {
+  0 <= mark < @marks.size
+    and every other in @marks { not is_on_the_way(@marks[mark], other, value) }
+}
+
+// Whether you would reach `other` in going from `start` to `end`.
+pub spec fn is_on_the_way(start: F64, other: F64, end: F64) -> Bool {
+  start < other <= end or end <= other < start
+}
+
+// Whether a point of the grid of the first `count` axes is beside the conditions on each of them.
+pub spec fn is_corner(axes: [Axis], count: Int, point: Int, conditions: [F64]) -> Bool {
+  0 <= count <= axes.size
+    and conditions.size == axes.size
+    and 0 <= point < point_count(axes, count)
+    and every at in 0..count {
+      axes[at].is_beside(marks_of(axes, count, point)[at], conditions[at])
+    }
 }

@@ -142,7 +142,13 @@ pub fn Schedule.gains_at(self, conditions: [F64]) -> Gains {
   require @accepts(conditions)
 
   claim is_spanned_by(result, @points)
+  claim is_spanned_by_neighbors(result, @points, conditions)
+  claim every point in @points {
+    if point.conditions == conditions { result == point.gains }
+  }
 
+  proof corners_are_neighbors(self, conditions)
+  proof a_point_is_its_only_corner(self, conditions)
   @blend(conditions, 0, 0)
 }
 
@@ -151,11 +157,20 @@ pub fn Schedule.gains_at(self, conditions: [F64]) -> Gains {
 fn Schedule.blend(self, conditions: [F64], from: Size, block: Size) -> Gains {
   decreases @axes.size - from
 
-  claim is_spanned_by(result, @points)
+  proved require grid.is_corner(@axes, from, block, conditions)
+
+  claim @is_spanned_by_corners(result, conditions)
 
   var point = block
   for at in from..@axes.size {
+    invariant grid.is_corner(@axes, at, point, conditions)
+
     position = @axes[at].locate(conditions[at])
+    proof grid.one_more_corner(@axes, at, point, position.mark, conditions)
+    proof if position.fraction > 0.0 {
+      grid.one_more_corner(@axes, at, point, position.mark + 1, conditions)
+    }
+
     point = point * @axes[at].marks.size + position.mark
     if position.fraction > 0.0 {
       // allow(deep-input): each level at least halves the points that are left to choose from.
@@ -187,4 +202,39 @@ pub spec fn is_spanned_by(gains: Gains, points: [GridPoint]) -> Bool {
     and (any point in points { gains.ki <= point.gains.ki })
     and (any point in points { gains.kd >= point.gains.kd })
     and (any point in points { gains.kd <= point.gains.kd })
+}
+
+// The same, of just the points that are neighbors of these conditions.
+pub spec fn is_spanned_by_neighbors(gains: Gains, points: [GridPoint], conditions: [F64]) -> Bool {
+  (any point in points {
+    is_neighbor(point, points, conditions) and gains.kp >= point.gains.kp
+  })
+    and (any point in points {
+      is_neighbor(point, points, conditions) and gains.kp <= point.gains.kp
+    })
+    and (any point in points {
+      is_neighbor(point, points, conditions) and gains.ki >= point.gains.ki
+    })
+    and (any point in points {
+      is_neighbor(point, points, conditions) and gains.ki <= point.gains.ki
+    })
+    and (any point in points {
+      is_neighbor(point, points, conditions) and gains.kd >= point.gains.kd
+    })
+    and (any point in points {
+      is_neighbor(point, points, conditions) and gains.kd <= point.gains.kd
+    })
+}
+
+// Whether no other point is passed or reached, in any one condition, in going from this point to
+// these conditions. Those are the corners of the cell that the conditions are in, or on a line of
+// the grid or beyond its edge, just the ones on that line or edge.
+pub spec fn is_neighbor(point: GridPoint, points: [GridPoint], conditions: [F64]) -> Bool {
+  opaque
+
+  point.conditions.size == conditions.size and every other in points {
+    other.conditions.size == conditions.size and every at, value in conditions {
+      not grid.is_on_the_way(point.conditions[at], other.conditions[at], value)
+    }
+  }
 }

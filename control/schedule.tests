@@ -94,3 +94,19 @@ test "each grid point has exactly its own gains, and is in its own region" {
     expect schedule.region_of(given.conditions) == at
   }
 }
+
+test "a point's gains reach no further than the cells that it's a corner of" {
+  for loud in 0..16 {
+    schedule = Schedule(List.filled_by(16, at => {
+      point([F64(at / 4), F64(at % 4)], if at == loud { 1e100 } else { 1.0 })
+    }))
+
+    for x in -2..=8 {
+      for y in -2..=8 {
+        is_near =
+          (x.clamp(0, 6) - loud / 4 * 2).abs() < 2 and (y.clamp(0, 6) - loud % 4 * 2).abs() < 2
+        expect (schedule.gains_at([F64(x) / 2.0, F64(y) / 2.0]).kp != 1.0) == is_near
+      }
+    }
+  }
+}

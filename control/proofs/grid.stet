@@ -108,3 +108,38 @@ proof fn sorts_no_later(a: [F64], b: [F64]) {
 
   claim a == b or a < b
 }
+
+pub proof fn one_more_corner(axes: [Axis], count: Int, block: Int, mark: Int, conditions: [F64]) {
+  require count < axes.size, is_corner(axes, count, block, conditions)
+  require axes[count].is_beside(mark, conditions[count])
+
+  claim is_corner(axes, count + 1, block * axes[count].marks.size + mark, conditions)
+
+  one_more_axis(axes, count, block, mark)
+}
+
+// No two points have the same marks.
+pub proof fn marks_differ(axes: [Axis], count: Int, a: Int, b: Int) {
+  require 0 <= count <= axes.size,
+    0 <= a < point_count(axes, count),
+    0 <= b < point_count(axes, count)
+  require every at in 0..count { marks_of(axes, count, a)[at] == marks_of(axes, count, b)[at] }
+
+  claim a == b
+
+  if count > 0 {
+    size = axes[count - 1].marks.size
+    one_more_axis(axes, count - 1, a.floor_div(size), a.floor_mod(size))
+    one_more_axis(axes, count - 1, b.floor_div(size), b.floor_mod(size))
+    prove marks_of(axes, count, a)[count - 1] == marks_of(axes, count, b)[count - 1]
+    prove every at in 0..count - 1 {
+      marks_of(axes, count - 1, a.floor_div(size))[at] == marks_of(axes, count, a)[at]
+    }
+
+    prove every at in 0..count - 1 {
+      marks_of(axes, count - 1, b.floor_div(size))[at] == marks_of(axes, count, b)[at]
+    }
+
+    marks_differ(axes, count - 1, a.floor_div(size), b.floor_div(size))
+  }
+}

@@ -42,3 +42,36 @@ proof fn are_ordered(a: [F64], b: [F64], c: [F64]) {
   claim not (a < b and b < a)
   claim not (a < c) or a < b or b < c
 }
+
+spec fn Schedule.has_corner(self, point: Int, conditions: [F64]) -> Bool {
+  grid.is_corner(@axes, @axes.size, point, conditions)
+}
+
+spec fn Schedule.is_spanned_by_corners(self, gains: Gains, conditions: [F64]) -> Bool {
+  (any at, point in @points { @has_corner(at, conditions) and gains.kp >= point.gains.kp })
+    and (any at, point in @points { @has_corner(at, conditions) and gains.kp <= point.gains.kp })
+    and (any at, point in @points { @has_corner(at, conditions) and gains.ki >= point.gains.ki })
+    and (any at, point in @points { @has_corner(at, conditions) and gains.ki <= point.gains.ki })
+    and (any at, point in @points { @has_corner(at, conditions) and gains.kd >= point.gains.kd })
+    and (any at, point in @points { @has_corner(at, conditions) and gains.kd <= point.gains.kd })
+}
+
+proof fn corners_are_neighbors(schedule: Schedule, conditions: [F64]) {
+  claim every at, point in schedule.points {
+    if schedule.has_corner(at, conditions) { is_neighbor(point, schedule.points, conditions) }
+  }
+}
+
+proof fn a_point_is_its_only_corner(schedule: Schedule, conditions: [F64]) {
+  claim every at, point in schedule.points {
+    every corner in 0..schedule.points.size {
+      if point.conditions == conditions and schedule.has_corner(corner, conditions) { corner == at }
+    }
+  } by {
+    prove every k, axis in schedule.axes {
+      axis.marks[grid.marks_of(schedule.axes, schedule.axes.size, at)[k]] == conditions[k]
+    }
+
+    grid.marks_differ(schedule.axes, schedule.axes.size, at, corner)
+  }
+}
