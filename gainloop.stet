@@ -209,6 +209,15 @@ pub fn Controller.update(edit self, reading: Reading) -> Command fails Refusal {
     }
   }
 
+  claim if succeeds {
+    every region, point in @schedule.points {
+      if @tallies[region].readings != (old @tallies)[region].readings {
+        scheduling.is_neighbor(point, @schedule.points, reading.conditions)
+          and scheduling.is_nearest(point, @schedule.points, reading.conditions)
+      }
+    }
+  }
+
   if @refusal(reading) is some(reason) { fail reason }
   step = @step_for(reading, @schedule.gains_at(reading.conditions))
   @latest = Latest { time: reading.time, measured: reading.measured, step }
@@ -251,7 +260,10 @@ fn Controller.rate_at(self, reading: Reading) -> Finite {
 
 // Changes the gains at one grid point. The next command carries on from the last one's output.
 pub fn Controller.retune(edit self, conditions: [F64], gains: Gains) fails Refusal {
-  claim succeeds == (scheduling.are_bounded(gains) and (old @schedule).find(conditions) is not none)
+  claim succeeds
+    == (scheduling.are_bounded(gains)
+      and any point in (old @schedule).points { point.conditions == conditions })
+
   claim if fails { identical(self, old self) }
   claim if succeeds {
     identical(self, Controller { ..old self, schedule: @schedule, is_retuned: true })
@@ -262,7 +274,7 @@ pub fn Controller.retune(edit self, conditions: [F64], gains: Gains) fails Refus
     every at, point in (old @schedule).points {
       identical(
         @schedule.points[at],
-        if at == (old @schedule).find(conditions) { GridPoint { ..point, gains } } else { point },
+        if point.conditions == conditions { GridPoint { ..point, gains } } else { point },
       )
     }
   }
@@ -308,6 +320,7 @@ pub fn Controller.last_command(self) -> Command? { (try @latest).step.command }
 pub fn Controller.regions(self) -> List<Region> {
   claim result.size == @tallies.size
   claim every at, region in result { region.readings == @tallies[at].readings }
+  claim every at, region in result { identical(region.point, @schedule.points[at]) }
   claim result.sum(region => region.readings) == @accepted
 
   var regions = List<Region>()

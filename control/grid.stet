@@ -31,17 +31,21 @@ pub fn Axis.locate(self, value: Bounded) -> Position {
   claim result.fraction == 0.0 or result.mark + 1 < @marks.size
   claim @is_beside(result.mark, value)
   claim if result.fraction > 0.0 { @is_beside(result.mark + 1, value) }
+  claim @is_nearest(if result.fraction < 0.5 { result.mark } else { result.mark + 1 }, value)
 
   above = @marks.partition_point(mark => mark <= value)
+  proof further_out(self, value)
   if above == 0 { return Position { mark: 0, fraction: 0.0 } }
   mark = above - 1
   if above == @marks.size { return Position { mark, fraction: 0.0 } }
+  proof half_way_decides(self, mark, value)
   Position { mark, fraction: (value - @marks[mark]) / (@marks[above] - @marks[mark]) }
 }
 
 // Returns the number of the nearest mark. A value that's halfway goes to the higher one.
 pub fn Axis.nearest(self, value: Bounded) -> Size {
   claim result < @marks.size
+  claim @is_beside(result, value) and @is_nearest(result, value)
 
   position = @locate(value)
   if position.fraction < 0.5 { position.mark } else { position.mark + 1 }
@@ -51,9 +55,22 @@ pub fn Axis.nearest(self, value: Bounded) -> Size {
 pub fn nearest_point(axes: [Axis], conditions: [F64]) -> Size {
   require conditions.size == axes.size
 
+  claim is_corner(axes, axes.size, result, conditions)
+  claim every at, axis in axes {
+    axis.is_nearest(marks_of(axes, axes.size, result)[at], conditions[at])
+  }
+
   var point: Size = 0
   for at, axis in axes {
-    point = point * axis.marks.size + axis.nearest(conditions[at])
+    invariant is_corner(axes, at, point, conditions)
+    invariant every i in 0..at {
+      axes[i].is_nearest(marks_of(axes, at, point)[i], conditions[i])
+    }
+
+    mark = axis.nearest(conditions[at])
+    proof one_more_axis(axes, at, point, mark)
+    proof one_more_corner(axes, at, point, mark, conditions)
+    point = point * axis.marks.size + mark
   }
 
   point
@@ -164,4 +181,18 @@ pub spec fn is_corner(axes: [Axis], count: Int, point: Int, conditions: [F64]) -
     and every at in 0..count {
       axes[at].is_beside(marks_of(axes, count, point)[at], conditions[at])
     }
+}
+
+// Whether no other mark is nearer to the value than mark number `mark`.
+pub spec fn Axis.is_nearest(self, mark: Int, value: F64) -> Bool {
+  0 <= mark < @marks.size and every other in @marks { is_as_near(@marks[mark], other, value) }
+}
+
+// Whether `chosen` is as near to the value as `other` is, to within rounding. This says nothing of
+// numbers beyond 1e25, where the prover can't follow the rounding.
+pub spec fn is_as_near(chosen: F64, other: F64, value: F64) -> Bool {
+  opaque
+
+  not (-1e25 <= chosen <= 1e25 and -1e25 <= other <= 1e25 and -1e25 <= value <= 1e25)
+    or (chosen - value).abs() <= (other - value).abs() * 1.000000000001 + 1e-20
 }

@@ -119,11 +119,28 @@ pub fn Schedule.accepts(self, conditions: [F64]) -> Bool {
 pub fn Schedule.region_of(self, conditions: [F64]) -> Size {
   require @accepts(conditions)
 
-  grid.nearest_point(@axes, conditions)
+  claim result < @points.size and is_nearest(@points[result], @points, conditions)
+  claim is_neighbor(@points[result], @points, conditions)
+  claim every at, point in @points {
+    if point.conditions == conditions { result == at }
+  }
+
+  proof corners_are_neighbors(self, conditions)
+  proof a_point_is_its_only_corner(self, conditions)
+  region = grid.nearest_point(@axes, conditions)
+  proof nearest_marks_make_the_nearest_point(self, region, conditions)
+  region
 }
 
 // Returns the position in `points` of the point that has exactly these conditions.
 pub fn Schedule.find(self, conditions: [F64]) -> Size? {
+  claim if result is some(at) { at < @points.size }
+  claim every at, point in @points { (result == at) == (point.conditions == conditions) }
+
+  prove every point in @points {
+    if point.conditions == conditions { @accepts(conditions) }
+  }
+
   if not @accepts(conditions) { return none }
   nearest = @region_of(conditions)
   if @points[nearest].conditions == conditions { nearest } else { none }
@@ -235,6 +252,15 @@ pub spec fn is_neighbor(point: GridPoint, points: [GridPoint], conditions: [F64]
   point.conditions.size == conditions.size and every other in points {
     other.conditions.size == conditions.size and every at, value in conditions {
       not grid.is_on_the_way(point.conditions[at], other.conditions[at], value)
+    }
+  }
+}
+
+// Whether no other point is nearer to these conditions in any one of them, to within rounding.
+pub spec fn is_nearest(point: GridPoint, points: [GridPoint], conditions: [F64]) -> Bool {
+  point.conditions.size == conditions.size and every other in points {
+    other.conditions.size == conditions.size and every at, value in conditions {
+      grid.is_as_near(point.conditions[at], other.conditions[at], value)
     }
   }
 }

@@ -110,3 +110,18 @@ test "a point's gains reach no further than the cells that it's a corner of" {
     }
   }
 }
+
+test "no point is nearer than the region's, at any scale, and a tie goes up" (x: i8, y: i8, z: i8) {
+  scale = F64(1.0).ldexp(each(-1060, 0, 320))
+  schedule = Schedule(
+    uneven_cube().points.map(given => point(given.conditions.map(value => value * scale), 1.0))
+  )
+  conditions = [F64(x) * scale, F64(y) * scale, F64(z) * scale]
+  chosen = schedule.points[schedule.region_of(conditions)].conditions
+  for other in schedule.points {
+    for at, value in conditions {
+      (mine, theirs) = ((chosen[at] - value).abs(), (other.conditions[at] - value).abs())
+      expect mine < theirs or (mine == theirs and chosen[at] >= other.conditions[at])
+    }
+  }
+}

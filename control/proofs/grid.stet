@@ -1,4 +1,4 @@
-// Lemmas about how the grid's points are numbered.
+// Lemmas about how the grid's points are numbered, and which of them is nearest.
 
 part of grid
 
@@ -141,5 +141,69 @@ pub proof fn marks_differ(axes: [Axis], count: Int, a: Int, b: Int) {
     }
 
     marks_differ(axes, count - 1, a.floor_div(size), b.floor_div(size))
+  }
+}
+
+proof fn further_out(axis: Axis, value: F64) {
+  claim if value <= axis.marks[0] { axis.is_nearest(0, value) } by {
+    prove every other in axis.marks { is_as_near(axis.marks[0], other, value) } by {
+      on_one_side(axis.marks[0], other, value)
+    }
+  }
+
+  claim if value >= axis.marks[axis.marks.size - 1] {
+    axis.is_nearest(axis.marks.size - 1, value)
+  } by {
+    prove every other in axis.marks {
+      is_as_near(axis.marks[axis.marks.size - 1], other, value)
+    } by {
+      on_one_side(axis.marks[axis.marks.size - 1], other, value)
+    }
+  }
+}
+
+proof fn half_way_decides(axis: Axis, mark: Int, value: F64) {
+  require 0 <= mark < axis.marks.size - 1, axis.marks[mark] <= value < axis.marks[mark + 1]
+
+  spec low = axis.marks[mark]
+  spec high = axis.marks[mark + 1]
+  spec is_low = (value - low) / (high - low) < 0.5
+
+  claim axis.is_nearest(if is_low { mark } else { mark + 1 }, value)
+
+  prove every other in axis.marks {
+    is_as_near(if is_low { low } else { high }, other, value)
+  } by {
+    prove other <= low or high <= other
+    on_one_side(low, other, value)
+    on_one_side(high, other, value)
+    on_both_sides(low, value, high, other)
+  }
+}
+
+proof fn on_one_side(chosen: F64, other: F64, value: F64) {
+  claim if value <= chosen <= other or other <= chosen <= value { is_as_near(chosen, other, value) }
+}
+
+proof fn on_both_sides(low: F64, value: F64, high: F64, other: F64) {
+  require low <= value < high
+
+  spec is_low = (value - low) / (high - low) < 0.5
+
+  claim if is_low and high <= other { is_as_near(low, other, value) }
+  claim if not is_low and other <= low { is_as_near(high, other, value) }
+
+  if -1e25 <= low and high <= 1e25 { half_way(low, value, high) }
+}
+
+proof fn half_way(low: F64, value: F64, high: F64) {
+  require -1e25 <= low <= value < high <= 1e25
+
+  claim if (value - low) / (high - low) < 0.5 {
+    value - low <= (high - value) * 1.0000000000001 + 1e-21
+  } else {
+    high - value <= (value - low) * 1.0000000000001 + 1e-21
+  } by {
+    cases high - low >= 1e-22
   }
 }

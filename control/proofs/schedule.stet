@@ -75,3 +75,38 @@ proof fn a_point_is_its_only_corner(schedule: Schedule, conditions: [F64]) {
     grid.marks_differ(schedule.axes, schedule.axes.size, at, corner)
   }
 }
+
+proof fn nearest_marks_make_the_nearest_point(schedule: Schedule, point: Int, conditions: [F64]) {
+  spec axes = schedule.axes
+
+  require 0 <= point < schedule.points.size, conditions.size == axes.size
+  require every at, axis in axes {
+    axis.is_nearest(grid.marks_of(axes, axes.size, point)[at], conditions[at])
+  }
+
+  claim is_nearest(schedule.points[point], schedule.points, conditions)
+
+  prove every number, other in schedule.points {
+    every at, value in conditions {
+      grid.is_as_near(schedule.points[point].conditions[at], other.conditions[at], value)
+    }
+  } by {
+    mine = axes[at].marks[grid.marks_of(axes, axes.size, point)[at]]
+    theirs = axes[at].marks[grid.marks_of(axes, axes.size, number)[at]]
+    prove grid.is_as_near(mine, theirs, value)
+    equal_is_as_near(
+      mine,
+      theirs,
+      schedule.points[point].conditions[at],
+      other.conditions[at],
+      value,
+    )
+  }
+}
+
+// Equal floats needn't be identical, since 0 equals -0.
+proof fn equal_is_as_near(chosen: F64, other: F64, same_chosen: F64, same_other: F64, value: F64) {
+  require chosen == same_chosen, other == same_other, grid.is_as_near(chosen, other, value)
+
+  claim grid.is_as_near(same_chosen, same_other, value)
+}
