@@ -4,6 +4,8 @@ import ./command { Command, Limits, Parts }
 import ./number { Finite }
 import ./schedule { Gains }
 
+part rules, proofs/law
+
 // What the law needs of a reading. `rate` is the reading's change per second. Using that and not
 // the error's keeps a new target from kicking the derivative part.
 pub data Sample { error: Finite, rate: Finite }
@@ -46,6 +48,19 @@ fn Anchor.cut_back(self, integral: Finite, a: Finite, b: Finite, limits: Limits)
 fn Anchor.faded(self, rest: F64, lag: Duration, elapsed: Duration) -> Anchor {
   kept = lag.float_seconds() / (lag.float_seconds() + elapsed.float_seconds())
   Anchor { output: rest + (@output - rest) * kept, sum: @sum * kept }
+}
+
+// Shrinks a passing offset by the square of the rate's proportion, like what `ease` holds back.
+fn Anchor.shrunk(self, before: Finite, after: Finite) -> Anchor? {
+  claim (result is none) == (after == 0.0 and before != 0.0)
+  claim if before == after { identical(result, some(self)) }
+
+  if before == after { return self }
+  if after == 0.0 { return none }
+  if (before < 0.0) != (after < 0.0) { return Anchor { output: 0.0, sum: 0.0 } }
+  if after.abs() > before.abs() { return self }
+  kept = (after.abs() / before.abs()).powi(2)
+  Anchor { output: @output * kept, sum: @sum * kept }
 }
 
 // A command, and what the next step needs to know of how it was reached.
@@ -120,9 +135,47 @@ pub fn next(
     result.command.output == lasting_output(last, limits)
   }
 
-  var anchor = anchor_for(last, limits)
-  passing = passing_for(last, anchor, sample.rate, limits)
+  advanced(carried(last, limits), sample, gains, elapsed, limits, fade)
+}
+
+// Returns the last step with the offsets to carry on with, which give exactly its output.
+pub fn carried(last: Step, limits: Limits) -> Step {
+  claim identical(result, Step { ..last, anchor: result.anchor, passing: result.passing })
+  claim (result.passing is none) == (last.passing is none)
+  claim if limits.contain(last.command.output) {
+    limits.apply(result.demand()) == last.command.output
+  }
+
+  claim if last.passing is not none {
+    lasting_output(result, limits) == lasting_output(last, limits)
+  }
+
+  anchor = anchor_for(last, limits)
+  Step { ..last, anchor, passing: passing_for(last, anchor, limits) }
+}
+
+// Moves on from a step whose offsets have been fitted to its output.
+fn advanced(
+  last: Step,
+  sample: Sample,
+  gains: Gains,
+  elapsed: Duration,
+  limits: Limits,
+  fade: Duration?,
+) -> Step {
+  claim has_no_windup(last.command, result.command, limits)
+  claim if last.applied.kp == gains.kp { result.applied.kp == gains.kp }
+  claim if fade is none and is_at_rest(last.sample, sample, gains) {
+    result.command.output == limits.apply(last.demand())
+  }
+
+  claim if fade is none and has_steadied(last.sample, sample, gains) {
+    result.command.output == lasting_output(last, limits)
+  }
+
+  var anchor = last.anchor
   if fade is some(lag) { anchor = anchor.faded(limits.resting_output(), lag, elapsed) }
+  passing = last.passing?.shrunk(last.sample.rate, sample.rate)
   applied = Gains {
     kp: ease(last.applied.kp, gains.kp, last.sample.error, sample.error),
     ki: gains.ki,
@@ -206,7 +259,7 @@ fn anchor_for(last: Step, limits: Limits) -> Anchor {
 
   integral = last.command.parts.integral
   sum = pid_sum(last.sample, last.applied, integral)
-  if passing_for(last, last.anchor, last.sample.rate, limits) is some(passing) {
+  if passing_for(last, last.anchor, limits) is some(passing) {
     // The rate mustn't cost the offset anything that it will need once the reading is steady.
     steady = last.steady_sum(last.applied)
     return last.anchor.cut_back(integral, passing.demand(sum), steady, limits)
@@ -215,13 +268,10 @@ fn anchor_for(last: Step, limits: Limits) -> Anchor {
   last.anchor.fitted(last.command.output, sum, limits).cut_back(integral, sum, sum, limits)
 }
 
-// Returns the passing offset for the new `rate`. It's first fitted to the last step's output, and
-// then shrinks by the square of the rate's proportion, as what `ease` holds back does.
-fn passing_for(last: Step, anchor: Anchor, rate: Finite, limits: Limits) -> Anchor? {
-  claim (result is none) == (last.passing is none or (rate == 0.0 and last.sample.rate != 0.0))
-  claim if rate == last.sample.rate
-      and limits.contain(last.command.output)
-      and result is some(same) {
+// Returns the passing offset with which `anchor` gives the last step's output.
+fn passing_for(last: Step, anchor: Anchor, limits: Limits) -> Anchor? {
+  claim (result is none) == (last.passing is none)
+  claim if limits.contain(last.command.output) and result is some(same) {
     limits.apply(
       same.demand(anchor.demand(pid_sum(last.sample, last.applied, last.command.parts.integral)))
     ) == last.command.output
@@ -229,11 +279,7 @@ fn passing_for(last: Step, anchor: Anchor, rate: Finite, limits: Limits) -> Anch
 
   earlier = try last.passing
   sum = pid_sum(last.sample, last.applied, last.command.parts.integral)
-  passing = earlier.fitted(last.command.output, anchor.demand(sum), limits)
-  if rate == last.sample.rate { return passing }
-  if rate == 0.0 { return none }
-  kept = (rate / last.sample.rate).clamp(0.0, 1.0).powi(2)
-  Anchor { output: passing.output * kept, sum: passing.sum * kept }
+  earlier.fitted(last.command.output, anchor.demand(sum), limits)
 }
 
 // Adds one reading's accumulated error to the demand. That may carry the demand up to a limit, or
@@ -277,32 +323,4 @@ fn step(
     passing,
     command: Command { output, demand, parts, error: sample.error, gains },
   }
-}
-
-// Whether the accumulated error hasn't moved toward a limit that the demand is beyond.
-pub spec fn has_no_windup(before: Command, after: Command, limits: Limits) -> Bool {
-  (after.demand <= limits.high or after.parts.integral <= before.parts.integral)
-    and (after.demand >= limits.low or after.parts.integral >= before.parts.integral)
-}
-
-// Whether the output has no reason to move: the sample is the same, and no error is accumulating.
-pub spec fn is_at_rest(before: Sample, after: Sample, gains: Gains) -> Bool {
-  identical(before, after) and (gains.ki == 0.0 or after.error == 0.0)
-}
-
-// Whether the only news is that the reading has stopped changing, and no error is accumulating.
-pub spec fn has_steadied(before: Sample, after: Sample, gains: Gains) -> Bool {
-  before.rate != 0.0 and is_at_rest(Sample { ..before, rate: 0.0 }, after, gains)
-}
-
-// The output from the step's error, integral and lasting offset, with nothing from its rate.
-pub spec fn lasting_output(last: Step, limits: Limits) -> F64 {
-  sum = last.applied.kp * last.sample.error + last.command.parts.integral
-  limits.apply(last.anchor.output + (sum - last.anchor.sum))
-}
-
-proof fn demand_rises(anchor: Anchor, low: Finite, high: Finite) {
-  require low <= high
-
-  claim anchor.output + (low - anchor.sum) <= anchor.output + (high - anchor.sum)
 }

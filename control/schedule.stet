@@ -213,6 +213,8 @@ fn mix(from: F64, to: F64, fraction: F64) -> Bounded {
 
 // Whether no gain is under all those of its kind in the table, or over them all.
 pub spec fn is_spanned_by(gains: Gains, points: [GridPoint]) -> Bool {
+  opaque
+
   (any point in points { gains.kp >= point.gains.kp })
     and (any point in points { gains.kp <= point.gains.kp })
     and (any point in points { gains.ki >= point.gains.ki })
@@ -223,6 +225,8 @@ pub spec fn is_spanned_by(gains: Gains, points: [GridPoint]) -> Bool {
 
 // The same, of just the points that are neighbors of these conditions.
 pub spec fn is_spanned_by_neighbors(gains: Gains, points: [GridPoint], conditions: [F64]) -> Bool {
+  opaque
+
   (any point in points {
     is_neighbor(point, points, conditions) and gains.kp >= point.gains.kp
   })
@@ -258,6 +262,8 @@ pub spec fn is_neighbor(point: GridPoint, points: [GridPoint], conditions: [F64]
 
 // Whether no other point is nearer to these conditions in any one of them, to within rounding.
 pub spec fn is_nearest(point: GridPoint, points: [GridPoint], conditions: [F64]) -> Bool {
+  opaque
+
   point.conditions.size == conditions.size and every other in points {
     other.conditions.size == conditions.size and every at, value in conditions {
       grid.is_as_near(point.conditions[at], other.conditions[at], value)
