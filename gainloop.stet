@@ -144,8 +144,29 @@ pub fn Controller.update(edit self, reading: Reading) -> Command fails Refusal {
   }
 
   claim if succeeds { @limits.low <= result.output <= @limits.high }
+  claim if succeeds {
+    result.output == result.demand.clamp(@limits.low, @limits.high)
+  }
+
+  // Neither the integral nor an offset grows against a limit.
   claim if succeeds and (old self).last_command() is some(before) {
     law.has_no_windup(before, result, @limits)
+  }
+
+  claim if succeeds
+      and old @mode is :automatic
+      and old @latest is some(before)
+      and @latest is some(after) {
+    tuned = if old @is_retuned {
+      law.retuned(before.step, result.gains, @limits)
+    } else {
+      before.step
+    }
+
+    start = law.carried(tuned, @limits)
+    (not old @is_retuned or law.offsets_have_no_windup(before.step, tuned, @limits))
+      and law.offsets_have_no_windup(tuned, start, @limits)
+      and if @options.offset_fade is none { identical(after.step.anchor, start.anchor) }
   }
 
   claim if succeeds and @latest is some(after) {

@@ -23,6 +23,8 @@ fn Anchor.offset(self) -> Finite { @output - @sum }
 // windup by another name.
 fn Anchor.fitted(self, output: Finite, sum: Finite, limits: Limits) -> Anchor {
   claim if limits.contain(output) { limits.apply(result.demand(sum)) == output }
+  claim if limits.contain(output) { offset_has_no_windup(self, result, sum, limits) }
+  claim identical(result, self) or result.demand(sum) == output
 
   if limits.apply(@demand(sum)) == output { self } else { Anchor { output, sum } }
 }
@@ -33,6 +35,8 @@ fn Anchor.fitted(self, output: Finite, sum: Finite, limits: Limits) -> Anchor {
 fn Anchor.cut_back(self, integral: Finite, a: Finite, b: Finite, limits: Limits) -> Anchor {
   claim limits.apply(result.demand(a)) == limits.apply(@demand(a))
   claim limits.apply(result.demand(b)) == limits.apply(@demand(b))
+  claim offset_has_no_windup(self, result, b, limits)
+  claim if limits.contain(@demand(a)) { identical(result, self) }
 
   (least, greatest) = (min(min(a, b), integral), max(max(a, b), integral))
   proof demand_rises(self, least, a)
@@ -121,7 +125,10 @@ pub fn next(
   fade: Duration? = none,
 ) -> Step {
   claim has_no_windup(last.command, result.command, limits)
+  claim result.command.output == limits.apply(result.command.demand)
   claim if last.applied.kp == gains.kp { result.applied.kp == gains.kp }
+
+  claim if fade is none { identical(result.anchor, carried(last, limits).anchor) }
 
   // Whatever the gains were and are, only a new sample or accumulating error moves the output.
   claim if fade is none
@@ -150,6 +157,8 @@ pub fn carried(last: Step, limits: Limits) -> Step {
     lasting_output(result, limits) == lasting_output(last, limits)
   }
 
+  claim if limits.contain(last.command.output) { offsets_have_no_windup(last, result, limits) }
+
   anchor = anchor_for(last, limits)
   Step { ..last, anchor, passing: passing_for(last, anchor, limits) }
 }
@@ -164,7 +173,9 @@ fn advanced(
   fade: Duration?,
 ) -> Step {
   claim has_no_windup(last.command, result.command, limits)
+  claim result.command.output == limits.apply(result.command.demand)
   claim if last.applied.kp == gains.kp { result.applied.kp == gains.kp }
+  claim if fade is none { identical(result.anchor, last.anchor) }
   claim if fade is none and is_at_rest(last.sample, sample, gains) {
     result.command.output == limits.apply(last.demand())
   }
@@ -221,6 +232,10 @@ pub fn retuned(last: Step, gains: Gains, limits: Limits) -> Step {
   claim identical(result.sample, last.sample)
     and (result.passing is none) == (last.sample.rate == 0.0)
 
+  claim identical(result.command, last.command)
+  claim identical(result.applied, Gains { ..gains, kd: last.applied.kd })
+  claim if limits.contain(last.command.output) { offsets_have_no_windup(last, result, limits) }
+
   Step {
     ..last,
     applied: Gains { ..gains, kd: last.applied.kd },
@@ -255,6 +270,10 @@ fn anchor_for(last: Step, limits: Limits) -> Anchor {
   claim if last.passing is not none {
     limits.apply(result.demand(last.steady_sum(last.applied)))
       == limits.apply(last.anchor.demand(last.steady_sum(last.applied)))
+  }
+
+  claim if limits.contain(last.command.output) {
+    offset_has_no_windup(last.anchor, result, last.lasting_sum(), limits)
   }
 
   integral = last.command.parts.integral

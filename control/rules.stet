@@ -24,9 +24,40 @@ pub spec fn lasting_output(last: Step, limits: Limits) -> F64 {
   limits.apply(last.anchor.output + (sum - last.anchor.sum))
 }
 
+// The step's proportional, derivative and integral terms, with the gains that were applied.
+pub spec fn Step.sum(self) -> F64 {
+  @applied.kp * @sample.error + -@applied.kd * @sample.rate + @command.parts.integral
+}
+
+// The sum that the lasting offset answers for. While there's a passing one, that has no rate in it.
+pub spec fn Step.lasting_sum(self) -> F64 {
+  if @passing is none { @sum() } else { @applied.kp * @sample.error + @command.parts.integral }
+}
+
 // The demand that the step's own sample, gains, integral and offsets give.
 pub spec fn Step.demand(self) -> F64 {
-  sum = @applied.kp * @sample.error + -@applied.kd * @sample.rate + @command.parts.integral
-  lasting = @anchor.output + (sum - @anchor.sum)
-  if @passing is some(passing) { passing.output + (lasting - passing.sum) } else { lasting }
+  lasting = @anchor.added_to(@sum())
+  if @passing is some(passing) { passing.added_to(lasting) } else { lasting }
+}
+
+pub spec fn Anchor.added_to(self, sum: F64) -> F64 { @output + (sum - @sum) }
+
+// Whether neither offset has been moved toward a limit that it then takes the demand beyond.
+// `after` is the step `before`, with the offsets that it has been given to carry on with.
+pub spec fn offsets_have_no_windup(before: Step, after: Step, limits: Limits) -> Bool {
+  opaque
+
+  offset_has_no_windup(before.anchor, after.anchor, after.lasting_sum(), limits)
+    and if after.passing is some(passing) {
+      earlier = before.passing else Anchor { output: 0.0, sum: 0.0 }
+      offset_has_no_windup(earlier, passing, after.anchor.added_to(after.sum()), limits)
+    }
+}
+
+// The two offsets are compared at the new one's own sum, which takes no rounding on its side.
+pub spec fn offset_has_no_windup(before: Anchor, after: Anchor, sum: F64, limits: Limits) -> Bool {
+  opaque
+
+  (after.added_to(sum) <= limits.high or after.output <= before.added_to(after.sum))
+    and (after.added_to(sum) >= limits.low or after.output >= before.added_to(after.sum))
 }

@@ -1,0 +1,43 @@
+// A heater that's held at a limit by a plant that doesn't respond, with a sensor that never
+// steadies.
+
+import gainloop { Controller, Gains, Options }
+import random
+import ./helpers { feed, two_loads }
+
+test "an hour at a limit stores nothing, however the gains change meanwhile" (seed: u64) {
+  side = each(1.0, -1.0)
+  options = Options { derivative_filter: each(0s, 2s), offset_fade: each(none, 30s) }
+  var controller = Controller(two_loads(), -100.0, 100.0, options), noise = random.new(seed)
+  for tick in 0..360 {
+    if tick % 50 == 9 {
+      controller.retune([0.0], Gains { kp: 1.0 + noise.float(), ki: 5.0, kd: 2.0 })
+    }
+
+    command = feed(edit controller, tick * 10s, 500.0 * side, noise.float(), noise.float() * 10.0)
+    expect command.output == 100.0 * side and command.parts.integral == 0.0
+  }
+
+  // With the error gone, all that's left is the derivative part.
+  expect feed(edit controller, 1h, 0.5, 0.5).output.abs() < 1.0
+}
+
+test "after a noisy handover, an offset still doesn't hold the output at a limit" (seed: u64) {
+  side = each(1.0, -1.0)
+  var controller =
+    Controller(two_loads(), -100.0, 100.0, Options { derivative_filter: each(0s, 2s) })
+  var noise = random.new(seed)
+  _ = feed(edit controller, 0s, 0.0, 1.0)
+  controller.set_manual(0.0)
+  controller.set_automatic()
+
+  // The handover stores an offset of 500, which is five times the limit.
+  _ = feed(edit controller, 1s, -500.0 * side, 0.0)
+  for second in 2..200 {
+    expect feed(edit controller, second * 1s, 50.0 * side, noise.float() / 10.0).output
+      == 100.0 * side
+  }
+
+  // An error of 8 takes off 8 for the proportional part, and 2 for the integral.
+  expect feed(edit controller, 200s, -8.0 * side, 0.0).output.is_near(90.0 * side, 0.25)
+}
