@@ -184,6 +184,15 @@ pub fn Controller.update(edit self, reading: Reading) -> Command fails Refusal {
     result.output == before.step.command.output
   }
 
+  claim if succeeds
+      and old @mode is :automatic
+      and @options.offset_fade is none
+      and old @latest is some(before)
+      and @latest is some(after)
+      and identical(before.step.sample, after.step.sample) {
+    law.only_accumulates(before.step.command, result, reading.time - before.time)
+  }
+
   // A retune puts the new kp into effect on the next reading, and is then done with.
   claim if succeeds { not @is_retuned }
   claim if succeeds and old @is_retuned and @latest is some(after) {

@@ -137,6 +137,10 @@ pub fn next(
     result.command.output == last.command.output
   }
 
+  claim if fade is none and limits.contain(last.command.output) and identical(last.sample, sample) {
+    only_accumulates(last.command, result.command, elapsed)
+  }
+
   // Once the reading steadies after a handover or a retune, only the lasting offset is left.
   claim if fade is none and last.passing is not none and has_steadied(last.sample, sample, gains) {
     result.command.output == lasting_output(last, limits)
@@ -178,6 +182,12 @@ fn advanced(
   claim if fade is none { identical(result.anchor, last.anchor) }
   claim if fade is none and is_at_rest(last.sample, sample, gains) {
     result.command.output == limits.apply(last.demand())
+  }
+
+  claim if fade is none
+      and limits.apply(last.demand()) == last.command.output
+      and identical(last.sample, sample) {
+    only_accumulates(last.command, result.command, elapsed)
   }
 
   claim if fade is none and has_steadied(last.sample, sample, gains) {
@@ -307,10 +317,13 @@ fn integrate(demand: Finite, growth: Finite, limits: Limits) -> Finite {
   claim if result > limits.high { result <= demand }
   claim if result < limits.low { result >= demand }
   claim if growth == 0.0 { result == demand }
+  claim is_within_growth(limits.apply(demand), limits.apply(result), growth)
 
   // A wild reading can put the demand far beyond one limit while its error pulls toward the other.
   // Without this cap, the integral would take in that whole distance.
   span = limits.high - limits.low
+  proof sum_rises(demand, limits.apply(demand), growth.clamp(-span, span), growth)
+  proof sum_rises(limits.apply(demand), demand, growth, growth.clamp(-span, span))
   (demand + growth.clamp(-span, span)).clamp(min(demand, limits.low), max(demand, limits.high))
 }
 

@@ -61,3 +61,18 @@ pub spec fn offset_has_no_windup(before: Anchor, after: Anchor, sum: F64, limits
   (after.added_to(sum) <= limits.high or after.output <= before.added_to(after.sum))
     and (after.added_to(sum) >= limits.low or after.output >= before.added_to(after.sum))
 }
+
+// Whether the output has moved by no more than the error that accumulated, and in its direction.
+pub spec fn only_accumulates(before: Command, after: Command, elapsed: Duration) -> Bool {
+  is_within_growth(
+    before.output,
+    after.output,
+    after.gains.ki * after.error * elapsed.float_seconds(),
+  )
+}
+
+pub spec fn is_within_growth(before: F64, after: F64, growth: F64) -> Bool {
+  opaque
+
+  before <= after <= before + growth or before + growth <= after <= before
+}

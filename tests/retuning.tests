@@ -95,3 +95,11 @@ test "a retune is made up for once, so a later move across the grid leaves nothi
     expect feed(edit controller, (second + 1) * 1s, target, 0.0, load).parts.offset == offset
   }
 }
+
+test "a retune while error is accumulating moves the output by just what accumulates" {
+  var controller = heater()
+  _ = feed(edit controller, 0s, 30.0, 20.0)
+  expect feed(edit controller, 1s, 30.0, 20.0).output == 12.5
+  controller.retune([0.0], Gains { kp: each(0.0, -7.0, 1e9), ki: 0.5, kd: 5.0 })
+  expect feed(edit controller, 3s, 30.0, 20.0).output == 22.5
+}
