@@ -157,14 +157,9 @@ pub fn Controller.update(edit self, reading: Reading) -> Command fails Refusal {
       and old @mode is :automatic
       and old @latest is some(before)
       and @latest is some(after) {
-    tuned = if old @is_retuned {
-      law.retuned(before.step, result.gains, @limits)
-    } else {
-      before.step
-    }
-
+    tuned = (old self).tuned(before.step, result.gains)
     start = law.carried(tuned, @limits)
-    (not old @is_retuned or law.offsets_have_no_windup(before.step, tuned, @limits))
+    (identical(tuned, before.step) or law.offsets_have_no_windup(before.step, tuned, @limits))
       and law.offsets_have_no_windup(tuned, start, @limits)
       and if @options.offset_fade is none { identical(after.step.anchor, start.anchor) }
   }
@@ -191,6 +186,20 @@ pub fn Controller.update(edit self, reading: Reading) -> Command fails Refusal {
       and @latest is some(after)
       and identical(before.step.sample, after.step.sample) {
     law.only_accumulates(before.step.command, result, reading.time - before.time)
+  }
+
+  // In a running loop, it moves from where it was as an incremental PID's output does.
+  claim if succeeds
+      and old @mode is :automatic
+      and old @latest is some(before)
+      and @latest is some(after) {
+    start = law.carried((old self).tuned(before.step, result.gains), @limits)
+    kp = if old @is_retuned { result.gains.kp } else { before.step.applied.kp }
+    elapsed = reading.time - before.time
+    law.carries_on(before.step, start, kp, @limits)
+      and if law.is_ordinary(start, after.step.sample, result.gains, @limits) {
+        law.moves_by_increments(start, after.step, elapsed, @limits, @options.offset_fade)
+      }
   }
 
   // A retune puts the new kp into effect on the next reading, and is then done with.
@@ -276,8 +285,15 @@ fn Controller.step_for(self, reading: Reading, gains: Gains) -> Step {
   }
 
   latest = @latest else return law.first(sample, gains, @limits)
-  last = if @is_retuned { law.retuned(latest.step, gains, @limits) } else { latest.step }
+  last = @tuned(latest.step, gains)
   law.next(last, sample, gains, reading.time - latest.time, @limits, @options.offset_fade)
+}
+
+// Returns the last step, made up for any retune since.
+fn Controller.tuned(self, last: Step, gains: Gains) -> Step {
+  claim if not @is_retuned { identical(result, last) }
+
+  if @is_retuned { law.retuned(last, gains, @limits) } else { last }
 }
 
 // Returns the reading's filtered change per second.

@@ -15,6 +15,8 @@ pub data Sample { error: Finite, rate: Finite }
 // sum would round, and after a large change of gains that rounding would be a jump.
 pub data Anchor { output: Finite, sum: Finite }
 
+const no_offset = Anchor { output: 0.0, sum: 0.0 }
+
 fn Anchor.demand(self, sum: Finite) -> Finite { @output + (sum - @sum) }
 fn Anchor.offset(self) -> Finite { @output - @sum }
 
@@ -50,6 +52,10 @@ fn Anchor.cut_back(self, integral: Finite, a: Finite, b: Finite, limits: Limits)
 
 // Moves the offset toward `rest`, as a low-pass filter with the time constant `lag` would.
 fn Anchor.faded(self, rest: F64, lag: Duration, elapsed: Duration) -> Anchor {
+  claim if @is_ordinary() and is_ordinary_term(rest) and lag > 0s and elapsed >= 0s {
+    is_scaled(self, result, rest, unfaded(lag, elapsed))
+  }
+
   kept = lag.float_seconds() / (lag.float_seconds() + elapsed.float_seconds())
   Anchor { output: rest + (@output - rest) * kept, sum: @sum * kept }
 }
@@ -58,10 +64,13 @@ fn Anchor.faded(self, rest: F64, lag: Duration, elapsed: Duration) -> Anchor {
 fn Anchor.shrunk(self, before: Finite, after: Finite) -> Anchor? {
   claim (result is none) == (after == 0.0 and before != 0.0)
   claim if before == after { identical(result, some(self)) }
+  claim if @is_ordinary() {
+    is_scaled(self, result else no_offset, 0.0, held_share(before, after))
+  }
 
   if before == after { return self }
   if after == 0.0 { return none }
-  if (before < 0.0) != (after < 0.0) { return Anchor { output: 0.0, sum: 0.0 } }
+  if (before < 0.0) != (after < 0.0) { return no_offset }
   if after.abs() > before.abs() { return self }
   kept = (after.abs() / before.abs()).powi(2)
   Anchor { output: @output * kept, sum: @sum * kept }
@@ -83,7 +92,7 @@ pub data Step {
 
 // The passing offset to carry on with after a handover or a retune.
 fn passing_from(sample: Sample, earlier: Anchor?) -> Anchor? {
-  if sample.rate == 0.0 { none } else { earlier else Anchor { output: 0.0, sum: 0.0 } }
+  if sample.rate == 0.0 { none } else { earlier else no_offset }
 }
 
 fn proportional(sample: Sample, gains: Gains) -> Finite { gains.kp * sample.error }
@@ -146,6 +155,12 @@ pub fn next(
     result.command.output == lasting_output(last, limits)
   }
 
+  // In a running loop, it moves as an incremental PID's output does.
+  claim if is_ordinary(carried(last, limits), sample, gains, limits)
+      and is_in_order(elapsed, fade) {
+    moves_by_increments(carried(last, limits), result, elapsed, limits, fade)
+  }
+
   advanced(carried(last, limits), sample, gains, elapsed, limits, fade)
 }
 
@@ -179,6 +194,7 @@ fn advanced(
   claim has_no_windup(last.command, result.command, limits)
   claim result.command.output == limits.apply(result.command.demand)
   claim if last.applied.kp == gains.kp { result.applied.kp == gains.kp }
+  claim identical(result.sample, sample) and identical(result.command.gains, gains)
   claim if fade is none { identical(result.anchor, last.anchor) }
   claim if fade is none and is_at_rest(last.sample, sample, gains) {
     result.command.output == limits.apply(last.demand())
@@ -192,6 +208,10 @@ fn advanced(
 
   claim if fade is none and has_steadied(last.sample, sample, gains) {
     result.command.output == lasting_output(last, limits)
+  }
+
+  claim if is_ordinary(last, sample, gains, limits) and is_in_order(elapsed, fade) {
+    moves_by_increments(last, result, elapsed, limits, fade)
   }
 
   var anchor = last.anchor
@@ -213,7 +233,13 @@ fn advanced(
 
   if passing is some(offset) { before = offset.demand(before) }
   demand = integrate(before, gains.ki * sample.error * elapsed.float_seconds(), limits)
-  step(sample, gains, applied, anchor, passing, integral + (demand - before), demand, limits)
+  after =
+    step(sample, gains, applied, anchor, passing, integral + (demand - before), demand, limits)
+  proof if is_ordinary(last, sample, gains, limits) and is_in_order(elapsed, fade) {
+    advances_by_increments(last, after, elapsed, limits, fade)
+  }
+
+  after
 }
 
 // The step for an output that was set by hand, from which `next` can carry on. The offset takes
@@ -317,6 +343,8 @@ fn integrate(demand: Finite, growth: Finite, limits: Limits) -> Finite {
   claim if result > limits.high { result <= demand }
   claim if result < limits.low { result >= demand }
   claim if growth == 0.0 { result == demand }
+  claim limits.apply(result)
+    == limits.apply(demand + growth.clamp(-(limits.high - limits.low), limits.high - limits.low))
   claim is_within_growth(limits.apply(demand), limits.apply(result), growth)
 
   // A wild reading can put the demand far beyond one limit while its error pulls toward the other.

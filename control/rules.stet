@@ -42,6 +42,15 @@ pub spec fn Step.demand(self) -> F64 {
 
 pub spec fn Anchor.added_to(self, sum: F64) -> F64 { @output + (sum - @sum) }
 
+// Whether `start` is the step `before` with this kp, and with offsets that give the same output.
+pub spec fn carries_on(before: Step, start: Step, kp: F64, limits: Limits) -> Bool {
+  identical(start.sample, before.sample)
+    and identical(start.command, before.command)
+    and identical(start.applied.kp, kp)
+    and identical(start.applied.kd, before.applied.kd)
+    and limits.apply(start.demand()) == before.command.output
+}
+
 // Whether neither offset has been moved toward a limit that it then takes the demand beyond.
 // `after` is the step `before`, with the offsets that it has been given to carry on with.
 pub spec fn offsets_have_no_windup(before: Step, after: Step, limits: Limits) -> Bool {
@@ -49,7 +58,7 @@ pub spec fn offsets_have_no_windup(before: Step, after: Step, limits: Limits) ->
 
   offset_has_no_windup(before.anchor, after.anchor, after.lasting_sum(), limits)
     and if after.passing is some(passing) {
-      earlier = before.passing else Anchor { output: 0.0, sum: 0.0 }
+      earlier = before.passing else no_offset
       offset_has_no_windup(earlier, passing, after.anchor.added_to(after.sum()), limits)
     }
 }
@@ -75,4 +84,90 @@ pub spec fn is_within_growth(before: F64, after: F64, growth: F64) -> Bool {
   opaque
 
   before <= after <= before + growth or before + growth <= after <= before
+}
+
+// The claims below follow the rounding, which the prover only does for numbers in a range.
+
+pub const rounding = 1e-4
+
+pub spec fn is_ordinary(last: Step, sample: Sample, gains: Gains, limits: Limits) -> Bool {
+  opaque
+
+  last.sample.is_ordinary()
+    and sample.is_ordinary()
+    and are_ordinary(last.applied)
+    and are_ordinary(gains)
+    and is_ordinary_term(last.command.parts.integral)
+    and is_ordinary_term(limits.low)
+    and is_ordinary_term(limits.high)
+    and last.anchor.is_ordinary()
+    and if last.passing is some(passing) { passing.is_ordinary() }
+}
+
+pub spec fn is_in_order(elapsed: Duration, fade: Duration?) -> Bool {
+  elapsed >= 0s and (fade else 1s) > 0s
+}
+
+spec fn is_ordinary_factor(number: F64) -> Bool { -1e4 <= number <= 1e4 }
+spec fn is_ordinary_term(number: F64) -> Bool { -1e8 <= number <= 1e8 }
+
+spec fn Sample.is_ordinary(self) -> Bool {
+  is_ordinary_factor(@error) and is_ordinary_factor(@rate)
+}
+
+spec fn Anchor.is_ordinary(self) -> Bool { is_ordinary_term(@output) and is_ordinary_term(@sum) }
+
+spec fn are_ordinary(gains: Gains) -> Bool {
+  is_ordinary_factor(gains.kp) and is_ordinary_factor(gains.ki) and is_ordinary_factor(gains.kd)
+}
+
+// The share of what's held back that is still held after its signal has changed.
+pub spec fn held_share(before: F64, after: F64) -> F64 {
+  opaque
+
+  claim if before.is_finite() and after.is_finite() { 0.0 <= result <= 1.0 }
+  claim if before == after { result == 1.0 }
+
+  if before == after { return 1.0 }
+  if (before < 0.0) != (after < 0.0) { return 0.0 }
+  if after.abs() > before.abs() { return 1.0 }
+  (after.abs() / before.abs()) * (after.abs() / before.abs())
+}
+
+// The share of the lasting offset that hasn't faded.
+pub spec fn unfaded(fade: Duration?, elapsed: Duration) -> F64 {
+  lag = fade else return 1.0
+  lag.float_seconds() / (lag.float_seconds() + elapsed.float_seconds())
+}
+
+// How far a term moves: by the new gain times the change in its signal, and by what it lets go of
+// all that an earlier gain still held back.
+pub spec fn term_move(applied: F64, gain: F64, before: F64, after: F64) -> F64 {
+  gain * (after - before) - (applied - gain) * before * (1.0 - held_share(before, after))
+}
+
+pub spec fn Step.lasting_offset(self) -> F64 { @anchor.output - @anchor.sum }
+
+pub spec fn Step.passing_offset(self) -> F64 {
+  if @passing is some(passing) { passing.output - passing.sum } else { 0.0 }
+}
+
+// Whether the output has moved as an incremental PID's would, to within rounding.
+pub spec fn moves_by_increments(
+  last: Step,
+  after: Step,
+  elapsed: Duration,
+  limits: Limits,
+  fade: Duration?,
+) -> Bool {
+  opaque
+
+  gains = after.command.gains
+  span = limits.high - limits.low
+  p = term_move(last.applied.kp, gains.kp, last.sample.error, after.sample.error)
+  i = (gains.ki * after.sample.error * elapsed.float_seconds()).clamp(-span, span)
+  d = term_move(last.applied.kd, gains.kd, last.sample.rate, after.sample.rate)
+  passed = last.passing_offset() * (1.0 - held_share(last.sample.rate, after.sample.rate))
+  faded = (last.lasting_offset() - limits.resting_output()) * (1.0 - unfaded(fade, elapsed))
+  after.command.output.is_near(limits.apply(last.demand() + (p + i - d - passed - faded)), rounding)
 }

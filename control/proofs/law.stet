@@ -17,3 +17,262 @@ proof fn sum_rises(a: Finite, b: Finite, c: Finite, d: Finite) {
   prove if c <= d { b + c <= b + d }
   prove if c >= d { b + c >= b + d }
 }
+
+proof fn ratio_undoes(large: F64, small: F64) {
+  require is_ordinary_factor(large), is_ordinary_factor(small), large != small
+  require (large < 0.0) == (small < 0.0), small.abs() <= large.abs()
+
+  claim 0.0 <= small.abs() / large.abs() <= 1.0
+  claim (small.abs() / large.abs() * large - small).abs() <= 1e-11
+}
+
+proof fn eases_up(applied: F64, gain: F64, before: F64, after: F64, ratio: F64) {
+  require is_ordinary_factor(applied), is_ordinary_factor(gain), 0.0 <= ratio <= 1.0
+  require is_ordinary_factor(before),
+    is_ordinary_factor(after),
+    (ratio * after - before).abs() <= 1e-11
+
+  claim (
+    (gain + (applied - gain) * ratio) * after - (gain * after + (applied - gain) * before * 1.0)
+  ).abs() <= 1e-6
+}
+
+proof fn eases_down(applied: F64, gain: F64, before: F64, after: F64, ratio: F64) {
+  require is_ordinary_factor(applied), is_ordinary_factor(gain), 0.0 <= ratio <= 1.0
+  require is_ordinary_factor(before),
+    is_ordinary_factor(after),
+    (ratio * before - after).abs() <= 1e-11
+
+  claim (
+    (gain + (applied - gain) * ratio) * after
+      - (gain * after + (applied - gain) * before * (ratio * ratio))
+  ).abs() <= 1e-6
+}
+
+proof fn eases(applied: F64, gain: F64, before: Finite, after: Finite) {
+  require is_ordinary_factor(applied), is_ordinary_factor(gain)
+  require is_ordinary_factor(before), is_ordinary_factor(after)
+
+  spec eased = ease(applied, gain, before, after)
+
+  claim -2e4 <= eased <= 2e4
+  claim (
+    eased * after - (gain * after + (applied - gain) * before * held_share(before, after))
+  ).abs() <= 1e-6
+
+  if before != after and (before < 0.0) == (after < 0.0) {
+    if after.abs() > before.abs() {
+      ratio_undoes(after, before)
+      prove eased == gain + (applied - gain) * (before.abs() / after.abs())
+      prove held_share(before, after) == 1.0
+      eases_up(applied, gain, before, after, before.abs() / after.abs())
+    } else {
+      ratio_undoes(before, after)
+      prove eased == gain + (applied - gain) * (after.abs() / before.abs())
+      prove held_share(before, after) == (after.abs() / before.abs()) * (after.abs() / before.abs())
+      eases_down(applied, gain, before, after, after.abs() / before.abs())
+    }
+  }
+}
+
+proof fn term_moves(applied: F64, gain: F64, before: Finite, after: Finite) {
+  require is_ordinary_factor(applied), is_ordinary_factor(gain)
+  require is_ordinary_factor(before), is_ordinary_factor(after)
+
+  spec term = ease(applied, gain, before, after) * after
+
+  claim is_term(ease(applied, gain, before, after))
+  claim -3e8 <= term <= 3e8 and -1e8 <= applied * before <= 1e8
+  claim -5e8 <= term_move(applied, gain, before, after) <= 5e8
+  claim (term - applied * before - term_move(applied, gain, before, after)).abs() <= 3e-6
+
+  eases(applied, gain, before, after)
+  lets_go(applied, gain, before, after, held_share(before, after))
+}
+
+proof fn lets_go(applied: F64, gain: F64, before: F64, after: F64, share: F64) {
+  require is_ordinary_factor(applied), is_ordinary_factor(gain), 0.0 <= share <= 1.0
+  require is_ordinary_factor(before), is_ordinary_factor(after)
+
+  spec held = (applied - gain) * before
+
+  claim (
+    gain * after
+      + held * share
+      - applied * before
+      - (gain * (after - before) - held * (1.0 - share))
+  ).abs() <= 1e-6
+}
+
+spec fn is_term(number: F64) -> Bool { -6e8 <= number <= 6e8 }
+
+proof fn demand_adds_up(last: Step) {
+  spec p = last.applied.kp * last.sample.error
+  spec d = last.applied.kd * last.sample.rate
+  spec i = last.command.parts.integral
+
+  require is_term(last.applied.kd), is_term(last.sample.rate)
+  require is_term(p), is_term(d), is_term(i), is_term(last.anchor.output), is_term(last.anchor.sum)
+  require if last.passing is some(passing) { is_term(passing.output) and is_term(passing.sum) }
+
+  claim last.terms().add_up_to(last.demand())
+
+  negates(last.applied.kd, last.sample.rate)
+  prove is_term(-last.applied.kd * last.sample.rate)
+  prove -2e9 <= last.sum() <= 2e9
+  prove (last.sum() - (p - d + i)).abs() <= 2e-6
+  offset_adds(last.anchor, last.sum())
+  if last.passing is some(passing) { offset_adds(passing, last.anchor.added_to(last.sum())) }
+}
+
+proof fn negates(gain: F64, signal: F64) {
+  require is_term(gain), is_term(signal)
+
+  claim -gain * signal == -(gain * signal)
+}
+
+proof fn offset_adds(anchor: Anchor, sum: F64) {
+  require is_term(anchor.output), is_term(anchor.sum), -4e9 <= sum <= 4e9
+
+  claim (anchor.added_to(sum) - (sum + (anchor.output - anchor.sum))).abs() <= 4e-6
+}
+
+// The step `after`, before its error had accumulated.
+spec fn Step.before_accumulating(self, last: Step) -> Step {
+  Step { ..self, command: last.command }
+}
+
+proof fn advances_by_increments(
+  last: Step,
+  after: Step,
+  elapsed: Duration,
+  limits: Limits,
+  fade: Duration?,
+) {
+  spec sample = after.sample
+  spec gains = after.command.gains
+  spec span = limits.high - limits.low
+  spec growth = gains.ki * sample.error * elapsed.float_seconds()
+  spec i = growth.clamp(-span, span)
+  spec before = after.before_accumulating(last).demand()
+  spec rest = limits.resting_output()
+
+  require is_ordinary(last, sample, gains, limits), growth.is_finite()
+  require identical(
+    after.applied.kp,
+    ease(last.applied.kp, gains.kp, last.sample.error, sample.error),
+  )
+  require identical(
+    after.applied.kd,
+    ease(last.applied.kd, gains.kd, last.sample.rate, sample.rate),
+  )
+  require is_scaled(last.anchor, after.anchor, rest, unfaded(fade, elapsed))
+  require is_scaled(
+    last.passing else no_offset,
+    after.passing else no_offset,
+    0.0,
+    held_share(last.sample.rate, sample.rate),
+  )
+  require after.command.output == limits.apply(before + i)
+
+  claim moves_by_increments(last, after, elapsed, limits, fade)
+
+  term_moves(last.applied.kp, gains.kp, last.sample.error, sample.error)
+  term_moves(last.applied.kd, gains.kd, last.sample.rate, sample.rate)
+  demand_adds_up(last)
+  demand_adds_up(after.before_accumulating(last))
+  p = term_move(last.applied.kp, gains.kp, last.sample.error, sample.error)
+  d = term_move(last.applied.kd, gains.kd, last.sample.rate, sample.rate)
+  passed = last.passing_offset() * (1.0 - held_share(last.sample.rate, sample.rate))
+  faded = (last.lasting_offset() - rest) * (1.0 - unfaded(fade, elapsed))
+  share_goes(
+    last.passing_offset(),
+    after.passing_offset(),
+    0.0,
+    held_share(last.sample.rate, sample.rate),
+  )
+  share_goes(last.lasting_offset(), after.lasting_offset(), rest, unfaded(fade, elapsed))
+  moves = Terms { p, d, i, lasting: faded, passing: passed }
+  moves_add_up(last.terms(), after.before_accumulating(last).terms(), moves, last.demand(), before)
+  limits_narrow(
+    after.command.output,
+    before + i,
+    last.demand() + (p + i - d - passed - faded),
+    limits,
+  )
+}
+
+proof fn share_goes(before: F64, after: F64, rest: F64, share: F64) {
+  require -2e8 <= before <= 2e8, -2e9 <= after <= 2e9, is_ordinary_term(rest), 0.0 <= share <= 1.0
+  require (after - rest - (before - rest) * share).abs() <= 1e-6
+
+  claim is_term((before - rest) * (1.0 - share))
+  claim (before - after - (before - rest) * (1.0 - share)).abs() <= 3e-6
+  claim if rest == 0.0 {
+    is_term(before * (1.0 - share)) and (before - after - before * (1.0 - share)).abs() <= 3e-6
+  }
+}
+
+data Terms { p: F64, d: F64, i: F64, lasting: F64, passing: F64 }
+
+spec fn Step.terms(self) -> Terms {
+  Terms {
+    p: @applied.kp * @sample.error,
+    d: @applied.kd * @sample.rate,
+    i: @command.parts.integral,
+    lasting: @lasting_offset(),
+    passing: @passing_offset(),
+  }
+}
+
+spec fn Terms.add_up_to(self, demand: F64) -> Bool {
+  -6e9 <= demand <= 6e9
+    and @are_in_range()
+    and (demand - (@p - @d + @i + @lasting + @passing)).abs() <= 2e-5
+}
+
+spec fn Terms.are_in_range(self) -> Bool {
+  is_term(@p)
+    and is_term(@d)
+    and is_term(@i)
+    and -2e9 <= @lasting <= 2e9
+    and -2e9 <= @passing <= 2e9
+}
+
+proof fn moves_add_up(
+  old_terms: Terms,
+  new_terms: Terms,
+  moves: Terms,
+  old_demand: F64,
+  new_demand: F64,
+) {
+  require old_terms.add_up_to(old_demand), new_terms.add_up_to(new_demand), moves.are_in_range()
+  require (new_terms.p - old_terms.p - moves.p).abs() <= 3e-6
+  require (new_terms.d - old_terms.d - moves.d).abs() <= 3e-6
+  require (old_terms.lasting - new_terms.lasting - moves.lasting).abs() <= 3e-6
+  require (old_terms.passing - new_terms.passing - moves.passing).abs() <= 3e-6
+  require new_terms.i == old_terms.i
+
+  spec expected = old_demand + (moves.p + moves.i - moves.d - moves.passing - moves.lasting)
+
+  claim -1e11 <= expected <= 1e11 and -1e11 <= new_demand + moves.i <= 1e11
+  claim (new_demand + moves.i - expected).abs() <= rounding
+}
+
+proof fn limits_narrow(output: F64, a: F64, b: F64, limits: Limits) {
+  require -1e11 <= a <= 1e11, -1e11 <= b <= 1e11, is_term(limits.low), is_term(limits.high)
+  require output == limits.apply(a), (a - b).abs() <= rounding
+
+  claim output.is_near(limits.apply(b), rounding)
+
+  prove (limits.apply(a) - limits.apply(b)).abs() <= (a - b).abs()
+}
+
+// Whether an offset's distance from `rest` has been multiplied by `share`.
+spec fn is_scaled(before: Anchor, after: Anchor, rest: F64, share: F64) -> Bool {
+  0.0 <= share <= 1.0
+    and is_term(after.output)
+    and is_term(after.sum)
+    and (after.output - after.sum - rest - (before.output - before.sum - rest) * share).abs()
+      <= 1e-6
+}
