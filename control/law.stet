@@ -159,6 +159,9 @@ pub fn next(
   claim if is_ordinary(carried(last, limits), sample, gains, limits)
       and is_in_order(elapsed, fade) {
     moves_by_increments(carried(last, limits), result, elapsed, limits, fade)
+      and if limits.contain(last.command.output) {
+        has_no_jump(carried(last, limits), result, elapsed, limits, fade)
+      }
   }
 
   advanced(carried(last, limits), sample, gains, elapsed, limits, fade)
@@ -212,6 +215,9 @@ fn advanced(
 
   claim if is_ordinary(last, sample, gains, limits) and is_in_order(elapsed, fade) {
     moves_by_increments(last, result, elapsed, limits, fade)
+      and if limits.apply(last.demand()) == last.command.output {
+        has_no_jump(last, result, elapsed, limits, fade)
+      }
   }
 
   var anchor = last.anchor
@@ -237,6 +243,9 @@ fn advanced(
     step(sample, gains, applied, anchor, passing, integral + (demand - before), demand, limits)
   proof if is_ordinary(last, sample, gains, limits) and is_in_order(elapsed, fade) {
     advances_by_increments(last, after, elapsed, limits, fade)
+    if limits.apply(last.demand()) == last.command.output {
+      increments_are_no_jump(last, after, elapsed, limits, fade)
+    }
   }
 
   after

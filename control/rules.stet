@@ -171,3 +171,28 @@ pub spec fn moves_by_increments(
   faded = (last.lasting_offset() - limits.resting_output()) * (1.0 - unfaded(fade, elapsed))
   after.command.output.is_near(limits.apply(last.demand() + (p + i - d - passed - faded)), rounding)
 }
+
+// Whether the output has moved no further than the changes in the error and the rate, the error
+// that accumulated and the offsets that are dying away can account for. No part of this grows with
+// a change of gains unless a signal changes too.
+pub spec fn has_no_jump(
+  last: Step,
+  after: Step,
+  elapsed: Duration,
+  limits: Limits,
+  fade: Duration?,
+) -> Bool {
+  opaque
+
+  gains = after.command.gains
+  p = reach(last.applied.kp, gains.kp) * (after.sample.error - last.sample.error).abs()
+  i = min((gains.ki * after.sample.error * elapsed.float_seconds()).abs(), limits.high - limits.low)
+  d = reach(last.applied.kd, gains.kd) * (after.sample.rate - last.sample.rate).abs()
+  passed = last.passing_offset() * (1.0 - held_share(last.sample.rate, after.sample.rate))
+  faded = (last.lasting_offset() - limits.resting_output()) * (1.0 - unfaded(fade, elapsed))
+  (after.command.output - last.command.output).abs()
+    <= p + i + d + passed.abs() + faded.abs() + 2.0 * rounding
+}
+
+// The most that a term moves for each unit of its signal, while `gain` eases in from `applied`.
+pub spec fn reach(applied: F64, gain: F64) -> F64 { gain.abs() + 2.0 * (applied - gain).abs() }

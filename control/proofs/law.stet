@@ -276,3 +276,106 @@ spec fn is_scaled(before: Anchor, after: Anchor, rest: F64, share: F64) -> Bool 
     and (after.output - after.sum - rest - (before.output - before.sum - rest) * share).abs()
       <= 1e-6
 }
+
+proof fn increments_are_no_jump(
+  last: Step,
+  after: Step,
+  elapsed: Duration,
+  limits: Limits,
+  fade: Duration?,
+) {
+  spec sample = after.sample
+  spec gains = after.command.gains
+  spec growth = gains.ki * sample.error * elapsed.float_seconds()
+
+  require is_ordinary(last, sample, gains, limits), is_in_order(elapsed, fade)
+  require moves_by_increments(last, after, elapsed, limits, fade)
+  require limits.apply(last.demand()) == last.command.output
+
+  claim has_no_jump(last, after, elapsed, limits, fade)
+
+  span = limits.high - limits.low
+  rest = limits.resting_output()
+  prove growth.is_finite()
+  prove 0.0 <= unfaded(fade, elapsed) <= 1.0
+  moves = Terms {
+    p: term_move(last.applied.kp, gains.kp, last.sample.error, sample.error),
+    d: term_move(last.applied.kd, gains.kd, last.sample.rate, sample.rate),
+    i: growth.clamp(-span, span),
+    lasting: (last.lasting_offset() - rest) * (1.0 - unfaded(fade, elapsed)),
+    passing: last.passing_offset() * (1.0 - held_share(last.sample.rate, sample.rate)),
+  }
+
+  p = reach(last.applied.kp, gains.kp) * (sample.error - last.sample.error).abs()
+  d = reach(last.applied.kd, gains.kd) * (sample.rate - last.sample.rate).abs()
+  term_is_in_reach(last.applied.kp, gains.kp, last.sample.error, sample.error)
+  term_is_in_reach(last.applied.kd, gains.kd, last.sample.rate, sample.rate)
+  demand_adds_up(last)
+  prove moves.are_in_range()
+  prove min(growth.abs(), span) == moves.i.abs()
+  moves_are_in_reach(
+    last.command.output,
+    after.command.output,
+    last.demand(),
+    moves,
+    p,
+    min(growth.abs(), span),
+    d,
+    limits,
+  )
+}
+
+proof fn moves_are_in_reach(
+  before: F64,
+  after: F64,
+  demand: F64,
+  moves: Terms,
+  p: F64,
+  i: F64,
+  d: F64,
+  limits: Limits,
+) {
+  spec move = moves.p + moves.i - moves.d - moves.passing - moves.lasting
+
+  require moves.are_in_range(), -6e9 <= demand <= 6e9, is_term(limits.low), is_term(limits.high)
+  require before == limits.apply(demand), after.is_near(limits.apply(demand + move), rounding)
+  require 0.0 <= p <= 2e9, 0.0 <= d <= 2e9, i == moves.i.abs()
+  require moves.p.abs() <= p + 1e-5, moves.d.abs() <= d + 1e-5
+
+  claim (after - before).abs()
+    <= p + i + d + moves.passing.abs() + moves.lasting.abs() + 2.0 * rounding
+
+  prove -1e9 <= after <= 1e9
+  prove -7e9 <= move <= 7e9
+  prove move.abs() <= p + i + d + moves.passing.abs() + moves.lasting.abs() + 5e-5
+  prove (limits.apply(demand + move) - before).abs() <= move.abs() + 1e-5
+}
+
+proof fn term_is_in_reach(applied: F64, gain: F64, before: F64, after: F64) {
+  require is_ordinary_factor(applied), is_ordinary_factor(gain)
+  require is_ordinary_factor(before), is_ordinary_factor(after)
+
+  spec most = reach(applied, gain) * (after - before).abs()
+
+  claim is_term(term_move(applied, gain, before, after)) and 0.0 <= most <= 2e9
+  claim term_move(applied, gain, before, after).abs() <= most + 1e-5
+
+  share = 1.0 - held_share(before, after)
+  little_is_let_go(before, after)
+  prove ((applied - gain) * before * share - (applied - gain) * (before * share)).abs() <= 1e-6
+  products_are_in_reach(gain, applied - gain, after - before, before * share)
+}
+
+proof fn little_is_let_go(before: F64, after: F64) {
+  require is_ordinary_factor(before), is_ordinary_factor(after)
+
+  claim (before * (1.0 - held_share(before, after))).abs() <= 2.0 * (after - before).abs() + 1e-10
+}
+
+proof fn products_are_in_reach(gain: F64, held: F64, change: F64, let_go: F64) {
+  require gain.abs() <= 1e4, held.abs() <= 2e4, change.abs() <= 2e4, let_go.abs() <= 1e4
+  require let_go.abs() <= 2.0 * change.abs() + 1e-10
+
+  claim (gain * change - held * let_go).abs()
+    <= (gain.abs() + 2.0 * held.abs()) * change.abs() + 4e-6
+}
