@@ -161,6 +161,10 @@ pub fn Controller.update(edit self, reading: Reading) -> Command fails Refusal {
     start = law.carried(tuned, @limits)
     (identical(tuned, before.step) or law.offsets_have_no_windup(before.step, tuned, @limits))
       and law.offsets_have_no_windup(tuned, start, @limits)
+      and law.is_cut_back(tuned, start.anchor, @limits)
+      and (if law.is_ordinary(start, after.step.sample, result.gains, @limits) {
+        law.offsets_only_shrink(start, after.step, @limits)
+      })
       and if @options.offset_fade is none { identical(after.step.anchor, start.anchor) }
   }
 

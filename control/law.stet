@@ -38,7 +38,9 @@ fn Anchor.cut_back(self, integral: Finite, a: Finite, b: Finite, limits: Limits)
   claim limits.apply(result.demand(a)) == limits.apply(@demand(a))
   claim limits.apply(result.demand(b)) == limits.apply(@demand(b))
   claim offset_has_no_windup(self, result, b, limits)
-  claim if limits.contain(@demand(a)) { identical(result, self) }
+  claim [integral, a, b].any(sum => result.added_to(sum) <= limits.high)
+  claim [integral, a, b].any(sum => result.added_to(sum) >= limits.low)
+  claim if limits.contain(@added_to(a)) { identical(result, self) }
 
   (least, greatest) = (min(min(a, b), integral), max(max(a, b), integral))
   proof demand_rises(self, least, a)
@@ -159,6 +161,7 @@ pub fn next(
   claim if is_ordinary(carried(last, limits), sample, gains, limits)
       and is_in_order(elapsed, fade) {
     moves_by_increments(carried(last, limits), result, elapsed, limits, fade)
+      and offsets_only_shrink(carried(last, limits), result, limits)
       and if limits.contain(last.command.output) {
         has_no_jump(carried(last, limits), result, elapsed, limits, fade)
       }
@@ -180,6 +183,8 @@ pub fn carried(last: Step, limits: Limits) -> Step {
   }
 
   claim if limits.contain(last.command.output) { offsets_have_no_windup(last, result, limits) }
+
+  claim is_cut_back(last, result.anchor, limits)
 
   anchor = anchor_for(last, limits)
   Step { ..last, anchor, passing: passing_for(last, anchor, limits) }
@@ -215,6 +220,7 @@ fn advanced(
 
   claim if is_ordinary(last, sample, gains, limits) and is_in_order(elapsed, fade) {
     moves_by_increments(last, result, elapsed, limits, fade)
+      and offsets_only_shrink(last, result, limits)
       and if limits.apply(last.demand()) == last.command.output {
         has_no_jump(last, result, elapsed, limits, fade)
       }
@@ -320,6 +326,8 @@ fn anchor_for(last: Step, limits: Limits) -> Anchor {
   claim if limits.contain(last.command.output) {
     offset_has_no_windup(last.anchor, result, last.lasting_sum(), limits)
   }
+
+  claim is_cut_back(last, result, limits)
 
   integral = last.command.parts.integral
   sum = pid_sum(last.sample, last.applied, integral)

@@ -71,6 +71,24 @@ pub spec fn offset_has_no_windup(before: Anchor, after: Anchor, sum: F64, limits
     and (after.added_to(sum) >= limits.low or after.output >= before.added_to(after.sum))
 }
 
+// Whether the lasting offset of `after` leaves nothing beyond a limit that isn't needed. If the
+// step `before` had its demand beyond one, then the integral part with that offset no longer is, or
+// else the demand no longer is. Until the reading steadies, a steady one's demand counts too.
+pub spec fn is_cut_back(before: Step, after: Anchor, limits: Limits) -> Bool {
+  opaque
+
+  stored = after.added_to(before.command.parts.integral)
+  steady = after.added_to(before.lasting_sum())
+  demand = after.added_to((before.passing?.added_to(before.sum())) else before.sum())
+  if before.command.output == limits.high and before.demand() >= limits.high {
+    stored <= limits.high or demand <= limits.high or steady <= limits.high
+  } else if before.command.output == limits.low and before.demand() <= limits.low {
+    stored >= limits.low or demand >= limits.low or steady >= limits.low
+  } else {
+    true
+  }
+}
+
 // Whether the output has moved by no more than the error that accumulated, and in its direction.
 pub spec fn only_accumulates(before: Command, after: Command, elapsed: Duration) -> Bool {
   is_within_growth(
@@ -196,3 +214,24 @@ pub spec fn has_no_jump(
 
 // The most that a term moves for each unit of its signal, while `gain` eases in from `applied`.
 pub spec fn reach(applied: F64, gain: F64) -> F64 { gain.abs() + 2.0 * (applied - gain).abs() }
+
+// Whether no offset has grown since the start of the step: not the lasting one, the passing one, or
+// what's held back of a gain that's easing in.
+pub spec fn offsets_only_shrink(last: Step, after: Step, limits: Limits) -> Bool {
+  opaque
+
+  gains = after.command.gains
+  rest = limits.resting_output()
+  is_no_larger(after.lasting_offset() - rest, last.lasting_offset() - rest)
+    and is_no_larger(after.passing_offset(), last.passing_offset())
+    and is_no_larger(
+      (after.applied.kp - gains.kp) * after.sample.error,
+      (last.applied.kp - gains.kp) * last.sample.error,
+    )
+    and is_no_larger(
+      (after.applied.kd - gains.kd) * after.sample.rate,
+      (last.applied.kd - gains.kd) * last.sample.rate,
+    )
+}
+
+spec fn is_no_larger(after: F64, before: F64) -> Bool { after.abs() <= before.abs() + rounding }

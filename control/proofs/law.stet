@@ -176,6 +176,20 @@ proof fn advances_by_increments(
   require after.command.output == limits.apply(before + i)
 
   claim moves_by_increments(last, after, elapsed, limits, fade)
+  claim offsets_only_shrink(last, after, limits) by {
+    holds_back_less(last.applied.kp, gains.kp, last.sample.error, sample.error)
+    holds_back_less(last.applied.kd, gains.kd, last.sample.rate, sample.rate)
+    share_is_smaller(
+      last.lasting_offset() - rest,
+      after.lasting_offset() - rest,
+      unfaded(fade, elapsed),
+    )
+    share_is_smaller(
+      last.passing_offset(),
+      after.passing_offset(),
+      held_share(last.sample.rate, sample.rate),
+    )
+  }
 
   term_moves(last.applied.kp, gains.kp, last.sample.error, sample.error)
   term_moves(last.applied.kd, gains.kd, last.sample.rate, sample.rate)
@@ -378,4 +392,35 @@ proof fn products_are_in_reach(gain: F64, held: F64, change: F64, let_go: F64) {
 
   claim (gain * change - held * let_go).abs()
     <= (gain.abs() + 2.0 * held.abs()) * change.abs() + 4e-6
+}
+
+proof fn holds_back_less(applied: F64, gain: F64, before: Finite, after: Finite) {
+  require is_ordinary_factor(applied), is_ordinary_factor(gain)
+  require is_ordinary_factor(before), is_ordinary_factor(after)
+
+  spec held = (ease(applied, gain, before, after) - gain) * after
+
+  claim is_no_larger(held, (applied - gain) * before)
+
+  eases(applied, gain, before, after)
+  eased = ease(applied, gain, before, after)
+  distributes(eased, gain, after)
+  prove is_term((applied - gain) * before * held_share(before, after))
+  share_is_smaller((applied - gain) * before, held, held_share(before, after))
+}
+
+proof fn share_is_smaller(before: F64, after: F64, share: F64) {
+  require is_term(before), -3e9 <= after <= 3e9, 0.0 <= share <= 1.0
+  require (after - before * share).abs() <= 1e-5
+
+  claim is_no_larger(after, before)
+
+  prove (before * share).abs() <= before.abs() + 1e-6
+}
+
+proof fn distributes(a: F64, b: F64, signal: F64) {
+  require -2e4 <= a <= 2e4, is_ordinary_factor(b), is_ordinary_factor(signal)
+
+  claim is_term(a * signal) and is_term(b * signal) and is_term((a - b) * signal)
+  claim ((a - b) * signal - (a * signal - b * signal)).abs() <= 1e-6
 }
