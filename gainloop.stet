@@ -171,6 +171,10 @@ pub fn Controller.update(edit self, reading: Reading) -> Command fails Refusal {
   claim if succeeds and @latest is some(after) {
     after.step.sample.error == reading.target - reading.measured
       and after.step.sample.rate == (old self).rate_at(reading)
+      and after.measured == reading.measured
+      and result.error == after.step.sample.error
+      and result.parts.proportional == result.gains.kp * after.step.sample.error
+      and result.parts.derivative == -result.gains.kd * after.step.sample.rate
   }
 
   // Neither retuning nor a move across the grid shifts the output by itself.
@@ -204,6 +208,7 @@ pub fn Controller.update(edit self, reading: Reading) -> Command fails Refusal {
       and if law.is_ordinary(start, after.step.sample, result.gains, @limits) {
         law.moves_by_increments(start, after.step, elapsed, @limits, @options.offset_fade)
           and law.has_no_jump(start, after.step, elapsed, @limits, @options.offset_fade)
+          and law.parts_add_up(result)
       }
   }
 
@@ -284,6 +289,8 @@ fn Controller.refusal(self, reading: Reading) -> Refusal? {
 }
 
 fn Controller.step_for(self, reading: Reading, gains: Gains) -> Step {
+  claim identical(result.command.gains, gains)
+
   sample = Sample { error: reading.target - reading.measured, rate: @rate_at(reading) }
   if @mode is :manual(output) | :resuming(output) {
     return law.held(output, sample, gains, @limits)
@@ -303,6 +310,11 @@ fn Controller.tuned(self, last: Step, gains: Gains) -> Step {
 
 // Returns the reading's filtered change per second.
 fn Controller.rate_at(self, reading: Reading) -> Finite {
+  claim if @latest is none { result == 0.0 }
+  claim if @options.derivative_filter == 0s and @latest is some(latest) {
+    result == (reading.measured - latest.measured) / (reading.time - latest.time).float_seconds()
+  }
+
   latest = @latest else return 0.0
   lag = @options.derivative_filter.float_seconds()
   seconds = (reading.time - latest.time).float_seconds()

@@ -139,6 +139,7 @@ pub fn next(
   claim result.command.output == limits.apply(result.command.demand)
   claim if last.applied.kp == gains.kp { result.applied.kp == gains.kp }
 
+  claim identical(result.sample, sample) and identical(result.command.gains, gains)
   claim if fade is none { identical(result.anchor, carried(last, limits).anchor) }
 
   // Whatever the gains were and are, only a new sample or accumulating error moves the output.
@@ -162,6 +163,7 @@ pub fn next(
       and is_in_order(elapsed, fade) {
     moves_by_increments(carried(last, limits), result, elapsed, limits, fade)
       and offsets_only_shrink(carried(last, limits), result, limits)
+      and parts_add_up(result.command)
       and if limits.contain(last.command.output) {
         has_no_jump(carried(last, limits), result, elapsed, limits, fade)
       }
@@ -221,6 +223,7 @@ fn advanced(
   claim if is_ordinary(last, sample, gains, limits) and is_in_order(elapsed, fade) {
     moves_by_increments(last, result, elapsed, limits, fade)
       and offsets_only_shrink(last, result, limits)
+      and parts_add_up(result.command)
       and if limits.apply(last.demand()) == last.command.output {
         has_no_jump(last, result, elapsed, limits, fade)
       }
@@ -245,6 +248,9 @@ fn advanced(
 
   if passing is some(offset) { before = offset.demand(before) }
   demand = integrate(before, gains.ki * sample.error * elapsed.float_seconds(), limits)
+
+  // Without this, the proof that there's no windup takes a minute.
+  proof integral_follows(integral, before, demand)
   after =
     step(sample, gains, applied, anchor, passing, integral + (demand - before), demand, limits)
   proof if is_ordinary(last, sample, gains, limits) and is_in_order(elapsed, fade) {
@@ -363,6 +369,11 @@ fn integrate(demand: Finite, growth: Finite, limits: Limits) -> Finite {
   claim limits.apply(result)
     == limits.apply(demand + growth.clamp(-(limits.high - limits.low), limits.high - limits.low))
   claim is_within_growth(limits.apply(demand), limits.apply(result), growth)
+  claim is_within_growth(
+    demand,
+    result,
+    growth.clamp(-(limits.high - limits.low), limits.high - limits.low),
+  )
 
   // A wild reading can put the demand far beyond one limit while its error pulls toward the other.
   // Without this cap, the integral would take in that whole distance.
@@ -383,6 +394,7 @@ fn step(
   limits: Limits,
 ) -> Step {
   claim limits.contain(result.command.output)
+  claim has_its_parts(result)
 
   eased = pid_sum(sample, applied, 0.0) - pid_sum(sample, gains, 0.0)
   parts = Parts {

@@ -235,3 +235,13 @@ pub spec fn offsets_only_shrink(last: Step, after: Step, limits: Limits) -> Bool
 }
 
 spec fn is_no_larger(after: F64, before: F64) -> Bool { after.abs() <= before.abs() + rounding }
+
+pub spec fn parts_add_up(command: Command) -> Bool {
+  opaque
+
+  parts = command.parts
+  command.demand.is_near(
+    parts.proportional + parts.integral + parts.derivative + parts.offset,
+    rounding,
+  )
+}

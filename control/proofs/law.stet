@@ -8,6 +8,11 @@ proof fn demand_rises(anchor: Anchor, low: Finite, high: Finite) {
   claim anchor.output + (low - anchor.sum) <= anchor.output + (high - anchor.sum)
 }
 
+proof fn integral_follows(integral: Finite, before: Finite, after: Finite) {
+  claim if after <= before { integral + (after - before) <= integral }
+  claim if after >= before { integral + (after - before) >= integral }
+}
+
 proof fn sum_rises(a: Finite, b: Finite, c: Finite, d: Finite) {
   claim if a <= b and c <= d { a + c <= b + d }
   claim if a >= b and c >= d { a + c >= b + d }
@@ -174,8 +179,17 @@ proof fn advances_by_increments(
     held_share(last.sample.rate, sample.rate),
   )
   require after.command.output == limits.apply(before + i)
+  require is_within_growth(before, after.command.demand, i), has_its_parts(after)
+  require identical(
+    after.command.parts.integral,
+    last.command.parts.integral + (after.command.demand - before),
+  )
 
   claim moves_by_increments(last, after, elapsed, limits, fade)
+  claim parts_add_up(after.command) by {
+    parts_are_the_terms(after, last.command.parts.integral, before, i)
+  }
+
   claim offsets_only_shrink(last, after, limits) by {
     holds_back_less(last.applied.kp, gains.kp, last.sample.error, sample.error)
     holds_back_less(last.applied.kd, gains.kd, last.sample.rate, sample.rate)
@@ -423,4 +437,39 @@ proof fn distributes(a: F64, b: F64, signal: F64) {
 
   claim is_term(a * signal) and is_term(b * signal) and is_term((a - b) * signal)
   claim ((a - b) * signal - (a * signal - b * signal)).abs() <= 1e-6
+}
+
+spec fn has_its_parts(step: Step) -> Bool {
+  (parts, gains) = (step.command.parts, step.command.gains)
+  applied = step.applied.kp * step.sample.error + -step.applied.kd * step.sample.rate + 0.0
+  eased = applied - (parts.proportional + parts.derivative + 0.0)
+  identical(parts.proportional, gains.kp * step.sample.error)
+    and identical(parts.derivative, -gains.kd * step.sample.rate)
+    and identical(parts.offset, step.lasting_offset() + eased + step.passing_offset())
+}
+
+// `integral` and `before` are the step's integral part and demand before its error had accumulated.
+proof fn parts_are_the_terms(step: Step, integral: F64, before: F64, growth: F64) {
+  spec parts = step.command.parts
+
+  require Terms { ..step.terms(), i: integral }.add_up_to(before), has_its_parts(step)
+  require are_ordinary(step.command.gains), step.sample.is_ordinary(), is_term(step.applied.kd)
+  require is_term(growth), is_within_growth(before, step.command.demand, growth)
+  require identical(parts.integral, integral + (step.command.demand - before))
+
+  claim parts_add_up(step.command)
+
+  terms = step.terms()
+  negates(step.applied.kd, step.sample.rate)
+  prove is_term(-step.applied.kd * step.sample.rate)
+  prove is_term(parts.proportional) and is_term(parts.derivative)
+  prove -7e9 <= step.command.demand <= 7e9
+  prove -2e10 <= parts.integral <= 2e10 and -7e9 <= parts.offset <= 7e9
+  prove (parts.integral - (integral + step.command.demand - before)).abs() <= 1e-5
+  prove (
+    parts.proportional
+      + parts.derivative
+      + parts.offset
+      - (terms.p - terms.d + terms.lasting + terms.passing)
+  ).abs() <= 1e-5
 }
