@@ -1,6 +1,8 @@
 // Whole sessions of generated calls, checked against the rules and a textbook controller.
 
+import arrays
 import gainloop { Command, Controller, Gains, GridPoint, Options, Schedule }
+import random
 import ./helpers { feed, heater }
 
 type Small = Int where 0 <= it <= 10
@@ -16,87 +18,129 @@ data Term { gain: F64 = 0.0, signal: F64 = 0.0, owed: F64 = 0.0 }
 
 fn Term.value(self) -> F64 { @gain * @signal - @owed }
 
-// Returns how far the term moves the output. What's owed is paid as the signal shrinks, unless
-// it's written off, as the proportional term's is by a retune.
-fn Term.move(edit self, gain: F64, signal: F64, is_written_off: Bool = false) -> F64 {
-  due = if is_written_off { 0.0 } else { @owed + (gain - @gain) * @signal }
+// Returns how far the term moves the output. What's owed is paid as the signal shrinks.
+fn Term.move(edit self, gain: F64, signal: F64) -> F64 {
+  due = @owed + (gain - @gain) * @signal
   owed = if due == 0.0 { 0.0 } else { due * (signal / @signal).clamp(0.0, 1.0).powi(2) }
   moved = gain * (signal - @signal) + (due - owed)
   self = Term { gain, signal, owed }
   moved
 }
 
-// The textbook's incremental PID, which has no jumps by construction. Only a retune sees its
-// limits.
+// The textbook's incremental PID, which has no jumps by construction, with NOTES.md's rules for the
+// limits. It works out each demand from the one before.
 data Textbook {
+  options: Options,
   time: Duration = 0s,
   measured: F64 = 0.0,
+  demand: F64 = 0.0,
+  integral: F64 = 0.0,
   proportional: Term = Term {},
   derivative: Term = Term {},
-  is_written_off: Bool = false,
   // Whether the reading has been changing ever since a handover or a retune.
   is_unsettled: Bool = false,
-  // What the derivative term may or may not owe, after a retune that rounding decided.
-  doubt: Term = Term {},
 }
 
-// Returns how far the proportional, integral and derivative terms each move the output.
-fn Textbook.moves(edit self, time: Duration, target: F64, measured: F64, gains: Gains) -> [F64; 3] {
-  seconds = (time - @time).float_seconds()
-  moves = [
-    @proportional.move(gains.kp, target - measured, @is_written_off),
-    gains.ki * (target - measured) * seconds,
-    @derivative.move(gains.kd, (@measured - measured) / seconds),
-  ]
+fn Textbook.steady(self) -> F64 { @demand - @derivative.value() }
+fn Textbook.stored(self) -> F64 { @steady() - @proportional.value() }
 
-  _ = @doubt.move(0.0, @derivative.signal)
-  is_unsettled = @is_unsettled and measured != @measured
-  self = Textbook { ..self, time, measured, is_written_off: false, is_unsettled }
-  moves
+// Returns how far the proportional, integral and derivative terms and the fade each move the
+// output.
+fn Textbook.moves(edit self, time: Duration, target: F64, measured: F64, gains: Gains) -> [F64; 4] {
+  (seconds, lag) = ((time - @time).float_seconds(), @options.derivative_filter.float_seconds())
+  fading = @options.offset_fade.map(fade => seconds / (fade.float_seconds() + seconds)) else 0.0
+  faded = (@integral - @stored()) * fading
+  fall = (@derivative.signal * lag + (@measured - measured)) / (lag + seconds)
+  (p, d) = (@proportional.move(gains.kp, target - measured), @derivative.move(gains.kd, fall))
+  i = gains.ki * (target - measured) * seconds
+
+  before = @demand + p + d + faded
+  room = if i > 0.0 { 100.0 - before } else { before }
+  grown = i.sign() * min(i.abs(), room).clamp(0.0, 100.0)
+  self = Textbook {
+    ..self,
+    time,
+    measured,
+    demand: before + grown,
+    integral: @integral + grown,
+    is_unsettled: @is_unsettled and fall != 0.0,
+  }
+
+  [p, i, d, faded]
 }
 
 // A manual output holds back the whole derivative term.
-fn Textbook.hold(edit self) {
+fn Textbook.hold(edit self, output: F64) {
+  @demand = output
+  @integral = 0.0
   @proportional.owed = 0.0
-  @doubt.owed = 0.0
   @derivative.owed = @derivative.gain * @derivative.signal
   @is_unsettled = @derivative.signal != 0.0
 }
 
 // What lasts of a new kp is what a steady reading would need, which at a limit may be less than all
 // of it. Whatever else it takes to hold the output still goes with the derivative term.
-fn Textbook.retune(edit self, before: Command, kp: F64) {
-  if @derivative.signal == 0.0 { return }
-  steady = before.demand - @derivative.value()
-  unaided = steady + kp * @proportional.signal - @proportional.value()
-  var aided = steady
-  if steady >= 100.0 - rounding { aided = max(unaided, 100.0) }
-  if steady <= rounding { aided = min(unaided, 0.0) }
+//
+// On a tie, rounding may put the steady demand either at the limit or just inside it. So this
+// returns both outcomes, and the controller has to follow one of them from then on.
+fn Textbook.retuned(self, output: F64, kp: F64) -> List<Textbook> {
+  steady = if @derivative.signal == 0.0 { output } else { @steady() }
+  doubt = if @derivative.signal == 0.0 { 0.0 } else { rounding }
+  unaided = @stored() + kp * @proportional.signal
+  var outcomes = List<F64>()
+  if steady >= 100.0 - doubt { outcomes.push(max(unaided, 100.0)) }
+  if steady <= doubt { outcomes.push(min(unaided, 0.0)) }
+  if -doubt < steady < 100.0 + doubt { outcomes.push_unique(steady) }
 
-  // On a tie, rounding may put the steady demand either at the limit or just inside it.
-  if steady.is_near(0.0, rounding) or steady.is_near(100.0, rounding) {
-    @doubt.owed += (aided - steady).abs()
-  }
+  outcomes.map(aided => {
+    var book = Textbook { ..self, demand: aided + @derivative.value() }
+    book.proportional = Term { gain: kp, signal: @proportional.signal }
+    book.is_unsettled = @derivative.signal != 0.0
+    if book.is_unsettled and book.demand.clamp(0.0, 100.0) != output {
+      book.derivative.owed += book.demand - output
+      book.demand = output
+    }
 
-  demand = aided + @derivative.value()
-  if demand.clamp(0.0, 100.0) != before.output { @derivative.owed += demand - before.output }
-  @is_unsettled = true
+    book
+  })
+}
+
+// Returns how far the nearest of these demands is beyond a limit, if they're all beyond the same
+// one.
+fn excess(demands: [F64]) -> F64 {
+  max((demands.min() else 0.0) - 100.0, 0.0) + min(demands.max() else 0.0, 0.0)
+}
+
+// Drops what would by itself hold the output beyond a limit. Returns true if some of that has been
+// spared because a steady reading would need it.
+fn Textbook.cut_back(edit self) -> Bool {
+  whole = excess([@stored(), @demand])
+  cut = if @is_unsettled { excess([@stored(), @demand, @steady()]) } else { whole }
+  @demand -= cut
+  cut != whole
 }
 
 fn is_free(command: Command) -> Bool { 0.0 < command.output < 100.0 }
 
-// `was` and `now` are the textbook before and after it made its `moves`.
-fn expect_automatic_step(
+// Takes the step from `before` to `after`. Returns false if the textbook's has another outcome.
+fn Textbook.follows(
+  edit self,
   before: Command,
   after: Command,
-  moves: [F64; 3],
-  was: Textbook,
-  now: Textbook,
-) {
+  time: Duration,
+  target: F64,
+  measured: F64,
+) -> Bool {
+  was_spared = @cut_back()
+  was = self
+  moves = @moves(time, target, measured, after.gains)
+  if not after.demand.is_near(@demand, rounding) { return false }
+  if not after.parts.integral.is_near(@integral, rounding) { return false }
+
+  expect after.output == after.demand.clamp(0.0, 100.0)
   moved = after.output - before.output
-  slack = rounding + was.doubt.owed
-  expect moved.abs() <= moves.sum(move => move.abs()) + slack
-  if is_free(before) and is_free(after) { expect moved.is_near(moves.sum(), slack) }
+  expect moved.abs() <= moves.sum(move => move.abs()) + rounding
+  if is_free(before) and is_free(after) { expect moved.is_near(moves.sum(), rounding) }
 
   // While the output stays at a limit, the integral grows only to make up for the other parts.
   parts = after.parts
@@ -105,18 +149,38 @@ fn expect_automatic_step(
   if parts.integral > before.parts.integral { expect total <= 100.0 + rounding }
   if parts.integral < before.parts.integral { expect total >= -rounding }
 
-  // Nothing that's stored keeps the output at a limit when everything present pulls it away. While
-  // the reading is unsettled, that has to hold from where a steady one would have had the output
-  // too.
-  owed = now.proportional.owed + now.derivative.owed
-  push = moves[0] + moves[2]
-  from_steady = if was.is_unsettled { push + was.derivative.value() } else { push }
-  pulls = [parts.proportional + parts.derivative - owed, push, from_steady, after.error]
-  if pulls.all(pull => pull < -slack) { expect after.output < 100.0 }
-  if pulls.all(pull => pull > slack) { expect after.output > 0.0 }
+  // Nothing that's stored keeps the output at a limit when everything present pulls it away. If the
+  // offset was spared for a steady reading, the pull has to work from where that would be too.
+  owed = @proportional.owed + @derivative.owed
+  push = moves[0] + moves[2] + moves[3]
+  from_steady = if was_spared { push + was.derivative.value() } else { push }
+  pulls = [parts.proportional + parts.derivative - owed + moves[3], push, from_steady, after.error]
+  if pulls.all(pull => pull < -rounding) { expect after.output < 100.0 }
+  if pulls.all(pull => pull > rounding) { expect after.output > 0.0 }
+  true
 }
 
-test "any session keeps the rules" (calls: List<Call>) { check_session(calls) }
+test "any session keeps the rules" (calls: List<Call>) { check_session(calls, any_options()) }
+
+fn any_options() -> Options {
+  Options { derivative_filter: each(0s, 1s), offset_fade: each(none, 3s) }
+}
+
+// Generated lists are short, and often repeat a reading, which ends the time after a change.
+test "a long session keeps the rules, even if its reading never steadies" (seed: u64) {
+  var rng = random.new(seed)
+  calls = List.filled_by(200, _ => {
+    [a, b, c, d] = arrays.map([0; 4], _ => Small(rng.below(11)))
+    match rng.below(30) {
+      0 => Call.manual(a)
+      1..=6 => :automatic
+      7..=8 => :retune(d > 5, a, b, c)
+      else => :reading(Input { wait: a, target: b, measured: c, load: d })
+    }
+  })
+
+  check_session(calls, any_options(), noise: each(0.0, 0.1))
+}
 
 test "a kd that's still easing in may outweigh an error that has just turned" {
   check_session([
@@ -159,31 +223,42 @@ test "a retune may find the steady demand at a limit to within rounding" {
   ])
 }
 
-fn check_session(calls: [Call]) {
-  var controller = heater(), textbook = Textbook {}, counts = [1, 0], is_manual = false
-  var by_hand: F64? = none
+fn check_session(calls: [Call], options: Options = Options {}, noise: F64 = 0.0) {
+  var controller = heater(options), counts = [1, 0], is_manual = false, is_retuned = false
+  var textbooks: List<Textbook> = [Textbook { options }], by_hand: F64? = none
   var last = feed(edit controller, 0s, 0.0, 0.0)
-  for call in calls {
+  for at, call in calls {
     match call {
       :reading(input) => {
-        time = textbook.time + (input.wait - 1) * 250ms
-        (target, measured, load) = (F64(input.target) * 2.0, F64(input.measured), F64(input.load))
+        time = textbooks[0].time + (input.wait - 1) * 250ms
+        (target, load) = (F64(input.target) * 2.0, F64(input.load))
+        measured = F64(input.measured) + noise * F64(at).sin()
         if input.wait <= 1 {
           expect feed(edit controller, time, target, measured, load) fails :not_newer
           continue
         }
 
         command = feed(edit controller, time, target, measured, load)
-        if textbook.is_written_off { textbook.retune(last, command.gains.kp) }
-        was = textbook
-        moves = textbook.moves(time, target, measured, command.gains)
         if by_hand is some(output) {
           expect command.output == output
-          textbook.hold()
+          textbooks.truncate(1)
+          _ = textbooks[0].moves(time, target, measured, command.gains)
+          textbooks[0].hold(output)
         } else {
-          expect_automatic_step(last, command, moves, was, textbook)
+          if is_retuned {
+            textbooks = textbooks.flat_map(book => book.retuned(last.output, command.gains.kp))
+          }
+
+          var followed = List<Textbook>()
+          for edit book in textbooks {
+            if book.follows(last, command, time, target, measured) { followed.push_unique(book) }
+          }
+
+          expect not followed.is_empty()
+          textbooks = followed
         }
 
+        is_retuned = false
         if not is_manual { by_hand = none }
         counts[if input.load < 5 { 0 } else { 1 }] += 1
         last = command
@@ -191,7 +266,7 @@ fn check_session(calls: [Call]) {
       :retune(is_heavy, kp, ki, kd) => {
         gains = Gains { kp: F64(kp * kp), ki: F64(ki) / 5.0, kd: F64(kd) }
         controller.retune([if is_heavy { 10.0 } else { 0.0 }], gains)
-        textbook.is_written_off = true
+        is_retuned = true
       }
       :manual(tenths) => {
         controller.set_manual(F64(tenths) * 10.0)
