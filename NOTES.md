@@ -4,6 +4,10 @@
 - **How much of a new kp is made up for when only the rate has the output on a limit, or off one?**
   What lasts is what a steady reading would need, so that rule 8 holds. Whatever else it takes to
   hold the output still goes as the rate shrinks. It could have meant that all of it lasts.
+  **This can break rule 2.** If kp is raised from 1 to 8 at an output of 98, and the reading ramps on,
+  the output falls to 50, and then goes to 100 when the ramp ends, though kd accounts for just 2
+  (tests/blips.tests). To keep both rules, the output would have to ignore the error until a steady
+  reading would have left the limit, and then the new gains wouldn't act on what changes after them.
 - **Should a blip at any other time be able to cut the offset back?** It can, if the offset lies
   beyond a limit and the derivative part drives the output to that limit. Only the time from a
   handover or a retune until the reading steadies is exempt.

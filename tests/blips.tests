@@ -98,6 +98,14 @@ test "a new kp leaves no offset if only a blip had the output off its limit" {
   expect output_at(edit oven, 3s, 127.0, 122.0) == 40.0
 }
 
+// This is the first open question in NOTES.md. The last move is 50, and kd accounts for just 2.
+test "what held the output off its limit at a retune all goes when a ramp ends" {
+  var oven = Controller(fixed(Gains { kp: 1.0, kd: 1.0 }), 0.0, 100.0)
+  expect outputs(edit oven, [48.0, 50.0]) == [100.0, 98.0]
+  oven.retune([], Gains { kp: 8.0, kd: 1.0 })
+  expect outputs(edit oven, [52.0, 54.0, 56.0, 56.0]) == [82.0, 66.0, 50.0, 100.0]
+}
+
 test "a blip at a handover far from the target doesn't cut the offset back" {
   var oven = handed_back(oven_gains, 130.0)
   expect outputs(edit oven, [127.0, 130.0, 130.0, 130.0]) == [40.0, 0.0, 28.0, 28.0]
