@@ -34,7 +34,6 @@ pub fn Axis.locate(self, value: Bounded) -> Position {
   claim @is_nearest(if result.fraction < 0.5 { result.mark } else { result.mark + 1 }, value)
 
   above = @marks.partition_point(mark => mark <= value)
-  proof further_out(self, value)
   if above == 0 { return Position { mark: 0, fraction: 0.0 } }
   mark = above - 1
   if above == @marks.size { return Position { mark, fraction: 0.0 } }
@@ -67,10 +66,7 @@ pub fn nearest_point(axes: [Axis], conditions: [F64]) -> Size {
       axes[i].is_nearest(marks_of(axes, at, point)[i], conditions[i])
     }
 
-    mark = axis.nearest(conditions[at])
-    proof one_more_axis(axes, at, point, mark)
-    proof one_more_corner(axes, at, point, mark, conditions)
-    point = point * axis.marks.size + mark
+    point = point * axis.marks.size + axis.nearest(conditions[at])
   }
 
   point
@@ -87,12 +83,9 @@ pub fn first_gap(axes: [Axis], points: [List<F64>]) -> List<F64>? {
   var marks = List<Size>.filled(axes.size, 0)
   proof first_marks(axes, axes.size)
   for number, point in points {
-    invariant number < point_count(axes, axes.size) and marks.size == axes.size
-    invariant every at, mark in marks { mark == marks_of(axes, axes.size, number)[at] }
     invariant every earlier in 0..number { is_point(axes, earlier, points[earlier]) }
 
     if point != conditions_at(axes, marks) { break }
-    prove is_point(axes, number, point)
     spec before = marks
     if not advance(axes, edit marks) {
       proof last_marks(axes, axes.size, number)
@@ -116,17 +109,8 @@ fn advance(axes: [Axis], edit marks: [Size]) -> Bool {
   }
 
   for at, axis in reverse axes {
-    invariant every i in 0..at { marks[i] == (old marks)[i] }
-    invariant every i in at..axes.size {
-      marks[i] == 0 and (old marks)[i] + 1 >= axes[i].marks.size
-    }
-
     marks[at] += 1
-    if marks[at] < axis.marks.size {
-      prove turns_at(axes, axes.size, at, old marks, marks)
-      return true
-    }
-
+    if marks[at] < axis.marks.size { return true }
     marks[at] = 0
   }
 

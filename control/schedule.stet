@@ -51,8 +51,6 @@ pub fn Schedule.new(take points: List<GridPoint>) -> Schedule fails ScheduleErro
   if points.is_empty() { fail :no_points }
   condition_count = points[0].conditions.size
   for at, point in points {
-    invariant every earlier in points[..at] { is_usable(earlier, condition_count) }
-
     if point.conditions.size != condition_count { fail :wrong_condition_count(at) }
     if not point.conditions.all(is_bounded) or not are_bounded(point.gains) { fail :bad_number(at) }
   }
@@ -84,16 +82,11 @@ fn axes_of(places: [List<F64>], condition_count: Size) -> List<Axis> fails Sched
   }
 
   for at in 1..places.size {
-    invariant every earlier in 1..at { places[earlier - 1] != places[earlier] }
-
     if places[at - 1] == places[at] { fail :duplicate_point(places[at]) }
   }
 
   axes = List.filled_by(condition_count, at => axis_of(places, at))
   if grid.first_gap(axes, places) is some(gap) { fail :missing_point(gap) }
-  prove every place in places {
-    every at, axis in axes { axis.marks.has(place[at]) }
-  }
 
   proof grid.none_left_over(axes, places)
   axes
@@ -125,7 +118,6 @@ pub fn Schedule.region_of(self, conditions: [F64]) -> Size {
     if point.conditions == conditions { result == at }
   }
 
-  proof corners_are_neighbors(self, conditions)
   proof a_point_is_its_only_corner(self, conditions)
   region = grid.nearest_point(@axes, conditions)
   proof nearest_marks_make_the_nearest_point(self, region, conditions)
@@ -136,10 +128,6 @@ pub fn Schedule.region_of(self, conditions: [F64]) -> Size {
 pub fn Schedule.find(self, conditions: [F64]) -> Size? {
   claim if result is some(at) { at < @points.size }
   claim every at, point in @points { (result == at) == (point.conditions == conditions) }
-
-  prove every point in @points {
-    if point.conditions == conditions { @accepts(conditions) }
-  }
 
   if not @accepts(conditions) { return none }
   nearest = @region_of(conditions)
@@ -184,9 +172,6 @@ fn Schedule.blend(self, conditions: [F64], from: Size, block: Size) -> Gains {
 
     position = @axes[at].locate(conditions[at])
     proof grid.one_more_corner(@axes, at, point, position.mark, conditions)
-    proof if position.fraction > 0.0 {
-      grid.one_more_corner(@axes, at, point, position.mark + 1, conditions)
-    }
 
     point = point * @axes[at].marks.size + position.mark
     if position.fraction > 0.0 {

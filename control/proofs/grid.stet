@@ -20,16 +20,10 @@ proof fn last_marks(axes: [Axis], count: Int, point: Int) {
   if count > 0 {
     size = axes[count - 1].marks.size
     last_marks(axes, count - 1, point.floor_div(size))
-    one_more_axis(axes, count - 1, point.floor_div(size), point.floor_mod(size))
-    prove (point + 1 == point_count(axes, count))
-      == (point.floor_div(size) + 1 == point_count(axes, count - 1)
-        and point.floor_mod(size) + 1 == size)
-    prove every at in 0..count - 1 {
-      marks_of(axes, count, point)[at] == marks_of(axes, count - 1, point.floor_div(size))[at]
-    }
   }
 }
 
+// The numbering that `nearest_point` and blending build up, one axis at a time.
 pub proof fn one_more_axis(axes: [Axis], count: Int, block: Int, mark: Int) {
   require 0 <= count < axes.size, 0 <= mark < axes[count].marks.size
   require 0 <= block < point_count(axes, count)
@@ -38,9 +32,6 @@ pub proof fn one_more_axis(axes: [Axis], count: Int, block: Int, mark: Int) {
 
   claim 0 <= point < point_count(axes, count + 1)
   claim marks_of(axes, count + 1, point) == marks_of(axes, count, block) + [mark]
-
-  prove point.floor_div(axes[count].marks.size) == block
-  prove point.floor_mod(axes[count].marks.size) == mark
 }
 
 // Whether an odometer's wheel number `wheel` has moved on, and those after it have wrapped around.
@@ -53,6 +44,7 @@ spec fn turns_at(axes: [Axis], count: Int, wheel: Int, before: [Size], after: [S
     and (every at in wheel + 1..count { after[at] == 0 and before[at] + 1 >= axes[at].marks.size })
 }
 
+// A turn of the odometer gives the marks of the next point.
 proof fn next_marks(axes: [Axis], count: Int, point: Int, before: [Size], after: [Size]) {
   require 0 <= count <= axes.size, 0 <= point < point_count(axes, count)
   require before.size == axes.size, after.size == axes.size
@@ -63,21 +55,8 @@ proof fn next_marks(axes: [Axis], count: Int, point: Int, before: [Size], after:
   claim every at in 0..count { after[at] == marks_of(axes, count, point + 1)[at] }
 
   size = axes[count - 1].marks.size
-  (block, mark) = (point.floor_div(size), point.floor_mod(size))
-  one_more_axis(axes, count - 1, block, mark)
-  if mark + 1 < size {
-    prove turns_at(axes, count, count - 1, before, after)
-    one_more_axis(axes, count - 1, block, mark + 1)
-  } else {
-    prove every wheel in 0..count {
-      if turns_at(axes, count, wheel, before, after) {
-        turns_at(axes, count - 1, wheel, before, after)
-      }
-    }
-
-    next_marks(axes, count - 1, block, before, after)
-    one_more_axis(axes, count - 1, block + 1, 0)
-    prove point + 1 == (block + 1) * size
+  if point.floor_mod(size) + 1 == size {
+    next_marks(axes, count - 1, point.floor_div(size), before, after)
   }
 }
 
@@ -97,16 +76,6 @@ pub proof fn none_left_over(axes: [Axis], points: [List<F64>]) {
   claim points.size == count
 
   last_marks(axes, axes.size, count - 1)
-  if points.size > count {
-    prove every at in 0..axes.size { points[count][at] <= points[count - 1][at] }
-    sorts_no_later(points[count], points[count - 1])
-  }
-}
-
-proof fn sorts_no_later(a: [F64], b: [F64]) {
-  require a.size == b.size, every at in 0..a.size { a[at] <= b[at] }
-
-  claim a == b or a < b
 }
 
 pub proof fn one_more_corner(axes: [Axis], count: Int, block: Int, mark: Int, conditions: [F64]) {
@@ -114,8 +83,6 @@ pub proof fn one_more_corner(axes: [Axis], count: Int, block: Int, mark: Int, co
   require axes[count].is_beside(mark, conditions[count])
 
   claim is_corner(axes, count + 1, block * axes[count].marks.size + mark, conditions)
-
-  one_more_axis(axes, count, block, mark)
 }
 
 // No two points have the same marks.
@@ -130,35 +97,7 @@ pub proof fn marks_differ(axes: [Axis], count: Int, a: Int, b: Int) {
   if count > 0 {
     size = axes[count - 1].marks.size
     one_more_axis(axes, count - 1, a.floor_div(size), a.floor_mod(size))
-    one_more_axis(axes, count - 1, b.floor_div(size), b.floor_mod(size))
-    prove marks_of(axes, count, a)[count - 1] == marks_of(axes, count, b)[count - 1]
-    prove every at in 0..count - 1 {
-      marks_of(axes, count - 1, a.floor_div(size))[at] == marks_of(axes, count, a)[at]
-    }
-
-    prove every at in 0..count - 1 {
-      marks_of(axes, count - 1, b.floor_div(size))[at] == marks_of(axes, count, b)[at]
-    }
-
     marks_differ(axes, count - 1, a.floor_div(size), b.floor_div(size))
-  }
-}
-
-proof fn further_out(axis: Axis, value: F64) {
-  claim if value <= axis.marks[0] { axis.is_nearest(0, value) } by {
-    prove every other in axis.marks { is_as_near(axis.marks[0], other, value) } by {
-      on_one_side(axis.marks[0], other, value)
-    }
-  }
-
-  claim if value >= axis.marks[axis.marks.size - 1] {
-    axis.is_nearest(axis.marks.size - 1, value)
-  } by {
-    prove every other in axis.marks {
-      is_as_near(axis.marks[axis.marks.size - 1], other, value)
-    } by {
-      on_one_side(axis.marks[axis.marks.size - 1], other, value)
-    }
   }
 }
 
@@ -175,14 +114,8 @@ proof fn half_way_decides(axis: Axis, mark: Int, value: F64) {
     is_as_near(if is_low { low } else { high }, other, value)
   } by {
     prove other <= low or high <= other
-    on_one_side(low, other, value)
-    on_one_side(high, other, value)
     on_both_sides(low, value, high, other)
   }
-}
-
-proof fn on_one_side(chosen: F64, other: F64, value: F64) {
-  claim if value <= chosen <= other or other <= chosen <= value { is_as_near(chosen, other, value) }
 }
 
 proof fn on_both_sides(low: F64, value: F64, high: F64, other: F64) {
@@ -192,18 +125,4 @@ proof fn on_both_sides(low: F64, value: F64, high: F64, other: F64) {
 
   claim if is_low and high <= other { is_as_near(low, other, value) }
   claim if not is_low and other <= low { is_as_near(high, other, value) }
-
-  if -1e25 <= low and high <= 1e25 { half_way(low, value, high) }
-}
-
-proof fn half_way(low: F64, value: F64, high: F64) {
-  require -1e25 <= low <= value < high <= 1e25
-
-  claim if (value - low) / (high - low) < 0.5 {
-    value - low <= (high - value) * 1.0000000000001 + 1e-21
-  } else {
-    high - value <= (value - low) * 1.0000000000001 + 1e-21
-  } by {
-    cases high - low >= 1e-22
-  }
 }

@@ -19,8 +19,6 @@ proof fn sum_rises(a: Finite, b: Finite, c: Finite, d: Finite) {
 
   prove if a <= b { a + c <= b + c }
   prove if a >= b { a + c >= b + c }
-  prove if c <= d { b + c <= b + d }
-  prove if c >= d { b + c >= b + d }
 }
 
 proof fn ratio_undoes(large: F64, small: F64) {
@@ -428,8 +426,6 @@ proof fn share_is_smaller(before: F64, after: F64, share: F64) {
   require (after - before * share).abs() <= 1e-5
 
   claim is_no_larger(after, before)
-
-  prove (before * share).abs() <= before.abs() + 1e-6
 }
 
 proof fn distributes(a: F64, b: F64, signal: F64) {

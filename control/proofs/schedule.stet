@@ -13,34 +13,6 @@ proof fn can_be_sorted(points: [GridPoint], condition_count: Int) {
   require every point in points { is_usable(point, condition_count) }
 
   claim is_strict_weak_order(points, (a, b) => a.conditions < b.conditions)
-
-  prove every a in points {
-    every b in points {
-      not (a.conditions < b.conditions and b.conditions < a.conditions)
-    }
-  } by {
-    are_ordered(a.conditions, b.conditions, b.conditions)
-  }
-
-  prove every a in points {
-    every b in points {
-      every c in points {
-        not (a.conditions < c.conditions)
-          or a.conditions < b.conditions
-          or b.conditions < c.conditions
-      }
-    }
-  } by {
-    are_ordered(a.conditions, b.conditions, c.conditions)
-  }
-}
-
-proof fn are_ordered(a: [F64], b: [F64], c: [F64]) {
-  require a.size == b.size, a.size == c.size
-  require every x in a { x == x }, every x in b { x == x }, every x in c { x == x }
-
-  claim not (a < b and b < a)
-  claim not (a < c) or a < b or b < c
 }
 
 spec fn Schedule.has_corner(self, point: Int, conditions: [F64]) -> Bool {
@@ -68,10 +40,6 @@ proof fn a_point_is_its_only_corner(schedule: Schedule, conditions: [F64]) {
       if point.conditions == conditions and schedule.has_corner(corner, conditions) { corner == at }
     }
   } by {
-    prove every k, axis in schedule.axes {
-      axis.marks[grid.marks_of(schedule.axes, schedule.axes.size, at)[k]] == conditions[k]
-    }
-
     grid.marks_differ(schedule.axes, schedule.axes.size, at, corner)
   }
 }
@@ -93,7 +61,6 @@ proof fn nearest_marks_make_the_nearest_point(schedule: Schedule, point: Int, co
   } by {
     mine = axes[at].marks[grid.marks_of(axes, axes.size, point)[at]]
     theirs = axes[at].marks[grid.marks_of(axes, axes.size, number)[at]]
-    prove grid.is_as_near(mine, theirs, value)
     equal_is_as_near(
       mine,
       theirs,
