@@ -4,7 +4,7 @@ import ./command { Command, Limits, Parts }
 import ./number { Finite }
 import ./schedule { Gains }
 
-part rules, proofs/law
+part rules, proofs/law, proofs/rounding
 
 // What the law needs of a reading. `rate` is the reading's change per second. Using that and not
 // the error's keeps a new target from kicking the derivative part.
@@ -138,7 +138,6 @@ pub fn next(
   claim has_no_windup(last.command, result.command, limits)
   claim result.command.output == limits.apply(result.command.demand)
   claim if last.applied.kp == gains.kp { result.applied.kp == gains.kp }
-
   claim identical(result.sample, sample) and identical(result.command.gains, gains)
   claim if fade is none { identical(result.anchor, carried(last, limits).anchor) }
 
@@ -185,7 +184,6 @@ pub fn carried(last: Step, limits: Limits) -> Step {
   }
 
   claim if limits.contain(last.command.output) { offsets_have_no_windup(last, result, limits) }
-
   claim is_cut_back(last, result.anchor, limits)
 
   anchor = anchor_for(last, limits)

@@ -108,6 +108,7 @@ pub spec fn is_within_growth(before: F64, after: F64, growth: F64) -> Bool {
 
 pub const rounding = 1e-4
 
+// Whether gains, errors and rates are within ±1e4, and the limits and what's stored within ±1e8.
 pub spec fn is_ordinary(last: Step, sample: Sample, gains: Gains, limits: Limits) -> Bool {
   opaque
 
@@ -122,6 +123,7 @@ pub spec fn is_ordinary(last: Step, sample: Sample, gains: Gains, limits: Limits
     and if last.passing is some(passing) { passing.is_ordinary() }
 }
 
+// What `update` and `Options` make sure of.
 pub spec fn is_in_order(elapsed: Duration, fade: Duration?) -> Bool {
   elapsed >= 0s and (fade else 1s) > 0s
 }
