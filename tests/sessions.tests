@@ -1,6 +1,5 @@
 // Whole sessions of generated calls, checked against the rules and a textbook controller.
 
-import arrays
 import gainloop { Command, Controller, Gains, GridPoint, Options, Schedule }
 import random
 import ./helpers { feed, heater }
@@ -170,7 +169,7 @@ fn any_options() -> Options {
 test "a long session keeps the rules, even if its reading never steadies" (seed: u64) {
   var rng = random.new(seed)
   calls = List.filled_by(200, _ => {
-    [a, b, c, d] = arrays.map([0; 4], _ => Small(rng.below(11)))
+    (a, b, c, d) = (rng.below(11), rng.below(11), rng.below(11), rng.below(11))
     match rng.below(30) {
       0 => Call.manual(a)
       1..=6 => :automatic
