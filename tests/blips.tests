@@ -111,6 +111,19 @@ test "a blip at a handover far from the target doesn't cut the offset back" {
   expect outputs(edit oven, [127.0, 130.0, 130.0, 130.0]) == [40.0, 0.0, 28.0, 28.0]
 }
 
+test "a blip on the first reading with new gains doesn't leave the heater at full power" {
+  var oven = Controller(fixed(Gains { ..oven_gains, kp: 1.0 }), 0.0, 100.0)
+  expect outputs(edit oven, [130.0]) == [20.0]
+  oven.retune([], Gains { ..oven_gains, kp: 8.0 })
+  expect outputs(edit oven, [131.0, 130.0, 130.0, 130.0], 100ms) == [0.0, 100.0, 20.0, 20.0]
+}
+
+test "a blip that comes later than a handover far from the target passes too" {
+  var oven = handed_back(oven_gains, 130.0)
+  _ = outputs(edit oven, List.filled(each(1, 50), 130.0))
+  expect outputs(edit oven, [130.5, 130.0, 130.0], 100ms) == [0.0, 100.0, 40.0]
+}
+
 type Small = Int where -10 <= it <= 10
 type Tenths = Int where 0 <= it <= 10
 
