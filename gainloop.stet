@@ -226,8 +226,8 @@ pub fn Controller.update(edit self, reading: Reading) -> Command fails Refusal {
   claim if succeeds and old @mode is :resuming(output) { result.output == output }
   claim if succeeds and old @mode is not :manual(_) { @mode is :automatic }
 
-  // The rate at a handover or a retune leaves no lasting offset. What lasts of a handover gives the
-  // manual output, and when the reading steadies after either, the output is what lasted before.
+  // The rate leaves no lasting offset. What lasts of a handover gives the manual output, and when
+  // the reading steadies, the output is what lasted before.
   claim if succeeds and old @mode is :resuming(output) and @latest is some(after) {
     law.lasting_output(after.step, @limits) == output
       and (after.step.passing is none) == (after.step.sample.rate == 0.0)
@@ -241,7 +241,7 @@ pub fn Controller.update(edit self, reading: Reading) -> Command fails Refusal {
       and law.has_steadied(before.step.sample, after.step.sample, result.gains) {
     if old @is_retuned and not before.step.depends_on_rate() {
       result.output == before.step.command.output
-    } else if old @is_retuned or before.step.passing is not none {
+    } else if old @is_retuned or before.step.is_fitted(@limits) {
       result.output == law.lasting_output(before.step, @limits)
     }
   }

@@ -152,8 +152,8 @@ pub fn next(
     only_accumulates(last.command, result.command, elapsed)
   }
 
-  // Once the reading steadies after a handover or a retune, only the lasting offset is left.
-  claim if fade is none and last.passing is not none and has_steadied(last.sample, sample, gains) {
+  // Once the reading steadies, its rate has left no trace.
+  claim if fade is none and last.is_fitted(limits) and has_steadied(last.sample, sample, gains) {
     result.command.output == lasting_output(last, limits)
   }
 
@@ -179,7 +179,7 @@ pub fn carried(last: Step, limits: Limits) -> Step {
     limits.apply(result.demand()) == last.command.output
   }
 
-  claim if last.passing is not none {
+  claim if last.is_fitted(limits) {
     lasting_output(result, limits) == lasting_output(last, limits)
   }
 
@@ -322,7 +322,7 @@ fn anchor_for(last: Step, limits: Limits) -> Anchor {
       == last.command.output
   }
 
-  claim if last.passing is not none {
+  claim if last.is_fitted(limits) {
     limits.apply(result.demand(last.steady_sum(last.applied)))
       == limits.apply(last.anchor.demand(last.steady_sum(last.applied)))
   }

@@ -40,6 +40,12 @@ pub spec fn Step.demand(self) -> F64 {
   if @passing is some(passing) { passing.added_to(lasting) } else { lasting }
 }
 
+// Whether the lasting offset needs no fitting to give the step's output. It only does where the
+// error that accumulated was rounded, and there's no passing offset to make up for that.
+pub spec fn Step.is_fitted(self, limits: Limits) -> Bool {
+  @passing is not none or limits.apply(@demand()) == @command.output
+}
+
 pub spec fn Anchor.added_to(self, sum: F64) -> F64 { @output + (sum - @sum) }
 
 // Whether `start` is the step `before` with this kp, and with offsets that give the same output.

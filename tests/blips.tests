@@ -145,8 +145,9 @@ data Story {
 }
 
 // Returns the outputs for a few errors, long after the change. The reading moves by `blip` at the
-// change, and by `sequel` just after it. The target moves with it, so those only affect the rate.
-fn Story.ending(self, blip: F64, sequel: F64) -> List<F64> {
+// change, and by `sequel` some readings later. The target moves with it, so those only affect the
+// rate.
+fn Story.ending(self, blip: F64, sequel: F64, readings_between: Int = 0) -> List<F64> {
   options = Options { derivative_filter: if @is_filtered { 1s } else { 0s } }
   (low, high) = if @has_wide_limits { (-1e4, 1e4) } else { (0.0, 100.0) }
   var oven = Controller(fixed(@tuning.gains()), low, high, options)
@@ -163,8 +164,9 @@ fn Story.ending(self, blip: F64, sequel: F64) -> List<F64> {
   if @change is :retune(tuning) { oven.retune([], tuning.gains()) }
   if @change is :swap(tuning) { _ = oven.replace_schedule(fixed(tuning.gains())) }
 
-  measured = blip + sequel
-  for second in 2..60 {
+  var measured = blip
+  for second in 2..60 + readings_between {
+    if second == 2 + readings_between { measured += sequel }
     _ = output_at(edit oven, second * 1s, measured + F64(@error), measured)
   }
 
@@ -179,6 +181,13 @@ test "once the reading is steady, its rate at a change has left no trace" (
 ) {
   calm = story.ending(0.0, 0.0)
   for at, output in story.ending(F64(blip), F64(blip) * each(-1.0, 0.0, 0.5, 2.0)) {
+    expect output.is_near(calm[at], 1e-9)
+  }
+}
+
+test "nor has a blip at any time after the change" (story: Story, blip: Small) {
+  calm = story.ending(0.0, 0.0)
+  for at, output in story.ending(0.0, F64(blip), readings_between: each(0, 1, 10)) {
     expect output.is_near(calm[at], 1e-9)
   }
 }
