@@ -8,9 +8,6 @@
   the output falls to 50, and then goes to 100 when the ramp ends, though kd accounts for just 2
   (tests/blips.tests). To keep both rules, the output would have to ignore the error until a steady
   reading would have left the limit, and then the new gains wouldn't act on what changes after them.
-- **Should a blip at any other time be able to cut the offset back?** It can, if the offset lies
-  beyond a limit and the derivative part drives the output to that limit. Only the time from a
-  handover or a retune until the reading steadies is exempt.
 
 ## Rules that must always hold
 1. The output never leaves its limits.
@@ -32,8 +29,7 @@
 - With no error the output starts at zero, or at the limit nearest to zero.
 - A manual output outside the limits is refused. Manual mode clears the accumulated error.
 - An offset that would by itself hold the output beyond a limit is cut back to that limit, once the
-  output is there. If the reading was changing at a handover or a retune, then until its rate is
-  next zero, the offset keeps whatever a steady reading would need.
+  output is there. It keeps whatever a steady reading would need.
 - `offset_fade` only acts on the lasting offset, and not on what goes as the error or the rate shrinks.
 - A region is all the conditions that are nearest to one grid point. A reading halfway between two
   points belongs to the higher one, and one beyond the grid to the edge.

@@ -37,6 +37,7 @@ fn Anchor.fitted(self, output: Finite, sum: Finite, limits: Limits) -> Anchor {
 fn Anchor.cut_back(self, integral: Finite, a: Finite, b: Finite, limits: Limits) -> Anchor {
   claim limits.apply(result.demand(a)) == limits.apply(@demand(a))
   claim limits.apply(result.demand(b)) == limits.apply(@demand(b))
+  claim offset_has_no_windup(self, result, a, limits)
   claim offset_has_no_windup(self, result, b, limits)
   claim [integral, a, b].any(sum => result.added_to(sum) <= limits.high)
   claim [integral, a, b].any(sum => result.added_to(sum) >= limits.low)
@@ -335,13 +336,14 @@ fn anchor_for(last: Step, limits: Limits) -> Anchor {
 
   integral = last.command.parts.integral
   sum = pid_sum(last.sample, last.applied, integral)
+
+  // The rate mustn't cost the offset anything that it will need once the reading is steady.
+  steady = last.steady_sum(last.applied)
   if passing_for(last, last.anchor, limits) is some(passing) {
-    // The rate mustn't cost the offset anything that it will need once the reading is steady.
-    steady = last.steady_sum(last.applied)
     return last.anchor.cut_back(integral, passing.demand(sum), steady, limits)
   }
 
-  last.anchor.fitted(last.command.output, sum, limits).cut_back(integral, sum, sum, limits)
+  last.anchor.fitted(last.command.output, sum, limits).cut_back(integral, sum, steady, limits)
 }
 
 // Returns the passing offset with which `anchor` gives the last step's output.

@@ -20,8 +20,7 @@ pub spec fn has_steadied(before: Sample, after: Sample, gains: Gains) -> Bool {
 
 // The output from the step's error, integral and lasting offset, with nothing from its rate.
 pub spec fn lasting_output(last: Step, limits: Limits) -> F64 {
-  sum = last.applied.kp * last.sample.error + last.command.parts.integral
-  limits.apply(last.anchor.output + (sum - last.anchor.sum))
+  limits.apply(last.anchor.added_to(last.sum_without_rate()))
 }
 
 // The step's proportional, derivative and integral terms, with the gains that were applied.
@@ -29,9 +28,13 @@ pub spec fn Step.sum(self) -> F64 {
   @applied.kp * @sample.error + -@applied.kd * @sample.rate + @command.parts.integral
 }
 
+pub spec fn Step.sum_without_rate(self) -> F64 {
+  @applied.kp * @sample.error + @command.parts.integral
+}
+
 // The sum that the lasting offset answers for. While there's a passing one, that has no rate in it.
 pub spec fn Step.lasting_sum(self) -> F64 {
-  if @passing is none { @sum() } else { @applied.kp * @sample.error + @command.parts.integral }
+  if @passing is none { @sum() } else { @sum_without_rate() }
 }
 
 // The demand that the step's own sample, gains, integral and offsets give.
@@ -79,12 +82,12 @@ pub spec fn offset_has_no_windup(before: Anchor, after: Anchor, sum: F64, limits
 
 // Whether the lasting offset of `after` leaves nothing beyond a limit that isn't needed. If the
 // step `before` had its demand beyond one, then the integral part with that offset no longer is, or
-// else the demand no longer is. Until the reading steadies, a steady one's demand counts too.
+// else the demand no longer is, or a steady reading's wouldn't be.
 pub spec fn is_cut_back(before: Step, after: Anchor, limits: Limits) -> Bool {
   opaque
 
   stored = after.added_to(before.command.parts.integral)
-  steady = after.added_to(before.lasting_sum())
+  steady = after.added_to(before.sum_without_rate())
   demand = after.added_to((before.passing?.added_to(before.sum())) else before.sum())
   if before.command.output == limits.high and before.demand() >= limits.high {
     stored <= limits.high or demand <= limits.high or steady <= limits.high

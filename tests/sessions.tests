@@ -36,8 +36,6 @@ data Textbook {
   integral: F64 = 0.0,
   proportional: Term = Term {},
   derivative: Term = Term {},
-  // Whether the reading has been changing ever since a handover or a retune.
-  is_unsettled: Bool = false,
 }
 
 fn Textbook.steady(self) -> F64 { @demand - @derivative.value() }
@@ -56,15 +54,7 @@ fn Textbook.moves(edit self, time: Duration, target: F64, measured: F64, gains: 
   before = @demand + p + d + faded
   room = if i > 0.0 { 100.0 - before } else { before }
   grown = i.sign() * min(i.abs(), room).clamp(0.0, 100.0)
-  self = Textbook {
-    ..self,
-    time,
-    measured,
-    demand: before + grown,
-    integral: @integral + grown,
-    is_unsettled: @is_unsettled and fall != 0.0,
-  }
-
+  self = Textbook { ..self, time, measured, demand: before + grown, integral: @integral + grown }
   [p, i, d, faded]
 }
 
@@ -74,7 +64,6 @@ fn Textbook.hold(edit self, output: F64) {
   @integral = 0.0
   @proportional.owed = 0.0
   @derivative.owed = @derivative.gain * @derivative.signal
-  @is_unsettled = @derivative.signal != 0.0
 }
 
 // What lasts of a new kp is what a steady reading would need, which at a limit may be less than all
@@ -94,8 +83,7 @@ fn Textbook.retuned(self, output: F64, kp: F64) -> List<Textbook> {
   outcomes.map(aided => {
     var book = Textbook { ..self, demand: aided + @derivative.value() }
     book.proportional = Term { gain: kp, signal: @proportional.signal }
-    book.is_unsettled = @derivative.signal != 0.0
-    if book.is_unsettled and book.demand.clamp(0.0, 100.0) != output {
+    if @derivative.signal != 0.0 and book.demand.clamp(0.0, 100.0) != output {
       book.derivative.owed += book.demand - output
       book.demand = output
     }
@@ -114,7 +102,7 @@ fn excess(demands: [F64]) -> F64 {
 // spared because a steady reading would need it.
 fn Textbook.cut_back(edit self) -> Bool {
   whole = excess([@stored(), @demand])
-  cut = if @is_unsettled { excess([@stored(), @demand, @steady()]) } else { whole }
+  cut = excess([@stored(), @demand, @steady()])
   @demand -= cut
   cut != whole
 }
