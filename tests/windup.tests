@@ -3,7 +3,7 @@
 
 import gainloop { Controller, Gains, Options }
 import random
-import ./helpers { feed, two_loads }
+import ./helpers { feed, heater, two_loads }
 
 test "an hour at a limit stores nothing, however the gains change meanwhile" (seed: u64) {
   side = each(1.0, -1.0)
@@ -40,4 +40,27 @@ test "after a noisy handover, an offset still doesn't hold the output at a limit
 
   // An error of 8 takes off 8 for the proportional part, and 2 for the integral.
   expect feed(edit controller, 200s, -8.0 * side, 0.0).output.is_near(90.0 * side, 0.25)
+}
+
+test "noise doesn't wind up the integral part while the output stays at a limit" {
+  var controller = heater(), noise = random.new(1)
+  controller.retune([0.0], Gains { kp: 1.0, ki: 1.0, kd: 6.0 })
+  for second in 0..3600 {
+    command = feed(edit controller, second * 1s, 151.0, 150.0 + (noise.float() - 0.5) / 4.0)
+    if second > 200 {
+      expect command.output == 100.0 and command.parts.integral < 101.0
+    }
+  }
+}
+
+test "after an hour just short of its target, a heater goes off when it's too hot" {
+  var controller = heater(Options { offset_fade: each(none, 30s) }), noise = random.new(1)
+  controller.retune([0.0], Gains { kp: 4.0, ki: 0.5, kd: 20.0 })
+  for tick in 0..36_000 {
+    _ = feed(edit controller, tick * 100ms, 155.0, 150.0 + (noise.float() - 0.5) / 5.0)
+  }
+
+  // Five degrees too many work off full power in 40 s.
+  for tick in 0..400 { _ = feed(edit controller, 1h + tick * 100ms, 145.0, 150.0) }
+  expect controller.last_command()?.output == 0.0
 }
