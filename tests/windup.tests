@@ -64,3 +64,32 @@ test "after an hour just short of its target, a heater goes off when it's too ho
   for tick in 0..400 { _ = feed(edit controller, 1h + tick * 100ms, 145.0, 150.0) }
   expect controller.last_command()?.output == 0.0
 }
+
+type Small = Int where -10 <= it <= 10
+
+// The integral can only wind up unseen if the offset grows the other way to hide it.
+test "while the gains stay the same, the offset never grows, and the integral stays bounded" (
+  kp: Small,
+  ki: Small,
+  kd: Small,
+  start: Small,
+  seed: u64,
+) {
+  options = Options { derivative_filter: each(0s, 2s), offset_fade: each(none, 30s) }
+  var controller = Controller(two_loads(), -100.0, 100.0, options), noise = random.new(seed)
+  controller.retune([0.0], Gains { kp: F64(kp), ki: F64(ki), kd: F64(kd) * 5.0 })
+  controller.set_manual(F64(start) * 10.0)
+  controller.set_automatic()
+
+  var target = noise.float() * 40.0 - 20.0, largest_other = 0.0
+  var offset = feed(edit controller, 0s, target, 0.0).parts.offset
+  for second in 1..300 {
+    if second % 50 == 0 { target = noise.float() * 10.0 - 5.0 }
+    parts = feed(edit controller, second * 1s, target, noise.float()).parts
+    expect parts.offset.abs() <= offset.abs() + 1e-9
+    offset = parts.offset
+
+    largest_other = max(largest_other, (parts.proportional + parts.derivative + offset).abs())
+    expect parts.integral.abs() <= 100.0 + largest_other + 1e-9
+  }
+}
