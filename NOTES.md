@@ -28,8 +28,9 @@
   distance between the limits to the integral part.
 - With no error the output starts at zero, or at the limit nearest to zero.
 - A manual output outside the limits is refused. Manual mode clears the accumulated error.
-- An offset that would by itself hold the output beyond a limit is cut back to that limit, once the
-  output is there. It keeps whatever a steady reading would need.
+- If the integral part and the offset would by themselves hold the output beyond a limit, they're
+  cut back to that limit once the output is there, the integral part first. They keep whatever a
+  steady reading would need.
 - `offset_fade` only acts on the lasting offset, and not on what goes as the error or the rate shrinks.
 - A region is all the conditions that are nearest to one grid point. A reading halfway between two
   points belongs to the higher one, and one beyond the grid to the edge.

@@ -169,7 +169,7 @@ pub fn next(
       }
   }
 
-  advanced(carried(last, limits), sample, gains, elapsed, limits, fade)
+  unwound(advanced(carried(last, limits), sample, gains, elapsed, limits, fade), limits)
 }
 
 // Returns the last step with the offsets to carry on with, which give exactly its output.
@@ -222,7 +222,7 @@ fn advanced(
   claim if is_ordinary(last, sample, gains, limits) and is_in_order(elapsed, fade) {
     moves_by_increments(last, result, elapsed, limits, fade)
       and offsets_only_shrink(last, result, limits)
-      and parts_add_up(result.command)
+      and parts_add_up_closely(result.command)
       and if limits.apply(last.demand()) == last.command.output {
         has_no_jump(last, result, elapsed, limits, fade)
       }
@@ -260,6 +260,50 @@ fn advanced(
   }
 
   after
+}
+
+// Drops the accumulated error that lies beyond a limit, and isn't needed to reach it with or
+// without the rate. Each dip in a noisy derivative part lets some in. If that were left to
+// `cut_back`, the integral part and the offset would grow in opposite directions without end.
+fn unwound(last: Step, limits: Limits) -> Step {
+  spec before = last.command
+  spec after = result.command
+
+  claim identical(result, last.with_integral(after.parts.integral, after.demand))
+  claim if before.output == limits.apply(before.demand) {
+    after.output == limits.apply(after.demand)
+  }
+
+  claim every earlier: Command {
+    if has_no_windup(earlier, before, limits) { has_no_windup(earlier, after, limits) }
+  }
+
+  claim if parts_add_up_closely(before) and are_ordinary_limits(limits) { parts_add_up(after) }
+
+  (integral, demand) = (last.command.parts.integral, last.command.demand)
+  stored = last.anchor.demand(integral)
+  steady = last.anchor.demand(last.steady_sum(last.applied))
+  (least, greatest) = (min(min(stored, steady), demand), max(max(stored, steady), demand))
+  if integral > 0.0 and least > limits.high {
+    excess = min(least - limits.high, integral)
+    proof both_lose(last, excess, limits.high)
+    return last.with_integral(integral - excess, max(demand - excess, limits.high))
+  }
+
+  if integral < 0.0 and greatest < limits.low {
+    excess = max(greatest - limits.low, integral)
+    proof both_lose(last, excess, limits.low)
+    return last.with_integral(integral - excess, min(demand - excess, limits.low))
+  }
+
+  last
+}
+
+fn Step.with_integral(self, integral: F64, demand: F64) -> Step {
+  Step {
+    ..self,
+    command: Command { ..@command, demand, parts: Parts { ..@command.parts, integral } },
+  }
 }
 
 // The step for an output that was set by hand, from which `next` can carry on. The offset takes

@@ -126,8 +126,7 @@ pub spec fn is_ordinary(last: Step, sample: Sample, gains: Gains, limits: Limits
     and are_ordinary(last.applied)
     and are_ordinary(gains)
     and is_ordinary_term(last.command.parts.integral)
-    and is_ordinary_term(limits.low)
-    and is_ordinary_term(limits.high)
+    and are_ordinary_limits(limits)
     and last.anchor.is_ordinary()
     and if last.passing is some(passing) { passing.is_ordinary() }
 }
@@ -145,6 +144,10 @@ spec fn Sample.is_ordinary(self) -> Bool {
 }
 
 spec fn Anchor.is_ordinary(self) -> Bool { is_ordinary_term(@output) and is_ordinary_term(@sum) }
+
+spec fn are_ordinary_limits(limits: Limits) -> Bool {
+  is_ordinary_term(limits.low) and is_ordinary_term(limits.high)
+}
 
 spec fn are_ordinary(gains: Gains) -> Bool {
   is_ordinary_factor(gains.kp) and is_ordinary_factor(gains.ki) and is_ordinary_factor(gains.kd)

@@ -55,6 +55,11 @@ fn Textbook.moves(edit self, time: Duration, target: F64, measured: F64, gains: 
   room = if i > 0.0 { 100.0 - before } else { before }
   grown = i.sign() * min(i.abs(), room).clamp(0.0, 100.0)
   self = Textbook { ..self, time, measured, demand: before + grown, integral: @integral + grown }
+
+  // What's stored beyond a limit comes off the integral first.
+  wound = excess([@stored(), @demand, @steady()]).clamp(min(@integral, 0.0), max(@integral, 0.0))
+  @demand -= wound
+  @integral -= wound
   [p, i, d, faded]
 }
 

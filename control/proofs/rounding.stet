@@ -173,7 +173,7 @@ proof fn advances_by_increments(
   )
 
   claim moves_by_increments(last, after, elapsed, limits, fade)
-  claim parts_add_up(after.command) by {
+  claim parts_add_up_closely(after.command) by {
     parts_are_the_terms(after, last.command.parts.integral, before, i)
   }
 
@@ -438,6 +438,20 @@ spec fn has_its_parts(step: Step) -> Bool {
     and identical(parts.offset, step.lasting_offset() + eased + step.passing_offset())
 }
 
+// This is `parts_add_up`, with room left for the rounding in `unwound`.
+spec fn parts_add_up_closely(command: Command) -> Bool {
+  opaque
+
+  parts = command.parts
+  total = parts.proportional + parts.integral + parts.derivative + parts.offset
+  is_term(parts.proportional)
+    and is_term(parts.derivative)
+    and -2e10 <= parts.integral <= 2e10
+    and -7e9 <= parts.offset <= 7e9
+    and -7e9 <= command.demand <= 7e9
+    and (command.demand - total).abs() <= 6e-5
+}
+
 // `integral` and `before` are the step's integral part and demand before its error had accumulated.
 proof fn parts_are_the_terms(step: Step, integral: F64, before: F64, growth: F64) {
   spec parts = step.command.parts
@@ -447,7 +461,7 @@ proof fn parts_are_the_terms(step: Step, integral: F64, before: F64, growth: F64
   require is_term(growth), is_within_growth(before, step.command.demand, growth)
   require identical(parts.integral, integral + (step.command.demand - before))
 
-  claim parts_add_up(step.command)
+  claim parts_add_up_closely(step.command)
 
   terms = step.terms()
   negates(step.applied.kd, step.sample.rate)
@@ -462,4 +476,31 @@ proof fn parts_are_the_terms(step: Step, integral: F64, before: F64, growth: F64
       + parts.offset
       - (terms.p - terms.d + terms.lasting + terms.passing)
   ).abs() <= 1e-5
+}
+
+// The parts still add up when the integral part and the demand both lose the same excess.
+proof fn both_lose(step: Step, excess: F64, limit: F64) {
+  spec integral = step.command.parts.integral
+  spec demand = step.command.demand
+  spec adds_up = parts_add_up_closely(step.command) and is_ordinary_term(limit)
+
+  claim if adds_up and 0.0 <= excess <= demand - limit {
+    parts_add_up(step.with_integral(integral - excess, max(demand - excess, limit)).command)
+  }
+
+  claim if adds_up and demand - limit <= excess <= 0.0 {
+    parts_add_up(step.with_integral(integral - excess, min(demand - excess, limit)).command)
+  }
+
+  if adds_up and 0.0 <= excess <= demand - limit {
+    prove excess <= 8e9
+    prove -2e10 <= max(demand - excess, limit) <= 2e10
+    prove (max(demand - excess, limit) - (demand - excess)).abs() <= 5e-6
+  }
+
+  if adds_up and demand - limit <= excess <= 0.0 {
+    prove -8e9 <= excess
+    prove -2e10 <= min(demand - excess, limit) <= 2e10
+    prove (min(demand - excess, limit) - (demand - excess)).abs() <= 5e-6
+  }
 }
