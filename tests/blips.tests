@@ -98,12 +98,20 @@ test "a new kp leaves no offset if only a blip had the output off its limit" {
   expect output_at(edit oven, 3s, 127.0, 122.0) == 40.0
 }
 
-// This is the first open question in NOTES.md. The last move is 50, and kd accounts for just 2.
-test "what held the output off its limit at a retune all goes when a ramp ends" {
+// A steady reading would have the output at 100 throughout, and kd accounts for just 2.
+test "after a retune just off a limit, the output doesn't jump when a ramp ends" {
   var oven = Controller(fixed(Gains { kp: 1.0, kd: 1.0 }), 0.0, 100.0)
   expect outputs(edit oven, [48.0, 50.0]) == [100.0, 98.0]
   oven.retune([], Gains { kp: 8.0, kd: 1.0 })
-  expect outputs(edit oven, [52.0, 54.0, 56.0, 56.0]) == [82.0, 66.0, 50.0, 100.0]
+  expect outputs(edit oven, [52.0, 54.0, 56.0, 56.0]) == [98.0, 98.0, 98.0, 100.0]
+}
+
+test "after a retune just off a limit, error accumulates only until the output is there" {
+  var oven = Controller(fixed(Gains { kp: 1.0, kd: 1.0 }), 0.0, 100.0)
+  expect outputs(edit oven, [48.0, 50.0]) == [100.0, 98.0]
+  oven.retune([], Gains { kp: 8.0, ki: 0.5, kd: 1.0 })
+  expect outputs(edit oven, [52.0, 54.0, 56.0, 56.0]) == [100.0, 100.0, 100.0, 100.0]
+  expect oven.last_command()?.parts.integral == 2.0
 }
 
 test "a blip at a handover far from the target doesn't cut the offset back" {
