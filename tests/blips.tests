@@ -1,6 +1,7 @@
 // A sensor's blip that lands on a handover or a change of gains.
 
 import gainloop { Controller, Gains, GridPoint, Options, Reading, Schedule }
+import random
 
 const oven_gains = Gains { kp: 4.0, kd: 20.0 }
 
@@ -197,5 +198,33 @@ test "nor has a blip at any time after the change" (story: Story, blip: Small) {
   calm = story.ending(0.0, 0.0)
   for at, output in story.ending(0.0, F64(blip), readings_between: each(0, 1, 10)) {
     expect output.is_near(calm[at], 1e-9)
+  }
+}
+
+// This knows nothing of offsets, so none can excuse a jump.
+test "wherever a ramp ends, the output moves by no more than kd times its rate" (seed: u64) {
+  var rng = random.new(seed), measured = 0.0, error = 0.0, rate = 0.0, largest_kd = 0.0
+  options = Options { offset_fade: each(none, 10s) }
+  var oven = Controller(fixed(Gains { kp: 1.0 }), 0.0, 100.0, options)
+  (direction, action, ki) = (each(1.0, -1.0), each(1.0, -1.0), each(0.0, 0.1))
+  for second in 0..200 {
+    if rng.below(50) == 0 {
+      oven.set_manual(rng.float() * 100.0)
+      oven.set_automatic()
+    } else if rng.below(5) == 0 {
+      (kp, kd) = (rng.float() * 10.0, rng.float() * 10.0)
+      oven.retune([], Gains { kp: kp * action, ki: ki * action, kd: kd * action })
+      largest_kd = max(largest_kd, kd)
+    }
+
+    if rng.below(4) == 0 { rate = rng.float() * 5.0 }
+    if rng.below(2) == 0 { error += rng.float() * 20.0 - 10.0 }
+    measured += rate * direction
+    output = output_at(edit oven, second * 1s, measured + error, measured)
+
+    // In a microsecond, next to nothing accumulates or fades.
+    var stopped = copy oven
+    steady = output_at(edit stopped, second * 1s + 1us, measured + error, measured)
+    expect (steady - output).abs() <= largest_kd * rate + 0.001
   }
 }
