@@ -1,13 +1,7 @@
 # Notes
 
 ## Open questions about the spec
-- **How much of a new kp is made up for when only the rate has the output on a limit, or off one?**
-  What lasts is what a steady reading would need, so that rule 8 holds. Whatever else it takes to
-  hold the output still goes as the rate shrinks. It could have meant that all of it lasts.
-  **This can break rule 2.** If kp is raised from 1 to 8 at an output of 98, and the reading ramps on,
-  the output falls to 50, and then goes to 100 when the ramp ends, though kd accounts for just 2
-  (tests/blips.tests). To keep both rules, the output would have to ignore the error until a steady
-  reading would have left the limit, and then the new gains wouldn't act on what changes after them.
+None.
 
 ## Rules that must always hold
 1. The output never leaves its limits.
@@ -31,6 +25,8 @@
 - If the integral part and the offset would by themselves hold the output beyond a limit, they're
   cut back to that limit once the output is there, the integral part first. They keep whatever a
   steady reading would need.
+- If kp is raised while only the derivative part holds the output off a limit, a falling error
+  doesn't take the output further off until the new gains alone would.
 - `offset_fade` only acts on the lasting offset, and not on what goes as the error or the rate shrinks.
 - A region is all the conditions that are nearest to one grid point. A reading halfway between two
   points belongs to the higher one, and one beyond the grid to the edge.

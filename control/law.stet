@@ -122,6 +122,12 @@ fn Step.steady_output(self, limits: Limits) -> F64 {
   limits.apply(@anchor.demand(@steady_sum(@applied)))
 }
 
+// Whether the passing offset pulls away from a limit that a steady reading's output would be at.
+pub fn Step.is_held_off(self, limits: Limits) -> Bool {
+  offset = @passing?.offset() else 0.0
+  offset != 0.0 and @steady_output(limits) == if offset < 0.0 { limits.high } else { limits.low }
+}
+
 // The step for a controller's first reading, before any time has passed.
 pub fn first(sample: Sample, gains: Gains, limits: Limits) -> Step {
   anchor = Anchor { output: limits.resting_output(), sum: 0.0 }
@@ -169,7 +175,10 @@ pub fn next(
       }
   }
 
-  unwound(advanced(carried(last, limits), sample, gains, elapsed, limits, fade), limits)
+  start = carried(last, limits)
+  var after = advanced(start, sample, gains, elapsed, limits, fade)
+  if start.is_held_off(limits) { after = given_way(start, after, elapsed, limits) }
+  unwound(after, limits)
 }
 
 // Returns the last step with the offsets to carry on with, which give exactly its output.
@@ -260,6 +269,43 @@ fn advanced(
   }
 
   after
+}
+
+// Takes the step from `last` to `after` again, for an output that's held off a limit. Its passing
+// offset cancels demand from beyond that limit, and so has to shrink as that demand does. Otherwise
+// it would drag the output away, to snap back when the reading steadied.
+fn given_way(last: Step, after: Step, elapsed: Duration, limits: Limits) -> Step {
+  passing = after.passing else return after
+  (sample, gains, integral) = (after.sample, after.command.gains, last.command.parts.integral)
+  unaided = after.anchor.demand(pid_sum(sample, after.applied, integral))
+  aided = passing.demand(unaided)
+
+  // While any of the offset is left, only the derivative part takes the output further from the
+  // limit.
+  limit = last.steady_output(limits)
+  by_rate = limits.apply(limit + derivative(sample, after.applied))
+    - limits.apply(limit + derivative(last.sample, last.applied))
+  before = nearest_between(last.command.output + by_rate, aided, unaided)
+  grown = integrate(before, gains.ki * sample.error * elapsed.float_seconds(), limits)
+  sum = grown + (unaided - before)
+  demand = nearest_between(before, grown, sum)
+  if before == aided and demand == grown { return after }
+
+  left = if demand == sum { no_offset } else { Anchor { output: demand, sum } }
+  step(
+    sample,
+    gains,
+    after.applied,
+    after.anchor,
+    left,
+    integral + (grown - before),
+    demand,
+    limits,
+  )
+}
+
+fn nearest_between(wanted: Finite, a: Finite, b: Finite) -> Finite {
+  wanted.clamp(min(a, b), max(a, b))
 }
 
 // Drops the accumulated error that lies beyond a limit, and isn't needed to reach it with or

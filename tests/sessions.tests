@@ -36,37 +36,77 @@ data Textbook {
   integral: F64 = 0.0,
   proportional: Term = Term {},
   derivative: Term = Term {},
+  // The share of the derivative term's value that's there to make up for a new kp.
+  passing: F64 = 0.0,
 }
 
 fn Textbook.steady(self) -> F64 { @demand - @derivative.value() }
 fn Textbook.stored(self) -> F64 { @steady() - @proportional.value() }
 
-// Returns how far the proportional, integral and derivative terms and the fade each move the
-// output.
-fn Textbook.moves(edit self, time: Duration, target: F64, measured: F64, gains: Gains) -> [F64; 4] {
+// Returns how far the proportional, integral and derivative terms, the fade and what gives way each
+// move the output. A steady demand that's within `doubt` of a limit counts as being there.
+fn Textbook.moves(
+  edit self,
+  time: Duration,
+  target: F64,
+  measured: F64,
+  gains: Gains,
+  doubt: F64 = 0.0,
+) -> [F64; 5] {
+  was = self
   (seconds, lag) = ((time - @time).float_seconds(), @options.derivative_filter.float_seconds())
   fading = @options.offset_fade.map(fade => seconds / (fade.float_seconds() + seconds)) else 0.0
   faded = (@integral - @stored()) * fading
   fall = (@derivative.signal * lag + (@measured - measured)) / (lag + seconds)
+  if @passing != 0.0 {
+    @passing *= (fall / @derivative.signal).clamp(0.0, 1.0).powi(2)
+  }
+
   (p, d) = (@proportional.move(gains.kp, target - measured), @derivative.move(gains.kd, fall))
   i = gains.ki * (target - measured) * seconds
 
-  before = @demand + p + d + faded
+  limit = if was.passing < 0.0 { 100.0 } else { 0.0 }
+  is_held_off = (was.steady() - limit) * was.passing.sign() < doubt
+  wanted = was.demand.clamp(0.0, 100.0) + @pulled_from(limit) - was.pulled_from(limit)
+  var given = if is_held_off { @give_way(wanted - (@demand + p + d + faded)) } else { 0.0 }
+
+  before = @demand + p + d + faded + given
   room = if i > 0.0 { 100.0 - before } else { before }
   grown = i.sign() * min(i.abs(), room).clamp(0.0, 100.0)
   self = Textbook { ..self, time, measured, demand: before + grown, integral: @integral + grown }
+  if is_held_off {
+    undone = @give_way(-grown)
+    @demand += undone
+    given += undone
+  }
 
   // What's stored beyond a limit comes off the integral first.
-  wound = excess([@stored(), @demand, @steady()]).clamp(min(@integral, 0.0), max(@integral, 0.0))
+  wound = part_of(@integral, excess([@stored(), @demand, @steady()]))
   @demand -= wound
   @integral -= wound
-  [p, i, d, faded]
+  [p, i, d, faded, given]
 }
+
+// Where the rate alone would take the output from a limit.
+fn Textbook.pulled_from(self, limit: F64) -> F64 {
+  (limit + @derivative.value() - @passing).clamp(0.0, 100.0)
+}
+
+// Uses up what's passing on as much of a move as it covers, and returns that much.
+fn Textbook.give_way(edit self, move: F64) -> F64 {
+  given = part_of(-@passing, move)
+  @passing += given
+  @derivative.owed -= given
+  given
+}
+
+fn part_of(whole: F64, wanted: F64) -> F64 { wanted.clamp(min(whole, 0.0), max(whole, 0.0)) }
 
 // A manual output holds back the whole derivative term.
 fn Textbook.hold(edit self, output: F64) {
   @demand = output
   @integral = 0.0
+  @passing = 0.0
   @proportional.owed = 0.0
   @derivative.owed = @derivative.gain * @derivative.signal
 }
@@ -90,6 +130,7 @@ fn Textbook.retuned(self, output: F64, kp: F64) -> List<Textbook> {
     book.proportional = Term { gain: kp, signal: @proportional.signal }
     if @derivative.signal != 0.0 and book.demand.clamp(0.0, 100.0) != output {
       book.derivative.owed += book.demand - output
+      book.passing -= book.demand - output
       book.demand = output
     }
 
@@ -122,10 +163,11 @@ fn Textbook.follows(
   time: Duration,
   target: F64,
   measured: F64,
+  doubt: F64,
 ) -> Bool {
   was_spared = @cut_back()
   was = self
-  moves = @moves(time, target, measured, after.gains)
+  moves = @moves(time, target, measured, after.gains, doubt)
   if not after.demand.is_near(@demand, rounding) { return false }
   if not after.parts.integral.is_near(@integral, rounding) { return false }
 
@@ -144,7 +186,7 @@ fn Textbook.follows(
   // Nothing that's stored keeps the output at a limit when everything present pulls it away. If the
   // offset was spared for a steady reading, the pull has to work from where that would be too.
   owed = @proportional.owed + @derivative.owed
-  push = moves[0] + moves[2] + moves[3]
+  push = moves[0] + moves[2] + moves[3] + moves[4]
   from_steady = if was_spared { push + was.derivative.value() } else { push }
   pulls = [parts.proportional + parts.derivative - owed + moves[3], push, from_steady, after.error]
   if pulls.all(pull => pull < -rounding) { expect after.output < 100.0 }
@@ -242,8 +284,13 @@ fn check_session(calls: [Call], options: Options = Options {}, noise: F64 = 0.0)
           }
 
           var followed = List<Textbook>()
-          for edit book in textbooks {
-            if book.follows(last, command, time, target, measured) { followed.push_unique(book) }
+          for textbook in textbooks {
+            for doubt in [rounding, -rounding] {
+              var book = textbook
+              if book.follows(last, command, time, target, measured, doubt) {
+                followed.push_unique(book)
+              }
+            }
           }
 
           expect not followed.is_empty()
