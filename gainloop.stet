@@ -206,7 +206,8 @@ pub fn Controller.update(edit self, reading: Reading) -> Command fails Refusal {
     elapsed = reading.time - before.time
     law.carries_on(before.step, start, kp, @limits)
       and if law.is_ordinary(start, after.step.sample, result.gains, @limits) {
-        law.moves_by_increments(start, after.step, elapsed, @limits, @options.offset_fade)
+        (law.is_pulled_off(start, @limits)
+            or law.moves_by_increments(start, after.step, elapsed, @limits, @options.offset_fade))
           and law.has_no_jump(start, after.step, elapsed, @limits, @options.offset_fade)
           and law.parts_add_up(result)
       }

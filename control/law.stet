@@ -4,7 +4,7 @@ import ./command { Command, Limits, Parts }
 import ./number { Finite }
 import ./schedule { Gains }
 
-part rules, proofs/law, proofs/rounding
+part rules, proofs/giving_way, proofs/law, proofs/rounding
 
 // What the law needs of a reading. `rate` is the reading's change per second. Using that and not
 // the error's keeps a new target from kicking the derivative part.
@@ -123,7 +123,9 @@ fn Step.steady_output(self, limits: Limits) -> F64 {
 }
 
 // Whether the passing offset pulls away from a limit that a steady reading's output would be at.
-pub fn Step.is_held_off(self, limits: Limits) -> Bool {
+fn Step.is_held_off(self, limits: Limits) -> Bool {
+  claim result == is_pulled_off(self, limits)
+
   offset = @passing?.offset() else 0.0
   offset != 0.0 and @steady_output(limits) == if offset < 0.0 { limits.high } else { limits.low }
 }
@@ -167,18 +169,28 @@ pub fn next(
   // In a running loop, it moves as an incremental PID's output does.
   claim if is_ordinary(carried(last, limits), sample, gains, limits)
       and is_in_order(elapsed, fade) {
-    moves_by_increments(carried(last, limits), result, elapsed, limits, fade)
-      and offsets_only_shrink(carried(last, limits), result, limits)
+    runs_smoothly(carried(last, limits), result, elapsed, limits, fade)
       and parts_add_up(result.command)
-      and if limits.contain(last.command.output) {
-        has_no_jump(carried(last, limits), result, elapsed, limits, fade)
-      }
   }
 
   start = carried(last, limits)
   var after = advanced(start, sample, gains, elapsed, limits, fade)
+  spec plain = after
   if start.is_held_off(limits) { after = given_way(start, after, elapsed, limits) }
-  unwound(after, limits)
+  prove if fade is none and limits.contain(last.command.output) and identical(last.sample, sample) {
+    only_accumulates(last.command, after.command, elapsed)
+  }
+
+  proof nothing_accumulates(last.command, after.command, elapsed)
+  prove if is_ordinary(start, sample, gains, limits) and is_in_order(elapsed, fade) {
+    runs_smoothly(start, after, elapsed, limits, fade) and parts_add_up_closely(after.command)
+  } by {
+    giving_way_is_smooth(start, plain, after, elapsed, limits, fade)
+  }
+
+  done = unwound(after, limits)
+  proof unwinding_is_smooth(start, after, done, elapsed, limits, fade)
+  done
 }
 
 // Returns the last step with the offsets to carry on with, which give exactly its output.
@@ -224,12 +236,19 @@ fn advanced(
     only_accumulates(last.command, result.command, elapsed)
   }
 
+  claim if fade is none and identical(last.sample, sample) {
+    identical(result.applied.kd, last.applied.kd)
+      and identical(result.before_accumulating(last).demand(), last.demand())
+  }
+
+  claim if has_steadied(last.sample, sample, gains) { result.passing is none }
   claim if fade is none and has_steadied(last.sample, sample, gains) {
     result.command.output == lasting_output(last, limits)
   }
 
   claim if is_ordinary(last, sample, gains, limits) and is_in_order(elapsed, fade) {
-    moves_by_increments(last, result, elapsed, limits, fade)
+    responds(last, result, elapsed, limits, fade)
+      and moves_by_increments(last, result, elapsed, limits, fade)
       and offsets_only_shrink(last, result, limits)
       and parts_add_up_closely(result.command)
       and if limits.apply(last.demand()) == last.command.output {
@@ -257,6 +276,9 @@ fn advanced(
   if passing is some(offset) { before = offset.demand(before) }
   demand = integrate(before, gains.ki * sample.error * elapsed.float_seconds(), limits)
 
+  prove if gains.ki == 0.0 or sample.error == 0.0 { demand == before }
+  prove if fade is none and identical(last.sample, sample) { identical(before, last.demand()) }
+
   // Without this, the proof that there's no windup takes a minute.
   proof integral_follows(integral, before, demand)
   after =
@@ -275,6 +297,22 @@ fn advanced(
 // offset cancels demand from beyond that limit, and so has to shrink as that demand does. Otherwise
 // it would drag the output away, to snap back when the reading steadied.
 fn given_way(last: Step, after: Step, elapsed: Duration, limits: Limits) -> Step {
+  spec stands_still = identical(last.sample, after.sample)
+    and identical(last.applied.kd, after.applied.kd)
+    and limits.apply(after.before_accumulating(last).demand()) == last.command.output
+
+  claim identical(result, Step { ..after, passing: result.passing, command: result.command })
+  claim identical(result.command.gains, after.command.gains)
+  claim if after.passing is none { identical(result, after) }
+  claim identical(result, after) or has_no_windup(last.command, result.command, limits)
+  claim identical(result, after) or result.command.output == limits.apply(result.command.demand)
+  claim if stands_still and only_accumulates(last.command, after.command, elapsed) {
+    only_accumulates(last.command, result.command, elapsed)
+  }
+
+  claim identical(result, after)
+    or every fade: Duration? { is_as_smooth(last, after, result, elapsed, limits, fade) }
+
   passing = after.passing else return after
   (sample, gains, integral) = (after.sample, after.command.gains, last.command.parts.integral)
   unaided = after.anchor.demand(pid_sum(sample, after.applied, integral))
@@ -285,14 +323,16 @@ fn given_way(last: Step, after: Step, elapsed: Duration, limits: Limits) -> Step
   limit = last.steady_output(limits)
   by_rate = limits.apply(limit + derivative(sample, after.applied))
     - limits.apply(limit + derivative(last.sample, last.applied))
-  before = nearest_between(last.command.output + by_rate, aided, unaided)
-  grown = integrate(before, gains.ki * sample.error * elapsed.float_seconds(), limits)
+  wanted = last.command.output + by_rate
+  before = nearest_between(wanted, aided, unaided)
+  growth = gains.ki * sample.error * elapsed.float_seconds()
+  grown = integrate(before, growth, limits)
   sum = grown + (unaided - before)
   demand = nearest_between(before, grown, sum)
   if before == aided and demand == grown { return after }
 
   left = if demand == sum { no_offset } else { Anchor { output: demand, sum } }
-  step(
+  again = step(
     sample,
     gains,
     after.applied,
@@ -302,9 +342,39 @@ fn given_way(last: Step, after: Step, elapsed: Duration, limits: Limits) -> Step
     demand,
     limits,
   )
+  proof integral_follows(integral, before, grown)
+  prove again.passing_offset() == demand - sum
+  prove has_no_windup(last.command, again.command, limits)
+  prove if stands_still { only_accumulates(last.command, again.command, elapsed) } by {
+    prove by_rate == 0.0
+    prove wanted == last.command.output
+    prove limits.apply(before) == last.command.output
+    limits_keep_order(demand, grown, before, limits)
+    grows_no_further(
+      last.command.output,
+      limits.apply(before),
+      limits.apply(grown),
+      limits.apply(demand),
+      growth,
+    )
+  }
+
+  prove every fade: Duration? { is_as_smooth(last, after, again, elapsed, limits, fade) } by {
+    if runs_on(last, after, elapsed, limits, fade) {
+      if limits.contain(last.command.output) {
+        rate_pulls(last, after, limit, elapsed, limits, fade)
+      }
+
+      gives_way_smoothly(last, after, again, wanted, before, grown, elapsed, limits, fade)
+    }
+  }
+
+  again
 }
 
 fn nearest_between(wanted: Finite, a: Finite, b: Finite) -> Finite {
+  claim is_between(result, a, b) and is_between(result, a, wanted)
+
   wanted.clamp(min(a, b), max(a, b))
 }
 

@@ -184,6 +184,29 @@ pub spec fn Step.passing_offset(self) -> F64 {
   if @passing is some(passing) { passing.output - passing.sum } else { 0.0 }
 }
 
+// Whether the passing offset pulls away from a limit that a steady reading's output would be at.
+pub spec fn is_pulled_off(last: Step, limits: Limits) -> Bool {
+  (last.passing_offset() < 0.0 and lasting_output(last, limits) == limits.high)
+    or (last.passing_offset() > 0.0 and lasting_output(last, limits) == limits.low)
+}
+
+// All that's claimed of how a running loop moves on from `last`, whose offsets have been fitted.
+pub spec fn runs_smoothly(
+  last: Step,
+  after: Step,
+  elapsed: Duration,
+  limits: Limits,
+  fade: Duration?,
+) -> Bool {
+  opaque
+
+  (is_pulled_off(last, limits) or moves_by_increments(last, after, elapsed, limits, fade))
+    and offsets_only_shrink(last, after, limits)
+    and if limits.apply(last.demand()) == last.command.output {
+      has_no_jump(last, after, elapsed, limits, fade)
+    }
+}
+
 // Whether the output has moved as an incremental PID's would, to within rounding.
 pub spec fn moves_by_increments(
   last: Step,
@@ -216,14 +239,24 @@ pub spec fn has_no_jump(
 ) -> Bool {
   opaque
 
-  gains = after.command.gains
-  p = reach(last.applied.kp, gains.kp) * (after.sample.error - last.sample.error).abs()
-  i = min((gains.ki * after.sample.error * elapsed.float_seconds()).abs(), limits.high - limits.low)
-  d = reach(last.applied.kd, gains.kd) * (after.sample.rate - last.sample.rate).abs()
-  passed = last.passing_offset() * (1.0 - held_share(last.sample.rate, after.sample.rate))
-  faded = (last.lasting_offset() - limits.resting_output()) * (1.0 - unfaded(fade, elapsed))
   (after.command.output - last.command.output).abs()
-    <= p + i + d + passed.abs() + faded.abs() + 2.0 * rounding
+    <= largest_move(last, after.sample, after.command.gains, elapsed, limits, fade)
+}
+
+pub spec fn largest_move(
+  last: Step,
+  sample: Sample,
+  gains: Gains,
+  elapsed: Duration,
+  limits: Limits,
+  fade: Duration?,
+) -> F64 {
+  p = reach(last.applied.kp, gains.kp) * (sample.error - last.sample.error).abs()
+  i = min((gains.ki * sample.error * elapsed.float_seconds()).abs(), limits.high - limits.low)
+  d = reach(last.applied.kd, gains.kd) * (sample.rate - last.sample.rate).abs()
+  passed = last.passing_offset() * (1.0 - held_share(last.sample.rate, sample.rate))
+  faded = (last.lasting_offset() - limits.resting_output()) * (1.0 - unfaded(fade, elapsed))
+  p + i + d + passed.abs() + faded.abs() + 2.0 * rounding
 }
 
 // The most that a term moves for each unit of its signal, while `gain` eases in from `applied`.

@@ -107,6 +107,10 @@ proof fn demand_adds_up(last: Step) {
   require if last.passing is some(passing) { is_term(passing.output) and is_term(passing.sum) }
 
   claim last.terms().add_up_to(last.demand())
+  claim if last.passing is none {
+    -4e9 <= last.demand() <= 4e9
+      and (last.demand() - (p - d + i + last.lasting_offset())).abs() <= 8e-6
+  }
 
   negates(last.applied.kd, last.sample.rate)
   prove is_term(-last.applied.kd * last.sample.rate)
@@ -133,6 +137,37 @@ spec fn Step.before_accumulating(self, last: Step) -> Step {
   Step { ..self, command: last.command }
 }
 
+// The error that the step accumulates, unless a limit stops it.
+spec fn Step.growth(self, elapsed: Duration, limits: Limits) -> F64 {
+  span = limits.high - limits.low
+  (@command.gains.ki * @sample.error * elapsed.float_seconds()).clamp(-span, span)
+}
+
+// How `advanced` makes the gains, offsets, parts and output of `after`.
+spec fn responds(
+  last: Step,
+  after: Step,
+  elapsed: Duration,
+  limits: Limits,
+  fade: Duration?,
+) -> Bool {
+  opaque
+
+  (sample, gains) = (after.sample, after.command.gains)
+  identical(after.applied.kp, ease(last.applied.kp, gains.kp, last.sample.error, sample.error))
+    and identical(after.applied.kd, ease(last.applied.kd, gains.kd, last.sample.rate, sample.rate))
+    and is_scaled(last.anchor, after.anchor, limits.resting_output(), unfaded(fade, elapsed))
+    and is_scaled(
+      last.passing else no_offset,
+      after.passing else no_offset,
+      0.0,
+      held_share(last.sample.rate, sample.rate),
+    )
+    and has_its_parts(after)
+    and after.command.output
+      == limits.apply(after.before_accumulating(last).demand() + after.growth(elapsed, limits))
+}
+
 // The main lemma. Its requirements say how `advanced` makes `after` from `last`.
 proof fn advances_by_increments(
   last: Step,
@@ -150,23 +185,8 @@ proof fn advances_by_increments(
   spec rest = limits.resting_output()
 
   require is_ordinary(last, sample, gains, limits), growth.is_finite()
-  require identical(
-    after.applied.kp,
-    ease(last.applied.kp, gains.kp, last.sample.error, sample.error),
-  )
-  require identical(
-    after.applied.kd,
-    ease(last.applied.kd, gains.kd, last.sample.rate, sample.rate),
-  )
-  require is_scaled(last.anchor, after.anchor, rest, unfaded(fade, elapsed))
-  require is_scaled(
-    last.passing else no_offset,
-    after.passing else no_offset,
-    0.0,
-    held_share(last.sample.rate, sample.rate),
-  )
-  require after.command.output == limits.apply(before + i)
-  require is_within_growth(before, after.command.demand, i), has_its_parts(after)
+  require responds(last, after, elapsed, limits, fade)
+  require is_within_growth(before, after.command.demand, i)
   require identical(
     after.command.parts.integral,
     last.command.parts.integral + (after.command.demand - before),
@@ -459,7 +479,7 @@ proof fn parts_are_the_terms(step: Step, integral: F64, before: F64, growth: F64
   require Terms { ..step.terms(), i: integral }.add_up_to(before), has_its_parts(step)
   require are_ordinary(step.command.gains), step.sample.is_ordinary(), is_term(step.applied.kd)
   require is_term(growth), is_within_growth(before, step.command.demand, growth)
-  require identical(parts.integral, integral + (step.command.demand - before))
+  require parts.integral == integral + (step.command.demand - before)
 
   claim parts_add_up_closely(step.command)
 

@@ -1,0 +1,467 @@
+// Lemmas for what `given_way` claims to within rounding.
+
+part of law
+
+spec fn runs_on(
+  last: Step,
+  after: Step,
+  elapsed: Duration,
+  limits: Limits,
+  fade: Duration?,
+) -> Bool {
+  is_ordinary(last, after.sample, after.command.gains, limits)
+    and is_in_order(elapsed, fade)
+    and responds(last, after, elapsed, limits, fade)
+}
+
+// Whether `again` keeps what `advanced` claims of `after`, apart from moving by exact increments.
+spec fn is_as_smooth(
+  last: Step,
+  after: Step,
+  again: Step,
+  elapsed: Duration,
+  limits: Limits,
+  fade: Duration?,
+) -> Bool {
+  opaque
+
+  if runs_on(last, after, elapsed, limits, fade) {
+    is_no_larger(again.passing_offset(), last.passing_offset())
+      and parts_add_up_closely(again.command)
+      and if limits.apply(last.demand()) == last.command.output
+          and has_no_jump(last, after, elapsed, limits, fade) {
+            has_no_jump(last, again, elapsed, limits, fade)
+          }
+  }
+}
+
+// Whether a demand's output is no further than `most` from `output`, with and without the growth.
+spec fn stays_near(demand: F64, growth: F64, output: F64, most: F64, limits: Limits) -> Bool {
+  (limits.apply(demand) - output).abs() <= most
+    and (limits.apply(demand + growth) - output).abs() <= most
+}
+
+// What holds of two demands holds of those between them, since rounding keeps them in order.
+proof fn stays_near_between(
+  a: Finite,
+  b: Finite,
+  before: Finite,
+  growth: Finite,
+  after: Finite,
+  output: Finite,
+  most: F64,
+  limits: Limits,
+) {
+  require stays_near(a, growth, output, most, limits), stays_near(b, growth, output, most, limits)
+  require is_between(before, a, b)
+  require is_between(after, limits.apply(before), limits.apply(before + growth))
+
+  claim (after - output).abs() <= most
+
+  sum_rises(a, before, growth, growth)
+  sum_rises(before, b, growth, growth)
+  is_near_between(limits.apply(before), limits.apply(a), limits.apply(b), output, most)
+  is_near_between(
+    limits.apply(before + growth),
+    limits.apply(a + growth),
+    limits.apply(b + growth),
+    output,
+    most,
+  )
+  is_near_between(after, limits.apply(before), limits.apply(before + growth), output, most)
+}
+
+proof fn is_near_between(number: F64, a: F64, b: F64, output: Finite, most: F64) {
+  require is_between(number, a, b), (a - output).abs() <= most, (b - output).abs() <= most
+
+  claim (number - output).abs() <= most
+
+  prove is_between(number - output, a - output, b - output)
+}
+
+// The main lemma. Its requirements say how `given_way` makes `again` from `after`.
+proof fn gives_way_smoothly(
+  last: Step,
+  after: Step,
+  again: Step,
+  wanted: Finite,
+  before: Finite,
+  grown: Finite,
+  elapsed: Duration,
+  limits: Limits,
+  fade: Duration?,
+) {
+  spec moved = after.before_accumulating(last)
+  spec unaided = Step { ..moved, passing: none }
+  spec growth = after.growth(elapsed, limits)
+  spec sum = grown + (unaided.demand() - before)
+  spec demand = again.command.demand
+  spec gains = after.command.gains
+
+  require runs_on(last, after, elapsed, limits, fade)
+  require if limits.contain(last.command.output) { follows_rate(last, after, wanted) }
+  require is_between(before, moved.demand(), unaided.demand()),
+    is_between(before, moved.demand(), wanted)
+  require is_within_growth(before, grown, growth),
+    limits.apply(grown) == limits.apply(before + growth)
+  require is_between(demand, grown, sum), is_between(demand, grown, before)
+  require identical(again, Step { ..after, passing: again.passing, command: again.command })
+  require identical(again.command.gains, gains), has_its_parts(again)
+  require again.passing_offset() == demand - sum, again.command.output == limits.apply(demand)
+  require identical(again.command.parts.integral, last.command.parts.integral + (grown - before))
+
+  claim is_no_larger(again.passing_offset(), last.passing_offset())
+    and parts_add_up_closely(again.command)
+  claim if limits.apply(last.demand()) == last.command.output
+      and has_no_jump(last, after, elapsed, limits, fade) {
+    has_no_jump(last, again, elapsed, limits, fade)
+  } by {
+    aided_stays_near(last, after, elapsed, limits, fade)
+    wanted_stays_near(last, after, wanted, elapsed, limits, fade)
+    limits_keep_order(demand, grown, before, limits)
+    stays_near_between(
+      moved.demand(),
+      wanted,
+      before,
+      growth,
+      again.command.output,
+      last.command.output,
+      largest_move(last, after.sample, gains, elapsed, limits, fade),
+      limits,
+    )
+  }
+
+  is_in_range(last, after, elapsed, limits, fade)
+  demand_adds_up(moved)
+  demand_adds_up(unaided)
+  offset_adds(after.passing else no_offset, unaided.demand())
+  prove (moved.demand() - (unaided.demand() + after.passing_offset())).abs() <= 4e-6
+  prove -5e9 <= moved.demand() <= 5e9 by { prove is_term(after.passing_offset()) }
+  grows_in_range(moved.demand(), unaided.demand(), before, grown, growth)
+  less_is_left(
+    last.passing_offset(),
+    after.passing_offset(),
+    moved.demand(),
+    unaided.demand(),
+    before,
+    grown,
+    demand,
+  )
+  what_is_left_adds_up(unaided.terms(), again.terms(), unaided.demand(), before, grown, demand)
+  parts_are_the_terms(again, again.command.parts.integral, demand, 0.0)
+}
+
+// Whether `wanted` is no further from the last output than the derivative term has moved.
+spec fn follows_rate(last: Step, after: Step, wanted: F64) -> Bool {
+  is_term(wanted)
+    and (wanted - last.command.output).abs() <= (after.terms().d - last.terms().d).abs() + 1e-5
+}
+
+proof fn is_in_range(last: Step, after: Step, elapsed: Duration, limits: Limits, fade: Duration?) {
+  spec passing = after.passing else no_offset
+
+  require runs_on(last, after, elapsed, limits, fade)
+
+  claim is_term(after.applied.kd) and is_term(after.terms().p)
+  claim -3e8 <= after.terms().d <= 3e8 and -1e8 <= last.terms().d <= 1e8
+  claim is_term(after.anchor.output) and is_term(after.anchor.sum)
+  claim is_term(passing.output) and is_term(passing.sum)
+  claim -2e8 <= after.growth(elapsed, limits) <= 2e8
+  claim -2e8 <= last.passing_offset() <= 2e8
+  claim after.passing_offset().abs() <= last.passing_offset().abs() + 1e-5
+
+  term_moves(last.applied.kp, after.command.gains.kp, last.sample.error, after.sample.error)
+  term_moves(last.applied.kd, after.command.gains.kd, last.sample.rate, after.sample.rate)
+  earlier = last.passing else no_offset
+  scales_down(earlier, passing, held_share(last.sample.rate, after.sample.rate))
+  prove identical(last.passing_offset(), earlier.output - earlier.sum)
+  prove identical(after.passing_offset(), passing.output - passing.sum)
+}
+
+proof fn grows_in_range(a: F64, b: F64, before: F64, grown: F64, growth: F64) {
+  require -5e9 <= a <= 5e9, -5e9 <= b <= 5e9, is_between(before, a, b)
+  require -2e8 <= growth <= 2e8, is_within_growth(before, grown, growth)
+
+  claim -5e9 <= before <= 5e9 and -7e9 <= grown <= 7e9 and (grown - before).abs() <= 3e8
+
+  prove -5e9 <= before <= 5e9
+  prove -7e9 <= grown <= 7e9
+}
+
+proof fn scales_down(before: Anchor, after: Anchor, share: F64) {
+  spec from = before.output - before.sum
+  spec to = after.output - after.sum
+
+  require before.is_ordinary(), is_scaled(before, after, 0.0, share)
+
+  claim to.abs() <= from.abs() + 1e-5
+
+  prove (to - from * share).abs() <= 3e-6
+  prove (from * share).abs() <= from.abs() + 1e-6
+}
+
+proof fn less_is_left(
+  old_offset: F64,
+  offset: F64,
+  aided: F64,
+  unaided: F64,
+  before: F64,
+  grown: F64,
+  demand: F64,
+) {
+  spec sum = grown + (unaided - before)
+
+  require -2e8 <= old_offset <= 2e8, offset.abs() <= old_offset.abs() + 1e-5
+  require -4e9 <= unaided <= 4e9, -6e9 <= aided <= 6e9, -7e9 <= grown <= 7e9
+  require (aided - (unaided + offset)).abs() <= 4e-6
+  require is_between(before, aided, unaided), is_between(demand, grown, sum)
+
+  claim is_no_larger(demand - sum, old_offset) and is_term(demand - sum)
+
+  prove is_term(offset)
+  prove -6e9 <= before <= 6e9
+  prove (unaided - before).abs() <= offset.abs() + 1e-5
+  prove -2e10 <= demand <= 2e10
+  prove (demand - sum).abs() <= (unaided - before).abs() + 2e-5
+}
+
+proof fn what_is_left_adds_up(
+  old_terms: Terms,
+  terms: Terms,
+  unaided: F64,
+  before: F64,
+  grown: F64,
+  demand: F64,
+) {
+  require old_terms.are_in_range(), is_ordinary_term(old_terms.i), -4e9 <= unaided <= 4e9
+  require (unaided - (old_terms.p - old_terms.d + old_terms.i + old_terms.lasting)).abs() <= 8e-6
+  require -5e9 <= before <= 5e9,
+    -7e9 <= grown <= 7e9,
+    (grown - before).abs() <= 3e8,
+    is_between(demand, grown, before)
+  require terms.p == old_terms.p, terms.d == old_terms.d, terms.lasting == old_terms.lasting
+  require terms.i == old_terms.i + (grown - before)
+  require terms.passing == demand - (grown + (unaided - before)), is_term(terms.passing)
+
+  claim terms.add_up_to(demand)
+
+  prove -6e9 <= demand <= 6e9
+}
+
+// Each part of the largest move is in range, and none is below zero.
+proof fn largest_move_covers(
+  last: Step,
+  after: Step,
+  elapsed: Duration,
+  limits: Limits,
+  fade: Duration?,
+) {
+  spec sample = after.sample
+  spec gains = after.command.gains
+  spec most = largest_move(last, sample, gains, elapsed, limits, fade)
+
+  require runs_on(last, after, elapsed, limits, fade)
+
+  claim largest_move(last, sample, Gains { ..gains, ki: 0.0 }, elapsed, limits, fade) <= most
+  claim after.growth(elapsed, limits).abs() + (after.terms().d - last.terms().d).abs() + 1e-4
+    <= most
+
+  term_is_in_reach(last.applied.kp, gains.kp, last.sample.error, sample.error)
+  term_is_in_reach(last.applied.kd, gains.kd, last.sample.rate, sample.rate)
+  term_moves(last.applied.kd, gains.kd, last.sample.rate, sample.rate)
+  is_in_range(last, after, elapsed, limits, fade)
+  span = limits.high - limits.low
+  p = reach(last.applied.kp, gains.kp) * (sample.error - last.sample.error).abs()
+  d = reach(last.applied.kd, gains.kd) * (sample.rate - last.sample.rate).abs()
+  passed = last.passing_offset() * (1.0 - held_share(last.sample.rate, sample.rate))
+  faded = (last.lasting_offset() - limits.resting_output()) * (1.0 - unfaded(fade, elapsed))
+  prove 0.0 <= unfaded(fade, elapsed) <= 1.0
+  prove identical(
+    min((gains.ki * sample.error * elapsed.float_seconds()).abs(), span),
+    after.growth(elapsed, limits).abs(),
+  )
+  zero_is_least(sample.error, elapsed.float_seconds(), span)
+  bounds_add_up(
+    p,
+    after.growth(elapsed, limits).abs(),
+    d,
+    passed.abs(),
+    faded.abs(),
+    after.terms().d - last.terms().d,
+    term_move(last.applied.kd, gains.kd, last.sample.rate, sample.rate),
+  )
+}
+
+proof fn zero_is_least(error: Finite, seconds: Finite, span: F64) {
+  require span > 0.0
+
+  claim identical(min((0.0 * error * seconds).abs(), span), 0.0)
+
+  prove 0.0 * error * seconds == 0.0
+  prove identical((0.0 * error * seconds).abs(), 0.0)
+}
+
+proof fn bounds_add_up(p: F64, i: F64, d: F64, passed: F64, faded: F64, change: F64, move: F64) {
+  spec most = p + i + d + passed + faded + 2.0 * rounding
+
+  require 0.0 <= p <= 2e9,
+    0.0 <= i <= 2e9,
+    0.0 <= d <= 2e9,
+    0.0 <= passed <= 2e9,
+    0.0 <= faded <= 2e9
+  require is_term(change), is_term(move), (change - move).abs() <= 3e-6, move.abs() <= d + 1e-5
+
+  claim p + 0.0 + d + passed + faded + 2.0 * rounding <= most
+  claim i + change.abs() + 1e-4 <= most
+
+  sum_rises(p, p, 0.0, i)
+  sum_rises(p + 0.0, p + i, d, d)
+  sum_rises(p + 0.0 + d, p + i + d, passed, passed)
+  sum_rises(p + 0.0 + d + passed, p + i + d + passed, faded, faded)
+  sum_rises(
+    p + 0.0 + d + passed + faded,
+    p + i + d + passed + faded,
+    2.0 * rounding,
+    2.0 * rounding,
+  )
+}
+
+// Without its growth, the step is one with a ki of zero, which has no jump either.
+proof fn aided_stays_near(
+  last: Step,
+  after: Step,
+  elapsed: Duration,
+  limits: Limits,
+  fade: Duration?,
+) {
+  spec aided = after.before_accumulating(last).demand()
+  spec most = largest_move(last, after.sample, after.command.gains, elapsed, limits, fade)
+
+  require runs_on(last, after, elapsed, limits, fade), -6e9 <= aided <= 6e9
+  require limits.apply(last.demand()) == last.command.output,
+    has_no_jump(last, after, elapsed, limits, fade)
+
+  claim stays_near(aided, after.growth(elapsed, limits), last.command.output, most, limits)
+
+  command = after.with_integral(last.command.parts.integral + (aided - aided), aided).command
+  gains = Gains { ..command.gains, ki: 0.0 }
+  still = Step { ..after, command: Command { ..command, output: limits.apply(aided), gains } }
+  prove still.growth(elapsed, limits) == 0.0
+  prove identical(still.before_accumulating(last), after.before_accumulating(last))
+  advances_by_increments(last, still, elapsed, limits, fade)
+  increments_are_no_jump(last, still, elapsed, limits, fade)
+  output = after.command.output
+  is_near_between(
+    limits.apply(aided + after.growth(elapsed, limits)),
+    output,
+    output,
+    last.command.output,
+    most,
+  )
+  largest_move_covers(last, after, elapsed, limits, fade)
+}
+
+proof fn wanted_stays_near(
+  last: Step,
+  after: Step,
+  wanted: F64,
+  elapsed: Duration,
+  limits: Limits,
+  fade: Duration?,
+) {
+  spec most = largest_move(last, after.sample, after.command.gains, elapsed, limits, fade)
+
+  require runs_on(last, after, elapsed, limits, fade), limits.contain(last.command.output)
+  require follows_rate(last, after, wanted)
+
+  claim stays_near(wanted, after.growth(elapsed, limits), last.command.output, most, limits)
+
+  is_in_range(last, after, elapsed, limits, fade)
+  largest_move_covers(last, after, elapsed, limits, fade)
+  limits_keep_near(
+    wanted,
+    after.growth(elapsed, limits),
+    last.command.output,
+    after.terms().d - last.terms().d,
+    limits,
+  )
+}
+
+proof fn limits_keep_near(wanted: F64, growth: F64, output: F64, change: F64, limits: Limits) {
+  require is_term(wanted), is_term(growth), is_term(change), are_ordinary_limits(limits)
+  require limits.contain(output), (wanted - output).abs() <= change.abs() + 1e-5
+
+  claim stays_near(wanted, growth, output, growth.abs() + change.abs() + 1e-4, limits)
+
+  prove is_term(output)
+}
+
+proof fn rate_pulls(
+  last: Step,
+  after: Step,
+  limit: F64,
+  elapsed: Duration,
+  limits: Limits,
+  fade: Duration?,
+) {
+  spec from = limit + -last.applied.kd * last.sample.rate
+  spec to = limit + -after.applied.kd * after.sample.rate
+
+  require runs_on(last, after, elapsed, limits, fade)
+  require limits.contain(last.command.output), limits.contain(limit)
+
+  claim follows_rate(last, after, last.command.output + (limits.apply(to) - limits.apply(from)))
+
+  is_in_range(last, after, elapsed, limits, fade)
+  negates(last.applied.kd, last.sample.rate)
+  negates(after.applied.kd, after.sample.rate)
+  limits_narrow_a_pull(
+    last.command.output,
+    limit,
+    last.terms().d,
+    after.terms().d,
+    from,
+    to,
+    limits,
+  )
+}
+
+proof fn limits_narrow_a_pull(
+  output: F64,
+  limit: F64,
+  old_d: F64,
+  d: F64,
+  from: F64,
+  to: F64,
+  limits: Limits,
+) {
+  spec wanted = output + (limits.apply(to) - limits.apply(from))
+
+  require is_ordinary_term(output), is_ordinary_term(limit), are_ordinary_limits(limits)
+  require is_term(old_d), is_term(d), from == limit + -old_d, to == limit + -d
+
+  claim is_term(wanted) and (wanted - output).abs() <= (d - old_d).abs() + 1e-5
+
+  prove is_ordinary_term(limits.apply(to)) and is_ordinary_term(limits.apply(from))
+  prove -1e9 <= from <= 1e9 and -1e9 <= to <= 1e9
+  prove (limits.apply(to) - limits.apply(from)).abs() <= (to - from).abs()
+}
+
+proof fn giving_way_is_smooth(
+  last: Step,
+  after: Step,
+  again: Step,
+  elapsed: Duration,
+  limits: Limits,
+  fade: Duration?,
+) {
+  require runs_on(last, after, elapsed, limits, fade),
+    runs_smoothly(last, after, elapsed, limits, fade),
+    parts_add_up_closely(after.command)
+  require identical(again, Step { ..after, passing: again.passing, command: again.command })
+  require identical(again.command.gains, after.command.gains)
+  require identical(again, after)
+    or (is_pulled_off(last, limits) and is_as_smooth(last, after, again, elapsed, limits, fade))
+
+  claim runs_smoothly(last, again, elapsed, limits, fade) and parts_add_up_closely(again.command)
+}
