@@ -12,7 +12,9 @@ test "a loop that's scheduled on its own noisy reading settles on its target" {
 
   var controller = Controller(schedule, 0.0, 100.0, Options { derivative_filter: 2s })
   var noise = random.new(1), temperature = 150.0
+  is_sent_again = each(false, true)
   for tick in 0..30_000 {
+    if is_sent_again { controller.retune([100.0], schedule.points[0].gains) }
     measured = temperature + noise.float() - 0.5
     command = feed(edit controller, tick * 100ms, 150.0, measured, measured)
     temperature += (command.output * 4.0 - temperature) / 1000.0

@@ -103,3 +103,16 @@ test "a retune while error is accumulating moves the output by just what accumul
   controller.retune([0.0], Gains { kp: each(0.0, -7.0, 1e9), ki: 0.5, kd: 5.0 })
   expect feed(edit controller, 3s, 30.0, 20.0).output == 22.5
 }
+
+test "a retune that leaves the gains in use alone doesn't make a move across the grid last" {
+  var controller = Controller(two_loads(), -100.0, 100.0)
+  _ = feed(edit controller, 0s, 8.0, 0.0, 0.0)
+  expect feed(edit controller, 1s, 8.0, 0.0, 10.0).parts.offset == -16.0
+  if each(true, false) {
+    controller.retune([0.0], Gains { kp: 2.0 })
+  } else {
+    _ = controller.replace_schedule(two_loads())
+  }
+
+  expect feed(edit controller, 2s, 0.0, 0.0, 10.0).parts.offset == 0.0
+}
