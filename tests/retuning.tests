@@ -1,4 +1,5 @@
-import gainloop { Controller, Gains, GridPoint, Parts, Schedule }
+import gainloop { Controller, Gains, GridPoint, Options, Parts, Schedule }
+import random
 import ./helpers { feed, heater, two_loads }
 
 test "retuning leaves the output exactly where it was, however large the change" {
@@ -115,4 +116,24 @@ test "a retune that leaves the gains in use alone doesn't make a move across the
   }
 
   expect feed(edit controller, 2s, 0.0, 0.0, 10.0).parts.offset == 0.0
+}
+
+test "retunes that barely change the gains barely change the output" (seed: u64) {
+  options = Options { derivative_filter: each(0s, 1s), offset_fade: each(none, 30s) }
+  var retuned = heater(options), untouched = heater(options), rng = random.new(seed)
+  nudge = each(0.0, 1e-12)
+  for second in 0..100 {
+    var points = two_loads().points
+    for edit point in points { point.gains.kp += nudge * rng.float() }
+    match rng.below(8) {
+      0 => retuned.retune([0.0], points[0].gains)
+      1 => retuned.retune([10.0], points[1].gains)
+      2 => _ = retuned.replace_schedule(Schedule(points))
+      else => {}
+    }
+
+    (target, measured, load) = (rng.float() * 20.0, rng.float() * 10.0, F64(rng.below(11)))
+    expected = feed(edit untouched, second * 1s, target, measured, load).output
+    expect feed(edit retuned, second * 1s, target, measured, load).output.is_near(expected, 1e-6)
+  }
 }
