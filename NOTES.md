@@ -25,6 +25,9 @@ None.
 - If the integral part and the offset would by themselves hold the output beyond a limit, they're
   cut back to that limit once the output is there, the integral part first. They keep whatever a
   steady reading would need.
+- A retune or a new table leaves a lasting offset for no more than it changed kp at the last
+  reading's conditions. The rest counts as a move across the grid, unless the new table has a
+  different number of conditions.
 - If kp is raised while only the derivative part holds the output off a limit, a falling error
   doesn't take the output further off until the new gains alone would.
 - `offset_fade` only acts on the lasting offset, and not on what goes as the error or the rate shrinks.

@@ -77,6 +77,8 @@ pub type Controller {
   pub readonly options: Options,
   pub readonly mode: Mode = :automatic,
   latest: Latest? = none,
+  // The latest reading's. They're kept apart from it so that an update can reuse their memory.
+  conditions: List<F64> = [],
   // Whether the schedule has been changed since the latest reading.
   is_retuned: Bool = false,
   // How many readings have been accepted since the regions' record was started.
@@ -202,7 +204,12 @@ pub fn Controller.update(edit self, reading: Reading) -> Command fails Refusal {
       and old @latest is some(before)
       and @latest is some(after) {
     start = law.carried((old self).tuned(before.step, result.gains), @limits)
-    kp = if old @is_retuned { result.gains.kp } else { before.step.applied.kp }
+    kp = if old @is_retuned {
+      before.step.kp_after_retune((old self).kp_in_place(result.gains), result.gains.kp)
+    } else {
+      before.step.applied.kp
+    }
+
     elapsed = reading.time - before.time
     law.carries_on(before.step, start, kp, @limits)
       and if law.is_ordinary(start, after.step.sample, result.gains, @limits) {
@@ -213,10 +220,17 @@ pub fn Controller.update(edit self, reading: Reading) -> Command fails Refusal {
       }
   }
 
-  // A retune puts the new kp into effect on the next reading, and is then done with.
-  claim if succeeds { not @is_retuned }
+  // A retune puts its own change of kp into effect on the next reading, and is then done with.
+  claim if succeeds {
+    not @is_retuned and identical(@conditions, reading.conditions)
+  }
+
   claim if succeeds and old @is_retuned and @latest is some(after) {
-    after.step.applied.kp == result.gains.kp
+    has_moved = old @mode is :automatic
+      and old @latest is some(before)
+      and (before.step.applied.kp != before.step.command.gains.kp
+        or (old self).kp_in_place(result.gains) != result.gains.kp)
+    has_moved or after.step.applied.kp == result.gains.kp
   }
 
   // A manual output is obeyed, up to and including the first command after manual mode.
@@ -271,6 +285,8 @@ pub fn Controller.update(edit self, reading: Reading) -> Command fails Refusal {
   if @refusal(reading) is some(reason) { fail reason }
   step = @step_for(reading, @schedule.gains_at(reading.conditions))
   @latest = Latest { time: reading.time, measured: reading.measured, step }
+  @conditions.clear()
+  @conditions.extend(reading.conditions)
   @is_retuned = false
 
   edit tally = @tallies[@schedule.region_of(reading.conditions)]
@@ -291,6 +307,9 @@ fn Controller.refusal(self, reading: Reading) -> Refusal? {
 
 fn Controller.step_for(self, reading: Reading, gains: Gains) -> Step {
   claim identical(result.command.gains, gains)
+  claim if @latest is some(before) {
+    law.has_no_windup(before.step.command, result.command, @limits)
+  }
 
   sample = Sample { error: reading.target - reading.measured, rate: @rate_at(reading) }
   if @mode is :manual(output) | :resuming(output) {
@@ -305,8 +324,18 @@ fn Controller.step_for(self, reading: Reading, gains: Gains) -> Step {
 // Returns the last step, made up for any retune since.
 fn Controller.tuned(self, last: Step, gains: Gains) -> Step {
   claim if not @is_retuned { identical(result, last) }
+  claim identical(result.sample, last.sample) and identical(result.command, last.command)
 
-  if @is_retuned { law.retuned(last, gains, @limits) } else { last }
+  if not @is_retuned { return last }
+  kp = last.kp_after_retune(@kp_in_place(gains), gains.kp)
+  law.retuned(last, Gains { ..gains, kp }, @limits)
+}
+
+// Returns the schedule's kp at the latest reading's conditions, which tells a retune apart from a
+// move. A new table with more or fewer conditions has no such place, so all of `gains` is its
+// doing.
+fn Controller.kp_in_place(self, gains: Gains) -> F64 {
+  if @schedule.accepts(@conditions) { @schedule.gains_at(@conditions).kp } else { gains.kp }
 }
 
 // Returns the reading's filtered change per second.

@@ -427,11 +427,24 @@ fn Step.with_integral(self, integral: F64, demand: F64) -> Step {
 // takeover. kd eases in from zero, which keeps the rate out of that lasting offset.
 pub fn held(output: Finite, sample: Sample, gains: Gains, limits: Limits) -> Step {
   claim if limits.contain(output) { lasting_output(result, limits) == output }
+  claim result.command.demand == output
   claim identical(result.sample, sample) and (result.passing is none) == (sample.rate == 0.0)
 
   anchor = Anchor { output, sum: proportional(sample, gains) }
   applied = Gains { ..gains, kd: 0.0 }
   step(sample, gains, applied, anchor, passing_from(sample, none), 0.0, output, limits)
+}
+
+// Returns the kp to put into effect when a retune has made it `in_place` at this step's conditions.
+// It goes toward the next reading's by no more than the retune changed it. The rest comes from
+// moves across the grid, and has to ease in.
+pub fn Step.kp_after_retune(self, in_place: F64, scheduled: F64) -> F64 {
+  claim if in_place == @command.gains.kp { identical(result, @applied.kp) }
+  claim if @applied.kp == @command.gains.kp and in_place == scheduled { result == scheduled }
+  claim identical(result, @applied.kp) or is_between(result, @applied.kp, scheduled)
+
+  if in_place == @command.gains.kp { return @applied.kp }
+  nearest_between(scheduled, @applied.kp, in_place + (@applied.kp - @command.gains.kp))
 }
 
 // Puts a new kp into effect at once, and makes up for it with the lasting offset that a steady

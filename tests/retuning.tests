@@ -1,4 +1,4 @@
-import gainloop { Controller, Gains, GridPoint, Options, Parts, Schedule }
+import gainloop { Controller, Gains, GridPoint, Options, Parts, Reading, Schedule }
 import random
 import ./helpers { feed, heater, two_loads }
 
@@ -116,6 +116,25 @@ test "a retune that leaves the gains in use alone doesn't make a move across the
   }
 
   expect feed(edit controller, 2s, 0.0, 0.0, 10.0).parts.offset == 0.0
+}
+
+test "of a retune and a move together, only the retune's share lasts" {
+  (kp, offset) = each((5.0, -16.0), (2.0, 0.0), (0.5, 4.0))
+  var controller = Controller(two_loads(), -100.0, 100.0)
+  _ = feed(edit controller, 0s, 8.0, 0.0, 0.0)
+  _ = feed(edit controller, 1s, 8.0, 0.0, 10.0)  // A kp of 3 is easing in from 1.
+  controller.retune([10.0], Gains { kp })
+  expect feed(edit controller, 2s, 0.0, 0.0, 10.0).parts.offset == offset
+}
+
+test "a table with a different number of conditions acts in full at once" {
+  var controller = heater()
+  expect feed(edit controller, 0s, 30.0, 20.0).output == 10.0
+  _ = controller.replace_schedule(Schedule([
+    GridPoint { conditions: [], gains: Gains { kp: 5.0 } },
+  ]))
+  reading = Reading { time: 1s, target: 29.0, measured: 20.0, conditions: [] }
+  expect controller.update(reading).output == 5.0
 }
 
 test "retunes that barely change the gains barely change the output" (seed: u64) {

@@ -116,18 +116,21 @@ fn Textbook.hold(edit self, output: F64) {
 //
 // On a tie, rounding may put the steady demand either at the limit or just inside it. So this
 // returns both outcomes, and the controller has to follow one of them from then on.
-fn Textbook.retuned(self, output: F64, kp: F64) -> List<Textbook> {
+fn Textbook.retuned(self, output: F64, kp: F64, kp_in_place: F64) -> List<Textbook> {
+  due = kp * @proportional.signal - @proportional.value()
+  paid = part_of((kp_in_place - @proportional.gain) * @proportional.signal, due)
+  proportional = Term { gain: kp, signal: @proportional.signal, owed: due - paid }
+
   steady = if @derivative.signal == 0.0 { output } else { @steady() }
   doubt = if @derivative.signal == 0.0 { 0.0 } else { rounding }
-  unaided = @stored() + kp * @proportional.signal
+  unaided = @stored() + proportional.value()
   var outcomes = List<F64>()
   if steady >= 100.0 - doubt { outcomes.push(max(unaided, 100.0)) }
   if steady <= doubt { outcomes.push(min(unaided, 0.0)) }
   if -doubt < steady < 100.0 + doubt { outcomes.push_unique(steady) }
 
   outcomes.map(aided => {
-    var book = Textbook { ..self, demand: aided + @derivative.value() }
-    book.proportional = Term { gain: kp, signal: @proportional.signal }
+    var book = Textbook { ..self, demand: aided + @derivative.value(), proportional }
     if @derivative.signal != 0.0 and book.demand.clamp(0.0, 100.0) != output {
       book.derivative.owed += book.demand - output
       book.passing -= book.demand - output
@@ -260,7 +263,7 @@ test "a retune may find the steady demand at a limit to within rounding" {
 fn check_session(calls: [Call], options: Options = Options {}, noise: F64 = 0.0) {
   var controller = heater(options), counts = [1, 0], is_manual = false, is_retuned = false
   var textbooks: List<Textbook> = [Textbook { options }], by_hand: F64? = none
-  var last = feed(edit controller, 0s, 0.0, 0.0)
+  var last = feed(edit controller, 0s, 0.0, 0.0), last_load = 0.0
   for at, call in calls {
     match call {
       :reading(input) => {
@@ -280,7 +283,9 @@ fn check_session(calls: [Call], options: Options = Options {}, noise: F64 = 0.0)
           textbooks[0].hold(output)
         } else {
           if is_retuned {
-            textbooks = textbooks.flat_map(book => book.retuned(last.output, command.gains.kp))
+            in_place = controller.schedule.gains_at([last_load]).kp
+            textbooks =
+              textbooks.flat_map(book => book.retuned(last.output, command.gains.kp, in_place))
           }
 
           var followed = List<Textbook>()
@@ -301,6 +306,7 @@ fn check_session(calls: [Call], options: Options = Options {}, noise: F64 = 0.0)
         if not is_manual { by_hand = none }
         counts[if input.load < 5 { 0 } else { 1 }] += 1
         last = command
+        last_load = load
       }
       :retune(is_heavy, kp, ki, kd) => {
         gains = Gains { kp: F64(kp * kp), ki: F64(ki) / 5.0, kd: F64(kd) }
