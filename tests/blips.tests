@@ -115,6 +115,17 @@ test "after a retune just off a limit, error accumulates only until the output i
   expect oven.last_command()?.parts.integral == 2.0
 }
 
+test "lowering kp in an oven that's too hot stores the same offset, however fast it's warming" {
+  var oven = Controller(fixed(Gains { kp: 8.0, kd: 1.0 }), 0.0, 100.0)
+  oven.set_manual(100.0)
+  oven.set_automatic()
+  blip = each(0.0, 0.5)
+  _ = output_at(edit oven, 0s, 150.0 - blip, 160.0 - blip)
+  expect outputs(edit oven, [160.0]) == [100.0 - blip]
+  oven.retune([], Gains { kp: 1.0, kd: 1.0 })
+  expect outputs(edit oven, [180.0, 200.0, 200.0])[2] == 60.0
+}
+
 test "a blip at a handover far from the target doesn't cut the offset back" {
   var oven = handed_back(oven_gains, 130.0)
   expect outputs(edit oven, [127.0, 130.0, 130.0, 130.0]) == [40.0, 0.0, 28.0, 28.0]
