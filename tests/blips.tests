@@ -212,6 +212,27 @@ test "nor has a blip at any time after the change" (story: Story, blip: Small) {
   }
 }
 
+// An oven that starts from a manual output and is retuned, with a new error on the next reading.
+data Retune { tuning: Tuning, new_tuning: Tuning, first_error: Small, error: Small }
+
+fn Retune.ending(self, blip: F64, start: F64) -> List<F64> {
+  var oven = Controller(fixed(@tuning.gains()), 0.0, 100.0)
+  oven.set_manual(start)
+  oven.set_automatic()
+  _ = output_at(edit oven, 0s, F64(@first_error), 0.0)
+  _ = output_at(edit oven, 1s, blip + F64(@first_error), blip)
+  oven.retune([], @new_tuning.gains())
+  [@error, 0, -10, 10].map(error => {
+    output_at(edit oven, (oven.last_time() else 0s) + 1s, blip + F64(error), blip)
+  })
+}
+
+test "nor has the rate at a retune, if the error then changes" (retune: Retune, blip: Small) {
+  start = each(0.0, 40.0, 100.0)
+  calm = retune.ending(0.0, start)
+  for at, output in retune.ending(F64(blip), start) { expect output.is_near(calm[at], 1e-9) }
+}
+
 // This knows nothing of offsets, so none can excuse a jump.
 test "wherever a ramp ends, the output moves by no more than kd times its rate" (seed: u64) {
   var rng = random.new(seed), measured = 0.0, error = 0.0, rate = 0.0, largest_kd = 0.0
