@@ -42,6 +42,8 @@ fn Anchor.cut_back(self, integral: Finite, a: Finite, b: Finite, limits: Limits)
   claim [integral, a, b].any(sum => result.added_to(sum) <= limits.high)
   claim [integral, a, b].any(sum => result.added_to(sum) >= limits.low)
   claim if limits.contain(@added_to(a)) { identical(result, self) }
+  claim result.output <= @added_to(result.sum) or result.added_to(a) <= limits.low
+  claim result.output >= @added_to(result.sum) or result.added_to(a) >= limits.high
 
   (least, greatest) = (min(min(a, b), integral), max(max(a, b), integral))
   proof demand_rises(self, least, a)
@@ -465,12 +467,40 @@ pub fn retuned(last: Step, gains: Gains, limits: Limits) -> Step {
   claim identical(result.applied, Gains { ..gains, kd: last.applied.kd })
   claim if limits.contain(last.command.output) { offsets_have_no_windup(last, result, limits) }
 
-  Step {
+  after = Step {
     ..last,
     applied: Gains { ..gains, kd: last.applied.kd },
-    anchor: last.anchor.fitted(last.steady_output(limits), last.steady_sum(gains), limits),
+    anchor: retuned_anchor(last, last.steady_sum(gains), limits),
     passing: passing_from(last.sample, last.passing),
   }
+
+  prove if last.sample.rate == 0.0 { -last.applied.kd * last.sample.rate == 0.0 }
+  prove after.lasting_sum() == last.steady_sum(gains)
+  prove after.anchor.added_to(after.lasting_sum()) == after.anchor.added_to(last.steady_sum(gains))
+  after
+}
+
+// Returns the lasting offset with which a new steady sum gives the step's steady output.
+fn retuned_anchor(last: Step, sum: Finite, limits: Limits) -> Anchor {
+  claim if limits.contain(last.steady_output(limits)) {
+    limits.apply(result.added_to(sum)) == last.steady_output(limits)
+      and offset_has_no_windup(last.anchor, result, sum, limits)
+  }
+
+  output = last.steady_output(limits)
+  if limits.apply(last.anchor.demand(sum)) != output { return Anchor { output, sum } }
+
+  // A new kp may put more of the offset beyond a limit. A steady reading would have that cut back,
+  // so it goes now, in case the rate is holding the output off that limit.
+  wider = widened(limits, last.anchor.demand(last.steady_sum(last.applied)))
+  last.anchor.cut_back(last.command.parts.integral, sum, sum, wider)
+}
+
+// Moves a limit out to this demand, or as far toward it as a limit can be.
+fn widened(limits: Limits, demand: Finite) -> Limits {
+  claim result.low <= limits.low and limits.high <= result.high
+
+  Limits { low: demand.clamp(-1e100, limits.low), high: demand.clamp(limits.high, 1e100) }
 }
 
 // Moves a gain toward the schedule's, by the same proportion as the signal that it multiplies has

@@ -112,7 +112,8 @@ fn Textbook.hold(edit self, output: F64) {
 }
 
 // What lasts of a new kp is what a steady reading would need, which at a limit may be less than all
-// of it. Whatever else it takes to hold the output still goes with the derivative term.
+// of it. What's stored can't take that reading's demand any further beyond one. Whatever else it
+// takes to hold the output still goes with the derivative term.
 //
 // On a tie, rounding may put the steady demand either at the limit or just inside it. So this
 // returns both outcomes, and the controller has to follow one of them from then on.
@@ -125,8 +126,14 @@ fn Textbook.retuned(self, output: F64, kp: F64, kp_in_place: F64) -> List<Textbo
   doubt = if @derivative.signal == 0.0 { 0.0 } else { rounding }
   unaided = @stored() + proportional.value()
   var outcomes = List<F64>()
-  if steady >= 100.0 - doubt { outcomes.push(max(unaided, 100.0)) }
-  if steady <= doubt { outcomes.push(min(unaided, 0.0)) }
+  if steady >= 100.0 - doubt {
+    outcomes.push(max(unaided, 100.0) - max(min(unaided, @stored()) - @steady(), 0.0))
+  }
+
+  if steady <= doubt {
+    outcomes.push(min(unaided, 0.0) - min(max(unaided, @stored()) - @steady(), 0.0))
+  }
+
   if -doubt < steady < 100.0 + doubt { outcomes.push_unique(steady) }
 
   outcomes.map(aided => {
