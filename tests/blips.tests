@@ -84,6 +84,16 @@ test "a retune at full power stores the same offset, however fast the oven is wa
   expect outputs(edit oven, [50.0, 70.0, 70.0]) == [100.0, 0.0, 90.0]
 }
 
+test "raising kp stores no offset once the integral has brought the output to full power" {
+  var oven = Controller(fixed(Gains { kp: 0.3, ki: 9.0 }), 0.0, 100.0)
+  oven.set_manual(F64(each(1..100)) / 10.0)
+  _ = outputs(edit oven, [each(130.1, 130.0)])
+  oven.set_automatic()
+  expect outputs(edit oven, [130.1, 130.2, 130.3, 130.4])[3] == 100.0
+  oven.retune([], Gains { kp: 8.0 })
+  expect outputs(edit oven, [150.0])[0].is_near(100.0 - 0.3 * 19.6, 1e-9)
+}
+
 test "a new kp is made up for, even if a blip had the output at a limit" {
   var oven = Controller(fixed(oven_gains), 0.0, 100.0)
   expect outputs(edit oven, [145.0, 140.0]) == [20.0, 100.0]
