@@ -243,6 +243,24 @@ test "nor has the rate at a retune, if the error then changes" (retune: Retune, 
   for at, output in retune.ending(F64(blip), start) { expect output.is_near(calm[at], 1e-9) }
 }
 
+test "with no kd to speak of, only the errors matter, and not how the reading moves" (seed: u64) {
+  kd = each(0.0, 1e-18)
+  var moving = Controller(fixed(Gains { kp: 1.0, ki: 1.0, kd }), 0.0, 100.0)
+  var still = copy moving, rng = random.new(seed)
+  for second in 0..300 {
+    if rng.below(3) == 0 {
+      gains = Gains { kp: rng.float() * 10.0, ki: rng.float() * 10.0, kd }
+      moving.retune([], gains)
+      still.retune([], gains)
+    }
+
+    measured = F64(second)
+    target = measured + rng.float() * 40.0 - 20.0
+    expected = output_at(edit still, second * 1s, target - measured, 0.0)
+    expect output_at(edit moving, second * 1s, target, measured).is_near(expected, 1e-6)
+  }
+}
+
 // This knows nothing of offsets, so none can excuse a jump.
 test "wherever a ramp ends, the output moves by no more than kd times its rate" (seed: u64) {
   var rng = random.new(seed), measured = 0.0, error = 0.0, rate = 0.0, largest_kd = 0.0
