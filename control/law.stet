@@ -112,16 +112,21 @@ fn Step.steady_sum(self, gains: Gains) -> Finite {
   proportional(@sample, gains) + @command.parts.integral
 }
 
-// Whether the rate had any part in the step's demand.
+fn Step.steady_demand(self) -> Finite { @anchor.demand(@steady_sum(@applied)) }
+
+// Whether the rate had any part in the step's demand, beyond what gets lost in rounding. That much
+// mustn't count, since the passing offset takes up rounding even if kd is zero.
 pub fn Step.depends_on_rate(self) -> Bool {
-  derivative(@sample, @applied) != 0.0 or (@passing?.offset() else 0.0) != 0.0
+  of_rate = derivative(@sample, @applied).abs() + (@passing?.offset() else 0.0).abs()
+  others = proportional(@sample, @applied).abs() + @command.parts.integral.abs()
+  of_rate > 1e-12 * (others + @command.output.abs())
 }
 
 // The output if the reading were steady. If the rate had no part in it, it mustn't be worked out
 // again, since rounding could take it just off a limit that it had reached.
 fn Step.steady_output(self, limits: Limits) -> F64 {
   if not @depends_on_rate() { return @command.output }
-  limits.apply(@anchor.demand(@steady_sum(@applied)))
+  limits.apply(@steady_demand())
 }
 
 // Whether the passing offset pulls away from a limit that a steady reading's output would be at.
@@ -129,7 +134,8 @@ fn Step.is_held_off(self, limits: Limits) -> Bool {
   claim result == is_pulled_off(self, limits)
 
   offset = @passing?.offset() else 0.0
-  offset != 0.0 and @steady_output(limits) == if offset < 0.0 { limits.high } else { limits.low }
+  steady = limits.apply(@steady_demand())
+  offset != 0.0 and steady == if offset < 0.0 { limits.high } else { limits.low }
 }
 
 // The step for a controller's first reading, before any time has passed.
@@ -322,7 +328,7 @@ fn given_way(last: Step, after: Step, elapsed: Duration, limits: Limits) -> Step
 
   // While any of the offset is left, only the derivative part takes the output further from the
   // limit.
-  limit = last.steady_output(limits)
+  limit = limits.apply(last.steady_demand())
   by_rate = limits.apply(limit + derivative(sample, after.applied))
     - limits.apply(limit + derivative(last.sample, last.applied))
   wanted = last.command.output + by_rate
@@ -400,7 +406,7 @@ fn unwound(last: Step, limits: Limits) -> Step {
 
   (integral, demand) = (last.command.parts.integral, last.command.demand)
   stored = last.anchor.demand(integral)
-  steady = last.anchor.demand(last.steady_sum(last.applied))
+  steady = last.steady_demand()
   (least, greatest) = (min(min(stored, steady), demand), max(max(stored, steady), demand))
   if integral > 0.0 and least > limits.high {
     excess = min(least - limits.high, integral)
@@ -492,7 +498,7 @@ fn retuned_anchor(last: Step, sum: Finite, limits: Limits) -> Anchor {
 
   // A new kp may put more of the offset beyond a limit. A steady reading would have that cut back,
   // so it goes now, in case the rate is holding the output off that limit.
-  wider = widened(limits, last.anchor.demand(last.steady_sum(last.applied)))
+  wider = widened(limits, last.steady_demand())
   last.anchor.cut_back(last.command.parts.integral, sum, sum, wider)
 }
 
