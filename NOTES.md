@@ -1,7 +1,15 @@
 # Notes
 
 ## Open questions about the spec
-None.
+- **Should raising kp at a limit act like raising it just inside one?** They're far apart. With an
+  error of 100, raising kp from 1 to 8 at full power stores no offset. At 99.9% it stores -699, as
+  rule 2 needs, and the heater is off by an error of 87 unless ki makes up for it. Where a steady
+  reading would be decides. **So rule 8 has an exception:** if the integral is holding the demand
+  right at the limit, the sign of the derivative part picks the side. Storing the offset at a limit
+  too would end that, but would turn the heater down early after every such retune.
+- **Should an offset be cut back while only the derivative part holds the output off a limit?** It
+  isn't. So if the error takes a steady reading's demand beyond a limit and back, a rate that kept
+  the output off it meanwhile spares the offset, whether or not the gains changed then.
 
 ## Rules that must always hold
 1. The output never leaves its limits.
@@ -31,6 +39,7 @@ None.
 - If kp is raised while only the derivative part holds the output off a limit, a falling error
   doesn't take the output further off until the new gains alone would.
 - `offset_fade` only acts on the lasting offset, and not on what goes as the error or the rate shrinks.
+  Nor does it act on the integral part, which stays as it is after a retune to a ki of 0.
 - A region is all the conditions that are nearest to one grid point. A reading halfway between two
   points belongs to the higher one, and one beyond the grid to the edge.
 - A reading in manual mode is counted in its region, but isn't scored.

@@ -1,4 +1,4 @@
-// Lemmas for the control law's exact claims. Rounding never reverses the order of two sums.
+// Lemmas for the control law that need no bound on rounding, which never reverses two sums' order.
 
 part of law
 
