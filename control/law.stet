@@ -480,7 +480,6 @@ pub fn retuned(last: Step, gains: Gains, limits: Limits) -> Step {
     passing: passing_from(last.sample, last.passing),
   }
 
-  prove if last.sample.rate == 0.0 { -last.applied.kd * last.sample.rate == 0.0 }
   prove after.lasting_sum() == last.steady_sum(gains)
   prove after.anchor.added_to(after.lasting_sum()) == after.anchor.added_to(last.steady_sum(gains))
   after

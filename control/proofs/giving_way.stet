@@ -75,8 +75,6 @@ proof fn is_near_between(number: F64, a: F64, b: F64, output: Finite, most: F64)
   require is_between(number, a, b), (a - output).abs() <= most, (b - output).abs() <= most
 
   claim (number - output).abs() <= most
-
-  prove is_between(number - output, a - output, b - output)
 }
 
 // The main lemma. Its requirements say how `given_way` makes `again` from `after`.
@@ -183,9 +181,6 @@ proof fn grows_in_range(a: F64, b: F64, before: F64, grown: F64, growth: F64) {
   require -2e8 <= growth <= 2e8, is_within_growth(before, grown, growth)
 
   claim -5e9 <= before <= 5e9 and -7e9 <= grown <= 7e9 and (grown - before).abs() <= 3e8
-
-  prove -5e9 <= before <= 5e9
-  prove -7e9 <= grown <= 7e9
 }
 
 proof fn scales_down(before: Anchor, after: Anchor, share: F64) {
@@ -195,9 +190,6 @@ proof fn scales_down(before: Anchor, after: Anchor, share: F64) {
   require before.is_ordinary(), is_scaled(before, after, 0.0, share)
 
   claim to.abs() <= from.abs() + 1e-5
-
-  prove (to - from * share).abs() <= 3e-6
-  prove (from * share).abs() <= from.abs() + 1e-6
 }
 
 proof fn less_is_left(
@@ -296,9 +288,6 @@ proof fn zero_is_least(error: Finite, seconds: Finite, span: F64) {
   require span > 0.0
 
   claim identical(min((0.0 * error * seconds).abs(), span), 0.0)
-
-  prove 0.0 * error * seconds == 0.0
-  prove identical((0.0 * error * seconds).abs(), 0.0)
 }
 
 proof fn bounds_add_up(p: F64, i: F64, d: F64, passed: F64, faded: F64, change: F64, move: F64) {
@@ -413,8 +402,6 @@ proof fn rate_pulls(
   claim follows_rate(last, after, last.command.output + (limits.apply(to) - limits.apply(from)))
 
   is_in_range(last, after, elapsed, limits, fade)
-  negates(last.applied.kd, last.sample.rate)
-  negates(after.applied.kd, after.sample.rate)
   limits_narrow_a_pull(
     last.command.output,
     limit,
