@@ -62,7 +62,12 @@ pub data Options {
   // then no integral to work an offset off, and it would stay as a steady error. With none, it
   // never fades.
   offset_fade: Duration? = none,
-} where derivative_filter >= 0s, if offset_fade is some(fade) { fade > 0s }
+  // A longer time between two readings counts as just this long, for accumulating error and for
+  // fading the offset. With none, one reading after a long gap can take the output to a limit.
+  longest_step: Duration? = none,
+} where derivative_filter >= 0s,
+  if offset_fade is some(fade) { fade > 0s },
+  if longest_step is some(longest) { longest > 0s }
 
 // Who sets the output. A controller is `resuming` from when it leaves manual mode until its next
 // reading, which still gets the manual output.

@@ -1,0 +1,53 @@
+// Long gaps between readings, and readings with the wrong time.
+
+import gainloop { Controller, Gains, GridPoint, Options, Schedule }
+import ./helpers { feed }
+
+const oven_gains = Gains { kp: 4.0, ki: 0.02 }
+const short_steps = Options { longest_step: 5s }
+const rounding = 1e-9
+
+fn new_oven(gains: Gains = oven_gains, options: Options = short_steps) -> Controller {
+  Controller(Schedule([GridPoint { conditions: [0.0], gains }]), 0.0, 100.0, options)
+}
+
+fn output_at(edit oven: Controller, time: Duration, measured: F64) -> F64 {
+  feed(edit oven, time, 150.0, measured).output
+}
+
+// An oven that's holding 150 degrees at 43%, and was last read at 1s.
+fn holding(gains: Gains = oven_gains, options: Options = short_steps) -> Controller {
+  var oven = new_oven(gains, options)
+  oven.set_manual(43.0)
+  _ = output_at(edit oven, 0s, 150.0)
+  oven.set_automatic()
+  expect output_at(edit oven, 1s, 150.0) == 43.0
+  oven
+}
+
+test "a reading that's stamped a year ahead doesn't put the heater at full power" {
+  var oven = holding()
+  expect output_at(edit oven, 30_000_000s, 149.9).is_near(43.41, rounding)
+}
+
+test "an hour without readings counts as the longest step, or in full if there's none" {
+  (options, after_gap) = each((short_steps, 51.56), (Options {}, 100.0))
+  var oven = holding(options: options)
+  for (time, output) in [(5s, 51.16), (10s, 51.36), (3610s, after_gap)] {
+    expect output_at(edit oven, time, 148.0).is_near(output, rounding)
+  }
+}
+
+test "over a gap, the offset fades for just the longest step" {
+  var oven = holding(Gains { kp: 4.0 }, Options { ..short_steps, offset_fade: 15s })
+  expect output_at(edit oven, 3601s, 150.0).is_near(32.25, rounding)
+}
+
+test "the rate and its filter use the whole of a gap" {
+  (derivative_filter, derivative, output) = each((0s, 0.2, 47.3), (100s, 0.1, 47.2))
+  var oven = holding(Gains { ..oven_gains, kd: 20.0 }, Options { ..short_steps, derivative_filter })
+  command = feed(edit oven, 101s, 150.0, 149.0)
+  expect command.output.is_near(output, rounding)
+  expect command.parts.derivative.is_near(derivative, rounding)
+  expect command.parts.integral.is_near(0.1, rounding)
+}
