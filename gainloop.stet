@@ -65,9 +65,15 @@ pub data Options {
   // A longer time between two readings counts as just this long, for accumulating error and for
   // fading the offset. With none, one reading after a long gap can take the output to a limit.
   longest_step: Duration? = none,
-} where derivative_filter >= 0s,
-  if offset_fade is some(fade) { fade > 0s },
-  if longest_step is some(longest) { longest > 0s }
+}
+  where derivative_filter >= 0s,
+    if offset_fade is some(fade) { fade > 0s },
+    if longest_step is some(longest) { longest > 0s }
+
+// How long the time between two readings counts for, in accumulating error and fading the offset.
+spec fn Options.counted(self, gap: Duration) -> Duration {
+  if @longest_step is some(longest) and gap > longest { longest } else { gap }
+}
 
 // Who sets the output. A controller is `resuming` from when it leaves manual mode until its next
 // reading, which still gets the manual output.
@@ -200,7 +206,7 @@ pub fn Controller.update(edit self, reading: Reading) -> Command fails Refusal {
       and old @latest is some(before)
       and @latest is some(after)
       and identical(before.step.sample, after.step.sample) {
-    law.only_accumulates(before.step.command, result, reading.time - before.time)
+    law.only_accumulates(before.step.command, result, @options.counted(reading.time - before.time))
   }
 
   // In a running loop, it moves from where it was as an incremental PID's output does.
@@ -215,7 +221,7 @@ pub fn Controller.update(edit self, reading: Reading) -> Command fails Refusal {
       before.step.applied.kp
     }
 
-    elapsed = reading.time - before.time
+    elapsed = @options.counted(reading.time - before.time)
     law.carries_on(before.step, start, kp, @limits)
       and if law.is_ordinary(start, after.step.sample, result.gains, @limits) {
         (law.is_pulled_off(start, @limits)
@@ -223,6 +229,22 @@ pub fn Controller.update(edit self, reading: Reading) -> Command fails Refusal {
           and law.has_no_jump(start, after.step, elapsed, @limits, @options.offset_fade)
           and law.parts_add_up(result)
       }
+  }
+
+  // Whatever its time, no reading accumulates more error than the longest step's worth.
+  claim if succeeds
+      and @options.longest_step is some(longest)
+      and old @mode is :automatic
+      and old @latest is some(before)
+      and @latest is some(after) {
+    start = law.carried((old self).tuned(before.step, result.gains), @limits)
+    if law.is_ordinary(start, after.step.sample, result.gains, @limits) {
+      law.accumulates_at_most(before.step.command, result, longest, @limits)
+    }
+  }
+
+  claim if succeeds and (old @latest is none or old @mode is not :automatic) {
+    result.parts.integral == 0.0
   }
 
   // A retune puts its own change of kp into effect on the next reading, and is then done with.

@@ -179,6 +179,11 @@ pub fn next(
       and is_in_order(elapsed, fade) {
     runs_smoothly(carried(last, limits), result, elapsed, limits, fade)
       and parts_add_up(result.command)
+      and every time: Duration {
+        if time >= elapsed {
+          accumulates_at_most(last.command, result.command, time, limits)
+        }
+      }
   }
 
   start = carried(last, limits)
@@ -198,6 +203,7 @@ pub fn next(
 
   done = unwound(after, limits)
   proof unwinding_is_smooth(start, after, done, elapsed, limits, fade)
+  proof longer_is_worth_more(last.command, done.command, elapsed, limits)
   done
 }
 
@@ -258,6 +264,7 @@ fn advanced(
     responds(last, result, elapsed, limits, fade)
       and moves_by_increments(last, result, elapsed, limits, fade)
       and offsets_only_shrink(last, result, limits)
+      and accumulates_at_most(last.command, result.command, elapsed, limits)
       and parts_add_up_closely(result.command)
       and if limits.apply(last.demand()) == last.command.output {
         has_no_jump(last, result, elapsed, limits, fade)
@@ -402,6 +409,7 @@ fn unwound(last: Step, limits: Limits) -> Step {
     if has_no_windup(earlier, before, limits) { has_no_windup(earlier, after, limits) }
   }
 
+  claim if before.output == limits.apply(before.demand) { only_unwinds(before, after, limits) }
   claim if parts_add_up_closely(before) and are_ordinary_limits(limits) { parts_add_up(after) }
 
   (integral, demand) = (last.command.parts.integral, last.command.demand)

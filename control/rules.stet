@@ -202,6 +202,7 @@ pub spec fn runs_smoothly(
 
   (is_pulled_off(last, limits) or moves_by_increments(last, after, elapsed, limits, fade))
     and offsets_only_shrink(last, after, limits)
+    and accumulates_at_most(last.command, after.command, elapsed, limits)
     and if limits.apply(last.demand()) == last.command.output {
       has_no_jump(last, after, elapsed, limits, fade)
     }
@@ -261,6 +262,23 @@ pub spec fn largest_move(
 
 // The most that a term moves for each unit of its signal, while `gain` eases in from `applied`.
 pub spec fn reach(applied: F64, gain: F64) -> F64 { gain.abs() + 2.0 * (applied - gain).abs() }
+
+// Whether the integral part has moved by no more than the error adds in this time, and in its
+// direction. At a limit, it may also drop what it had stored toward that limit.
+pub spec fn accumulates_at_most(
+  before: Command,
+  after: Command,
+  time: Duration,
+  limits: Limits,
+) -> Bool {
+  opaque
+
+  worth = after.gains.ki * after.error * time.float_seconds()
+  integral = after.parts.integral
+  added = integral - before.parts.integral
+  (added <= max(worth, 0.0) + rounding or (after.output == limits.low and integral <= 0.0))
+    and (added >= min(worth, 0.0) - rounding or (after.output == limits.high and integral >= 0.0))
+}
 
 // Whether no offset has grown since the start of the step: not the lasting one, the passing one, or
 // what's held back of a gain that's easing in.

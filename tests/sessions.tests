@@ -55,7 +55,8 @@ fn Textbook.moves(
 ) -> [F64; 5] {
   was = self
   (seconds, lag) = ((time - @time).float_seconds(), @options.derivative_filter.float_seconds())
-  fading = @options.offset_fade.map(fade => seconds / (fade.float_seconds() + seconds)) else 0.0
+  counted = min(seconds, @options.longest_step?.float_seconds() else seconds)
+  fading = @options.offset_fade.map(fade => counted / (fade.float_seconds() + counted)) else 0.0
   faded = (@integral - @stored()) * fading
   fall = (@derivative.signal * lag + (@measured - measured)) / (lag + seconds)
   if @passing != 0.0 {
@@ -63,7 +64,7 @@ fn Textbook.moves(
   }
 
   (p, d) = (@proportional.move(gains.kp, target - measured), @derivative.move(gains.kd, fall))
-  i = gains.ki * (target - measured) * seconds
+  i = gains.ki * (target - measured) * counted
 
   limit = if was.passing < 0.0 { 100.0 } else { 0.0 }
   is_held_off = (was.steady() - limit) * was.passing.sign() < doubt
@@ -207,7 +208,11 @@ fn Textbook.follows(
 test "any session keeps the rules" (calls: List<Call>) { check_session(calls, any_options()) }
 
 fn any_options() -> Options {
-  Options { derivative_filter: each(0s, 1s), offset_fade: each(none, 3s) }
+  Options {
+    derivative_filter: each(0s, 1s),
+    offset_fade: each(none, 3s),
+    longest_step: each(none, 1s),
+  }
 }
 
 // Generated lists are short, and often repeat a reading, which ends the time after a change.

@@ -1,6 +1,7 @@
 // Long gaps between readings, and readings with the wrong time.
 
 import gainloop { Controller, Gains, GridPoint, Options, Schedule }
+import random
 import ./helpers { feed }
 
 const oven_gains = Gains { kp: 4.0, ki: 0.02 }
@@ -50,4 +51,23 @@ test "the rate and its filter use the whole of a gap" {
   expect command.output.is_near(output, rounding)
   expect command.parts.derivative.is_near(derivative, rounding)
   expect command.parts.integral.is_near(0.1, rounding)
+}
+
+// With no kd, the rate plays no part. The gaps run from a microsecond to some decades.
+test "any gap beyond the longest step gives just the commands and scores of that step" (seed: u64) {
+  (step, offset_fade) = (each(1us, 5s, 1h), each(none, 15s))
+  var late = holding(options: Options { offset_fade, longest_step: step })
+  var prompt = holding(options: Options { offset_fade }), rng = random.new(seed)
+  var late_time = 1s, prompt_time = 1s
+  for _ in 0..100 {
+    gap = (1 + rng.below(Int(10).pow(rng.below(16)))) * 1us
+    late_time += gap
+    prompt_time += min(gap, step)
+    measured = 145.0 + rng.float() * 10.0
+    expect feed(edit late, late_time, 150.0, measured)
+      == feed(edit prompt, prompt_time, 150.0, measured)
+    expect late.last_time() == late_time
+  }
+
+  expect late.regions() == prompt.regions()
 }

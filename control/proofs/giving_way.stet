@@ -28,6 +28,7 @@ spec fn is_as_smooth(
   if runs_on(last, after, elapsed, limits, fade) {
     is_no_larger(again.passing_offset(), last.passing_offset())
       and parts_add_up_closely(again.command)
+      and accumulates_at_most(last.command, again.command, elapsed, limits)
       and if limits.apply(last.demand()) == last.command.output
           and has_no_jump(last, after, elapsed, limits, fade) {
             has_no_jump(last, again, elapsed, limits, fade)
@@ -110,6 +111,11 @@ proof fn gives_way_smoothly(
 
   claim is_no_larger(again.passing_offset(), last.passing_offset())
     and parts_add_up_closely(again.command)
+  claim accumulates_at_most(last.command, again.command, elapsed, limits) by {
+    worth = gains.ki * after.sample.error * elapsed.float_seconds()
+    adds_its_worth(last.command.parts.integral, before, grown, growth, worth)
+  }
+
   claim if limits.apply(last.demand()) == last.command.output
       and has_no_jump(last, after, elapsed, limits, fade) {
     has_no_jump(last, again, elapsed, limits, fade)

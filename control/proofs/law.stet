@@ -21,6 +21,11 @@ proof fn sum_rises(a: Finite, b: Finite, c: Finite, d: Finite) {
   prove if a >= b { a + c >= b + c }
 }
 
+proof fn difference_rises(a: F64, b: F64, from: Finite) {
+  claim if a <= b { a - from <= b - from }
+  claim if a >= b { a - from >= b - from }
+}
+
 spec fn is_between(number: F64, a: F64, b: F64) -> Bool { a <= number <= b or b <= number <= a }
 
 proof fn limits_keep_order(demand: F64, a: F64, b: F64, limits: Limits) {
@@ -44,6 +49,44 @@ proof fn nothing_accumulates(before: Command, after: Command, elapsed: Duration)
   }
 }
 
+// Whether all that the integral part has lost is some of what pushed against the output's limit.
+spec fn only_unwinds(before: Command, after: Command, limits: Limits) -> Bool {
+  (from, to) = (before.parts.integral, after.parts.integral)
+  identical(from, to)
+    or (after.output == limits.high and 0.0 <= to <= from)
+    or (after.output == limits.low and from <= to <= 0.0)
+}
+
+proof fn longer_is_worth_more(before: Command, after: Command, elapsed: Duration, limits: Limits) {
+  spec per_second = after.gains.ki * after.error
+
+  claim every time: Duration {
+    if 0s <= elapsed <= time
+        and is_ordinary_factor(after.gains.ki)
+        and is_ordinary_factor(after.error)
+        and accumulates_at_most(before, after, elapsed, limits) {
+      accumulates_at_most(before, after, time, limits)
+    }
+  } by {
+    if 0s <= elapsed <= time and is_ordinary_term(per_second) {
+      worth_rises(per_second, elapsed, time)
+    }
+  }
+}
+
+proof fn worth_rises(per_second: F64, short: Duration, long: Duration) {
+  spec less = per_second * short.float_seconds()
+  spec more = per_second * long.float_seconds()
+
+  require is_ordinary_term(per_second), 0s <= short <= long
+
+  claim max(less, 0.0) + rounding <= max(more, 0.0) + rounding
+  claim min(less, 0.0) - rounding >= min(more, 0.0) - rounding
+
+  prove 0.0 <= short.float_seconds() <= long.float_seconds()
+  prove is_between(less, 0.0, more)
+}
+
 proof fn unwinding_is_smooth(
   last: Step,
   after: Step,
@@ -53,8 +96,14 @@ proof fn unwinding_is_smooth(
   fade: Duration?,
 ) {
   require identical(done, after.with_integral(done.command.parts.integral, done.command.demand))
+  require only_unwinds(after.command, done.command, limits)
 
-  claim if runs_smoothly(last, after, elapsed, limits, fade) {
+  claim if is_ordinary_term(last.command.parts.integral)
+      and runs_smoothly(last, after, elapsed, limits, fade) {
     runs_smoothly(last, done, elapsed, limits, fade)
+  } by {
+    difference_rises(
+      after.command.parts.integral, done.command.parts.integral, last.command.parts.integral,
+    )
   }
 }

@@ -197,6 +197,10 @@ proof fn advances_by_increments(
     parts_are_the_terms(after, last.command.parts.integral, before, i)
   }
 
+  claim accumulates_at_most(last.command, after.command, elapsed, limits) by {
+    adds_its_worth(last.command.parts.integral, before, after.command.demand, i, growth)
+  }
+
   claim offsets_only_shrink(last, after, limits) by {
     holds_back_less(last.applied.kp, gains.kp, last.sample.error, sample.error)
     holds_back_less(last.applied.kd, gains.kd, last.sample.rate, sample.rate)
@@ -235,6 +239,19 @@ proof fn advances_by_increments(
     last.demand() + (p + i - d - passed - faded),
     limits,
   )
+}
+
+// The integral part takes up the demand's growth, which is `worth` or less.
+proof fn adds_its_worth(integral: F64, before: F64, grown: F64, growth: F64, worth: F64) {
+  spec added = integral + (grown - before) - integral
+
+  require is_ordinary_term(integral), -6e9 <= before <= 6e9, is_term(growth)
+  require is_within_growth(before, grown, growth), is_between(growth, 0.0, worth)
+
+  claim min(worth, 0.0) - rounding <= added <= max(worth, 0.0) + rounding
+
+  prove -7e9 <= grown <= 7e9
+  prove min(growth, 0.0) - rounding <= added <= max(growth, 0.0) + rounding
 }
 
 proof fn share_goes(before: F64, after: F64, rest: F64, share: F64) {
@@ -453,7 +470,8 @@ spec fn has_its_parts(step: Step) -> Bool {
   (parts, gains) = (step.command.parts, step.command.gains)
   applied = step.applied.kp * step.sample.error + -step.applied.kd * step.sample.rate + 0.0
   eased = applied - (parts.proportional + parts.derivative + 0.0)
-  identical(parts.proportional, gains.kp * step.sample.error)
+  identical(step.command.error, step.sample.error)
+    and identical(parts.proportional, gains.kp * step.sample.error)
     and identical(parts.derivative, -gains.kd * step.sample.rate)
     and identical(parts.offset, step.lasting_offset() + eased + step.passing_offset())
 }
