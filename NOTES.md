@@ -22,12 +22,14 @@
 6. A reading with an older time changes nothing, and nor does any other call that's refused.
 7. Blending never gives a gain outside those that I supplied.
 8. The reading's rate at a handover or a change of gains leaves no lasting offset.
+9. With a longest step set, no reading accumulates more error than that step's worth, whatever its
+   time.
 
 ## Other rules
 - A reading with the same time as the last one counts as older, and is refused.
 - The first reading has no derivative part, and accumulates no error.
-- A reading's error counts for the whole time since the last one, however long. It adds at most the
-  distance between the limits to the integral part.
+- A reading's error counts for the whole time since the last one, up to any longest step. It adds at
+  most the distance between the limits to the integral part.
 - With no error the output starts at zero, or at the limit nearest to zero.
 - A manual output outside the limits is refused. Manual mode clears the accumulated error.
 - If the integral part and the offset would by themselves hold the output beyond a limit, they're

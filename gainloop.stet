@@ -345,7 +345,9 @@ fn Controller.step_for(self, reading: Reading, gains: Gains) -> Step {
 
   latest = @latest else return law.first(sample, gains, @limits)
   last = @tuned(latest.step, gains)
-  law.next(last, sample, gains, reading.time - latest.time, @limits, @options.offset_fade)
+  gap = reading.time - latest.time
+  elapsed = min(gap, @options.longest_step else gap)
+  law.next(last, sample, gains, elapsed, @limits, @options.offset_fade)
 }
 
 // Returns the last step, made up for any retune since.
