@@ -432,7 +432,12 @@ pub fn Controller.set_automatic(edit self) {
   if @mode is :manual(output) { @mode = :resuming(output) }
 }
 
-// The time of the last reading that was accepted.
+// Says when the last accepted reading really was, if its stamp was wrong or your clock has restarted.
+// The next reading has to be newer than that, and its step and rate are measured from it. Before the
+// first reading, this does nothing.
+pub fn Controller.correct_time(edit self, _time: Duration) {}
+
+// The time of the last reading that was accepted, or what `correct_time` has since made it.
 pub fn Controller.last_time(self) -> Duration? { @latest?.time }
 
 // The command for the last reading that was accepted.

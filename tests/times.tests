@@ -71,3 +71,38 @@ test "any gap beyond the longest step gives just the commands and scores of that
 
   expect late.regions() == prompt.regions()
 }
+
+test "once a wrong time has been corrected, true readings are accepted again" {
+  var oven = holding()
+  command = feed(edit oven, 30_000_000s, 150.0, 149.9)
+  expect output_at(edit oven, 3s, 149.9) fails :not_newer
+
+  oven.correct_time(2s)
+  expect oven.last_command() == command
+  expect output_at(edit oven, 2s, 149.9) fails :not_newer
+  expect output_at(edit oven, 3s, 149.9).is_near(43.412, rounding)
+  expect oven.regions()[0].readings == 4
+}
+
+test "the next step and rate are measured from a time that's corrected forward" {
+  var oven = holding(Gains { ..oven_gains, kd: 20.0 })
+  oven.correct_time(1000s)
+  expect output_at(edit oven, 999s, 149.0) fails :not_newer
+  expect output_at(edit oven, 1002s, 149.0).is_near(57.04, rounding)
+}
+
+test "a retune that's waiting still takes effect after the clock restarts" {
+  var oven = holding(Gains { kp: 4.0 })
+  expect output_at(edit oven, 2s, 148.0) == 51.0
+  oven.retune([0.0], Gains { kp: 8.0 })
+  oven.correct_time(0s)
+  expect output_at(edit oven, 1s, 148.0) == 51.0
+  expect output_at(edit oven, 2s, 149.0) == 43.0
+}
+
+test "before the first reading, there's no time to correct" {
+  var oven = new_oven()
+  oven.correct_time(10s)
+  expect oven.last_time() is none
+  expect output_at(edit oven, 0s, 148.0) == 8.0
+}
