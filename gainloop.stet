@@ -435,7 +435,14 @@ pub fn Controller.set_automatic(edit self) {
 // Says when the last accepted reading really was, if its stamp was wrong or your clock has restarted.
 // The next reading has to be newer than that, and its step and rate are measured from it. Before the
 // first reading, this does nothing.
-pub fn Controller.correct_time(edit self, _time: Duration) {}
+pub fn Controller.correct_time(edit self, time: Duration) {
+  claim if old @latest is some(before) {
+    @last_time() == time
+      and identical(self, Controller { ..old self, latest: Latest { ..before, time } })
+  } else {
+    identical(self, old self)
+  }
+}
 
 // The time of the last reading that was accepted, or what `correct_time` has since made it.
 pub fn Controller.last_time(self) -> Duration? { @latest?.time }

@@ -8,7 +8,13 @@ type Small = Int where 0 <= it <= 10
 
 // A `wait` of 0 or 1 gives an old or a repeated time.
 data Input { wait: Small, target: Small, measured: Small, load: Small }
-type Call = reading(Input) | retune(Bool, Small, Small, Small) | manual(Small) | automatic
+
+type Call =
+  | reading(Input)
+  | retune(Bool, Small, Small, Small)
+  | manual(Small)
+  | automatic
+  | correct_time(Small)
 
 const rounding = 1e-6
 
@@ -220,10 +226,11 @@ test "a long session keeps the rules, even if its reading never steadies" (seed:
   var rng = random.new(seed)
   calls = List.filled_by(200, _ => {
     (a, b, c, d) = (rng.below(11), rng.below(11), rng.below(11), rng.below(11))
-    match rng.below(30) {
+    match rng.below(31) {
       0 => Call.manual(a)
       1..=6 => :automatic
       7..=8 => :retune(d > 5, a, b, c)
+      9 => :correct_time(a)
       else => :reading(Input { wait: a, target: b, measured: c, load: d })
     }
   })
@@ -333,6 +340,12 @@ fn check_session(calls: [Call], options: Options = Options {}, noise: F64 = 0.0)
       :automatic => {
         controller.set_automatic()
         is_manual = false
+      }
+      :correct_time(mark) => {
+        time = (mark - 5).pow(11) * 1s  // Up to a year and a half either side of the start.
+        controller.correct_time(time)
+        for edit book in textbooks { book.time = time }
+        expect controller.last_command() == last
       }
     }
   }
