@@ -19,14 +19,15 @@
    steadies.
 4. Accumulated error stops growing while it pushes against an output limit.
 5. Every accepted reading is counted in exactly one region.
-6. A reading with an older time changes nothing, and nor does any other call that's refused.
+6. A reading that's no newer than the last time, corrected or not, changes nothing, and nor does any
+   other call that's refused.
 7. Blending never gives a gain outside those that I supplied.
 8. The reading's rate at a handover or a change of gains leaves no lasting offset.
 9. With a longest step set, no reading accumulates more error than that step's worth, whatever its
    time.
+10. Correcting the time changes the last time and nothing else.
 
 ## Other rules
-- A reading with the same time as the last one counts as older, and is refused.
 - The first reading has no derivative part, and accumulates no error.
 - A reading's error counts for the whole time since the last one, up to any longest step. It adds at
   most the distance between the limits to the integral part.

@@ -432,9 +432,9 @@ pub fn Controller.set_automatic(edit self) {
   if @mode is :manual(output) { @mode = :resuming(output) }
 }
 
-// Says when the last accepted reading really was, if its stamp was wrong or your clock has restarted.
-// The next reading has to be newer than that, and its step and rate are measured from it. Before the
-// first reading, this does nothing.
+// Says when the last accepted reading really was, if its stamp was wrong or your clock has
+// restarted. The next reading has to be newer than that, and its step and rate are measured from
+// it. Before the first reading, this does nothing.
 pub fn Controller.correct_time(edit self, time: Duration) {
   claim if old @latest is some(before) {
     @last_time() == time
@@ -442,6 +442,8 @@ pub fn Controller.correct_time(edit self, time: Duration) {
   } else {
     identical(self, old self)
   }
+
+  if edit @latest is some(latest) { latest.time = time }
 }
 
 // The time of the last reading that was accepted, or what `correct_time` has since made it.

@@ -8,6 +8,6 @@ pub type Bounded = F64 where -1e100 <= it <= 1e100
 pub fn is_bounded(number: F64) -> Bool { Bounded.of(number) is not none }
 
 // A number that's worked out from Bounded ones. It can't overflow, since a step adds less than
-// 1e214 to any total, and there are fewer than 1e19 different times to take steps at. That isn't
-// proved, so each one is tested as it's made.
+// 1e214 to any total, and no program lasts for 1e94 steps. That isn't proved, so each one is tested
+// as it's made.
 pub type Finite = F64 where it.is_finite()

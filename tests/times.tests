@@ -84,6 +84,18 @@ test "once a wrong time has been corrected, true readings are accepted again" {
   expect oven.regions()[0].readings == 4
 }
 
+test "a handover clears what a wrong time accumulated with no longest step" {
+  var oven = holding(options: Options {})
+  expect output_at(edit oven, 30_000_000s, 149.9) == 100.0
+  oven.correct_time(2s)
+  expect output_at(edit oven, 3s, 149.9) == 100.0
+
+  oven.set_manual(43.0)
+  oven.set_automatic()
+  expect output_at(edit oven, 4s, 149.9) == 43.0
+  expect output_at(edit oven, 5s, 149.9).is_near(43.002, rounding)
+}
+
 test "the next step and rate are measured from a time that's corrected forward" {
   var oven = holding(Gains { ..oven_gains, kd: 20.0 })
   oven.correct_time(1000s)
