@@ -1,16 +1,5 @@
 # Notes
 
-## Open questions about the spec
-- **Should raising kp at a limit act like raising it just inside one?** They're far apart. With an
-  error of 100, raising kp from 1 to 8 at full power stores no offset. At 99.9% it stores -699, as
-  rule 2 needs, and the heater is off by an error of 87 unless ki makes up for it. Where a steady
-  reading would be decides. **So rule 8 has an exception:** if the integral is holding the demand
-  right at the limit, the sign of the derivative part picks the side. Storing the offset at a limit
-  too would end that, but would turn the heater down early after every such retune.
-- **Should an offset be cut back while only the derivative part holds the output off a limit?** It
-  isn't. So if the error takes a steady reading's demand beyond a limit and back, a rate that kept
-  the output off it meanwhile spares the offset, whether or not the gains changed then.
-
 ## Rules that must always hold
 1. The output never leaves its limits.
 2. Changing gains never makes the output jump by itself, either at once or when the reading steadies.
@@ -22,12 +11,21 @@
 6. A reading that's no newer than the last time, corrected or not, changes nothing, and nor does any
    other call that's refused.
 7. Blending never gives a gain outside those that I supplied.
-8. The reading's rate at a handover or a change of gains leaves no lasting offset.
+8. The reading's rate at a handover or a change of gains leaves no lasting offset, except as the first
+   two settled rules below allow.
 9. With a longest step set, no reading accumulates more error than that step's worth, whatever its
    time.
 10. Correcting the time changes the last time and nothing else.
 
 ## Other rules
+The owner has settled these three:
+- Raising kp stores no offset where a steady reading would have the output at a limit, and stores it
+  in full just inside one. "A steady reading" means the same error and the integral as it stands,
+  with no rate.
+- An offset isn't cut back while the derivative part holds the output off a limit.
+- After a retune to a ki of 0, the integral part stays.
+
+The rest:
 - The first reading has no derivative part, and accumulates no error.
 - A reading's error counts for the whole time since the last one, up to any longest step. It adds at
   most the distance between the limits to the integral part.
@@ -42,7 +40,7 @@
 - If kp is raised while only the derivative part holds the output off a limit, a falling error
   doesn't take the output further off until the new gains alone would.
 - `offset_fade` only acts on the lasting offset, and not on what goes as the error or the rate shrinks.
-  Nor does it act on the integral part, which stays as it is after a retune to a ki of 0.
+  Nor does it act on the integral part.
 - A region is all the conditions that are nearest to one grid point. A reading halfway between two
   points belongs to the higher one, and one beyond the grid to the edge.
 - A reading in manual mode is counted in its region, but isn't scored.

@@ -94,6 +94,22 @@ test "raising kp stores no offset once the integral has brought the output to fu
   expect outputs(edit oven, [150.0])[0].is_near(100.0 - 0.3 * 19.6, 1e-9)
 }
 
+test "raising kp stores no offset at a limit, and all of it just inside one" {
+  (first, before, after) = each((50.0, 100.0, 100.0), (50.1, 99.9, 20.7))
+  var oven = Controller(fixed(Gains { kp: 1.0 }), 0.0, 100.0, Options { longest_step: 5s })
+  expect outputs(edit oven, [first])[0].is_near(before, 1e-9)
+  oven.retune([], Gains { kp: 8.0 })
+  expect outputs(edit oven, [60.0])[0].is_near(after, 1e-9)
+}
+
+test "an offset isn't cut back while the derivative part holds the output off a limit" {
+  (rise, meanwhile, ending) = each((0.0, 100.0, 20.0), (5.0, 70.0, 40.0))
+  var oven = handed_back(Gains { kp: 1.0, kd: 10.0 }, 230.0)
+  expect outputs(edit oven, [230.0]) == [40.0]  // That stores an offset of 120.
+  expect output_at(edit oven, 2s, 230.0 + rise, 230.0 + rise) == meanwhile
+  expect output_at(edit oven, 3s, 150.0 + rise, 230.0 + rise) == ending
+}
+
 test "a new kp is made up for, even if a blip had the output at a limit" {
   var oven = Controller(fixed(oven_gains), 0.0, 100.0)
   expect outputs(edit oven, [145.0, 140.0]) == [20.0, 100.0]

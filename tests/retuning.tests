@@ -105,6 +105,14 @@ test "a retune while error is accumulating moves the output by just what accumul
   expect feed(edit controller, 3s, 30.0, 20.0).output == 22.5
 }
 
+test "after a retune to a ki of 0, the integral part stays" {
+  var controller = heater(Options { offset_fade: each(none, 3s) })
+  _ = feed(edit controller, 0s, 30.0, 20.0)
+  expect feed(edit controller, 1s, 30.0, 20.0).parts.integral == 2.5
+  controller.retune([0.0], Gains { kp: 1.0 })
+  expect feed(edit controller, 1h, 20.0, 20.0).parts == Parts { integral: 2.5 }
+}
+
 test "a retune that leaves the gains in use alone doesn't make a move across the grid last" {
   var controller = Controller(two_loads(), -100.0, 100.0)
   _ = feed(edit controller, 0s, 8.0, 0.0, 0.0)
