@@ -260,6 +260,22 @@ pub fn Controller.update(edit self, reading: Reading) -> Command fails Refusal {
     has_moved or after.step.applied.kp == result.gains.kp
   }
 
+  // If a move has changed kp too, no more of the change acts at once than the retune itself made.
+  // That's the difference between the two tables at the last reading's conditions.
+  claim if succeeds {
+    identical(result.gains, @schedule.gains_at(reading.conditions))
+  }
+
+  claim if succeeds
+      and old @is_retuned
+      and old @mode is :automatic
+      and old @latest is some(before)
+      and @schedule.accepts(old @conditions) {
+    start = law.carried((old self).tuned(before.step, result.gains), @limits)
+    in_place = @schedule.gains_at(old @conditions).kp
+    law.is_retunes_share(start.applied.kp, before.step, in_place, result.gains.kp)
+  }
+
   // A manual output is obeyed, up to and including the first command after manual mode.
   claim if succeeds and old @mode is :manual(output) {
     result.output == output and identical(@mode, old @mode)

@@ -458,6 +458,7 @@ pub fn Step.kp_after_retune(self, in_place: F64, scheduled: F64) -> F64 {
   claim if in_place == @command.gains.kp { identical(result, @applied.kp) }
   claim if @applied.kp == @command.gains.kp and in_place == scheduled { result == scheduled }
   claim identical(result, @applied.kp) or is_between(result, @applied.kp, scheduled)
+  claim is_retunes_share(result, self, in_place, scheduled)
 
   if in_place == @command.gains.kp { return @applied.kp }
   nearest_between(scheduled, @applied.kp, in_place + (@applied.kp - @command.gains.kp))

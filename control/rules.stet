@@ -153,6 +153,21 @@ spec fn are_ordinary(gains: Gains) -> Bool {
   is_ordinary_factor(gains.kp) and is_ordinary_factor(gains.ki) and is_ordinary_factor(gains.kd)
 }
 
+// Whether going from the kp in effect to `kp` is all of a retune's own change that leads toward
+// the `scheduled` kp, and no more. The retune has made it `in_place` at the last step's conditions.
+pub spec fn is_retunes_share(kp: F64, last: Step, in_place: F64, scheduled: F64) -> Bool {
+  opaque
+
+  made = in_place - last.command.gains.kp
+  due = scheduled - last.applied.kp
+  if is_ordinary_factor(last.applied.kp)
+      and is_ordinary_factor(last.command.gains.kp)
+      and is_ordinary_factor(in_place)
+      and is_ordinary_factor(scheduled) {
+    (kp - last.applied.kp).is_near(due.clamp(min(made, 0.0), max(made, 0.0)), 1e-10)
+  }
+}
+
 // The share of what's held back that is still held after its signal has changed.
 pub spec fn held_share(before: F64, after: F64) -> F64 {
   opaque
