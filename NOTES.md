@@ -38,7 +38,8 @@ The rest:
   reading's conditions. The rest counts as a move across the grid, unless the new table has a
   different number of conditions.
 - If kp is raised while only the derivative part holds the output off a limit, a falling error
-  doesn't take the output further off until the new gains alone would.
+  doesn't take the output further off until the new gains alone would. A new kd counts there only as
+  far as it has eased in, which at an unchanged rate is not at all.
 - `offset_fade` only acts on the lasting offset, and not on what goes as the error or the rate shrinks.
   Nor does it act on the integral part.
 - A region is all the conditions that are nearest to one grid point. A reading halfway between two

@@ -231,6 +231,21 @@ pub fn Controller.update(edit self, reading: Reading) -> Command fails Refusal {
       }
   }
 
+  // That leaves out an output that a passing offset holds off a limit. At an unchanged rate, no
+  // change in the error takes it further off until the new gains alone would.
+  claim if succeeds
+      and old @mode is :automatic
+      and old @latest is some(before)
+      and @latest is some(after)
+      and after.step.sample.rate == before.step.sample.rate {
+    start = law.carried((old self).tuned(before.step, result.gains), @limits)
+    elapsed = @options.counted(reading.time - before.time)
+    if law.is_ordinary(start, after.step.sample, result.gains, @limits)
+        and law.is_pulled_off(start, @limits) {
+      law.holds_its_ground(start, after.step, elapsed, @limits, @options.offset_fade)
+    }
+  }
+
   // Whatever its time, no reading accumulates more error than the longest step's worth.
   claim if succeeds
       and @options.longest_step is some(longest)

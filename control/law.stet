@@ -4,7 +4,7 @@ import ./command { Command, Limits, Parts }
 import ./number { Finite }
 import ./schedule { Gains }
 
-part rules, proofs/giving_way, proofs/law, proofs/rounding
+part rules, proofs/giving_way, proofs/holding_ground, proofs/law, proofs/rounding
 
 // What the law needs of a reading. `rate` is the reading's change per second. Using that and not
 // the error's keeps a new target from kicking the derivative part.
@@ -186,6 +186,14 @@ pub fn next(
       }
   }
 
+  claim if is_ordinary(carried(last, limits), sample, gains, limits)
+      and is_in_order(elapsed, fade)
+      and limits.contain(last.command.output)
+      and is_pulled_off(carried(last, limits), limits)
+      and sample.rate == last.sample.rate {
+    holds_its_ground(carried(last, limits), result, elapsed, limits, fade)
+  }
+
   start = carried(last, limits)
   var after = advanced(start, sample, gains, elapsed, limits, fade)
   spec plain = after
@@ -255,6 +263,7 @@ fn advanced(
       and identical(result.before_accumulating(last).demand(), last.demand())
   }
 
+  claim if sample.rate == last.sample.rate { identical(result.passing, last.passing) }
   claim if has_steadied(last.sample, sample, gains) { result.passing is none }
   claim if fade is none and has_steadied(last.sample, sample, gains) {
     result.command.output == lasting_output(last, limits)
@@ -328,6 +337,12 @@ fn given_way(last: Step, after: Step, elapsed: Duration, limits: Limits) -> Step
   claim identical(result, after)
     or every fade: Duration? { is_as_smooth(last, after, result, elapsed, limits, fade) }
 
+  claim every fade: Duration? {
+    if runs_on(last, after, elapsed, limits, fade) and ramps_on(last, after, limits) {
+      holds_its_ground(last, result, elapsed, limits, fade)
+    }
+  }
+
   passing = after.passing else return after
   (sample, gains, integral) = (after.sample, after.command.gains, last.command.parts.integral)
   unaided = after.anchor.demand(pid_sum(sample, after.applied, integral))
@@ -344,6 +359,7 @@ fn given_way(last: Step, after: Step, elapsed: Duration, limits: Limits) -> Step
   grown = integrate(before, growth, limits)
   sum = grown + (unaided - before)
   demand = nearest_between(before, grown, sum)
+  proof giving_way_holds_ground(last, after, limit, wanted, before, grown, demand, elapsed, limits)
   if before == aided and demand == grown { return after }
 
   left = if demand == sum { no_offset } else { Anchor { output: demand, sum } }
@@ -388,7 +404,7 @@ fn given_way(last: Step, after: Step, elapsed: Duration, limits: Limits) -> Step
 }
 
 fn nearest_between(wanted: Finite, a: Finite, b: Finite) -> Finite {
-  claim is_between(result, a, b) and is_between(result, a, wanted)
+  claim is_between(result, a, b) and is_between(result, a, wanted) and is_between(result, b, wanted)
 
   wanted.clamp(min(a, b), max(a, b))
 }

@@ -233,14 +233,49 @@ pub spec fn moves_by_increments(
 ) -> Bool {
   opaque
 
-  gains = after.command.gains
+  expected = incremental_output(last, after.sample, after.command.gains, elapsed, limits, fade)
+  after.command.output.is_near(expected, rounding)
+}
+
+pub spec fn incremental_output(
+  last: Step,
+  sample: Sample,
+  gains: Gains,
+  elapsed: Duration,
+  limits: Limits,
+  fade: Duration?,
+) -> F64 {
   span = limits.high - limits.low
-  p = term_move(last.applied.kp, gains.kp, last.sample.error, after.sample.error)
-  i = (gains.ki * after.sample.error * elapsed.float_seconds()).clamp(-span, span)
-  d = term_move(last.applied.kd, gains.kd, last.sample.rate, after.sample.rate)
-  passed = last.passing_offset() * (1.0 - held_share(last.sample.rate, after.sample.rate))
+  p = term_move(last.applied.kp, gains.kp, last.sample.error, sample.error)
+  i = (gains.ki * sample.error * elapsed.float_seconds()).clamp(-span, span)
+  d = term_move(last.applied.kd, gains.kd, last.sample.rate, sample.rate)
+  passed = last.passing_offset() * (1.0 - held_share(last.sample.rate, sample.rate))
   faded = (last.lasting_offset() - limits.resting_output()) * (1.0 - unfaded(fade, elapsed))
-  after.command.output.is_near(limits.apply(last.demand() + (p + i - d - passed - faded)), rounding)
+  limits.apply(last.demand() + (p + i - d - passed - faded))
+}
+
+// Whether an output that's pulled off a limit has gone no further off, or else no further than the
+// gains would have taken it with no passing offset at all.
+pub spec fn holds_its_ground(
+  last: Step,
+  after: Step,
+  elapsed: Duration,
+  limits: Limits,
+  fade: Duration?,
+) -> Bool {
+  opaque
+
+  unaided = Step { ..last, passing: none }
+  alone = incremental_output(unaided, after.sample, after.command.gains, elapsed, limits, fade)
+  is_no_further_off(after.command.output, last, alone)
+}
+
+pub spec fn is_no_further_off(output: F64, last: Step, alone: F64) -> Bool {
+  if last.passing_offset() < 0.0 {
+    output >= min(last.command.output, alone) - 2.0 * rounding
+  } else {
+    output <= max(last.command.output, alone) + 2.0 * rounding
+  }
 }
 
 // Whether the output has moved no further than the changes in the error and the rate, the error

@@ -133,6 +133,31 @@ test "after a retune just off a limit, the output doesn't jump when a ramp ends"
   expect outputs(edit oven, [52.0, 54.0, 56.0, 56.0]) == [98.0, 98.0, 98.0, 100.0]
 }
 
+test "after a retune just off a limit, the output holds until the new kp alone would lower it" (
+  seed: u64,
+) {
+  var rng = random.new(seed), error = 100.0 + rng.float() * 50.0
+  (side, kp, kd) = (each(1.0, -1.0), 2.0 + rng.float() * 8.0, 30.0 + rng.float() * 10.0)
+  var oven = Controller(fixed(Gains { kp: 1.0, kd }), -100.0, 100.0)
+  _ = output_at(edit oven, 0s, error * side, 0.0)
+  held = output_at(edit oven, 1s, (2.0 + error) * side, 2.0 * side) * side
+  oven.retune([], Gains { kp, kd })
+  for second in 2..50 {
+    error -= rng.float() * 10.0
+    measured = 2.0 * F64(second)
+    output = output_at(edit oven, second * 1s, (measured + error) * side, measured * side) * side
+    expect output.is_near((kp * error - kd * 2.0).clamp(-100.0, held), 1e-9)
+  }
+}
+
+test "a kd that's dropped in that retune is still in effect until the rate changes" {
+  var oven = Controller(fixed(Gains { kp: 1.0, kd: 10.0 }), 0.0, 100.0)
+  expect outputs(edit oven, [48.0, 50.0]) == [100.0, 80.0]
+  oven.retune([], Gains { kp: 8.0 })
+  expect output_at(edit oven, 2s, 63.0, 52.0) == 68.0
+  expect output_at(edit oven, 3s, 63.0, 52.0) == 88.0
+}
+
 test "after a retune just off a limit, error accumulates only until the output is there" {
   var oven = Controller(fixed(Gains { kp: 1.0, kd: 1.0 }), 0.0, 100.0)
   expect outputs(edit oven, [48.0, 50.0]) == [100.0, 98.0]

@@ -98,6 +98,10 @@ proof fn unwinding_is_smooth(
   require identical(done, after.with_integral(done.command.parts.integral, done.command.demand))
   require only_unwinds(after.command, done.command, limits)
 
+  claim if holds_its_ground(last, after, elapsed, limits, fade) {
+    holds_its_ground(last, done, elapsed, limits, fade)
+  }
+
   claim if is_ordinary_term(last.command.parts.integral)
       and runs_smoothly(last, after, elapsed, limits, fade) {
     runs_smoothly(last, done, elapsed, limits, fade)
