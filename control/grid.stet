@@ -62,6 +62,8 @@ pub fn nearest_point(axes: [Axis], conditions: [F64]) -> Size {
   var point: Size = 0
   for at, axis in axes {
     invariant is_corner(axes, at, point, conditions)
+
+    // In each condition so far, the point is at the nearest mark.
     invariant every i in 0..at {
       axes[i].is_nearest(marks_of(axes, at, point)[i], conditions[i])
     }

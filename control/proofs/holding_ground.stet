@@ -138,8 +138,6 @@ proof fn term_stands_still(gain: F64, before: F64, after: F64) {
     before == after
 
   claim (gain * after - gain * before).abs() + 1e-5 == 1e-5
-
-  prove gain * after == gain * before by { cases before == 0.0 }
 }
 
 proof fn stays_whole(before: Anchor, after: Anchor, share: F64) {
@@ -156,8 +154,6 @@ proof fn pulls_one_way(old_offset: F64, offset: F64, aided: F64, unaided: F64, b
 
   claim -6e9 <= before <= 6e9
   claim if old_offset < 0.0 { before - unaided <= 1e-5 } else { before - unaided >= -1e-5 }
-
-  prove -6e9 <= before <= 6e9
 }
 
 // The step with its passing offset dropped is the one that a loop without it would have taken.

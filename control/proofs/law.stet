@@ -84,7 +84,6 @@ proof fn worth_rises(per_second: F64, short: Duration, long: Duration) {
   claim min(less, 0.0) - rounding >= min(more, 0.0) - rounding
 
   prove 0.0 <= short.float_seconds() <= long.float_seconds()
-  prove is_between(less, 0.0, more)
 }
 
 proof fn unwinding_is_smooth(
