@@ -118,3 +118,12 @@ test "before the first reading, there's no time to correct" {
   expect oven.last_time() is none
   expect output_at(edit oven, 0s, 148.0) == 8.0
 }
+
+test "the earliest and the latest times of all are a longest step apart, again and again" {
+  var oven = holding(Gains { ..oven_gains, kd: 20.0 })
+  latest = Duration.from_seconds(Int.max_value())
+  for round in 1..=100 {
+    oven.correct_time(-latest)
+    expect output_at(edit oven, latest, 149.9).is_near(43.4 + 0.01 * F64(round), rounding)
+  }
+}
