@@ -156,6 +156,7 @@ pub fn next(
   claim result.command.output == limits.apply(result.command.demand)
   claim if last.applied.kp == gains.kp { result.applied.kp == gains.kp }
   claim identical(result.sample, sample) and identical(result.command.gains, gains)
+  claim has_its_parts(result)
   claim if fade is none { identical(result.anchor, carried(last, limits).anchor) }
 
   // Whatever the gains were and are, only a new sample or accumulating error moves the output.
@@ -247,6 +248,7 @@ fn advanced(
   claim result.command.output == limits.apply(result.command.demand)
   claim if last.applied.kp == gains.kp { result.applied.kp == gains.kp }
   claim identical(result.sample, sample) and identical(result.command.gains, gains)
+  claim has_its_parts(result)
   claim if fade is none { identical(result.anchor, last.anchor) }
   claim if fade is none and is_at_rest(last.sample, sample, gains) {
     result.command.output == limits.apply(last.demand())
@@ -328,6 +330,7 @@ fn given_way(last: Step, after: Step, elapsed: Duration, limits: Limits) -> Step
   claim identical(result, Step { ..after, passing: result.passing, command: result.command })
   claim identical(result.command.gains, after.command.gains)
   claim if after.passing is none { identical(result, after) }
+  claim identical(result, after) or has_its_parts(result)
   claim identical(result, after) or has_no_windup(last.command, result.command, limits)
   claim identical(result, after) or result.command.output == limits.apply(result.command.demand)
   claim if stands_still and only_accumulates(last.command, after.command, elapsed) {
