@@ -1,5 +1,11 @@
 # Notes
 
+## Open questions about the spec
+- **Does "until the new gains alone would" count a new kd in full?** It's taken to mean the gains in
+  effect, and a new kd doesn't act until the rate changes. Say that a rise of 2 a second holds the
+  output at 80%, with kp 1 and kd 10. After a retune to kp 8 and kd 0, an error of 11 at that rate
+  gives 68%. Counting the new kd in full would hold 80%, but would change today's answers.
+
 ## Rules that must always hold
 1. The output never leaves its limits.
 2. Changing gains never makes the output jump by itself, either at once or when the reading steadies.
@@ -38,8 +44,7 @@ The rest:
   reading's conditions. The rest counts as a move across the grid, unless the new table has a
   different number of conditions.
 - If kp is raised while only the derivative part holds the output off a limit, a falling error
-  doesn't take the output further off until the new gains alone would. A new kd counts there only as
-  far as it has eased in, which at an unchanged rate is not at all.
+  doesn't take the output further off until the new gains alone would.
 - `offset_fade` only acts on the lasting offset, and not on what goes as the error or the rate shrinks.
   Nor does it act on the integral part.
 - A region is all the conditions that are nearest to one grid point. A reading halfway between two
