@@ -99,6 +99,7 @@ pub type Controller {
   claim @tallies.size == @schedule.points.size
   claim @tallies.sum(tally => tally.readings) == @accepted
   claim if @latest is some(latest) { @limits.contain(latest.step.command.output) }
+  claim if @latest is some(latest) { @limits.contain(latest.step.command.aim) }
   claim if @mode is :manual(output) | :resuming(output) { @limits.contain(output) }
 
 // Makes a controller whose output stays between `low` and `high`.
@@ -158,7 +159,7 @@ pub fn Controller.update(edit self, reading: Reading) -> Command fails Refusal {
 
   claim if succeeds { @limits.low <= result.output <= @limits.high }
   claim if succeeds {
-    result.output == result.demand.clamp(@limits.low, @limits.high)
+    result.aim == result.demand.clamp(@limits.low, @limits.high) and result.output == result.aim
   }
 
   // Neither the integral nor an offset grows against a limit.
@@ -190,14 +191,14 @@ pub fn Controller.update(edit self, reading: Reading) -> Command fails Refusal {
       and result.parts.derivative == -result.gains.kd * after.step.sample.rate
   }
 
-  // Neither retuning nor a move across the grid shifts the output by itself.
+  // Neither retuning nor a move across the grid shifts the aim by itself.
   claim if succeeds
       and old @mode is :automatic
       and @options.offset_fade is none
       and old @latest is some(before)
       and @latest is some(after)
       and law.is_at_rest(before.step.sample, after.step.sample, result.gains) {
-    result.output == before.step.command.output
+    result.aim == before.step.command.aim
   }
 
   claim if succeeds
@@ -231,7 +232,7 @@ pub fn Controller.update(edit self, reading: Reading) -> Command fails Refusal {
       }
   }
 
-  // That leaves out an output that a passing offset holds off a limit. At an unchanged rate, no
+  // That leaves out an aim that a passing offset holds off a limit. At an unchanged rate, no
   // change in the error takes it further off until the new gains alone would.
   claim if succeeds
       and old @mode is :automatic
@@ -300,9 +301,9 @@ pub fn Controller.update(edit self, reading: Reading) -> Command fails Refusal {
   claim if succeeds and old @mode is not :manual(_) { @mode is :automatic }
 
   // The rate leaves no lasting offset. What lasts of a handover gives the manual output, and when
-  // the reading steadies, the output is what lasted before.
+  // the reading steadies, the aim is what lasted before.
   claim if succeeds and old @mode is :resuming(output) and @latest is some(after) {
-    law.lasting_output(after.step, @limits) == output
+    law.lasting_aim(after.step, @limits) == output
       and (after.step.passing is none) == (after.step.sample.rate == 0.0)
   }
 
@@ -313,9 +314,9 @@ pub fn Controller.update(edit self, reading: Reading) -> Command fails Refusal {
       and @latest is some(after)
       and law.has_steadied(before.step.sample, after.step.sample, result.gains) {
     if old @is_retuned and not before.step.depends_on_rate() {
-      result.output == before.step.command.output
+      result.aim == before.step.command.aim
     } else if old @is_retuned or before.step.is_fitted(@limits) {
-      result.output == law.lasting_output(before.step, @limits)
+      result.aim == law.lasting_aim(before.step, @limits)
     }
   }
 
@@ -411,7 +412,7 @@ fn Controller.rate_at(self, reading: Reading) -> Finite {
   (latest.step.sample.rate * lag + (reading.measured - latest.measured)) / (lag + seconds)
 }
 
-// Changes the gains at one grid point. The next command carries on from the last one's output.
+// Changes the gains at one grid point. The next command carries on from the last one's aim.
 pub fn Controller.retune(edit self, conditions: [F64], gains: Gains) fails Refusal {
   claim succeeds
     == (scheduling.are_bounded(gains)
@@ -520,7 +521,7 @@ pub fn Controller.take_regions(edit self) -> List<Region> {
 }
 
 // Swaps in a whole new table, which may have a different grid. The next command carries on from the
-// last one's output. The old regions no longer exist, so their record is returned.
+// last one's aim. The old regions no longer exist, so their record is returned.
 pub fn Controller.replace_schedule(edit self, take schedule: Schedule) -> List<Region> {
   claim result.sum(region => region.readings) == old @accepted
   claim identical(self, Controller {

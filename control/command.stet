@@ -23,8 +23,10 @@ pub data Parts {
 }
 
 pub data Command {
-  // What to send to the actuator, which is `demand` held within the limits.
+  // What to send to the actuator.
   output: F64,
+  // Where the output is heading, which is `demand` held within the limits.
+  aim: F64,
   // The sum of the parts, to within rounding.
   demand: F64,
   parts: Parts,

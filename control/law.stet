@@ -10,28 +10,28 @@ part rules, proofs/giving_way, proofs/holding_ground, proofs/law, proofs/roundin
 // the error's keeps a new target from kicking the derivative part.
 pub data Sample { error: Finite, rate: Finite }
 
-// Ties one value of the PID sum to one output, and so sets the offset, which is their difference.
-// The two are kept apart so that this sum gives exactly this output. Adding their difference to the
+// Ties one value of the PID sum to one aim, and so sets the offset, which is their difference.
+// The two are kept apart so that this sum gives exactly this aim. Adding their difference to the
 // sum would round, and after a large change of gains that rounding would be a jump.
-pub data Anchor { output: Finite, sum: Finite }
+pub data Anchor { aim: Finite, sum: Finite }
 
-const no_offset = Anchor { output: 0.0, sum: 0.0 }
+const no_offset = Anchor { aim: 0.0, sum: 0.0 }
 
-fn Anchor.demand(self, sum: Finite) -> Finite { @output + (sum - @sum) }
-fn Anchor.offset(self) -> Finite { @output - @sum }
+fn Anchor.demand(self, sum: Finite) -> Finite { @aim + (sum - @sum) }
+fn Anchor.offset(self) -> Finite { @aim - @sum }
 
-// Returns an anchor with which `sum` gives `output`, and this one if it will do. It's the output
+// Returns an anchor with which `sum` gives `aim`, and this one if it will do. It's the aim
 // that has to match and not the demand, since making up for demand that the limits cut off would be
 // windup by another name.
-fn Anchor.fitted(self, output: Finite, sum: Finite, limits: Limits) -> Anchor {
-  claim if limits.contain(output) { limits.apply(result.demand(sum)) == output }
-  claim if limits.contain(output) { offset_has_no_windup(self, result, sum, limits) }
-  claim identical(result, self) or result.demand(sum) == output
+fn Anchor.fitted(self, aim: Finite, sum: Finite, limits: Limits) -> Anchor {
+  claim if limits.contain(aim) { limits.apply(result.demand(sum)) == aim }
+  claim if limits.contain(aim) { offset_has_no_windup(self, result, sum, limits) }
+  claim identical(result, self) or result.demand(sum) == aim
 
-  if limits.apply(@demand(sum)) == output { self } else { Anchor { output, sum } }
+  if limits.apply(@demand(sum)) == aim { self } else { Anchor { aim, sum } }
 }
 
-// An old offset mustn't be what holds the output at a limit, or it would stay there after the error
+// An old offset mustn't be what holds the aim at a limit, or it would stay there after the error
 // had turned. So this drops as much of it as lies beyond the limit, and isn't needed to reach it
 // from either of the sums `a` and `b`.
 fn Anchor.cut_back(self, integral: Finite, a: Finite, b: Finite, limits: Limits) -> Anchor {
@@ -42,16 +42,16 @@ fn Anchor.cut_back(self, integral: Finite, a: Finite, b: Finite, limits: Limits)
   claim [integral, a, b].any(sum => result.added_to(sum) <= limits.high)
   claim [integral, a, b].any(sum => result.added_to(sum) >= limits.low)
   claim if limits.contain(@added_to(a)) { identical(result, self) }
-  claim result.output <= @added_to(result.sum) or result.added_to(a) <= limits.low
-  claim result.output >= @added_to(result.sum) or result.added_to(a) >= limits.high
+  claim result.aim <= @added_to(result.sum) or result.added_to(a) <= limits.low
+  claim result.aim >= @added_to(result.sum) or result.added_to(a) >= limits.high
 
   (least, greatest) = (min(min(a, b), integral), max(max(a, b), integral))
   proof demand_rises(self, least, a)
   proof demand_rises(self, least, b)
   proof demand_rises(self, a, greatest)
   proof demand_rises(self, b, greatest)
-  if @demand(least) > limits.high { return Anchor { output: limits.high, sum: least } }
-  if @demand(greatest) < limits.low { return Anchor { output: limits.low, sum: greatest } }
+  if @demand(least) > limits.high { return Anchor { aim: limits.high, sum: least } }
+  if @demand(greatest) < limits.low { return Anchor { aim: limits.low, sum: greatest } }
   self
 }
 
@@ -62,7 +62,7 @@ fn Anchor.faded(self, rest: F64, lag: Duration, elapsed: Duration) -> Anchor {
   }
 
   kept = lag.float_seconds() / (lag.float_seconds() + elapsed.float_seconds())
-  Anchor { output: rest + (@output - rest) * kept, sum: @sum * kept }
+  Anchor { aim: rest + (@aim - rest) * kept, sum: @sum * kept }
 }
 
 // Shrinks a passing offset by the square of the rate's proportion, like what `ease` holds back.
@@ -78,7 +78,7 @@ fn Anchor.shrunk(self, before: Finite, after: Finite) -> Anchor? {
   if (before < 0.0) != (after < 0.0) { return no_offset }
   if after.abs() > before.abs() { return self }
   kept = (after.abs() / before.abs()).powi(2)
-  Anchor { output: @output * kept, sum: @sum * kept }
+  Anchor { aim: @aim * kept, sum: @sum * kept }
 }
 
 // A command, and what the next step needs to know of how it was reached.
@@ -90,7 +90,7 @@ pub data Step {
   anchor: Anchor,
   // A further offset, which goes as the rate shrinks. If the reading is changing at a handover or a
   // retune, there's one until the reading steadies. For that long it's this, and never `anchor`,
-  // that is fitted to an output with the rate in it.
+  // that is fitted to an aim with the rate in it.
   passing: Anchor?,
   command: Command,
 }
@@ -119,17 +119,17 @@ fn Step.steady_demand(self) -> Finite { @anchor.demand(@steady_sum(@applied)) }
 pub fn Step.depends_on_rate(self) -> Bool {
   of_rate = derivative(@sample, @applied).abs() + (@passing?.offset() else 0.0).abs()
   others = proportional(@sample, @applied).abs() + @command.parts.integral.abs()
-  of_rate > 1e-12 * (others + @command.output.abs())
+  of_rate > 1e-12 * (others + @command.aim.abs())
 }
 
-// The output if the reading were steady. If the rate had no part in it, it mustn't be worked out
+// The aim if the reading were steady. If the rate had no part in it, it mustn't be worked out
 // again, since rounding could take it just off a limit that it had reached.
-fn Step.steady_output(self, limits: Limits) -> F64 {
-  if not @depends_on_rate() { return @command.output }
+fn Step.steady_aim(self, limits: Limits) -> F64 {
+  if not @depends_on_rate() { return @command.aim }
   limits.apply(@steady_demand())
 }
 
-// Whether the passing offset pulls away from a limit that a steady reading's output would be at.
+// Whether the passing offset pulls away from a limit that a steady reading's aim would be at.
 fn Step.is_held_off(self, limits: Limits) -> Bool {
   claim result == is_pulled_off(self, limits)
 
@@ -140,7 +140,7 @@ fn Step.is_held_off(self, limits: Limits) -> Bool {
 
 // The step for a controller's first reading, before any time has passed.
 pub fn first(sample: Sample, gains: Gains, limits: Limits) -> Step {
-  anchor = Anchor { output: limits.resting_output(), sum: 0.0 }
+  anchor = Anchor { aim: limits.resting_output(), sum: 0.0 }
   step(sample, gains, gains, anchor, none, 0.0, anchor.demand(pid_sum(sample, gains, 0.0)), limits)
 }
 
@@ -153,26 +153,26 @@ pub fn next(
   fade: Duration? = none,
 ) -> Step {
   claim has_no_windup(last.command, result.command, limits)
-  claim result.command.output == limits.apply(result.command.demand)
+  claim result.command.aim == limits.apply(result.command.demand)
   claim if last.applied.kp == gains.kp { result.applied.kp == gains.kp }
   claim identical(result.sample, sample) and identical(result.command.gains, gains)
   claim has_its_parts(result)
   claim if fade is none { identical(result.anchor, carried(last, limits).anchor) }
 
-  // Whatever the gains were and are, only a new sample or accumulating error moves the output.
+  // Whatever the gains were and are, only a new sample or accumulating error moves the aim.
   claim if fade is none
-      and limits.contain(last.command.output)
+      and limits.contain(last.command.aim)
       and is_at_rest(last.sample, sample, gains) {
-    result.command.output == last.command.output
+    result.command.aim == last.command.aim
   }
 
-  claim if fade is none and limits.contain(last.command.output) and identical(last.sample, sample) {
+  claim if fade is none and limits.contain(last.command.aim) and identical(last.sample, sample) {
     only_accumulates(last.command, result.command, elapsed)
   }
 
   // Once the reading steadies, its rate has left no trace.
   claim if fade is none and last.is_fitted(limits) and has_steadied(last.sample, sample, gains) {
-    result.command.output == lasting_output(last, limits)
+    result.command.aim == lasting_aim(last, limits)
   }
 
   // In a running loop, it moves as an incremental PID's output does.
@@ -189,7 +189,7 @@ pub fn next(
 
   claim if is_ordinary(carried(last, limits), sample, gains, limits)
       and is_in_order(elapsed, fade)
-      and limits.contain(last.command.output)
+      and limits.contain(last.command.aim)
       and is_pulled_off(carried(last, limits), limits)
       and sample.rate == last.sample.rate {
     holds_its_ground(carried(last, limits), result, elapsed, limits, fade)
@@ -199,7 +199,7 @@ pub fn next(
   var after = advanced(start, sample, gains, elapsed, limits, fade)
   spec plain = after
   if start.is_held_off(limits) { after = given_way(start, after, elapsed, limits) }
-  prove if fade is none and limits.contain(last.command.output) and identical(last.sample, sample) {
+  prove if fade is none and limits.contain(last.command.aim) and identical(last.sample, sample) {
     only_accumulates(last.command, after.command, elapsed)
   }
 
@@ -216,26 +216,22 @@ pub fn next(
   done
 }
 
-// Returns the last step with the offsets to carry on with, which give exactly its output.
+// Returns the last step with the offsets to carry on with, which give exactly its aim.
 pub fn carried(last: Step, limits: Limits) -> Step {
   claim identical(result, Step { ..last, anchor: result.anchor, passing: result.passing })
   claim (result.passing is none) == (last.passing is none)
-  claim if limits.contain(last.command.output) {
-    limits.apply(result.demand()) == last.command.output
-  }
+  claim if limits.contain(last.command.aim) { limits.apply(result.demand()) == last.command.aim }
 
-  claim if last.is_fitted(limits) {
-    lasting_output(result, limits) == lasting_output(last, limits)
-  }
+  claim if last.is_fitted(limits) { lasting_aim(result, limits) == lasting_aim(last, limits) }
 
-  claim if limits.contain(last.command.output) { offsets_have_no_windup(last, result, limits) }
+  claim if limits.contain(last.command.aim) { offsets_have_no_windup(last, result, limits) }
   claim is_cut_back(last, result.anchor, limits)
 
   anchor = anchor_for(last, limits)
   Step { ..last, anchor, passing: passing_for(last, anchor, limits) }
 }
 
-// Moves on from a step whose offsets have been fitted to its output.
+// Moves on from a step whose offsets have been fitted to its aim.
 fn advanced(
   last: Step,
   sample: Sample,
@@ -245,17 +241,17 @@ fn advanced(
   fade: Duration?,
 ) -> Step {
   claim has_no_windup(last.command, result.command, limits)
-  claim result.command.output == limits.apply(result.command.demand)
+  claim result.command.aim == limits.apply(result.command.demand)
   claim if last.applied.kp == gains.kp { result.applied.kp == gains.kp }
   claim identical(result.sample, sample) and identical(result.command.gains, gains)
   claim has_its_parts(result)
   claim if fade is none { identical(result.anchor, last.anchor) }
   claim if fade is none and is_at_rest(last.sample, sample, gains) {
-    result.command.output == limits.apply(last.demand())
+    result.command.aim == limits.apply(last.demand())
   }
 
   claim if fade is none
-      and limits.apply(last.demand()) == last.command.output
+      and limits.apply(last.demand()) == last.command.aim
       and identical(last.sample, sample) {
     only_accumulates(last.command, result.command, elapsed)
   }
@@ -268,7 +264,7 @@ fn advanced(
   claim if sample.rate == last.sample.rate { identical(result.passing, last.passing) }
   claim if has_steadied(last.sample, sample, gains) { result.passing is none }
   claim if fade is none and has_steadied(last.sample, sample, gains) {
-    result.command.output == lasting_output(last, limits)
+    result.command.aim == lasting_aim(last, limits)
   }
 
   claim if is_ordinary(last, sample, gains, limits) and is_in_order(elapsed, fade) {
@@ -277,7 +273,7 @@ fn advanced(
       and offsets_only_shrink(last, result, limits)
       and accumulates_at_most(last.command, result.command, elapsed, limits)
       and parts_add_up_closely(result.command)
-      and if limits.apply(last.demand()) == last.command.output {
+      and if limits.apply(last.demand()) == last.command.aim {
         has_no_jump(last, result, elapsed, limits, fade)
       }
   }
@@ -311,7 +307,7 @@ fn advanced(
     step(sample, gains, applied, anchor, passing, integral + (demand - before), demand, limits)
   proof if is_ordinary(last, sample, gains, limits) and is_in_order(elapsed, fade) {
     advances_by_increments(last, after, elapsed, limits, fade)
-    if limits.apply(last.demand()) == last.command.output {
+    if limits.apply(last.demand()) == last.command.aim {
       increments_are_no_jump(last, after, elapsed, limits, fade)
     }
   }
@@ -319,20 +315,20 @@ fn advanced(
   after
 }
 
-// Takes the step from `last` to `after` again, for an output that's held off a limit. Its passing
+// Takes the step from `last` to `after` again, for an aim that's held off a limit. Its passing
 // offset cancels demand from beyond that limit, and so has to shrink as that demand does. Otherwise
-// it would drag the output away, to snap back when the reading steadied.
+// it would drag the aim away, to snap back when the reading steadied.
 fn given_way(last: Step, after: Step, elapsed: Duration, limits: Limits) -> Step {
   spec stands_still = identical(last.sample, after.sample)
     and identical(last.applied.kd, after.applied.kd)
-    and limits.apply(after.before_accumulating(last).demand()) == last.command.output
+    and limits.apply(after.before_accumulating(last).demand()) == last.command.aim
 
   claim identical(result, Step { ..after, passing: result.passing, command: result.command })
   claim identical(result.command.gains, after.command.gains)
   claim if after.passing is none { identical(result, after) }
   claim identical(result, after) or has_its_parts(result)
   claim identical(result, after) or has_no_windup(last.command, result.command, limits)
-  claim identical(result, after) or result.command.output == limits.apply(result.command.demand)
+  claim identical(result, after) or result.command.aim == limits.apply(result.command.demand)
   claim if stands_still and only_accumulates(last.command, after.command, elapsed) {
     only_accumulates(last.command, result.command, elapsed)
   }
@@ -351,12 +347,12 @@ fn given_way(last: Step, after: Step, elapsed: Duration, limits: Limits) -> Step
   unaided = after.anchor.demand(pid_sum(sample, after.applied, integral))
   aided = passing.demand(unaided)
 
-  // While any of the offset is left, only the derivative part takes the output further from the
+  // While any of the offset is left, only the derivative part takes the aim further from the
   // limit.
   limit = limits.apply(last.steady_demand())
   by_rate = limits.apply(limit + derivative(sample, after.applied))
     - limits.apply(limit + derivative(last.sample, last.applied))
-  wanted = last.command.output + by_rate
+  wanted = last.command.aim + by_rate
   before = nearest_between(wanted, aided, unaided)
   growth = gains.ki * sample.error * elapsed.float_seconds()
   grown = integrate(before, growth, limits)
@@ -365,7 +361,7 @@ fn given_way(last: Step, after: Step, elapsed: Duration, limits: Limits) -> Step
   proof giving_way_holds_ground(last, after, limit, wanted, before, grown, demand, elapsed, limits)
   if before == aided and demand == grown { return after }
 
-  left = if demand == sum { no_offset } else { Anchor { output: demand, sum } }
+  left = if demand == sum { no_offset } else { Anchor { aim: demand, sum } }
   again = step(
     sample,
     gains,
@@ -381,11 +377,11 @@ fn given_way(last: Step, after: Step, elapsed: Duration, limits: Limits) -> Step
   prove has_no_windup(last.command, again.command, limits)
   prove if stands_still { only_accumulates(last.command, again.command, elapsed) } by {
     prove by_rate == 0.0
-    prove wanted == last.command.output
-    prove limits.apply(before) == last.command.output
+    prove wanted == last.command.aim
+    prove limits.apply(before) == last.command.aim
     limits_keep_order(demand, grown, before, limits)
     grows_no_further(
-      last.command.output,
+      last.command.aim,
       limits.apply(before),
       limits.apply(grown),
       limits.apply(demand),
@@ -395,9 +391,7 @@ fn given_way(last: Step, after: Step, elapsed: Duration, limits: Limits) -> Step
 
   prove every fade: Duration? { is_as_smooth(last, after, again, elapsed, limits, fade) } by {
     if runs_on(last, after, elapsed, limits, fade) {
-      if limits.contain(last.command.output) {
-        rate_pulls(last, after, limit, elapsed, limits, fade)
-      }
+      if limits.contain(last.command.aim) { rate_pulls(last, after, limit, elapsed, limits, fade) }
 
       gives_way_smoothly(last, after, again, wanted, before, grown, elapsed, limits, fade)
     }
@@ -420,15 +414,13 @@ fn unwound(last: Step, limits: Limits) -> Step {
   spec after = result.command
 
   claim identical(result, last.with_integral(after.parts.integral, after.demand))
-  claim if before.output == limits.apply(before.demand) {
-    after.output == limits.apply(after.demand)
-  }
+  claim if before.aim == limits.apply(before.demand) { after.aim == limits.apply(after.demand) }
 
   claim every earlier: Command {
     if has_no_windup(earlier, before, limits) { has_no_windup(earlier, after, limits) }
   }
 
-  claim if before.output == limits.apply(before.demand) { only_unwinds(before, after, limits) }
+  claim if before.aim == limits.apply(before.demand) { only_unwinds(before, after, limits) }
   claim if parts_add_up_closely(before) and are_ordinary_limits(limits) { parts_add_up(after) }
 
   (integral, demand) = (last.command.parts.integral, last.command.demand)
@@ -461,11 +453,11 @@ fn Step.with_integral(self, integral: F64, demand: F64) -> Step {
 // over from the accumulated error, or else the two would grow in opposite directions with each
 // takeover. kd eases in from zero, which keeps the rate out of that lasting offset.
 pub fn held(output: Finite, sample: Sample, gains: Gains, limits: Limits) -> Step {
-  claim if limits.contain(output) { lasting_output(result, limits) == output }
+  claim if limits.contain(output) { lasting_aim(result, limits) == output }
   claim result.command.demand == output
   claim identical(result.sample, sample) and (result.passing is none) == (sample.rate == 0.0)
 
-  anchor = Anchor { output, sum: proportional(sample, gains) }
+  anchor = Anchor { aim: output, sum: proportional(sample, gains) }
   applied = Gains { ..gains, kd: 0.0 }
   step(sample, gains, applied, anchor, passing_from(sample, none), 0.0, output, limits)
 }
@@ -486,12 +478,10 @@ pub fn Step.kp_after_retune(self, in_place: F64, scheduled: F64) -> F64 {
 // Puts a new kp into effect at once, and makes up for it with the lasting offset that a steady
 // reading would need. A new kd eases in, as it does after a move across the grid.
 pub fn retuned(last: Step, gains: Gains, limits: Limits) -> Step {
-  claim if last.depends_on_rate() {
-    lasting_output(result, limits) == lasting_output(last, limits)
-  }
+  claim if last.depends_on_rate() { lasting_aim(result, limits) == lasting_aim(last, limits) }
 
-  claim if not last.depends_on_rate() and limits.contain(last.command.output) {
-    lasting_output(result, limits) == last.command.output
+  claim if not last.depends_on_rate() and limits.contain(last.command.aim) {
+    lasting_aim(result, limits) == last.command.aim
   }
 
   claim identical(result.sample, last.sample)
@@ -499,7 +489,7 @@ pub fn retuned(last: Step, gains: Gains, limits: Limits) -> Step {
 
   claim identical(result.command, last.command)
   claim identical(result.applied, Gains { ..gains, kd: last.applied.kd })
-  claim if limits.contain(last.command.output) { offsets_have_no_windup(last, result, limits) }
+  claim if limits.contain(last.command.aim) { offsets_have_no_windup(last, result, limits) }
 
   after = Step {
     ..last,
@@ -513,18 +503,18 @@ pub fn retuned(last: Step, gains: Gains, limits: Limits) -> Step {
   after
 }
 
-// Returns the lasting offset with which a new steady sum gives the step's steady output.
+// Returns the lasting offset with which a new steady sum gives the step's steady aim.
 fn retuned_anchor(last: Step, sum: Finite, limits: Limits) -> Anchor {
-  claim if limits.contain(last.steady_output(limits)) {
-    limits.apply(result.added_to(sum)) == last.steady_output(limits)
+  claim if limits.contain(last.steady_aim(limits)) {
+    limits.apply(result.added_to(sum)) == last.steady_aim(limits)
       and offset_has_no_windup(last.anchor, result, sum, limits)
   }
 
-  output = last.steady_output(limits)
-  if limits.apply(last.anchor.demand(sum)) != output { return Anchor { output, sum } }
+  aim = last.steady_aim(limits)
+  if limits.apply(last.anchor.demand(sum)) != aim { return Anchor { aim, sum } }
 
   // A new kp may put more of the offset beyond a limit. A steady reading would have that cut back,
-  // so it goes now, in case the rate is holding the output off that limit.
+  // so it goes now, in case the rate is holding the aim off that limit.
   wider = widened(limits, last.steady_demand())
   last.anchor.cut_back(last.command.parts.integral, sum, sum, wider)
 }
@@ -552,11 +542,11 @@ fn ease(applied: F64, scheduled: F64, before: Finite, after: Finite) -> F64 {
 }
 
 // Returns the lasting offset to carry on with. Unless there's a passing one too, the last step's
-// sample and applied gains give its output with this.
+// sample and applied gains give its aim with this.
 fn anchor_for(last: Step, limits: Limits) -> Anchor {
-  claim if last.passing is none and limits.contain(last.command.output) {
+  claim if last.passing is none and limits.contain(last.command.aim) {
     limits.apply(result.demand(pid_sum(last.sample, last.applied, last.command.parts.integral)))
-      == last.command.output
+      == last.command.aim
   }
 
   claim if last.is_fitted(limits) {
@@ -564,7 +554,7 @@ fn anchor_for(last: Step, limits: Limits) -> Anchor {
       == limits.apply(last.anchor.demand(last.steady_sum(last.applied)))
   }
 
-  claim if limits.contain(last.command.output) {
+  claim if limits.contain(last.command.aim) {
     offset_has_no_windup(last.anchor, result, last.lasting_sum(), limits)
   }
 
@@ -579,21 +569,21 @@ fn anchor_for(last: Step, limits: Limits) -> Anchor {
     return last.anchor.cut_back(integral, passing.demand(sum), steady, limits)
   }
 
-  last.anchor.fitted(last.command.output, sum, limits).cut_back(integral, sum, steady, limits)
+  last.anchor.fitted(last.command.aim, sum, limits).cut_back(integral, sum, steady, limits)
 }
 
-// Returns the passing offset with which `anchor` gives the last step's output.
+// Returns the passing offset with which `anchor` gives the last step's aim.
 fn passing_for(last: Step, anchor: Anchor, limits: Limits) -> Anchor? {
   claim (result is none) == (last.passing is none)
-  claim if limits.contain(last.command.output) and result is some(same) {
+  claim if limits.contain(last.command.aim) and result is some(same) {
     limits.apply(
       same.demand(anchor.demand(pid_sum(last.sample, last.applied, last.command.parts.integral)))
-    ) == last.command.output
+    ) == last.command.aim
   }
 
   earlier = try last.passing
   sum = pid_sum(last.sample, last.applied, last.command.parts.integral)
-  earlier.fitted(last.command.output, anchor.demand(sum), limits)
+  earlier.fitted(last.command.aim, anchor.demand(sum), limits)
 }
 
 // Adds one reading's accumulated error to the demand. That may carry the demand up to a limit, or
@@ -629,7 +619,7 @@ fn step(
   demand: Finite,
   limits: Limits,
 ) -> Step {
-  claim limits.contain(result.command.output)
+  claim limits.contain(result.command.aim)
   claim has_its_parts(result)
 
   eased = pid_sum(sample, applied, 0.0) - pid_sum(sample, gains, 0.0)
@@ -640,12 +630,12 @@ fn step(
     offset: anchor.offset() + eased + (passing?.offset() else 0.0),
   }
 
-  output = limits.apply(demand)
+  aim = limits.apply(demand)
   Step {
     sample,
     applied,
     anchor,
     passing,
-    command: Command { output, demand, parts, error: sample.error, gains },
+    command: Command { output: aim, aim, demand, parts, error: sample.error, gains },
   }
 }

@@ -8,7 +8,7 @@ pub spec fn has_no_windup(before: Command, after: Command, limits: Limits) -> Bo
     and (after.demand >= limits.low or after.parts.integral >= before.parts.integral)
 }
 
-// Whether the output has no reason to move: the sample is the same, and no error is accumulating.
+// Whether the aim has no reason to move: the sample is the same, and no error is accumulating.
 pub spec fn is_at_rest(before: Sample, after: Sample, gains: Gains) -> Bool {
   identical(before, after) and (gains.ki == 0.0 or after.error == 0.0)
 }
@@ -18,8 +18,8 @@ pub spec fn has_steadied(before: Sample, after: Sample, gains: Gains) -> Bool {
   before.rate != 0.0 and is_at_rest(Sample { ..before, rate: 0.0 }, after, gains)
 }
 
-// The output from the step's error, integral and lasting offset, with nothing from its rate.
-pub spec fn lasting_output(last: Step, limits: Limits) -> F64 {
+// The aim from the step's error, integral and lasting offset, with nothing from its rate.
+pub spec fn lasting_aim(last: Step, limits: Limits) -> F64 {
   limits.apply(last.anchor.added_to(last.sum_without_rate()))
 }
 
@@ -43,21 +43,21 @@ pub spec fn Step.demand(self) -> F64 {
   if @passing is some(passing) { passing.added_to(lasting) } else { lasting }
 }
 
-// Whether the lasting offset needs no fitting to give the step's output. It only does where the
+// Whether the lasting offset needs no fitting to give the step's aim. It only does where the
 // error that accumulated was rounded, and there's no passing offset to make up for that.
 pub spec fn Step.is_fitted(self, limits: Limits) -> Bool {
-  @passing is not none or limits.apply(@demand()) == @command.output
+  @passing is not none or limits.apply(@demand()) == @command.aim
 }
 
-pub spec fn Anchor.added_to(self, sum: F64) -> F64 { @output + (sum - @sum) }
+pub spec fn Anchor.added_to(self, sum: F64) -> F64 { @aim + (sum - @sum) }
 
-// Whether `start` is the step `before` with this kp, and with offsets that give the same output.
+// Whether `start` is the step `before` with this kp, and with offsets that give the same aim.
 pub spec fn carries_on(before: Step, start: Step, kp: F64, limits: Limits) -> Bool {
   identical(start.sample, before.sample)
     and identical(start.command, before.command)
     and identical(start.applied.kp, kp)
     and identical(start.applied.kd, before.applied.kd)
-    and limits.apply(start.demand()) == before.command.output
+    and limits.apply(start.demand()) == before.command.aim
 }
 
 // Whether neither offset has been moved toward a limit that it then takes the demand beyond.
@@ -76,8 +76,8 @@ pub spec fn offsets_have_no_windup(before: Step, after: Step, limits: Limits) ->
 pub spec fn offset_has_no_windup(before: Anchor, after: Anchor, sum: F64, limits: Limits) -> Bool {
   opaque
 
-  (after.added_to(sum) <= limits.high or after.output <= before.added_to(after.sum))
-    and (after.added_to(sum) >= limits.low or after.output >= before.added_to(after.sum))
+  (after.added_to(sum) <= limits.high or after.aim <= before.added_to(after.sum))
+    and (after.added_to(sum) >= limits.low or after.aim >= before.added_to(after.sum))
 }
 
 // Whether the lasting offset of `after` leaves nothing beyond a limit that isn't needed. If the
@@ -89,22 +89,18 @@ pub spec fn is_cut_back(before: Step, after: Anchor, limits: Limits) -> Bool {
   stored = after.added_to(before.command.parts.integral)
   steady = after.added_to(before.sum_without_rate())
   demand = after.added_to((before.passing?.added_to(before.sum())) else before.sum())
-  if before.command.output == limits.high and before.demand() >= limits.high {
+  if before.command.aim == limits.high and before.demand() >= limits.high {
     stored <= limits.high or demand <= limits.high or steady <= limits.high
-  } else if before.command.output == limits.low and before.demand() <= limits.low {
+  } else if before.command.aim == limits.low and before.demand() <= limits.low {
     stored >= limits.low or demand >= limits.low or steady >= limits.low
   } else {
     true
   }
 }
 
-// Whether the output has moved by no more than the error that accumulated, and in its direction.
+// Whether the aim has moved by no more than the error that accumulated, and in its direction.
 pub spec fn only_accumulates(before: Command, after: Command, elapsed: Duration) -> Bool {
-  is_within_growth(
-    before.output,
-    after.output,
-    after.gains.ki * after.error * elapsed.float_seconds(),
-  )
+  is_within_growth(before.aim, after.aim, after.gains.ki * after.error * elapsed.float_seconds())
 }
 
 pub spec fn is_within_growth(before: F64, after: F64, growth: F64) -> Bool {
@@ -143,7 +139,7 @@ spec fn Sample.is_ordinary(self) -> Bool {
   is_ordinary_factor(@error) and is_ordinary_factor(@rate)
 }
 
-spec fn Anchor.is_ordinary(self) -> Bool { is_ordinary_term(@output) and is_ordinary_term(@sum) }
+spec fn Anchor.is_ordinary(self) -> Bool { is_ordinary_term(@aim) and is_ordinary_term(@sum) }
 
 spec fn are_ordinary_limits(limits: Limits) -> Bool {
   is_ordinary_term(limits.low) and is_ordinary_term(limits.high)
@@ -193,16 +189,16 @@ pub spec fn term_move(applied: F64, gain: F64, before: F64, after: F64) -> F64 {
   gain * (after - before) - (applied - gain) * before * (1.0 - held_share(before, after))
 }
 
-pub spec fn Step.lasting_offset(self) -> F64 { @anchor.output - @anchor.sum }
+pub spec fn Step.lasting_offset(self) -> F64 { @anchor.aim - @anchor.sum }
 
 pub spec fn Step.passing_offset(self) -> F64 {
-  if @passing is some(passing) { passing.output - passing.sum } else { 0.0 }
+  if @passing is some(passing) { passing.aim - passing.sum } else { 0.0 }
 }
 
-// Whether the passing offset pulls away from a limit that a steady reading's output would be at.
+// Whether the passing offset pulls away from a limit that a steady reading's aim would be at.
 pub spec fn is_pulled_off(last: Step, limits: Limits) -> Bool {
-  (last.passing_offset() < 0.0 and lasting_output(last, limits) == limits.high)
-    or (last.passing_offset() > 0.0 and lasting_output(last, limits) == limits.low)
+  (last.passing_offset() < 0.0 and lasting_aim(last, limits) == limits.high)
+    or (last.passing_offset() > 0.0 and lasting_aim(last, limits) == limits.low)
 }
 
 // All that's claimed of how a running loop moves on from `last`, whose offsets have been fitted.
@@ -218,12 +214,12 @@ pub spec fn runs_smoothly(
   (is_pulled_off(last, limits) or moves_by_increments(last, after, elapsed, limits, fade))
     and offsets_only_shrink(last, after, limits)
     and accumulates_at_most(last.command, after.command, elapsed, limits)
-    and if limits.apply(last.demand()) == last.command.output {
+    and if limits.apply(last.demand()) == last.command.aim {
       has_no_jump(last, after, elapsed, limits, fade)
     }
 }
 
-// Whether the output has moved as an incremental PID's would, to within rounding.
+// Whether the aim has moved as an incremental PID's would, to within rounding.
 pub spec fn moves_by_increments(
   last: Step,
   after: Step,
@@ -233,11 +229,11 @@ pub spec fn moves_by_increments(
 ) -> Bool {
   opaque
 
-  expected = incremental_output(last, after.sample, after.command.gains, elapsed, limits, fade)
-  after.command.output.is_near(expected, rounding)
+  expected = incremental_aim(last, after.sample, after.command.gains, elapsed, limits, fade)
+  after.command.aim.is_near(expected, rounding)
 }
 
-pub spec fn incremental_output(
+pub spec fn incremental_aim(
   last: Step,
   sample: Sample,
   gains: Gains,
@@ -254,7 +250,7 @@ pub spec fn incremental_output(
   limits.apply(last.demand() + (p + i - d - passed - faded))
 }
 
-// Whether an output that's pulled off a limit has gone no further off, or else no further than the
+// Whether an aim that's pulled off a limit has gone no further off, or else no further than the
 // gains would have taken it with no passing offset at all.
 pub spec fn holds_its_ground(
   last: Step,
@@ -266,19 +262,19 @@ pub spec fn holds_its_ground(
   opaque
 
   unaided = Step { ..last, passing: none }
-  alone = incremental_output(unaided, after.sample, after.command.gains, elapsed, limits, fade)
-  is_no_further_off(after.command.output, last, alone)
+  alone = incremental_aim(unaided, after.sample, after.command.gains, elapsed, limits, fade)
+  is_no_further_off(after.command.aim, last, alone)
 }
 
-pub spec fn is_no_further_off(output: F64, last: Step, alone: F64) -> Bool {
+pub spec fn is_no_further_off(aim: F64, last: Step, alone: F64) -> Bool {
   if last.passing_offset() < 0.0 {
-    output >= min(last.command.output, alone) - 2.0 * rounding
+    aim >= min(last.command.aim, alone) - 2.0 * rounding
   } else {
-    output <= max(last.command.output, alone) + 2.0 * rounding
+    aim <= max(last.command.aim, alone) + 2.0 * rounding
   }
 }
 
-// Whether the output has moved no further than the changes in the error and the rate, the error
+// Whether the aim has moved no further than the changes in the error and the rate, the error
 // that accumulated and the offsets that are dying away can account for. No part of this grows with
 // a change of gains unless a signal changes too.
 pub spec fn has_no_jump(
@@ -290,7 +286,7 @@ pub spec fn has_no_jump(
 ) -> Bool {
   opaque
 
-  (after.command.output - last.command.output).abs()
+  (after.command.aim - last.command.aim).abs()
     <= largest_move(last, after.sample, after.command.gains, elapsed, limits, fade)
 }
 
@@ -326,8 +322,8 @@ pub spec fn accumulates_at_most(
   worth = after.gains.ki * after.error * time.float_seconds()
   integral = after.parts.integral
   added = integral - before.parts.integral
-  (added <= max(worth, 0.0) + rounding or (after.output == limits.low and integral <= 0.0))
-    and (added >= min(worth, 0.0) - rounding or (after.output == limits.high and integral >= 0.0))
+  (added <= max(worth, 0.0) + rounding or (after.aim == limits.low and integral <= 0.0))
+    and (added >= min(worth, 0.0) - rounding or (after.aim == limits.high and integral >= 0.0))
 }
 
 // Whether no offset has grown since the start of the step: not the lasting one, the passing one, or

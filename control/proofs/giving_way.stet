@@ -29,17 +29,16 @@ spec fn is_as_smooth(
     is_no_larger(again.passing_offset(), last.passing_offset())
       and parts_add_up_closely(again.command)
       and accumulates_at_most(last.command, again.command, elapsed, limits)
-      and if limits.apply(last.demand()) == last.command.output
+      and if limits.apply(last.demand()) == last.command.aim
           and has_no_jump(last, after, elapsed, limits, fade) {
             has_no_jump(last, again, elapsed, limits, fade)
           }
   }
 }
 
-// Whether a demand's output is no further than `most` from `output`, with and without the growth.
-spec fn stays_near(demand: F64, growth: F64, output: F64, most: F64, limits: Limits) -> Bool {
-  (limits.apply(demand) - output).abs() <= most
-    and (limits.apply(demand + growth) - output).abs() <= most
+// Whether a demand's aim is no further than `most` from `aim`, with and without the growth.
+spec fn stays_near(demand: F64, growth: F64, aim: F64, most: F64, limits: Limits) -> Bool {
+  (limits.apply(demand) - aim).abs() <= most and (limits.apply(demand + growth) - aim).abs() <= most
 }
 
 // What holds of two demands holds of those between them, since rounding keeps them in order.
@@ -49,33 +48,33 @@ proof fn stays_near_between(
   before: Finite,
   growth: Finite,
   after: Finite,
-  output: Finite,
+  aim: Finite,
   most: F64,
   limits: Limits,
 ) {
-  require stays_near(a, growth, output, most, limits), stays_near(b, growth, output, most, limits)
+  require stays_near(a, growth, aim, most, limits), stays_near(b, growth, aim, most, limits)
   require is_between(before, a, b)
   require is_between(after, limits.apply(before), limits.apply(before + growth))
 
-  claim (after - output).abs() <= most
+  claim (after - aim).abs() <= most
 
   sum_rises(a, before, growth, growth)
   sum_rises(before, b, growth, growth)
-  is_near_between(limits.apply(before), limits.apply(a), limits.apply(b), output, most)
+  is_near_between(limits.apply(before), limits.apply(a), limits.apply(b), aim, most)
   is_near_between(
     limits.apply(before + growth),
     limits.apply(a + growth),
     limits.apply(b + growth),
-    output,
+    aim,
     most,
   )
-  is_near_between(after, limits.apply(before), limits.apply(before + growth), output, most)
+  is_near_between(after, limits.apply(before), limits.apply(before + growth), aim, most)
 }
 
-proof fn is_near_between(number: F64, a: F64, b: F64, output: Finite, most: F64) {
-  require is_between(number, a, b), (a - output).abs() <= most, (b - output).abs() <= most
+proof fn is_near_between(number: F64, a: F64, b: F64, aim: Finite, most: F64) {
+  require is_between(number, a, b), (a - aim).abs() <= most, (b - aim).abs() <= most
 
-  claim (number - output).abs() <= most
+  claim (number - aim).abs() <= most
 }
 
 // The main lemma. Its requirements say how `given_way` makes `again` from `after`.
@@ -98,7 +97,7 @@ proof fn gives_way_smoothly(
   spec gains = after.command.gains
 
   require runs_on(last, after, elapsed, limits, fade)
-  require if limits.contain(last.command.output) { follows_rate(last, after, wanted) }
+  require if limits.contain(last.command.aim) { follows_rate(last, after, wanted) }
   require is_between(before, moved.demand(), unaided.demand()),
     is_between(before, moved.demand(), wanted)
   require is_within_growth(before, grown, growth),
@@ -106,7 +105,7 @@ proof fn gives_way_smoothly(
   require is_between(demand, grown, sum), is_between(demand, grown, before)
   require identical(again, Step { ..after, passing: again.passing, command: again.command })
   require identical(again.command.gains, gains), has_its_parts(again)
-  require again.passing_offset() == demand - sum, again.command.output == limits.apply(demand)
+  require again.passing_offset() == demand - sum, again.command.aim == limits.apply(demand)
   require identical(again.command.parts.integral, last.command.parts.integral + (grown - before))
 
   claim is_no_larger(again.passing_offset(), last.passing_offset())
@@ -116,7 +115,7 @@ proof fn gives_way_smoothly(
     adds_its_worth(last.command.parts.integral, before, grown, growth, worth)
   }
 
-  claim if limits.apply(last.demand()) == last.command.output
+  claim if limits.apply(last.demand()) == last.command.aim
       and has_no_jump(last, after, elapsed, limits, fade) {
     has_no_jump(last, again, elapsed, limits, fade)
   } by {
@@ -128,8 +127,8 @@ proof fn gives_way_smoothly(
       wanted,
       before,
       growth,
-      again.command.output,
-      last.command.output,
+      again.command.aim,
+      last.command.aim,
       largest_move(last, after.sample, gains, elapsed, limits, fade),
       limits,
     )
@@ -155,10 +154,10 @@ proof fn gives_way_smoothly(
   parts_are_the_terms(again, again.command.parts.integral, demand, 0.0)
 }
 
-// Whether `wanted` is no further from the last output than the derivative term has moved.
+// Whether `wanted` is no further from the last aim than the derivative term has moved.
 spec fn follows_rate(last: Step, after: Step, wanted: F64) -> Bool {
   is_term(wanted)
-    and (wanted - last.command.output).abs() <= (after.terms().d - last.terms().d).abs() + 1e-5
+    and (wanted - last.command.aim).abs() <= (after.terms().d - last.terms().d).abs() + 1e-5
 }
 
 proof fn is_in_range(last: Step, after: Step, elapsed: Duration, limits: Limits, fade: Duration?) {
@@ -168,8 +167,8 @@ proof fn is_in_range(last: Step, after: Step, elapsed: Duration, limits: Limits,
 
   claim is_term(after.applied.kd) and is_term(after.terms().p)
   claim -3e8 <= after.terms().d <= 3e8 and -1e8 <= last.terms().d <= 1e8
-  claim is_term(after.anchor.output) and is_term(after.anchor.sum)
-  claim is_term(passing.output) and is_term(passing.sum)
+  claim is_term(after.anchor.aim) and is_term(after.anchor.sum)
+  claim is_term(passing.aim) and is_term(passing.sum)
   claim -2e8 <= after.growth(elapsed, limits) <= 2e8
   claim -2e8 <= last.passing_offset() <= 2e8
   claim after.passing_offset().abs() <= last.passing_offset().abs() + 1e-5
@@ -178,8 +177,8 @@ proof fn is_in_range(last: Step, after: Step, elapsed: Duration, limits: Limits,
   term_moves(last.applied.kd, after.command.gains.kd, last.sample.rate, after.sample.rate)
   earlier = last.passing else no_offset
   scales_down(earlier, passing, held_share(last.sample.rate, after.sample.rate))
-  prove identical(last.passing_offset(), earlier.output - earlier.sum)
-  prove identical(after.passing_offset(), passing.output - passing.sum)
+  prove identical(last.passing_offset(), earlier.aim - earlier.sum)
+  prove identical(after.passing_offset(), passing.aim - passing.sum)
 }
 
 proof fn grows_in_range(a: F64, b: F64, before: F64, grown: F64, growth: F64) {
@@ -190,8 +189,8 @@ proof fn grows_in_range(a: F64, b: F64, before: F64, grown: F64, growth: F64) {
 }
 
 proof fn scales_down(before: Anchor, after: Anchor, share: F64) {
-  spec from = before.output - before.sum
-  spec to = after.output - after.sum
+  spec from = before.aim - before.sum
+  spec to = after.aim - after.sum
 
   require before.is_ordinary(), is_scaled(before, after, 0.0, share)
 
@@ -333,24 +332,24 @@ proof fn aided_stays_near(
   spec most = largest_move(last, after.sample, after.command.gains, elapsed, limits, fade)
 
   require runs_on(last, after, elapsed, limits, fade), -6e9 <= aided <= 6e9
-  require limits.apply(last.demand()) == last.command.output,
+  require limits.apply(last.demand()) == last.command.aim,
     has_no_jump(last, after, elapsed, limits, fade)
 
-  claim stays_near(aided, after.growth(elapsed, limits), last.command.output, most, limits)
+  claim stays_near(aided, after.growth(elapsed, limits), last.command.aim, most, limits)
 
   command = after.with_integral(last.command.parts.integral + (aided - aided), aided).command
   gains = Gains { ..command.gains, ki: 0.0 }
-  still = Step { ..after, command: Command { ..command, output: limits.apply(aided), gains } }
+  still = Step { ..after, command: Command { ..command, aim: limits.apply(aided), gains } }
   prove still.growth(elapsed, limits) == 0.0
   prove identical(still.before_accumulating(last), after.before_accumulating(last))
   advances_by_increments(last, still, elapsed, limits, fade)
   increments_are_no_jump(last, still, elapsed, limits, fade)
-  output = after.command.output
+  aim = after.command.aim
   is_near_between(
     limits.apply(aided + after.growth(elapsed, limits)),
-    output,
-    output,
-    last.command.output,
+    aim,
+    aim,
+    last.command.aim,
     most,
   )
   largest_move_covers(last, after, elapsed, limits, fade)
@@ -366,29 +365,29 @@ proof fn wanted_stays_near(
 ) {
   spec most = largest_move(last, after.sample, after.command.gains, elapsed, limits, fade)
 
-  require runs_on(last, after, elapsed, limits, fade), limits.contain(last.command.output)
+  require runs_on(last, after, elapsed, limits, fade), limits.contain(last.command.aim)
   require follows_rate(last, after, wanted)
 
-  claim stays_near(wanted, after.growth(elapsed, limits), last.command.output, most, limits)
+  claim stays_near(wanted, after.growth(elapsed, limits), last.command.aim, most, limits)
 
   is_in_range(last, after, elapsed, limits, fade)
   largest_move_covers(last, after, elapsed, limits, fade)
   limits_keep_near(
     wanted,
     after.growth(elapsed, limits),
-    last.command.output,
+    last.command.aim,
     after.terms().d - last.terms().d,
     limits,
   )
 }
 
-proof fn limits_keep_near(wanted: F64, growth: F64, output: F64, change: F64, limits: Limits) {
+proof fn limits_keep_near(wanted: F64, growth: F64, aim: F64, change: F64, limits: Limits) {
   require is_term(wanted), is_term(growth), is_term(change), are_ordinary_limits(limits)
-  require limits.contain(output), (wanted - output).abs() <= change.abs() + 1e-5
+  require limits.contain(aim), (wanted - aim).abs() <= change.abs() + 1e-5
 
-  claim stays_near(wanted, growth, output, growth.abs() + change.abs() + 1e-4, limits)
+  claim stays_near(wanted, growth, aim, growth.abs() + change.abs() + 1e-4, limits)
 
-  prove is_term(output)
+  prove is_term(aim)
 }
 
 proof fn rate_pulls(
@@ -403,24 +402,16 @@ proof fn rate_pulls(
   spec to = limit + -after.applied.kd * after.sample.rate
 
   require runs_on(last, after, elapsed, limits, fade)
-  require limits.contain(last.command.output), limits.contain(limit)
+  require limits.contain(last.command.aim), limits.contain(limit)
 
-  claim follows_rate(last, after, last.command.output + (limits.apply(to) - limits.apply(from)))
+  claim follows_rate(last, after, last.command.aim + (limits.apply(to) - limits.apply(from)))
 
   is_in_range(last, after, elapsed, limits, fade)
-  limits_narrow_a_pull(
-    last.command.output,
-    limit,
-    last.terms().d,
-    after.terms().d,
-    from,
-    to,
-    limits,
-  )
+  limits_narrow_a_pull(last.command.aim, limit, last.terms().d, after.terms().d, from, to, limits)
 }
 
 proof fn limits_narrow_a_pull(
-  output: F64,
+  aim: F64,
   limit: F64,
   old_d: F64,
   d: F64,
@@ -428,12 +419,12 @@ proof fn limits_narrow_a_pull(
   to: F64,
   limits: Limits,
 ) {
-  spec wanted = output + (limits.apply(to) - limits.apply(from))
+  spec wanted = aim + (limits.apply(to) - limits.apply(from))
 
-  require is_ordinary_term(output), is_ordinary_term(limit), are_ordinary_limits(limits)
+  require is_ordinary_term(aim), is_ordinary_term(limit), are_ordinary_limits(limits)
   require is_term(old_d), is_term(d), from == limit + -old_d, to == limit + -d
 
-  claim is_term(wanted) and (wanted - output).abs() <= (d - old_d).abs() + 1e-5
+  claim is_term(wanted) and (wanted - aim).abs() <= (d - old_d).abs() + 1e-5
 
   prove is_ordinary_term(limits.apply(to)) and is_ordinary_term(limits.apply(from))
   prove -1e9 <= from <= 1e9 and -1e9 <= to <= 1e9

@@ -5,7 +5,7 @@ part of law
 spec fn ramps_on(last: Step, after: Step, limits: Limits) -> Bool {
   after.sample.rate == last.sample.rate
     and after.passing is not none
-    and limits.contain(last.command.output)
+    and limits.contain(last.command.aim)
 }
 
 // The main lemma. Its requirements say how `given_way` works out `demand`.
@@ -28,7 +28,7 @@ proof fn giving_way_holds_ground(
   spec to = limit + -after.applied.kd * after.sample.rate
 
   require limits.contain(limit),
-    identical(wanted, last.command.output + (limits.apply(to) - limits.apply(from)))
+    identical(wanted, last.command.aim + (limits.apply(to) - limits.apply(from)))
   require is_between(before, moved.demand(), unaided.demand()),
     is_between(before, unaided.demand(), wanted)
   require is_within_growth(before, grown, growth),
@@ -41,7 +41,7 @@ proof fn giving_way_holds_ground(
           and ramps_on(last, after, limits)
           and identical(again.sample, after.sample)
           and identical(again.command.gains, after.command.gains)
-          and again.command.output == limits.apply(demand) {
+          and again.command.aim == limits.apply(demand) {
         holds_its_ground(last, again, elapsed, limits, fade)
       }
     }
@@ -71,7 +71,7 @@ proof fn gives_way_in_full(
   spec unaided = Step { ..moved, passing: none }
   spec growth = after.growth(elapsed, limits)
   spec sum = grown + (unaided.demand() - before)
-  spec alone = incremental_output(
+  spec alone = incremental_aim(
     Step { ..last, passing: none },
     after.sample,
     after.command.gains,
@@ -88,7 +88,7 @@ proof fn gives_way_in_full(
     limits.apply(grown) == limits.apply(before + growth)
   require is_between(demand, grown, sum), is_between(demand, sum, before)
   require identical(again.sample, after.sample), identical(again.command.gains, after.command.gains)
-  require again.command.output == limits.apply(demand)
+  require again.command.aim == limits.apply(demand)
 
   claim holds_its_ground(last, again, elapsed, limits, fade)
 
@@ -116,10 +116,10 @@ proof fn gives_way_in_full(
   )
   prove identical(after.applied.kd, last.applied.kd)
   term_stands_still(last.applied.kd, last.sample.rate, after.sample.rate)
-  prove (wanted - last.command.output).abs() <= 1e-5
+  prove (wanted - last.command.aim).abs() <= 1e-5
   unaided_moves_by_increments(last, after, elapsed, limits, fade)
   ends_no_further_off(
-    last.command.output,
+    last.command.aim,
     alone,
     wanted,
     unaided.demand(),
@@ -143,7 +143,7 @@ proof fn term_stands_still(gain: F64, before: F64, after: F64) {
 proof fn stays_whole(before: Anchor, after: Anchor, share: F64) {
   require before.is_ordinary(), is_scaled(before, after, 0.0, share), share == 1.0
 
-  claim (after.output - after.sum - (before.output - before.sum)).abs() <= 2e-6
+  claim (after.aim - after.sum - (before.aim - before.sum)).abs() <= 2e-6
 }
 
 // What's left of an offset pulls the same way as all of it did.
@@ -169,7 +169,7 @@ proof fn unaided_moves_by_increments(
   spec from = Step { ..last, passing: none }
   spec to = Step { ..after.before_accumulating(last), passing: none }
   spec i = after.growth(elapsed, limits)
-  spec alone = incremental_output(from, sample, gains, elapsed, limits, fade)
+  spec alone = incremental_aim(from, sample, gains, elapsed, limits, fade)
 
   require runs_on(last, after, elapsed, limits, fade)
 
@@ -197,7 +197,7 @@ proof fn unaided_moves_by_increments(
 }
 
 proof fn ends_no_further_off(
-  output: F64,
+  aim: F64,
   alone: F64,
   wanted: F64,
   unaided: F64,
@@ -209,43 +209,43 @@ proof fn ends_no_further_off(
 ) {
   spec sum = grown + (unaided - before)
 
-  require are_ordinary_limits(limits), limits.contain(output), limits.contain(alone)
+  require are_ordinary_limits(limits), limits.contain(aim), limits.contain(alone)
   require is_term(wanted), is_term(growth), -4e9 <= unaided <= 4e9, -6e9 <= before <= 6e9
-  require (wanted - output).abs() <= 1e-5, limits.apply(unaided + growth).is_near(alone, rounding)
+  require (wanted - aim).abs() <= 1e-5, limits.apply(unaided + growth).is_near(alone, rounding)
   require is_between(before, unaided, wanted)
   require is_within_growth(before, grown, growth),
     limits.apply(grown) == limits.apply(before + growth)
   require is_between(demand, grown, sum), is_between(demand, sum, before)
 
-  claim if before - unaided <= 1e-5 { limits.apply(demand) >= min(output, alone) - 2.0 * rounding }
-  claim if before - unaided >= -1e-5 { limits.apply(demand) <= max(output, alone) + 2.0 * rounding }
+  claim if before - unaided <= 1e-5 { limits.apply(demand) >= min(aim, alone) - 2.0 * rounding }
+  claim if before - unaided >= -1e-5 { limits.apply(demand) <= max(aim, alone) + 2.0 * rounding }
 
-  prove is_ordinary_term(output) and is_ordinary_term(alone)
+  prove is_ordinary_term(aim) and is_ordinary_term(alone)
   prove -7e9 <= grown <= 7e9
   prove -2e10 <= demand <= 2e10
   free = unaided + growth
   prove (limits.apply(free) - alone).abs() <= rounding
   if before - unaided <= 1e-5 {
-    falls_no_further(output, wanted, unaided, before, growth, grown, demand)
+    falls_no_further(aim, wanted, unaided, before, growth, grown, demand)
     if growth <= 0.0 {
-      stays_above(demand, demand, demand, output, free, alone, limits)
+      stays_above(demand, demand, demand, aim, free, alone, limits)
     } else {
-      stays_above(demand, grown, before + growth, output, free, alone, limits)
+      stays_above(demand, grown, before + growth, aim, free, alone, limits)
     }
   }
 
   if before - unaided >= -1e-5 {
-    rises_no_further(output, wanted, unaided, before, growth, grown, demand)
+    rises_no_further(aim, wanted, unaided, before, growth, grown, demand)
     if growth >= 0.0 {
-      stays_below(demand, demand, demand, output, free, alone, limits)
+      stays_below(demand, demand, demand, aim, free, alone, limits)
     } else {
-      stays_below(demand, grown, before + growth, output, free, alone, limits)
+      stays_below(demand, grown, before + growth, aim, free, alone, limits)
     }
   }
 }
 
 proof fn falls_no_further(
-  output: F64,
+  aim: F64,
   wanted: F64,
   unaided: F64,
   before: F64,
@@ -254,12 +254,9 @@ proof fn falls_no_further(
   demand: F64,
 ) {
   spec sum = grown + (unaided - before)
-  spec least = min(output, unaided + growth) - 3e-5
+  spec least = min(aim, unaided + growth) - 3e-5
 
-  require is_ordinary_term(output),
-    is_term(wanted),
-    (wanted - output).abs() <= 1e-5,
-    is_term(growth)
+  require is_ordinary_term(aim), is_term(wanted), (wanted - aim).abs() <= 1e-5, is_term(growth)
   require -4e9 <= unaided <= 4e9,
     -6e9 <= before <= 6e9,
     -7e9 <= grown <= 7e9,
@@ -277,7 +274,7 @@ proof fn falls_no_further(
 }
 
 proof fn rises_no_further(
-  output: F64,
+  aim: F64,
   wanted: F64,
   unaided: F64,
   before: F64,
@@ -286,12 +283,9 @@ proof fn rises_no_further(
   demand: F64,
 ) {
   spec sum = grown + (unaided - before)
-  spec most = max(output, unaided + growth) + 3e-5
+  spec most = max(aim, unaided + growth) + 3e-5
 
-  require is_ordinary_term(output),
-    is_term(wanted),
-    (wanted - output).abs() <= 1e-5,
-    is_term(growth)
+  require is_ordinary_term(aim), is_term(wanted), (wanted - aim).abs() <= 1e-5, is_term(growth)
   require -4e9 <= unaided <= 4e9,
     -6e9 <= before <= 6e9,
     -7e9 <= grown <= 7e9,
@@ -313,46 +307,46 @@ proof fn stays_above(
   demand: F64,
   grown: F64,
   whole: F64,
-  output: F64,
+  aim: F64,
   free: F64,
   alone: F64,
   limits: Limits,
 ) {
-  require are_ordinary_limits(limits), limits.contain(output), is_ordinary_term(alone)
+  require are_ordinary_limits(limits), limits.contain(aim), is_ordinary_term(alone)
   require -2e10 <= demand <= 2e10,
     -2e10 <= grown <= 2e10,
     -2e10 <= whole <= 2e10,
     -2e10 <= free <= 2e10
   require limits.apply(grown) == limits.apply(whole), (limits.apply(free) - alone).abs() <= rounding
-  require demand >= grown - 3e-5, whole >= min(output, free) - 3e-5
+  require demand >= grown - 3e-5, whole >= min(aim, free) - 3e-5
 
-  claim limits.apply(demand) >= min(output, alone) - 2.0 * rounding
+  claim limits.apply(demand) >= min(aim, alone) - 2.0 * rounding
 
-  prove is_ordinary_term(output)
+  prove is_ordinary_term(aim)
   prove limits.apply(demand) >= limits.apply(grown) - 4e-5
-  prove limits.apply(whole) >= min(output, limits.apply(free)) - 4e-5
+  prove limits.apply(whole) >= min(aim, limits.apply(free)) - 4e-5
 }
 
 proof fn stays_below(
   demand: F64,
   grown: F64,
   whole: F64,
-  output: F64,
+  aim: F64,
   free: F64,
   alone: F64,
   limits: Limits,
 ) {
-  require are_ordinary_limits(limits), limits.contain(output), is_ordinary_term(alone)
+  require are_ordinary_limits(limits), limits.contain(aim), is_ordinary_term(alone)
   require -2e10 <= demand <= 2e10,
     -2e10 <= grown <= 2e10,
     -2e10 <= whole <= 2e10,
     -2e10 <= free <= 2e10
   require limits.apply(grown) == limits.apply(whole), (limits.apply(free) - alone).abs() <= rounding
-  require demand <= grown + 3e-5, whole <= max(output, free) + 3e-5
+  require demand <= grown + 3e-5, whole <= max(aim, free) + 3e-5
 
-  claim limits.apply(demand) <= max(output, alone) + 2.0 * rounding
+  claim limits.apply(demand) <= max(aim, alone) + 2.0 * rounding
 
-  prove is_ordinary_term(output)
+  prove is_ordinary_term(aim)
   prove limits.apply(demand) <= limits.apply(grown) + 4e-5
-  prove limits.apply(whole) <= max(output, limits.apply(free)) + 4e-5
+  prove limits.apply(whole) <= max(aim, limits.apply(free)) + 4e-5
 }

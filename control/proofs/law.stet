@@ -5,7 +5,7 @@ part of law
 proof fn demand_rises(anchor: Anchor, low: Finite, high: Finite) {
   require low <= high
 
-  claim anchor.output + (low - anchor.sum) <= anchor.output + (high - anchor.sum)
+  claim anchor.aim + (low - anchor.sum) <= anchor.aim + (high - anchor.sum)
 }
 
 proof fn integral_follows(integral: Finite, before: Finite, after: Finite) {
@@ -34,27 +34,25 @@ proof fn limits_keep_order(demand: F64, a: F64, b: F64, limits: Limits) {
   claim is_between(limits.apply(demand), limits.apply(a), limits.apply(b))
 }
 
-proof fn grows_no_further(output: F64, before: F64, grown: F64, after: F64, growth: F64) {
-  require before == output,
-    is_within_growth(before, grown, growth),
-    is_between(after, grown, before)
+proof fn grows_no_further(aim: F64, before: F64, grown: F64, after: F64, growth: F64) {
+  require before == aim, is_within_growth(before, grown, growth), is_between(after, grown, before)
 
-  claim is_within_growth(output, after, growth)
+  claim is_within_growth(aim, after, growth)
 }
 
 proof fn nothing_accumulates(before: Command, after: Command, elapsed: Duration) {
   claim if only_accumulates(before, after, elapsed)
       and (after.gains.ki == 0.0 or after.error == 0.0) {
-    after.output == before.output
+    after.aim == before.aim
   }
 }
 
-// Whether all that the integral part has lost is some of what pushed against the output's limit.
+// Whether all that the integral part has lost is some of what pushed against the aim's limit.
 spec fn only_unwinds(before: Command, after: Command, limits: Limits) -> Bool {
   (from, to) = (before.parts.integral, after.parts.integral)
   identical(from, to)
-    or (after.output == limits.high and 0.0 <= to <= from)
-    or (after.output == limits.low and from <= to <= 0.0)
+    or (after.aim == limits.high and 0.0 <= to <= from)
+    or (after.aim == limits.low and from <= to <= 0.0)
 }
 
 proof fn longer_is_worth_more(before: Command, after: Command, elapsed: Duration, limits: Limits) {

@@ -103,8 +103,8 @@ proof fn demand_adds_up(last: Step) {
   spec i = last.command.parts.integral
 
   require is_term(last.applied.kd), is_term(last.sample.rate)
-  require is_term(p), is_term(d), is_term(i), is_term(last.anchor.output), is_term(last.anchor.sum)
-  require if last.passing is some(passing) { is_term(passing.output) and is_term(passing.sum) }
+  require is_term(p), is_term(d), is_term(i), is_term(last.anchor.aim), is_term(last.anchor.sum)
+  require if last.passing is some(passing) { is_term(passing.aim) and is_term(passing.sum) }
 
   claim last.terms().add_up_to(last.demand())
   claim if last.passing is none {
@@ -127,9 +127,9 @@ proof fn negates(gain: F64, signal: F64) {
 }
 
 proof fn offset_adds(anchor: Anchor, sum: F64) {
-  require is_term(anchor.output), is_term(anchor.sum), -4e9 <= sum <= 4e9
+  require is_term(anchor.aim), is_term(anchor.sum), -4e9 <= sum <= 4e9
 
-  claim (anchor.added_to(sum) - (sum + (anchor.output - anchor.sum))).abs() <= 4e-6
+  claim (anchor.added_to(sum) - (sum + (anchor.aim - anchor.sum))).abs() <= 4e-6
 }
 
 // The step `after`, before its error had accumulated.
@@ -143,7 +143,7 @@ spec fn Step.growth(self, elapsed: Duration, limits: Limits) -> F64 {
   (@command.gains.ki * @sample.error * elapsed.float_seconds()).clamp(-span, span)
 }
 
-// How `advanced` makes the gains, offsets, parts and output of `after`.
+// How `advanced` makes the gains, offsets, parts and aim of `after`.
 spec fn responds(
   last: Step,
   after: Step,
@@ -164,7 +164,7 @@ spec fn responds(
       held_share(last.sample.rate, sample.rate),
     )
     and has_its_parts(after)
-    and after.command.output
+    and after.command.aim
       == limits.apply(after.before_accumulating(last).demand() + after.growth(elapsed, limits))
 }
 
@@ -233,12 +233,7 @@ proof fn advances_by_increments(
   share_goes(last.lasting_offset(), after.lasting_offset(), rest, unfaded(fade, elapsed))
   moves = Terms { p, d, i, lasting: faded, passing: passed }
   moves_add_up(last.terms(), after.before_accumulating(last).terms(), moves, last.demand(), before)
-  limits_narrow(
-    after.command.output,
-    before + i,
-    last.demand() + (p + i - d - passed - faded),
-    limits,
-  )
+  limits_narrow(after.command.aim, before + i, last.demand() + (p + i - d - passed - faded), limits)
 }
 
 // The integral part takes up the demand's growth, which is `worth` or less.
@@ -313,11 +308,11 @@ proof fn moves_add_up(
 }
 
 // The limits never take two demands further apart.
-proof fn limits_narrow(output: F64, a: F64, b: F64, limits: Limits) {
+proof fn limits_narrow(aim: F64, a: F64, b: F64, limits: Limits) {
   require -1e11 <= a <= 1e11, -1e11 <= b <= 1e11, is_term(limits.low), is_term(limits.high)
-  require output == limits.apply(a), (a - b).abs() <= rounding
+  require aim == limits.apply(a), (a - b).abs() <= rounding
 
-  claim output.is_near(limits.apply(b), rounding)
+  claim aim.is_near(limits.apply(b), rounding)
 
   prove (limits.apply(a) - limits.apply(b)).abs() <= (a - b).abs()
 }
@@ -325,10 +320,9 @@ proof fn limits_narrow(output: F64, a: F64, b: F64, limits: Limits) {
 // Whether an offset's distance from `rest` has been multiplied by `share`.
 spec fn is_scaled(before: Anchor, after: Anchor, rest: F64, share: F64) -> Bool {
   0.0 <= share <= 1.0
-    and is_term(after.output)
+    and is_term(after.aim)
     and is_term(after.sum)
-    and (after.output - after.sum - rest - (before.output - before.sum - rest) * share).abs()
-      <= 1e-6
+    and (after.aim - after.sum - rest - (before.aim - before.sum - rest) * share).abs() <= 1e-6
 }
 
 // Each increment is within its share of the bound, and so their sum is within the whole.
@@ -345,7 +339,7 @@ proof fn increments_are_no_jump(
 
   require is_ordinary(last, sample, gains, limits), is_in_order(elapsed, fade)
   require moves_by_increments(last, after, elapsed, limits, fade)
-  require limits.apply(last.demand()) == last.command.output
+  require limits.apply(last.demand()) == last.command.aim
 
   claim has_no_jump(last, after, elapsed, limits, fade)
 
@@ -369,8 +363,8 @@ proof fn increments_are_no_jump(
   prove moves.are_in_range()
   prove min(growth.abs(), span) == moves.i.abs()
   moves_are_in_reach(
-    last.command.output,
-    after.command.output,
+    last.command.aim,
+    after.command.aim,
     last.demand(),
     moves,
     p,
