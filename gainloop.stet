@@ -6,7 +6,7 @@
 
 pub module
 
-import ./control/command
+import ./control/command { Reach, anywhere }
 import ./control/law { Sample, Step }
 import ./control/number { Finite, is_bounded }
 import ./control/schedule as scheduling
@@ -62,21 +62,37 @@ pub data Options {
   // then no integral to work an offset off, and it would stay as a steady error. With none, it
   // never fades.
   offset_fade: Duration? = none,
-  // A longer time between two readings counts as just this long, for accumulating error and for
-  // fading the offset. With none, one reading after a long gap can take the output to a limit.
+  // A longer time between two readings counts as just this long, for accumulating error, for fading
+  // the offset and for the speeds. With none, one reading after a long gap can take the output to a
+  // limit.
   longest_step: Duration? = none,
+  // How fast the actuator can rise and fall, in output units per second. With none, it's instant in
+  // that direction.
+  fastest_rise: F64? = none,
+  fastest_fall: F64? = none,
 }
   where derivative_filter >= 0s,
     if offset_fade is some(fade) { fade > 0s },
-    if longest_step is some(longest) { longest > 0s }
+    if longest_step is some(longest) { longest > 0s },
+    if fastest_rise is some(rise) { rise > 0.0 and is_bounded(rise) },
+    if fastest_fall is some(fall) { fall > 0.0 and is_bounded(fall) }
 
-// How long the time between two readings counts for, in accumulating error and fading the offset.
+// Returns how far the speeds let the output go from `last` in this time.
+fn Options.reach(self, last: F64, elapsed: Duration) -> Reach {
+  seconds = elapsed.float_seconds()
+  Reach {
+    lowest: if @fastest_fall is some(fall) { last - fall * seconds } else { anywhere.lowest },
+    highest: if @fastest_rise is some(rise) { last + rise * seconds } else { anywhere.highest },
+  }
+}
+
+// How long the time between two readings counts for, in all but the rate.
 spec fn Options.counted(self, gap: Duration) -> Duration {
   if @longest_step is some(longest) and gap > longest { longest } else { gap }
 }
 
 // Who sets the output. A controller is `resuming` from when it leaves manual mode until its next
-// reading, which still gets the manual output.
+// reading, which still heads for the manual output.
 pub type Mode = automatic | manual(F64) | resuming(F64)
 
 // The last reading that was accepted, and what came of it.
@@ -371,15 +387,21 @@ fn Controller.step_for(self, reading: Reading, gains: Gains) -> Step {
   }
 
   sample = Sample { error: reading.target - reading.measured, rate: @rate_at(reading) }
+  elapsed = @elapsed_at(reading)
+  reach = @latest.map(latest => @options.reach(latest.step.command.output, elapsed)) else anywhere
   if @mode is :manual(output) | :resuming(output) {
-    return law.held(output, sample, gains, @limits)
+    return law.held(output, sample, gains, @limits, reach)
   }
 
   latest = @latest else return law.first(sample, gains, @limits)
   last = @tuned(latest.step, gains)
-  gap = reading.time - latest.time
-  elapsed = min(gap, @options.longest_step else gap)
-  law.next(last, sample, gains, elapsed, @limits, @options.offset_fade)
+  law.next(last, sample, gains, elapsed, @limits, reach, @options.offset_fade)
+}
+
+// Returns the time since the last reading, up to any longest step.
+fn Controller.elapsed_at(self, reading: Reading) -> Duration {
+  gap = reading.time - (@last_time() else return 0s)
+  min(gap, @options.longest_step else gap)
 }
 
 // Returns the last step, made up for any retune since.
@@ -440,7 +462,7 @@ pub fn Controller.retune(edit self, conditions: [F64], gains: Gains) fails Refus
 }
 
 // Takes over by hand, or changes the manual output. Keep calling `update`, which returns this
-// output.
+// output, or as near to it as the speeds let it get.
 pub fn Controller.set_manual(edit self, output: F64) fails Refusal {
   claim succeeds == (@limits.low <= output <= @limits.high)
   claim if fails { identical(self, old self) }
@@ -452,8 +474,8 @@ pub fn Controller.set_manual(edit self, output: F64) fails Refusal {
   @mode = :manual(output)
 }
 
-// Leaves manual mode. The next command has exactly the manual output, whatever has happened since
-// the last reading, and control carries on from there.
+// Leaves manual mode. The next command is made as a manual one is, whatever has happened since the
+// last reading. Control carries on from its output, even if that hasn't got to the manual one.
 pub fn Controller.set_automatic(edit self) {
   claim if old @mode is :manual(output) {
     identical(self, Controller { ..old self, mode: :resuming(output) })

@@ -1,4 +1,4 @@
-// What the controller tells the actuator to do, and the limits that it keeps to.
+// What the controller tells the actuator to do, and the limits and speeds that it keeps to.
 
 import ./number { Bounded }
 import ./schedule { Gains }
@@ -10,6 +10,19 @@ pub fn Limits.apply(self, demand: F64) -> F64 { demand.clamp(@low, @high) }
 
 // The output with no error, past or present. It's zero, or the limit that's nearest to zero.
 pub fn Limits.resting_output(self) -> F64 { @apply(0.0) }
+
+// Where a fall and a rise at full speed would take the output in one step, if it had no limits.
+pub data Reach { lowest: F64, highest: F64 } where lowest <= highest
+
+pub const anywhere = Reach { lowest: -F64.infinity(), highest: F64.infinity() }
+
+// The two edges of the reach, within the limits.
+pub fn Reach.low(self, limits: Limits) -> F64 { limits.apply(@lowest) }
+pub fn Reach.high(self, limits: Limits) -> F64 { limits.apply(@highest) }
+
+pub fn Reach.nearest(self, aim: F64, limits: Limits) -> F64 {
+  aim.clamp(@low(limits), @high(limits))
+}
 
 // The parts of a command, in the output's units.
 pub data Parts {
@@ -23,7 +36,7 @@ pub data Parts {
 }
 
 pub data Command {
-  // What to send to the actuator.
+  // What to send to the actuator. It's as near to `aim` as the speeds let it get.
   output: F64,
   // Where the output is heading, which is `demand` held within the limits.
   aim: F64,

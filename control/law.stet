@@ -1,6 +1,6 @@
 // The control law, as pure functions from one step to the next.
 
-import ./command { Command, Limits, Parts }
+import ./command { Command, Limits, Parts, Reach, anywhere }
 import ./number { Finite }
 import ./schedule { Gains }
 
@@ -141,7 +141,8 @@ fn Step.is_held_off(self, limits: Limits) -> Bool {
 // The step for a controller's first reading, before any time has passed.
 pub fn first(sample: Sample, gains: Gains, limits: Limits) -> Step {
   anchor = Anchor { aim: limits.resting_output(), sum: 0.0 }
-  step(sample, gains, gains, anchor, none, 0.0, anchor.demand(pid_sum(sample, gains, 0.0)), limits)
+  demand = anchor.demand(pid_sum(sample, gains, 0.0))
+  step(sample, gains, gains, anchor, none, 0.0, demand, limits, anywhere)
 }
 
 pub fn next(
@@ -150,6 +151,7 @@ pub fn next(
   gains: Gains,
   elapsed: Duration,
   limits: Limits,
+  reach: Reach = anywhere,
   fade: Duration? = none,
 ) -> Step {
   claim has_no_windup(last.command, result.command, limits)
@@ -196,9 +198,9 @@ pub fn next(
   }
 
   start = carried(last, limits)
-  var after = advanced(start, sample, gains, elapsed, limits, fade)
+  var after = advanced(start, sample, gains, elapsed, limits, reach, fade)
   spec plain = after
-  if start.is_held_off(limits) { after = given_way(start, after, elapsed, limits) }
+  if start.is_held_off(limits) { after = given_way(start, after, elapsed, limits, reach) }
   prove if fade is none and limits.contain(last.command.aim) and identical(last.sample, sample) {
     only_accumulates(last.command, after.command, elapsed)
   }
@@ -238,6 +240,7 @@ fn advanced(
   gains: Gains,
   elapsed: Duration,
   limits: Limits,
+  reach: Reach,
   fade: Duration?,
 ) -> Step {
   claim has_no_windup(last.command, result.command, limits)
@@ -303,8 +306,17 @@ fn advanced(
 
   // Without this, the proof that there's no windup takes a minute.
   proof integral_follows(integral, before, demand)
-  after =
-    step(sample, gains, applied, anchor, passing, integral + (demand - before), demand, limits)
+  after = step(
+    sample,
+    gains,
+    applied,
+    anchor,
+    passing,
+    integral + (demand - before),
+    demand,
+    limits,
+    reach,
+  )
   proof if is_ordinary(last, sample, gains, limits) and is_in_order(elapsed, fade) {
     advances_by_increments(last, after, elapsed, limits, fade)
     if limits.apply(last.demand()) == last.command.aim {
@@ -318,7 +330,7 @@ fn advanced(
 // Takes the step from `last` to `after` again, for an aim that's held off a limit. Its passing
 // offset cancels demand from beyond that limit, and so has to shrink as that demand does. Otherwise
 // it would drag the aim away, to snap back when the reading steadied.
-fn given_way(last: Step, after: Step, elapsed: Duration, limits: Limits) -> Step {
+fn given_way(last: Step, after: Step, elapsed: Duration, limits: Limits, reach: Reach) -> Step {
   spec stands_still = identical(last.sample, after.sample)
     and identical(last.applied.kd, after.applied.kd)
     and limits.apply(after.before_accumulating(last).demand()) == last.command.aim
@@ -371,6 +383,7 @@ fn given_way(last: Step, after: Step, elapsed: Duration, limits: Limits) -> Step
     integral + (grown - before),
     demand,
     limits,
+    reach,
   )
   proof integral_follows(integral, before, grown)
   prove again.passing_offset() == demand - sum
@@ -449,17 +462,19 @@ fn Step.with_integral(self, integral: F64, demand: F64) -> Step {
   }
 }
 
-// The step for an output that was set by hand, from which `next` can carry on. The offset takes
-// over from the accumulated error, or else the two would grow in opposite directions with each
-// takeover. kd eases in from zero, which keeps the rate out of that lasting offset.
-pub fn held(output: Finite, sample: Sample, gains: Gains, limits: Limits) -> Step {
-  claim if limits.contain(output) { lasting_aim(result, limits) == output }
-  claim result.command.demand == output
+// The step toward an output that was set by hand. `next` can carry on from as far as it gets. The
+// offset takes over from the accumulated error, or else the two would grow in opposite directions
+// with each takeover. kd eases in from zero, which keeps the rate out of that lasting offset.
+pub fn held(manual: Finite, sample: Sample, gains: Gains, limits: Limits, reach: Reach) -> Step {
+  claim result.command.output == reach.nearest(manual, limits)
+  claim result.command.demand == result.command.output
+  claim lasting_aim(result, limits) == result.command.output
   claim identical(result.sample, sample) and (result.passing is none) == (sample.rate == 0.0)
 
+  output = reach.nearest(manual, limits)
   anchor = Anchor { aim: output, sum: proportional(sample, gains) }
   applied = Gains { ..gains, kd: 0.0 }
-  step(sample, gains, applied, anchor, passing_from(sample, none), 0.0, output, limits)
+  step(sample, gains, applied, anchor, passing_from(sample, none), 0.0, output, limits, reach)
 }
 
 // Returns the kp to put into effect when a retune has made it `in_place` at this step's conditions.
@@ -618,6 +633,7 @@ fn step(
   integral: Finite,
   demand: Finite,
   limits: Limits,
+  reach: Reach,
 ) -> Step {
   claim limits.contain(result.command.aim)
   claim has_its_parts(result)
@@ -631,11 +647,12 @@ fn step(
   }
 
   aim = limits.apply(demand)
+  output = reach.nearest(aim, limits)
   Step {
     sample,
     applied,
     anchor,
     passing,
-    command: Command { output: aim, aim, demand, parts, error: sample.error, gains },
+    command: Command { output, aim, demand, parts, error: sample.error, gains },
   }
 }

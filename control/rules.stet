@@ -298,16 +298,16 @@ pub spec fn largest_move(
   limits: Limits,
   fade: Duration?,
 ) -> F64 {
-  p = reach(last.applied.kp, gains.kp) * (sample.error - last.sample.error).abs()
+  p = steepest(last.applied.kp, gains.kp) * (sample.error - last.sample.error).abs()
   i = min((gains.ki * sample.error * elapsed.float_seconds()).abs(), limits.high - limits.low)
-  d = reach(last.applied.kd, gains.kd) * (sample.rate - last.sample.rate).abs()
+  d = steepest(last.applied.kd, gains.kd) * (sample.rate - last.sample.rate).abs()
   passed = last.passing_offset() * (1.0 - held_share(last.sample.rate, sample.rate))
   faded = (last.lasting_offset() - limits.resting_output()) * (1.0 - unfaded(fade, elapsed))
   p + i + d + passed.abs() + faded.abs() + 2.0 * rounding
 }
 
 // The most that a term moves for each unit of its signal, while `gain` eases in from `applied`.
-pub spec fn reach(applied: F64, gain: F64) -> F64 { gain.abs() + 2.0 * (applied - gain).abs() }
+pub spec fn steepest(applied: F64, gain: F64) -> F64 { gain.abs() + 2.0 * (applied - gain).abs() }
 
 // Whether the integral part has moved by no more than the error adds in this time, and in its
 // direction. At a limit, it may also drop what it had stored toward that limit.

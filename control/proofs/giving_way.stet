@@ -263,13 +263,13 @@ proof fn largest_move_covers(
   claim after.growth(elapsed, limits).abs() + (after.terms().d - last.terms().d).abs() + 1e-4
     <= most
 
-  term_is_in_reach(last.applied.kp, gains.kp, last.sample.error, sample.error)
-  term_is_in_reach(last.applied.kd, gains.kd, last.sample.rate, sample.rate)
+  term_is_bounded(last.applied.kp, gains.kp, last.sample.error, sample.error)
+  term_is_bounded(last.applied.kd, gains.kd, last.sample.rate, sample.rate)
   term_moves(last.applied.kd, gains.kd, last.sample.rate, sample.rate)
   is_in_range(last, after, elapsed, limits, fade)
   span = limits.high - limits.low
-  p = reach(last.applied.kp, gains.kp) * (sample.error - last.sample.error).abs()
-  d = reach(last.applied.kd, gains.kd) * (sample.rate - last.sample.rate).abs()
+  p = steepest(last.applied.kp, gains.kp) * (sample.error - last.sample.error).abs()
+  d = steepest(last.applied.kd, gains.kd) * (sample.rate - last.sample.rate).abs()
   passed = last.passing_offset() * (1.0 - held_share(last.sample.rate, sample.rate))
   faded = (last.lasting_offset() - limits.resting_output()) * (1.0 - unfaded(fade, elapsed))
   prove 0.0 <= unfaded(fade, elapsed) <= 1.0

@@ -355,14 +355,14 @@ proof fn increments_are_no_jump(
     passing: last.passing_offset() * (1.0 - held_share(last.sample.rate, sample.rate)),
   }
 
-  p = reach(last.applied.kp, gains.kp) * (sample.error - last.sample.error).abs()
-  d = reach(last.applied.kd, gains.kd) * (sample.rate - last.sample.rate).abs()
-  term_is_in_reach(last.applied.kp, gains.kp, last.sample.error, sample.error)
-  term_is_in_reach(last.applied.kd, gains.kd, last.sample.rate, sample.rate)
+  p = steepest(last.applied.kp, gains.kp) * (sample.error - last.sample.error).abs()
+  d = steepest(last.applied.kd, gains.kd) * (sample.rate - last.sample.rate).abs()
+  term_is_bounded(last.applied.kp, gains.kp, last.sample.error, sample.error)
+  term_is_bounded(last.applied.kd, gains.kd, last.sample.rate, sample.rate)
   demand_adds_up(last)
   prove moves.are_in_range()
   prove min(growth.abs(), span) == moves.i.abs()
-  moves_are_in_reach(
+  moves_are_bounded(
     last.command.aim,
     after.command.aim,
     last.demand(),
@@ -374,7 +374,7 @@ proof fn increments_are_no_jump(
   )
 }
 
-proof fn moves_are_in_reach(
+proof fn moves_are_bounded(
   before: F64,
   after: F64,
   demand: F64,
@@ -400,11 +400,11 @@ proof fn moves_are_in_reach(
   prove (limits.apply(demand + move) - before).abs() <= move.abs() + 1e-5
 }
 
-proof fn term_is_in_reach(applied: F64, gain: F64, before: F64, after: F64) {
+proof fn term_is_bounded(applied: F64, gain: F64, before: F64, after: F64) {
   require is_ordinary_factor(applied), is_ordinary_factor(gain)
   require is_ordinary_factor(before), is_ordinary_factor(after)
 
-  spec most = reach(applied, gain) * (after - before).abs()
+  spec most = steepest(applied, gain) * (after - before).abs()
 
   claim is_term(term_move(applied, gain, before, after)) and 0.0 <= most <= 2e9
   claim term_move(applied, gain, before, after).abs() <= most + 1e-5
@@ -412,17 +412,17 @@ proof fn term_is_in_reach(applied: F64, gain: F64, before: F64, after: F64) {
   share = 1.0 - held_share(before, after)
   little_is_let_go(before, after)
   prove ((applied - gain) * before * share - (applied - gain) * (before * share)).abs() <= 1e-6
-  products_are_in_reach(gain, applied - gain, after - before, before * share)
+  products_are_bounded(gain, applied - gain, after - before, before * share)
 }
 
-// This is where the 2 in `reach` comes from: 1 - k² is at most 2 × (1 - k).
+// This is where the 2 in `steepest` comes from: 1 - k² is at most 2 × (1 - k).
 proof fn little_is_let_go(before: F64, after: F64) {
   require is_ordinary_factor(before), is_ordinary_factor(after)
 
   claim (before * (1.0 - held_share(before, after))).abs() <= 2.0 * (after - before).abs() + 1e-10
 }
 
-proof fn products_are_in_reach(gain: F64, held: F64, change: F64, let_go: F64) {
+proof fn products_are_bounded(gain: F64, held: F64, change: F64, let_go: F64) {
   require gain.abs() <= 1e4, held.abs() <= 2e4, change.abs() <= 2e4, let_go.abs() <= 1e4
   require let_go.abs() <= 2.0 * change.abs() + 1e-10
 

@@ -1,0 +1,114 @@
+// A valve that can only move so fast.
+
+import gainloop { Command, Controller, Gains, GridPoint, Options, Schedule }
+import sim
+import tasks
+import ./helpers { feed }
+
+const valve_gains = Gains { kp: 2.0 }
+const speeds = Options { fastest_rise: 5.0, fastest_fall: 10.0 }
+
+fn fixed(gains: Gains) -> Schedule { Schedule([GridPoint { conditions: [0.0], gains }]) }
+
+fn new_valve(gains: Gains = valve_gains, options: Options = speeds) -> Controller {
+  Controller(fixed(gains), 0.0, 100.0, options)
+}
+
+// A valve that was handed over at 20%, and read at 0s with a flow of 50, which was its target.
+fn handed_over(gains: Gains = valve_gains, options: Options = speeds) -> Controller {
+  var valve = new_valve(gains, options)
+  valve.set_manual(20.0)
+  valve.set_automatic()
+  expect feed(edit valve, 0s, 50.0, 50.0).output == 20.0
+  valve
+}
+
+// Reads a flow of 50 for each of these targets, a second after the reading before.
+fn run(edit valve: Controller, targets: [F64]) -> List<Command> {
+  targets.map(target => feed(edit valve, (valve.last_time() else -1s) + 1s, target, 50.0))
+}
+
+fn outputs(commands: [Command]) -> List<F64> { commands.map(command => command.output) }
+fn demands(commands: [Command]) -> List<F64> { commands.map(command => command.demand) }
+
+test "the output catches up with the demand, at one speed up and another down" {
+  var valve = handed_over()
+  commands = run(edit valve, [56.0, 56.0, 56.0, 0.0, 0.0, 0.0, 0.0])
+  expect outputs(commands) == [25.0, 30.0, 32.0, 22.0, 12.0, 2.0, 0.0]
+  expect demands(commands) == [32.0, 32.0, 32.0, -80.0, -80.0, -80.0, -80.0]
+  expect commands.map(command => command.aim) == [32.0, 32.0, 32.0, 0.0, 0.0, 0.0, 0.0]
+}
+
+test "after a change of gains, an output that's catching up carries on to the same place" {
+  var valve = handed_over()
+  expect outputs(run(edit valve, [56.0])) == [25.0]
+  if each(true, false) {
+    valve.retune([0.0], Gains { kp: 4.0 })
+  } else {
+    _ = valve.replace_schedule(fixed(Gains { kp: 4.0 }))
+  }
+
+  expect outputs(run(edit valve, [56.0, 56.0, 55.0])) == [30.0, 32.0, 28.0]
+}
+
+test "so it does after a move across the grid" {
+  var valve = handed_over()
+  _ = valve.replace_schedule(Schedule([
+    GridPoint { conditions: [0.0], gains: valve_gains },
+    GridPoint { conditions: [10.0], gains: Gains { kp: 4.0 } },
+  ]))
+  for at, (load, output) in [(0.0, 25.0), (10.0, 30.0), (10.0, 32.0), (10.0, 32.0)] {
+    expect feed(edit valve, (at + 1) * 1s, 56.0, 50.0, load).output == output
+  }
+}
+
+test "the speeds bind in manual mode, and control carries on from as far as the output got" {
+  var valve = handed_over()
+  valve.set_manual(60.0)
+  by_hand = run(edit valve, [50.0, 50.0])
+  expect outputs(by_hand) == [25.0, 30.0] and demands(by_hand) == [25.0, 30.0]
+
+  valve.set_automatic()
+  expect outputs(run(edit valve, [50.0, 50.0, 51.0])) == [35.0, 35.0, 37.0]
+}
+
+test "a takeover starts from the output, and not from the aim that it was catching up with" {
+  var valve = handed_over()
+  expect outputs(run(edit valve, [90.0])) == [25.0]
+  valve.set_manual(0.0)
+  expect outputs(run(edit valve, [90.0, 90.0, 90.0])) == [15.0, 5.0, 0.0]
+}
+
+test "the reach is for the longest step at most, and from a corrected time" {
+  var valve = handed_over(options: Options { ..speeds, longest_step: 2s })
+  if each(false, true) { valve.set_manual(80.0) }
+  expect feed(edit valve, 3600s, 80.0, 50.0).output == 30.0
+  expect feed(edit valve, 2s, 80.0, 50.0) fails :not_newer
+  valve.correct_time(1s)
+  expect feed(edit valve, 2s, 80.0, 50.0).output == 35.0
+}
+
+test "a blip that the valve can't follow leaves no offset" {
+  var valve = handed_over(Gains { ..valve_gains, kd: 20.0 })
+  commands = [feed(edit valve, 1s, 50.0, 49.0)] + run(edit valve, [50.0, 50.0, 50.0])
+  expect outputs(commands) == [25.0, 15.0, 20.0, 20.0]
+  expect demands(commands) == [42.0, 0.0, 20.0, 20.0]
+}
+
+test "only the limits bind the first reading, or a fall with no speed of its own" {
+  var valve = new_valve(options: Options { fastest_rise: 5.0 })
+  commands = run(edit valve, [90.0, 55.0]) + [feed(edit valve, 1.5s, 90.0, 50.0)]
+  expect outputs(commands) == [80.0, 10.0, 12.5]
+}
+
+test "a fastest fall may be set alone too" {
+  var valve = new_valve(options: Options { fastest_fall: 10.0 })
+  expect outputs(run(edit valve, [55.0, 90.0, 55.0])) == [10.0, 80.0, 70.0]
+}
+
+test "a speed that isn't a usable number above zero panics" {
+  bad = each(0.0, -1.0, 1e101, F64.infinity(), F64.nan())
+  (fastest_rise, fastest_fall) = each((bad, 1.0), (1.0, bad))
+  sim.allow_panics(1)
+  expect tasks.isolated(() => Options { fastest_rise, fastest_fall }) fails tasks.StopReport { .. }
+}
