@@ -299,7 +299,7 @@ fn advanced(
   }
 
   if passing is some(offset) { before = offset.demand(before) }
-  demand = integrate(before, gains.ki * sample.error * elapsed.float_seconds(), limits)
+  demand = integrate(before, gains.ki * sample.error * elapsed.float_seconds(), limits, reach)
 
   prove if gains.ki == 0.0 or sample.error == 0.0 { demand == before }
   prove if fade is none and identical(last.sample, sample) { identical(before, last.demand()) }
@@ -367,7 +367,7 @@ fn given_way(last: Step, after: Step, elapsed: Duration, limits: Limits, reach: 
   wanted = last.command.aim + by_rate
   before = nearest_between(wanted, aided, unaided)
   growth = gains.ki * sample.error * elapsed.float_seconds()
-  grown = integrate(before, growth, limits)
+  grown = integrate(before, growth, limits, reach)
   sum = grown + (unaided - before)
   demand = nearest_between(before, grown, sum)
   proof giving_way_holds_ground(last, after, limit, wanted, before, grown, demand, elapsed, limits)
@@ -601,9 +601,9 @@ fn passing_for(last: Step, anchor: Anchor, limits: Limits) -> Anchor? {
   earlier.fitted(last.command.aim, anchor.demand(sum), limits)
 }
 
-// Adds one reading's accumulated error to the demand. That may carry the demand up to a limit, or
-// back from beyond one, but never further out.
-fn integrate(demand: Finite, growth: Finite, limits: Limits) -> Finite {
+// Adds one reading's accumulated error to the demand. That may carry the demand up to the edge of
+// its reach, or back from beyond it, but never further out.
+fn integrate(demand: Finite, growth: Finite, limits: Limits, reach: Reach) -> Finite {
   claim if result > limits.high { result <= demand }
   claim if result < limits.low { result >= demand }
   claim if growth == 0.0 { result == demand }
@@ -621,7 +621,8 @@ fn integrate(demand: Finite, growth: Finite, limits: Limits) -> Finite {
   span = limits.high - limits.low
   proof sum_rises(demand, limits.apply(demand), growth.clamp(-span, span), growth)
   proof sum_rises(limits.apply(demand), demand, growth, growth.clamp(-span, span))
-  (demand + growth.clamp(-span, span)).clamp(min(demand, limits.low), max(demand, limits.high))
+  grown = demand + growth.clamp(-span, span)
+  grown.clamp(min(demand, reach.low(limits)), max(demand, reach.high(limits)))
 }
 
 fn step(

@@ -33,11 +33,13 @@ fn Term.move(edit self, gain: F64, signal: F64) -> F64 {
 }
 
 // The textbook's incremental PID, which has no jumps by construction, with NOTES.md's rules for the
-// limits. It works out each demand from the one before.
+// limits and the speeds. It works out each demand from the one before.
 data Textbook {
   options: Options,
   time: Duration = 0s,
   measured: F64 = 0.0,
+  // The last command's, which nothing but the reach depends on.
+  output: F64 = 0.0,
   demand: F64 = 0.0,
   integral: F64 = 0.0,
   proportional: Term = Term {},
@@ -49,8 +51,20 @@ data Textbook {
 fn Textbook.steady(self) -> F64 { @demand - @derivative.value() }
 fn Textbook.stored(self) -> F64 { @steady() - @proportional.value() }
 
+fn Textbook.step_to(self, time: Duration) -> F64 {
+  seconds = (time - @time).float_seconds()
+  min(seconds, @options.longest_step?.float_seconds() else seconds)
+}
+
+// The lowest and the highest that the speeds alone let the output get by this time.
+fn Textbook.reach(self, time: Duration) -> (F64, F64) {
+  (fall, rise) =
+    (@options.fastest_fall else F64.infinity(), @options.fastest_rise else F64.infinity())
+  (@output - fall * @step_to(time), @output + rise * @step_to(time))
+}
+
 // Returns how far the proportional, integral and derivative terms, the fade and what gives way each
-// move the output. A steady demand that's within `doubt` of a limit counts as being there.
+// move the aim. A steady demand that's within `doubt` of a limit counts as being there.
 fn Textbook.moves(
   edit self,
   time: Duration,
@@ -61,7 +75,7 @@ fn Textbook.moves(
 ) -> [F64; 5] {
   was = self
   (seconds, lag) = ((time - @time).float_seconds(), @options.derivative_filter.float_seconds())
-  counted = min(seconds, @options.longest_step?.float_seconds() else seconds)
+  counted = @step_to(time)
   fading = @options.offset_fade.map(fade => counted / (fade.float_seconds() + counted)) else 0.0
   faded = (@integral - @stored()) * fading
   fall = (@derivative.signal * lag + (@measured - measured)) / (lag + seconds)
@@ -70,7 +84,6 @@ fn Textbook.moves(
   }
 
   (p, d) = (@proportional.move(gains.kp, target - measured), @derivative.move(gains.kd, fall))
-  i = gains.ki * (target - measured) * counted
 
   limit = if was.passing < 0.0 { 100.0 } else { 0.0 }
   is_held_off = (was.steady() - limit) * was.passing.sign() < doubt
@@ -78,6 +91,9 @@ fn Textbook.moves(
   var given = if is_held_off { @give_way(wanted - (@demand + p + d + faded)) } else { 0.0 }
 
   before = @demand + p + d + faded + given
+  (lowest, highest) = @reach(time)
+  worth = gains.ki * (target - measured) * counted
+  i = part_of(worth, if worth > 0.0 { highest - before } else { lowest - before })
   room = if i > 0.0 { 100.0 - before } else { before }
   grown = i.sign() * min(i.abs(), room).clamp(0.0, 100.0)
   self = Textbook { ..self, time, measured, demand: before + grown, integral: @integral + grown }
@@ -94,7 +110,7 @@ fn Textbook.moves(
   [p, i, d, faded, given]
 }
 
-// Where the rate alone would take the output from a limit.
+// Where the rate alone would take the aim from a limit.
 fn Textbook.pulled_from(self, limit: F64) -> F64 {
   (limit + @derivative.value() - @passing).clamp(0.0, 100.0)
 }
@@ -120,16 +136,16 @@ fn Textbook.hold(edit self, output: F64) {
 
 // What lasts of a new kp is what a steady reading would need, which at a limit may be less than all
 // of it. What's stored can't take that reading's demand any further beyond one. Whatever else it
-// takes to hold the output still goes with the derivative term.
+// takes to hold the aim still goes with the derivative term.
 //
 // On a tie, rounding may put the steady demand either at the limit or just inside it. So this
 // returns both outcomes, and the controller has to follow one of them from then on.
-fn Textbook.retuned(self, output: F64, kp: F64, kp_in_place: F64) -> List<Textbook> {
+fn Textbook.retuned(self, aim: F64, kp: F64, kp_in_place: F64) -> List<Textbook> {
   due = kp * @proportional.signal - @proportional.value()
   paid = part_of((kp_in_place - @proportional.gain) * @proportional.signal, due)
   proportional = Term { gain: kp, signal: @proportional.signal, owed: due - paid }
 
-  steady = if @derivative.signal == 0.0 { output } else { @steady() }
+  steady = if @derivative.signal == 0.0 { aim } else { @steady() }
   doubt = if @derivative.signal == 0.0 { 0.0 } else { rounding }
   unaided = @stored() + proportional.value()
   var outcomes = List<F64>()
@@ -145,10 +161,10 @@ fn Textbook.retuned(self, output: F64, kp: F64, kp_in_place: F64) -> List<Textbo
 
   outcomes.map(aided => {
     var book = Textbook { ..self, demand: aided + @derivative.value(), proportional }
-    if @derivative.signal != 0.0 and book.demand.clamp(0.0, 100.0) != output {
-      book.derivative.owed += book.demand - output
-      book.passing -= book.demand - output
-      book.demand = output
+    if @derivative.signal != 0.0 and book.demand.clamp(0.0, 100.0) != aim {
+      book.derivative.owed += book.demand - aim
+      book.passing -= book.demand - aim
+      book.demand = aim
     }
 
     book
@@ -161,7 +177,7 @@ fn excess(demands: [F64]) -> F64 {
   max((demands.min() else 0.0) - 100.0, 0.0) + min(demands.max() else 0.0, 0.0)
 }
 
-// Drops what would by itself hold the output beyond a limit. Returns true if some of that has been
+// Drops what would by itself hold the demand beyond a limit. Returns true if some of that has been
 // spared because a steady reading would need it.
 fn Textbook.cut_back(edit self) -> Bool {
   whole = excess([@stored(), @demand])
@@ -170,7 +186,7 @@ fn Textbook.cut_back(edit self) -> Bool {
   cut != whole
 }
 
-fn is_free(command: Command) -> Bool { 0.0 < command.output < 100.0 }
+fn is_free(command: Command) -> Bool { 0.0 < command.aim < 100.0 }
 
 // Takes the step from `before` to `after`. Returns false if the textbook's has another outcome.
 fn Textbook.follows(
@@ -188,36 +204,41 @@ fn Textbook.follows(
   if not after.demand.is_near(@demand, rounding) { return false }
   if not after.parts.integral.is_near(@integral, rounding) { return false }
 
-  expect after.output == after.demand.clamp(0.0, 100.0)
-  moved = after.output - before.output
+  expect after.aim == after.demand.clamp(0.0, 100.0)
+  moved = after.aim - before.aim
   expect moved.abs() <= moves.sum(move => move.abs()) + rounding
   if is_free(before) and is_free(after) { expect moved.is_near(moves.sum(), rounding) }
 
-  // While the output stays at a limit, the integral grows only to make up for the other parts.
+  // While the output is at a limit or a speed, the integral grows only to make up for the other
+  // parts.
   parts = after.parts
   total = parts.proportional + parts.integral + parts.derivative + parts.offset
   expect total.is_near(after.demand, rounding)
-  if parts.integral > before.parts.integral { expect total <= 100.0 + rounding }
-  if parts.integral < before.parts.integral { expect total >= -rounding }
+  if parts.integral > before.parts.integral { expect total <= after.output + rounding }
+  if parts.integral < before.parts.integral { expect total >= after.output - rounding }
 
-  // Nothing that's stored keeps the output at a limit when everything present pulls it away. If the
+  // Nothing that's stored keeps the aim at a limit when everything present pulls it away. If the
   // offset was spared for a steady reading, the pull has to work from where that would be too.
   owed = @proportional.owed + @derivative.owed
   push = moves[0] + moves[2] + moves[3] + moves[4]
   from_steady = if was_spared { push + was.derivative.value() } else { push }
   pulls = [parts.proportional + parts.derivative - owed + moves[3], push, from_steady, after.error]
-  if pulls.all(pull => pull < -rounding) { expect after.output < 100.0 }
-  if pulls.all(pull => pull > rounding) { expect after.output > 0.0 }
+  if pulls.all(pull => pull < -rounding) { expect after.aim < 100.0 }
+  if pulls.all(pull => pull > rounding) { expect after.aim > 0.0 }
   true
 }
 
 test "any session keeps the rules" (calls: List<Call>) { check_session(calls, any_options()) }
 
 fn any_options() -> Options {
+  (fastest_rise, fastest_fall) =
+    each<(F64?, F64?)>((none, none), (4.0, 16.0), (8.0, none), (none, 2.0))
   Options {
     derivative_filter: each(0s, 1s),
     offset_fade: each(none, 3s),
     longest_step: each(none, 1s),
+    fastest_rise,
+    fastest_fall,
   }
 }
 
@@ -295,16 +316,18 @@ fn check_session(calls: [Call], options: Options = Options {}, noise: F64 = 0.0)
         }
 
         command = feed(edit controller, time, target, measured, load)
-        if by_hand is some(output) {
-          expect command.output == output
+        (lowest, highest) = textbooks[0].reach(time)
+        expect command.output == (by_hand else command.aim).clamp(lowest, highest)
+        if by_hand is not none {
+          expect command.demand == command.output
           textbooks.truncate(1)
           _ = textbooks[0].moves(time, target, measured, command.gains)
-          textbooks[0].hold(output)
+          textbooks[0].hold(command.output)
         } else {
           if is_retuned {
             in_place = controller.schedule.gains_at([last_load]).kp
             textbooks =
-              textbooks.flat_map(book => book.retuned(last.output, command.gains.kp, in_place))
+              textbooks.flat_map(book => book.retuned(last.aim, command.gains.kp, in_place))
           }
 
           var followed = List<Textbook>()
@@ -321,6 +344,7 @@ fn check_session(calls: [Call], options: Options = Options {}, noise: F64 = 0.0)
           textbooks = followed
         }
 
+        for edit book in textbooks { book.output = command.output }
         is_retuned = false
         if not is_manual { by_hand = none }
         counts[if input.load < 5 { 0 } else { 1 }] += 1
@@ -367,9 +391,9 @@ test "the largest and smallest numbers never overflow" (calls: List<WildCall>, i
   high = each(1.0, 1e100)
   gains = Gains { kp: 1e100, ki: -1e100, kd: 1e100 }
   schedule = Schedule([-1e100, 0.0, 5e-324, 1e100].map(at => GridPoint { conditions: [at], gains }))
-  smoothing = Options { derivative_filter: 1us, offset_fade: 1h }
-  var controller =
-    Controller(schedule, -high, high, if is_smoothed { smoothing } else { Options {} })
+  speeds = Options { fastest_rise: each(none, 5e-324, 1e100), fastest_fall: each(none, 1.0, 1e100) }
+  smoothing = Options { ..speeds, derivative_filter: 1us, offset_fade: 1h }
+  var controller = Controller(schedule, -high, high, if is_smoothed { smoothing } else { speeds })
   var time = 0s
   for call in calls {
     [target, measured, load, kp, ki, kd] = call.numbers

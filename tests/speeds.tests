@@ -1,6 +1,7 @@
 // A valve that can only move so fast.
 
 import gainloop { Command, Controller, Gains, GridPoint, Options, Schedule }
+import random
 import sim
 import tasks
 import ./helpers { feed }
@@ -30,6 +31,7 @@ fn run(edit valve: Controller, targets: [F64]) -> List<Command> {
 
 fn outputs(commands: [Command]) -> List<F64> { commands.map(command => command.output) }
 fn demands(commands: [Command]) -> List<F64> { commands.map(command => command.demand) }
+fn integrals(commands: [Command]) -> List<F64> { commands.map(command => command.parts.integral) }
 
 test "the output catches up with the demand, at one speed up and another down" {
   var valve = handed_over()
@@ -37,6 +39,71 @@ test "the output catches up with the demand, at one speed up and another down" {
   expect outputs(commands) == [25.0, 30.0, 32.0, 22.0, 12.0, 2.0, 0.0]
   expect demands(commands) == [32.0, 32.0, 32.0, -80.0, -80.0, -80.0, -80.0]
   expect commands.map(command => command.aim) == [32.0, 32.0, 32.0, 0.0, 0.0, 0.0, 0.0]
+}
+
+test "error accumulates only up to the edge of the reach, and what's stored isn't cut back" {
+  var valve = handed_over(Gains { ..valve_gains, ki: 1.0 })
+  commands = run(edit valve, [56.0, 56.0, 56.0, 56.0, 50.0, 50.0])
+  expect outputs(commands) == [25.0, 30.0, 35.0, 40.0, 30.0, 28.0]
+  expect integrals(commands) == [0.0, 0.0, 3.0, 8.0, 8.0, 8.0]
+}
+
+test "error may carry the demand back from beyond its reach" {
+  var valve = handed_over(Gains { ..valve_gains, ki: 0.5 })
+  commands = [feed(edit valve, 10s, 60.0, 50.0)] + run(edit valve, [51.0, 51.0])
+  expect outputs(commands) == [70.0, 60.0, 53.0]
+  expect integrals(commands) == [30.0, 30.5, 31.0]
+}
+
+test "on the way back, it adds as much as the distance between the limits, and no more" {
+  var valve = handed_over(Gains { kp: 0.0, ki: 1.0, kd: 1.0 })
+  command = feed(edit valve, 1s, 2000.0, 1050.0)
+  expect command.output == 10.0 and command.parts.integral == 100.0
+}
+
+// The flow follows the valve with a lag of 5s. Returns its peak after a step from 20 to 70.
+fn peak_flow(options: Options) -> F64 {
+  var valve = new_valve(Gains { kp: 1.0, ki: 0.2 }, options), position = 20.0, flow = 20.0
+  var peak = flow
+  valve.set_manual(position)
+  valve.set_automatic()
+  for tick in 0..3000 {
+    command = feed(edit valve, tick * 100ms, if tick == 0 { 20.0 } else { 70.0 }, flow)
+    position = command.output.clamp(position - 0.2, position + 0.2)
+    flow += (position - flow) / 50.0
+    peak = max(peak, flow)
+  }
+
+  expect flow.is_near(70.0, 0.01)
+  peak
+}
+
+test "a valve that travels 2% a second only overshoots if the controller isn't told so" {
+  expect peak_flow(Options {}).is_near(79.5, 0.1)
+  expect peak_flow(Options { fastest_rise: 2.0, fastest_fall: 2.0 }).is_near(70.0, 0.1)
+}
+
+test "with no ki, the demands are just what they'd be without speeds" (seed: u64) {
+  plain = Options { derivative_filter: each(0s, 1s), offset_fade: each(none, 3s) }
+  (fastest_rise, fastest_fall) = each((5.0, 10.0), (0.1, 0.1))
+  table = Schedule([0.0, 10.0].map(load => {
+    GridPoint { conditions: [load], gains: Gains { kp: 1.0 + load, kd: load } }
+  }))
+
+  var slow = Controller(table, 0.0, 100.0, Options { ..plain, fastest_rise, fastest_fall })
+  var instant = Controller(table, 0.0, 100.0, plain), rng = random.new(seed)
+  for second in 0..200 {
+    if rng.below(8) == 0 {
+      (load, gains) = (F64(rng.below(2)) * 10.0, Gains { kp: rng.float() * 20.0, kd: rng.float() })
+      slow.retune([load], gains)
+      instant.retune([load], gains)
+    }
+
+    (target, measured, load) = (rng.float() * 30.0, F64(rng.below(4)) * 3.0, rng.float() * 10.0)
+    late = feed(edit slow, second * 1s, target, measured, load)
+    prompt = feed(edit instant, second * 1s, target, measured, load)
+    expect late.demand == prompt.demand and late.parts == prompt.parts
+  }
 }
 
 test "after a change of gains, an output that's catching up carries on to the same place" {
