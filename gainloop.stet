@@ -81,6 +81,7 @@ pub data Options {
 fn Options.reach(self, last: F64, elapsed: Duration) -> Reach {
   seconds = elapsed.float_seconds()
   Reach {
+    last,
     lowest: if @fastest_fall is some(fall) { last - fall * seconds } else { anywhere.lowest },
     highest: if @fastest_rise is some(rise) { last + rise * seconds } else { anywhere.highest },
   }

@@ -648,12 +648,12 @@ fn step(
   }
 
   aim = limits.apply(demand)
-  output = reach.nearest(aim, limits)
+  (output, is_at_full_speed) = (reach.nearest(aim, limits), reach.takes_full_speed(aim))
   Step {
     sample,
     applied,
     anchor,
     passing,
-    command: Command { output, aim, demand, parts, error: sample.error, gains },
+    command: Command { output, aim, is_at_full_speed, demand, parts, error: sample.error, gains },
   }
 }

@@ -15,6 +15,8 @@ pub data Score {
   peak_error: F64,
   // How many commands were at an output limit. If most were, higher gains won't help.
   readings_at_limit: Int,
+  // How many were at full speed. If many were, suspect a slow actuator before the gains.
+  readings_at_full_speed: Int,
 }
 
 // The record for all the conditions that are nearest to one grid point.
@@ -31,6 +33,7 @@ pub type Tally {
   pub readonly readings: Int = 0,
   scored: Int = 0,
   at_limit: Int = 0,
+  at_full_speed: Int = 0,
   error_sum: F64 = 0.0,
   square_sum: F64 = 0.0,
   peak_error: F64 = 0.0,
@@ -45,6 +48,7 @@ pub fn Tally.add_automatic(edit self, command: Command, limits: Limits) {
   @readings += 1
   @scored += 1
   if command.output == limits.low or command.output == limits.high { @at_limit += 1 }
+  if command.is_at_full_speed { @at_full_speed += 1 }
   @error_sum += command.error
   @square_sum += command.error * command.error
   @peak_error = max(@peak_error, command.error.abs())
@@ -59,6 +63,7 @@ pub fn Tally.score(self) -> Score? {
     mean_error: @error_sum / F64(@scored),
     peak_error: @peak_error,
     readings_at_limit: @at_limit,
+    readings_at_full_speed: @at_full_speed,
   }
 }
 

@@ -15,6 +15,7 @@ test "a reading is scored at the nearest point, and on a border at the higher on
     mean_error: -3.0,
     peak_error: 7.0,
     readings_at_limit: 1,
+    readings_at_full_speed: 0,
   }
 }
 

@@ -303,7 +303,7 @@ test "a retune may find the steady demand at a limit to within rounding" {
 fn check_session(calls: [Call], options: Options = Options {}, noise: F64 = 0.0) {
   var controller = heater(options), counts = [1, 0], is_manual = false, is_retuned = false
   var textbooks: List<Textbook> = [Textbook { options }], by_hand: F64? = none
-  var last = feed(edit controller, 0s, 0.0, 0.0), last_load = 0.0
+  var last = feed(edit controller, 0s, 0.0, 0.0), last_load = 0.0, at_full_speed = 0
   for at, call in calls {
     match call {
       :reading(input) => {
@@ -318,6 +318,8 @@ fn check_session(calls: [Call], options: Options = Options {}, noise: F64 = 0.0)
         command = feed(edit controller, time, target, measured, load)
         (lowest, highest) = textbooks[0].reach(time)
         expect command.output == (by_hand else command.aim).clamp(lowest, highest)
+        expect command.is_at_full_speed == (command.output == lowest or command.output == highest)
+        if command.is_at_full_speed and not is_manual { at_full_speed += 1 }
         if by_hand is not none {
           expect command.demand == command.output
           textbooks.truncate(1)
@@ -375,6 +377,8 @@ fn check_session(calls: [Call], options: Options = Options {}, noise: F64 = 0.0)
   }
 
   expect controller.regions().map(region => region.readings) == counts
+  expect controller.regions().sum(region => region.score?.readings_at_full_speed else 0)
+    == at_full_speed
 }
 
 table Extreme | value: F64 {

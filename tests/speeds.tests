@@ -33,12 +33,25 @@ fn outputs(commands: [Command]) -> List<F64> { commands.map(command => command.o
 fn demands(commands: [Command]) -> List<F64> { commands.map(command => command.demand) }
 fn integrals(commands: [Command]) -> List<F64> { commands.map(command => command.parts.integral) }
 
+fn at_full_speed(commands: [Command]) -> List<Bool> {
+  commands.map(command => command.is_at_full_speed)
+}
+
+// The region's readings, and how many were scored, at full speed and at a limit.
+fn counts(valve: Controller) -> [Int; 4] {
+  region = valve.regions()[0]
+  score = region.score else panic("the handover was scored")
+  [region.readings, score.readings, score.readings_at_full_speed, score.readings_at_limit]
+}
+
 test "the output catches up with the demand, at one speed up and another down" {
   var valve = handed_over()
   commands = run(edit valve, [56.0, 56.0, 56.0, 0.0, 0.0, 0.0, 0.0])
   expect outputs(commands) == [25.0, 30.0, 32.0, 22.0, 12.0, 2.0, 0.0]
   expect demands(commands) == [32.0, 32.0, 32.0, -80.0, -80.0, -80.0, -80.0]
   expect commands.map(command => command.aim) == [32.0, 32.0, 32.0, 0.0, 0.0, 0.0, 0.0]
+  expect at_full_speed(commands) == [true, true, false, true, true, true, false]
+  expect counts(valve) == [8, 8, 5, 1]
 }
 
 test "error accumulates only up to the edge of the reach, and what's stored isn't cut back" {
@@ -46,6 +59,7 @@ test "error accumulates only up to the edge of the reach, and what's stored isn'
   commands = run(edit valve, [56.0, 56.0, 56.0, 56.0, 50.0, 50.0])
   expect outputs(commands) == [25.0, 30.0, 35.0, 40.0, 30.0, 28.0]
   expect integrals(commands) == [0.0, 0.0, 3.0, 8.0, 8.0, 8.0]
+  expect at_full_speed(commands) == [true, true, true, true, true, false]
 }
 
 test "error may carry the demand back from beyond its reach" {
@@ -134,9 +148,11 @@ test "the speeds bind in manual mode, and control carries on from as far as the 
   valve.set_manual(60.0)
   by_hand = run(edit valve, [50.0, 50.0])
   expect outputs(by_hand) == [25.0, 30.0] and demands(by_hand) == [25.0, 30.0]
+  expect at_full_speed(by_hand) == [true, true]
 
   valve.set_automatic()
   expect outputs(run(edit valve, [50.0, 50.0, 51.0])) == [35.0, 35.0, 37.0]
+  expect counts(valve) == [6, 4, 1, 0]
 }
 
 test "a takeover starts from the output, and not from the aim that it was catching up with" {
@@ -160,17 +176,31 @@ test "a blip that the valve can't follow leaves no offset" {
   commands = [feed(edit valve, 1s, 50.0, 49.0)] + run(edit valve, [50.0, 50.0, 50.0])
   expect outputs(commands) == [25.0, 15.0, 20.0, 20.0]
   expect demands(commands) == [42.0, 0.0, 20.0, 20.0]
+  expect at_full_speed(commands) == [true, true, true, false]
 }
 
 test "only the limits bind the first reading, or a fall with no speed of its own" {
   var valve = new_valve(options: Options { fastest_rise: 5.0 })
   commands = run(edit valve, [90.0, 55.0]) + [feed(edit valve, 1.5s, 90.0, 50.0)]
   expect outputs(commands) == [80.0, 10.0, 12.5]
+  expect at_full_speed(commands) == [false, false, true]
 }
 
 test "a fastest fall may be set alone too" {
   var valve = new_valve(options: Options { fastest_fall: 10.0 })
   expect outputs(run(edit valve, [55.0, 90.0, 55.0])) == [10.0, 80.0, 70.0]
+}
+
+test "a fall that just gets to a limit is at full speed, and staying there isn't" {
+  var valve = handed_over()
+  commands = run(edit valve, [0.0, 0.0, 0.0])
+  expect outputs(commands) == [10.0, 0.0, 0.0] and at_full_speed(commands) == [true, true, false]
+  expect counts(valve) == [4, 4, 2, 2]
+}
+
+test "a speed that's lost in rounding only counts while it holds the output back" {
+  var valve = handed_over(options: Options { fastest_rise: 1e-30, fastest_fall: 1e-30 })
+  expect at_full_speed(run(edit valve, [50.0, 56.0, 44.0])) == [false, true, true]
 }
 
 test "a speed that isn't a usable number above zero panics" {
