@@ -77,16 +77,6 @@ pub data Options {
     if fastest_rise is some(rise) { rise > 0.0 and is_bounded(rise) },
     if fastest_fall is some(fall) { fall > 0.0 and is_bounded(fall) }
 
-// Returns how far the speeds let the output go from `last` in this time.
-fn Options.reach(self, last: F64, elapsed: Duration) -> Reach {
-  seconds = elapsed.float_seconds()
-  Reach {
-    last,
-    lowest: if @fastest_fall is some(fall) { last - fall * seconds } else { anywhere.lowest },
-    highest: if @fastest_rise is some(rise) { last + rise * seconds } else { anywhere.highest },
-  }
-}
-
 // How long the time between two readings counts for, in all but the rate.
 spec fn Options.counted(self, gap: Duration) -> Duration {
   if @longest_step is some(longest) and gap > longest { longest } else { gap }
@@ -145,9 +135,46 @@ pub fn Controller.new(
   Controller { schedule, limits: Limits { low, high }, options, tallies }
 }
 
+// The last output less the fall times the step, and plus the rise times the step. With no such
+// speed or no last output, the edge is infinitely far.
+spec fn Controller.stated_reach(self, time: Duration) -> Reach {
+  opaque
+
+  before = @latest else return anywhere
+  (last, seconds) =
+    (before.step.command.output, @options.counted(time - before.time).float_seconds())
+  lowest = @options.fastest_fall.map(fall => last - fall * seconds) else -F64.infinity()
+  highest = @options.fastest_rise.map(rise => last + rise * seconds) else F64.infinity()
+  Reach { last, lowest, highest }
+}
+
+// The point within reach, and within the limits, that's nearest to `aim`.
+spec fn Controller.within_reach(self, time: Duration, aim: F64) -> F64 {
+  opaque
+
+  reach = @stated_reach(time)
+  min(max(aim, max(reach.lowest, @limits.low)), min(reach.highest, @limits.high))
+}
+
+// Whether a command for this time gets as near to its aim as it can, goes no faster than its speeds
+// allow, and says whether it took all of one. With no speeds, its output is its aim.
+spec fn Controller.keeps_its_speeds(self, time: Duration, command: Command) -> Bool {
+  opaque
+
+  reach = @stated_reach(time)
+  is_at_edge = command.output == reach.lowest or command.output == reach.highest
+  command.output == @within_reach(time, command.aim)
+    and reach.lowest <= command.output <= reach.highest
+    and command.is_at_full_speed == (is_at_edge and command.aim != reach.last)
+    and if @options.fastest_rise is none and @options.fastest_fall is none {
+      command.output == command.aim and not command.is_at_full_speed
+    }
+}
+
 // Takes in a reading, and returns the command to apply until the next one.
 pub fn Controller.update(edit self, reading: Reading) -> Command fails Refusal {
   spec is_stale = (old self).last_time() is some(time) and reading.time <= time
+  spec reach = (old self).stated_reach(reading.time)
 
   claim if is_stale { fails :not_newer }
   claim if fails { identical(self, old self) }
@@ -175,13 +202,13 @@ pub fn Controller.update(edit self, reading: Reading) -> Command fails Refusal {
   }
 
   claim if succeeds { @limits.low <= result.output <= @limits.high }
-  claim if succeeds {
-    result.aim == result.demand.clamp(@limits.low, @limits.high) and result.output == result.aim
-  }
+  claim if succeeds { result.aim == result.demand.clamp(@limits.low, @limits.high) }
+  claim if succeeds { (old self).keeps_its_speeds(reading.time, result) }
 
-  // Neither the integral nor an offset grows against a limit.
+  // Neither the integral nor an offset grows against a limit, and nor does the integral against a
+  // speed.
   claim if succeeds and (old self).last_command() is some(before) {
-    law.has_no_windup(before, result, @limits)
+    law.has_no_windup(before, result)
   }
 
   claim if succeeds
@@ -243,7 +270,9 @@ pub fn Controller.update(edit self, reading: Reading) -> Command fails Refusal {
     law.carries_on(before.step, start, kp, @limits)
       and if law.is_ordinary(start, after.step.sample, result.gains, @limits) {
         (law.is_pulled_off(start, @limits)
-            or law.moves_by_increments(start, after.step, elapsed, @limits, @options.offset_fade))
+            or law.moves_by_increments(
+              start, after.step, elapsed, @limits, reach, @options.offset_fade,
+            ))
           and law.has_no_jump(start, after.step, elapsed, @limits, @options.offset_fade)
           and law.parts_add_up(result)
       }
@@ -260,19 +289,20 @@ pub fn Controller.update(edit self, reading: Reading) -> Command fails Refusal {
     elapsed = @options.counted(reading.time - before.time)
     if law.is_ordinary(start, after.step.sample, result.gains, @limits)
         and law.is_pulled_off(start, @limits) {
-      law.holds_its_ground(start, after.step, elapsed, @limits, @options.offset_fade)
+      law.holds_its_ground(start, after.step, elapsed, @limits, reach, @options.offset_fade)
     }
   }
 
-  // Whatever its time, no reading accumulates more error than the longest step's worth.
+  // Whatever its time, no reading accumulates more error than the longest step's worth. Only a
+  // limit cuts back what's stored, and a speed never does.
   claim if succeeds
-      and @options.longest_step is some(longest)
       and old @mode is :automatic
       and old @latest is some(before)
       and @latest is some(after) {
     start = law.carried((old self).tuned(before.step, result.gains), @limits)
     if law.is_ordinary(start, after.step.sample, result.gains, @limits) {
-      law.accumulates_at_most(before.step.command, result, longest, @limits)
+      step = @options.longest_step else (reading.time - before.time)
+      law.accumulates_at_most(before.step.command, result, step, @limits)
     }
   }
 
@@ -309,18 +339,20 @@ pub fn Controller.update(edit self, reading: Reading) -> Command fails Refusal {
     law.is_retunes_share(start.applied.kp, before.step, in_place, result.gains.kp)
   }
 
-  // A manual output is obeyed, up to and including the first command after manual mode.
-  claim if succeeds and old @mode is :manual(output) {
-    result.output == output and identical(@mode, old @mode)
+  // A manual output is obeyed as far as it's within reach, up to and including the first command
+  // after manual mode.
+  claim if succeeds and old @mode is :manual(output) | :resuming(output) {
+    result.output == (old self).within_reach(reading.time, output)
+      and result.demand == result.output
   }
 
-  claim if succeeds and old @mode is :resuming(output) { result.output == output }
+  claim if succeeds and old @mode is :manual(_) { identical(@mode, old @mode) }
   claim if succeeds and old @mode is not :manual(_) { @mode is :automatic }
 
-  // The rate leaves no lasting offset. What lasts of a handover gives the manual output, and when
+  // The rate leaves no lasting offset. What lasts of a handover gives its output, and when
   // the reading steadies, the aim is what lasted before.
-  claim if succeeds and old @mode is :resuming(output) and @latest is some(after) {
-    law.lasting_aim(after.step, @limits) == output
+  claim if succeeds and old @mode is :resuming(_) and @latest is some(after) {
+    law.lasting_aim(after.step, @limits) == result.output
       and (after.step.passing is none) == (after.step.sample.rate == 0.0)
   }
 
@@ -382,27 +414,53 @@ fn Controller.refusal(self, reading: Reading) -> Refusal? {
 }
 
 fn Controller.step_for(self, reading: Reading, gains: Gains) -> Step {
+  spec is_newer = if @latest is some(before) { reading.time > before.time }
+
   claim identical(result.command.gains, gains)
-  claim if @latest is some(before) {
-    law.has_no_windup(before.step.command, result.command, @limits)
+  claim result.command.aim == @limits.apply(result.command.demand)
+  claim @limits.contain(result.command.output) and @limits.contain(result.command.aim)
+  claim result.command.parts.proportional == gains.kp * result.sample.error
+  claim result.command.parts.derivative == -gains.kd * result.sample.rate
+  claim if @latest is none or @mode is not :automatic { result.command.parts.integral == 0.0 }
+  claim if is_newer { @keeps_its_speeds(reading.time, result.command) }
+  claim if is_newer and @mode is :manual(output) | :resuming(output) {
+    result.command.output == @within_reach(reading.time, output)
+      and result.command.demand == result.command.output
   }
 
+  claim if @latest is some(before) { law.has_no_windup(before.step.command, result.command) }
+
   sample = Sample { error: reading.target - reading.measured, rate: @rate_at(reading) }
-  elapsed = @elapsed_at(reading)
-  reach = @latest.map(latest => @options.reach(latest.step.command.output, elapsed)) else anywhere
+  reach = @reach_at(reading)
   if @mode is :manual(output) | :resuming(output) {
     return law.held(output, sample, gains, @limits, reach)
   }
 
   latest = @latest else return law.first(sample, gains, @limits)
   last = @tuned(latest.step, gains)
-  law.next(last, sample, gains, elapsed, @limits, reach, @options.offset_fade)
+  law.next(last, sample, gains, @elapsed_at(reading), @limits, reach, @options.offset_fade)
 }
 
 // Returns the time since the last reading, up to any longest step.
 fn Controller.elapsed_at(self, reading: Reading) -> Duration {
+  claim if @latest is some(before) { result == @options.counted(reading.time - before.time) }
+
   gap = reading.time - (@last_time() else return 0s)
   min(gap, @options.longest_step else gap)
+}
+
+// Returns how far the speeds let the output go by this reading.
+fn Controller.reach_at(self, reading: Reading) -> Reach {
+  claim identical(result, @stated_reach(reading.time))
+  claim if @latest is some(before) and reading.time > before.time {
+    result.lowest <= result.last <= result.highest
+  }
+
+  last = (@latest else return anywhere).step.command.output
+  seconds = @elapsed_at(reading).float_seconds()
+  fall = @options.fastest_fall.map(speed => speed * seconds) else F64.infinity()
+  rise = @options.fastest_rise.map(speed => speed * seconds) else F64.infinity()
+  Reach { last, lowest: last - fall, highest: last + rise }
 }
 
 // Returns the last step, made up for any retune since.

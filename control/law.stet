@@ -154,8 +154,8 @@ pub fn next(
   reach: Reach = anywhere,
   fade: Duration? = none,
 ) -> Step {
-  claim has_no_windup(last.command, result.command, limits)
-  claim result.command.aim == limits.apply(result.command.demand)
+  claim has_no_windup(last.command, result.command)
+  claim follows_its_demand(result.command, limits, reach)
   claim if last.applied.kp == gains.kp { result.applied.kp == gains.kp }
   claim identical(result.sample, sample) and identical(result.command.gains, gains)
   claim has_its_parts(result)
@@ -180,7 +180,7 @@ pub fn next(
   // In a running loop, it moves as an incremental PID's output does.
   claim if is_ordinary(carried(last, limits), sample, gains, limits)
       and is_in_order(elapsed, fade) {
-    runs_smoothly(carried(last, limits), result, elapsed, limits, fade)
+    runs_smoothly(carried(last, limits), result, elapsed, limits, reach, fade)
       and parts_add_up(result.command)
       and every time: Duration {
         if time >= elapsed {
@@ -194,7 +194,7 @@ pub fn next(
       and limits.contain(last.command.aim)
       and is_pulled_off(carried(last, limits), limits)
       and sample.rate == last.sample.rate {
-    holds_its_ground(carried(last, limits), result, elapsed, limits, fade)
+    holds_its_ground(carried(last, limits), result, elapsed, limits, reach, fade)
   }
 
   start = carried(last, limits)
@@ -207,13 +207,14 @@ pub fn next(
 
   proof nothing_accumulates(last.command, after.command, elapsed)
   prove if is_ordinary(start, sample, gains, limits) and is_in_order(elapsed, fade) {
-    runs_smoothly(start, after, elapsed, limits, fade) and parts_add_up_closely(after.command)
+    runs_smoothly(start, after, elapsed, limits, reach, fade)
+      and parts_add_up_closely(after.command)
   } by {
-    giving_way_is_smooth(start, plain, after, elapsed, limits, fade)
+    giving_way_is_smooth(start, plain, after, elapsed, limits, reach, fade)
   }
 
   done = unwound(after, limits)
-  proof unwinding_is_smooth(start, after, done, elapsed, limits, fade)
+  proof unwinding_is_smooth(start, after, done, elapsed, limits, reach, fade)
   proof longer_is_worth_more(last.command, done.command, elapsed, limits)
   done
 }
@@ -243,8 +244,8 @@ fn advanced(
   reach: Reach,
   fade: Duration?,
 ) -> Step {
-  claim has_no_windup(last.command, result.command, limits)
-  claim result.command.aim == limits.apply(result.command.demand)
+  claim has_no_windup(last.command, result.command)
+  claim follows_its_demand(result.command, limits, reach)
   claim if last.applied.kp == gains.kp { result.applied.kp == gains.kp }
   claim identical(result.sample, sample) and identical(result.command.gains, gains)
   claim has_its_parts(result)
@@ -272,7 +273,8 @@ fn advanced(
 
   claim if is_ordinary(last, sample, gains, limits) and is_in_order(elapsed, fade) {
     responds(last, result, elapsed, limits, fade)
-      and moves_by_increments(last, result, elapsed, limits, fade)
+      and grows_within_reach(last, result, elapsed, limits, reach)
+      and moves_by_increments(last, result, elapsed, limits, reach, fade)
       and offsets_only_shrink(last, result, limits)
       and accumulates_at_most(last.command, result.command, elapsed, limits)
       and parts_add_up_closely(result.command)
@@ -318,9 +320,9 @@ fn advanced(
     reach,
   )
   proof if is_ordinary(last, sample, gains, limits) and is_in_order(elapsed, fade) {
-    advances_by_increments(last, after, elapsed, limits, fade)
+    advances_by_increments(last, after, elapsed, limits, reach, fade)
     if limits.apply(last.demand()) == last.command.aim {
-      increments_are_no_jump(last, after, elapsed, limits, fade)
+      advances_with_no_jump(last, after, elapsed, limits, fade)
     }
   }
 
@@ -339,8 +341,8 @@ fn given_way(last: Step, after: Step, elapsed: Duration, limits: Limits, reach: 
   claim identical(result.command.gains, after.command.gains)
   claim if after.passing is none { identical(result, after) }
   claim identical(result, after) or has_its_parts(result)
-  claim identical(result, after) or has_no_windup(last.command, result.command, limits)
-  claim identical(result, after) or result.command.aim == limits.apply(result.command.demand)
+  claim identical(result, after) or has_no_windup(last.command, result.command)
+  claim identical(result, after) or follows_its_demand(result.command, limits, reach)
   claim if stands_still and only_accumulates(last.command, after.command, elapsed) {
     only_accumulates(last.command, result.command, elapsed)
   }
@@ -349,8 +351,10 @@ fn given_way(last: Step, after: Step, elapsed: Duration, limits: Limits, reach: 
     or every fade: Duration? { is_as_smooth(last, after, result, elapsed, limits, fade) }
 
   claim every fade: Duration? {
-    if runs_on(last, after, elapsed, limits, fade) and ramps_on(last, after, limits) {
-      holds_its_ground(last, result, elapsed, limits, fade)
+    if runs_on(last, after, elapsed, limits, fade)
+        and grows_within_reach(last, after, elapsed, limits, reach)
+        and ramps_on(last, after, limits) {
+      holds_its_ground(last, result, elapsed, limits, reach, fade)
     }
   }
 
@@ -370,7 +374,9 @@ fn given_way(last: Step, after: Step, elapsed: Duration, limits: Limits, reach: 
   grown = integrate(before, growth, limits, reach)
   sum = grown + (unaided - before)
   demand = nearest_between(before, grown, sum)
-  proof giving_way_holds_ground(last, after, limit, wanted, before, grown, demand, elapsed, limits)
+  proof giving_way_holds_ground(
+    last, after, limit, wanted, before, grown, demand, elapsed, limits, reach,
+  )
   if before == aided and demand == grown { return after }
 
   left = if demand == sum { no_offset } else { Anchor { aim: demand, sum } }
@@ -387,7 +393,7 @@ fn given_way(last: Step, after: Step, elapsed: Duration, limits: Limits, reach: 
   )
   proof integral_follows(integral, before, grown)
   prove again.passing_offset() == demand - sum
-  prove has_no_windup(last.command, again.command, limits)
+  prove has_no_windup(last.command, again.command)
   prove if stands_still { only_accumulates(last.command, again.command, elapsed) } by {
     prove by_rate == 0.0
     prove wanted == last.command.aim
@@ -430,7 +436,9 @@ fn unwound(last: Step, limits: Limits) -> Step {
   claim if before.aim == limits.apply(before.demand) { after.aim == limits.apply(after.demand) }
 
   claim every earlier: Command {
-    if has_no_windup(earlier, before, limits) { has_no_windup(earlier, after, limits) }
+    if limits.contain(before.output) and has_no_windup(earlier, before) {
+      has_no_windup(earlier, after)
+    }
   }
 
   claim if before.aim == limits.apply(before.demand) { only_unwinds(before, after, limits) }
@@ -604,17 +612,14 @@ fn passing_for(last: Step, anchor: Anchor, limits: Limits) -> Anchor? {
 // Adds one reading's accumulated error to the demand. That may carry the demand up to the edge of
 // its reach, or back from beyond it, but never further out.
 fn integrate(demand: Finite, growth: Finite, limits: Limits, reach: Reach) -> Finite {
-  claim if result > limits.high { result <= demand }
-  claim if result < limits.low { result >= demand }
+  spec most = limits.high - limits.low
+
+  claim if result > reach.high(limits) { result <= demand }
+  claim if result < reach.low(limits) { result >= demand }
   claim if growth == 0.0 { result == demand }
-  claim limits.apply(result)
-    == limits.apply(demand + growth.clamp(-(limits.high - limits.low), limits.high - limits.low))
+  claim result == stopped(demand, demand + growth.clamp(-most, most), limits, reach)
   claim is_within_growth(limits.apply(demand), limits.apply(result), growth)
-  claim is_within_growth(
-    demand,
-    result,
-    growth.clamp(-(limits.high - limits.low), limits.high - limits.low),
-  )
+  claim is_within_growth(demand, result, growth.clamp(-most, most))
 
   // A wild reading can put the demand far beyond one limit while its error pulls toward the other.
   // Without this cap, the integral would take in that whole distance.
@@ -636,7 +641,8 @@ fn step(
   limits: Limits,
   reach: Reach,
 ) -> Step {
-  claim limits.contain(result.command.aim)
+  claim limits.contain(result.command.aim) and limits.contain(result.command.output)
+  claim follows_its_demand(result.command, limits, reach)
   claim has_its_parts(result)
 
   eased = pid_sum(sample, applied, 0.0) - pid_sum(sample, gains, 0.0)

@@ -2,10 +2,23 @@
 
 part of law
 
-// Whether the accumulated error hasn't moved toward a limit that the demand is beyond.
-pub spec fn has_no_windup(before: Command, after: Command, limits: Limits) -> Bool {
-  (after.demand <= limits.high or after.parts.integral <= before.parts.integral)
-    and (after.demand >= limits.low or after.parts.integral >= before.parts.integral)
+// Whether the accumulated error hasn't moved toward a demand that the output falls short of, be
+// that because of a limit or a speed.
+pub spec fn has_no_windup(before: Command, after: Command) -> Bool {
+  (after.demand <= after.output or after.parts.integral <= before.parts.integral)
+    and (after.demand >= after.output or after.parts.integral >= before.parts.integral)
+}
+
+// Whether the aim, the output and the report of its speed all follow from the demand.
+pub spec fn follows_its_demand(command: Command, limits: Limits, reach: Reach) -> Bool {
+  command.aim == limits.apply(command.demand)
+    and command.output == reach.nearest(command.aim, limits)
+    and command.is_at_full_speed == reach.takes_full_speed(command.aim)
+}
+
+// How far accumulating error takes the demand on its way from `before` to `grown`.
+pub spec fn stopped(before: F64, grown: F64, limits: Limits, reach: Reach) -> F64 {
+  grown.clamp(min(before, reach.low(limits)), max(before, reach.high(limits)))
 }
 
 // Whether the aim has no reason to move: the sample is the same, and no error is accumulating.
@@ -207,11 +220,12 @@ pub spec fn runs_smoothly(
   after: Step,
   elapsed: Duration,
   limits: Limits,
+  reach: Reach,
   fade: Duration?,
 ) -> Bool {
   opaque
 
-  (is_pulled_off(last, limits) or moves_by_increments(last, after, elapsed, limits, fade))
+  (is_pulled_off(last, limits) or moves_by_increments(last, after, elapsed, limits, reach, fade))
     and offsets_only_shrink(last, after, limits)
     and accumulates_at_most(last.command, after.command, elapsed, limits)
     and if limits.apply(last.demand()) == last.command.aim {
@@ -225,11 +239,12 @@ pub spec fn moves_by_increments(
   after: Step,
   elapsed: Duration,
   limits: Limits,
+  reach: Reach,
   fade: Duration?,
 ) -> Bool {
   opaque
 
-  expected = incremental_aim(last, after.sample, after.command.gains, elapsed, limits, fade)
+  expected = incremental_aim(last, after.sample, after.command.gains, elapsed, limits, reach, fade)
   after.command.aim.is_near(expected, rounding)
 }
 
@@ -239,15 +254,31 @@ pub spec fn incremental_aim(
   gains: Gains,
   elapsed: Duration,
   limits: Limits,
+  reach: Reach,
   fade: Duration?,
 ) -> F64 {
   span = limits.high - limits.low
-  p = term_move(last.applied.kp, gains.kp, last.sample.error, sample.error)
   i = (gains.ki * sample.error * elapsed.float_seconds()).clamp(-span, span)
+  before = incremental_demand(last, sample, gains, 0.0, elapsed, limits, fade)
+  grown = incremental_demand(last, sample, gains, i, elapsed, limits, fade)
+  limits.apply(stopped(before, grown, limits, reach))
+}
+
+// `i` is the error that accumulates.
+pub spec fn incremental_demand(
+  last: Step,
+  sample: Sample,
+  gains: Gains,
+  i: F64,
+  elapsed: Duration,
+  limits: Limits,
+  fade: Duration?,
+) -> F64 {
+  p = term_move(last.applied.kp, gains.kp, last.sample.error, sample.error)
   d = term_move(last.applied.kd, gains.kd, last.sample.rate, sample.rate)
   passed = last.passing_offset() * (1.0 - held_share(last.sample.rate, sample.rate))
   faded = (last.lasting_offset() - limits.resting_output()) * (1.0 - unfaded(fade, elapsed))
-  limits.apply(last.demand() + (p + i - d - passed - faded))
+  last.demand() + (p + i - d - passed - faded)
 }
 
 // Whether an aim that's pulled off a limit has gone no further off, or else no further than the
@@ -257,12 +288,13 @@ pub spec fn holds_its_ground(
   after: Step,
   elapsed: Duration,
   limits: Limits,
+  reach: Reach,
   fade: Duration?,
 ) -> Bool {
   opaque
 
   unaided = Step { ..last, passing: none }
-  alone = incremental_aim(unaided, after.sample, after.command.gains, elapsed, limits, fade)
+  alone = incremental_aim(unaided, after.sample, after.command.gains, elapsed, limits, reach, fade)
   is_no_further_off(after.command.aim, last, alone)
 }
 

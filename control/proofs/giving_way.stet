@@ -29,10 +29,9 @@ spec fn is_as_smooth(
     is_no_larger(again.passing_offset(), last.passing_offset())
       and parts_add_up_closely(again.command)
       and accumulates_at_most(last.command, again.command, elapsed, limits)
-      and if limits.apply(last.demand()) == last.command.aim
-          and has_no_jump(last, after, elapsed, limits, fade) {
-            has_no_jump(last, again, elapsed, limits, fade)
-          }
+      and if limits.apply(last.demand()) == last.command.aim {
+        has_no_jump(last, again, elapsed, limits, fade)
+      }
   }
 }
 
@@ -100,8 +99,7 @@ proof fn gives_way_smoothly(
   require if limits.contain(last.command.aim) { follows_rate(last, after, wanted) }
   require is_between(before, moved.demand(), unaided.demand()),
     is_between(before, moved.demand(), wanted)
-  require is_within_growth(before, grown, growth),
-    limits.apply(grown) == limits.apply(before + growth)
+  require is_within_growth(before, grown, growth)
   require is_between(demand, grown, sum), is_between(demand, grown, before)
   require identical(again, Step { ..after, passing: again.passing, command: again.command })
   require identical(again.command.gains, gains), has_its_parts(again)
@@ -115,13 +113,12 @@ proof fn gives_way_smoothly(
     adds_its_worth(last.command.parts.integral, before, grown, growth, worth)
   }
 
-  claim if limits.apply(last.demand()) == last.command.aim
-      and has_no_jump(last, after, elapsed, limits, fade) {
+  claim if limits.apply(last.demand()) == last.command.aim {
     has_no_jump(last, again, elapsed, limits, fade)
   } by {
     aided_stays_near(last, after, elapsed, limits, fade)
     wanted_stays_near(last, after, wanted, elapsed, limits, fade)
-    limits_keep_order(demand, grown, before, limits)
+    limits_keep_order(demand, before, before + growth, limits)
     stays_near_between(
       moved.demand(),
       wanted,
@@ -259,7 +256,6 @@ proof fn largest_move_covers(
 
   require runs_on(last, after, elapsed, limits, fade)
 
-  claim largest_move(last, sample, Gains { ..gains, ki: 0.0 }, elapsed, limits, fade) <= most
   claim after.growth(elapsed, limits).abs() + (after.terms().d - last.terms().d).abs() + 1e-4
     <= most
 
@@ -277,7 +273,6 @@ proof fn largest_move_covers(
     min((gains.ki * sample.error * elapsed.float_seconds()).abs(), span),
     after.growth(elapsed, limits).abs(),
   )
-  zero_is_least(sample.error, elapsed.float_seconds(), span)
   bounds_add_up(
     p,
     after.growth(elapsed, limits).abs(),
@@ -287,12 +282,6 @@ proof fn largest_move_covers(
     after.terms().d - last.terms().d,
     term_move(last.applied.kd, gains.kd, last.sample.rate, sample.rate),
   )
-}
-
-proof fn zero_is_least(error: Finite, seconds: Finite, span: F64) {
-  require span > 0.0
-
-  claim identical(min((0.0 * error * seconds).abs(), span), 0.0)
 }
 
 proof fn bounds_add_up(p: F64, i: F64, d: F64, passed: F64, faded: F64, change: F64, move: F64) {
@@ -305,22 +294,10 @@ proof fn bounds_add_up(p: F64, i: F64, d: F64, passed: F64, faded: F64, change: 
     0.0 <= faded <= 2e9
   require is_term(change), is_term(move), (change - move).abs() <= 3e-6, move.abs() <= d + 1e-5
 
-  claim p + 0.0 + d + passed + faded + 2.0 * rounding <= most
   claim i + change.abs() + 1e-4 <= most
-
-  sum_rises(p, p, 0.0, i)
-  sum_rises(p + 0.0, p + i, d, d)
-  sum_rises(p + 0.0 + d, p + i + d, passed, passed)
-  sum_rises(p + 0.0 + d + passed, p + i + d + passed, faded, faded)
-  sum_rises(
-    p + 0.0 + d + passed + faded,
-    p + i + d + passed + faded,
-    2.0 * rounding,
-    2.0 * rounding,
-  )
 }
 
-// Without its growth, the step is one with a ki of zero, which has no jump either.
+// The step has no jump with none of its growth, or with all of it.
 proof fn aided_stays_near(
   last: Step,
   after: Step,
@@ -331,28 +308,23 @@ proof fn aided_stays_near(
   spec aided = after.before_accumulating(last).demand()
   spec most = largest_move(last, after.sample, after.command.gains, elapsed, limits, fade)
 
-  require runs_on(last, after, elapsed, limits, fade), -6e9 <= aided <= 6e9
-  require limits.apply(last.demand()) == last.command.aim,
-    has_no_jump(last, after, elapsed, limits, fade)
+  require runs_on(last, after, elapsed, limits, fade)
+  require limits.apply(last.demand()) == last.command.aim
 
   claim stays_near(aided, after.growth(elapsed, limits), last.command.aim, most, limits)
 
-  command = after.with_integral(last.command.parts.integral + (aided - aided), aided).command
-  gains = Gains { ..command.gains, ki: 0.0 }
-  still = Step { ..after, command: Command { ..command, aim: limits.apply(aided), gains } }
-  prove still.growth(elapsed, limits) == 0.0
-  prove identical(still.before_accumulating(last), after.before_accumulating(last))
-  advances_by_increments(last, still, elapsed, limits, fade)
-  increments_are_no_jump(last, still, elapsed, limits, fade)
-  aim = after.command.aim
+  is_in_range(last, after, elapsed, limits, fade)
+  demand_moves_by_increments(last, after, 0.0, elapsed, limits, fade)
+  prove limits.apply(aided + 0.0) == limits.apply(aided)
+  increments_are_no_jump(last, after, 0.0, elapsed, limits, fade)
   is_near_between(
-    limits.apply(aided + after.growth(elapsed, limits)),
-    aim,
-    aim,
+    limits.apply(aided),
+    limits.apply(aided + 0.0),
+    limits.apply(aided + 0.0),
     last.command.aim,
     most,
   )
-  largest_move_covers(last, after, elapsed, limits, fade)
+  increments_are_no_jump(last, after, after.growth(elapsed, limits), elapsed, limits, fade)
 }
 
 proof fn wanted_stays_near(
@@ -437,15 +409,17 @@ proof fn giving_way_is_smooth(
   again: Step,
   elapsed: Duration,
   limits: Limits,
+  reach: Reach,
   fade: Duration?,
 ) {
   require runs_on(last, after, elapsed, limits, fade),
-    runs_smoothly(last, after, elapsed, limits, fade),
+    runs_smoothly(last, after, elapsed, limits, reach, fade),
     parts_add_up_closely(after.command)
   require identical(again, Step { ..after, passing: again.passing, command: again.command })
   require identical(again.command.gains, after.command.gains)
   require identical(again, after)
     or (is_pulled_off(last, limits) and is_as_smooth(last, after, again, elapsed, limits, fade))
 
-  claim runs_smoothly(last, again, elapsed, limits, fade) and parts_add_up_closely(again.command)
+  claim runs_smoothly(last, again, elapsed, limits, reach, fade)
+    and parts_add_up_closely(again.command)
 }

@@ -19,6 +19,7 @@ proof fn giving_way_holds_ground(
   demand: Finite,
   elapsed: Duration,
   limits: Limits,
+  reach: Reach,
 ) {
   spec moved = after.before_accumulating(last)
   spec unaided = Step { ..moved, passing: none }
@@ -32,7 +33,7 @@ proof fn giving_way_holds_ground(
   require is_between(before, moved.demand(), unaided.demand()),
     is_between(before, unaided.demand(), wanted)
   require is_within_growth(before, grown, growth),
-    limits.apply(grown) == limits.apply(before + growth)
+    grown == stopped(before, before + growth, limits, reach)
   require is_between(demand, grown, sum), is_between(demand, sum, before)
 
   claim every again: Step {
@@ -42,16 +43,19 @@ proof fn giving_way_holds_ground(
           and identical(again.sample, after.sample)
           and identical(again.command.gains, after.command.gains)
           and again.command.aim == limits.apply(demand) {
-        holds_its_ground(last, again, elapsed, limits, fade)
+        holds_its_ground(last, again, elapsed, limits, reach, fade)
       }
     }
   } by {
     rate_pulls(last, after, limit, elapsed, limits, fade)
-    gives_way_in_full(last, after, again, wanted, before, grown, demand, elapsed, limits, fade)
+    gives_way_in_full(
+      last, after, again, wanted, before, grown, demand, elapsed, limits, reach, fade,
+    )
   }
 
   claim if before == moved.demand() and demand == grown {
-    limits.apply(demand) == limits.apply(moved.demand() + growth)
+    limits.apply(demand)
+      == limits.apply(stopped(moved.demand(), moved.demand() + growth, limits, reach))
   }
 }
 
@@ -65,6 +69,7 @@ proof fn gives_way_in_full(
   demand: Finite,
   elapsed: Duration,
   limits: Limits,
+  reach: Reach,
   fade: Duration?,
 ) {
   spec moved = after.before_accumulating(last)
@@ -77,6 +82,7 @@ proof fn gives_way_in_full(
     after.command.gains,
     elapsed,
     limits,
+    reach,
     fade,
   )
 
@@ -85,12 +91,12 @@ proof fn gives_way_in_full(
   require is_between(before, moved.demand(), unaided.demand()),
     is_between(before, unaided.demand(), wanted)
   require is_within_growth(before, grown, growth),
-    limits.apply(grown) == limits.apply(before + growth)
+    grown == stopped(before, before + growth, limits, reach)
   require is_between(demand, grown, sum), is_between(demand, sum, before)
   require identical(again.sample, after.sample), identical(again.command.gains, after.command.gains)
   require again.command.aim == limits.apply(demand)
 
-  claim holds_its_ground(last, again, elapsed, limits, fade)
+  claim holds_its_ground(last, again, elapsed, limits, reach, fade)
 
   is_in_range(last, after, elapsed, limits, fade)
   demand_adds_up(moved)
@@ -117,7 +123,7 @@ proof fn gives_way_in_full(
   prove identical(after.applied.kd, last.applied.kd)
   term_stands_still(last.applied.kd, last.sample.rate, after.sample.rate)
   prove (wanted - last.command.aim).abs() <= 1e-5
-  unaided_moves_by_increments(last, after, elapsed, limits, fade)
+  unaided_moves_by_increments(last, after, elapsed, limits, reach, fade)
   ends_no_further_off(
     last.command.aim,
     alone,
@@ -128,6 +134,7 @@ proof fn gives_way_in_full(
     grown,
     demand,
     limits,
+    reach,
   )
 }
 
@@ -162,6 +169,7 @@ proof fn unaided_moves_by_increments(
   after: Step,
   elapsed: Duration,
   limits: Limits,
+  reach: Reach,
   fade: Duration?,
 ) {
   spec sample = after.sample
@@ -169,31 +177,21 @@ proof fn unaided_moves_by_increments(
   spec from = Step { ..last, passing: none }
   spec to = Step { ..after.before_accumulating(last), passing: none }
   spec i = after.growth(elapsed, limits)
-  spec alone = incremental_aim(from, sample, gains, elapsed, limits, fade)
+  spec alone = incremental_aim(from, sample, gains, elapsed, limits, reach, fade)
 
   require runs_on(last, after, elapsed, limits, fade)
 
-  claim limits.contain(alone) and limits.apply(to.demand() + i).is_near(alone, rounding)
+  claim limits.contain(alone)
+    and limits.apply(stopped(to.demand(), to.demand() + i, limits, reach)).is_near(alone, rounding)
 
-  rest = limits.resting_output()
-  term_moves(last.applied.kp, gains.kp, last.sample.error, sample.error)
-  term_moves(last.applied.kd, gains.kd, last.sample.rate, sample.rate)
-  demand_adds_up(from)
-  demand_adds_up(to)
-  p = term_move(last.applied.kp, gains.kp, last.sample.error, sample.error)
-  d = term_move(last.applied.kd, gains.kd, last.sample.rate, sample.rate)
-  passed = from.passing_offset() * (1.0 - held_share(last.sample.rate, sample.rate))
-  faded = (last.lasting_offset() - rest) * (1.0 - unfaded(fade, elapsed))
-  prove passed == 0.0
-  share_goes(last.lasting_offset(), after.lasting_offset(), rest, unfaded(fade, elapsed))
-  moves = Terms { p, d, i, lasting: faded, passing: passed }
-  moves_add_up(from.terms(), to.terms(), moves, from.demand(), to.demand())
-  limits_narrow(
-    limits.apply(to.demand() + i),
-    to.demand() + i,
-    from.demand() + (p + i - d - passed - faded),
-    limits,
-  )
+  is_in_range(last, after, elapsed, limits, fade)
+  unaided = Step { ..after, passing: none }
+  prove responds(from, unaided, elapsed, limits, fade)
+  prove identical(unaided.before_accumulating(from), to)
+  demand_moves_by_increments(from, unaided, i, elapsed, limits, fade)
+  prove -6e9 <= to.demand() <= 6e9 and is_term(i)
+  aim = limits.apply(stopped(to.demand(), to.demand() + i, limits, reach))
+  aim_moves_by_increments(from, unaided, to.demand(), i, aim, elapsed, limits, reach, fade)
 }
 
 proof fn ends_no_further_off(
@@ -206,44 +204,39 @@ proof fn ends_no_further_off(
   grown: F64,
   demand: F64,
   limits: Limits,
+  reach: Reach,
 ) {
   spec sum = grown + (unaided - before)
+  spec free = stopped(unaided, unaided + growth, limits, reach)
 
   require are_ordinary_limits(limits), limits.contain(aim), limits.contain(alone)
   require is_term(wanted), is_term(growth), -4e9 <= unaided <= 4e9, -6e9 <= before <= 6e9
-  require (wanted - aim).abs() <= 1e-5, limits.apply(unaided + growth).is_near(alone, rounding)
+  require (wanted - aim).abs() <= 1e-5, limits.apply(free).is_near(alone, rounding)
   require is_between(before, unaided, wanted)
-  require is_within_growth(before, grown, growth),
-    limits.apply(grown) == limits.apply(before + growth)
+  require grown == stopped(before, before + growth, limits, reach)
   require is_between(demand, grown, sum), is_between(demand, sum, before)
 
   claim if before - unaided <= 1e-5 { limits.apply(demand) >= min(aim, alone) - 2.0 * rounding }
   claim if before - unaided >= -1e-5 { limits.apply(demand) <= max(aim, alone) + 2.0 * rounding }
 
+  (low, high) = (reach.low(limits), reach.high(limits))
+  prove is_ordinary_term(low) and is_ordinary_term(high) and low <= high
   prove is_ordinary_term(aim) and is_ordinary_term(alone)
-  prove -7e9 <= grown <= 7e9
+  prove -7e9 <= grown <= 7e9 and -7e9 <= free <= 7e9
   prove -2e10 <= demand <= 2e10
-  free = unaided + growth
   prove (limits.apply(free) - alone).abs() <= rounding
   if before - unaided <= 1e-5 {
-    falls_no_further(aim, wanted, unaided, before, growth, grown, demand)
-    if growth <= 0.0 {
-      stays_above(demand, demand, demand, aim, free, alone, limits)
-    } else {
-      stays_above(demand, grown, before + growth, aim, free, alone, limits)
-    }
+    falls_no_further(aim, wanted, unaided, before, growth, grown, free, demand, low, high)
   }
 
   if before - unaided >= -1e-5 {
-    rises_no_further(aim, wanted, unaided, before, growth, grown, demand)
-    if growth >= 0.0 {
-      stays_below(demand, demand, demand, aim, free, alone, limits)
-    } else {
-      stays_below(demand, grown, before + growth, aim, free, alone, limits)
-    }
+    rises_no_further(aim, wanted, unaided, before, growth, grown, free, demand, low, high)
   }
+
+  limits_keep_bounds(demand, aim, free, alone, limits)
 }
 
+// `free` is where the growth would have taken the demand with no passing offset.
 proof fn falls_no_further(
   aim: F64,
   wanted: F64,
@@ -251,26 +244,39 @@ proof fn falls_no_further(
   before: F64,
   growth: F64,
   grown: F64,
+  free: F64,
   demand: F64,
+  low: F64,
+  high: F64,
 ) {
   spec sum = grown + (unaided - before)
-  spec least = min(aim, unaided + growth) - 3e-5
 
   require is_ordinary_term(aim), is_term(wanted), (wanted - aim).abs() <= 1e-5, is_term(growth)
-  require -4e9 <= unaided <= 4e9,
-    -6e9 <= before <= 6e9,
-    -7e9 <= grown <= 7e9,
-    -2e10 <= demand <= 2e10
-  require is_between(before, unaided, wanted), before - unaided <= 1e-5
-  require is_within_growth(before, grown, growth)
+  require is_ordinary_term(low), is_ordinary_term(high), low <= high
+  require -4e9 <= unaided <= 4e9, -6e9 <= before <= 6e9, -2e10 <= demand <= 2e10
+  require -7e9 <= grown <= 7e9, -7e9 <= free <= 7e9
+  require is_between(before, unaided, wanted)
+  require grown == (before + growth).clamp(min(before, low), max(before, high))
+  require free == (unaided + growth).clamp(min(unaided, low), max(unaided, high))
   require is_between(demand, grown, sum), is_between(demand, sum, before)
+  require before - unaided <= 1e-5
 
-  claim if growth <= 0.0 { demand >= least }
-  claim if growth > 0.0 { demand >= grown - 3e-5 and before + growth >= least }
+  claim demand >= min(aim, free) - 5e-5
 
-  prove sum >= grown - 3e-5
-  prove if growth <= 0.0 { sum >= unaided + growth - 3e-5 }
-  prove if growth <= 0.0 { before >= least }
+  sum_rises(before, unaided, growth, growth)
+  sum_keeps_up(unaided, before, growth, grown, low)
+  if growth <= 0.0 {
+    prove grown >= before + growth and grown >= min(before, low)
+    prove free == max(unaided + growth, min(unaided, low))
+    prove sum >= free - 3e-5
+    prove before >= wanted or before >= free
+    stays_above(aim, wanted, free, before, sum)
+  } else {
+    prove grown >= before
+    prove if before >= unaided { grown >= free }
+    prove grown >= wanted or grown >= free
+    stays_above(aim, wanted, free, grown, sum)
+  }
 }
 
 proof fn rises_no_further(
@@ -280,73 +286,95 @@ proof fn rises_no_further(
   before: F64,
   growth: F64,
   grown: F64,
+  free: F64,
   demand: F64,
+  low: F64,
+  high: F64,
 ) {
   spec sum = grown + (unaided - before)
-  spec most = max(aim, unaided + growth) + 3e-5
 
   require is_ordinary_term(aim), is_term(wanted), (wanted - aim).abs() <= 1e-5, is_term(growth)
-  require -4e9 <= unaided <= 4e9,
-    -6e9 <= before <= 6e9,
-    -7e9 <= grown <= 7e9,
-    -2e10 <= demand <= 2e10
-  require is_between(before, unaided, wanted), before - unaided >= -1e-5
-  require is_within_growth(before, grown, growth)
+  require is_ordinary_term(low), is_ordinary_term(high), low <= high
+  require -4e9 <= unaided <= 4e9, -6e9 <= before <= 6e9, -2e10 <= demand <= 2e10
+  require -7e9 <= grown <= 7e9, -7e9 <= free <= 7e9
+  require is_between(before, unaided, wanted)
+  require grown == (before + growth).clamp(min(before, low), max(before, high))
+  require free == (unaided + growth).clamp(min(unaided, low), max(unaided, high))
   require is_between(demand, grown, sum), is_between(demand, sum, before)
+  require before - unaided >= -1e-5
 
-  claim if growth >= 0.0 { demand <= most }
-  claim if growth < 0.0 { demand <= grown + 3e-5 and before + growth <= most }
+  claim demand <= max(aim, free) + 5e-5
 
-  prove sum <= grown + 3e-5
-  prove if growth >= 0.0 { sum <= unaided + growth + 3e-5 }
-  prove if growth >= 0.0 { before <= most }
+  sum_rises(before, unaided, growth, growth)
+  sum_keeps_up(unaided, before, growth, grown, high)
+  if growth >= 0.0 {
+    prove grown <= before + growth and grown <= max(before, high)
+    prove free == min(unaided + growth, max(unaided, high))
+    prove sum <= free + 3e-5
+    prove before <= wanted or before <= free
+    stays_below(aim, wanted, free, before, sum)
+  } else {
+    prove grown <= before
+    prove if before <= unaided { grown <= free }
+    prove grown <= wanted or grown <= free
+    stays_below(aim, wanted, free, grown, sum)
+  }
 }
 
-// These two carry a bound on a demand through the limits.
-proof fn stays_above(
-  demand: F64,
-  grown: F64,
-  whole: F64,
-  aim: F64,
-  free: F64,
-  alone: F64,
-  limits: Limits,
-) {
-  require are_ordinary_limits(limits), limits.contain(aim), is_ordinary_term(alone)
-  require -2e10 <= demand <= 2e10,
-    -2e10 <= grown <= 2e10,
-    -2e10 <= whole <= 2e10,
-    -2e10 <= free <= 2e10
-  require limits.apply(grown) == limits.apply(whole), (limits.apply(free) - alone).abs() <= rounding
-  require demand >= grown - 3e-5, whole >= min(aim, free) - 3e-5
+// These two bound both ends of what the demand is between.
+proof fn stays_above(aim: F64, wanted: F64, free: F64, end: F64, sum: F64) {
+  require is_ordinary_term(aim), is_term(wanted), (wanted - aim).abs() <= 1e-5
+  require -7e9 <= free <= 7e9, -7e9 <= end <= 7e9, -2e10 <= sum <= 2e10
+  require end >= wanted or end >= free, sum >= free - 3e-5 or sum >= end - 2e-5
 
-  claim limits.apply(demand) >= min(aim, alone) - 2.0 * rounding
-
-  prove is_ordinary_term(aim)
-  prove limits.apply(demand) >= limits.apply(grown) - 4e-5
-  prove limits.apply(whole) >= min(aim, limits.apply(free)) - 4e-5
+  claim end >= min(aim, free) - 5e-5 and sum >= min(aim, free) - 5e-5
 }
 
-proof fn stays_below(
-  demand: F64,
-  grown: F64,
-  whole: F64,
-  aim: F64,
-  free: F64,
-  alone: F64,
-  limits: Limits,
-) {
-  require are_ordinary_limits(limits), limits.contain(aim), is_ordinary_term(alone)
-  require -2e10 <= demand <= 2e10,
-    -2e10 <= grown <= 2e10,
-    -2e10 <= whole <= 2e10,
-    -2e10 <= free <= 2e10
-  require limits.apply(grown) == limits.apply(whole), (limits.apply(free) - alone).abs() <= rounding
-  require demand <= grown + 3e-5, whole <= max(aim, free) + 3e-5
+proof fn stays_below(aim: F64, wanted: F64, free: F64, end: F64, sum: F64) {
+  require is_ordinary_term(aim), is_term(wanted), (wanted - aim).abs() <= 1e-5
+  require -7e9 <= free <= 7e9, -7e9 <= end <= 7e9, -2e10 <= sum <= 2e10
+  require end <= wanted or end <= free, sum <= free + 3e-5 or sum <= end + 2e-5
 
-  claim limits.apply(demand) <= max(aim, alone) + 2.0 * rounding
+  claim end <= max(aim, free) + 5e-5 and sum <= max(aim, free) + 5e-5
+}
+
+proof fn sum_keeps_up(unaided: F64, before: F64, growth: F64, grown: F64, edge: F64) {
+  spec sum = grown + (unaided - before)
+
+  require -4e9 <= unaided <= 4e9, -6e9 <= before <= 6e9, -7e9 <= grown <= 7e9
+  require is_term(growth), is_ordinary_term(edge)
+
+  claim -2e10 <= sum <= 2e10
+  claim if before - unaided <= 1e-5 { sum >= grown - 2e-5 }
+  claim if before - unaided >= -1e-5 { sum <= grown + 2e-5 }
+  claim if grown >= before + growth { sum >= unaided + growth - 3e-5 }
+  claim if grown <= before + growth { sum <= unaided + growth + 3e-5 }
+  claim if before - unaided <= 1e-5 and grown >= min(before, edge) {
+    sum >= min(unaided, edge) - 3e-5
+  }
+
+  claim if before - unaided >= -1e-5 and grown <= max(before, edge) {
+    sum <= max(unaided, edge) + 3e-5
+  }
+}
+
+// Carries a bound on a demand through the limits.
+proof fn limits_keep_bounds(demand: F64, aim: F64, free: F64, alone: F64, limits: Limits) {
+  require are_ordinary_limits(limits), limits.contain(aim), is_ordinary_term(alone)
+  require -2e10 <= demand <= 2e10, -2e10 <= free <= 2e10
+  require (limits.apply(free) - alone).abs() <= rounding
+
+  claim if demand >= min(aim, free) - 5e-5 {
+    limits.apply(demand) >= min(aim, alone) - 2.0 * rounding
+  } by {
+    prove limits.apply(demand) >= min(aim, limits.apply(free)) - 6e-5
+  }
+
+  claim if demand <= max(aim, free) + 5e-5 {
+    limits.apply(demand) <= max(aim, alone) + 2.0 * rounding
+  } by {
+    prove limits.apply(demand) <= max(aim, limits.apply(free)) + 6e-5
+  }
 
   prove is_ordinary_term(aim)
-  prove limits.apply(demand) <= limits.apply(grown) + 4e-5
-  prove limits.apply(whole) <= max(aim, limits.apply(free)) + 4e-5
 }

@@ -90,18 +90,19 @@ proof fn unwinding_is_smooth(
   done: Step,
   elapsed: Duration,
   limits: Limits,
+  reach: Reach,
   fade: Duration?,
 ) {
   require identical(done, after.with_integral(done.command.parts.integral, done.command.demand))
   require only_unwinds(after.command, done.command, limits)
 
-  claim if holds_its_ground(last, after, elapsed, limits, fade) {
-    holds_its_ground(last, done, elapsed, limits, fade)
+  claim if holds_its_ground(last, after, elapsed, limits, reach, fade) {
+    holds_its_ground(last, done, elapsed, limits, reach, fade)
   }
 
   claim if is_ordinary_term(last.command.parts.integral)
-      and runs_smoothly(last, after, elapsed, limits, fade) {
-    runs_smoothly(last, done, elapsed, limits, fade)
+      and runs_smoothly(last, after, elapsed, limits, reach, fade) {
+    runs_smoothly(last, done, elapsed, limits, reach, fade)
   } by {
     difference_rises(
       after.command.parts.integral, done.command.parts.integral, last.command.parts.integral,

@@ -143,7 +143,7 @@ spec fn Step.growth(self, elapsed: Duration, limits: Limits) -> F64 {
   (@command.gains.ki * @sample.error * elapsed.float_seconds()).clamp(-span, span)
 }
 
-// How `advanced` makes the gains, offsets, parts and aim of `after`.
+// How `advanced` makes the gains and offsets of `after`.
 spec fn responds(
   last: Step,
   after: Step,
@@ -163,9 +163,19 @@ spec fn responds(
       0.0,
       held_share(last.sample.rate, sample.rate),
     )
-    and has_its_parts(after)
-    and after.command.aim
-      == limits.apply(after.before_accumulating(last).demand() + after.growth(elapsed, limits))
+}
+
+// How it makes the aim.
+spec fn grows_within_reach(
+  last: Step,
+  after: Step,
+  elapsed: Duration,
+  limits: Limits,
+  reach: Reach,
+) -> Bool {
+  before = after.before_accumulating(last).demand()
+  after.command.aim
+    == limits.apply(stopped(before, before + after.growth(elapsed, limits), limits, reach))
 }
 
 // The main lemma. Its requirements say how `advanced` makes `after` from `last`.
@@ -174,6 +184,7 @@ proof fn advances_by_increments(
   after: Step,
   elapsed: Duration,
   limits: Limits,
+  reach: Reach,
   fade: Duration?,
 ) {
   spec sample = after.sample
@@ -186,13 +197,14 @@ proof fn advances_by_increments(
 
   require is_ordinary(last, sample, gains, limits), growth.is_finite()
   require responds(last, after, elapsed, limits, fade)
+  require grows_within_reach(last, after, elapsed, limits, reach), has_its_parts(after)
   require is_within_growth(before, after.command.demand, i)
   require identical(
     after.command.parts.integral,
     last.command.parts.integral + (after.command.demand - before),
   )
 
-  claim moves_by_increments(last, after, elapsed, limits, fade)
+  claim moves_by_increments(last, after, elapsed, limits, reach, fade)
   claim parts_add_up_closely(after.command) by {
     parts_are_the_terms(after, last.command.parts.integral, before, i)
   }
@@ -204,18 +216,74 @@ proof fn advances_by_increments(
   claim offsets_only_shrink(last, after, limits) by {
     holds_back_less(last.applied.kp, gains.kp, last.sample.error, sample.error)
     holds_back_less(last.applied.kd, gains.kd, last.sample.rate, sample.rate)
-    share_is_smaller(
-      last.lasting_offset() - rest,
-      after.lasting_offset() - rest,
-      unfaded(fade, elapsed),
-    )
-    share_is_smaller(
-      last.passing_offset(),
-      after.passing_offset(),
+    scaling_shrinks(last.anchor, after.anchor, rest, unfaded(fade, elapsed))
+    scaling_shrinks(
+      last.passing else no_offset,
+      after.passing else no_offset,
+      0.0,
       held_share(last.sample.rate, sample.rate),
     )
   }
 
+  term_moves(last.applied.kp, gains.kp, last.sample.error, sample.error)
+  term_moves(last.applied.kd, gains.kd, last.sample.rate, sample.rate)
+  demand_adds_up(last)
+  demand_adds_up(after.before_accumulating(last))
+  aim_moves_by_increments(last, after, before, i, after.command.aim, elapsed, limits, reach, fade)
+}
+
+// Wherever its reach stops the demand, it stops an incremental PID's too.
+proof fn aim_moves_by_increments(
+  last: Step,
+  after: Step,
+  before: F64,
+  i: F64,
+  aim: F64,
+  elapsed: Duration,
+  limits: Limits,
+  reach: Reach,
+  fade: Duration?,
+) {
+  spec sample = after.sample
+  spec gains = after.command.gains
+  spec expected = incremental_aim(last, sample, gains, elapsed, limits, reach, fade)
+
+  require is_ordinary(last, sample, gains, limits), is_term(i)
+  require responds(last, after, elapsed, limits, fade)
+  require identical(before, after.before_accumulating(last).demand())
+  require identical(i, after.growth(elapsed, limits))
+  require aim == limits.apply(stopped(before, before + i, limits, reach))
+
+  claim limits.contain(expected) and aim.is_near(expected, rounding)
+
+  demand_moves_by_increments(last, after, 0.0, elapsed, limits, fade)
+  demand_moves_by_increments(last, after, i, elapsed, limits, fade)
+  plain = incremental_demand(last, sample, gains, 0.0, elapsed, limits, fade)
+  grown = incremental_demand(last, sample, gains, i, elapsed, limits, fade)
+  reach_narrows(before, before + i, plain, grown, limits, reach)
+  stop = stopped(before, before + i, limits, reach)
+  limits_narrow(aim, stop, stopped(plain, grown, limits, reach), limits)
+}
+
+proof fn demand_moves_by_increments(
+  last: Step,
+  after: Step,
+  i: F64,
+  elapsed: Duration,
+  limits: Limits,
+  fade: Duration?,
+) {
+  spec sample = after.sample
+  spec gains = after.command.gains
+  spec before = after.before_accumulating(last).demand()
+  spec expected = incremental_demand(last, sample, gains, i, elapsed, limits, fade)
+
+  require is_ordinary(last, sample, gains, limits), is_term(i)
+  require responds(last, after, elapsed, limits, fade)
+
+  claim -6e9 <= before <= 6e9 and are_close(before + i, expected)
+
+  rest = limits.resting_output()
   term_moves(last.applied.kp, gains.kp, last.sample.error, sample.error)
   term_moves(last.applied.kd, gains.kd, last.sample.rate, sample.rate)
   demand_adds_up(last)
@@ -233,7 +301,46 @@ proof fn advances_by_increments(
   share_goes(last.lasting_offset(), after.lasting_offset(), rest, unfaded(fade, elapsed))
   moves = Terms { p, d, i, lasting: faded, passing: passed }
   moves_add_up(last.terms(), after.before_accumulating(last).terms(), moves, last.demand(), before)
-  limits_narrow(after.command.aim, before + i, last.demand() + (p + i - d - passed - faded), limits)
+}
+
+spec fn are_close(a: F64, b: F64) -> Bool {
+  -1e11 <= a <= 1e11 and -1e11 <= b <= 1e11 and (a - b).abs() <= rounding
+}
+
+// A reach never takes two demands further apart.
+proof fn reach_narrows(a: F64, grown_a: F64, b: F64, grown_b: F64, limits: Limits, reach: Reach) {
+  require are_ordinary_limits(limits), are_close(a, b), are_close(grown_a, grown_b)
+
+  claim are_close(stopped(a, grown_a, limits, reach), stopped(b, grown_b, limits, reach))
+
+  (low, high) = (reach.low(limits), reach.high(limits))
+  prove is_ordinary_term(low) and is_ordinary_term(high)
+  ends_stay_close(a, b, low, low)
+  ends_stay_close(a, b, high, high)
+  ends_stay_close(grown_a, grown_b, min(a, low), min(b, low))
+  ends_stay_close(max(grown_a, min(a, low)), max(grown_b, min(b, low)), max(a, high), max(b, high))
+}
+
+proof fn ends_stay_close(a: F64, b: F64, c: F64, d: F64) {
+  require are_close(a, b), are_close(c, d)
+
+  claim are_close(min(a, c), min(b, d)) and are_close(max(a, c), max(b, d))
+
+  if a <= c and d <= b or c <= a and b <= d {
+    crossed_ends_stay_close(a, b, c, d)
+    crossed_ends_stay_close(c, d, a, b)
+  }
+}
+
+proof fn crossed_ends_stay_close(a: F64, b: F64, c: F64, d: F64) {
+  require are_close(a, b), are_close(c, d), a <= c and d <= b or c <= a and b <= d
+
+  claim are_close(a, d)
+
+  difference_rises(a, c, d)
+  prove if d <= b { a - d >= a - b }
+  prove if b <= d { a - d <= a - b }
+  prove is_between(a - d, a - b, c - d)
 }
 
 // The integral part takes up the demand's growth, which is `worth` or less.
@@ -325,10 +432,39 @@ spec fn is_scaled(before: Anchor, after: Anchor, rest: F64, share: F64) -> Bool 
     and (after.aim - after.sum - rest - (before.aim - before.sum - rest) * share).abs() <= 1e-6
 }
 
+// A reach only stops the aim short of where all of the growth would take it.
+proof fn advances_with_no_jump(
+  last: Step,
+  after: Step,
+  elapsed: Duration,
+  limits: Limits,
+  fade: Duration?,
+) {
+  spec before = after.before_accumulating(last).demand()
+  spec grown = before + after.growth(elapsed, limits)
+
+  require runs_on(last, after, elapsed, limits, fade)
+  require limits.apply(last.demand()) == last.command.aim
+  require is_between(after.command.aim, limits.apply(before), limits.apply(grown))
+
+  claim has_no_jump(last, after, elapsed, limits, fade)
+
+  aided_stays_near(last, after, elapsed, limits, fade)
+  most = largest_move(last, after.sample, after.command.gains, elapsed, limits, fade)
+  is_near_between(
+    after.command.aim,
+    limits.apply(before),
+    limits.apply(grown),
+    last.command.aim,
+    most,
+  )
+}
+
 // Each increment is within its share of the bound, and so their sum is within the whole.
 proof fn increments_are_no_jump(
   last: Step,
   after: Step,
+  i: F64,
   elapsed: Duration,
   limits: Limits,
   fade: Duration?,
@@ -336,13 +472,18 @@ proof fn increments_are_no_jump(
   spec sample = after.sample
   spec gains = after.command.gains
   spec growth = gains.ki * sample.error * elapsed.float_seconds()
+  spec demand = after.before_accumulating(last).demand() + i
 
-  require is_ordinary(last, sample, gains, limits), is_in_order(elapsed, fade)
-  require moves_by_increments(last, after, elapsed, limits, fade)
+  require runs_on(last, after, elapsed, limits, fade)
   require limits.apply(last.demand()) == last.command.aim
+  require is_term(i), i.abs() <= after.growth(elapsed, limits).abs()
 
-  claim has_no_jump(last, after, elapsed, limits, fade)
+  claim (limits.apply(demand) - last.command.aim).abs()
+    <= largest_move(last, sample, gains, elapsed, limits, fade)
 
+  demand_moves_by_increments(last, after, i, elapsed, limits, fade)
+  expected = incremental_demand(last, sample, gains, i, elapsed, limits, fade)
+  limits_narrow(limits.apply(demand), demand, expected, limits)
   span = limits.high - limits.low
   rest = limits.resting_output()
   prove growth.is_finite()
@@ -350,7 +491,7 @@ proof fn increments_are_no_jump(
   moves = Terms {
     p: term_move(last.applied.kp, gains.kp, last.sample.error, sample.error),
     d: term_move(last.applied.kd, gains.kd, last.sample.rate, sample.rate),
-    i: growth.clamp(-span, span),
+    i,
     lasting: (last.lasting_offset() - rest) * (1.0 - unfaded(fade, elapsed)),
     passing: last.passing_offset() * (1.0 - held_share(last.sample.rate, sample.rate)),
   }
@@ -361,10 +502,10 @@ proof fn increments_are_no_jump(
   term_is_bounded(last.applied.kd, gains.kd, last.sample.rate, sample.rate)
   demand_adds_up(last)
   prove moves.are_in_range()
-  prove min(growth.abs(), span) == moves.i.abs()
+  prove min(growth.abs(), span) == after.growth(elapsed, limits).abs()
   moves_are_bounded(
     last.command.aim,
-    after.command.aim,
+    limits.apply(demand),
     last.demand(),
     moves,
     p,
@@ -388,7 +529,7 @@ proof fn moves_are_bounded(
 
   require moves.are_in_range(), -6e9 <= demand <= 6e9, is_term(limits.low), is_term(limits.high)
   require before == limits.apply(demand), after.is_near(limits.apply(demand + move), rounding)
-  require 0.0 <= p <= 2e9, 0.0 <= d <= 2e9, i == moves.i.abs()
+  require 0.0 <= p <= 2e9, 0.0 <= d <= 2e9, moves.i.abs() <= i <= 2e9
   require moves.p.abs() <= p + 1e-5, moves.d.abs() <= d + 1e-5
 
   claim (after - before).abs()
@@ -443,6 +584,18 @@ proof fn holds_back_less(applied: F64, gain: F64, before: Finite, after: Finite)
   distributes(eased, gain, after)
   prove is_term((applied - gain) * before * held_share(before, after))
   share_is_smaller((applied - gain) * before, held, held_share(before, after))
+}
+
+proof fn scaling_shrinks(before: Anchor, after: Anchor, rest: F64, share: F64) {
+  spec from = before.aim - before.sum
+  spec to = after.aim - after.sum
+
+  require before.is_ordinary(), is_ordinary_term(rest), is_scaled(before, after, rest, share)
+
+  claim is_no_larger(to - rest, from - rest)
+  claim if rest == 0.0 { is_no_larger(to, from) }
+
+  share_is_smaller(from - rest, to - rest, share)
 }
 
 proof fn share_is_smaller(before: F64, after: F64, share: F64) {
