@@ -441,6 +441,60 @@ fn Controller.step_for(self, reading: Reading, gains: Gains) -> Step {
   law.next(last, sample, gains, @elapsed_at(reading), @limits, reach, @options.offset_fade)
 }
 
+// With no ki, a controller in automatic mode takes the same step as its twin with no speeds, in all
+// but the output. That's so however far its output had fallen behind.
+pub proof fn speeds_only_delay(
+  slow: Controller,
+  instant: Controller,
+  reading: Reading,
+  gains: Gains,
+) {
+  spec options = Options { ..slow.options, fastest_rise: none, fastest_fall: none }
+
+  require gains.ki == 0.0, slow.mode is :automatic
+  require identical(instant, Controller {
+    ..slow,
+    options,
+    latest: instant.latest,
+    tallies: instant.tallies,
+  })
+
+  require (slow.latest is none) == (instant.latest is none)
+  require if slow.latest is some(a) and instant.latest is some(b) {
+    identical(a, Latest { ..b, step: a.step }) and law.are_alike(a.step, b.step)
+  }
+
+  claim if slow.step_for(reading, gains) returns late {
+    if instant.step_for(reading, gains) returns prompt { law.are_alike(late, prompt) }
+  }
+
+  if slow.latest is some(a) and instant.latest is some(b) {
+    if slow.tuned(a.step, gains) returns from_a {
+      if instant.tuned(b.step, gains) returns from_b {
+        kp = a.step.kp_after_retune(slow.kp_in_place(gains), gains.kp)
+        law.retuning_keeps_alike(a.step, b.step, Gains { ..gains, kp }, slow.limits)
+        sample = Sample { error: reading.target - reading.measured, rate: slow.rate_at(reading) }
+        prove identical(slow.kp_in_place(gains), instant.kp_in_place(gains))
+        prove identical(kp, b.step.kp_after_retune(instant.kp_in_place(gains), gains.kp))
+        prove law.are_alike(from_a, from_b)
+        prove identical(slow.rate_at(reading), instant.rate_at(reading))
+        prove slow.elapsed_at(reading) == instant.elapsed_at(reading)
+        law.next_keeps_alike(
+          from_a,
+          from_b,
+          sample,
+          gains,
+          slow.elapsed_at(reading),
+          slow.limits,
+          slow.reach_at(reading),
+          instant.reach_at(reading),
+          options.offset_fade,
+        )
+      }
+    }
+  }
+}
+
 // Returns the time since the last reading, up to any longest step.
 fn Controller.elapsed_at(self, reading: Reading) -> Duration {
   claim if @latest is some(before) { result == @options.counted(reading.time - before.time) }

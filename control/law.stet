@@ -4,7 +4,7 @@ import ./command { Command, Limits, Parts, Reach, anywhere }
 import ./number { Finite }
 import ./schedule { Gains }
 
-part rules, proofs/giving_way, proofs/holding_ground, proofs/law, proofs/rounding
+part rules, proofs/delay, proofs/giving_way, proofs/holding_ground, proofs/law, proofs/rounding
 
 // What the law needs of a reading. `rate` is the reading's change per second. Using that and not
 // the error's keeps a new target from kicking the derivative part.
@@ -616,7 +616,7 @@ fn integrate(demand: Finite, growth: Finite, limits: Limits, reach: Reach) -> Fi
 
   claim if result > reach.high(limits) { result <= demand }
   claim if result < reach.low(limits) { result >= demand }
-  claim if growth == 0.0 { result == demand }
+  claim if growth == 0.0 { result == demand and identical(result, demand + growth) }
   claim result == stopped(demand, demand + growth.clamp(-most, most), limits, reach)
   claim is_within_growth(limits.apply(demand), limits.apply(result), growth)
   claim is_within_growth(demand, result, growth.clamp(-most, most))

@@ -1,0 +1,112 @@
+// Lemmas that compare two loops with no ki, which differ only in their speeds.
+
+part of law
+
+// Whether two steps differ in nothing but their outputs and the reports of their speed.
+pub spec fn are_alike(a: Step, b: Step) -> Bool {
+  (output, is_at_full_speed) = (a.command.output, a.command.is_at_full_speed)
+  identical(a, Step { ..b, command: Command { ..b.command, output, is_at_full_speed } })
+}
+
+pub proof fn retuning_keeps_alike(a: Step, b: Step, gains: Gains, limits: Limits) {
+  require are_alike(a, b)
+
+  claim if retuned(a, gains, limits) returns slow {
+    if retuned(b, gains, limits) returns instant { are_alike(slow, instant) }
+  }
+}
+
+pub proof fn next_keeps_alike(
+  a: Step,
+  b: Step,
+  sample: Sample,
+  gains: Gains,
+  elapsed: Duration,
+  limits: Limits,
+  reach: Reach,
+  other: Reach,
+  fade: Duration?,
+) {
+  require are_alike(a, b), gains.ki == 0.0
+
+  claim if next(a, sample, gains, elapsed, limits, reach, fade) returns slow {
+    if next(b, sample, gains, elapsed, limits, other, fade) returns instant {
+      are_alike(slow, instant)
+    }
+  }
+
+  if carried(a, limits) returns from_a {
+    if carried(b, limits) returns from_b {
+      carrying_keeps_alike(a, b, limits)
+      advancing_keeps_alike(from_a, from_b, sample, gains, elapsed, limits, reach, other, fade)
+      if advanced(from_a, sample, gains, elapsed, limits, reach, fade) returns to_a {
+        if advanced(from_b, sample, gains, elapsed, limits, other, fade) returns to_b {
+          giving_way_keeps_alike(from_a, from_b, to_a, to_b, elapsed, limits, reach, other)
+          unwinding_keeps_alike(to_a, to_b, limits)
+          if given_way(from_a, to_a, elapsed, limits, reach) returns again_a {
+            if given_way(from_b, to_b, elapsed, limits, other) returns again_b {
+              unwinding_keeps_alike(again_a, again_b, limits)
+            }
+          }
+        }
+      }
+    }
+  }
+}
+
+proof fn carrying_keeps_alike(a: Step, b: Step, limits: Limits) {
+  require are_alike(a, b)
+
+  claim if carried(a, limits) returns slow {
+    if carried(b, limits) returns instant { are_alike(slow, instant) }
+  }
+}
+
+proof fn advancing_keeps_alike(
+  a: Step,
+  b: Step,
+  sample: Sample,
+  gains: Gains,
+  elapsed: Duration,
+  limits: Limits,
+  reach: Reach,
+  other: Reach,
+  fade: Duration?,
+) {
+  require are_alike(a, b), gains.ki == 0.0
+
+  claim if advanced(a, sample, gains, elapsed, limits, reach, fade) returns slow {
+    if advanced(b, sample, gains, elapsed, limits, other, fade) returns instant {
+      are_alike(slow, instant)
+    }
+  }
+
+  prove gains.ki * sample.error * elapsed.float_seconds() == 0.0
+}
+
+proof fn giving_way_keeps_alike(
+  a: Step,
+  b: Step,
+  after_a: Step,
+  after_b: Step,
+  elapsed: Duration,
+  limits: Limits,
+  reach: Reach,
+  other: Reach,
+) {
+  require are_alike(a, b), are_alike(after_a, after_b), after_a.command.gains.ki == 0.0
+
+  claim if given_way(a, after_a, elapsed, limits, reach) returns slow {
+    if given_way(b, after_b, elapsed, limits, other) returns instant { are_alike(slow, instant) }
+  }
+
+  prove after_a.command.gains.ki * after_a.sample.error * elapsed.float_seconds() == 0.0
+}
+
+proof fn unwinding_keeps_alike(a: Step, b: Step, limits: Limits) {
+  require are_alike(a, b)
+
+  claim if unwound(a, limits) returns slow {
+    if unwound(b, limits) returns instant { are_alike(slow, instant) }
+  }
+}
