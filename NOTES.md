@@ -45,7 +45,10 @@ The rest:
   never further out. Nothing that's already stored is cut back because of a speed.
 - Each manual command, and the first one after manual mode, is the point within reach that's nearest
   to the manual output. That's also its demand, and control carries on from it.
-- A command is at full speed if it rose or fell by all that its speed allowed, ties included.
+- A command is at full speed if it rose or fell by all that its speed allowed, ties included. The
+  comparison is exact, so an aim that rounding leaves just short of the edge doesn't count.
+- While a passing offset gives way to accumulating error, so that the demand stands still, the reach
+  still bounds how much accumulates, as a limit does.
 - With no error the output starts at zero, or at the limit nearest to zero.
 - A manual output outside the limits is refused. Manual mode clears the accumulated error.
 - If the integral part and the offset would by themselves hold the demand beyond a limit, they're

@@ -97,6 +97,25 @@ test "a valve that travels 2% a second only overshoots if the controller isn't t
   expect peak_flow(Options { fastest_rise: 2.0, fastest_fall: 2.0 }).is_near(70.0, 0.1)
 }
 
+// The flow's mean error over the second of two hours, with a sensor that's out by up to 2.
+fn steady_error(fastest_rise: F64, fastest_fall: F64) -> F64 {
+  var valve = handed_over(Gains { kp: 1.0, ki: 0.2 }, Options { fastest_rise, fastest_fall })
+  var noise = random.new(1), flow = 20.0, total = 0.0
+  for tick in 1..=72_000 {
+    command = feed(edit valve, tick * 100ms, 50.0, flow + noise.float() * 4.0 - 2.0)
+    flow += (command.output - flow) / 50.0
+    if tick > 36_000 { total += 50.0 - flow }
+  }
+
+  total / 36_000.0
+}
+
+test "a noisy reading leaves a steady error if the speeds are unequal" {
+  expect steady_error(2.0, 2.0).is_near(0.0, 0.05)
+  expect steady_error(2.0, 10.0).is_near(1.2, 0.05)
+  expect steady_error(10.0, 2.0).is_near(-1.2, 0.05)
+}
+
 test "with no ki, the demands are just what they'd be without speeds" (seed: u64) {
   plain = Options { derivative_filter: each(0s, 1s), offset_fade: each(none, 3s) }
   (fastest_rise, fastest_fall) = each((5.0, 10.0), (0.1, 0.1))
