@@ -471,12 +471,7 @@ pub proof fn speeds_only_delay(
   if slow.latest is some(a) and instant.latest is some(b) {
     if slow.tuned(a.step, gains) returns from_a {
       if instant.tuned(b.step, gains) returns from_b {
-        kp = a.step.kp_after_retune(slow.kp_in_place(gains), gains.kp)
-        law.retuning_keeps_alike(a.step, b.step, Gains { ..gains, kp }, slow.limits)
         sample = Sample { error: reading.target - reading.measured, rate: slow.rate_at(reading) }
-        prove identical(slow.kp_in_place(gains), instant.kp_in_place(gains))
-        prove identical(kp, b.step.kp_after_retune(instant.kp_in_place(gains), gains.kp))
-        prove law.are_alike(from_a, from_b)
         prove identical(slow.rate_at(reading), instant.rate_at(reading))
         prove slow.elapsed_at(reading) == instant.elapsed_at(reading)
         law.next_keeps_alike(

@@ -8,14 +8,6 @@ pub spec fn are_alike(a: Step, b: Step) -> Bool {
   identical(a, Step { ..b, command: Command { ..b.command, output, is_at_full_speed } })
 }
 
-pub proof fn retuning_keeps_alike(a: Step, b: Step, gains: Gains, limits: Limits) {
-  require are_alike(a, b)
-
-  claim if retuned(a, gains, limits) returns slow {
-    if retuned(b, gains, limits) returns instant { are_alike(slow, instant) }
-  }
-}
-
 pub proof fn next_keeps_alike(
   a: Step,
   b: Step,

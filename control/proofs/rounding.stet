@@ -326,10 +326,7 @@ proof fn ends_stay_close(a: F64, b: F64, c: F64, d: F64) {
 
   claim are_close(min(a, c), min(b, d)) and are_close(max(a, c), max(b, d))
 
-  if a <= c and d <= b or c <= a and b <= d {
-    crossed_ends_stay_close(a, b, c, d)
-    crossed_ends_stay_close(c, d, a, b)
-  }
+  if a <= c and d <= b or c <= a and b <= d { crossed_ends_stay_close(a, b, c, d) }
 }
 
 proof fn crossed_ends_stay_close(a: F64, b: F64, c: F64, d: F64) {
@@ -340,7 +337,6 @@ proof fn crossed_ends_stay_close(a: F64, b: F64, c: F64, d: F64) {
   difference_rises(a, c, d)
   prove if d <= b { a - d >= a - b }
   prove if b <= d { a - d <= a - b }
-  prove is_between(a - d, a - b, c - d)
 }
 
 // The integral part takes up the demand's growth, which is `worth` or less.
@@ -594,8 +590,6 @@ proof fn scaling_shrinks(before: Anchor, after: Anchor, rest: F64, share: F64) {
 
   claim is_no_larger(to - rest, from - rest)
   claim if rest == 0.0 { is_no_larger(to, from) }
-
-  share_is_smaller(from - rest, to - rest, share)
 }
 
 proof fn share_is_smaller(before: F64, after: F64, share: F64) {
