@@ -14,7 +14,7 @@ let it reach, so with no speeds they're the same.
 3. Leaving manual mode never makes the aim jump by itself, either at once or when the reading
    steadies.
 4. Accumulated error stops growing while it pushes against a speed or an output limit.
-5. Every accepted reading is counted in exactly one region.
+5. Every accepted reading is counted in exactly one region, whether or not it's scored.
 6. A reading that's no newer than the last time, corrected or not, changes nothing, and nor does any
    other call that's refused.
 7. Blending never gives a gain outside those that I supplied.
@@ -25,6 +25,11 @@ let it reach, so with no speeds they're the same.
 10. Correcting the time changes the last time and nothing else.
 11. A speed only delays the output: it never leaves an offset behind in automatic mode. With a ki of 0
     and no manual mode, the demands are just what they'd be without speeds.
+12. A settling time changes no command.
+13. In automatic mode, a reading is scored just when any settling time has passed since settling last
+    began. It begins afresh at the controller's first reading, at the first after leaving manual mode,
+    and at one whose target differs from the last reading's. Nothing else begins it, and only time
+    ends it.
 
 ## Other rules
 The owner has settled these four:
@@ -61,5 +66,9 @@ The rest:
   Nor does it act on the integral part.
 - A region is all the conditions that are nearest to one grid point. A reading halfway between two
   points belongs to the higher one, and one beyond the grid to the edge.
-- A reading in manual mode is counted in its region, but isn't scored.
+- A reading that's in manual mode or settling is counted in its region, but isn't scored.
+- Leaving manual mode begins settling even if no reading was taken in it.
+- A refused reading's target doesn't begin settling, and nor does a change from 0 to -0.
+- The time since settling began is the sum of the readings' steps, each up to any longest step.
+  Correcting the time doesn't take back what a wrong one added to it.
 - Scores weigh each reading equally, whatever the time between them. Retuning doesn't reset them.
