@@ -63,19 +63,23 @@ pub data Options {
   // never fades.
   offset_fade: Duration? = none,
   // A longer time between two readings counts as just this long, for accumulating error, for fading
-  // the offset and for the speeds. With none, one reading after a long gap can take the output to a
-  // limit.
+  // the offset, for the speeds and for settling. With none, one reading after a long gap can take
+  // the output to a limit.
   longest_step: Duration? = none,
   // How fast the actuator can rise and fall, in output units per second. With none, it's instant in
   // that direction.
   fastest_rise: F64? = none,
   fastest_fall: F64? = none,
+  // How long readings go unscored from the first one, a handover or a change of target. It changes
+  // no command. With none, every reading in automatic mode is scored.
+  settling_time: Duration? = none,
 }
   where derivative_filter >= 0s,
     if offset_fade is some(fade) { fade > 0s },
     if longest_step is some(longest) { longest > 0s },
     if fastest_rise is some(rise) { rise > 0.0 and is_bounded(rise) },
-    if fastest_fall is some(fall) { fall > 0.0 and is_bounded(fall) }
+    if fastest_fall is some(fall) { fall > 0.0 and is_bounded(fall) },
+    if settling_time is some(settling) { settling > 0s }
 
 // How long the time between two readings counts for, in all but the rate.
 spec fn Options.counted(self, gap: Duration) -> Duration {
@@ -87,7 +91,15 @@ spec fn Options.counted(self, gap: Duration) -> Duration {
 pub type Mode = automatic | manual(F64) | resuming(F64)
 
 // The last reading that was accepted, and what came of it.
-data Latest { time: Duration, measured: F64, step: Step }
+data Latest {
+  time: Duration,
+  target: F64,
+  measured: F64,
+  step: Step,
+  // The time since settling last began. It's a sum of steps, and not measured from a starting time,
+  // so that neither a long gap nor a corrected time can throw it off.
+  since_settling_began: Duration,
+}
 
 pub type Controller {
   pub readonly schedule: Schedule,
@@ -392,13 +404,27 @@ pub fn Controller.update(edit self, reading: Reading) -> Command fails Refusal {
 
   if @refusal(reading) is some(reason) { fail reason }
   step = @step_for(reading, @schedule.gains_at(reading.conditions))
-  @latest = Latest { time: reading.time, measured: reading.measured, step }
+  since_settling_began = @since_settling_began(reading)
+  @latest = Latest {
+    time: reading.time,
+    target: reading.target,
+    measured: reading.measured,
+    step,
+    since_settling_began,
+  }
+
   @conditions.clear()
   @conditions.extend(reading.conditions)
   @is_retuned = false
 
+  is_settling = @options.settling_time is some(settling) and since_settling_began < settling
   edit tally = @tallies[@schedule.region_of(reading.conditions)]
-  if @mode is :manual(_) { tally.add_manual() } else { tally.add_automatic(step.command, @limits) }
+  if @mode is :manual(_) or is_settling {
+    tally.add_unscored()
+  } else {
+    tally.add_scored(step.command, @limits)
+  }
+
   @accepted += 1
 
   if @mode is :resuming(_) { @mode = :automatic }
@@ -496,6 +522,13 @@ fn Controller.elapsed_at(self, reading: Reading) -> Duration {
 
   gap = reading.time - (@last_time() else return 0s)
   min(gap, @options.longest_step else gap)
+}
+
+// Returns the time from when settling last began to this reading, which may begin it afresh.
+fn Controller.since_settling_began(self, reading: Reading) -> Duration {
+  latest = @latest else return 0s
+  if @mode is :resuming(_) or reading.target != latest.target { return 0s }
+  latest.since_settling_began + @elapsed_at(reading)
 }
 
 // Returns how far the speeds let the output go by this reading.
@@ -633,8 +666,8 @@ pub fn Controller.regions(self) -> List<Region> {
   regions
 }
 
-// Returns the regions that have had at least `min_readings` readings in automatic mode, with the
-// largest RMS error first. Ties are in the order of the schedule's points.
+// Returns the regions whose score covers at least `min_readings` readings, with the largest RMS
+// error first. Ties are in the order of the schedule's points.
 pub fn Controller.worst_regions(self, min_readings: Int = 1) -> List<Region> {
   score.worst_first(@regions(), min_readings)
 }

@@ -3,7 +3,8 @@
 import ./command { Command, Limits }
 import ./schedule { GridPoint }
 
-// How well the controller did over a region's readings in automatic mode. Each counts equally.
+// How well the controller did over a region's readings in automatic mode, other than those that
+// were settling. Each counts equally.
 pub data Score {
   readings: Int,
   // The root mean square of the error, by which regions are ranked.
@@ -22,9 +23,9 @@ pub data Score {
 // The record for all the conditions that are nearest to one grid point.
 pub data Region {
   point: GridPoint,
-  // All of its readings, including those in manual mode.
+  // All of its readings, including those that were settling or in manual mode.
   readings: Int,
-  // This is none until the region has had a reading in automatic mode.
+  // This is none until the region has had a reading in automatic mode that wasn't settling.
   score: Score?,
 }
 
@@ -41,10 +42,10 @@ pub type Tally {
 
 pub fn Tally.new() -> Tally { Tally {} }
 
-// The error under manual control says nothing about the gains, so it isn't scored.
-pub fn Tally.add_manual(edit self) { @readings += 1 }
+// Counts a reading whose error isn't the gains' doing, as under manual control or while settling.
+pub fn Tally.add_unscored(edit self) { @readings += 1 }
 
-pub fn Tally.add_automatic(edit self, command: Command, limits: Limits) {
+pub fn Tally.add_scored(edit self, command: Command, limits: Limits) {
   @readings += 1
   @scored += 1
   if command.output == limits.low or command.output == limits.high { @at_limit += 1 }
