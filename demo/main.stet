@@ -23,6 +23,12 @@ fn first_guess() -> Schedule {
   ])
 }
 
+// A well-tuned bake is at its target in ten minutes, even from cold, so scoring starts then.
+const options = Options { derivative_filter: 2s, settling_time: 10m }
+
+// Each bake's target and load.
+const bakes = [(200.0, 4.5), (195.0, 0.5), (160.0, 5.0), (150.0, 0.0)]
+
 // This is the control loop: read the sensor, update the controller, and apply its output.
 fn tick(edit controller: Controller, edit oven: Oven, target: F64, load_kg: F64) -> Command {
   reading = Reading {
@@ -38,7 +44,7 @@ fn tick(edit controller: Controller, edit oven: Oven, target: F64, load_kg: F64)
 }
 
 fn bake_all_day(edit controller: Controller, edit oven: Oven) {
-  for (target, load_kg) in [(200.0, 4.5), (195.0, 0.5), (160.0, 5.0), (150.0, 0.0)] {
+  for (target, load_kg) in bakes {
     for _ in 0..2 * 3600 { _ = tick(edit controller, edit oven, target, load_kg) }
   }
 }
@@ -52,7 +58,7 @@ fn print_scores(title: Str, controller: Controller) {
 }
 
 fn main() {
-  var controller = Controller(first_guess(), 0.0, 100.0, Options { derivative_filter: 2s })
+  var controller = Controller(first_guess(), 0.0, 100.0, options)
   var oven = Oven {}
 
   controller.set_manual(35.0)
