@@ -183,6 +183,11 @@ spec fn Controller.keeps_its_speeds(self, time: Duration, command: Command) -> B
     }
 }
 
+// Whether settling begins, or begins afresh, at this reading.
+spec fn Controller.begins_settling(self, reading: Reading) -> Bool {
+  @latest is none or @mode is :resuming(_) or @latest?.target != reading.target
+}
+
 // Takes in a reading, and returns the command to apply until the next one.
 pub fn Controller.update(edit self, reading: Reading) -> Command fails Refusal {
   spec is_stale = (old self).last_time() is some(time) and reading.time <= time
@@ -402,6 +407,51 @@ pub fn Controller.update(edit self, reading: Reading) -> Command fails Refusal {
     }
   }
 
+  // The time since settling began starts from zero, and otherwise grows by each reading's step.
+  claim if succeeds and @latest is some(after) {
+    after.target == reading.target
+      and if (old self).begins_settling(reading) {
+        after.since_settling_began == 0s
+      } else {
+        old @latest is some(before)
+          and after.since_settling_began
+            == before.since_settling_began + @options.counted(reading.time - before.time)
+      }
+  }
+
+  // In automatic mode, a reading is scored just when that has got to any settling time. Otherwise
+  // it adds nothing to the score.
+  claim if succeeds and @latest is some(after) {
+    region = @schedule.region_of(reading.conditions)
+    (was, tally) = ((old @tallies)[region], @tallies[region])
+    has_passed = if @options.settling_time is some(time) { after.since_settling_began >= time }
+    if old @mode is not :manual(_) and has_passed {
+      tally.scored == was.scored + 1
+    } else {
+      tally.has_the_totals_of(was)
+    }
+  }
+
+  // No region is blamed for the error at a cold start, a handover or a new target.
+  claim if succeeds and @options.settling_time is not none and (old self).begins_settling(reading) {
+    every region, tally in @tallies { tally.has_the_totals_of((old @tallies)[region]) }
+  }
+
+  // Nor can a region that hunts escape its score: no error makes a settled loop unsettled.
+  claim if succeeds
+      and old @mode is :automatic
+      and old @latest is some(before)
+      and reading.target == before.target
+      and (if @options.settling_time is some(time) { before.since_settling_began >= time }) {
+    region = @schedule.region_of(reading.conditions)
+    @tallies[region].scored == (old @tallies)[region].scored + 1
+  }
+
+  // `settling_changes_no_step` says that a settling time has no part in this.
+  claim if succeeds and @latest is some(after) {
+    identical(after.step, (old self).step_for(reading, result.gains))
+  }
+
   if @refusal(reading) is some(reason) { fail reason }
   step = @step_for(reading, @schedule.gains_at(reading.conditions))
   since_settling_began = @since_settling_began(reading)
@@ -513,6 +563,22 @@ pub proof fn speeds_only_delay(
         )
       }
     }
+  }
+}
+
+// Whatever its settling time and whatever it has scored, a controller takes the same step.
+pub proof fn settling_changes_no_step(
+  a: Controller,
+  b: Controller,
+  reading: Reading,
+  gains: Gains,
+) {
+  spec options = Options { ..a.options, settling_time: b.options.settling_time }
+
+  require identical(b, Controller { ..a, options, tallies: b.tallies })
+
+  claim if a.step_for(reading, gains) returns from_a {
+    if b.step_for(reading, gains) returns from_b { identical(from_a, from_b) }
   }
 }
 
@@ -652,6 +718,7 @@ pub fn Controller.regions(self) -> List<Region> {
   claim result.size == @tallies.size
   claim every at, region in result { region.readings == @tallies[at].readings }
   claim every at, region in result { identical(region.point, @schedule.points[at]) }
+  claim every at, region in result { identical(region.score, @tallies[at].score()) }
   claim result.sum(region => region.readings) == @accepted
 
   var regions = List<Region>()

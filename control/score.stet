@@ -32,7 +32,7 @@ pub data Region {
 // A region's running totals.
 pub type Tally {
   pub readonly readings: Int = 0,
-  scored: Int = 0,
+  pub readonly scored: Int = 0,
   at_limit: Int = 0,
   at_full_speed: Int = 0,
   error_sum: F64 = 0.0,
@@ -41,6 +41,11 @@ pub type Tally {
 }
 
 pub fn Tally.new() -> Tally { Tally {} }
+
+// Whether all that a score is made from is the same in both.
+pub spec fn Tally.has_the_totals_of(self, other: Tally) -> Bool {
+  identical(self, Tally { ..other, readings: @readings })
+}
 
 // Counts a reading whose error isn't the gains' doing, as under manual control or while settling.
 pub fn Tally.add_unscored(edit self) { @readings += 1 }
@@ -56,6 +61,9 @@ pub fn Tally.add_scored(edit self, command: Command, limits: Limits) {
 }
 
 pub fn Tally.score(self) -> Score? {
+  claim (result is none) == (@scored == 0)
+  claim if result is some(score) { score.readings == @scored }
+
   if @scored == 0 { return none }
 
   Score {
