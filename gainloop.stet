@@ -97,7 +97,7 @@ data Latest {
   measured: F64,
   step: Step,
   // The time since settling last began. It's a sum of steps, and not measured from a starting time,
-  // so that neither a long gap nor a corrected time can throw it off.
+  // so that a gap counts for no more than any longest step, and a corrected time leaves it alone.
   since_settling_began: Duration,
 }
 
