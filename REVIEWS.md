@@ -69,3 +69,64 @@ only tested:
 - That the old record is handed back whole. `replace_schedule` can drop a score from it.
 - That a table with a different number of conditions puts its kp into effect in full.
   `Controller.kp_in_place` can return 0 there.
+
+## 2027-01-08, a second review, at 02bce08
+
+**One bug found.** The limits are 0 and 100, readings are a second apart, and there are no options
+unless a case gives them.
+
+### The bug: raising kp during a warm-up can throw the output to full power
+- **Input.** One grid point, with kp 2, ki 0 and kd 40, and a target of 200. Read 148 and 149, which
+  give 100 and 62. Retune kp to 8, with the same kd. Read 149.9.
+- **The right answer** is near 62, and no more than 66. SPEC.md and NOTES.md's rule 2 say that changing
+  gains never makes the output jump by itself. The error has fallen, which can only lower the output,
+  and the slower rate is worth 4. With no retune, it's 64.2. With the retune and a high limit of 1,000,
+  it's 58.8.
+- **The program gives 100.** A retune to kp 4 gives 81.8, and `replace_schedule` acts as `retune` does.
+  The jump can also come later: reading 150, 151 and 151.9 after the retune gives 62, 62 and 100.
+
+A little noise is enough. I warmed the demo's oven from cold to 200 with a load of 5, its gains for
+that point, its filter of 2 s and even noise of ±0.1. Raising kp from 2.2 to 8.8 after the reading at
+126 s takes the output from 70.8 to 100, and raising it to 4.4 gives 84.5. With no retune it's 72.6, and
+no step in that whole run is over 4.5.
+
+README.md's tested bound for the end of a ramp, kd times the rate, does hold here, and it says that the
+passing offset goes as the rate shrinks. But this ramp hasn't ended: it slowed by a tenth, and the output
+moved by over nine times what that's worth. The settled rules say that such a retune stores no lasting
+offset, and that the aim goes no further off the limit. Neither lets it leap back.
+
+### What I tried
+All of it was from a separate program that added the package.
+- 2.9 million states from generated sessions of ramps, retunes, handovers and moves, each copied and
+  asked several questions. A retune that's undone, or is of a far point, changed nothing. A higher target
+  only lowered the aim in sessions with moves (case 1 below). With a fade and no ki, every history ended
+  at kp times the error.
+- Whether the aim leaves a limit when the error turns. With a ki, no fade and no moves, it always did
+  within three readings.
+- A retune at each second of the demo oven's warm-up, with clean, noisy and stepped readings.
+- 300 flights of a drone, with uneven times, changing payloads, retunes and takeovers. All ended within
+  4 mm of their targets.
+- A year of ten readings a second, stamped from 1970. It stayed on target, and the offset stayed under
+  1e-10.
+- `stet release` of a copy, which passes.
+
+### For the owner to decide
+These follow the written rules. Worst first.
+
+1. **After a move to a higher kp, the output can go the wrong way.** Give kp 1 at load 0 and kp 8 at
+   load 10. With a target of 150, read 120 at load 0 and then at load 10, which both give 30. Lower the
+   target to 140, and the heater goes *up* to 66.7. Or leave the target, and read 123 and 126, which give
+   45.9 and 57.6. README.md bounds the size of such a move, but doesn't warn of its direction.
+2. **A well-tuned region can take the blame for its neighbor's gains.** Give kp 0.7, ki 0.007 and kd 15 at
+   load 0, and kp 8, ki 0.6 and kd 15 at load 10. Run the demo's empty oven at 150 for two hours, with a
+   condition of 4 and a settling time of 20 minutes. Load 0 has an RMS error of 12.2, and load 10 isn't
+   ranked. With load 0's gains at both, the error is 0. Retuning the worst point, as the demo does, would
+   change the good gains.
+3. **With a filter, the output dips when a ramp ends after a handover.** With kp 4 and kd 100, keep the
+   target equal to a reading that rises by 1 a second. Hand back at 40 after 99 s, and stop the ramp two
+   readings later. With no filter, the output stays at 40. With one of 1 s, it goes to 15, 21.3 and 29.1,
+   and so back to 40. That's within README.md's bound, but NOTES.md's rule 3 could be read to forbid it.
+4. **Noise slows a loop that has speeds, even equal ones.** Take kp 1, ki 0.2, both speeds 2, a hundred
+   readings a second and a flow that follows the valve with a lag of 2 s. Step the target from 20 to 70.
+   With even noise of ±2, the flow is still 4.5 short after a minute, and 1.2 after two. With no noise or
+   no speeds, it's within 0.2 after one. README.md only warns of noise with unequal speeds.
