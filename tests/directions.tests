@@ -1,6 +1,7 @@
 // Which way the aim moves after a change of gains or a handover, and how far.
 
 import gainloop { Controller, Gains, GridPoint, Options, Schedule }
+import random
 import ./helpers { feed }
 
 const rounding = 1e-9
@@ -72,4 +73,78 @@ test "after a handover on a ramp, the output doesn't dip as the ramp slows" {
   _ = output_for(edit oven, 150.0, 150.0)
   oven.set_automatic()
   for measured in readings { expect output_for(edit oven, measured, measured) == 40.0 }
+}
+
+// The least and the greatest of the gains that have been in effect, and of zero.
+data Span { least: F64 = 0.0, greatest: F64 = 0.0 }
+
+fn Span.widened(self, gain: F64) -> Span {
+  Span { least: min(@least, gain), greatest: max(@greatest, gain) }
+}
+
+// The most that any of those gains calls for a rise, for this change in their signal.
+fn Span.rise(self, change: F64) -> F64 { max(@least * change, @greatest * change) }
+
+// Which signs a session's gains have.
+type Plant = heater | cooler | either
+
+fn Plant.draw_gain(self, edit rng: random.Rng, largest: F64) -> F64 {
+  is_negative = self == :cooler or (self == :either and rng.below(2) == 0)
+  rng.float().powi(2) * if is_negative { -largest } else { largest }
+}
+
+fn Plant.draw_gains(self, edit rng: random.Rng, ki: F64) -> Gains {
+  Gains {
+    kp: @draw_gain(edit rng, 10.0),
+    ki: @draw_gain(edit rng, ki),
+    kd: @draw_gain(edit rng, 50.0),
+  }
+}
+
+// Mostly leaves a signal alone or changes it a little, since a large change would excuse any move.
+fn wandered(edit rng: random.Rng, signal: F64, largest: F64) -> F64 {
+  match rng.below(16) {
+    0 => (rng.float() * 2.0 - 1.0) * largest
+    1 => signal * F64(rng.below(3)) / 2.0
+    2..=6 => signal * (0.85 + rng.float() * 0.25)
+    else => signal
+  }
+}
+
+// This knows nothing of offsets, so none can excuse a move.
+test "the aim only moves as the error and the rate call for, and by twice that at most" (
+  seed: u64,
+) {
+  (plant, ki, lag) = (each(Plant.all), each(0.0, 0.1), each(0.0, 2.0))
+  options = Options { derivative_filter: if lag == 0.0 { 0s } else { 2s } }
+  var rng = random.new(seed), kps = Span {}, kds = Span {}
+  var oven = new_oven(plant.draw_gains(edit rng, ki), plant.draw_gains(edit rng, ki), options)
+  var measured = 0.0, error = 50.0, slope = 1.0, rate = 0.0, load = 0.0
+  var last = feed(edit oven, 0s, error, measured)
+  for second in 1..300 {
+    match rng.below(40) {
+      0 => {
+        oven.set_manual(F64(rng.below(5)) * 25.0)
+        oven.set_automatic()
+      }
+      1..=4 => load = F64(rng.below(3)) * 5.0
+      else => {}
+    }
+
+    is_handover = oven.mode != :automatic
+    (error, slope) = (wandered(edit rng, error, 100.0), wandered(edit rng, slope, 3.0))
+    measured += slope
+    command = feed(edit oven, second * 1s, measured + error, measured, load)
+    slowing = (rate - slope) / (lag + 1.0)
+    kps = kps.widened(last.gains.kp).widened(command.gains.kp)
+    kds = kds.widened(last.gains.kd).widened(command.gains.kd)
+    for side in [1.0, -1.0] {
+      called_for = kps.rise(side * (command.error - last.error)) + kds.rise(side * slowing)
+      accumulated = max(side * command.gains.ki * command.error, 0.0)
+      expect is_handover or side * (command.aim - last.aim) <= 2.0 * called_for + accumulated + 1e-6
+    }
+
+    rate -= slowing
+    last = command
+  }
 }
