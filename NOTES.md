@@ -30,6 +30,11 @@ let it reach, so with no speeds they're the same.
     began. It begins afresh at the controller's first reading, at the first after leaving manual mode,
     and at one whose target differs from the last reading's. Nothing else begins it, and only time
     ends it.
+14. In automatic mode, apart from accumulating error and any fade, the aim only moves in a direction
+    that the change in the error or the change in the rate calls for, at the old gains or the new.
+    That's so after any retunes, new tables, moves and handovers, but not of a handover's own command.
+15. Nor does it move by more than twice what those changes are worth, at the largest gains that have
+    been in effect.
 
 ## Other rules
 The owner has settled these four:
@@ -59,6 +64,10 @@ The rest:
 - If the integral part and the offset would by themselves hold the demand beyond a limit, they're
   cut back to that limit once the aim is there, the integral part first. They keep whatever a
   steady reading would need.
+- A gain that's easing in acts in full on a growing error or rate, and is all in once that has reached
+  zero or changed sign. As it shrinks, what's held back goes by the square of its proportion, or more
+  slowly where rules 14 and 15 need that. So after a move to a much higher kp, a falling error leaves
+  the aim where it is for a while.
 - A retune or a new table leaves a lasting offset for no more than it changed kp at the last
   reading's conditions. The rest counts as a move across the grid, unless the new table has a
   different number of conditions.

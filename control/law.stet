@@ -561,7 +561,17 @@ fn ease(applied: F64, scheduled: F64, before: Finite, after: Finite) -> F64 {
   if before == after { return applied }
   if (before < 0.0) != (after < 0.0) { return scheduled }
   kept = min(before.abs(), after.abs()) / max(before.abs(), after.abs())
-  scheduled + (applied - scheduled) * kept
+  goal = if after.abs() < before.abs() { tempered(applied, scheduled, kept) } else { scheduled }
+  goal + (applied - goal) * kept
+}
+
+// Returns the gain to ease toward while a signal shrinks to `kept` of its size. The product then
+// moves by `applied - (goal - applied) * kept` for each unit of the signal. Keeping that between
+// zero and twice `applied` stops it from going the wrong way, or too far the right way.
+fn tempered(applied: F64, scheduled: F64, kept: F64) -> F64 {
+  pull = (scheduled - applied).abs() * kept
+  if pull <= applied.abs() { return scheduled }
+  applied + (scheduled - applied) * (applied.abs() / pull)
 }
 
 // Returns the lasting offset to carry on with. Unless there's a passing one too, the last step's

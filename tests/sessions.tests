@@ -23,12 +23,14 @@ data Term { gain: F64 = 0.0, signal: F64 = 0.0, owed: F64 = 0.0 }
 
 fn Term.value(self) -> F64 { @gain * @signal - @owed }
 
-// Returns how far the term moves the output. What's owed is paid as the signal shrinks.
+// Returns how far the term moves the output. What's owed is paid as the signal shrinks, so long as
+// the term then moves the way that the gain in effect calls for, and by twice that at most.
 fn Term.move(edit self, gain: F64, signal: F64) -> F64 {
   due = @owed + (gain - @gain) * @signal
-  owed = if due == 0.0 { 0.0 } else { due * (signal / @signal).clamp(0.0, 1.0).powi(2) }
-  moved = gain * (signal - @signal) + (due - owed)
-  self = Term { gain, signal, owed }
+  share = if due == 0.0 { 0.0 } else { (signal / @signal).clamp(0.0, 1.0) }
+  eager = gain * (signal - @signal) + due * (1.0 - share.powi(2))
+  moved = if 0.0 < share < 1.0 { part_of(2.0 * @value() * (share - 1.0), eager) } else { eager }
+  self = Term { gain, signal, owed: due * share.powi(2) + (eager - moved) }
   moved
 }
 
@@ -44,11 +46,11 @@ data Textbook {
   integral: F64 = 0.0,
   proportional: Term = Term {},
   derivative: Term = Term {},
-  // The share of the derivative term's value that's there to make up for a new kp.
+  // What it takes to hold the aim still after a new kp, beyond what a steady reading would need.
   passing: F64 = 0.0,
 }
 
-fn Textbook.steady(self) -> F64 { @demand - @derivative.value() }
+fn Textbook.steady(self) -> F64 { @demand - @derivative.value() - @passing }
 fn Textbook.stored(self) -> F64 { @steady() - @proportional.value() }
 
 fn Textbook.step_to(self, time: Duration) -> F64 {
@@ -83,7 +85,8 @@ fn Textbook.moves(
     @passing *= (fall / @derivative.signal).clamp(0.0, 1.0).powi(2)
   }
 
-  (p, d) = (@proportional.move(gains.kp, target - measured), @derivative.move(gains.kd, fall))
+  p = @proportional.move(gains.kp, target - measured)
+  d = @derivative.move(gains.kd, fall) + (@passing - was.passing)
 
   limit = if was.passing < 0.0 { 100.0 } else { 0.0 }
   is_held_off = (was.steady() - limit) * was.passing.sign() < doubt
@@ -111,15 +114,12 @@ fn Textbook.moves(
 }
 
 // Where the rate alone would take the aim from a limit.
-fn Textbook.pulled_from(self, limit: F64) -> F64 {
-  (limit + @derivative.value() - @passing).clamp(0.0, 100.0)
-}
+fn Textbook.pulled_from(self, limit: F64) -> F64 { (limit + @derivative.value()).clamp(0.0, 100.0) }
 
 // Uses up what's passing on as much of a move as it covers, and returns that much.
 fn Textbook.give_way(edit self, move: F64) -> F64 {
   given = part_of(-@passing, move)
   @passing += given
-  @derivative.owed -= given
   given
 }
 
@@ -160,9 +160,8 @@ fn Textbook.retuned(self, aim: F64, kp: F64, kp_in_place: F64) -> List<Textbook>
   if -doubt < steady < 100.0 + doubt { outcomes.push_unique(steady) }
 
   outcomes.map(aided => {
-    var book = Textbook { ..self, demand: aided + @derivative.value(), proportional }
+    var book = Textbook { ..self, demand: aided + @derivative.value() + @passing, proportional }
     if @derivative.signal != 0.0 and book.demand.clamp(0.0, 100.0) != aim {
-      book.derivative.owed += book.demand - aim
       book.passing -= book.demand - aim
       book.demand = aim
     }
@@ -219,9 +218,9 @@ fn Textbook.follows(
 
   // Nothing that's stored keeps the aim at a limit when everything present pulls it away. If the
   // offset was spared for a steady reading, the pull has to work from where that would be too.
-  owed = @proportional.owed + @derivative.owed
+  owed = @proportional.owed + @derivative.owed - @passing
   push = moves[0] + moves[2] + moves[3] + moves[4]
-  from_steady = if was_spared { push + was.derivative.value() } else { push }
+  from_steady = if was_spared { push + was.derivative.value() + was.passing } else { push }
   pulls = [parts.proportional + parts.derivative - owed + moves[3], push, from_steady, after.error]
   if pulls.all(pull => pull < -rounding) { expect after.aim < 100.0 }
   if pulls.all(pull => pull > rounding) { expect after.aim > 0.0 }
