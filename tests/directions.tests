@@ -75,6 +75,42 @@ test "after a handover on a ramp, the output doesn't dip as the ramp slows" {
   for measured in readings { expect output_for(edit oven, measured, measured) == 40.0 }
 }
 
+const warm_up_gains = Gains { kp: 2.0, kd: 40.0 }
+
+// An oven that's warming by a degree a second, and is only off full power because of that.
+fn warming_up() -> Controller {
+  var oven = new_oven(warm_up_gains, warm_up_gains)
+  expect output_for(edit oven, 200.0, 148.0) == 100.0
+  expect output_for(edit oven, 200.0, 149.0) == 62.0
+  oven
+}
+
+test "after raising kp during a warm-up, a slower rate adds no more than it's worth" {
+  var oven = warming_up()
+  oven.retune([0.0], Gains { ..warm_up_gains, kp: 8.0 })
+  expect is_from(output_for(edit oven, 200.0, 149.9), 64.0, 66.0)
+  expect is_from(output_for(edit oven, 200.0, 150.4), 80.0, 82.0)
+  expect output_for(edit oven, 200.0, 150.4) == 100.0
+}
+
+test "so it does after a new table, and some readings later" {
+  var oven = warming_up()
+  point = GridPoint { conditions: [0.0], gains: Gains { ..warm_up_gains, kp: 8.0 } }
+  _ = oven.replace_schedule(Schedule([point]))
+  for measured in [150.0, 151.0] { expect output_for(edit oven, 200.0, measured) == 62.0 }
+  expect is_from(output_for(edit oven, 200.0, 151.9), 64.0, 66.0)
+}
+
+test "after lowering kp at full power during a warm-up, the output doesn't dip as it slows" {
+  gains = Gains { ..warm_up_gains, kp: 8.0 }
+  var oven = new_oven(gains, gains)
+  for measured in [148.0, 149.0] { expect output_for(edit oven, 200.0, measured) == 100.0 }
+  oven.retune([0.0], Gains { ..gains, kp: 1.0 })
+  for measured in [149.5, 149.6, 149.6] {
+    expect output_for(edit oven, measured + 51.0, measured).is_near(100.0, rounding)
+  }
+}
+
 // The least and the greatest of the gains that have been in effect, and of zero.
 data Span { least: F64 = 0.0, greatest: F64 = 0.0 }
 
