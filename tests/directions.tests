@@ -137,6 +137,10 @@ fn Plant.draw_gains(self, edit rng: random.Rng, ki: F64) -> Gains {
   }
 }
 
+fn Plant.draw_oven(self, edit rng: random.Rng, ki: F64, options: Options) -> Controller {
+  new_oven(@draw_gains(edit rng, ki), @draw_gains(edit rng, ki), options)
+}
+
 // Mostly leaves a signal alone or changes it a little, since a large change would excuse any move.
 fn wandered(edit rng: random.Rng, signal: F64, largest: F64) -> F64 {
   match rng.below(16) {
@@ -154,7 +158,7 @@ test "the aim only moves as the error and the rate call for, and by twice that a
   (plant, ki, lag) = (each(Plant.all), each(0.0, 0.1), each(0.0, 2.0))
   options = Options { derivative_filter: if lag == 0.0 { 0s } else { 2s } }
   var rng = random.new(seed), kps = Span {}, kds = Span {}
-  var oven = new_oven(plant.draw_gains(edit rng, ki), plant.draw_gains(edit rng, ki), options)
+  var oven = plant.draw_oven(edit rng, ki, options)
   var measured = 0.0, error = 50.0, slope = 1.0, rate = 0.0, load = 0.0
   var last = feed(edit oven, 0s, error, measured)
   for second in 1..300 {
@@ -164,6 +168,8 @@ test "the aim only moves as the error and the rate call for, and by twice that a
         oven.set_automatic()
       }
       1..=4 => load = F64(rng.below(3)) * 5.0
+      5..=10 => oven.retune([F64(rng.below(2)) * 10.0], plant.draw_gains(edit rng, ki))
+      11 => _ = oven.replace_schedule(plant.draw_oven(edit rng, ki, options).schedule)
       else => {}
     }
 
