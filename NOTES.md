@@ -68,6 +68,11 @@ The rest:
   zero or changed sign. As it shrinks, what's held back goes by the square of its proportion, or more
   slowly where rules 14 and 15 need that. So after a move to a much higher kp, a falling error leaves
   the aim where it is for a while.
+- If kp is raised while only the derivative part holds the aim off a limit, the aim goes on following
+  the rate as it did before. What hides the new kp goes once the rate changes with the aim back at that
+  limit, or the derivative part stops pulling it away.
+- If kp is lowered while a steady reading would be beyond a limit, as much of kd is held back as it
+  takes to keep the aim still. That eases in again, as after a handover.
 - A retune or a new table leaves a lasting offset for no more than it changed kp at the last
   reading's conditions. The rest counts as a move across the grid, unless the new table has a
   different number of conditions.

@@ -285,6 +285,8 @@ pub fn Controller.update(edit self, reading: Reading) -> Command fails Refusal {
 
     elapsed = @options.counted(reading.time - before.time)
     law.carries_on(before.step, start, kp, @limits)
+      and (old @is_retuned or identical(start.applied.kd, before.step.applied.kd))
+      and law.keeps_its_kd(before.step, (old self).tuned(before.step, result.gains), @limits)
       and if law.is_ordinary(start, after.step.sample, result.gains, @limits) {
         (law.is_pulled_off(start, @limits)
             or law.moves_by_increments(

@@ -65,22 +65,6 @@ fn Anchor.faded(self, rest: F64, lag: Duration, elapsed: Duration) -> Anchor {
   Anchor { aim: rest + (@aim - rest) * kept, sum: @sum * kept }
 }
 
-// Shrinks a passing offset by the square of the rate's proportion, like what `ease` holds back.
-fn Anchor.shrunk(self, before: Finite, after: Finite) -> Anchor? {
-  claim (result is none) == (after == 0.0 and before != 0.0)
-  claim if before == after { identical(result, some(self)) }
-  claim if @is_ordinary() {
-    is_scaled(self, result else no_offset, 0.0, held_share(before, after))
-  }
-
-  if before == after { return self }
-  if after == 0.0 { return none }
-  if (before < 0.0) != (after < 0.0) { return no_offset }
-  if after.abs() > before.abs() { return self }
-  kept = (after.abs() / before.abs()).powi(2)
-  Anchor { aim: @aim * kept, sum: @sum * kept }
-}
-
 // A command, and what the next step needs to know of how it was reached.
 pub data Step {
   sample: Sample,
@@ -88,9 +72,10 @@ pub data Step {
   applied: Gains,
   // The lasting offset.
   anchor: Anchor,
-  // A further offset, which goes as the rate shrinks. If the reading is changing at a handover or a
+  // A further offset, which doesn't outlast the rate. If the reading is changing at a handover or a
   // retune, there's one until the reading steadies. For that long it's this, and never `anchor`,
-  // that is fitted to an aim with the rate in it.
+  // that is fitted to an aim with the rate in it. Apart from rounding, all that it makes up for is
+  // what a new kp has added to a steady reading's demand beyond a limit.
   passing: Anchor?,
   command: Command,
 }
@@ -136,6 +121,23 @@ fn Step.is_held_off(self, limits: Limits) -> Bool {
   offset = @passing?.offset() else 0.0
   steady = limits.apply(@steady_demand())
   offset != 0.0 and steady == if offset < 0.0 { limits.high } else { limits.low }
+}
+
+// Returns the passing offset for the next sample. It's kept whole for as long as it helps the
+// derivative part to hold the aim off a limit, since it may be far larger than that part, and
+// letting go of any share of it could be a leap. After that, the limit hides its going.
+fn Step.passing_at(self, sample: Sample, applied: Gains, limits: Limits) -> Anchor? {
+  passing = try @passing
+  if sample.rate == @sample.rate { return passing }
+  if sample.rate == 0.0 { return none }
+  if (sample.rate < 0.0) != (@sample.rate < 0.0) { return no_offset }
+
+  // A filtered rate may never get to zero, but its part does get lost in this sum's rounding.
+  offset = passing.offset()
+  pull = offset + derivative(sample, applied)
+  if pull < offset < 0.0 and @command.aim < limits.high { return passing }
+  if pull > offset > 0.0 and @command.aim > limits.low { return passing }
+  no_offset
 }
 
 // The step for a controller's first reading, before any time has passed.
@@ -285,13 +287,13 @@ fn advanced(
 
   var anchor = last.anchor
   if fade is some(lag) { anchor = anchor.faded(limits.resting_output(), lag, elapsed) }
-  passing = last.passing?.shrunk(last.sample.rate, sample.rate)
   applied = Gains {
     kp: ease(last.applied.kp, gains.kp, last.sample.error, sample.error),
     ki: gains.ki,
     kd: ease(last.applied.kd, gains.kd, last.sample.rate, sample.rate),
   }
 
+  passing = last.passing_at(sample, applied, limits)
   integral = last.command.parts.integral
   sum = pid_sum(sample, applied, integral)
   prove if sample.rate == 0.0 { sum == proportional(sample, applied) + integral }
@@ -511,19 +513,31 @@ pub fn retuned(last: Step, gains: Gains, limits: Limits) -> Step {
     and (result.passing is none) == (last.sample.rate == 0.0)
 
   claim identical(result.command, last.command)
-  claim identical(result.applied, Gains { ..gains, kd: last.applied.kd })
+  claim identical(result.applied, Gains { ..gains, kd: result.applied.kd })
+  claim keeps_its_kd(last, result, limits)
   claim if limits.contain(last.command.aim) { offsets_have_no_windup(last, result, limits) }
 
-  after = Step {
+  var after = Step {
     ..last,
     applied: Gains { ..gains, kd: last.applied.kd },
     anchor: retuned_anchor(last, last.steady_sum(gains), limits),
     passing: passing_from(last.sample, last.passing),
   }
 
+  after.applied.kd = after.kd_for_aim(limits)
   prove after.lasting_sum() == last.steady_sum(gains)
   prove after.anchor.added_to(after.lasting_sum()) == after.anchor.added_to(last.steady_sum(gains))
   after
+}
+
+// A lower kp may leave a steady reading's demand less far beyond a limit, so that the derivative
+// part would take the aim further off it. Returns as much of kd as doesn't. The rest eases in
+// again.
+fn Step.kd_for_aim(self, limits: Limits) -> F64 {
+  (steady, pull) = (@steady_demand(), derivative(@sample, @applied))
+  if limits.low < steady < limits.high { return @applied.kd }
+  if pull == 0.0 or limits.apply(steady + pull) == @command.aim { return @applied.kd }
+  @applied.kd * ((@command.aim - steady) / pull).clamp(0.0, 1.0)
 }
 
 // Returns the lasting offset with which a new steady sum gives the step's steady aim.

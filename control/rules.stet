@@ -69,8 +69,16 @@ pub spec fn carries_on(before: Step, start: Step, kp: F64, limits: Limits) -> Bo
   identical(start.sample, before.sample)
     and identical(start.command, before.command)
     and identical(start.applied.kp, kp)
-    and identical(start.applied.kd, before.applied.kd)
     and limits.apply(start.demand()) == before.command.aim
+}
+
+// Whether the kd in effect is what it was. If a steady reading's aim is at a limit, a retune may
+// hold some of it back.
+pub spec fn keeps_its_kd(before: Step, start: Step, limits: Limits) -> Bool {
+  steady = lasting_aim(start, limits)
+  identical(start.applied.kd, before.applied.kd)
+    or ((steady == limits.low or steady == limits.high)
+      and is_between(start.applied.kd, 0.0, before.applied.kd))
 }
 
 // Whether neither offset has been moved toward a limit that it then takes the demand beyond.

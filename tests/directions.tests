@@ -101,6 +101,26 @@ test "so it does after a new table, and some readings later" {
   expect is_from(output_for(edit oven, 200.0, 151.9), 64.0, 66.0)
 }
 
+test "once that output is back at full power, the new kp holds it there" {
+  var oven = warming_up()
+  oven.retune([0.0], Gains { ..warm_up_gains, kp: 8.0 })
+  expect output_for(edit oven, 200.0, 149.01) == 100.0
+  expect output_for(edit oven, 200.0, 150.01) == 100.0
+}
+
+// A steady reading's demand is exactly at the limit, so the output only tends toward that.
+test "so it does at either limit, when a filtered rate has died away without reaching zero" {
+  (limit, side) = each((100.0, 1.0), (0.0, -1.0))
+  var oven = new_oven(warm_up_gains, warm_up_gains, Options { derivative_filter: 3s })
+  oven.set_manual(limit)
+  oven.set_automatic()
+  _ = output_for(edit oven, 10.0 * side, 0.0)
+  expect output_for(edit oven, 11.0 * side, side) == limit - 10.0 * side
+  oven.retune([0.0], Gains { ..warm_up_gains, kp: 8.0 })
+  for _ in 0..200 { _ = output_for(edit oven, 11.0 * side, side) }
+  expect output_for(edit oven, 12.0 * side, 2.0 * side) == limit
+}
+
 test "after lowering kp at full power during a warm-up, the output doesn't dip as it slows" {
   gains = Gains { ..warm_up_gains, kp: 8.0 }
   var oven = new_oven(gains, gains)

@@ -81,14 +81,18 @@ fn Textbook.moves(
   fading = @options.offset_fade.map(fade => counted / (fade.float_seconds() + counted)) else 0.0
   faded = (@integral - @stored()) * fading
   fall = (@derivative.signal * lag + (@measured - measured)) / (lag + seconds)
-  if @passing != 0.0 {
-    @passing *= (fall / @derivative.signal).clamp(0.0, 1.0).powi(2)
+  p = @proportional.move(gains.kp, target - measured)
+  var d = @derivative.move(gains.kd, fall)
+
+  // What's passing goes all at once, when the rate no longer holds the aim off its limit.
+  limit = if was.passing < 0.0 { 100.0 } else { 0.0 }
+  is_back = (was.demand - limit) * was.passing.sign() < doubt
+  is_pulling = fall * was.derivative.signal > 0.0 and @derivative.value() * was.passing > 0.0
+  if fall != was.derivative.signal and (is_back or not is_pulling) {
+    d -= @passing
+    @passing = 0.0
   }
 
-  p = @proportional.move(gains.kp, target - measured)
-  d = @derivative.move(gains.kd, fall) + (@passing - was.passing)
-
-  limit = if was.passing < 0.0 { 100.0 } else { 0.0 }
   is_held_off = (was.steady() - limit) * was.passing.sign() < doubt
   wanted = was.demand.clamp(0.0, 100.0) + @pulled_from(limit) - was.pulled_from(limit)
   var given = if is_held_off { @give_way(wanted - (@demand + p + d + faded)) } else { 0.0 }
@@ -136,7 +140,7 @@ fn Textbook.hold(edit self, output: F64) {
 
 // What lasts of a new kp is what a steady reading would need, which at a limit may be less than all
 // of it. What's stored can't take that reading's demand any further beyond one. Whatever else it
-// takes to hold the aim still goes with the derivative term.
+// takes to hold the aim still comes out of the derivative term, or else is passing.
 //
 // On a tie, rounding may put the steady demand either at the limit or just inside it. So this
 // returns both outcomes, and the controller has to follow one of them from then on.
@@ -162,7 +166,10 @@ fn Textbook.retuned(self, aim: F64, kp: F64, kp_in_place: F64) -> List<Textbook>
   outcomes.map(aided => {
     var book = Textbook { ..self, demand: aided + @derivative.value() + @passing, proportional }
     if @derivative.signal != 0.0 and book.demand.clamp(0.0, 100.0) != aim {
-      book.passing -= book.demand - aim
+      needed = @passing + aim - book.demand
+      held_back = part_of(-@derivative.value(), needed)
+      book.derivative.owed -= held_back
+      book.passing = needed - held_back
       book.demand = aim
     }
 
