@@ -1,6 +1,7 @@
 // What an offset fade works off, in a controller with no ki.
 
 import gainloop { Controller, Gains, GridPoint, Options, Schedule }
+import random
 import ./helpers { feed }
 
 const fade = Options { offset_fade: 10s }
@@ -48,4 +49,46 @@ test "the fade leaves alone what a move holds back of the derivative part" {
     (measured, load) = (F64(second), if second == 1 { 0.0 } else { 10.0 })
     expect feed(edit oven, second * 1s, measured + 50.0, measured, load).output == 48.0
   }
+}
+
+fn draw_gains(edit rng: random.Rng) -> Gains {
+  Gains { kp: rng.float() * 10.0 - 2.0, kd: rng.float() * 50.0 - 10.0 }
+}
+
+test "on a steady reading, the aim ends where it would with no earlier gains or handover" (
+  seed: u64,
+) {
+  (low, high) = each((0.0, 100.0), (-100.0, 100.0), (4.0, 20.0))
+  options = Options {
+    offset_fade: 3s,
+    derivative_filter: each(0s, 2s),
+    fastest_rise: each(none, 5.0),
+  }
+
+  var rng = random.new(seed), target = 0.0, measured = 0.0, load = 0.0
+  var oven = Controller(by_load(draw_gains(edit rng), draw_gains(edit rng)), low, high, options)
+  changes = rng.below(40)
+  for second in 0..changes + 150 {
+    if second < changes {
+      match rng.below(8) {
+        0 => {
+          oven.set_manual(low + rng.float() * (high - low))
+          oven.set_automatic()
+        }
+        1 => oven.retune([F64(rng.below(2)) * 10.0], draw_gains(edit rng))
+        2 => _ = oven.replace_schedule(by_load(draw_gains(edit rng), draw_gains(edit rng)))
+        3..=4 => load = rng.float() * 10.0
+        5 => target = measured + rng.float() * 60.0 - 20.0
+        else => {}
+      }
+
+      measured += rng.float() * 2.0 - 0.5
+    }
+
+    _ = feed(edit oven, second * 1s, target, measured, load)
+  }
+
+  var fresh = Controller(oven.schedule, low, high)
+  expected = feed(edit fresh, 0s, target, measured, load).aim
+  expect feed(edit oven, (changes + 150) * 1s, target, measured, load).aim.is_near(expected, 1e-9)
 }
