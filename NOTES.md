@@ -35,6 +35,8 @@ let it reach, so with no speeds they're the same.
     That's so after any retunes, new tables, moves and handovers, but not of a handover's own command.
 15. Nor does it move by more than twice what those changes are worth, at the largest gains that have
     been in effect.
+16. With an offset fade, a steady reading and a ki of 0 throughout, the aim ends up where it would with
+    no earlier gains or handover.
 
 ## Other rules
 The owner has settled these four:
@@ -76,8 +78,8 @@ The rest:
 - A retune or a new table leaves a lasting offset for no more than it changed kp at the last
   reading's conditions. The rest counts as a move across the grid, unless the new table has a
   different number of conditions.
-- `offset_fade` only acts on the lasting offset, and not on what goes as the error or the rate shrinks.
-  Nor does it act on the integral part.
+- `offset_fade` acts alike on the lasting offset and on what a move holds back of the proportional
+  part. It leaves alone the integral part, and what makes up for the derivative part.
 - A region is all the conditions that are nearest to one grid point. A reading halfway between two
   points belongs to the higher one, and one beyond the grid to the edge.
 - A reading that's in manual mode or settling is counted in its region, but isn't scored.

@@ -58,9 +58,9 @@ Refusal is Shown {
 pub data Options {
   // The time constant of a low-pass filter on the derivative part, for noisy readings. 0s is none.
   derivative_filter: Duration = 0s,
-  // The time constant with which a lasting offset dies away. Set it if your ki is 0, since there's
-  // then no integral to work an offset off, and it would stay as a steady error. With none, it
-  // never fades.
+  // The time constant with which a lasting offset dies away, along with what a move across the grid
+  // holds back of the proportional part. Set it if your ki is 0, since there's then no integral to
+  // work those off, and they would stay as a steady error. With none, they never fade.
   offset_fade: Duration? = none,
   // A longer time between two readings counts as just this long, for accumulating error, for fading
   // the offset, for the speeds and for settling. With none, one reading after a long gap can take

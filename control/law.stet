@@ -55,13 +55,12 @@ fn Anchor.cut_back(self, integral: Finite, a: Finite, b: Finite, limits: Limits)
   self
 }
 
-// Moves the offset toward `rest`, as a low-pass filter with the time constant `lag` would.
-fn Anchor.faded(self, rest: F64, lag: Duration, elapsed: Duration) -> Anchor {
-  claim if @is_ordinary() and is_ordinary_term(rest) and lag > 0s and elapsed >= 0s {
-    is_scaled(self, result, rest, unfaded(lag, elapsed))
+// Moves the offset toward `rest`, until just the share `kept` of its distance is left.
+fn Anchor.faded(self, rest: F64, kept: F64) -> Anchor {
+  claim if @is_ordinary() and is_ordinary_term(rest) and 0.0 <= kept <= 1.0 {
+    is_scaled(self, result, rest, kept)
   }
 
-  kept = lag.float_seconds() / (lag.float_seconds() + elapsed.float_seconds())
   Anchor { aim: rest + (@aim - rest) * kept, sum: @sum * kept }
 }
 
@@ -286,11 +285,17 @@ fn advanced(
   }
 
   var anchor = last.anchor
-  if fade is some(lag) { anchor = anchor.faded(limits.resting_output(), lag, elapsed) }
-  applied = Gains {
+  var applied = Gains {
     kp: ease(last.applied.kp, gains.kp, last.sample.error, sample.error),
     ki: gains.ki,
     kd: ease(last.applied.kd, gains.kd, last.sample.rate, sample.rate),
+  }
+
+  // The fade is a low-pass filter on the lasting offset, and on what's still held back of kp.
+  if fade is some(lag) {
+    kept = lag.float_seconds() / (lag.float_seconds() + elapsed.float_seconds())
+    anchor = anchor.faded(limits.resting_output(), kept)
+    applied.kp = gains.kp + (applied.kp - gains.kp) * kept
   }
 
   passing = last.passing_at(sample, applied, limits)

@@ -34,6 +34,13 @@ fn Term.move(edit self, gain: F64, signal: F64) -> F64 {
   moved
 }
 
+// Pays this share of what's owed, and returns how far that moves the output.
+fn Term.pay(edit self, share: F64) -> F64 {
+  paid = @owed * share
+  @owed -= paid
+  paid
+}
+
 // The textbook's incremental PID, which has no jumps by construction, with NOTES.md's rules for the
 // limits and the speeds. It works out each demand from the one before.
 data Textbook {
@@ -81,7 +88,7 @@ fn Textbook.moves(
   fading = @options.offset_fade.map(fade => counted / (fade.float_seconds() + counted)) else 0.0
   faded = (@integral - @stored()) * fading
   fall = (@derivative.signal * lag + (@measured - measured)) / (lag + seconds)
-  p = @proportional.move(gains.kp, target - measured)
+  p = @proportional.move(gains.kp, target - measured) + @proportional.pay(fading)
   var d = @derivative.move(gains.kd, fall)
 
   // What's passing goes all at once, when the rate no longer holds the aim off its limit.
