@@ -134,6 +134,7 @@ pub fn Controller.new(
     identical(result.schedule, old schedule) and identical(result.options, options)
   }
 
+  claim if succeeds { every tally in result.tallies { tally.is_empty() } }
   claim if succeeds {
     result.mode is :automatic
       and result.latest is none
@@ -743,7 +744,9 @@ pub fn Controller.worst_regions(self, min_readings: Int = 1) -> List<Region> {
 
 // Returns every region's record and starts a new one, as you might after retuning.
 pub fn Controller.take_regions(edit self) -> List<Region> {
+  claim identical(result, (old self).regions())
   claim result.sum(region => region.readings) == old @accepted
+  claim every tally in @tallies { tally.is_empty() }
   claim identical(self, Controller { ..old self, accepted: 0, tallies: @tallies })
 
   regions = @regions()
@@ -755,7 +758,9 @@ pub fn Controller.take_regions(edit self) -> List<Region> {
 // Swaps in a whole new table, which may have a different grid. The next command carries on from the
 // last one's aim. The old regions no longer exist, so their record is returned.
 pub fn Controller.replace_schedule(edit self, take schedule: Schedule) -> List<Region> {
+  claim identical(result, (old self).regions())
   claim result.sum(region => region.readings) == old @accepted
+  claim every tally in @tallies { tally.is_empty() }
   claim identical(self, Controller {
     ..old self,
     schedule: old schedule,

@@ -42,6 +42,13 @@ pub type Tally {
 
 pub fn Tally.new() -> Tally { Tally {} }
 
+// Whether it has no readings and no score, and nothing left over to go into a later one.
+pub spec fn Tally.is_empty(self) -> Bool {
+  @readings == 0
+    and [@scored, @at_limit, @at_full_speed] == [0, 0, 0]
+    and [@error_sum, @square_sum, @peak_error] == [0.0, 0.0, 0.0]
+}
+
 // Whether all that a score is made from is the same in both.
 pub spec fn Tally.has_the_totals_of(self, other: Tally) -> Bool {
   identical(self, Tally { ..other, readings: @readings })

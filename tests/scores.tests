@@ -1,4 +1,4 @@
-import gainloop { Score }
+import gainloop { Controller, Gains, GridPoint, Region, Schedule, Score }
 import ./helpers { feed, heater }
 
 test "a reading is scored at the nearest point, and on a border at the higher one" {
@@ -43,4 +43,37 @@ test "taking the record starts a new one, and leaves control alone" {
   expect controller.take_regions() == untouched.regions()
   expect controller.regions().all(region => region.readings == 0 and region.score is none)
   expect feed(edit controller, 1s, 30.0, 21.0) == feed(edit untouched, 1s, 30.0, 21.0)
+}
+
+test "a new table hands back the old record with its scores, and starts an empty one" {
+  points = [0.0, 10.0].map(load => GridPoint { conditions: [load], gains: Gains { kp: 2.0 } })
+  var controller = Controller(Schedule(points), 0.0, 100.0)
+  for second, (measured, load) in [(147.0, 0.0), (154.0, 0.0), (149.0, 10.0)] {
+    _ = feed(edit controller, second * 1s, 150.0, measured, load)
+  }
+
+  light = Score {
+    readings: 2,
+    rms_error: F64(12.5).sqrt(),
+    mean_error: -0.5,
+    peak_error: 4.0,
+    readings_at_limit: 1,
+    readings_at_full_speed: 0,
+  }
+
+  heavy = Score {
+    readings: 1,
+    rms_error: 1.0,
+    mean_error: 1.0,
+    peak_error: 1.0,
+    readings_at_limit: 0,
+    readings_at_full_speed: 0,
+  }
+
+  expect controller.replace_schedule(Schedule([points[0]])) == [
+    Region { point: points[0], readings: 2, score: light },
+    Region { point: points[1], readings: 1, score: heavy },
+  ]
+
+  expect controller.regions() == [Region { point: points[0], readings: 0, score: none }]
 }
