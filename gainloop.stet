@@ -134,7 +134,10 @@ pub fn Controller.new(
     identical(result.schedule, old schedule) and identical(result.options, options)
   }
 
-  claim if succeeds { every tally in result.tallies { tally.is_empty() } }
+  claim if succeeds {
+    every tally in result.tallies { tally.is_empty() }
+  }
+
   claim if succeeds {
     result.mode is :automatic
       and result.latest is none
@@ -287,7 +290,6 @@ pub fn Controller.update(edit self, reading: Reading) -> Command fails Refusal {
     elapsed = @options.counted(reading.time - before.time)
     law.carries_on(before.step, start, kp, @limits)
       and (old @is_retuned or identical(start.applied.kd, before.step.applied.kd))
-      and law.keeps_its_kd(before.step, (old self).tuned(before.step, result.gains), @limits)
       and if law.is_ordinary(start, after.step.sample, result.gains, @limits) {
         (law.is_pulled_off(start, @limits)
             or law.moves_by_increments(

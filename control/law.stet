@@ -4,7 +4,13 @@ import ./command { Command, Limits, Parts, Reach, anywhere }
 import ./number { Finite }
 import ./schedule { Gains }
 
-part rules, proofs/delay, proofs/giving_way, proofs/holding_ground, proofs/law, proofs/rounding
+part rules
+part proofs/delay
+part proofs/easing
+part proofs/giving_way
+part proofs/holding_ground
+part proofs/law
+part proofs/rounding
 
 // What the law needs of a reading. `rate` is the reading's change per second. Using that and not
 // the error's keeps a new target from kicking the derivative part.
@@ -55,13 +61,22 @@ fn Anchor.cut_back(self, integral: Finite, a: Finite, b: Finite, limits: Limits)
   self
 }
 
-// Moves the offset toward `rest`, until just the share `kept` of its distance is left.
-fn Anchor.faded(self, rest: F64, kept: F64) -> Anchor {
-  claim if @is_ordinary() and is_ordinary_term(rest) and 0.0 <= kept <= 1.0 {
-    is_scaled(self, result, rest, kept)
+// Moves the offset toward `rest`, as a low-pass filter with the time constant `lag` would.
+fn Anchor.faded(self, rest: F64, lag: Duration, elapsed: Duration) -> Anchor {
+  claim if @is_ordinary() and is_ordinary_term(rest) and lag > 0s and elapsed >= 0s {
+    is_scaled(self, result, rest, unfaded(lag, elapsed))
   }
 
+  kept = kept_by_fade(lag, elapsed)
   Anchor { aim: rest + (@aim - rest) * kept, sum: @sum * kept }
+}
+
+// The share of an offset that a low-pass filter with the time constant `lag` leaves.
+fn kept_by_fade(lag: Duration, elapsed: Duration) -> F64 {
+  claim identical(result, unfaded(lag, elapsed))
+  claim if lag > 0s and elapsed >= 0s { 0.0 <= result <= 1.0 }
+
+  lag.float_seconds() / (lag.float_seconds() + elapsed.float_seconds())
 }
 
 // A command, and what the next step needs to know of how it was reached.
@@ -122,10 +137,38 @@ fn Step.is_held_off(self, limits: Limits) -> Bool {
   offset != 0.0 and steady == if offset < 0.0 { limits.high } else { limits.low }
 }
 
+// Returns the gains to multiply the next sample by. What's still held back of kp fades just as the
+// lasting offset does.
+fn Step.applied_at(
+  self,
+  sample: Sample,
+  gains: Gains,
+  elapsed: Duration,
+  fade: Duration?,
+) -> Gains {
+  claim identical(result.kp, next_kp(self, sample, gains, elapsed, fade))
+  claim identical(result.kd, ease(@applied.kd, gains.kd, @sample.rate, sample.rate))
+  claim if @applied.kp == gains.kp and result.kp.is_finite() { result.kp == gains.kp }
+  claim if fade is none and sample.error == @sample.error { identical(result.kp, @applied.kp) }
+  claim if sample.rate == @sample.rate { identical(result.kd, @applied.kd) }
+
+  var kp = ease(@applied.kp, gains.kp, @sample.error, sample.error)
+  if fade is some(lag) { kp = gains.kp + (kp - gains.kp) * kept_by_fade(lag, elapsed) }
+  Gains { ..gains, kp, kd: ease(@applied.kd, gains.kd, @sample.rate, sample.rate) }
+}
+
 // Returns the passing offset for the next sample. It's kept whole for as long as it helps the
 // derivative part to hold the aim off a limit, since it may be far larger than that part, and
 // letting go of any share of it could be a leap. After that, the limit hides its going.
 fn Step.passing_at(self, sample: Sample, applied: Gains, limits: Limits) -> Anchor? {
+  spec share = passing_share_at(self, sample.rate, applied.kd, limits)
+
+  claim (result is none) == (@passing is none or (sample.rate == 0.0 and @sample.rate != 0.0))
+  claim if sample.rate == @sample.rate { identical(result, @passing) }
+  claim if (@passing else no_offset).is_ordinary() {
+    is_scaled(@passing else no_offset, result else no_offset, 0.0, share)
+  }
+
   passing = try @passing
   if sample.rate == @sample.rate { return passing }
   if sample.rate == 0.0 { return none }
@@ -285,25 +328,14 @@ fn advanced(
   }
 
   var anchor = last.anchor
-  var applied = Gains {
-    kp: ease(last.applied.kp, gains.kp, last.sample.error, sample.error),
-    ki: gains.ki,
-    kd: ease(last.applied.kd, gains.kd, last.sample.rate, sample.rate),
-  }
-
-  // The fade is a low-pass filter on the lasting offset, and on what's still held back of kp.
-  if fade is some(lag) {
-    kept = lag.float_seconds() / (lag.float_seconds() + elapsed.float_seconds())
-    anchor = anchor.faded(limits.resting_output(), kept)
-    applied.kp = gains.kp + (applied.kp - gains.kp) * kept
-  }
-
+  if fade is some(lag) { anchor = anchor.faded(limits.resting_output(), lag, elapsed) }
+  applied = last.applied_at(sample, gains, elapsed, fade)
   passing = last.passing_at(sample, applied, limits)
   integral = last.command.parts.integral
   sum = pid_sum(sample, applied, integral)
   prove if sample.rate == 0.0 { sum == proportional(sample, applied) + integral }
   var before = anchor.demand(sum)
-  prove if sample.rate == 0.0 and identical(sample.error, last.sample.error) {
+  prove if fade is none and sample.rate == 0.0 and identical(sample.error, last.sample.error) {
     before == anchor.demand(last.steady_sum(last.applied))
   }
 
@@ -327,6 +359,17 @@ fn advanced(
     reach,
   )
   proof if is_ordinary(last, sample, gains, limits) and is_in_order(elapsed, fade) {
+    prove is_scaled(last.anchor, anchor, limits.resting_output(), unfaded(fade, elapsed)) by {
+      cases fade is none
+      is_unscaled(last.anchor, limits.resting_output())
+    }
+
+    prove is_scaled(
+      last.passing else no_offset,
+      passing else no_offset,
+      0.0,
+      passing_share(last, sample, gains, limits),
+    )
     advances_by_increments(last, after, elapsed, limits, reach, fade)
     if limits.apply(last.demand()) == last.command.aim {
       advances_with_no_jump(last, after, elapsed, limits, fade)
@@ -519,7 +562,8 @@ pub fn retuned(last: Step, gains: Gains, limits: Limits) -> Step {
 
   claim identical(result.command, last.command)
   claim identical(result.applied, Gains { ..gains, kd: result.applied.kd })
-  claim keeps_its_kd(last, result, limits)
+  claim if limits.contain(last.command.aim) { keeps_its_kd(last, result, limits) }
+  claim if last.sample.rate == 0.0 { identical(result.applied.kd, last.applied.kd) }
   claim if limits.contain(last.command.aim) { offsets_have_no_windup(last, result, limits) }
 
   var after = Step {
@@ -539,10 +583,16 @@ pub fn retuned(last: Step, gains: Gains, limits: Limits) -> Step {
 // part would take the aim further off it. Returns as much of kd as doesn't. The rest eases in
 // again.
 fn Step.kd_for_aim(self, limits: Limits) -> F64 {
+  claim if limits.contain(@command.aim) {
+    keeps_its_kd(self, Step { ..self, applied: Gains { ..@applied, kd: result } }, limits)
+  }
+
+  claim if @sample.rate == 0.0 { identical(result, @applied.kd) }
+
   (steady, pull) = (@steady_demand(), derivative(@sample, @applied))
   if limits.low < steady < limits.high { return @applied.kd }
   if pull == 0.0 or limits.apply(steady + pull) == @command.aim { return @applied.kd }
-  @applied.kd * ((@command.aim - steady) / pull).clamp(0.0, 1.0)
+  ((steady - @command.aim) / @sample.rate).clamp(min(@applied.kd, 0.0), max(@applied.kd, 0.0))
 }
 
 // Returns the lasting offset with which a new steady sum gives the step's steady aim.
@@ -588,7 +638,7 @@ fn ease(applied: F64, scheduled: F64, before: Finite, after: Finite) -> F64 {
 // moves by `applied - (goal - applied) * kept` for each unit of the signal. Keeping that between
 // zero and twice `applied` stops it from going the wrong way, or too far the right way.
 fn tempered(applied: F64, scheduled: F64, kept: F64) -> F64 {
-  pull = (scheduled - applied).abs() * kept
+  pull = ((applied - scheduled) * kept).abs()
   if pull <= applied.abs() { return scheduled }
   applied + (scheduled - applied) * (applied.abs() / pull)
 }

@@ -69,6 +69,7 @@ pub spec fn carries_on(before: Step, start: Step, kp: F64, limits: Limits) -> Bo
   identical(start.sample, before.sample)
     and identical(start.command, before.command)
     and identical(start.applied.kp, kp)
+    and keeps_its_kd(before, start, limits)
     and limits.apply(start.demand()) == before.command.aim
 }
 
@@ -185,29 +186,61 @@ pub spec fn is_retunes_share(kp: F64, last: Step, in_place: F64, scheduled: F64)
   }
 }
 
-// The share of what's held back that is still held after its signal has changed.
-pub spec fn held_share(before: F64, after: F64) -> F64 {
-  opaque
-
-  claim if before.is_finite() and after.is_finite() { 0.0 <= result <= 1.0 }
-  claim if before == after { result == 1.0 }
-
-  if before == after { return 1.0 }
-  if (before < 0.0) != (after < 0.0) { return 0.0 }
-  if after.abs() > before.abs() { return 1.0 }
-  (after.abs() / before.abs()) * (after.abs() / before.abs())
+// The share of the passing offset that's left after this sample, which is all or none.
+pub spec fn passing_share(last: Step, sample: Sample, gains: Gains, limits: Limits) -> F64 {
+  kd = ease(last.applied.kd, gains.kd, last.sample.rate, sample.rate)
+  passing_share_at(last, sample.rate, kd, limits)
 }
 
-// The share of the lasting offset that hasn't faded.
+// It can only go when the rate changes, and then not while the derivative part still pulls the same
+// way as it does, and the aim is off the limit that they pull away from.
+spec fn passing_share_at(last: Step, rate: F64, kd: F64, limits: Limits) -> F64 {
+  opaque
+
+  claim result == 0.0 or result == 1.0
+  claim if rate == last.sample.rate { result == 1.0 }
+
+  offset = last.passing_offset()
+  with_pull = offset + -kd * rate
+  is_held_off = (with_pull < offset < 0.0 and last.command.aim < limits.high)
+    or (with_pull > offset > 0.0 and last.command.aim > limits.low)
+  keeps_its_sign = rate != 0.0 and (rate < 0.0) == (last.sample.rate < 0.0)
+  if rate == last.sample.rate or (keeps_its_sign and is_held_off) { 1.0 } else { 0.0 }
+}
+
+// The share that the fade leaves of what it acts on.
 pub spec fn unfaded(fade: Duration?, elapsed: Duration) -> F64 {
   lag = fade else return 1.0
   lag.float_seconds() / (lag.float_seconds() + elapsed.float_seconds())
 }
 
-// How far a term moves: by the new gain times the change in its signal, and by what it lets go of
-// all that an earlier gain still held back.
+// How far a term moves while `gain` eases in from `applied`. The new gain is all in once the signal
+// has got to zero, and acts in full on one that grows. On one that shrinks, what's held back goes
+// by the square of its proportion, so long as the term moves by between none and twice `applied`.
 pub spec fn term_move(applied: F64, gain: F64, before: F64, after: F64) -> F64 {
-  gain * (after - before) - (applied - gain) * before * (1.0 - held_share(before, after))
+  opaque
+
+  if (before < 0.0) != (after < 0.0) { return gain * after - applied * before }
+  if after.abs() >= before.abs() { return gain * (after - before) }
+  (applied + bend(applied, gain, after.abs() / before.abs())) * (after - before)
+}
+
+// What a term's slope gains over `applied`, when its signal shrinks to this share of its size.
+spec fn bend(applied: F64, gain: F64, share: F64) -> F64 {
+  min(max((applied - gain) * share, -applied.abs()), applied.abs())
+}
+
+// How much the fade takes from what would still be held back of the proportional term.
+pub spec fn faded_term(
+  last: Step,
+  sample: Sample,
+  gains: Gains,
+  elapsed: Duration,
+  fade: Duration?,
+) -> F64 {
+  moved = term_move(last.applied.kp, gains.kp, last.sample.error, sample.error)
+  held = last.applied.kp * last.sample.error + moved - gains.kp * sample.error
+  held * (1.0 - unfaded(fade, elapsed))
 }
 
 pub spec fn Step.lasting_offset(self) -> F64 { @anchor.aim - @anchor.sum }
@@ -283,8 +316,9 @@ pub spec fn incremental_demand(
   fade: Duration?,
 ) -> F64 {
   p = term_move(last.applied.kp, gains.kp, last.sample.error, sample.error)
+    - faded_term(last, sample, gains, elapsed, fade)
   d = term_move(last.applied.kd, gains.kd, last.sample.rate, sample.rate)
-  passed = last.passing_offset() * (1.0 - held_share(last.sample.rate, sample.rate))
+  passed = last.passing_offset() * (1.0 - passing_share(last, sample, gains, limits))
   faded = (last.lasting_offset() - limits.resting_output()) * (1.0 - unfaded(fade, elapsed))
   last.demand() + (p + i - d - passed - faded)
 }
@@ -314,9 +348,10 @@ pub spec fn is_no_further_off(aim: F64, last: Step, alone: F64) -> Bool {
   }
 }
 
-// Whether the aim has moved no further than the changes in the error and the rate, the error
-// that accumulated and the offsets that are dying away can account for. No part of this grows with
-// a change of gains unless a signal changes too.
+// Whether the aim has risen, or fallen, no further than is called for by the changes in the error
+// and the rate, the error that accumulated and the offsets that go. What calls for a rise excuses
+// no fall. No part of this grows with a change of gains unless a signal changes too, or there's a
+// fade.
 pub spec fn has_no_jump(
   last: Step,
   after: Step,
@@ -326,28 +361,50 @@ pub spec fn has_no_jump(
 ) -> Bool {
   opaque
 
-  (after.command.aim - last.command.aim).abs()
-    <= largest_move(last, after.sample, after.command.gains, elapsed, limits, fade)
+  leeway(last, after.sample, after.command.gains, elapsed, limits, fade)
+    .allows(after.command.aim - last.command.aim)
 }
 
-pub spec fn largest_move(
+// How far something may fall, and how far it may rise.
+data Leeway { fall: F64, rise: F64 }
+
+spec fn Leeway.of(move: F64) -> Leeway { Leeway { fall: max(-move, 0.0), rise: max(move, 0.0) } }
+
+spec fn Leeway.plus(self, other: Leeway) -> Leeway {
+  Leeway { fall: @fall + other.fall, rise: @rise + other.rise }
+}
+
+spec fn Leeway.allows(self, move: F64) -> Bool { -@fall <= move <= @rise }
+
+spec fn leeway(
   last: Step,
   sample: Sample,
   gains: Gains,
   elapsed: Duration,
   limits: Limits,
   fade: Duration?,
-) -> F64 {
-  p = steepest(last.applied.kp, gains.kp) * (sample.error - last.sample.error).abs()
-  i = min((gains.ki * sample.error * elapsed.float_seconds()).abs(), limits.high - limits.low)
-  d = steepest(last.applied.kd, gains.kd) * (sample.rate - last.sample.rate).abs()
-  passed = last.passing_offset() * (1.0 - held_share(last.sample.rate, sample.rate))
+) -> Leeway {
+  span = limits.high - limits.low
+  i = (gains.ki * sample.error * elapsed.float_seconds()).clamp(-span, span)
+  passed = last.passing_offset() * (1.0 - passing_share(last, sample, gains, limits))
   faded = (last.lasting_offset() - limits.resting_output()) * (1.0 - unfaded(fade, elapsed))
-  p + i + d + passed.abs() + faded.abs() + 2.0 * rounding
+  called_for(last.applied.kp, gains.kp, sample.error - last.sample.error)
+    .plus(Leeway.of(i))
+    .plus(called_for(last.applied.kd, gains.kd, -(sample.rate - last.sample.rate)))
+    .plus(Leeway.of(-passed))
+    .plus(Leeway.of(-faded))
+    .plus(Leeway.of(-faded_term(last, sample, gains, elapsed, fade)))
+    .plus(Leeway { fall: 2.0 * rounding, rise: 2.0 * rounding })
 }
 
-// The most that a term moves for each unit of its signal, while `gain` eases in from `applied`.
-pub spec fn steepest(applied: F64, gain: F64) -> F64 { gain.abs() + 2.0 * (applied - gain).abs() }
+// What a change in a signal is worth, either at the new gain or at the one that's in effect. The
+// latter may count for more by the difference between them, but never for more than double.
+spec fn called_for(applied: F64, gain: F64, change: F64) -> Leeway {
+  opaque
+
+  (new, earlier) = (gain * change, (applied + bend(applied, gain, 1.0)) * change)
+  Leeway { fall: max(max(-new, -earlier), 0.0), rise: max(max(new, earlier), 0.0) }
+}
 
 // Whether the integral part has moved by no more than the error adds in this time, and in its
 // direction. At a limit, it may also drop what it had stored toward that limit.

@@ -35,9 +35,9 @@ spec fn is_as_smooth(
   }
 }
 
-// Whether a demand's aim is no further than `most` from `aim`, with and without the growth.
-spec fn stays_near(demand: F64, growth: F64, aim: F64, most: F64, limits: Limits) -> Bool {
-  (limits.apply(demand) - aim).abs() <= most and (limits.apply(demand + growth) - aim).abs() <= most
+// Whether a demand's aim is within the leeway `most` of `aim`, with and without the growth.
+spec fn stays_near(demand: F64, growth: F64, aim: F64, most: Leeway, limits: Limits) -> Bool {
+  most.allows(limits.apply(demand) - aim) and most.allows(limits.apply(demand + growth) - aim)
 }
 
 // What holds of two demands holds of those between them, since rounding keeps them in order.
@@ -48,14 +48,14 @@ proof fn stays_near_between(
   growth: Finite,
   after: Finite,
   aim: Finite,
-  most: F64,
+  most: Leeway,
   limits: Limits,
 ) {
   require stays_near(a, growth, aim, most, limits), stays_near(b, growth, aim, most, limits)
   require is_between(before, a, b)
   require is_between(after, limits.apply(before), limits.apply(before + growth))
 
-  claim (after - aim).abs() <= most
+  claim most.allows(after - aim)
 
   sum_rises(a, before, growth, growth)
   sum_rises(before, b, growth, growth)
@@ -70,10 +70,13 @@ proof fn stays_near_between(
   is_near_between(after, limits.apply(before), limits.apply(before + growth), aim, most)
 }
 
-proof fn is_near_between(number: F64, a: F64, b: F64, aim: Finite, most: F64) {
-  require is_between(number, a, b), (a - aim).abs() <= most, (b - aim).abs() <= most
+proof fn is_near_between(number: F64, a: F64, b: F64, aim: Finite, most: Leeway) {
+  require is_between(number, a, b), most.allows(a - aim), most.allows(b - aim)
 
-  claim (number - aim).abs() <= most
+  claim most.allows(number - aim)
+
+  difference_rises(number, a, aim)
+  difference_rises(number, b, aim)
 }
 
 // The main lemma. Its requirements say how `given_way` makes `again` from `after`.
@@ -126,7 +129,7 @@ proof fn gives_way_smoothly(
       growth,
       again.command.aim,
       last.command.aim,
-      largest_move(last, after.sample, gains, elapsed, limits, fade),
+      leeway(last, after.sample, gains, elapsed, limits, fade),
       limits,
     )
   }
@@ -151,10 +154,9 @@ proof fn gives_way_smoothly(
   parts_are_the_terms(again, again.command.parts.integral, demand, 0.0)
 }
 
-// Whether `wanted` is no further from the last aim than the derivative term has moved.
+// Whether `wanted` is the last aim plus some or all of the derivative part's move.
 spec fn follows_rate(last: Step, after: Step, wanted: F64) -> Bool {
-  is_term(wanted)
-    and (wanted - last.command.aim).abs() <= (after.terms().d - last.terms().d).abs() + 1e-5
+  is_term(wanted) and is_part_of(wanted - last.command.aim, last.terms().d - after.terms().d)
 }
 
 proof fn is_in_range(last: Step, after: Step, elapsed: Duration, limits: Limits, fade: Duration?) {
@@ -170,10 +172,10 @@ proof fn is_in_range(last: Step, after: Step, elapsed: Duration, limits: Limits,
   claim -2e8 <= last.passing_offset() <= 2e8
   claim after.passing_offset().abs() <= last.passing_offset().abs() + 1e-5
 
-  term_moves(last.applied.kp, after.command.gains.kp, last.sample.error, after.sample.error)
+  proportional_moves(last, after.sample, after.command.gains, elapsed, fade)
   term_moves(last.applied.kd, after.command.gains.kd, last.sample.rate, after.sample.rate)
   earlier = last.passing else no_offset
-  scales_down(earlier, passing, held_share(last.sample.rate, after.sample.rate))
+  scales_down(earlier, passing, passing_share(last, after.sample, after.command.gains, limits))
   prove identical(last.passing_offset(), earlier.aim - earlier.sum)
   prove identical(after.passing_offset(), passing.aim - passing.sum)
 }
@@ -242,59 +244,54 @@ proof fn what_is_left_adds_up(
   prove -6e9 <= demand <= 6e9
 }
 
-// Each part of the largest move is in range, and none is below zero.
-proof fn largest_move_covers(
+// The leeway covers the growth and the derivative term's move, or any part of that.
+proof fn leeway_covers(
   last: Step,
   after: Step,
+  pulled: F64,
   elapsed: Duration,
   limits: Limits,
   fade: Duration?,
 ) {
   spec sample = after.sample
   spec gains = after.command.gains
-  spec most = largest_move(last, sample, gains, elapsed, limits, fade)
+  spec most = leeway(last, sample, gains, elapsed, limits, fade)
 
   require runs_on(last, after, elapsed, limits, fade)
+  require is_part_of(pulled, last.terms().d - after.terms().d)
 
-  claim after.growth(elapsed, limits).abs() + (after.terms().d - last.terms().d).abs() + 1e-4
-    <= most
+  claim most.covers(pulled, after.growth(elapsed, limits))
 
-  term_is_bounded(last.applied.kp, gains.kp, last.sample.error, sample.error)
-  term_is_bounded(last.applied.kd, gains.kd, last.sample.rate, sample.rate)
+  term_is_called_for(last.applied.kd, gains.kd, last.sample.rate, sample.rate)
   term_moves(last.applied.kd, gains.kd, last.sample.rate, sample.rate)
-  is_in_range(last, after, elapsed, limits, fade)
-  span = limits.high - limits.low
-  p = steepest(last.applied.kp, gains.kp) * (sample.error - last.sample.error).abs()
-  d = steepest(last.applied.kd, gains.kd) * (sample.rate - last.sample.rate).abs()
-  passed = last.passing_offset() * (1.0 - held_share(last.sample.rate, sample.rate))
-  faded = (last.lasting_offset() - limits.resting_output()) * (1.0 - unfaded(fade, elapsed))
-  prove 0.0 <= unfaded(fade, elapsed) <= 1.0
-  prove identical(
-    min((gains.ki * sample.error * elapsed.float_seconds()).abs(), span),
-    after.growth(elapsed, limits).abs(),
-  )
-  bounds_add_up(
-    p,
-    after.growth(elapsed, limits).abs(),
-    d,
-    passed.abs(),
-    faded.abs(),
-    after.terms().d - last.terms().d,
+  causes_are_in_range(last, after, elapsed, limits, fade)
+  causes_cover(
+    last.causes(after, elapsed, limits, fade),
+    pulled,
+    last.terms().d,
+    after.terms().d,
     term_move(last.applied.kd, gains.kd, last.sample.rate, sample.rate),
   )
 }
 
-proof fn bounds_add_up(p: F64, i: F64, d: F64, passed: F64, faded: F64, change: F64, move: F64) {
-  spec most = p + i + d + passed + faded + 2.0 * rounding
+// Whether it allows either of these moves, or both, with room for rounding.
+spec fn Leeway.covers(self, a: F64, b: F64) -> Bool {
+  -7e8 <= a <= 7e8
+    and @fall <= 1e10
+    and @rise <= 1e10
+    and max(-a, 0.0) + max(-b, 0.0) + rounding <= @fall
+    and max(a, 0.0) + max(b, 0.0) + rounding <= @rise
+}
 
-  require 0.0 <= p <= 2e9,
-    0.0 <= i <= 2e9,
-    0.0 <= d <= 2e9,
-    0.0 <= passed <= 2e9,
-    0.0 <= faded <= 2e9
-  require is_term(change), is_term(move), (change - move).abs() <= 3e-6, move.abs() <= d + 1e-5
+proof fn causes_cover(causes: Causes, pulled: F64, old_d: F64, d: F64, move: F64) {
+  require causes.are_in_range(), -2e8 <= old_d <= 2e8, -2e8 <= d <= 2e8, is_term(move)
+  require (d - old_d - move).abs() <= 3e-6, causes.d.spares(-move, -1e-5)
+  require is_part_of(pulled, old_d - d)
 
-  claim i + change.abs() + 1e-4 <= most
+  claim causes.total().covers(pulled, causes.i)
+
+  prove is_term(pulled)
+  prove causes.d.spares(pulled, -3e-5)
 }
 
 // The step has no jump with none of its growth, or with all of it.
@@ -306,7 +303,7 @@ proof fn aided_stays_near(
   fade: Duration?,
 ) {
   spec aided = after.before_accumulating(last).demand()
-  spec most = largest_move(last, after.sample, after.command.gains, elapsed, limits, fade)
+  spec most = leeway(last, after.sample, after.command.gains, elapsed, limits, fade)
 
   require runs_on(last, after, elapsed, limits, fade)
   require limits.apply(last.demand()) == last.command.aim
@@ -335,7 +332,7 @@ proof fn wanted_stays_near(
   limits: Limits,
   fade: Duration?,
 ) {
-  spec most = largest_move(last, after.sample, after.command.gains, elapsed, limits, fade)
+  spec most = leeway(last, after.sample, after.command.gains, elapsed, limits, fade)
 
   require runs_on(last, after, elapsed, limits, fade), limits.contain(last.command.aim)
   require follows_rate(last, after, wanted)
@@ -343,23 +340,22 @@ proof fn wanted_stays_near(
   claim stays_near(wanted, after.growth(elapsed, limits), last.command.aim, most, limits)
 
   is_in_range(last, after, elapsed, limits, fade)
-  largest_move_covers(last, after, elapsed, limits, fade)
-  limits_keep_near(
-    wanted,
-    after.growth(elapsed, limits),
-    last.command.aim,
-    after.terms().d - last.terms().d,
-    limits,
-  )
+  leeway_covers(last, after, wanted - last.command.aim, elapsed, limits, fade)
+  limits_keep_near(wanted, after.growth(elapsed, limits), last.command.aim, most, limits)
 }
 
-proof fn limits_keep_near(wanted: F64, growth: F64, aim: F64, change: F64, limits: Limits) {
-  require is_term(wanted), is_term(growth), is_term(change), are_ordinary_limits(limits)
-  require limits.contain(aim), (wanted - aim).abs() <= change.abs() + 1e-5
+proof fn limits_keep_near(wanted: F64, growth: F64, aim: F64, most: Leeway, limits: Limits) {
+  require is_term(wanted), is_term(growth), are_ordinary_limits(limits)
+  require limits.contain(aim), most.covers(wanted - aim, growth)
 
-  claim stays_near(wanted, growth, aim, growth.abs() + change.abs() + 1e-4, limits)
+  claim stays_near(wanted, growth, aim, most, limits)
 
-  prove is_term(aim)
+  prove is_ordinary_term(aim)
+  prove 0.0 <= most.fall and 0.0 <= most.rise
+  prove most.allows(wanted - aim) and most.allows(wanted + growth - aim)
+
+  is_near_between(limits.apply(wanted), aim, wanted, aim, most)
+  is_near_between(limits.apply(wanted + growth), aim, wanted + growth, aim, most)
 }
 
 proof fn rate_pulls(
@@ -396,11 +392,11 @@ proof fn limits_narrow_a_pull(
   require is_ordinary_term(aim), is_ordinary_term(limit), are_ordinary_limits(limits)
   require is_term(old_d), is_term(d), from == limit + -old_d, to == limit + -d
 
-  claim is_term(wanted) and (wanted - aim).abs() <= (d - old_d).abs() + 1e-5
+  claim is_term(wanted) and is_part_of(wanted - aim, old_d - d)
 
   prove is_ordinary_term(limits.apply(to)) and is_ordinary_term(limits.apply(from))
   prove -1e9 <= from <= 1e9 and -1e9 <= to <= 1e9
-  prove (limits.apply(to) - limits.apply(from)).abs() <= (to - from).abs()
+  prove is_between(limits.apply(to) - limits.apply(from), 0.0, to - from)
 }
 
 proof fn giving_way_is_smooth(

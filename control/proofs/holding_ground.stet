@@ -103,13 +103,13 @@ proof fn gives_way_in_full(
   demand_adds_up(unaided)
   offset_adds(after.passing else no_offset, unaided.demand())
   prove (moved.demand() - (unaided.demand() + after.passing_offset())).abs() <= 4e-6
-  prove held_share(last.sample.rate, after.sample.rate) == 1.0
+  prove passing_share(last, after.sample, after.command.gains, limits) == 1.0
   prove is_term(after.passing_offset())
   prove (after.passing_offset() - last.passing_offset()).abs() <= 2e-6 by {
     stays_whole(
       last.passing else no_offset,
       after.passing else no_offset,
-      held_share(last.sample.rate, after.sample.rate),
+      passing_share(last, after.sample, after.command.gains, limits),
     )
   }
 
@@ -122,7 +122,8 @@ proof fn gives_way_in_full(
   )
   prove identical(after.applied.kd, last.applied.kd)
   term_stands_still(last.applied.kd, last.sample.rate, after.sample.rate)
-  prove (wanted - last.command.aim).abs() <= 1e-5
+  prove last.terms().d - after.terms().d == 0.0
+  is_part_of_nothing(wanted - last.command.aim, last.terms().d - after.terms().d)
   unaided_moves_by_increments(last, after, elapsed, limits, reach, fade)
   ends_no_further_off(
     last.command.aim,
@@ -144,7 +145,13 @@ proof fn term_stands_still(gain: F64, before: F64, after: F64) {
     is_ordinary_factor(after),
     before == after
 
-  claim (gain * after - gain * before).abs() + 1e-5 == 1e-5
+  claim gain * before - gain * after == 0.0
+}
+
+proof fn is_part_of_nothing(part: F64, whole: F64) {
+  require is_part_of(part, whole), whole == 0.0
+
+  claim part.abs() <= 1e-5
 }
 
 proof fn stays_whole(before: Anchor, after: Anchor, share: F64) {

@@ -5,94 +5,6 @@
 
 part of law
 
-proof fn ratio_undoes(large: F64, small: F64) {
-  require is_ordinary_factor(large), is_ordinary_factor(small), large != small
-  require (large < 0.0) == (small < 0.0), small.abs() <= large.abs()
-
-  claim 0.0 <= small.abs() / large.abs() <= 1.0
-  claim (small.abs() / large.abs() * large - small).abs() <= 1e-11
-}
-
-proof fn eases_up(applied: F64, gain: F64, before: F64, after: F64, ratio: F64) {
-  require is_ordinary_factor(applied), is_ordinary_factor(gain), 0.0 <= ratio <= 1.0
-  require is_ordinary_factor(before),
-    is_ordinary_factor(after),
-    (ratio * after - before).abs() <= 1e-11
-
-  claim (
-    (gain + (applied - gain) * ratio) * after - (gain * after + (applied - gain) * before * 1.0)
-  ).abs() <= 1e-6
-}
-
-proof fn eases_down(applied: F64, gain: F64, before: F64, after: F64, ratio: F64) {
-  require is_ordinary_factor(applied), is_ordinary_factor(gain), 0.0 <= ratio <= 1.0
-  require is_ordinary_factor(before),
-    is_ordinary_factor(after),
-    (ratio * before - after).abs() <= 1e-11
-
-  claim (
-    (gain + (applied - gain) * ratio) * after
-      - (gain * after + (applied - gain) * before * (ratio * ratio))
-  ).abs() <= 1e-6
-}
-
-// Easing a gain holds back `held_share` of what it held back before.
-proof fn eases(applied: F64, gain: F64, before: Finite, after: Finite) {
-  require is_ordinary_factor(applied), is_ordinary_factor(gain)
-  require is_ordinary_factor(before), is_ordinary_factor(after)
-
-  spec eased = ease(applied, gain, before, after)
-
-  claim -2e4 <= eased <= 2e4
-  claim (
-    eased * after - (gain * after + (applied - gain) * before * held_share(before, after))
-  ).abs() <= 1e-6
-
-  if before != after and (before < 0.0) == (after < 0.0) {
-    if after.abs() > before.abs() {
-      ratio_undoes(after, before)
-      prove eased == gain + (applied - gain) * (before.abs() / after.abs())
-      prove held_share(before, after) == 1.0
-      eases_up(applied, gain, before, after, before.abs() / after.abs())
-    } else {
-      ratio_undoes(before, after)
-      prove eased == gain + (applied - gain) * (after.abs() / before.abs())
-      prove held_share(before, after) == (after.abs() / before.abs()) * (after.abs() / before.abs())
-      eases_down(applied, gain, before, after, after.abs() / before.abs())
-    }
-  }
-}
-
-// A term's new value is its old one plus `term_move`.
-proof fn term_moves(applied: F64, gain: F64, before: Finite, after: Finite) {
-  require is_ordinary_factor(applied), is_ordinary_factor(gain)
-  require is_ordinary_factor(before), is_ordinary_factor(after)
-
-  spec term = ease(applied, gain, before, after) * after
-
-  claim is_term(ease(applied, gain, before, after))
-  claim -3e8 <= term <= 3e8 and -1e8 <= applied * before <= 1e8
-  claim -5e8 <= term_move(applied, gain, before, after) <= 5e8
-  claim (term - applied * before - term_move(applied, gain, before, after)).abs() <= 3e-6
-
-  eases(applied, gain, before, after)
-  lets_go(applied, gain, before, after, held_share(before, after))
-}
-
-proof fn lets_go(applied: F64, gain: F64, before: F64, after: F64, share: F64) {
-  require is_ordinary_factor(applied), is_ordinary_factor(gain), 0.0 <= share <= 1.0
-  require is_ordinary_factor(before), is_ordinary_factor(after)
-
-  spec held = (applied - gain) * before
-
-  claim (
-    gain * after
-      + held * share
-      - applied * before
-      - (gain * (after - before) - held * (1.0 - share))
-  ).abs() <= 1e-6
-}
-
 // The range of anything that one step makes from ordinary numbers.
 spec fn is_term(number: F64) -> Bool { -6e8 <= number <= 6e8 }
 
@@ -154,14 +66,14 @@ spec fn responds(
   opaque
 
   (sample, gains) = (after.sample, after.command.gains)
-  identical(after.applied.kp, ease(last.applied.kp, gains.kp, last.sample.error, sample.error))
+  identical(after.applied.kp, next_kp(last, sample, gains, elapsed, fade))
     and identical(after.applied.kd, ease(last.applied.kd, gains.kd, last.sample.rate, sample.rate))
     and is_scaled(last.anchor, after.anchor, limits.resting_output(), unfaded(fade, elapsed))
     and is_scaled(
       last.passing else no_offset,
       after.passing else no_offset,
       0.0,
-      held_share(last.sample.rate, sample.rate),
+      passing_share(last, sample, gains, limits),
     )
 }
 
@@ -214,18 +126,18 @@ proof fn advances_by_increments(
   }
 
   claim offsets_only_shrink(last, after, limits) by {
-    holds_back_less(last.applied.kp, gains.kp, last.sample.error, sample.error)
-    holds_back_less(last.applied.kd, gains.kd, last.sample.rate, sample.rate)
+    proportional_holds_back_less(last, sample, gains, elapsed, fade)
+    derivative_holds_back_less(last.applied.kd, gains.kd, last.sample.rate, sample.rate)
     scaling_shrinks(last.anchor, after.anchor, rest, unfaded(fade, elapsed))
     scaling_shrinks(
       last.passing else no_offset,
       after.passing else no_offset,
       0.0,
-      held_share(last.sample.rate, sample.rate),
+      passing_share(last, sample, gains, limits),
     )
   }
 
-  term_moves(last.applied.kp, gains.kp, last.sample.error, sample.error)
+  proportional_moves(last, sample, gains, elapsed, fade)
   term_moves(last.applied.kd, gains.kd, last.sample.rate, sample.rate)
   demand_adds_up(last)
   demand_adds_up(after.before_accumulating(last))
@@ -284,19 +196,20 @@ proof fn demand_moves_by_increments(
   claim -6e9 <= before <= 6e9 and are_close(before + i, expected)
 
   rest = limits.resting_output()
-  term_moves(last.applied.kp, gains.kp, last.sample.error, sample.error)
+  proportional_moves(last, sample, gains, elapsed, fade)
   term_moves(last.applied.kd, gains.kd, last.sample.rate, sample.rate)
   demand_adds_up(last)
   demand_adds_up(after.before_accumulating(last))
   p = term_move(last.applied.kp, gains.kp, last.sample.error, sample.error)
+    - faded_term(last, sample, gains, elapsed, fade)
   d = term_move(last.applied.kd, gains.kd, last.sample.rate, sample.rate)
-  passed = last.passing_offset() * (1.0 - held_share(last.sample.rate, sample.rate))
+  passed = last.passing_offset() * (1.0 - passing_share(last, sample, gains, limits))
   faded = (last.lasting_offset() - rest) * (1.0 - unfaded(fade, elapsed))
   share_goes(
     last.passing_offset(),
     after.passing_offset(),
     0.0,
-    held_share(last.sample.rate, sample.rate),
+    passing_share(last, sample, gains, limits),
   )
   share_goes(last.lasting_offset(), after.lasting_offset(), rest, unfaded(fade, elapsed))
   moves = Terms { p, d, i, lasting: faded, passing: passed }
@@ -398,7 +311,7 @@ proof fn moves_add_up(
   new_demand: F64,
 ) {
   require old_terms.add_up_to(old_demand), new_terms.add_up_to(new_demand), moves.are_in_range()
-  require (new_terms.p - old_terms.p - moves.p).abs() <= 3e-6
+  require (new_terms.p - old_terms.p - moves.p).abs() <= 1e-5
   require (new_terms.d - old_terms.d - moves.d).abs() <= 3e-6
   require (old_terms.lasting - new_terms.lasting - moves.lasting).abs() <= 3e-6
   require (old_terms.passing - new_terms.passing - moves.passing).abs() <= 3e-6
@@ -428,6 +341,12 @@ spec fn is_scaled(before: Anchor, after: Anchor, rest: F64, share: F64) -> Bool 
     and (after.aim - after.sum - rest - (before.aim - before.sum - rest) * share).abs() <= 1e-6
 }
 
+proof fn is_unscaled(anchor: Anchor, rest: F64) {
+  require anchor.is_ordinary(), is_ordinary_term(rest)
+
+  claim is_scaled(anchor, anchor, rest, 1.0)
+}
+
 // A reach only stops the aim short of where all of the growth would take it.
 proof fn advances_with_no_jump(
   last: Step,
@@ -446,7 +365,7 @@ proof fn advances_with_no_jump(
   claim has_no_jump(last, after, elapsed, limits, fade)
 
   aided_stays_near(last, after, elapsed, limits, fade)
-  most = largest_move(last, after.sample, after.command.gains, elapsed, limits, fade)
+  most = leeway(last, after.sample, after.command.gains, elapsed, limits, fade)
   is_near_between(
     after.command.aim,
     limits.apply(before),
@@ -456,7 +375,7 @@ proof fn advances_with_no_jump(
   )
 }
 
-// Each increment is within its share of the bound, and so their sum is within the whole.
+// Each increment is within its share of the leeway, and so their sum is within the whole.
 proof fn increments_are_no_jump(
   last: Step,
   after: Step,
@@ -467,119 +386,149 @@ proof fn increments_are_no_jump(
 ) {
   spec sample = after.sample
   spec gains = after.command.gains
-  spec growth = gains.ki * sample.error * elapsed.float_seconds()
   spec demand = after.before_accumulating(last).demand() + i
 
   require runs_on(last, after, elapsed, limits, fade)
   require limits.apply(last.demand()) == last.command.aim
-  require is_term(i), i.abs() <= after.growth(elapsed, limits).abs()
+  require is_term(i), is_between(i, 0.0, after.growth(elapsed, limits))
 
-  claim (limits.apply(demand) - last.command.aim).abs()
-    <= largest_move(last, sample, gains, elapsed, limits, fade)
+  claim leeway(last, sample, gains, elapsed, limits, fade)
+    .allows(limits.apply(demand) - last.command.aim)
 
   demand_moves_by_increments(last, after, i, elapsed, limits, fade)
   expected = incremental_demand(last, sample, gains, i, elapsed, limits, fade)
   limits_narrow(limits.apply(demand), demand, expected, limits)
-  span = limits.high - limits.low
-  rest = limits.resting_output()
-  prove growth.is_finite()
-  prove 0.0 <= unfaded(fade, elapsed) <= 1.0
-  moves = Terms {
-    p: term_move(last.applied.kp, gains.kp, last.sample.error, sample.error),
-    d: term_move(last.applied.kd, gains.kd, last.sample.rate, sample.rate),
-    i,
-    lasting: (last.lasting_offset() - rest) * (1.0 - unfaded(fade, elapsed)),
-    passing: last.passing_offset() * (1.0 - held_share(last.sample.rate, sample.rate)),
-  }
-
-  p = steepest(last.applied.kp, gains.kp) * (sample.error - last.sample.error).abs()
-  d = steepest(last.applied.kd, gains.kd) * (sample.rate - last.sample.rate).abs()
-  term_is_bounded(last.applied.kp, gains.kp, last.sample.error, sample.error)
-  term_is_bounded(last.applied.kd, gains.kd, last.sample.rate, sample.rate)
+  causes = last.causes(after, elapsed, limits, fade)
+  causes_are_in_range(last, after, elapsed, limits, fade)
+  p = term_move(last.applied.kp, gains.kp, last.sample.error, sample.error)
+  d = term_move(last.applied.kd, gains.kd, last.sample.rate, sample.rate)
+  term_is_called_for(last.applied.kp, gains.kp, last.sample.error, sample.error)
+  term_is_called_for(last.applied.kd, gains.kd, last.sample.rate, sample.rate)
   demand_adds_up(last)
-  prove moves.are_in_range()
-  prove min(growth.abs(), span) == after.growth(elapsed, limits).abs()
-  moves_are_bounded(
+  move = p - causes.held + i - d - causes.passed - causes.faded
+  causes_add_up(causes, p, i, d)
+  limits_keep_leeway(
     last.command.aim,
     limits.apply(demand),
     last.demand(),
-    moves,
-    p,
-    min(growth.abs(), span),
-    d,
+    move,
+    causes.total(),
     limits,
   )
 }
 
-proof fn moves_are_bounded(
+// The parts of a step's `leeway`.
+data Causes { p: Leeway, i: F64, d: Leeway, passed: F64, faded: F64, held: F64 }
+
+spec fn Step.causes(
+  self,
+  after: Step,
+  elapsed: Duration,
+  limits: Limits,
+  fade: Duration?,
+) -> Causes {
+  (sample, gains) = (after.sample, after.command.gains)
+  Causes {
+    p: called_for(@applied.kp, gains.kp, sample.error - @sample.error),
+    i: after.growth(elapsed, limits),
+    d: called_for(@applied.kd, gains.kd, -(sample.rate - @sample.rate)),
+    passed: @passing_offset() * (1.0 - passing_share(self, sample, gains, limits)),
+    faded: (@lasting_offset() - limits.resting_output()) * (1.0 - unfaded(fade, elapsed)),
+    held: faded_term(self, sample, gains, elapsed, fade),
+  }
+}
+
+spec fn Causes.total(self) -> Leeway {
+  @p
+    .plus(Leeway.of(@i))
+    .plus(@d)
+    .plus(Leeway.of(-@passed))
+    .plus(Leeway.of(-@faded))
+    .plus(Leeway.of(-@held))
+    .plus(Leeway { fall: 2.0 * rounding, rise: 2.0 * rounding })
+}
+
+spec fn Causes.are_in_range(self) -> Bool {
+  @p.is_in_range()
+    and @d.is_in_range()
+    and is_term(@i)
+    and is_term(@passed)
+    and is_term(@faded)
+    and is_term(@held)
+}
+
+spec fn Leeway.is_in_range(self) -> Bool { 0.0 <= @fall <= 1e9 and 0.0 <= @rise <= 1e9 }
+
+// Whether it allows this move with `spare` left over, which may be below zero.
+spec fn Leeway.spares(self, move: F64, spare: F64) -> Bool {
+  spare - @fall <= move <= @rise - spare
+}
+
+proof fn causes_are_in_range(
+  last: Step,
+  after: Step,
+  elapsed: Duration,
+  limits: Limits,
+  fade: Duration?,
+) {
+  spec sample = after.sample
+  spec gains = after.command.gains
+  spec causes = last.causes(after, elapsed, limits, fade)
+
+  require runs_on(last, after, elapsed, limits, fade)
+
+  claim causes.are_in_range()
+  claim identical(causes.total(), leeway(last, sample, gains, elapsed, limits, fade))
+
+  is_in_range(last, after, elapsed, limits, fade)
+  term_is_called_for(last.applied.kp, gains.kp, last.sample.error, sample.error)
+  term_is_called_for(last.applied.kd, gains.kd, last.sample.rate, sample.rate)
+  proportional_moves(last, sample, gains, elapsed, fade)
+  prove 0.0 <= unfaded(fade, elapsed) <= 1.0
+  share_is_in_range(last.passing_offset(), passing_share(last, sample, gains, limits))
+  share_is_in_range(last.lasting_offset() - limits.resting_output(), unfaded(fade, elapsed))
+}
+
+proof fn share_is_in_range(offset: F64, share: F64) {
+  require is_term(offset), 0.0 <= share <= 1.0
+
+  claim is_term(offset * (1.0 - share))
+}
+
+proof fn causes_add_up(causes: Causes, p: F64, i: F64, d: F64) {
+  spec move = p - causes.held + i - d - causes.passed - causes.faded
+
+  require causes.are_in_range(), is_term(p), is_term(d), is_between(i, 0.0, causes.i)
+  require causes.p.spares(p, -1e-5), causes.d.spares(-d, -1e-5)
+
+  claim -7e9 <= move <= 7e9 and causes.total().spares(move, 1.3e-4)
+  claim 1.3e-4 <= causes.total().fall <= 1e10 and 1.3e-4 <= causes.total().rise <= 1e10
+
+  prove is_term(i)
+}
+
+// The limits only take a move toward none.
+proof fn limits_keep_leeway(
   before: F64,
   after: F64,
   demand: F64,
-  moves: Terms,
-  p: F64,
-  i: F64,
-  d: F64,
+  move: F64,
+  most: Leeway,
   limits: Limits,
 ) {
-  spec move = moves.p + moves.i - moves.d - moves.passing - moves.lasting
-
-  require moves.are_in_range(), -6e9 <= demand <= 6e9, is_term(limits.low), is_term(limits.high)
+  require -7e9 <= move <= 7e9, -6e9 <= demand <= 6e9, is_term(limits.low), is_term(limits.high)
   require before == limits.apply(demand), after.is_near(limits.apply(demand + move), rounding)
-  require 0.0 <= p <= 2e9, 0.0 <= d <= 2e9, moves.i.abs() <= i <= 2e9
-  require moves.p.abs() <= p + 1e-5, moves.d.abs() <= d + 1e-5
+  require 1.3e-4 <= most.fall <= 1e10, 1.3e-4 <= most.rise <= 1e10, most.spares(move, 1.3e-4)
 
-  claim (after - before).abs()
-    <= p + i + d + moves.passing.abs() + moves.lasting.abs() + 2.0 * rounding
+  claim most.allows(after - before)
 
   prove -1e9 <= after <= 1e9
-  prove -7e9 <= move <= 7e9
-  prove move.abs() <= p + i + d + moves.passing.abs() + moves.lasting.abs() + 5e-5
-  prove (limits.apply(demand + move) - before).abs() <= move.abs() + 1e-5
+  prove is_part_of(limits.apply(demand + move) - before, move)
 }
 
-proof fn term_is_bounded(applied: F64, gain: F64, before: F64, after: F64) {
-  require is_ordinary_factor(applied), is_ordinary_factor(gain)
-  require is_ordinary_factor(before), is_ordinary_factor(after)
-
-  spec most = steepest(applied, gain) * (after - before).abs()
-
-  claim is_term(term_move(applied, gain, before, after)) and 0.0 <= most <= 2e9
-  claim term_move(applied, gain, before, after).abs() <= most + 1e-5
-
-  share = 1.0 - held_share(before, after)
-  little_is_let_go(before, after)
-  prove ((applied - gain) * before * share - (applied - gain) * (before * share)).abs() <= 1e-6
-  products_are_bounded(gain, applied - gain, after - before, before * share)
-}
-
-// This is where the 2 in `steepest` comes from: 1 - k² is at most 2 × (1 - k).
-proof fn little_is_let_go(before: F64, after: F64) {
-  require is_ordinary_factor(before), is_ordinary_factor(after)
-
-  claim (before * (1.0 - held_share(before, after))).abs() <= 2.0 * (after - before).abs() + 1e-10
-}
-
-proof fn products_are_bounded(gain: F64, held: F64, change: F64, let_go: F64) {
-  require gain.abs() <= 1e4, held.abs() <= 2e4, change.abs() <= 2e4, let_go.abs() <= 1e4
-  require let_go.abs() <= 2.0 * change.abs() + 1e-10
-
-  claim (gain * change - held * let_go).abs()
-    <= (gain.abs() + 2.0 * held.abs()) * change.abs() + 4e-6
-}
-
-proof fn holds_back_less(applied: F64, gain: F64, before: Finite, after: Finite) {
-  require is_ordinary_factor(applied), is_ordinary_factor(gain)
-  require is_ordinary_factor(before), is_ordinary_factor(after)
-
-  spec held = (ease(applied, gain, before, after) - gain) * after
-
-  claim is_no_larger(held, (applied - gain) * before)
-
-  eases(applied, gain, before, after)
-  eased = ease(applied, gain, before, after)
-  distributes(eased, gain, after)
-  prove is_term((applied - gain) * before * held_share(before, after))
-  share_is_smaller((applied - gain) * before, held, held_share(before, after))
+// Whether `part` is between zero and `whole`, to within rounding.
+spec fn is_part_of(part: F64, whole: F64) -> Bool {
+  min(whole, 0.0) - 1e-5 <= part <= max(whole, 0.0) + 1e-5
 }
 
 proof fn scaling_shrinks(before: Anchor, after: Anchor, rest: F64, share: F64) {
@@ -590,20 +539,6 @@ proof fn scaling_shrinks(before: Anchor, after: Anchor, rest: F64, share: F64) {
 
   claim is_no_larger(to - rest, from - rest)
   claim if rest == 0.0 { is_no_larger(to, from) }
-}
-
-proof fn share_is_smaller(before: F64, after: F64, share: F64) {
-  require is_term(before), -3e9 <= after <= 3e9, 0.0 <= share <= 1.0
-  require (after - before * share).abs() <= 1e-5
-
-  claim is_no_larger(after, before)
-}
-
-proof fn distributes(a: F64, b: F64, signal: F64) {
-  require -2e4 <= a <= 2e4, is_ordinary_factor(b), is_ordinary_factor(signal)
-
-  claim is_term(a * signal) and is_term(b * signal) and is_term((a - b) * signal)
-  claim ((a - b) * signal - (a * signal - b * signal)).abs() <= 1e-6
 }
 
 // How `step` works out a command's parts.

@@ -1,0 +1,452 @@
+// Lemmas for how one term moves while its gain eases in, to within rounding.
+
+part of law
+
+// The range of a gain that's worked out from ordinary ones.
+spec fn is_eased_gain(gain: F64) -> Bool { -1.1e4 <= gain <= 1.1e4 }
+
+proof fn ratio_undoes(large: F64, small: F64) {
+  require -3e4 <= large <= 3e4, -3e4 <= small <= 3e4, large != small
+  require (large < 0.0) == (small < 0.0), small.abs() <= large.abs()
+
+  claim 0.0 <= small.abs() / large.abs() <= 1.0
+  claim (small.abs() / large.abs() * large - small).abs() <= 2e-11
+}
+
+spec fn is_about_between(number: F64, a: F64, b: F64, slack: F64) -> Bool {
+  min(a, b) - slack <= number <= max(a, b) + slack
+}
+
+proof fn blends(from: F64, to: F64, share: F64) {
+  require is_eased_gain(from), is_eased_gain(to), 0.0 <= share <= 1.0
+
+  claim is_about_between(from + (to - from) * share, from, to, 2e-11)
+}
+
+proof fn tempers(applied: F64, gain: F64, ratio: F64) {
+  spec goal = tempered(applied, gain, ratio)
+
+  require is_ordinary_factor(applied), is_ordinary_factor(gain), 0.0 <= ratio <= 1.0
+
+  claim is_about_between(goal, applied, gain, 2e-11)
+  claim ((applied - goal) * ratio - bend(applied, gain, ratio)).abs() <= 5e-11
+
+  pull = ((applied - gain) * ratio).abs()
+  if pull > applied.abs() {
+    ratio_undoes(pull, applied.abs())
+    share = applied.abs() / pull
+    prove goal == applied + (gain - applied) * share
+    blends(applied, gain, share)
+    bends_in_full(applied, gain, ratio, share)
+  }
+}
+
+proof fn bends_in_full(applied: F64, gain: F64, ratio: F64, share: F64) {
+  spec pull = ((applied - gain) * ratio).abs()
+  spec goal = applied + (gain - applied) * share
+
+  require is_ordinary_factor(applied), is_ordinary_factor(gain)
+  require 0.0 <= ratio <= 1.0, 0.0 <= share <= 1.0
+  require pull > applied.abs(), (share * pull - applied.abs()).abs() <= 2e-11
+
+  claim ((applied - goal) * ratio - bend(applied, gain, ratio)).abs() <= 5e-11
+}
+
+proof fn eases_up(applied: F64, gain: F64, before: F64, after: F64, ratio: F64) {
+  spec eased = gain + (applied - gain) * ratio
+
+  require is_ordinary_factor(applied), is_ordinary_factor(gain), 0.0 <= ratio <= 1.0
+  require is_ordinary_factor(before), is_ordinary_factor(after)
+  require (ratio * after - before).abs() <= 2e-11
+
+  claim (eased * after - applied * before - gain * (after - before)).abs() <= 3e-6
+  claim ((eased - gain) * after - (applied - gain) * before).abs() <= 3e-6
+}
+
+proof fn eases_down(applied: F64, goal: F64, before: F64, after: F64, ratio: F64, bent: F64) {
+  spec eased = goal + (applied - goal) * ratio
+
+  require is_ordinary_factor(applied), is_eased_gain(goal), 0.0 <= ratio <= 1.0
+  require is_ordinary_factor(before), is_ordinary_factor(after), is_ordinary_factor(bent)
+  require (ratio * before - after).abs() <= 2e-11, ((applied - goal) * ratio - bent).abs() <= 5e-11
+
+  claim (eased * after - applied * before - (applied + bent) * (after - before)).abs() <= 3e-6
+
+  (moved, about_bent) = (eased * after - applied * before, (applied - goal) * ratio)
+  prove (moved - (applied + about_bent) * (after - before)).abs() <= 1.5e-6
+  slopes_are_close(moved, applied, about_bent, bent, after - before)
+}
+
+proof fn slopes_are_close(moved: F64, applied: F64, about_bent: F64, bent: F64, change: F64) {
+  require is_ordinary_factor(applied), is_ordinary_factor(bent), -2e4 <= change <= 2e4
+  require -3e4 <= about_bent <= 3e4, (about_bent - bent).abs() <= 5e-11
+  require is_term(moved), (moved - (applied + about_bent) * change).abs() <= 1.5e-6
+
+  claim (moved - (applied + bent) * change).abs() <= 3e-6
+}
+
+// A term's new value is its old one plus `term_move`.
+proof fn term_moves(applied: F64, gain: F64, before: Finite, after: Finite) {
+  spec eased = ease(applied, gain, before, after)
+  spec move = term_move(applied, gain, before, after)
+
+  require is_ordinary_factor(applied), is_ordinary_factor(gain)
+  require is_ordinary_factor(before), is_ordinary_factor(after)
+
+  claim is_eased_gain(eased)
+    and -1.2e8 <= eased * after <= 1.2e8
+    and -1e8 <= applied * before <= 1e8
+  claim -4e8 <= move <= 4e8
+  claim (eased * after - applied * before - move).abs() <= 3e-6
+
+  eases_between(applied, gain, before, after)
+  prove is_eased_gain(eased)
+  if before == after {
+    prove move == 0.0 and eased * after == applied * before
+  } else if (before < 0.0) != (after < 0.0) {
+    prove eased == gain and move == gain * after - applied * before
+  } else if after.abs() > before.abs() {
+    ratio_undoes(after, before)
+    prove eased == gain + (applied - gain) * (before.abs() / after.abs())
+    prove move == gain * (after - before)
+    eases_up(applied, gain, before, after, before.abs() / after.abs())
+  } else {
+    ratio = after.abs() / before.abs()
+    ratio_undoes(before, after)
+    tempers(applied, gain, ratio)
+    goal = tempered(applied, gain, ratio)
+    prove eased == goal + (applied - goal) * ratio
+    prove move == (applied + bend(applied, gain, ratio)) * (after - before)
+    eases_down(applied, goal, before, after, ratio, bend(applied, gain, ratio))
+  }
+}
+
+proof fn eases_between(applied: F64, gain: F64, before: Finite, after: Finite) {
+  spec eased = ease(applied, gain, before, after)
+
+  require is_ordinary_factor(applied), is_ordinary_factor(gain)
+  require is_ordinary_factor(before), is_ordinary_factor(after)
+
+  claim is_eased_gain(eased) and is_about_between(eased, applied, gain, 1e-10)
+
+  if before != after and (before < 0.0) == (after < 0.0) {
+    if after.abs() > before.abs() {
+      ratio_undoes(after, before)
+      prove eased == gain + (applied - gain) * (before.abs() / after.abs())
+      blends(gain, applied, before.abs() / after.abs())
+    } else {
+      ratio = after.abs() / before.abs()
+      ratio_undoes(before, after)
+      tempers(applied, gain, ratio)
+      goal = tempered(applied, gain, ratio)
+      prove eased == goal + (applied - goal) * ratio
+      prove is_eased_gain(goal)
+      blends(goal, applied, ratio)
+      stays_between(eased, goal, applied, gain)
+    }
+  }
+}
+
+proof fn stays_between(eased: F64, goal: F64, applied: F64, gain: F64) {
+  require is_eased_gain(goal), is_ordinary_factor(applied), is_ordinary_factor(gain)
+  require is_about_between(goal, applied, gain, 2e-11),
+    is_about_between(eased, goal, applied, 2e-11)
+
+  claim is_eased_gain(eased) and is_about_between(eased, applied, gain, 1e-10)
+}
+
+proof fn is_nearer(eased: F64, applied: F64, gain: F64) {
+  require is_eased_gain(applied), is_ordinary_factor(gain), -1.2e4 <= eased <= 1.2e4
+  require is_about_between(eased, applied, gain, 1e-10)
+
+  claim (eased - gain).abs() <= (applied - gain).abs() + 2e-10
+}
+
+proof fn holds_back_less(applied: F64, gain: F64, before: Finite, after: Finite) {
+  spec eased = ease(applied, gain, before, after)
+  spec (was_held, held) = ((applied - gain) * before, (eased - gain) * after)
+
+  require is_ordinary_factor(applied), is_ordinary_factor(gain)
+  require is_ordinary_factor(before), is_ordinary_factor(after)
+
+  claim is_term(held) and is_term(was_held) and held.abs() <= was_held.abs() + 1e-5
+
+  eases_between(applied, gain, before, after)
+  prove is_term(held) and is_term(was_held)
+  if (before < 0.0) != (after < 0.0) {
+    prove eased == gain
+  } else if after.abs() > before.abs() {
+    ratio_undoes(after, before)
+    prove eased == gain + (applied - gain) * (before.abs() / after.abs())
+    eases_up(applied, gain, before, after, before.abs() / after.abs())
+    is_about_as_large(held, was_held)
+  } else {
+    is_nearer(eased, applied, gain)
+    product_is_smaller(applied - gain, before, eased - gain, after)
+  }
+}
+
+proof fn shrinks_twice(first: F64, second: F64, third: F64) {
+  require is_term(first), is_term(second), is_term(third)
+  require second.abs() <= first.abs() + 1e-5, third.abs() <= second.abs() + 1e-5
+
+  claim is_no_larger(second, first) and is_no_larger(third, first)
+}
+
+proof fn is_about_as_large(a: F64, b: F64) {
+  require is_term(a), is_term(b), (a - b).abs() <= 3e-6
+
+  claim a.abs() <= b.abs() + 1e-5
+}
+
+proof fn product_is_smaller(gain: F64, signal: F64, less_gain: F64, less_signal: F64) {
+  require gain.abs() <= 3e4, less_gain.abs() <= 3e4, less_gain.abs() <= gain.abs() + 2e-10
+  require signal.abs() <= 1e4, less_signal.abs() <= 1e4, less_signal.abs() <= signal.abs()
+
+  claim (less_gain * less_signal).abs() <= (gain * signal).abs() + 1e-5
+
+  prove (less_gain * less_signal).abs() <= gain.abs() * signal.abs() + 5e-6
+  prove gain.abs() * signal.abs() <= (gain * signal).abs() + 1e-6 by {
+    cases gain < 0.0
+    cases signal < 0.0
+  }
+}
+
+// A term only moves as the change in its signal calls for.
+proof fn term_is_called_for(applied: F64, gain: F64, before: F64, after: F64) {
+  spec move = term_move(applied, gain, before, after)
+  spec change = after - before
+
+  require is_ordinary_factor(applied), is_ordinary_factor(gain)
+  require is_ordinary_factor(before), is_ordinary_factor(after)
+
+  claim is_term(move) and called_for(applied, gain, change).holds(move)
+  claim called_for(applied, gain, -change).holds(-move)
+
+  steepest = applied + bend(applied, gain, 1.0)
+  term_is_between(applied, gain, before, after)
+  negates_signal(gain, change)
+  negates_signal(steepest, change)
+  is_between_mirrored(move, gain * change, steepest * change, gain * -change, steepest * -change)
+  is_called_for(applied, gain, change, move)
+  is_called_for(applied, gain, -change, -move)
+}
+
+spec fn Leeway.holds(self, move: F64) -> Bool { @is_in_range() and @spares(move, -1e-5) }
+
+spec fn is_term_between(move: F64, a: F64, b: F64, slack: F64) -> Bool {
+  is_term(move) and is_term(a) and is_term(b) and is_about_between(move, a, b, slack)
+}
+
+proof fn is_between_mirrored(move: F64, a: F64, b: F64, minus_a: F64, minus_b: F64) {
+  require is_term_between(move, a, b, 5e-6), minus_a == -a, minus_b == -b
+
+  claim is_term_between(move, a, b, 7e-6) and is_term_between(-move, minus_a, minus_b, 7e-6)
+}
+
+proof fn is_called_for(applied: F64, gain: F64, change: F64, move: F64) {
+  require is_term_between(move, gain * change, (applied + bend(applied, gain, 1.0)) * change, 7e-6)
+
+  claim called_for(applied, gain, change).holds(move)
+}
+
+proof fn term_is_between(applied: F64, gain: F64, before: F64, after: F64) {
+  spec move = term_move(applied, gain, before, after)
+  spec change = after - before
+  spec steepest = applied + bend(applied, gain, 1.0)
+
+  require is_ordinary_factor(applied), is_ordinary_factor(gain)
+  require is_ordinary_factor(before), is_ordinary_factor(after)
+
+  claim -2e4 <= steepest <= 2e4 and is_term_between(move, gain * change, steepest * change, 5e-6)
+
+  prove -2e4 <= steepest <= 2e4 and is_about_between(applied, gain, steepest, 1e-10)
+  prove is_term(gain * change) and is_term(steepest * change)
+  if (before < 0.0) != (after < 0.0) {
+    crosses(applied, gain, before, after)
+    slope_is_between(applied, gain, steepest, change)
+    is_within_both(move, applied * change, gain * change, steepest * change)
+  } else if after.abs() < before.abs() {
+    ratio = after.abs() / before.abs()
+    ratio_undoes(before, after)
+    bends_less(applied, gain, ratio)
+    slope_is_between(applied + bend(applied, gain, ratio), gain, steepest, change)
+    is_within_both(move, move, gain * change, steepest * change)
+  } else {
+    is_within_both(move, move, gain * change, steepest * change)
+  }
+}
+
+proof fn is_within_both(move: F64, earlier: F64, new: F64, steepest: F64) {
+  require is_term(move), is_term(earlier), is_term(new), is_term(steepest)
+  require is_about_between(move, earlier, new, 1e-6)
+  require is_about_between(earlier, new, steepest, 3e-6)
+
+  claim is_term_between(move, new, steepest, 5e-6)
+}
+
+proof fn negates_signal(gain: F64, signal: F64) {
+  require is_term(gain), is_term(signal)
+
+  claim gain * -signal == -(gain * signal)
+}
+
+proof fn crosses(applied: F64, gain: F64, before: F64, after: F64) {
+  spec (a, b) = (applied * (after - before), gain * (after - before))
+
+  require is_ordinary_factor(applied), is_ordinary_factor(gain)
+  require is_ordinary_factor(before), is_ordinary_factor(after), (before < 0.0) != (after < 0.0)
+
+  claim is_about_between(gain * after - applied * before, a, b, 1e-6)
+}
+
+proof fn bends_less(applied: F64, gain: F64, ratio: F64) {
+  spec slope = applied + bend(applied, gain, ratio)
+
+  require is_ordinary_factor(applied), is_ordinary_factor(gain), 0.0 <= ratio <= 1.0
+
+  claim -2e4 <= slope <= 2e4
+    and is_about_between(slope, gain, applied + bend(applied, gain, 1.0), 1e-10)
+
+  prove min(applied - gain, 0.0) - 1e-11
+    <= (applied - gain) * ratio
+    <= max(applied - gain, 0.0) + 1e-11
+}
+
+proof fn slope_is_between(slope: F64, a: F64, b: F64, change: F64) {
+  require -2e4 <= slope <= 2e4, -2e4 <= a <= 2e4, -2e4 <= b <= 2e4, -2e4 <= change <= 2e4
+  require is_about_between(slope, a, b, 1e-10)
+
+  claim is_about_between(slope * change, a * change, b * change, 3e-6)
+}
+
+// How `advanced` makes the kp that's in effect.
+spec fn next_kp(
+  last: Step,
+  sample: Sample,
+  gains: Gains,
+  elapsed: Duration,
+  fade: Duration?,
+) -> F64 {
+  eased = ease(last.applied.kp, gains.kp, last.sample.error, sample.error)
+  if fade is none { eased } else { gains.kp + (eased - gains.kp) * unfaded(fade, elapsed) }
+}
+
+spec fn is_ordinary_proportional(
+  last: Step,
+  sample: Sample,
+  gains: Gains,
+  elapsed: Duration,
+  fade: Duration?,
+) -> Bool {
+  is_ordinary_factor(last.applied.kp)
+    and is_ordinary_factor(gains.kp)
+    and is_ordinary_factor(last.sample.error)
+    and is_ordinary_factor(sample.error)
+    and 0.0 <= unfaded(fade, elapsed) <= 1.0
+}
+
+// The proportional term moves by `term_move`, less what fades.
+proof fn proportional_moves(
+  last: Step,
+  sample: Sample,
+  gains: Gains,
+  elapsed: Duration,
+  fade: Duration?,
+) {
+  spec term = next_kp(last, sample, gains, elapsed, fade) * sample.error
+  spec faded = faded_term(last, sample, gains, elapsed, fade)
+  spec move = term_move(last.applied.kp, gains.kp, last.sample.error, sample.error)
+
+  require is_ordinary_proportional(last, sample, gains, elapsed, fade)
+
+  claim is_term(term) and is_term(faded) and is_term(move - faded)
+  claim (term - last.applied.kp * last.sample.error - (move - faded)).abs() <= 1e-5
+
+  term_moves(last.applied.kp, gains.kp, last.sample.error, sample.error)
+  eased = ease(last.applied.kp, gains.kp, last.sample.error, sample.error)
+  kp = next_kp(last, sample, gains, elapsed, fade)
+  fades(
+    kp,
+    eased,
+    gains.kp,
+    sample.error,
+    last.applied.kp * last.sample.error,
+    move,
+    unfaded(fade, elapsed),
+  )
+}
+
+spec fn is_faded(kp: F64, eased: F64, gain: F64, share: F64) -> Bool {
+  is_eased_gain(eased)
+    and is_ordinary_factor(gain)
+    and 0.0 <= share <= 1.0
+    and (kp == gain + (eased - gain) * share or (kp == eased and share == 1.0))
+}
+
+proof fn fades(kp: F64, eased: F64, gain: F64, signal: F64, term: F64, move: F64, share: F64) {
+  spec faded = (term + move - gain * signal) * (1.0 - share)
+
+  require is_faded(kp, eased, gain, share), is_ordinary_factor(signal)
+  require -1e8 <= term <= 1e8, -4e8 <= move <= 4e8, (eased * signal - term - move).abs() <= 3e-6
+
+  claim is_term(kp * signal) and is_term(faded) and is_term(move - faded)
+  claim (kp * signal - term - (move - faded)).abs() <= 1e-5
+
+  prove -4e4 <= kp <= 4e4 and (kp - (gain + (eased - gain) * share)).abs() <= 2e-11
+  held = term + move - gain * signal
+  prove -2.3e8 <= held <= 2.3e8 and (held - (eased - gain) * signal).abs() <= 4e-6
+  prove -2.3e8 <= move <= 2.3e8 and -2.3e8 <= faded <= 2.3e8
+  prove (faded - (eased - gain) * signal * (1.0 - share)).abs() <= 5e-6
+  prove (kp * signal - (eased * signal - (eased - gain) * signal * (1.0 - share))).abs() <= 1e-6
+}
+
+proof fn proportional_holds_back_less(
+  last: Step,
+  sample: Sample,
+  gains: Gains,
+  elapsed: Duration,
+  fade: Duration?,
+) {
+  spec kp = next_kp(last, sample, gains, elapsed, fade)
+
+  require is_ordinary_proportional(last, sample, gains, elapsed, fade)
+
+  claim is_no_larger(
+    (kp - gains.kp) * sample.error,
+    (last.applied.kp - gains.kp) * last.sample.error,
+  )
+
+  holds_back_less(last.applied.kp, gains.kp, last.sample.error, sample.error)
+  term_moves(last.applied.kp, gains.kp, last.sample.error, sample.error)
+  eased = ease(last.applied.kp, gains.kp, last.sample.error, sample.error)
+  fades_nearer(kp, eased, gains.kp, unfaded(fade, elapsed))
+  product_is_smaller(eased - gains.kp, sample.error, kp - gains.kp, sample.error)
+  shrinks_twice(
+    (last.applied.kp - gains.kp) * last.sample.error,
+    (eased - gains.kp) * sample.error,
+    (kp - gains.kp) * sample.error,
+  )
+}
+
+proof fn fades_nearer(kp: F64, eased: F64, gain: F64, share: F64) {
+  require is_faded(kp, eased, gain, share)
+
+  claim -1.2e4 <= kp <= 1.2e4 and (kp - gain).abs() <= (eased - gain).abs() + 2e-10
+
+  blends(gain, eased, share)
+  prove -1.2e4 <= kp <= 1.2e4
+  is_nearer(kp, eased, gain)
+}
+
+proof fn derivative_holds_back_less(applied: F64, gain: F64, before: Finite, after: Finite) {
+  spec held = (ease(applied, gain, before, after) - gain) * after
+
+  require is_ordinary_factor(applied), is_ordinary_factor(gain)
+  require is_ordinary_factor(before), is_ordinary_factor(after)
+
+  claim is_no_larger(held, (applied - gain) * before)
+
+  holds_back_less(applied, gain, before, after)
+  shrinks_twice((applied - gain) * before, held, 0.0)
+}
