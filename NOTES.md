@@ -39,15 +39,19 @@ let it reach, so with no speeds they're the same.
     no earlier gains or handover.
 
 ## Other rules
-The owner has settled these four:
+The owner has settled these:
 - Raising kp stores no offset where a steady reading would have the aim at a limit, and stores it
   in full just inside one. "A steady reading" means the same error and the integral as it stands,
   with no rate.
 - An offset isn't cut back while the derivative part holds the aim off a limit.
-- After a retune to a ki of 0, the integral part stays.
+- After a retune or a move to a ki of 0, the integral part stays.
 - If kp is raised while only the derivative part holds the aim off a limit, a falling error doesn't
   take the aim further off until the new gains alone would. "The new gains" are those in effect, so a
   new kd doesn't count until the rate changes.
+- One wrong reading can be stored in an offset, or get one cut back.
+- Noise can leave a steady error near a limit, and slows a loop that has speeds, even equal ones.
+- One wild reading can decide the ranking.
+- A region's score also depends on the neighbors' gains that are blended into it.
 
 The rest:
 - The first reading has no derivative part, and accumulates no error.
