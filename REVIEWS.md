@@ -1,5 +1,8 @@
 # Reviews
 
+Each review describes the code at the commit that it names. The second one's bug has since been fixed,
+as have its cases 1 and 3 and the first one's case 4. NOTES.md lists the other cases as settled.
+
 ## 2027-01-08, at e62cf82
 
 **No bug found.** The cases under "For the owner to decide" all follow the written rules, but could
