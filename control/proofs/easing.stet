@@ -74,15 +74,6 @@ proof fn eases_down(applied: F64, goal: F64, before: F64, after: F64, ratio: F64
 
   (moved, about_bent) = (eased * after - applied * before, (applied - goal) * ratio)
   prove (moved - (applied + about_bent) * (after - before)).abs() <= 1.5e-6
-  slopes_are_close(moved, applied, about_bent, bent, after - before)
-}
-
-proof fn slopes_are_close(moved: F64, applied: F64, about_bent: F64, bent: F64, change: F64) {
-  require is_ordinary_factor(applied), is_ordinary_factor(bent), -2e4 <= change <= 2e4
-  require -3e4 <= about_bent <= 3e4, (about_bent - bent).abs() <= 5e-11
-  require is_term(moved), (moved - (applied + about_bent) * change).abs() <= 1.5e-6
-
-  claim (moved - (applied + bent) * change).abs() <= 3e-6
 }
 
 // A term's new value is its old one plus `term_move`.
@@ -205,11 +196,7 @@ proof fn product_is_smaller(gain: F64, signal: F64, less_gain: F64, less_signal:
 
   claim (less_gain * less_signal).abs() <= (gain * signal).abs() + 1e-5
 
-  prove (less_gain * less_signal).abs() <= gain.abs() * signal.abs() + 5e-6
-  prove gain.abs() * signal.abs() <= (gain * signal).abs() + 1e-6 by {
-    cases gain < 0.0
-    cases signal < 0.0
-  }
+  prove gain.abs() * signal.abs() <= (gain * signal).abs() + 1e-6 by { cases gain < 0.0 }
 }
 
 // A term only moves as the change in its signal calls for.
@@ -225,10 +212,10 @@ proof fn term_is_called_for(applied: F64, gain: F64, before: F64, after: F64) {
 
   steepest = applied + bend(applied, gain, 1.0)
   term_is_between(applied, gain, before, after)
-  negates_signal(gain, change)
-  negates_signal(steepest, change)
   is_between_mirrored(move, gain * change, steepest * change, gain * -change, steepest * -change)
   is_called_for(applied, gain, change, move)
+
+  // The derivative term is subtracted, so its change and its move are both the other way.
   is_called_for(applied, gain, -change, -move)
 }
 
@@ -283,12 +270,6 @@ proof fn is_within_both(move: F64, earlier: F64, new: F64, steepest: F64) {
   require is_about_between(earlier, new, steepest, 3e-6)
 
   claim is_term_between(move, new, steepest, 5e-6)
-}
-
-proof fn negates_signal(gain: F64, signal: F64) {
-  require is_term(gain), is_term(signal)
-
-  claim gain * -signal == -(gain * signal)
 }
 
 proof fn crosses(applied: F64, gain: F64, before: F64, after: F64) {

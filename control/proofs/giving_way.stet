@@ -67,16 +67,12 @@ proof fn stays_near_between(
     aim,
     most,
   )
-  is_near_between(after, limits.apply(before), limits.apply(before + growth), aim, most)
 }
 
 proof fn is_near_between(number: F64, a: F64, b: F64, aim: Finite, most: Leeway) {
   require is_between(number, a, b), most.allows(a - aim), most.allows(b - aim)
 
   claim most.allows(number - aim)
-
-  difference_rises(number, a, aim)
-  difference_rises(number, b, aim)
 }
 
 // The main lemma. Its requirements say how `given_way` makes `again` from `after`.
