@@ -58,6 +58,15 @@ test "a lower kp eases in as the error falls" {
   }
 }
 
+test "a higher kp eases in as the error falls, and a much higher one holds the output at first" {
+  (kp, outputs) = each((6.0, [40.0, 25.0, 13.75, 0.0]), (16.0, [40.0, 40.0, 30.0, 0.0]))
+  var oven = new_oven(Gains { kp: 4.0 }, Gains { kp })
+  expect output_for(edit oven, 150.0, 140.0, 0.0) == 40.0
+  for at, measured in [140.0, 145.0, 147.5, 150.0] {
+    expect output_for(edit oven, 150.0, measured, 10.0).is_near(outputs[at], rounding)
+  }
+}
+
 test "after a move to a kp of the other sign, a fall in the error counts for double at most" {
   var oven = new_oven(Gains { kp: 8.0 }, Gains { kp: -8.0 })
   expect output_for(edit oven, 150.0, 140.0, 0.0) == 80.0

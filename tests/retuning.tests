@@ -164,3 +164,27 @@ test "retunes that barely change the gains barely change the output" (seed: u64)
     expect feed(edit retuned, second * 1s, target, measured, load).output.is_near(expected, 1e-6)
   }
 }
+
+test "a retune that's undone before the next reading leaves no offset" {
+  schedule = Schedule([GridPoint { conditions: [0.0], gains: Gains { kp: 2.0 } }])
+  var controller = Controller(schedule, 0.0, 100.0)
+  expect feed(edit controller, 0s, 150.0, 140.0).output == 20.0
+  controller.retune([0.0], Gains { kp: 8.0 })
+  controller.retune([0.0], Gains { kp: 2.0 })
+  command = feed(edit controller, 1s, 150.0, 145.0)
+  expect command.output == 10.0 and command.parts.offset == 0.0
+}
+
+test "a new table with no conditions refuses a reading with one, and then takes over with no jump" {
+  schedule = Schedule([GridPoint { conditions: [0.0], gains: Gains { kp: 2.0 } }])
+  var controller = Controller(schedule, 0.0, 100.0)
+  expect feed(edit controller, 0s, 150.0, 140.0).output == 20.0
+  point = GridPoint { conditions: [], gains: Gains { kp: 4.0 } }
+  _ = controller.replace_schedule(Schedule([point]))
+  expect feed(edit controller, 1s, 150.0, 140.0) fails :wrong_condition_count
+
+  reading = Reading { time: 1s, target: 150.0, measured: 140.0, conditions: [] }
+  command = controller.update(reading)
+  expect command.output == 20.0 and command.parts.offset == -20.0
+  expect controller.update(Reading { ..reading, time: 2s, measured: 138.0 }).output == 28.0
+}

@@ -1,4 +1,4 @@
-import gainloop { Controller, Gains, GridPoint, Region, Schedule, Score }
+import gainloop { Controller, Gains, GridPoint, Reading, Region, Schedule, Score }
 import ./helpers { feed, heater }
 
 test "a reading is scored at the nearest point, and on a border at the higher one" {
@@ -76,4 +76,30 @@ test "a new table hands back the old record with its scores, and starts an empty
   ]
 
   expect controller.regions() == [Region { point: points[0], readings: 0, score: none }]
+}
+
+test "ties rank in the order of the grid, and a manual reading doesn't help a region to be ranked" {
+  points = [20.0, 0.0, 10.0].map(load => GridPoint { conditions: [load], gains: Gains { kp: 2.0 } })
+  var controller = Controller(Schedule(points), 0.0, 100.0)
+  for second, (measured, load) in [(147.0, 20.0), (153.0, 0.0), (145.0, 10.0)] {
+    _ = feed(edit controller, second * 1s, 150.0, measured, load)
+  }
+
+  expect controller.worst_regions().map(region => region.point.conditions[0]) == [10.0, 0.0, 20.0]
+
+  controller.set_manual(30.0)
+  _ = feed(edit controller, 3s, 150.0, 100.0, 20.0)
+  expect controller.regions().map(region => region.readings) == [1, 1, 2]
+  expect controller.worst_regions(2).is_empty()
+}
+
+test "with two conditions, a reading blends four points' gains and is counted at just one" {
+  corners = [(0.0, 0.0, 1.0), (0.0, 4.0, 2.0), (10.0, 0.0, 3.0), (10.0, 4.0, 8.0)]
+  points = corners.map(((x, y, kp)) => GridPoint { conditions: [x, y], gains: Gains { kp } })
+  var controller = Controller(Schedule(points), 0.0, 100.0)
+  command =
+    controller.update(Reading { time: 0s, target: 150.0, measured: 140.0, conditions: [5.0, 1.0] })
+  expect command.gains.kp == 2.75 and command.output == 27.5
+  expect controller.regions().map(region => region.readings) == [0, 0, 1, 0]
+  expect controller.regions()[2].point.conditions == [10.0, 0.0]
 }

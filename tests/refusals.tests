@@ -1,0 +1,71 @@
+// What's refused, and the words that a user then sees.
+
+import gainloop { Controller, Gains, GridPoint, Options, Reading, Schedule }
+import sim
+import tasks
+
+// A controller with kp 2 at a load of 0, which last read 140 at 5s.
+fn running() -> Controller {
+  schedule = Schedule([GridPoint { conditions: [0.0], gains: Gains { kp: 2.0 } }])
+  var controller = Controller(schedule, 0.0, 100.0)
+  _ = controller.update(Reading { time: 5s, target: 150.0, measured: 140.0, conditions: [0.0] })
+  controller
+}
+
+// Returns how the call's refusal prints.
+fn refusal_of<E: Shown>(call: fn() fails E) -> Text {
+  call() catch refusal { return "{refusal}" }
+  "accepted"
+}
+
+test "a reading is refused for its time first, then its conditions, and then its numbers" {
+  (time, conditions, reason) = each<(Duration, List<F64>, Str)>(
+    (5s, [], "the reading is no newer than the last one accepted"),
+    (6s, [], "the number of conditions isn't the schedule's"),
+    (6s, [0.0], "a number isn't between -1e100 and 1e100"),
+  )
+  var controller = running()
+  reading = Reading { time, target: 150.0, measured: F64.nan(), conditions }
+  expect refusal_of(() => { _ = controller.update(reading) }) == reason
+}
+
+test "a retune is refused for its gains first, and then its point" {
+  (kp, reason) = each(
+    (F64.nan(), "a number isn't between -1e100 and 1e100"),
+    (4.0, "the grid has no point at those conditions"),
+  )
+  var controller = running()
+  expect refusal_of(() => controller.retune([3.0], Gains { kp })) == reason
+}
+
+test "a bad manual output and empty limits each say what's wrong" {
+  var controller = running()
+  expect refusal_of(() => controller.set_manual(101.0))
+    == "the manual output isn't within the limits"
+  expect refusal_of(() => { _ = Controller(controller.schedule, 5.0, 5.0) })
+    == "the low limit isn't below the high one"
+}
+
+test "a table's refusal names its points by their positions as they were given" {
+  good = GridPoint { conditions: [10.0], gains: Gains { kp: 2.0 } }
+  (points, reason) = each<(List<GridPoint>, Str)>(
+    ([], "a schedule needs at least one point"),
+    (
+      [good, GridPoint { ..good, conditions: [0.0, 0.0] }],
+      "points 0 and 1 have different numbers of conditions",
+    ),
+    (
+      [good, GridPoint { conditions: [0.0], gains: Gains { kp: F64.nan() } }],
+      "point 1 has a number that isn't between -1e100 and 1e100",
+    ),
+  )
+  expect refusal_of(() => { _ = Schedule(points) }) == reason
+}
+
+test "an offset fade of zero panics, and so does a derivative filter below zero" {
+  (offset_fade, derivative_filter) = each((0s, 0s), (1s, -1us))
+  sim.allow_panics(1)
+  expect tasks.isolated(() => Options { offset_fade, derivative_filter }) fails tasks.StopReport {
+    ..,
+  }
+}
