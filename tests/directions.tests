@@ -1,42 +1,25 @@
 // Which way the aim moves after a change of gains or a handover, and how far.
 
-import gainloop { Controller, Gains, GridPoint, Options, Schedule }
+import gainloop { Controller, Gains, Options }
 import random
-import ./helpers { feed }
-
-const rounding = 1e-9
-
-// An oven with these gains at loads of 0 and 10.
-fn new_oven(light: Gains, heavy: Gains, options: Options = Options {}) -> Controller {
-  points = [
-    GridPoint { conditions: [0.0], gains: light },
-    GridPoint { conditions: [10.0], gains: heavy },
-  ]
-
-  Controller(Schedule(points), 0.0, 100.0, options)
-}
-
-fn kp_1_and_8() -> Controller { new_oven(Gains { kp: 1.0 }, Gains { kp: 8.0 }) }
-
-// Returns the output for a reading that's a second after the last one.
-fn output_for(edit oven: Controller, target: F64, measured: F64, load: F64 = 0.0) -> F64 {
-  feed(edit oven, (oven.last_time() else -1s) + 1s, target, measured, load).output
+import ./helpers {
+  by_load, feed, feed_next, fixed, hand_over, kp_1_and_8, new_controller, rounding,
 }
 
 fn is_from(output: F64, low: F64, high: F64) -> Bool { low - rounding <= output <= high + rounding }
 
 test "after a move to a higher kp, lowering the target doesn't raise the output" {
-  var oven = kp_1_and_8()
-  expect output_for(edit oven, 150.0, 120.0, 0.0) == 30.0
-  expect output_for(edit oven, 150.0, 120.0, 10.0) == 30.0
-  expect is_from(output_for(edit oven, 140.0, 120.0, 10.0), 20.0, 30.0)
+  var oven = new_controller(kp_1_and_8())
+  expect feed_next(edit oven, 150.0, 120.0, 0.0).output == 30.0
+  expect feed_next(edit oven, 150.0, 120.0, 10.0).output == 30.0
+  expect is_from(feed_next(edit oven, 140.0, 120.0, 10.0).output, 20.0, 30.0)
 }
 
 test "nor does warming toward the target, and the new kp is all in once it's there" {
-  var oven = kp_1_and_8()
-  expect output_for(edit oven, 150.0, 120.0, 0.0) == 30.0
+  var oven = new_controller(kp_1_and_8())
+  expect feed_next(edit oven, 150.0, 120.0, 0.0).output == 30.0
   outputs = [120.0, 123.0, 126.0, 150.0, 149.0].map(measured => {
-    output_for(edit oven, 150.0, measured, 10.0)
+    feed_next(edit oven, 150.0, measured, 10.0).output
   })
 
   expect outputs[0] == 30.0
@@ -45,98 +28,99 @@ test "nor does warming toward the target, and the new kp is all in once it's the
 }
 
 test "a higher kp acts in full on a growing error" {
-  var oven = kp_1_and_8()
+  var oven = new_controller(kp_1_and_8())
   for (measured, load, output) in [(120.0, 0.0, 30.0), (120.0, 10.0, 30.0), (118.0, 10.0, 46.0)] {
-    expect output_for(edit oven, 150.0, measured, load).is_near(output, rounding)
+    expect feed_next(edit oven, 150.0, measured, load).output.is_near(output, rounding)
   }
 }
 
 test "a lower kp eases in as the error falls" {
-  var oven = kp_1_and_8()
+  var oven = new_controller(kp_1_and_8())
   for (measured, load, output) in [(140.0, 10.0, 80.0), (140.0, 0.0, 80.0), (145.0, 0.0, 22.5)] {
-    expect output_for(edit oven, 150.0, measured, load).is_near(output, rounding)
+    expect feed_next(edit oven, 150.0, measured, load).output.is_near(output, rounding)
   }
 }
 
 test "a higher kp eases in as the error falls, and a much higher one holds the output at first" {
   (kp, outputs) = each((6.0, [40.0, 25.0, 13.75, 0.0]), (16.0, [40.0, 40.0, 30.0, 0.0]))
-  var oven = new_oven(Gains { kp: 4.0 }, Gains { kp })
-  expect output_for(edit oven, 150.0, 140.0, 0.0) == 40.0
+  var oven = new_controller(by_load(Gains { kp: 4.0 }, Gains { kp }))
+  expect feed_next(edit oven, 150.0, 140.0, 0.0).output == 40.0
   for at, measured in [140.0, 145.0, 147.5, 150.0] {
-    expect output_for(edit oven, 150.0, measured, 10.0).is_near(outputs[at], rounding)
+    expect feed_next(edit oven, 150.0, measured, 10.0).output.is_near(outputs[at], rounding)
   }
 }
 
 test "after a move to a kp of the other sign, a fall in the error counts for double at most" {
-  var oven = new_oven(Gains { kp: 8.0 }, Gains { kp: -8.0 })
-  expect output_for(edit oven, 150.0, 140.0, 0.0) == 80.0
-  expect is_from(output_for(edit oven, 150.0, 141.0, 10.0), 80.0 - 16.0, 80.0)
+  var oven = new_controller(by_load(Gains { kp: 8.0 }, Gains { kp: -8.0 }))
+  expect feed_next(edit oven, 150.0, 140.0, 0.0).output == 80.0
+  expect is_from(feed_next(edit oven, 150.0, 141.0, 10.0).output, 80.0 - 16.0, 80.0)
 }
 
 test "after a handover on a ramp, the output doesn't dip as the ramp slows" {
   (derivative_filter, readings) =
     each<(Duration, List<F64>)>((0s, [151.0, 151.5, 151.5]), (1s, [151.0, 151.0, 151.0, 151.0]))
   gains = Gains { kp: 4.0, kd: 100.0 }
-  var oven = new_oven(gains, gains, Options { derivative_filter })
+  var oven = new_controller(by_load(gains, gains), Options { derivative_filter })
   oven.set_manual(40.0)
-  _ = output_for(edit oven, 150.0, 150.0)
+  _ = feed_next(edit oven, 150.0, 150.0)
   oven.set_automatic()
-  for measured in readings { expect output_for(edit oven, measured, measured) == 40.0 }
+  for measured in readings {
+    expect feed_next(edit oven, measured, measured).output == 40.0
+  }
 }
 
 const warm_up_gains = Gains { kp: 2.0, kd: 40.0 }
 
 // An oven that's warming by a degree a second, and is only off full power because of that.
 fn warming_up() -> Controller {
-  var oven = new_oven(warm_up_gains, warm_up_gains)
-  expect output_for(edit oven, 200.0, 148.0) == 100.0
-  expect output_for(edit oven, 200.0, 149.0) == 62.0
+  var oven = new_controller(by_load(warm_up_gains, warm_up_gains))
+  expect feed_next(edit oven, 200.0, 148.0).output == 100.0
+  expect feed_next(edit oven, 200.0, 149.0).output == 62.0
   oven
 }
 
 test "after raising kp during a warm-up, a slower rate adds no more than it's worth" {
   var oven = warming_up()
   oven.retune([0.0], Gains { ..warm_up_gains, kp: 8.0 })
-  expect is_from(output_for(edit oven, 200.0, 149.9), 64.0, 66.0)
-  expect is_from(output_for(edit oven, 200.0, 150.4), 80.0, 82.0)
-  expect output_for(edit oven, 200.0, 150.4) == 100.0
+  expect is_from(feed_next(edit oven, 200.0, 149.9).output, 64.0, 66.0)
+  expect is_from(feed_next(edit oven, 200.0, 150.4).output, 80.0, 82.0)
+  expect feed_next(edit oven, 200.0, 150.4).output == 100.0
 }
 
 test "so it does after a new table, and some readings later" {
   var oven = warming_up()
-  point = GridPoint { conditions: [0.0], gains: Gains { ..warm_up_gains, kp: 8.0 } }
-  _ = oven.replace_schedule(Schedule([point]))
-  for measured in [150.0, 151.0] { expect output_for(edit oven, 200.0, measured) == 62.0 }
-  expect is_from(output_for(edit oven, 200.0, 151.9), 64.0, 66.0)
+  _ = oven.replace_schedule(fixed(Gains { ..warm_up_gains, kp: 8.0 }))
+  for measured in [150.0, 151.0] { expect feed_next(edit oven, 200.0, measured).output == 62.0 }
+  expect is_from(feed_next(edit oven, 200.0, 151.9).output, 64.0, 66.0)
 }
 
 test "once that output is back at full power, the new kp holds it there" {
   var oven = warming_up()
   oven.retune([0.0], Gains { ..warm_up_gains, kp: 8.0 })
-  expect output_for(edit oven, 200.0, 149.01) == 100.0
-  expect output_for(edit oven, 200.0, 150.01) == 100.0
+  expect feed_next(edit oven, 200.0, 149.01).output == 100.0
+  expect feed_next(edit oven, 200.0, 150.01).output == 100.0
 }
 
 // A steady reading's demand is exactly at the limit, so the output only tends toward that.
 test "so it does at either limit, when a filtered rate has died away without reaching zero" {
   (limit, side) = each((100.0, 1.0), (0.0, -1.0))
-  var oven = new_oven(warm_up_gains, warm_up_gains, Options { derivative_filter: 3s })
-  oven.set_manual(limit)
-  oven.set_automatic()
-  _ = output_for(edit oven, 10.0 * side, 0.0)
-  expect output_for(edit oven, 11.0 * side, side) == limit - 10.0 * side
+  var oven =
+    new_controller(by_load(warm_up_gains, warm_up_gains), Options { derivative_filter: 3s })
+  hand_over(edit oven, limit)
+  _ = feed_next(edit oven, 10.0 * side, 0.0)
+  expect feed_next(edit oven, 11.0 * side, side).output == limit - 10.0 * side
   oven.retune([0.0], Gains { ..warm_up_gains, kp: 8.0 })
-  for _ in 0..200 { _ = output_for(edit oven, 11.0 * side, side) }
-  expect output_for(edit oven, 12.0 * side, 2.0 * side) == limit
+  for _ in 0..200 { _ = feed_next(edit oven, 11.0 * side, side).output }
+  expect feed_next(edit oven, 12.0 * side, 2.0 * side).output == limit
 }
 
 test "after lowering kp at full power during a warm-up, the output doesn't dip as it slows" {
   gains = Gains { ..warm_up_gains, kp: 8.0 }
-  var oven = new_oven(gains, gains)
-  for measured in [148.0, 149.0] { expect output_for(edit oven, 200.0, measured) == 100.0 }
+  var oven = new_controller(by_load(gains, gains))
+  for measured in [148.0, 149.0] { expect feed_next(edit oven, 200.0, measured).output == 100.0 }
   oven.retune([0.0], Gains { ..gains, kp: 1.0 })
   for measured in [149.5, 149.6, 149.6] {
-    expect output_for(edit oven, measured + 51.0, measured).is_near(100.0, rounding)
+    expect feed_next(edit oven, measured + 51.0, measured).output.is_near(100.0, rounding)
   }
 }
 
@@ -167,7 +151,7 @@ fn Plant.draw_gains(self, edit rng: random.Rng, ki: F64) -> Gains {
 }
 
 fn Plant.draw_oven(self, edit rng: random.Rng, ki: F64, options: Options) -> Controller {
-  new_oven(@draw_gains(edit rng, ki), @draw_gains(edit rng, ki), options)
+  new_controller(by_load(@draw_gains(edit rng, ki), @draw_gains(edit rng, ki)), options)
 }
 
 // Mostly leaves a signal alone or changes it a little, since a large change would excuse any move.
@@ -192,10 +176,7 @@ test "the aim only moves as the error and the rate call for, and by twice that a
   var last = feed(edit oven, 0s, error, measured)
   for second in 1..300 {
     match rng.below(40) {
-      0 => {
-        oven.set_manual(F64(rng.below(5)) * 25.0)
-        oven.set_automatic()
-      }
+      0 => { hand_over(edit oven, F64(rng.below(5)) * 25.0) }
       1..=4 => load = F64(rng.below(3)) * 5.0
       5..=10 => oven.retune([F64(rng.below(2)) * 10.0], plant.draw_gains(edit rng, ki))
       11 => _ = oven.replace_schedule(plant.draw_oven(edit rng, ki, options).schedule)

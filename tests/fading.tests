@@ -1,27 +1,16 @@
 // What an offset fade works off, in a controller with no ki.
 
-import gainloop { Controller, Gains, GridPoint, Options, Schedule }
+import gainloop { Controller, Gains, Options }
 import random
-import ./helpers { feed }
+import ./helpers { by_load, feed, hand_over, kp_1_and_8, new_controller }
 
 const fade = Options { offset_fade: 10s }
-
-fn by_load(light: Gains, heavy: Gains) -> Schedule {
-  Schedule([
-    GridPoint { conditions: [0.0], gains: light },
-    GridPoint { conditions: [10.0], gains: heavy },
-  ])
-}
-
-fn new_oven(options: Options = fade) -> Controller {
-  Controller(by_load(Gains { kp: 1.0 }, Gains { kp: 8.0 }), 0.0, 100.0, options)
-}
 
 test "the fade brings in the new kp after a move, just as after a retune" {
   (from, to, outputs) =
     each((0.0, 10.0, [10.0, 45.0, 62.5, 71.25]), (10.0, 0.0, [80.0, 45.0, 27.5, 18.75]))
   (apart, options) = each((10s, fade), (1h, Options { ..fade, longest_step: 10s }))
-  var moved = new_oven(options), retuned = new_oven(options)
+  var moved = new_controller(kp_1_and_8(), options), retuned = new_controller(kp_1_and_8(), options)
   for at, output in outputs {
     if at == 1 { retuned.retune([from], retuned.schedule.gains_at([to])) }
     expect feed(edit retuned, at * apart, 150.0, 140.0, from).output == output
@@ -31,7 +20,7 @@ test "the fade brings in the new kp after a move, just as after a retune" {
 }
 
 test "an oven that's moved to another load ends as near to its target as that load's gains get it" {
-  var oven = new_oven(), temperature = 20.0
+  var oven = new_controller(kp_1_and_8(), fade), temperature = 20.0
   for second in 0..20_000 {
     command =
       feed(edit oven, second * 1s, 200.0, temperature, if second < 10_000 { 0.0 } else { 10.0 })
@@ -43,7 +32,7 @@ test "an oven that's moved to another load ends as near to its target as that lo
 
 test "the fade leaves alone what a move holds back of the derivative part" {
   schedule = by_load(Gains { kp: 1.0, kd: 2.0 }, Gains { kp: 1.0, kd: 20.0 })
-  var oven = Controller(schedule, 0.0, 100.0, fade)
+  var oven = new_controller(schedule, fade)
   _ = feed(edit oven, 0s, 50.0, 0.0)
   for second in 1..100 {
     (measured, load) = (F64(second), if second == 1 { 0.0 } else { 10.0 })
@@ -71,10 +60,7 @@ test "on a steady reading, the aim ends where it would with no earlier gains or 
   for second in 0..changes + 150 {
     if second < changes {
       match rng.below(8) {
-        0 => {
-          oven.set_manual(low + rng.float() * (high - low))
-          oven.set_automatic()
-        }
+        0 => { hand_over(edit oven, low + rng.float() * (high - low)) }
         1 => oven.retune([F64(rng.below(2)) * 10.0], draw_gains(edit rng))
         2 => _ = oven.replace_schedule(by_load(draw_gains(edit rng), draw_gains(edit rng)))
         3..=4 => load = rng.float() * 10.0

@@ -1,5 +1,5 @@
 import gainloop { Gains, Options, Parts }
-import ./helpers { feed, heater }
+import ./helpers { feed, hand_over, heater }
 
 test "a manual output is obeyed, and no error accumulates behind it" {
   var controller = heater()
@@ -29,8 +29,7 @@ test "control resumes from the manual output, whatever changed since the last re
 test "a refused reading or a second call doesn't use up the handover" {
   var controller = heater()
   _ = feed(edit controller, 5s, 30.0, 20.0)
-  controller.set_manual(70.0)
-  controller.set_automatic()
+  hand_over(edit controller, 70.0)
   controller.set_automatic()
   expect feed(edit controller, 4s, 30.0, 20.0) fails :not_newer
   expect feed(edit controller, 6s, 30.0, 20.0).output == 70.0
@@ -45,8 +44,7 @@ test "a manual output outside the limits is refused" {
 test "with no integral gain, a fading offset glides from the manual output to the gains' own" {
   var controller = heater(Options { offset_fade: 3s })
   controller.retune([0.0], Gains { kp: 1.0 })
-  controller.set_manual(74.0)
-  controller.set_automatic()
+  hand_over(edit controller, 74.0)
   for second, output in [74.0, 58.0, 46.0, 37.0] {
     expect feed(edit controller, second * 1s, 30.0, 20.0).output == output
   }

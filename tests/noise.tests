@@ -1,6 +1,6 @@
-import gainloop { Controller, Gains, GridPoint, Options, Schedule }
+import gainloop { Gains, GridPoint, Options, Schedule }
 import random
-import ./helpers { feed }
+import ./helpers { feed, fixed, new_controller }
 
 // The noise moves the gains and the error together. If each of those small changes of gains left a
 // lasting offset, they would add up in one direction, and hold the oven off its target.
@@ -10,7 +10,7 @@ test "a loop that's scheduled on its own noisy reading settles on its target" {
     GridPoint { conditions: [200.0], gains: Gains { kp: 2.0, ki: 0.01, kd: 30.0 } },
   ])
 
-  var controller = Controller(schedule, 0.0, 100.0, Options { derivative_filter: 2s })
+  var controller = new_controller(schedule, Options { derivative_filter: 2s })
   var noise = random.new(1), temperature = 150.0
   is_sent_again = each(false, true)
   for tick in 0..30_000 {
@@ -25,7 +25,7 @@ test "a loop that's scheduled on its own noisy reading settles on its target" {
 
 test "a handover on a noisy reading leaves the oven on its target" {
   gains = Gains { kp: 4.0, ki: 0.02, kd: 20.0 }
-  var controller = Controller(Schedule([GridPoint { conditions: [0.0], gains }]), 0.0, 100.0)
+  var controller = new_controller(fixed(gains))
   var noise = random.new(each(0..20)), temperature = 150.0
   controller.set_manual(40.0)
   for tick in 0..3000 {

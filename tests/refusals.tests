@@ -3,12 +3,12 @@
 import gainloop { Controller, Gains, GridPoint, Options, Reading, Schedule }
 import sim
 import tasks
+import ./helpers { feed, fixed, new_controller }
 
 // A controller with kp 2 at a load of 0, which last read 140 at 5s.
 fn running() -> Controller {
-  schedule = Schedule([GridPoint { conditions: [0.0], gains: Gains { kp: 2.0 } }])
-  var controller = Controller(schedule, 0.0, 100.0)
-  _ = controller.update(Reading { time: 5s, target: 150.0, measured: 140.0, conditions: [0.0] })
+  var controller = new_controller(fixed(Gains { kp: 2.0 }))
+  _ = feed(edit controller, 5s, 150.0, 140.0)
   controller
 }
 

@@ -1,6 +1,6 @@
 import gainloop { Controller, Gains, GridPoint, Options, Parts, Reading, Schedule }
 import random
-import ./helpers { feed, heater, two_loads }
+import ./helpers { feed, fixed, heater, new_controller, two_loads }
 
 test "retuning leaves the output exactly where it was, however large the change" {
   var controller = heater()
@@ -71,8 +71,8 @@ test "only a point of the grid can be retuned, and only with usable gains" {
 test "a table with a different grid takes over with no jump, and the old record is handed back" {
   var controller = heater()
   before = feed(edit controller, 0s, 30.1, 20.0, 10.0).output
-  fixed = Schedule([GridPoint { conditions: [7.0], gains: Gains { kp: 8.0 } }])
-  expect controller.replace_schedule(fixed).map(region => region.readings) == [0, 1]
+  one_point = Schedule([GridPoint { conditions: [7.0], gains: Gains { kp: 8.0 } }])
+  expect controller.replace_schedule(one_point).map(region => region.readings) == [0, 1]
 
   command = feed(edit controller, 1s, 30.1, 20.0, 10.0)
   expect command.output == before and command.gains.kp == 8.0
@@ -166,8 +166,7 @@ test "retunes that barely change the gains barely change the output" (seed: u64)
 }
 
 test "a retune that's undone before the next reading leaves no offset" {
-  schedule = Schedule([GridPoint { conditions: [0.0], gains: Gains { kp: 2.0 } }])
-  var controller = Controller(schedule, 0.0, 100.0)
+  var controller = new_controller(fixed(Gains { kp: 2.0 }))
   expect feed(edit controller, 0s, 150.0, 140.0).output == 20.0
   controller.retune([0.0], Gains { kp: 8.0 })
   controller.retune([0.0], Gains { kp: 2.0 })
@@ -176,8 +175,7 @@ test "a retune that's undone before the next reading leaves no offset" {
 }
 
 test "a new table with no conditions refuses a reading with one, and then takes over with no jump" {
-  schedule = Schedule([GridPoint { conditions: [0.0], gains: Gains { kp: 2.0 } }])
-  var controller = Controller(schedule, 0.0, 100.0)
+  var controller = new_controller(fixed(Gains { kp: 2.0 }))
   expect feed(edit controller, 0s, 150.0, 140.0).output == 20.0
   point = GridPoint { conditions: [], gains: Gains { kp: 4.0 } }
   _ = controller.replace_schedule(Schedule([point]))
@@ -187,4 +185,22 @@ test "a new table with no conditions refuses a reading with one, and then takes 
   command = controller.update(reading)
   expect command.output == 20.0 and command.parts.offset == -20.0
   expect controller.update(Reading { ..reading, time: 2s, measured: 138.0 }).output == 28.0
+}
+
+test "a table with no conditions can be retuned, or swapped for another, just after a blip" {
+  point = GridPoint { conditions: [], gains: Gains { kp: 4.0, kd: 20.0 } }
+  var controller = Controller(Schedule([point]), -100.0, 100.0)
+  for second, (measured, output) in [(150.0, 0.0), (150.5, -12.0), (150.5, -2.0), (149.5, 6.0)] {
+    if second == 2 {
+      gains = Gains { kp: 8.0 }
+      if each(true, false) {
+        controller.retune([], gains)
+      } else {
+        _ = controller.replace_schedule(Schedule([GridPoint { ..point, gains }]))
+      }
+    }
+
+    reading = Reading { time: second * 1s, target: 150.0, measured, conditions: [] }
+    expect controller.update(reading).output == output
+  }
 }

@@ -1,5 +1,5 @@
-import gainloop { Controller, Gains, GridPoint, Reading, Region, Schedule, Score }
-import ./helpers { feed, heater }
+import gainloop { Gains, GridPoint, Reading, Region, Schedule, Score }
+import ./helpers { feed, heater, new_controller }
 
 test "a reading is scored at the nearest point, and on a border at the higher one" {
   var controller = heater()
@@ -47,7 +47,7 @@ test "taking the record starts a new one, and leaves control alone" {
 
 test "a new table hands back the old record with its scores, and starts an empty one" {
   points = [0.0, 10.0].map(load => GridPoint { conditions: [load], gains: Gains { kp: 2.0 } })
-  var controller = Controller(Schedule(points), 0.0, 100.0)
+  var controller = new_controller(Schedule(points))
   for second, (measured, load) in [(147.0, 0.0), (154.0, 0.0), (149.0, 10.0)] {
     _ = feed(edit controller, second * 1s, 150.0, measured, load)
   }
@@ -80,7 +80,7 @@ test "a new table hands back the old record with its scores, and starts an empty
 
 test "ties rank in the order of the grid, and a manual reading doesn't help a region to be ranked" {
   points = [20.0, 0.0, 10.0].map(load => GridPoint { conditions: [load], gains: Gains { kp: 2.0 } })
-  var controller = Controller(Schedule(points), 0.0, 100.0)
+  var controller = new_controller(Schedule(points))
   for second, (measured, load) in [(147.0, 20.0), (153.0, 0.0), (145.0, 10.0)] {
     _ = feed(edit controller, second * 1s, 150.0, measured, load)
   }
@@ -96,7 +96,7 @@ test "ties rank in the order of the grid, and a manual reading doesn't help a re
 test "with two conditions, a reading blends four points' gains and is counted at just one" {
   corners = [(0.0, 0.0, 1.0), (0.0, 4.0, 2.0), (10.0, 0.0, 3.0), (10.0, 4.0, 8.0)]
   points = corners.map(((x, y, kp)) => GridPoint { conditions: [x, y], gains: Gains { kp } })
-  var controller = Controller(Schedule(points), 0.0, 100.0)
+  var controller = new_controller(Schedule(points))
   command =
     controller.update(Reading { time: 0s, target: 150.0, measured: 140.0, conditions: [5.0, 1.0] })
   expect command.gains.kp == 2.75 and command.output == 27.5

@@ -2,21 +2,21 @@
 
 import gainloop { Command, Controller, Gains, GridPoint, Options, Schedule }
 import random
-import ./helpers { feed, heater }
+import ./helpers { feed, hand_over, heater }
 
-type Small = Int where 0 <= it <= 10
+type UpToTen = Int where 0 <= it <= 10
 
 // A `wait` of 0 or 1 gives an old or a repeated time.
-data Input { wait: Small, target: Small, measured: Small, load: Small }
+data Input { wait: UpToTen, target: UpToTen, measured: UpToTen, load: UpToTen }
 
 type Call =
   | reading(Input)
-  | retune(Bool, Small, Small, Small)
-  | manual(Small)
+  | retune(Bool, UpToTen, UpToTen, UpToTen)
+  | manual(UpToTen)
   | automatic
-  | correct_time(Small)
+  | correct_time(UpToTen)
 
-const rounding = 1e-6
+const tolerance = 1e-6
 
 // One gain and its signal. `owed` is the output that a change of gains has held back.
 data Term { gain: F64 = 0.0, signal: F64 = 0.0, owed: F64 = 0.0 }
@@ -157,7 +157,7 @@ fn Textbook.retuned(self, aim: F64, kp: F64, kp_in_place: F64) -> List<Textbook>
   proportional = Term { gain: kp, signal: @proportional.signal, owed: due - paid }
 
   steady = if @derivative.signal == 0.0 { aim } else { @steady() }
-  doubt = if @derivative.signal == 0.0 { 0.0 } else { rounding }
+  doubt = if @derivative.signal == 0.0 { 0.0 } else { tolerance }
   unaided = @stored() + proportional.value()
   var outcomes = List<F64>()
   if steady >= 100.0 - doubt {
@@ -214,21 +214,21 @@ fn Textbook.follows(
   was_spared = @cut_back()
   was = self
   moves = @moves(time, target, measured, after.gains, doubt)
-  if not after.demand.is_near(@demand, rounding) { return false }
-  if not after.parts.integral.is_near(@integral, rounding) { return false }
+  if not after.demand.is_near(@demand, tolerance) { return false }
+  if not after.parts.integral.is_near(@integral, tolerance) { return false }
 
   expect after.aim == after.demand.clamp(0.0, 100.0)
   moved = after.aim - before.aim
-  expect moved.abs() <= moves.sum(move => move.abs()) + rounding
-  if is_free(before) and is_free(after) { expect moved.is_near(moves.sum(), rounding) }
+  expect moved.abs() <= moves.sum(move => move.abs()) + tolerance
+  if is_free(before) and is_free(after) { expect moved.is_near(moves.sum(), tolerance) }
 
   // While the output is at a limit or a speed, the integral grows only to make up for the other
   // parts.
   parts = after.parts
   total = parts.proportional + parts.integral + parts.derivative + parts.offset
-  expect total.is_near(after.demand, rounding)
-  if parts.integral > before.parts.integral { expect total <= after.output + rounding }
-  if parts.integral < before.parts.integral { expect total >= after.output - rounding }
+  expect total.is_near(after.demand, tolerance)
+  if parts.integral > before.parts.integral { expect total <= after.output + tolerance }
+  if parts.integral < before.parts.integral { expect total >= after.output - tolerance }
 
   // Nothing that's stored keeps the aim at a limit when everything present pulls it away. If the
   // offset was spared for a steady reading, the pull has to work from where that would be too.
@@ -236,8 +236,8 @@ fn Textbook.follows(
   push = moves[0] + moves[2] + moves[3] + moves[4]
   from_steady = if was_spared { push + was.derivative.value() + was.passing } else { push }
   pulls = [parts.proportional + parts.derivative - owed + moves[3], push, from_steady, after.error]
-  if pulls.all(pull => pull < -rounding) { expect after.aim < 100.0 }
-  if pulls.all(pull => pull > rounding) { expect after.aim > 0.0 }
+  if pulls.all(pull => pull < -tolerance) { expect after.aim < 100.0 }
+  if pulls.all(pull => pull > tolerance) { expect after.aim > 0.0 }
   true
 }
 
@@ -347,7 +347,7 @@ fn check_session(calls: [Call], options: Options = Options {}, noise: F64 = 0.0)
 
           var followed = List<Textbook>()
           for textbook in textbooks {
-            for doubt in [rounding, -rounding] {
+            for doubt in [tolerance, -tolerance] {
               var book = textbook
               if book.follows(last, command, time, target, measured, doubt) {
                 followed.push_unique(book)
@@ -415,10 +415,7 @@ test "the largest and smallest numbers never overflow" (calls: List<WildCall>, i
   for call in calls {
     [target, measured, load, kp, ki, kd] = call.numbers
     controller.retune([0.0], Gains { kp: kp.value, ki: ki.value, kd: kd.value })
-    if call.is_handover {
-      controller.set_manual(high)
-      controller.set_automatic()
-    }
+    if call.is_handover { hand_over(edit controller, high) }
 
     time += if call.is_slow { 10_000h } else { 1us }
     expect feed(edit controller, time, target.value, measured.value, load.value).output.abs()

@@ -1,52 +1,44 @@
 // Long gaps between readings, and readings with the wrong time.
 
-import gainloop { Controller, Gains, GridPoint, Options, Schedule }
+import gainloop { Controller, Gains, Options }
 import random
-import ./helpers { feed }
+import ./helpers { feed, fixed, hand_over, new_controller, rounding }
 
-const oven_gains = Gains { kp: 4.0, ki: 0.02 }
+const holding_gains = Gains { kp: 4.0, ki: 0.02 }
 const short_steps = Options { longest_step: 5s }
-const rounding = 1e-9
-
-fn new_oven(gains: Gains = oven_gains, options: Options = short_steps) -> Controller {
-  Controller(Schedule([GridPoint { conditions: [0.0], gains }]), 0.0, 100.0, options)
-}
-
-fn output_at(edit oven: Controller, time: Duration, measured: F64) -> F64 {
-  feed(edit oven, time, 150.0, measured).output
-}
 
 // An oven that's holding 150 degrees at 43%, and was last read at 1s.
-fn holding(gains: Gains = oven_gains, options: Options = short_steps) -> Controller {
-  var oven = new_oven(gains, options)
+fn holding(gains: Gains = holding_gains, options: Options = short_steps) -> Controller {
+  var oven = new_controller(fixed(gains), options)
   oven.set_manual(43.0)
-  _ = output_at(edit oven, 0s, 150.0)
+  _ = feed(edit oven, 0s, 150.0, 150.0)
   oven.set_automatic()
-  expect output_at(edit oven, 1s, 150.0) == 43.0
+  expect feed(edit oven, 1s, 150.0, 150.0).output == 43.0
   oven
 }
 
 test "a reading that's stamped a year ahead doesn't put the heater at full power" {
   var oven = holding()
-  expect output_at(edit oven, 30_000_000s, 149.9).is_near(43.41, rounding)
+  expect feed(edit oven, 30_000_000s, 150.0, 149.9).output.is_near(43.41, rounding)
 }
 
 test "an hour without readings counts as the longest step, or in full if there's none" {
   (options, after_gap) = each((short_steps, 51.56), (Options {}, 100.0))
   var oven = holding(options: options)
   for (time, output) in [(5s, 51.16), (10s, 51.36), (3610s, after_gap)] {
-    expect output_at(edit oven, time, 148.0).is_near(output, rounding)
+    expect feed(edit oven, time, 150.0, 148.0).output.is_near(output, rounding)
   }
 }
 
 test "over a gap, the offset fades for just the longest step" {
   var oven = holding(Gains { kp: 4.0 }, Options { ..short_steps, offset_fade: 15s })
-  expect output_at(edit oven, 3601s, 150.0).is_near(32.25, rounding)
+  expect feed(edit oven, 3601s, 150.0, 150.0).output.is_near(32.25, rounding)
 }
 
 test "the rate and its filter use the whole of a gap" {
   (derivative_filter, derivative, output) = each((0s, 0.2, 47.3), (100s, 0.1, 47.2))
-  var oven = holding(Gains { ..oven_gains, kd: 20.0 }, Options { ..short_steps, derivative_filter })
+  var oven =
+    holding(Gains { ..holding_gains, kd: 20.0 }, Options { ..short_steps, derivative_filter })
   command = feed(edit oven, 101s, 150.0, 149.0)
   expect command.output.is_near(output, rounding)
   expect command.parts.derivative.is_near(derivative, rounding)
@@ -75,55 +67,54 @@ test "any gap beyond the longest step gives just the commands and scores of that
 test "once a wrong time has been corrected, true readings are accepted again" {
   var oven = holding()
   command = feed(edit oven, 30_000_000s, 150.0, 149.9)
-  expect output_at(edit oven, 3s, 149.9) fails :not_newer
+  expect feed(edit oven, 3s, 150.0, 149.9) fails :not_newer
 
   oven.correct_time(2s)
   expect oven.last_command() == command
-  expect output_at(edit oven, 2s, 149.9) fails :not_newer
-  expect output_at(edit oven, 3s, 149.9).is_near(43.412, rounding)
+  expect feed(edit oven, 2s, 150.0, 149.9) fails :not_newer
+  expect feed(edit oven, 3s, 150.0, 149.9).output.is_near(43.412, rounding)
   expect oven.regions()[0].readings == 4
 }
 
 test "a handover clears what a wrong time accumulated with no longest step" {
   var oven = holding(options: Options {})
-  expect output_at(edit oven, 30_000_000s, 149.9) == 100.0
+  expect feed(edit oven, 30_000_000s, 150.0, 149.9).output == 100.0
   oven.correct_time(2s)
-  expect output_at(edit oven, 3s, 149.9) == 100.0
+  expect feed(edit oven, 3s, 150.0, 149.9).output == 100.0
 
-  oven.set_manual(43.0)
-  oven.set_automatic()
-  expect output_at(edit oven, 4s, 149.9) == 43.0
-  expect output_at(edit oven, 5s, 149.9).is_near(43.002, rounding)
+  hand_over(edit oven, 43.0)
+  expect feed(edit oven, 4s, 150.0, 149.9).output == 43.0
+  expect feed(edit oven, 5s, 150.0, 149.9).output.is_near(43.002, rounding)
 }
 
 test "the next step and rate are measured from a time that's corrected forward" {
-  var oven = holding(Gains { ..oven_gains, kd: 20.0 })
+  var oven = holding(Gains { ..holding_gains, kd: 20.0 })
   oven.correct_time(1000s)
-  expect output_at(edit oven, 999s, 149.0) fails :not_newer
-  expect output_at(edit oven, 1002s, 149.0).is_near(57.04, rounding)
+  expect feed(edit oven, 999s, 150.0, 149.0) fails :not_newer
+  expect feed(edit oven, 1002s, 150.0, 149.0).output.is_near(57.04, rounding)
 }
 
 test "a retune that's waiting still takes effect after the clock restarts" {
   var oven = holding(Gains { kp: 4.0 })
-  expect output_at(edit oven, 2s, 148.0) == 51.0
+  expect feed(edit oven, 2s, 150.0, 148.0).output == 51.0
   oven.retune([0.0], Gains { kp: 8.0 })
   oven.correct_time(0s)
-  expect output_at(edit oven, 1s, 148.0) == 51.0
-  expect output_at(edit oven, 2s, 149.0) == 43.0
+  expect feed(edit oven, 1s, 150.0, 148.0).output == 51.0
+  expect feed(edit oven, 2s, 150.0, 149.0).output == 43.0
 }
 
 test "before the first reading, there's no time to correct" {
-  var oven = new_oven()
+  var oven = new_controller(fixed(holding_gains), short_steps)
   oven.correct_time(10s)
   expect oven.last_time() is none
-  expect output_at(edit oven, 0s, 148.0) == 8.0
+  expect feed(edit oven, 0s, 150.0, 148.0).output == 8.0
 }
 
 test "the earliest and the latest times of all are a longest step apart, again and again" {
-  var oven = holding(Gains { ..oven_gains, kd: 20.0 })
+  var oven = holding(Gains { ..holding_gains, kd: 20.0 })
   latest = Duration.from_seconds(Int.max_value())
   for round in 1..=100 {
     oven.correct_time(-latest)
-    expect output_at(edit oven, latest, 149.9).is_near(43.4 + 0.01 * F64(round), rounding)
+    expect feed(edit oven, latest, 150.0, 149.9).output.is_near(43.4 + 0.01 * F64(round), rounding)
   }
 }

@@ -1,28 +1,14 @@
 // What README.md warns of, each with and without what it tells the user to do.
 
-import gainloop { Controller, Gains, GridPoint, Options, Schedule }
+import gainloop { Gains, Options }
 import random
-import ./helpers { feed }
-
-fn new_oven(light: Gains, heavy: Gains, options: Options = Options {}) -> Controller {
-  points = [
-    GridPoint { conditions: [0.0], gains: light },
-    GridPoint { conditions: [10.0], gains: heavy },
-  ]
-
-  Controller(Schedule(points), 0.0, 100.0, options)
-}
-
-fn hand_over(edit controller: Controller, output: F64) {
-  controller.set_manual(output)
-  controller.set_automatic()
-}
+import ./helpers { by_load, feed, hand_over, new_controller }
 
 test "a wrong reading can be stored in an offset, or get one cut back, until another handover" {
   (manual, readings) =
     each<(F64, List<F64>)>((40.0, [180.0, 150.0, 150.0]), (20.0, [120.0, 160.0, 120.0, 120.0]))
   gains = Gains { kp: 4.0, kd: 20.0 }
-  var oven = new_oven(gains, gains)
+  var oven = new_controller(by_load(gains, gains))
   hand_over(edit oven, manual)
   for second, measured in readings { _ = feed(edit oven, second * 1s, 150.0, measured) }
   expect oven.last_command()?.output == 100.0
@@ -36,7 +22,8 @@ test "a wrong reading can be stored in an offset, or get one cut back, until ano
 test "noise slows a loop with equal speeds, unless the reading is smoothed" {
   (weight, shortfall) = each((1.0, 4.5), (0.01, 0.2))
   gains = Gains { kp: 1.0, ki: 0.2 }
-  var valve = new_oven(gains, gains, Options { fastest_rise: 2.0, fastest_fall: 2.0 })
+  var valve =
+    new_controller(by_load(gains, gains), Options { fastest_rise: 2.0, fastest_fall: 2.0 })
   var noise = random.new(1), flow = 20.0, smoothed = 20.0
   hand_over(edit valve, 20.0)
   _ = feed(edit valve, 0s, 20.0, 20.0)
@@ -49,7 +36,10 @@ test "noise slows a loop with equal speeds, unless the reading is smoothed" {
 }
 
 test "the integral part stays after a move to a ki of 0, until a handover lets it fade" {
-  var oven = new_oven(Gains { kp: 2.0, ki: 1.0 }, Gains { kp: 2.0 }, Options { offset_fade: 1s })
+  var oven = new_controller(by_load(Gains { kp: 2.0, ki: 1.0 }, Gains { kp: 2.0 }), Options {
+    offset_fade: 1s,
+  })
+
   for second in 0..4 { _ = feed(edit oven, second * 1s, 150.0, 140.0) }
   for second in 4..100 {
     expect feed(edit oven, second * 1s, 150.0, 140.0, 10.0).output == 50.0
@@ -61,7 +51,7 @@ test "the integral part stays after a move to a ki of 0, until a handover lets i
 }
 
 test "one wild reading can decide the ranking, and the peak error shows it" {
-  var oven = new_oven(Gains { kp: 1.0 }, Gains { kp: 1.0 })
+  var oven = new_controller(by_load(Gains { kp: 1.0 }, Gains { kp: 1.0 }))
   for second in 0..1000 {
     _ = feed(edit oven, second * 2s, 150.0, if second == 500 { 850.0 } else { 150.0 }, 0.0)
     _ = feed(edit oven, second * 2s + 1s, 150.0, 150.0 + 18.0 * F64(second).sin(), 10.0)

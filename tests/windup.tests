@@ -3,7 +3,7 @@
 
 import gainloop { Controller, Gains, Options }
 import random
-import ./helpers { feed, heater, two_loads }
+import ./helpers { Small, feed, hand_over, heater, two_loads }
 
 test "an hour at a limit stores nothing, however the gains change meanwhile" (seed: u64) {
   side = each(1.0, -1.0)
@@ -28,8 +28,7 @@ test "after a noisy handover, an offset still doesn't hold the output at a limit
     Controller(two_loads(), -100.0, 100.0, Options { derivative_filter: each(0s, 2s) })
   var noise = random.new(seed)
   _ = feed(edit controller, 0s, 0.0, 1.0)
-  controller.set_manual(0.0)
-  controller.set_automatic()
+  hand_over(edit controller, 0.0)
 
   // The handover stores an offset of 500, which is five times the limit.
   _ = feed(edit controller, 1s, -500.0 * side, 0.0)
@@ -65,8 +64,6 @@ test "after an hour just short of its target, a heater goes off when it's too ho
   expect controller.last_command()?.output == 0.0
 }
 
-type Small = Int where -10 <= it <= 10
-
 // The integral can only wind up unseen if the offset grows the other way to hide it.
 test "while the gains stay the same, the offset never grows, and the integral stays bounded" (
   kp: Small,
@@ -78,8 +75,7 @@ test "while the gains stay the same, the offset never grows, and the integral st
   options = Options { derivative_filter: each(0s, 2s), offset_fade: each(none, 30s) }
   var controller = Controller(two_loads(), -100.0, 100.0, options), noise = random.new(seed)
   controller.retune([0.0], Gains { kp: F64(kp), ki: F64(ki), kd: F64(kd) * 5.0 })
-  controller.set_manual(F64(start) * 10.0)
-  controller.set_automatic()
+  hand_over(edit controller, F64(start) * 10.0)
 
   var target = noise.float() * 40.0 - 20.0, largest_other = 0.0
   var offset = feed(edit controller, 0s, target, 0.0).parts.offset
