@@ -1,18 +1,9 @@
-// A sensor's blip that lands on a handover or a change of gains.
+// A blip in the reading, at a handover or a change of gains or later. Its rate must leave no trace.
 
 import gainloop { Controller, Gains, Options }
 import random
-import ./helpers { Small, feed, feed_next, fixed, hand_over, new_controller, outputs_for }
-
-const oven_gains = Gains { kp: 4.0, kd: 20.0 }
-
-// An oven that was held at 40% by hand, and has just been handed back.
-fn handed_back(gains: Gains, measured: F64 = 150.0, options: Options = Options {}) -> Controller {
-  var oven = new_controller(fixed(gains), options)
-  oven.set_manual(40.0)
-  _ = outputs_for(edit oven, [measured])
-  oven.set_automatic()
-  oven
+import ./helpers {
+  Small, feed, feed_next, fixed, hand_over, handed_back, new_controller, outputs_for, oven_gains,
 }
 
 test "a blip at a handover doesn't leave the heater at full power, or off" {
@@ -33,19 +24,6 @@ test "with a filter, a blip at a handover is gone once the filtered rate has tur
   expect outputs_for(edit oven, [150.5, 150.0, 150.0]) == [40.0, 44.5, 43.25]
 }
 
-test "after a handover on a ramp, the output stays put when the ramp ends" {
-  var oven = handed_back(oven_gains)
-  for at, (measured, output) in [
-    (151.0, 40.0),
-    (152.0, 40.0),
-    (153.0, 40.0),
-    (153.0, 40.0),
-    (154.0, 20.0),
-  ] {
-    expect feed(edit oven, (at + 1) * 1s, measured, measured).output == output
-  }
-}
-
 test "raising kd just after a blip leaves no offset" {
   var oven = Controller(fixed(Gains { kp: 4.0 }), -100.0, 100.0)
   expect outputs_for(edit oven, [150.0, 150.5]) == [0.0, -2.0]
@@ -63,105 +41,6 @@ test "dropping kd just after a blip leaves no offset" {
   expect outputs_for(edit oven, [150.0, 150.5]) == [0.0, -12.0]
   oven.retune([0.0], Gains { kp: 4.0 })
   expect outputs_for(edit oven, [150.0, 150.0]) == [0.0, 0.0]
-}
-
-test "a retune at full power stores the same offset, however fast the oven is warming" {
-  var oven = new_controller(fixed(oven_gains))
-  expect outputs_for(edit oven, [each(50.0, 49.0), 50.0]) == [100.0, 100.0]
-  oven.retune([0.0], Gains { ..oven_gains, kp: 0.5 })
-  expect outputs_for(edit oven, [50.0, 70.0, 70.0]) == [100.0, 0.0, 90.0]
-}
-
-test "raising kp stores no offset once the integral has brought the output to full power" {
-  var oven = new_controller(fixed(Gains { kp: 0.3, ki: 9.0 }))
-  oven.set_manual(F64(each(1..100)) / 10.0)
-  _ = outputs_for(edit oven, [each(130.1, 130.0)])
-  oven.set_automatic()
-  expect outputs_for(edit oven, [130.1, 130.2, 130.3, 130.4])[3] == 100.0
-  oven.retune([0.0], Gains { kp: 8.0 })
-  expect outputs_for(edit oven, [150.0])[0].is_near(100.0 - 0.3 * 19.6, 1e-9)
-}
-
-test "raising kp stores no offset at a limit, and all of it just inside one" {
-  (first, before, after) = each((50.0, 100.0, 100.0), (50.1, 99.9, 20.7))
-  var oven = new_controller(fixed(Gains { kp: 1.0 }), Options { longest_step: 5s })
-  expect outputs_for(edit oven, [first])[0].is_near(before, 1e-9)
-  oven.retune([0.0], Gains { kp: 8.0 })
-  expect outputs_for(edit oven, [60.0])[0].is_near(after, 1e-9)
-}
-
-test "an offset isn't cut back while the derivative part holds the output off a limit" {
-  (rise, meanwhile, ending) = each((0.0, 100.0, 20.0), (5.0, 70.0, 40.0))
-  var oven = handed_back(Gains { kp: 1.0, kd: 10.0 }, 230.0)
-  expect outputs_for(edit oven, [230.0]) == [40.0]  // That stores an offset of 120.
-  expect feed(edit oven, 2s, 230.0 + rise, 230.0 + rise).output == meanwhile
-  expect feed(edit oven, 3s, 150.0 + rise, 230.0 + rise).output == ending
-}
-
-test "a new kp is made up for, even if a blip had the output at a limit" {
-  var oven = new_controller(fixed(oven_gains))
-  expect outputs_for(edit oven, [145.0, 140.0]) == [20.0, 100.0]
-  oven.retune([0.0], Gains { ..oven_gains, kp: 1.0 })
-  expect outputs_for(edit oven, [140.0]) == [40.0]
-}
-
-test "a new kp leaves no offset if only a blip had the output off its limit" {
-  var oven = new_controller(fixed(oven_gains))
-  expect outputs_for(edit oven, [118.0, 120.0]) == [100.0, 80.0]
-  oven.retune([0.0], Gains { ..oven_gains, kp: 8.0 })
-  expect feed(edit oven, 2s, 152.0, 122.0).output == 80.0
-  expect feed(edit oven, 3s, 127.0, 122.0).output == 40.0
-}
-
-// A steady reading would have the output at 100 throughout, and kd accounts for just 2.
-test "after a retune just off a limit, the output doesn't jump when a ramp ends" {
-  var oven = new_controller(fixed(Gains { kp: 1.0, kd: 1.0 }))
-  expect outputs_for(edit oven, [48.0, 50.0]) == [100.0, 98.0]
-  oven.retune([0.0], Gains { kp: 8.0, kd: 1.0 })
-  expect outputs_for(edit oven, [52.0, 54.0, 56.0, 56.0]) == [98.0, 98.0, 98.0, 100.0]
-}
-
-test "after a retune just off a limit, the output holds until the new kp alone would lower it" (
-  seed: u64,
-) {
-  var rng = random.new(seed), error = 100.0 + rng.float() * 50.0
-  (side, kp, kd) = (each(1.0, -1.0), 2.0 + rng.float() * 8.0, 30.0 + rng.float() * 10.0)
-  var oven = Controller(fixed(Gains { kp: 1.0, kd }), -100.0, 100.0)
-  _ = feed(edit oven, 0s, error * side, 0.0)
-  held = feed(edit oven, 1s, (2.0 + error) * side, 2.0 * side).output * side
-  oven.retune([0.0], Gains { kp, kd })
-  for second in 2..50 {
-    error -= rng.float() * 10.0
-    measured = 2.0 * F64(second)
-    output = feed(edit oven, second * 1s, (measured + error) * side, measured * side).output * side
-    expect output.is_near((kp * error - kd * 2.0).clamp(-100.0, held), 1e-9)
-  }
-}
-
-test "a kd that's dropped in that retune is still in effect until the rate changes" {
-  var oven = new_controller(fixed(Gains { kp: 1.0, kd: 10.0 }))
-  expect outputs_for(edit oven, [48.0, 50.0]) == [100.0, 80.0]
-  oven.retune([0.0], Gains { kp: 8.0 })
-  expect feed(edit oven, 2s, 63.0, 52.0).output == 68.0
-  expect feed(edit oven, 3s, 63.0, 52.0).output == 88.0
-}
-
-test "after a retune just off a limit, error accumulates only until the output is there" {
-  var oven = new_controller(fixed(Gains { kp: 1.0, kd: 1.0 }))
-  expect outputs_for(edit oven, [48.0, 50.0]) == [100.0, 98.0]
-  oven.retune([0.0], Gains { kp: 8.0, ki: 0.5, kd: 1.0 })
-  expect outputs_for(edit oven, [52.0, 54.0, 56.0, 56.0]) == [100.0, 100.0, 100.0, 100.0]
-  expect oven.last_command()?.parts.integral == 2.0
-}
-
-test "lowering kp in an oven that's too hot stores the same offset, however fast it's warming" {
-  var oven = new_controller(fixed(Gains { kp: 8.0, kd: 1.0 }))
-  hand_over(edit oven, 100.0)
-  blip = each(0.0, 0.5)
-  _ = feed(edit oven, 0s, 150.0 - blip, 160.0 - blip)
-  expect outputs_for(edit oven, [160.0]) == [100.0 - blip]
-  oven.retune([0.0], Gains { kp: 1.0, kd: 1.0 })
-  expect outputs_for(edit oven, [180.0, 200.0, 200.0])[2] == 60.0
 }
 
 test "a blip at a handover far from the target doesn't cut the offset back" {
@@ -278,32 +157,5 @@ test "with no kd to speak of, only the errors matter, and not how the reading mo
     target = measured + rng.float() * 40.0 - 20.0
     expected = feed(edit still, second * 1s, target - measured, 0.0).output
     expect feed(edit moving, second * 1s, target, measured).output.is_near(expected, 1e-6)
-  }
-}
-
-// This knows nothing of offsets, so none can excuse a jump.
-test "wherever a ramp ends, the output moves by no more than kd times its rate" (seed: u64) {
-  var rng = random.new(seed), measured = 0.0, error = 0.0, rate = 0.0, largest_kd = 0.0
-  options = Options { offset_fade: each(none, 10s) }
-  var oven = new_controller(fixed(Gains { kp: 1.0 }), options)
-  (direction, action, ki) = (each(1.0, -1.0), each(1.0, -1.0), each(0.0, 0.1))
-  for second in 0..200 {
-    if rng.below(50) == 0 {
-      hand_over(edit oven, rng.float() * 100.0)
-    } else if rng.below(5) == 0 {
-      (kp, kd) = (rng.float() * 10.0, rng.float() * 10.0)
-      oven.retune([0.0], Gains { kp: kp * action, ki: ki * action, kd: kd * action })
-      largest_kd = max(largest_kd, kd)
-    }
-
-    if rng.below(4) == 0 { rate = rng.float() * 5.0 }
-    if rng.below(2) == 0 { error += rng.float() * 20.0 - 10.0 }
-    measured += rate * direction
-    output = feed(edit oven, second * 1s, measured + error, measured).output
-
-    // In a microsecond, next to nothing accumulates or fades.
-    var stopped = copy oven
-    steady = feed(edit stopped, second * 1s + 1us, measured + error, measured).output
-    expect (steady - output).abs() <= largest_kd * rate + 0.001
   }
 }

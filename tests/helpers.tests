@@ -4,6 +4,8 @@ import gainloop { Command, Controller, Gains, GridPoint, Options, Reading, Sched
 
 pub const rounding = 1e-9
 
+pub const oven_gains = Gains { kp: 4.0, kd: 20.0 }
+
 pub type Small = Int where -10 <= it <= 10
 
 // One point, at a load of 0, so the gains are the same at every load.
@@ -65,4 +67,21 @@ pub fn outputs_for(
   apart: Duration = 1s,
 ) -> List<F64> {
   readings.map(measured => feed_next(edit controller, 150.0, measured, apart: apart).output)
+}
+
+// An oven that was held at 40% by hand, and has just been handed back.
+pub fn handed_back(
+  gains: Gains,
+  measured: F64 = 150.0,
+  options: Options = Options {},
+) -> Controller {
+  var oven = new_controller(fixed(gains), options)
+  oven.set_manual(40.0)
+  _ = outputs_for(edit oven, [measured])
+  oven.set_automatic()
+  oven
+}
+
+pub fn is_from(output: F64, low: F64, high: F64) -> Bool {
+  low - rounding <= output <= high + rounding
 }

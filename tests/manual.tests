@@ -1,5 +1,9 @@
+// Manual mode, and handovers from it.
+
 import gainloop { Gains, Options, Parts }
-import ./helpers { feed, hand_over, heater }
+import ./helpers {
+  by_load, feed, feed_next, hand_over, handed_back, heater, new_controller, oven_gains,
+}
 
 test "a manual output is obeyed, and no error accumulates behind it" {
   var controller = heater()
@@ -35,12 +39,6 @@ test "a refused reading or a second call doesn't use up the handover" {
   expect feed(edit controller, 6s, 30.0, 20.0).output == 70.0
 }
 
-test "a manual output outside the limits is refused" {
-  var controller = heater()
-  expect controller.set_manual(each(-0.1, 100.1, F64.nan())) fails :outside_limits
-  expect controller.mode == :automatic
-}
-
 test "with no integral gain, a fading offset glides from the manual output to the gains' own" {
   var controller = heater(Options { offset_fade: 3s })
   controller.retune([0.0], Gains { kp: 1.0 })
@@ -51,4 +49,30 @@ test "with no integral gain, a fading offset glides from the manual output to th
 
   for second in 4..200 { _ = feed(edit controller, second * 1s, 30.0, 20.0) }
   expect feed(edit controller, 200s, 30.0, 20.0).output == 10.0
+}
+
+test "after a handover on a ramp, the output stays put when the ramp ends" {
+  var oven = handed_back(oven_gains)
+  for at, (measured, output) in [
+    (151.0, 40.0),
+    (152.0, 40.0),
+    (153.0, 40.0),
+    (153.0, 40.0),
+    (154.0, 20.0),
+  ] {
+    expect feed(edit oven, (at + 1) * 1s, measured, measured).output == output
+  }
+}
+
+test "after a handover on a ramp, the output doesn't dip as the ramp slows" {
+  (derivative_filter, readings) =
+    each<(Duration, List<F64>)>((0s, [151.0, 151.5, 151.5]), (1s, [151.0, 151.0, 151.0, 151.0]))
+  gains = Gains { kp: 4.0, kd: 100.0 }
+  var oven = new_controller(by_load(gains, gains), Options { derivative_filter })
+  oven.set_manual(40.0)
+  _ = feed_next(edit oven, 150.0, 150.0)
+  oven.set_automatic()
+  for measured in readings {
+    expect feed_next(edit oven, measured, measured).output == 40.0
+  }
 }

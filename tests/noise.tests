@@ -1,3 +1,5 @@
+// Simulated ovens with noisy sensors.
+
 import gainloop { Gains, GridPoint, Options, Schedule }
 import random
 import ./helpers { feed, fixed, new_controller }

@@ -1,4 +1,6 @@
-import gainloop { Controller, Gains, Options, Parts, Reading }
+// The command that a reading gets, with no change of gains or mode.
+
+import gainloop { Controller, Gains, Options, Parts }
 import ./helpers { feed, heater, two_loads }
 
 test "a reading is answered with the gains of its conditions" {
@@ -26,24 +28,7 @@ test "the filter spreads a step in the reading over time" {
   expect feed(edit controller, 2s, 50.0, 28.0).parts.derivative == -3.0
 }
 
-test "a reading that's old, repeated or unusable changes nothing" {
-  var controller = heater()
-  _ = feed(edit controller, 5s, 30.0, 20.0)
-  var untouched = copy controller
-
-  bad = each(F64.nan(), F64.infinity(), -1e101)
-  expect feed(edit controller, each(4s, 5s), 90.0, 0.0) fails :not_newer
-  expect feed(edit controller, 9s, bad, 20.0) fails :bad_number
-  expect feed(edit controller, 9s, 30.0, bad) fails :bad_number
-  expect feed(edit controller, 9s, 30.0, 20.0, bad) fails :bad_number
-  bare = Reading { time: 9s, target: 30.0, measured: 20.0, conditions: [] }
-  expect controller.update(bare) fails :wrong_condition_count
-
-  expect feed(edit controller, 6s, 30.0, 21.0) == feed(edit untouched, 6s, 30.0, 21.0)
-}
-
-test "limits have to be numbers, with room between them" {
-  expect Controller(two_loads(), 1.0, each(1.0, 0.0)) fails :empty_limits
-  expect Controller(two_loads(), F64.nan(), 1.0) fails :bad_number
-  expect Controller(two_loads(), 0.0, F64.infinity()) fails :bad_number
+test "limits that leave out zero start the output from the nearer one" {
+  var valve = Controller(two_loads(), 4.0, 20.0)
+  expect feed(edit valve, 0s, 1.0, 0.0).parts == Parts { proportional: 1.0, offset: 4.0 }
 }

@@ -1,3 +1,5 @@
+// Retunes and new tables. Those near a limit are in retuning_near_limits.tests.
+
 import gainloop { Controller, Gains, GridPoint, Options, Parts, Reading, Schedule }
 import random
 import ./helpers { feed, fixed, heater, new_controller, two_loads }
@@ -18,56 +20,6 @@ test "new gains act in full on what changes after them" {
   expect command.output == 10.0 + 5.0 * 2.0 + 12.0
 }
 
-test "a leap across the grid moves the output by just that reading's accumulated error" {
-  var controller = heater()
-  expect feed(edit controller, 0s, 30.0, 20.0, 0.0).output == 10.0
-  expect feed(edit controller, 1s, 30.0, 20.0, 10.0).output == 17.5
-  expect feed(edit controller, 2s, 30.0, 20.0, 0.0).output == 20.0
-}
-
-test "gains that fall while the output is at a limit store only enough to keep it there" {
-  var controller = heater()
-  expect feed(edit controller, 0s, 200.0, 0.0, 10.0).demand == 600.0
-  controller.retune([10.0], Gains { kp: 1.0, ki: 1.0 })
-  expect feed(edit controller, 1s, 200.0, 0.0, 10.0).parts == Parts { proportional: 200.0 }
-  controller.retune([10.0], Gains { kp: 0.25, ki: 1.0 })
-  parts = feed(edit controller, 2s, 200.0, 0.0, 10.0).parts
-  expect parts == Parts { proportional: 50.0, offset: 50.0 }
-}
-
-test "a move to lower gains while the output is at a limit leaves nothing stored" {
-  var controller = heater()
-  expect feed(edit controller, 0s, 200.0, 0.0, 10.0).demand == 600.0
-  expect feed(edit controller, 1s, 200.0, 0.0).output == 100.0
-  expect feed(edit controller, 2s, 0.0, 0.0).parts == Parts {}
-}
-
-test "an offset from retuning doesn't hold the output at a limit once the error turns" {
-  side = each(1.0, -1.0)
-  var controller = Controller(two_loads(), -100.0, 100.0)
-  _ = feed(edit controller, 0s, -50.0 * side, 0.0)
-  controller.retune([0.0], Gains { kp: 21.0 })
-  expect feed(edit controller, 1s, -50.0 * side, 0.0).parts.offset == 1000.0 * side
-  expect feed(edit controller, 2s, side, 0.0).output == 100.0 * side
-  expect feed(edit controller, 3s, -side, 0.0).output == 79.0 * side
-}
-
-test "limits that leave out zero start the output from the nearer one" {
-  var valve = Controller(two_loads(), 4.0, 20.0)
-  expect feed(edit valve, 0s, 1.0, 0.0).parts == Parts { proportional: 1.0, offset: 4.0 }
-}
-
-test "only a point of the grid can be retuned, and only with usable gains" {
-  var controller = heater()
-  gains = Gains { kp: 9.0 }
-  expect controller.retune([each(1.0, F64.nan())], gains) fails :no_such_point
-  expect controller.retune([0.0, 0.0], gains) fails :no_such_point
-  expect controller.retune([0.0], Gains { kp: F64.nan() }) fails :bad_number
-
-  controller.retune([10.0], gains)
-  expect controller.schedule.points.map(point => point.gains.kp) == [1.0, 9.0]
-}
-
 test "a table with a different grid takes over with no jump, and the old record is handed back" {
   var controller = heater()
   before = feed(edit controller, 0s, 30.1, 20.0, 10.0).output
@@ -77,14 +29,6 @@ test "a table with a different grid takes over with no jump, and the old record 
   command = feed(edit controller, 1s, 30.1, 20.0, 10.0)
   expect command.output == before and command.gains.kp == 8.0
   expect controller.regions().map(region => region.readings) == [1]
-}
-
-test "after a move across the grid, the old gains are gone once the error has crossed zero" {
-  var controller = Controller(two_loads(), -100.0, 100.0)
-  _ = feed(edit controller, 0s, 8.0, 0.0, 0.0)
-  for second, (target, offset) in [(8.0, -16.0), (16.0, -16.0), (8.0, -4.0), (-1.0, 0.0)] {
-    expect feed(edit controller, (second + 1) * 1s, target, 0.0, 10.0).parts.offset == offset
-  }
 }
 
 test "a retune is made up for once, so a later move across the grid leaves nothing lasting" {

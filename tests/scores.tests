@@ -1,3 +1,5 @@
+// The regions' record, and their ranking.
+
 import gainloop { Gains, GridPoint, Reading, Region, Schedule, Score }
 import ./helpers { feed, heater, new_controller }
 

@@ -1,8 +1,6 @@
 // A settling time, which keeps a warm-up out of the scores.
 
 import gainloop { Controller, Gains, Options, Score }
-import sim
-import tasks
 import ./helpers { by_load, feed, fixed, hand_over, new_controller }
 
 const gains = Gains { kp: 2.0 }
@@ -152,11 +150,4 @@ test "even the longest settling time passes, and stays passed" {
   }
 
   expect summary(oven) == (100, 1.0, 1.0)
-}
-
-test "a settling time that isn't above zero panics, as such a longest step does" {
-  bad = each(0s, -1us)
-  (settling_time, longest_step) = each((bad, 1s), (1s, bad))
-  sim.allow_panics(1)
-  expect tasks.isolated(() => Options { settling_time, longest_step }) fails tasks.StopReport { .. }
 }

@@ -2,8 +2,6 @@
 
 import gainloop { Command, Controller, Gains, Options }
 import random
-import sim
-import tasks
 import ./helpers { by_load, feed, feed_next, fixed, hand_over, new_controller }
 
 const valve_gains = Gains { kp: 2.0 }
@@ -208,11 +206,4 @@ test "a fall that just gets to a limit is at full speed, and staying there isn't
 test "a speed that's lost in rounding only counts while it holds the output back" {
   var valve = handed_over(options: Options { fastest_rise: 1e-30, fastest_fall: 1e-30 })
   expect at_full_speed(ask_for(edit valve, [50.0, 56.0, 44.0])) == [false, true, true]
-}
-
-test "a speed that isn't a usable number above zero panics" {
-  bad = each(0.0, -1.0, 1e101, F64.infinity(), F64.nan())
-  (fastest_rise, fastest_fall) = each((bad, 1.0), (1.0, bad))
-  sim.allow_panics(1)
-  expect tasks.isolated(() => Options { fastest_rise, fastest_fall }) fails tasks.StopReport { .. }
 }

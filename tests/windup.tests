@@ -1,9 +1,9 @@
-// A heater that's held at a limit by a plant that doesn't respond, with a sensor that never
-// steadies.
+// What's stored while the output is at a limit, mostly with a plant that doesn't respond and a
+// sensor that never steadies.
 
 import gainloop { Controller, Gains, Options }
 import random
-import ./helpers { Small, feed, hand_over, heater, two_loads }
+import ./helpers { Small, feed, hand_over, handed_back, heater, outputs_for, two_loads }
 
 test "an hour at a limit stores nothing, however the gains change meanwhile" (seed: u64) {
   side = each(1.0, -1.0)
@@ -62,6 +62,14 @@ test "after an hour just short of its target, a heater goes off when it's too ho
   // Five degrees too many work off full power in 40 s.
   for tick in 0..400 { _ = feed(edit controller, 1h + tick * 100ms, 145.0, 150.0) }
   expect controller.last_command()?.output == 0.0
+}
+
+test "an offset isn't cut back while the derivative part holds the output off a limit" {
+  (rise, meanwhile, ending) = each((0.0, 100.0, 20.0), (5.0, 70.0, 40.0))
+  var oven = handed_back(Gains { kp: 1.0, kd: 10.0 }, 230.0)
+  expect outputs_for(edit oven, [230.0]) == [40.0]  // That stores an offset of 120.
+  expect feed(edit oven, 2s, 230.0 + rise, 230.0 + rise).output == meanwhile
+  expect feed(edit oven, 3s, 150.0 + rise, 230.0 + rise).output == ending
 }
 
 // The integral can only wind up unseen if the offset grows the other way to hide it.
