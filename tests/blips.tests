@@ -55,7 +55,7 @@ test "a blip on the first reading with new gains doesn't leave the heater at ful
   expect outputs_for(edit oven, [131.0, 130.0, 130.0, 130.0], 100ms) == [0.0, 100.0, 20.0, 20.0]
 }
 
-test "a blip that comes later than a handover far from the target passes too" {
+test "a blip some readings after a handover far from the target leaves no trace" {
   var oven = handed_back(oven_gains, 130.0)
   _ = outputs_for(edit oven, List.filled(each(1, 50), 130.0))
   expect outputs_for(edit oven, [130.5, 130.0, 130.0], 100ms) == [0.0, 100.0, 40.0]
@@ -117,7 +117,7 @@ test "once the reading is steady, its rate at a change has left no trace" (
   }
 }
 
-test "nor has a blip at any time after the change" (story: Story, blip: Small) {
+test "a blip at any time after a change of gains leaves no trace" (story: Story, blip: Small) {
   calm = story.ending(0.0, 0.0)
   for at, output in story.ending(0.0, F64(blip), readings_between: each(0, 1, 10)) {
     expect output.is_near(calm[at], 1e-9)
@@ -136,7 +136,10 @@ fn Retune.ending(self, blip: F64, start: F64) -> List<F64> {
   [@error, 0, -10, 10].map(error => { feed_next(edit oven, blip + F64(error), blip).output })
 }
 
-test "nor has the rate at a retune, if the error then changes" (retune: Retune, blip: Small) {
+test "the rate at a retune leaves no trace if the error then changes" (
+  retune: Retune,
+  blip: Small,
+) {
   start = each(0.0, 40.0, 100.0)
   calm = retune.ending(0.0, start)
   for at, output in retune.ending(F64(blip), start) { expect output.is_near(calm[at], 1e-9) }

@@ -34,7 +34,7 @@ test "after a move to a higher kp, lowering the target doesn't raise the output"
   expect is_from(feed_next(edit oven, 140.0, 120.0, 10.0).output, 20.0, 30.0)
 }
 
-test "nor does warming toward the target, and the new kp is all in once it's there" {
+test "after a move to a higher kp, warming never raises the output, and ends with that kp all in" {
   var oven = new_controller(kp_1_and_8())
   expect feed_next(edit oven, 150.0, 120.0, 0.0).output == 30.0
   outputs = [120.0, 123.0, 126.0, 150.0, 149.0].map(measured => {
@@ -46,14 +46,14 @@ test "nor does warming toward the target, and the new kp is all in once it's the
   expect outputs[3..] == [0.0, 8.0]
 }
 
-test "a higher kp acts in full on a growing error" {
+test "after a move, a higher kp acts in full on a growing error" {
   var oven = new_controller(kp_1_and_8())
   for (measured, load, output) in [(120.0, 0.0, 30.0), (120.0, 10.0, 30.0), (118.0, 10.0, 46.0)] {
     expect feed_next(edit oven, 150.0, measured, load).output.is_near(output, rounding)
   }
 }
 
-test "a lower kp eases in as the error falls" {
+test "after a move, a lower kp eases in as the error falls" {
   var oven = new_controller(kp_1_and_8())
   for (measured, load, output) in [(140.0, 10.0, 80.0), (140.0, 0.0, 80.0), (145.0, 0.0, 22.5)] {
     expect feed_next(edit oven, 150.0, measured, load).output.is_near(output, rounding)

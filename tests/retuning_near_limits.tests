@@ -102,7 +102,7 @@ test "after a retune just off a limit, the output holds until the new kp alone w
   }
 }
 
-test "a kd that's dropped in that retune is still in effect until the rate changes" {
+test "a kd that's dropped in a retune just off a limit is in effect until the rate changes" {
   var oven = new_controller(fixed(Gains { kp: 1.0, kd: 10.0 }))
   expect outputs_for(edit oven, [48.0, 50.0]) == [100.0, 80.0]
   oven.retune([0.0], Gains { kp: 8.0 })
@@ -136,14 +136,14 @@ test "after raising kp during a warm-up, a slower rate adds no more than it's wo
   expect feed_next(edit oven, 200.0, 150.4).output == 100.0
 }
 
-test "so it does after a new table, and some readings later" {
+test "after a new table raises kp in a warm-up, a later slowing adds no more than it's worth" {
   var oven = warming_up()
   _ = oven.replace_schedule(fixed(Gains { ..warm_up_gains, kp: 8.0 }))
   for measured in [150.0, 151.0] { expect feed_next(edit oven, 200.0, measured).output == 62.0 }
   expect is_from(feed_next(edit oven, 200.0, 151.9).output, 64.0, 66.0)
 }
 
-test "once that output is back at full power, the new kp holds it there" {
+test "a kp that's raised during a warm-up holds the output at full power once it's back there" {
   var oven = warming_up()
   oven.retune([0.0], Gains { ..warm_up_gains, kp: 8.0 })
   expect feed_next(edit oven, 200.0, 149.01).output == 100.0
@@ -151,7 +151,7 @@ test "once that output is back at full power, the new kp holds it there" {
 }
 
 // A steady reading's demand is exactly at the limit, so the output only tends toward that.
-test "so it does at either limit, when a filtered rate has died away without reaching zero" {
+test "a raised kp holds the output at either limit once a filtered rate has all but died away" {
   (limit, side) = each((100.0, 1.0), (0.0, -1.0))
   var oven =
     new_controller(by_load(warm_up_gains, warm_up_gains), Options { derivative_filter: 3s })

@@ -70,7 +70,7 @@ test "a move across the grid neither begins settling nor ends it" {
   expect ranking_after_moves(Options {})[0].0 == 0.0
 }
 
-test "nor does a retune, a new table or taking the record" {
+test "a retune, a new table and taking the record neither begin settling nor end it" {
   var oven = new_controller(fixed(gains), ten_seconds)
   _ = feed_timed(edit oven, [(0s, 40.0)])
   oven.retune([0.0], Gains { kp: 4.0 })

@@ -60,7 +60,7 @@ test "error may carry the demand back from beyond its reach" {
   expect integrals(commands) == [30.0, 30.5, 31.0]
 }
 
-test "on the way back, it adds as much as the distance between the limits, and no more" {
+test "error that carries the demand back from beyond its reach adds just the width of the limits" {
   var valve = handed_over(Gains { kp: 0.0, ki: 1.0, kd: 1.0 })
   command = feed(edit valve, 1s, 2000.0, 1050.0)
   expect command.output == 10.0 and command.parts.integral == 100.0
@@ -140,7 +140,7 @@ test "after a change of gains, an output that's catching up carries on to the sa
   expect outputs(ask_for(edit valve, [56.0, 56.0, 55.0])) == [30.0, 32.0, 28.0]
 }
 
-test "so it does after a move across the grid" {
+test "after a move across the grid, an output that's catching up carries on to the same place" {
   var valve = handed_over()
   _ = valve.replace_schedule(by_load(valve_gains, Gains { kp: 4.0 }))
   for at, (load, output) in [(0.0, 25.0), (10.0, 30.0), (10.0, 32.0), (10.0, 32.0)] {
@@ -191,7 +191,7 @@ test "only the limits bind the first reading, or a fall with no speed of its own
   expect at_full_speed(commands) == [false, false, true]
 }
 
-test "a fastest fall may be set alone too" {
+test "a fastest fall that's set alone leaves a rise instant" {
   var valve = new_controller(fixed(valve_gains), Options { fastest_fall: 10.0 })
   expect outputs(ask_for(edit valve, [55.0, 90.0, 55.0])) == [10.0, 80.0, 70.0]
 }
