@@ -7,7 +7,7 @@
 pub module
 
 import ./control/command { Reach, anywhere }
-import ./control/law { Sample, Step }
+import ./control/law { Sample, State }
 import ./control/number { Finite, is_bounded }
 import ./control/schedule as scheduling
 import ./control/score { Tally }
@@ -95,7 +95,7 @@ data Latest {
   time: Duration,
   target: F64,
   measured: F64,
-  step: Step,
+  state: State,
   // The time since settling last began. It's a sum of steps, and not measured from a starting time,
   // so that a gap counts for no more than any longest step, and a corrected time leaves it alone.
   since_settling_began: Duration,
@@ -117,8 +117,8 @@ pub type Controller {
 }
   claim @tallies.size == @schedule.points.size
   claim @tallies.sum(tally => tally.readings) == @accepted
-  claim if @latest is some(latest) { @limits.contain(latest.step.command.output) }
-  claim if @latest is some(latest) { @limits.contain(latest.step.command.aim) }
+  claim if @latest is some(latest) { @limits.contain(latest.state.command.output) }
+  claim if @latest is some(latest) { @limits.contain(latest.state.command.aim) }
   claim if @mode is :manual(output) | :resuming(output) { @limits.contain(output) }
 
 // Makes a controller whose output stays between `low` and `high`.
@@ -158,7 +158,7 @@ spec fn Controller.stated_reach(self, time: Duration) -> Reach {
 
   before = @latest else return anywhere
   (last, seconds) =
-    (before.step.command.output, @options.counted(time - before.time).float_seconds())
+    (before.state.command.output, @options.counted(time - before.time).float_seconds())
   lowest = @options.fastest_fall.map(fall => last - fall * seconds) else -F64.infinity()
   highest = @options.fastest_rise.map(rise => last + rise * seconds) else F64.infinity()
   Reach { last, lowest, highest }
@@ -236,24 +236,24 @@ pub fn Controller.update(edit self, reading: Reading) -> Command fails Refusal {
       and old @mode is :automatic
       and old @latest is some(before)
       and @latest is some(after) {
-    tuned = (old self).tuned(before.step, result.gains)
+    tuned = (old self).tuned(before.state, result.gains)
     start = law.carried(tuned, @limits)
-    (identical(tuned, before.step) or law.offsets_have_no_windup(before.step, tuned, @limits))
+    (identical(tuned, before.state) or law.offsets_have_no_windup(before.state, tuned, @limits))
       and law.offsets_have_no_windup(tuned, start, @limits)
-      and law.is_cut_back(tuned, start.anchor, @limits)
-      and (if law.is_ordinary(start, after.step.sample, result.gains, @limits) {
-        law.offsets_only_shrink(start, after.step, @limits)
+      and law.is_cut_back(tuned, start.lasting, @limits)
+      and (if law.is_ordinary(start, after.state.sample, result.gains, @limits) {
+        law.offsets_only_shrink(start, after.state, @limits)
       })
-      and if @options.offset_fade is none { identical(after.step.anchor, start.anchor) }
+      and if @options.offset_fade is none { identical(after.state.lasting, start.lasting) }
   }
 
   claim if succeeds and @latest is some(after) {
-    after.step.sample.error == reading.target - reading.measured
-      and after.step.sample.rate == (old self).rate_at(reading)
+    after.state.sample.error == reading.target - reading.measured
+      and after.state.sample.rate == (old self).rate_at(reading)
       and after.measured == reading.measured
-      and result.error == after.step.sample.error
-      and result.parts.proportional == result.gains.kp * after.step.sample.error
-      and result.parts.derivative == -result.gains.kd * after.step.sample.rate
+      and result.error == after.state.sample.error
+      and result.parts.proportional == result.gains.kp * after.state.sample.error
+      and result.parts.derivative == -result.gains.kd * after.state.sample.rate
   }
 
   // Neither retuning nor a move across the grid shifts the aim by itself.
@@ -262,8 +262,8 @@ pub fn Controller.update(edit self, reading: Reading) -> Command fails Refusal {
       and @options.offset_fade is none
       and old @latest is some(before)
       and @latest is some(after)
-      and law.is_at_rest(before.step.sample, after.step.sample, result.gains) {
-    result.aim == before.step.command.aim
+      and law.is_at_rest(before.state.sample, after.state.sample, result.gains) {
+    result.aim == before.state.command.aim
   }
 
   claim if succeeds
@@ -271,8 +271,8 @@ pub fn Controller.update(edit self, reading: Reading) -> Command fails Refusal {
       and @options.offset_fade is none
       and old @latest is some(before)
       and @latest is some(after)
-      and identical(before.step.sample, after.step.sample) {
-    law.only_accumulates(before.step.command, result, @options.counted(reading.time - before.time))
+      and identical(before.state.sample, after.state.sample) {
+    law.only_accumulates(before.state.command, result, @options.counted(reading.time - before.time))
   }
 
   // In a running loop, it moves from where it was as an incremental PID's output does.
@@ -280,22 +280,22 @@ pub fn Controller.update(edit self, reading: Reading) -> Command fails Refusal {
       and old @mode is :automatic
       and old @latest is some(before)
       and @latest is some(after) {
-    start = law.carried((old self).tuned(before.step, result.gains), @limits)
+    start = law.carried((old self).tuned(before.state, result.gains), @limits)
     kp = if old @is_retuned {
-      before.step.kp_after_retune((old self).kp_in_place(result.gains), result.gains.kp)
+      before.state.kp_after_retune((old self).kp_in_place(result.gains), result.gains.kp)
     } else {
-      before.step.applied.kp
+      before.state.in_effect.kp
     }
 
     elapsed = @options.counted(reading.time - before.time)
-    law.carries_on(before.step, start, kp, @limits)
-      and (old @is_retuned or identical(start.applied.kd, before.step.applied.kd))
-      and if law.is_ordinary(start, after.step.sample, result.gains, @limits) {
-        (law.is_pulled_off(start, @limits)
+    law.carries_on(before.state, start, kp, @limits)
+      and (old @is_retuned or identical(start.in_effect.kd, before.state.in_effect.kd))
+      and if law.is_ordinary(start, after.state.sample, result.gains, @limits) {
+        (law.is_held_off(start, @limits)
             or law.moves_by_increments(
-              start, after.step, elapsed, @limits, reach, @options.offset_fade,
+              start, after.state, elapsed, @limits, reach, @options.offset_fade,
             ))
-          and law.has_no_jump(start, after.step, elapsed, @limits, @options.offset_fade)
+          and law.has_no_jump(start, after.state, elapsed, @limits, @options.offset_fade)
           and law.parts_add_up(result)
       }
   }
@@ -306,12 +306,12 @@ pub fn Controller.update(edit self, reading: Reading) -> Command fails Refusal {
       and old @mode is :automatic
       and old @latest is some(before)
       and @latest is some(after)
-      and after.step.sample.rate == before.step.sample.rate {
-    start = law.carried((old self).tuned(before.step, result.gains), @limits)
+      and after.state.sample.rate == before.state.sample.rate {
+    start = law.carried((old self).tuned(before.state, result.gains), @limits)
     elapsed = @options.counted(reading.time - before.time)
-    if law.is_ordinary(start, after.step.sample, result.gains, @limits)
-        and law.is_pulled_off(start, @limits) {
-      law.holds_its_ground(start, after.step, elapsed, @limits, reach, @options.offset_fade)
+    if law.is_ordinary(start, after.state.sample, result.gains, @limits)
+        and law.is_held_off(start, @limits) {
+      law.holds_its_ground(start, after.state, elapsed, @limits, reach, @options.offset_fade)
     }
   }
 
@@ -321,10 +321,10 @@ pub fn Controller.update(edit self, reading: Reading) -> Command fails Refusal {
       and old @mode is :automatic
       and old @latest is some(before)
       and @latest is some(after) {
-    start = law.carried((old self).tuned(before.step, result.gains), @limits)
-    if law.is_ordinary(start, after.step.sample, result.gains, @limits) {
+    start = law.carried((old self).tuned(before.state, result.gains), @limits)
+    if law.is_ordinary(start, after.state.sample, result.gains, @limits) {
       step = @options.longest_step else (reading.time - before.time)
-      law.accumulates_at_most(before.step.command, result, step, @limits)
+      law.accumulates_at_most(before.state.command, result, step, @limits)
     }
   }
 
@@ -340,9 +340,9 @@ pub fn Controller.update(edit self, reading: Reading) -> Command fails Refusal {
   claim if succeeds and old @is_retuned and @latest is some(after) {
     has_moved = old @mode is :automatic
       and old @latest is some(before)
-      and (before.step.applied.kp != before.step.command.gains.kp
+      and (before.state.in_effect.kp != before.state.command.gains.kp
         or (old self).kp_in_place(result.gains) != result.gains.kp)
-    has_moved or after.step.applied.kp == result.gains.kp
+    has_moved or after.state.in_effect.kp == result.gains.kp
   }
 
   // If a move has changed kp too, no more of the change acts at once than the retune itself made.
@@ -356,9 +356,9 @@ pub fn Controller.update(edit self, reading: Reading) -> Command fails Refusal {
       and old @mode is :automatic
       and old @latest is some(before)
       and @schedule.accepts(old @conditions) {
-    start = law.carried((old self).tuned(before.step, result.gains), @limits)
+    start = law.carried((old self).tuned(before.state, result.gains), @limits)
     in_place = @schedule.gains_at(old @conditions).kp
-    law.is_retunes_share(start.applied.kp, before.step, in_place, result.gains.kp)
+    law.is_retunes_share(start.in_effect.kp, before.state, in_place, result.gains.kp)
   }
 
   // A manual output is obeyed as far as it's within reach, up to and including the first command
@@ -374,8 +374,8 @@ pub fn Controller.update(edit self, reading: Reading) -> Command fails Refusal {
   // The rate leaves no lasting offset. What lasts of a handover gives its output, and when
   // the reading steadies, the aim is what lasted before.
   claim if succeeds and old @mode is :resuming(_) and @latest is some(after) {
-    law.lasting_aim(after.step, @limits) == result.output
-      and (after.step.passing is none) == (after.step.sample.rate == 0.0)
+    law.lasting_aim(after.state, @limits) == result.output
+      and (after.state.passing is none) == (after.state.sample.rate == 0.0)
   }
 
   claim if succeeds
@@ -383,11 +383,11 @@ pub fn Controller.update(edit self, reading: Reading) -> Command fails Refusal {
       and @options.offset_fade is none
       and old @latest is some(before)
       and @latest is some(after)
-      and law.has_steadied(before.step.sample, after.step.sample, result.gains) {
-    if old @is_retuned and not before.step.depends_on_rate() {
-      result.aim == before.step.command.aim
-    } else if old @is_retuned or before.step.is_fitted(@limits) {
-      result.aim == law.lasting_aim(before.step, @limits)
+      and law.has_steadied(before.state.sample, after.state.sample, result.gains) {
+    if old @is_retuned and not before.state.depends_on_rate() {
+      result.aim == before.state.command.aim
+    } else if old @is_retuned or before.state.is_fitted(@limits) {
+      result.aim == law.lasting_aim(before.state, @limits)
     }
   }
 
@@ -454,17 +454,17 @@ pub fn Controller.update(edit self, reading: Reading) -> Command fails Refusal {
 
   // `settling_changes_no_step` says that a settling time has no part in this.
   claim if succeeds and @latest is some(after) {
-    identical(after.step, (old self).step_for(reading, result.gains))
+    identical(after.state, (old self).state_for(reading, result.gains))
   }
 
   if @refusal(reading) is some(reason) { fail reason }
-  step = @step_for(reading, @schedule.gains_at(reading.conditions))
+  state = @state_for(reading, @schedule.gains_at(reading.conditions))
   since_settling_began = @since_settling_began(reading)
   @latest = Latest {
     time: reading.time,
     target: reading.target,
     measured: reading.measured,
-    step,
+    state,
     since_settling_began,
   }
 
@@ -477,13 +477,13 @@ pub fn Controller.update(edit self, reading: Reading) -> Command fails Refusal {
   if @mode is :manual(_) or is_settling {
     tally.add_unscored()
   } else {
-    tally.add_scored(step.command, @limits)
+    tally.add_scored(state.command, @limits)
   }
 
   @accepted += 1
 
   if @mode is :resuming(_) { @mode = :automatic }
-  step.command
+  state.command
 }
 
 fn Controller.refusal(self, reading: Reading) -> Refusal? {
@@ -494,7 +494,7 @@ fn Controller.refusal(self, reading: Reading) -> Refusal? {
   none
 }
 
-fn Controller.step_for(self, reading: Reading, gains: Gains) -> Step {
+fn Controller.state_for(self, reading: Reading, gains: Gains) -> State {
   spec is_newer = if @latest is some(before) { reading.time > before.time }
 
   claim identical(result.command.gains, gains)
@@ -509,21 +509,21 @@ fn Controller.step_for(self, reading: Reading, gains: Gains) -> Step {
       and result.command.demand == result.command.output
   }
 
-  claim if @latest is some(before) { law.has_no_windup(before.step.command, result.command) }
+  claim if @latest is some(before) { law.has_no_windup(before.state.command, result.command) }
 
   sample = Sample { error: reading.target - reading.measured, rate: @rate_at(reading) }
   reach = @reach_at(reading)
   if @mode is :manual(output) | :resuming(output) {
-    return law.held(output, sample, gains, @limits, reach)
+    return law.by_hand(output, sample, gains, @limits, reach)
   }
 
   latest = @latest else return law.first(sample, gains, @limits)
-  last = @tuned(latest.step, gains)
+  last = @tuned(latest.state, gains)
   law.next(last, sample, gains, @elapsed_at(reading), @limits, reach, @options.offset_fade)
 }
 
-// With no ki, a controller in automatic mode takes the same step as its twin with no speeds, in all
-// but the output. That's so however far its output had fallen behind.
+// With no ki, a controller in automatic mode gets to the same state as its twin with no speeds, in
+// all but the output. That's so however far its output had fallen behind.
 pub proof fn speeds_only_delay(
   slow: Controller,
   instant: Controller,
@@ -542,16 +542,16 @@ pub proof fn speeds_only_delay(
 
   require (slow.latest is none) == (instant.latest is none)
   require if slow.latest is some(a) and instant.latest is some(b) {
-    identical(a, Latest { ..b, step: a.step }) and law.are_alike(a.step, b.step)
+    identical(a, Latest { ..b, state: a.state }) and law.are_alike(a.state, b.state)
   }
 
-  claim if slow.step_for(reading, gains) returns late {
-    if instant.step_for(reading, gains) returns prompt { law.are_alike(late, prompt) }
+  claim if slow.state_for(reading, gains) returns late {
+    if instant.state_for(reading, gains) returns prompt { law.are_alike(late, prompt) }
   }
 
   if slow.latest is some(a) and instant.latest is some(b) {
-    if slow.tuned(a.step, gains) returns from_a {
-      if instant.tuned(b.step, gains) returns from_b {
+    if slow.tuned(a.state, gains) returns from_a {
+      if instant.tuned(b.state, gains) returns from_b {
         sample = Sample { error: reading.target - reading.measured, rate: slow.rate_at(reading) }
         prove identical(slow.rate_at(reading), instant.rate_at(reading))
         prove slow.elapsed_at(reading) == instant.elapsed_at(reading)
@@ -571,7 +571,7 @@ pub proof fn speeds_only_delay(
   }
 }
 
-// Whatever its settling time and whatever it has scored, a controller takes the same step.
+// Whatever its settling time and whatever it has scored, a controller gets to the same state.
 pub proof fn settling_changes_no_step(
   a: Controller,
   b: Controller,
@@ -582,8 +582,8 @@ pub proof fn settling_changes_no_step(
 
   require identical(b, Controller { ..a, options, tallies: b.tallies })
 
-  claim if a.step_for(reading, gains) returns from_a {
-    if b.step_for(reading, gains) returns from_b { identical(from_a, from_b) }
+  claim if a.state_for(reading, gains) returns from_a {
+    if b.state_for(reading, gains) returns from_b { identical(from_a, from_b) }
   }
 }
 
@@ -609,15 +609,15 @@ fn Controller.reach_at(self, reading: Reading) -> Reach {
     result.lowest <= result.last <= result.highest
   }
 
-  last = (@latest else return anywhere).step.command.output
+  last = (@latest else return anywhere).state.command.output
   seconds = @elapsed_at(reading).float_seconds()
   fall = @options.fastest_fall.map(speed => speed * seconds) else F64.infinity()
   rise = @options.fastest_rise.map(speed => speed * seconds) else F64.infinity()
   Reach { last, lowest: last - fall, highest: last + rise }
 }
 
-// Returns the last step, made up for any retune since.
-fn Controller.tuned(self, last: Step, gains: Gains) -> Step {
+// Returns the last state, made up for any retune since.
+fn Controller.tuned(self, last: State, gains: Gains) -> State {
   claim if not @is_retuned { identical(result, last) }
   claim identical(result.sample, last.sample) and identical(result.command, last.command)
 
@@ -643,7 +643,7 @@ fn Controller.rate_at(self, reading: Reading) -> Finite {
   latest = @latest else return 0.0
   lag = @options.derivative_filter.float_seconds()
   seconds = (reading.time - latest.time).float_seconds()
-  (latest.step.sample.rate * lag + (reading.measured - latest.measured)) / (lag + seconds)
+  (latest.state.sample.rate * lag + (reading.measured - latest.measured)) / (lag + seconds)
 }
 
 // Changes the gains at one grid point. The next command carries on from the last one's aim.
@@ -716,7 +716,7 @@ pub fn Controller.correct_time(edit self, time: Duration) {
 pub fn Controller.last_time(self) -> Duration? { @latest?.time }
 
 // The command for the last reading that was accepted.
-pub fn Controller.last_command(self) -> Command? { (try @latest).step.command }
+pub fn Controller.last_command(self) -> Command? { (try @latest).state.command }
 
 // Returns every region's record, in the order of the schedule's points.
 pub fn Controller.regions(self) -> List<Region> {

@@ -1,4 +1,4 @@
-// The control law, as pure functions from one step to the next.
+// The control law, as pure functions from one state to the next.
 
 import ./command { Command, Limits, Parts, Reach, anywhere }
 import ./number { Finite }
@@ -19,28 +19,28 @@ pub data Sample { error: Finite, rate: Finite }
 // Ties one value of the PID sum to one aim, and so sets the offset, which is their difference.
 // The two are kept apart so that this sum gives exactly this aim. Adding their difference to the
 // sum would round, and after a large change of gains that rounding would be a jump.
-pub data Anchor { aim: Finite, sum: Finite }
+pub data Offset { aim: Finite, sum: Finite }
 
-const no_offset = Anchor { aim: 0.0, sum: 0.0 }
+const no_offset = Offset { aim: 0.0, sum: 0.0 }
 
-fn Anchor.demand(self, sum: Finite) -> Finite { @aim + (sum - @sum) }
-fn Anchor.offset(self) -> Finite { @aim - @sum }
+fn Offset.demand(self, sum: Finite) -> Finite { @aim + (sum - @sum) }
+fn Offset.amount(self) -> Finite { @aim - @sum }
 
-// Returns an anchor with which `sum` gives `aim`, and this one if it will do. It's the aim
+// Returns an offset with which `sum` gives `aim`, and this one if it will do. It's the aim
 // that has to match and not the demand, since making up for demand that the limits cut off would be
 // windup by another name.
-fn Anchor.fitted(self, aim: Finite, sum: Finite, limits: Limits) -> Anchor {
+fn Offset.fitted(self, aim: Finite, sum: Finite, limits: Limits) -> Offset {
   claim if limits.contain(aim) { limits.apply(result.demand(sum)) == aim }
   claim if limits.contain(aim) { offset_has_no_windup(self, result, sum, limits) }
   claim identical(result, self) or result.demand(sum) == aim
 
-  if limits.apply(@demand(sum)) == aim { self } else { Anchor { aim, sum } }
+  if limits.apply(@demand(sum)) == aim { self } else { Offset { aim, sum } }
 }
 
 // An old offset mustn't be what holds the aim at a limit, or it would stay there after the error
 // had turned. So this drops as much of it as lies beyond the limit, and isn't needed to reach it
 // from either of the sums `a` and `b`.
-fn Anchor.cut_back(self, integral: Finite, a: Finite, b: Finite, limits: Limits) -> Anchor {
+fn Offset.cut_back(self, integral: Finite, a: Finite, b: Finite, limits: Limits) -> Offset {
   claim limits.apply(result.demand(a)) == limits.apply(@demand(a))
   claim limits.apply(result.demand(b)) == limits.apply(@demand(b))
   claim offset_has_no_windup(self, result, a, limits)
@@ -56,19 +56,19 @@ fn Anchor.cut_back(self, integral: Finite, a: Finite, b: Finite, limits: Limits)
   proof demand_rises(self, least, b)
   proof demand_rises(self, a, greatest)
   proof demand_rises(self, b, greatest)
-  if @demand(least) > limits.high { return Anchor { aim: limits.high, sum: least } }
-  if @demand(greatest) < limits.low { return Anchor { aim: limits.low, sum: greatest } }
+  if @demand(least) > limits.high { return Offset { aim: limits.high, sum: least } }
+  if @demand(greatest) < limits.low { return Offset { aim: limits.low, sum: greatest } }
   self
 }
 
 // Moves the offset toward `rest`, as a low-pass filter with the time constant `lag` would.
-fn Anchor.faded(self, rest: F64, lag: Duration, elapsed: Duration) -> Anchor {
+fn Offset.faded(self, rest: F64, lag: Duration, elapsed: Duration) -> Offset {
   claim if @is_ordinary() and is_ordinary_term(rest) and lag > 0s and elapsed >= 0s {
     is_scaled(self, result, rest, unfaded(lag, elapsed))
   }
 
   kept = kept_by_fade(lag, elapsed)
-  Anchor { aim: rest + (@aim - rest) * kept, sum: @sum * kept }
+  Offset { aim: rest + (@aim - rest) * kept, sum: @sum * kept }
 }
 
 // The share of an offset that a low-pass filter with the time constant `lag` leaves.
@@ -79,23 +79,23 @@ fn kept_by_fade(lag: Duration, elapsed: Duration) -> F64 {
   lag.float_seconds() / (lag.float_seconds() + elapsed.float_seconds())
 }
 
-// A command, and what the next step needs to know of how it was reached.
-pub data Step {
+// A command, and what the next reading needs to know of how it was reached.
+pub data State {
   sample: Sample,
   // The gains that the sample was multiplied by, which trail the schedule's after a change.
-  applied: Gains,
+  in_effect: Gains,
   // The lasting offset.
-  anchor: Anchor,
+  lasting: Offset,
   // A further offset, which doesn't outlast the rate. If the reading is changing at a handover or a
-  // retune, there's one until the reading steadies. For that long it's this, and never `anchor`,
+  // retune, there's one until the reading steadies. For that long it's this, and never `lasting`,
   // that is fitted to an aim with the rate in it. Apart from rounding, all that it makes up for is
   // what a new kp has added to a steady reading's demand beyond a limit.
-  passing: Anchor?,
+  passing: Offset?,
   command: Command,
 }
 
 // The passing offset to carry on with after a handover or a retune.
-fn passing_from(sample: Sample, earlier: Anchor?) -> Anchor? {
+fn started_passing(sample: Sample, earlier: Offset?) -> Offset? {
   if sample.rate == 0.0 { none } else { earlier else no_offset }
 }
 
@@ -106,40 +106,40 @@ fn pid_sum(sample: Sample, gains: Gains, integral: Finite) -> Finite {
   proportional(sample, gains) + derivative(sample, gains) + integral
 }
 
-// The PID sum that the step's error and integral would give if the reading were steady.
-fn Step.steady_sum(self, gains: Gains) -> Finite {
+// The PID sum that the state's error and integral would give if the reading were steady.
+fn State.steady_sum(self, gains: Gains) -> Finite {
   proportional(@sample, gains) + @command.parts.integral
 }
 
-fn Step.steady_demand(self) -> Finite { @anchor.demand(@steady_sum(@applied)) }
+fn State.steady_demand(self) -> Finite { @lasting.demand(@steady_sum(@in_effect)) }
 
-// Whether the rate had any part in the step's demand, beyond what gets lost in rounding. That much
+// Whether the rate had any part in the state's demand, beyond what gets lost in rounding. That much
 // mustn't count, since the passing offset takes up rounding even if kd is zero.
-pub fn Step.depends_on_rate(self) -> Bool {
-  of_rate = derivative(@sample, @applied).abs() + (@passing?.offset() else 0.0).abs()
-  others = proportional(@sample, @applied).abs() + @command.parts.integral.abs()
+pub fn State.depends_on_rate(self) -> Bool {
+  of_rate = derivative(@sample, @in_effect).abs() + (@passing?.amount() else 0.0).abs()
+  others = proportional(@sample, @in_effect).abs() + @command.parts.integral.abs()
   of_rate > 1e-12 * (others + @command.aim.abs())
 }
 
 // The aim if the reading were steady. If the rate had no part in it, it mustn't be worked out
 // again, since rounding could take it just off a limit that it had reached.
-fn Step.steady_aim(self, limits: Limits) -> F64 {
+fn State.steady_aim(self, limits: Limits) -> F64 {
   if not @depends_on_rate() { return @command.aim }
   limits.apply(@steady_demand())
 }
 
 // Whether the passing offset pulls away from a limit that a steady reading's aim would be at.
-fn Step.is_held_off(self, limits: Limits) -> Bool {
-  claim result == is_pulled_off(self, limits)
+fn State.is_held_off(self, limits: Limits) -> Bool {
+  claim result == is_held_off(self, limits)
 
-  offset = @passing?.offset() else 0.0
+  offset = @passing?.amount() else 0.0
   steady = limits.apply(@steady_demand())
   offset != 0.0 and steady == if offset < 0.0 { limits.high } else { limits.low }
 }
 
 // Returns the gains to multiply the next sample by. What's still held back of kp fades just as the
 // lasting offset does.
-fn Step.applied_at(
+fn State.gains_in_effect(
   self,
   sample: Sample,
   gains: Gains,
@@ -147,21 +147,26 @@ fn Step.applied_at(
   fade: Duration?,
 ) -> Gains {
   claim identical(result.kp, next_kp(self, sample, gains, elapsed, fade))
-  claim identical(result.kd, ease(@applied.kd, gains.kd, @sample.rate, sample.rate))
-  claim if @applied.kp == gains.kp and result.kp.is_finite() { result.kp == gains.kp }
-  claim if fade is none and sample.error == @sample.error { identical(result.kp, @applied.kp) }
-  claim if sample.rate == @sample.rate { identical(result.kd, @applied.kd) }
+  claim identical(result.kd, ease(@in_effect.kd, gains.kd, @sample.rate, sample.rate))
+  claim if @in_effect.kp == gains.kp and result.kp.is_finite() { result.kp == gains.kp }
+  claim if fade is none and sample.error == @sample.error { identical(result.kp, @in_effect.kp) }
+  claim if sample.rate == @sample.rate { identical(result.kd, @in_effect.kd) }
 
-  var kp = ease(@applied.kp, gains.kp, @sample.error, sample.error)
+  var kp = ease(@in_effect.kp, gains.kp, @sample.error, sample.error)
   if fade is some(lag) { kp = gains.kp + (kp - gains.kp) * kept_by_fade(lag, elapsed) }
-  Gains { ..gains, kp, kd: ease(@applied.kd, gains.kd, @sample.rate, sample.rate) }
+  Gains { ..gains, kp, kd: ease(@in_effect.kd, gains.kd, @sample.rate, sample.rate) }
 }
 
 // Returns the passing offset for the next sample. It's kept whole for as long as it helps the
 // derivative part to hold the aim off a limit, since it may be far larger than that part, and
 // letting go of any share of it could be a leap. After that, the limit hides its going.
-fn Step.passing_at(self, sample: Sample, applied: Gains, limits: Limits) -> Anchor? {
-  spec share = passing_share_at(self, sample.rate, applied.kd, limits)
+fn State.kept_or_dropped_passing(
+  self,
+  sample: Sample,
+  in_effect: Gains,
+  limits: Limits,
+) -> Offset? {
+  spec share = passing_share_at(self, sample.rate, in_effect.kd, limits)
 
   claim (result is none) == (@passing is none or (sample.rate == 0.0 and @sample.rate != 0.0))
   claim if sample.rate == @sample.rate { identical(result, @passing) }
@@ -175,35 +180,35 @@ fn Step.passing_at(self, sample: Sample, applied: Gains, limits: Limits) -> Anch
   if (sample.rate < 0.0) != (@sample.rate < 0.0) { return no_offset }
 
   // A filtered rate may never get to zero, but its part does get lost in this sum's rounding.
-  offset = passing.offset()
-  pull = offset + derivative(sample, applied)
+  offset = passing.amount()
+  pull = offset + derivative(sample, in_effect)
   if pull < offset < 0.0 and @command.aim < limits.high { return passing }
   if pull > offset > 0.0 and @command.aim > limits.low { return passing }
   no_offset
 }
 
-// The step for a controller's first reading, before any time has passed.
-pub fn first(sample: Sample, gains: Gains, limits: Limits) -> Step {
-  anchor = Anchor { aim: limits.resting_output(), sum: 0.0 }
-  demand = anchor.demand(pid_sum(sample, gains, 0.0))
-  step(sample, gains, gains, anchor, none, 0.0, demand, limits, anywhere)
+// The state for a controller's first reading, before any time has passed.
+pub fn first(sample: Sample, gains: Gains, limits: Limits) -> State {
+  lasting = Offset { aim: limits.resting_output(), sum: 0.0 }
+  demand = lasting.demand(pid_sum(sample, gains, 0.0))
+  step(sample, gains, gains, lasting, none, 0.0, demand, limits, anywhere)
 }
 
 pub fn next(
-  last: Step,
+  last: State,
   sample: Sample,
   gains: Gains,
   elapsed: Duration,
   limits: Limits,
   reach: Reach = anywhere,
   fade: Duration? = none,
-) -> Step {
+) -> State {
   claim has_no_windup(last.command, result.command)
   claim follows_its_demand(result.command, limits, reach)
-  claim if last.applied.kp == gains.kp { result.applied.kp == gains.kp }
+  claim if last.in_effect.kp == gains.kp { result.in_effect.kp == gains.kp }
   claim identical(result.sample, sample) and identical(result.command.gains, gains)
   claim has_its_parts(result)
-  claim if fade is none { identical(result.anchor, carried(last, limits).anchor) }
+  claim if fade is none { identical(result.lasting, carried(last, limits).lasting) }
 
   // Whatever the gains were and are, only a new sample or accumulating error moves the aim.
   claim if fade is none
@@ -236,7 +241,7 @@ pub fn next(
   claim if is_ordinary(carried(last, limits), sample, gains, limits)
       and is_in_order(elapsed, fade)
       and limits.contain(last.command.aim)
-      and is_pulled_off(carried(last, limits), limits)
+      and is_held_off(carried(last, limits), limits)
       and sample.rate == last.sample.rate {
     holds_its_ground(carried(last, limits), result, elapsed, limits, reach, fade)
   }
@@ -244,7 +249,10 @@ pub fn next(
   start = carried(last, limits)
   var after = advanced(start, sample, gains, elapsed, limits, reach, fade)
   spec plain = after
-  if start.is_held_off(limits) { after = given_way(start, after, elapsed, limits, reach) }
+  if start.is_held_off(limits) {
+    after = with_passing_given_way(start, after, elapsed, limits, reach)
+  }
+
   prove if fade is none and limits.contain(last.command.aim) and identical(last.sample, sample) {
     only_accumulates(last.command, after.command, elapsed)
   }
@@ -263,37 +271,37 @@ pub fn next(
   done
 }
 
-// Returns the last step with the offsets to carry on with, which give exactly its aim.
-pub fn carried(last: Step, limits: Limits) -> Step {
-  claim identical(result, Step { ..last, anchor: result.anchor, passing: result.passing })
+// Returns the last state with the offsets to carry on with, which give exactly its aim.
+pub fn carried(last: State, limits: Limits) -> State {
+  claim identical(result, State { ..last, lasting: result.lasting, passing: result.passing })
   claim (result.passing is none) == (last.passing is none)
   claim if limits.contain(last.command.aim) { limits.apply(result.demand()) == last.command.aim }
 
   claim if last.is_fitted(limits) { lasting_aim(result, limits) == lasting_aim(last, limits) }
 
   claim if limits.contain(last.command.aim) { offsets_have_no_windup(last, result, limits) }
-  claim is_cut_back(last, result.anchor, limits)
+  claim is_cut_back(last, result.lasting, limits)
 
-  anchor = anchor_for(last, limits)
-  Step { ..last, anchor, passing: passing_for(last, anchor, limits) }
+  lasting = fitted_lasting(last, limits)
+  State { ..last, lasting, passing: fitted_passing(last, lasting, limits) }
 }
 
-// Moves on from a step whose offsets have been fitted to its aim.
+// Moves on from a state whose offsets have been fitted to its aim.
 fn advanced(
-  last: Step,
+  last: State,
   sample: Sample,
   gains: Gains,
   elapsed: Duration,
   limits: Limits,
   reach: Reach,
   fade: Duration?,
-) -> Step {
+) -> State {
   claim has_no_windup(last.command, result.command)
   claim follows_its_demand(result.command, limits, reach)
-  claim if last.applied.kp == gains.kp { result.applied.kp == gains.kp }
+  claim if last.in_effect.kp == gains.kp { result.in_effect.kp == gains.kp }
   claim identical(result.sample, sample) and identical(result.command.gains, gains)
   claim has_its_parts(result)
-  claim if fade is none { identical(result.anchor, last.anchor) }
+  claim if fade is none { identical(result.lasting, last.lasting) }
   claim if fade is none and is_at_rest(last.sample, sample, gains) {
     result.command.aim == limits.apply(last.demand())
   }
@@ -305,7 +313,7 @@ fn advanced(
   }
 
   claim if fade is none and identical(last.sample, sample) {
-    identical(result.applied.kd, last.applied.kd)
+    identical(result.in_effect.kd, last.in_effect.kd)
       and identical(result.before_accumulating(last).demand(), last.demand())
   }
 
@@ -327,16 +335,19 @@ fn advanced(
       }
   }
 
-  var anchor = last.anchor
-  if fade is some(lag) { anchor = anchor.faded(limits.resting_output(), lag, elapsed) }
-  applied = last.applied_at(sample, gains, elapsed, fade)
-  passing = last.passing_at(sample, applied, limits)
+  var lasting = last.lasting
+  if fade is some(lag) {
+    lasting = lasting.faded(limits.resting_output(), lag, elapsed)
+  }
+
+  in_effect = last.gains_in_effect(sample, gains, elapsed, fade)
+  passing = last.kept_or_dropped_passing(sample, in_effect, limits)
   integral = last.command.parts.integral
-  sum = pid_sum(sample, applied, integral)
-  prove if sample.rate == 0.0 { sum == proportional(sample, applied) + integral }
-  var before = anchor.demand(sum)
+  sum = pid_sum(sample, in_effect, integral)
+  prove if sample.rate == 0.0 { sum == proportional(sample, in_effect) + integral }
+  var before = lasting.demand(sum)
   prove if fade is none and sample.rate == 0.0 and identical(sample.error, last.sample.error) {
-    before == anchor.demand(last.steady_sum(last.applied))
+    before == lasting.demand(last.steady_sum(last.in_effect))
   }
 
   if passing is some(offset) { before = offset.demand(before) }
@@ -350,8 +361,8 @@ fn advanced(
   after = step(
     sample,
     gains,
-    applied,
-    anchor,
+    in_effect,
+    lasting,
     passing,
     integral + (demand - before),
     demand,
@@ -359,9 +370,9 @@ fn advanced(
     reach,
   )
   proof if is_ordinary(last, sample, gains, limits) and is_in_order(elapsed, fade) {
-    prove is_scaled(last.anchor, anchor, limits.resting_output(), unfaded(fade, elapsed)) by {
+    prove is_scaled(last.lasting, lasting, limits.resting_output(), unfaded(fade, elapsed)) by {
       cases fade is none
-      is_unscaled(last.anchor, limits.resting_output())
+      is_unscaled(last.lasting, limits.resting_output())
     }
 
     prove is_scaled(
@@ -379,15 +390,21 @@ fn advanced(
   after
 }
 
-// Takes the step from `last` to `after` again, for an aim that's held off a limit. Its passing
+// Works out `after` again from `last`, for an aim that's held off a limit. Its passing
 // offset cancels demand from beyond that limit, and so has to shrink as that demand does. Otherwise
 // it would drag the aim away, to snap back when the reading steadied.
-fn given_way(last: Step, after: Step, elapsed: Duration, limits: Limits, reach: Reach) -> Step {
+fn with_passing_given_way(
+  last: State,
+  after: State,
+  elapsed: Duration,
+  limits: Limits,
+  reach: Reach,
+) -> State {
   spec stands_still = identical(last.sample, after.sample)
-    and identical(last.applied.kd, after.applied.kd)
+    and identical(last.in_effect.kd, after.in_effect.kd)
     and limits.apply(after.before_accumulating(last).demand()) == last.command.aim
 
-  claim identical(result, Step { ..after, passing: result.passing, command: result.command })
+  claim identical(result, State { ..after, passing: result.passing, command: result.command })
   claim identical(result.command.gains, after.command.gains)
   claim if after.passing is none { identical(result, after) }
   claim identical(result, after) or has_its_parts(result)
@@ -410,14 +427,14 @@ fn given_way(last: Step, after: Step, elapsed: Duration, limits: Limits, reach: 
 
   passing = after.passing else return after
   (sample, gains, integral) = (after.sample, after.command.gains, last.command.parts.integral)
-  unaided = after.anchor.demand(pid_sum(sample, after.applied, integral))
+  unaided = after.lasting.demand(pid_sum(sample, after.in_effect, integral))
   aided = passing.demand(unaided)
 
   // While any of the offset is left, only the derivative part takes the aim further from the
   // limit.
   limit = limits.apply(last.steady_demand())
-  by_rate = limits.apply(limit + derivative(sample, after.applied))
-    - limits.apply(limit + derivative(last.sample, last.applied))
+  by_rate = limits.apply(limit + derivative(sample, after.in_effect))
+    - limits.apply(limit + derivative(last.sample, last.in_effect))
   wanted = last.command.aim + by_rate
   before = nearest_between(wanted, aided, unaided)
   growth = gains.ki * sample.error * elapsed.float_seconds()
@@ -429,12 +446,12 @@ fn given_way(last: Step, after: Step, elapsed: Duration, limits: Limits, reach: 
   )
   if before == aided and demand == grown { return after }
 
-  left = if demand == sum { no_offset } else { Anchor { aim: demand, sum } }
+  left = if demand == sum { no_offset } else { Offset { aim: demand, sum } }
   again = step(
     sample,
     gains,
-    after.applied,
-    after.anchor,
+    after.in_effect,
+    after.lasting,
     left,
     integral + (grown - before),
     demand,
@@ -478,7 +495,7 @@ fn nearest_between(wanted: Finite, a: Finite, b: Finite) -> Finite {
 // Drops the accumulated error that lies beyond a limit, and isn't needed to reach it with or
 // without the rate. Each dip in a noisy derivative part lets some in. If that were left to
 // `cut_back`, the integral part and the offset would grow in opposite directions without end.
-fn unwound(last: Step, limits: Limits) -> Step {
+fn unwound(last: State, limits: Limits) -> State {
   spec before = last.command
   spec after = result.command
 
@@ -495,7 +512,7 @@ fn unwound(last: Step, limits: Limits) -> Step {
   claim if parts_add_up_closely(before) and are_ordinary_limits(limits) { parts_add_up(after) }
 
   (integral, demand) = (last.command.parts.integral, last.command.demand)
-  stored = last.anchor.demand(integral)
+  stored = last.lasting.demand(integral)
   steady = last.steady_demand()
   (least, greatest) = (min(min(stored, steady), demand), max(max(stored, steady), demand))
   if integral > 0.0 and least > limits.high {
@@ -513,44 +530,51 @@ fn unwound(last: Step, limits: Limits) -> Step {
   last
 }
 
-fn Step.with_integral(self, integral: F64, demand: F64) -> Step {
-  Step {
+fn State.with_integral(self, integral: F64, demand: F64) -> State {
+  State {
     ..self,
     command: Command { ..@command, demand, parts: Parts { ..@command.parts, integral } },
   }
 }
 
-// The step toward an output that was set by hand. `next` can carry on from as far as it gets. The
-// offset takes over from the accumulated error, or else the two would grow in opposite directions
-// with each takeover. kd eases in from zero, which keeps the rate out of that lasting offset.
-pub fn held(manual: Finite, sample: Sample, gains: Gains, limits: Limits, reach: Reach) -> Step {
+// The state that heads for an output that was set by hand. `next` can carry on from as far as it
+// gets. The offset takes over from the accumulated error, or else the two would grow in opposite
+// directions with each takeover. kd eases in from zero, which keeps the rate out of that lasting
+// offset.
+pub fn by_hand(
+  manual: Finite,
+  sample: Sample,
+  gains: Gains,
+  limits: Limits,
+  reach: Reach,
+) -> State {
   claim result.command.output == reach.nearest(manual, limits)
   claim result.command.demand == result.command.output
   claim lasting_aim(result, limits) == result.command.output
   claim identical(result.sample, sample) and (result.passing is none) == (sample.rate == 0.0)
 
   output = reach.nearest(manual, limits)
-  anchor = Anchor { aim: output, sum: proportional(sample, gains) }
-  applied = Gains { ..gains, kd: 0.0 }
-  step(sample, gains, applied, anchor, passing_from(sample, none), 0.0, output, limits, reach)
+  lasting = Offset { aim: output, sum: proportional(sample, gains) }
+  in_effect = Gains { ..gains, kd: 0.0 }
+  step(sample, gains, in_effect, lasting, started_passing(sample, none), 0.0, output, limits, reach)
 }
 
-// Returns the kp to put into effect when a retune has made it `in_place` at this step's conditions.
-// It goes toward the next reading's by no more than the retune changed it. The rest comes from
-// moves across the grid, and has to ease in.
-pub fn Step.kp_after_retune(self, in_place: F64, scheduled: F64) -> F64 {
-  claim if in_place == @command.gains.kp { identical(result, @applied.kp) }
-  claim if @applied.kp == @command.gains.kp and in_place == scheduled { result == scheduled }
-  claim identical(result, @applied.kp) or is_between(result, @applied.kp, scheduled)
+// Returns the kp to put into effect when a retune has made it `in_place` at this state's
+// conditions. It goes toward the next reading's by no more than the retune changed it. The rest
+// comes from moves across the grid, and has to ease in.
+pub fn State.kp_after_retune(self, in_place: F64, scheduled: F64) -> F64 {
+  claim if in_place == @command.gains.kp { identical(result, @in_effect.kp) }
+  claim if @in_effect.kp == @command.gains.kp and in_place == scheduled { result == scheduled }
+  claim identical(result, @in_effect.kp) or is_between(result, @in_effect.kp, scheduled)
   claim is_retunes_share(result, self, in_place, scheduled)
 
-  if in_place == @command.gains.kp { return @applied.kp }
-  nearest_between(scheduled, @applied.kp, in_place + (@applied.kp - @command.gains.kp))
+  if in_place == @command.gains.kp { return @in_effect.kp }
+  nearest_between(scheduled, @in_effect.kp, in_place + (@in_effect.kp - @command.gains.kp))
 }
 
 // Puts a new kp into effect at once, and makes up for it with the lasting offset that a steady
 // reading would need. A new kd eases in, as it does after a move across the grid.
-pub fn retuned(last: Step, gains: Gains, limits: Limits) -> Step {
+pub fn retuned(last: State, gains: Gains, limits: Limits) -> State {
   claim if last.depends_on_rate() { lasting_aim(result, limits) == lasting_aim(last, limits) }
 
   claim if not last.depends_on_rate() and limits.contain(last.command.aim) {
@@ -561,54 +585,55 @@ pub fn retuned(last: Step, gains: Gains, limits: Limits) -> Step {
     and (result.passing is none) == (last.sample.rate == 0.0)
 
   claim identical(result.command, last.command)
-  claim identical(result.applied, Gains { ..gains, kd: result.applied.kd })
+  claim identical(result.in_effect, Gains { ..gains, kd: result.in_effect.kd })
   claim if limits.contain(last.command.aim) { keeps_its_kd(last, result, limits) }
-  claim if last.sample.rate == 0.0 { identical(result.applied.kd, last.applied.kd) }
+  claim if last.sample.rate == 0.0 { identical(result.in_effect.kd, last.in_effect.kd) }
   claim if limits.contain(last.command.aim) { offsets_have_no_windup(last, result, limits) }
 
-  var after = Step {
+  var after = State {
     ..last,
-    applied: Gains { ..gains, kd: last.applied.kd },
-    anchor: retuned_anchor(last, last.steady_sum(gains), limits),
-    passing: passing_from(last.sample, last.passing),
+    in_effect: Gains { ..gains, kd: last.in_effect.kd },
+    lasting: retuned_lasting(last, last.steady_sum(gains), limits),
+    passing: started_passing(last.sample, last.passing),
   }
 
-  after.applied.kd = after.kd_for_aim(limits)
+  after.in_effect.kd = after.kd_for_aim(limits)
   prove after.lasting_sum() == last.steady_sum(gains)
-  prove after.anchor.added_to(after.lasting_sum()) == after.anchor.added_to(last.steady_sum(gains))
+  prove after.lasting.added_to(after.lasting_sum())
+    == after.lasting.added_to(last.steady_sum(gains))
   after
 }
 
 // A lower kp may leave a steady reading's demand less far beyond a limit, so that the derivative
 // part would take the aim further off it. Returns as much of kd as doesn't. The rest eases in
 // again.
-fn Step.kd_for_aim(self, limits: Limits) -> F64 {
+fn State.kd_for_aim(self, limits: Limits) -> F64 {
   claim if limits.contain(@command.aim) {
-    keeps_its_kd(self, Step { ..self, applied: Gains { ..@applied, kd: result } }, limits)
+    keeps_its_kd(self, State { ..self, in_effect: Gains { ..@in_effect, kd: result } }, limits)
   }
 
-  claim if @sample.rate == 0.0 { identical(result, @applied.kd) }
+  claim if @sample.rate == 0.0 { identical(result, @in_effect.kd) }
 
-  (steady, pull) = (@steady_demand(), derivative(@sample, @applied))
-  if limits.low < steady < limits.high { return @applied.kd }
-  if pull == 0.0 or limits.apply(steady + pull) == @command.aim { return @applied.kd }
-  ((steady - @command.aim) / @sample.rate).clamp(min(@applied.kd, 0.0), max(@applied.kd, 0.0))
+  (steady, pull) = (@steady_demand(), derivative(@sample, @in_effect))
+  if limits.low < steady < limits.high { return @in_effect.kd }
+  if pull == 0.0 or limits.apply(steady + pull) == @command.aim { return @in_effect.kd }
+  ((steady - @command.aim) / @sample.rate).clamp(min(@in_effect.kd, 0.0), max(@in_effect.kd, 0.0))
 }
 
-// Returns the lasting offset with which a new steady sum gives the step's steady aim.
-fn retuned_anchor(last: Step, sum: Finite, limits: Limits) -> Anchor {
+// Returns the lasting offset with which a new steady sum gives the state's steady aim.
+fn retuned_lasting(last: State, sum: Finite, limits: Limits) -> Offset {
   claim if limits.contain(last.steady_aim(limits)) {
     limits.apply(result.added_to(sum)) == last.steady_aim(limits)
-      and offset_has_no_windup(last.anchor, result, sum, limits)
+      and offset_has_no_windup(last.lasting, result, sum, limits)
   }
 
   aim = last.steady_aim(limits)
-  if limits.apply(last.anchor.demand(sum)) != aim { return Anchor { aim, sum } }
+  if limits.apply(last.lasting.demand(sum)) != aim { return Offset { aim, sum } }
 
   // A new kp may put more of the offset beyond a limit. A steady reading would have that cut back,
   // so it goes now, in case the rate is holding the aim off that limit.
   wider = widened(limits, last.steady_demand())
-  last.anchor.cut_back(last.command.parts.integral, sum, sum, wider)
+  last.lasting.cut_back(last.command.parts.integral, sum, sum, wider)
 }
 
 // Moves a limit out to this demand, or as far toward it as a limit can be.
@@ -623,69 +648,69 @@ fn widened(limits: Limits, demand: Finite) -> Limits {
 //
 // A move across the grid mustn't be made up for by a lasting offset, as a new kp is. If a condition
 // is related to the reading, noise makes those offsets add up in one direction (tests/noise.tests).
-fn ease(applied: F64, scheduled: F64, before: Finite, after: Finite) -> F64 {
-  claim if before == after { identical(result, applied) }
-  claim if applied == scheduled and scheduled.is_finite() { result == scheduled }
+fn ease(in_effect: F64, scheduled: F64, before: Finite, after: Finite) -> F64 {
+  claim if before == after { identical(result, in_effect) }
+  claim if in_effect == scheduled and scheduled.is_finite() { result == scheduled }
 
-  if before == after { return applied }
+  if before == after { return in_effect }
   if (before < 0.0) != (after < 0.0) { return scheduled }
   kept = min(before.abs(), after.abs()) / max(before.abs(), after.abs())
-  goal = if after.abs() < before.abs() { tempered(applied, scheduled, kept) } else { scheduled }
-  goal + (applied - goal) * kept
+  goal = if after.abs() < before.abs() { tempered(in_effect, scheduled, kept) } else { scheduled }
+  goal + (in_effect - goal) * kept
 }
 
 // Returns the gain to ease toward while a signal shrinks to `kept` of its size. The product then
-// moves by `applied - (goal - applied) * kept` for each unit of the signal. Keeping that between
-// zero and twice `applied` stops it from going the wrong way, or too far the right way.
-fn tempered(applied: F64, scheduled: F64, kept: F64) -> F64 {
-  pull = ((applied - scheduled) * kept).abs()
-  if pull <= applied.abs() { return scheduled }
-  applied + (scheduled - applied) * (applied.abs() / pull)
+// moves by `in_effect - (goal - in_effect) * kept` for each unit of the signal. Keeping that
+// between zero and twice `in_effect` stops it from going the wrong way, or too far the right way.
+fn tempered(in_effect: F64, scheduled: F64, kept: F64) -> F64 {
+  pull = ((in_effect - scheduled) * kept).abs()
+  if pull <= in_effect.abs() { return scheduled }
+  in_effect + (scheduled - in_effect) * (in_effect.abs() / pull)
 }
 
-// Returns the lasting offset to carry on with. Unless there's a passing one too, the last step's
-// sample and applied gains give its aim with this.
-fn anchor_for(last: Step, limits: Limits) -> Anchor {
+// Returns the lasting offset to carry on with. Unless there's a passing one too, the last state's
+// sample and gains in effect give its aim with this.
+fn fitted_lasting(last: State, limits: Limits) -> Offset {
   claim if last.passing is none and limits.contain(last.command.aim) {
-    limits.apply(result.demand(pid_sum(last.sample, last.applied, last.command.parts.integral)))
+    limits.apply(result.demand(pid_sum(last.sample, last.in_effect, last.command.parts.integral)))
       == last.command.aim
   }
 
   claim if last.is_fitted(limits) {
-    limits.apply(result.demand(last.steady_sum(last.applied)))
-      == limits.apply(last.anchor.demand(last.steady_sum(last.applied)))
+    limits.apply(result.demand(last.steady_sum(last.in_effect)))
+      == limits.apply(last.lasting.demand(last.steady_sum(last.in_effect)))
   }
 
   claim if limits.contain(last.command.aim) {
-    offset_has_no_windup(last.anchor, result, last.lasting_sum(), limits)
+    offset_has_no_windup(last.lasting, result, last.lasting_sum(), limits)
   }
 
   claim is_cut_back(last, result, limits)
 
   integral = last.command.parts.integral
-  sum = pid_sum(last.sample, last.applied, integral)
+  sum = pid_sum(last.sample, last.in_effect, integral)
 
   // The rate mustn't cost the offset anything that it will need once the reading is steady.
-  steady = last.steady_sum(last.applied)
-  if passing_for(last, last.anchor, limits) is some(passing) {
-    return last.anchor.cut_back(integral, passing.demand(sum), steady, limits)
+  steady = last.steady_sum(last.in_effect)
+  if fitted_passing(last, last.lasting, limits) is some(passing) {
+    return last.lasting.cut_back(integral, passing.demand(sum), steady, limits)
   }
 
-  last.anchor.fitted(last.command.aim, sum, limits).cut_back(integral, sum, steady, limits)
+  last.lasting.fitted(last.command.aim, sum, limits).cut_back(integral, sum, steady, limits)
 }
 
-// Returns the passing offset with which `anchor` gives the last step's aim.
-fn passing_for(last: Step, anchor: Anchor, limits: Limits) -> Anchor? {
+// Returns the passing offset with which `lasting` gives the last state's aim.
+fn fitted_passing(last: State, lasting: Offset, limits: Limits) -> Offset? {
   claim (result is none) == (last.passing is none)
   claim if limits.contain(last.command.aim) and result is some(same) {
     limits.apply(
-      same.demand(anchor.demand(pid_sum(last.sample, last.applied, last.command.parts.integral)))
+      same.demand(lasting.demand(pid_sum(last.sample, last.in_effect, last.command.parts.integral)))
     ) == last.command.aim
   }
 
   earlier = try last.passing
-  sum = pid_sum(last.sample, last.applied, last.command.parts.integral)
-  earlier.fitted(last.command.aim, anchor.demand(sum), limits)
+  sum = pid_sum(last.sample, last.in_effect, last.command.parts.integral)
+  earlier.fitted(last.command.aim, lasting.demand(sum), limits)
 }
 
 // Adds one reading's accumulated error to the demand. That may carry the demand up to the edge of
@@ -712,32 +737,32 @@ fn integrate(demand: Finite, growth: Finite, limits: Limits, reach: Reach) -> Fi
 fn step(
   sample: Sample,
   gains: Gains,
-  applied: Gains,
-  anchor: Anchor,
-  passing: Anchor?,
+  in_effect: Gains,
+  lasting: Offset,
+  passing: Offset?,
   integral: Finite,
   demand: Finite,
   limits: Limits,
   reach: Reach,
-) -> Step {
+) -> State {
   claim limits.contain(result.command.aim) and limits.contain(result.command.output)
   claim follows_its_demand(result.command, limits, reach)
   claim has_its_parts(result)
 
-  eased = pid_sum(sample, applied, 0.0) - pid_sum(sample, gains, 0.0)
+  eased = pid_sum(sample, in_effect, 0.0) - pid_sum(sample, gains, 0.0)
   parts = Parts {
     proportional: proportional(sample, gains),
     integral,
     derivative: derivative(sample, gains),
-    offset: anchor.offset() + eased + (passing?.offset() else 0.0),
+    offset: lasting.amount() + eased + (passing?.amount() else 0.0),
   }
 
   aim = limits.apply(demand)
   (output, is_at_full_speed) = (reach.nearest(aim, limits), reach.takes_full_speed(aim))
-  Step {
+  State {
     sample,
-    applied,
-    anchor,
+    in_effect,
+    lasting,
     passing,
     command: Command { output, aim, is_at_full_speed, demand, parts, error: sample.error, gains },
   }

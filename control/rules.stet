@@ -31,71 +31,71 @@ pub spec fn has_steadied(before: Sample, after: Sample, gains: Gains) -> Bool {
   before.rate != 0.0 and is_at_rest(Sample { ..before, rate: 0.0 }, after, gains)
 }
 
-// The aim from the step's error, integral and lasting offset, with nothing from its rate.
-pub spec fn lasting_aim(last: Step, limits: Limits) -> F64 {
-  limits.apply(last.anchor.added_to(last.sum_without_rate()))
+// The aim from the state's error, integral and lasting offset, with nothing from its rate.
+pub spec fn lasting_aim(last: State, limits: Limits) -> F64 {
+  limits.apply(last.lasting.added_to(last.sum_without_rate()))
 }
 
-// The step's proportional, derivative and integral terms, with the gains that were applied.
-pub spec fn Step.sum(self) -> F64 {
-  @applied.kp * @sample.error + -@applied.kd * @sample.rate + @command.parts.integral
+// The state's proportional, derivative and integral terms, with the gains in effect.
+pub spec fn State.sum(self) -> F64 {
+  @in_effect.kp * @sample.error + -@in_effect.kd * @sample.rate + @command.parts.integral
 }
 
-pub spec fn Step.sum_without_rate(self) -> F64 {
-  @applied.kp * @sample.error + @command.parts.integral
+pub spec fn State.sum_without_rate(self) -> F64 {
+  @in_effect.kp * @sample.error + @command.parts.integral
 }
 
 // The sum that the lasting offset answers for. While there's a passing one, that has no rate in it.
-pub spec fn Step.lasting_sum(self) -> F64 {
+pub spec fn State.lasting_sum(self) -> F64 {
   if @passing is none { @sum() } else { @sum_without_rate() }
 }
 
-// The demand that the step's own sample, gains, integral and offsets give.
-pub spec fn Step.demand(self) -> F64 {
-  lasting = @anchor.added_to(@sum())
-  if @passing is some(passing) { passing.added_to(lasting) } else { lasting }
+// The demand that the state's own sample, gains, integral and offsets give.
+pub spec fn State.demand(self) -> F64 {
+  unaided = @lasting.added_to(@sum())
+  if @passing is some(passing) { passing.added_to(unaided) } else { unaided }
 }
 
-// Whether the lasting offset needs no fitting to give the step's aim. It only does where the
+// Whether the lasting offset needs no fitting to give the state's aim. It only does where the
 // error that accumulated was rounded, and there's no passing offset to make up for that.
-pub spec fn Step.is_fitted(self, limits: Limits) -> Bool {
+pub spec fn State.is_fitted(self, limits: Limits) -> Bool {
   @passing is not none or limits.apply(@demand()) == @command.aim
 }
 
-pub spec fn Anchor.added_to(self, sum: F64) -> F64 { @aim + (sum - @sum) }
+pub spec fn Offset.added_to(self, sum: F64) -> F64 { @aim + (sum - @sum) }
 
-// Whether `start` is the step `before` with this kp, and with offsets that give the same aim.
-pub spec fn carries_on(before: Step, start: Step, kp: F64, limits: Limits) -> Bool {
+// Whether `start` is the state `before` with this kp, and with offsets that give the same aim.
+pub spec fn carries_on(before: State, start: State, kp: F64, limits: Limits) -> Bool {
   identical(start.sample, before.sample)
     and identical(start.command, before.command)
-    and identical(start.applied.kp, kp)
+    and identical(start.in_effect.kp, kp)
     and keeps_its_kd(before, start, limits)
     and limits.apply(start.demand()) == before.command.aim
 }
 
 // Whether the kd in effect is what it was. If a steady reading's aim is at a limit, a retune may
 // hold some of it back.
-pub spec fn keeps_its_kd(before: Step, start: Step, limits: Limits) -> Bool {
+pub spec fn keeps_its_kd(before: State, start: State, limits: Limits) -> Bool {
   steady = lasting_aim(start, limits)
-  identical(start.applied.kd, before.applied.kd)
+  identical(start.in_effect.kd, before.in_effect.kd)
     or ((steady == limits.low or steady == limits.high)
-      and is_between(start.applied.kd, 0.0, before.applied.kd))
+      and is_between(start.in_effect.kd, 0.0, before.in_effect.kd))
 }
 
 // Whether neither offset has been moved toward a limit that it then takes the demand beyond.
-// `after` is the step `before`, with the offsets that it has been given to carry on with.
-pub spec fn offsets_have_no_windup(before: Step, after: Step, limits: Limits) -> Bool {
+// `after` is the state `before`, with the offsets that it has been given to carry on with.
+pub spec fn offsets_have_no_windup(before: State, after: State, limits: Limits) -> Bool {
   opaque
 
-  offset_has_no_windup(before.anchor, after.anchor, after.lasting_sum(), limits)
+  offset_has_no_windup(before.lasting, after.lasting, after.lasting_sum(), limits)
     and if after.passing is some(passing) {
       earlier = before.passing else no_offset
-      offset_has_no_windup(earlier, passing, after.anchor.added_to(after.sum()), limits)
+      offset_has_no_windup(earlier, passing, after.lasting.added_to(after.sum()), limits)
     }
 }
 
 // The two offsets are compared at the new one's own sum, which takes no rounding on its side.
-pub spec fn offset_has_no_windup(before: Anchor, after: Anchor, sum: F64, limits: Limits) -> Bool {
+pub spec fn offset_has_no_windup(before: Offset, after: Offset, sum: F64, limits: Limits) -> Bool {
   opaque
 
   (after.added_to(sum) <= limits.high or after.aim <= before.added_to(after.sum))
@@ -103,9 +103,9 @@ pub spec fn offset_has_no_windup(before: Anchor, after: Anchor, sum: F64, limits
 }
 
 // Whether the lasting offset of `after` leaves nothing beyond a limit that isn't needed. If the
-// step `before` had its demand beyond one, then the integral part with that offset no longer is, or
-// else the demand no longer is, or a steady reading's wouldn't be.
-pub spec fn is_cut_back(before: Step, after: Anchor, limits: Limits) -> Bool {
+// state `before` had its demand beyond one, then the integral part with that offset no longer is,
+// or else the demand no longer is, or a steady reading's wouldn't be.
+pub spec fn is_cut_back(before: State, after: Offset, limits: Limits) -> Bool {
   opaque
 
   stored = after.added_to(before.command.parts.integral)
@@ -136,16 +136,16 @@ pub spec fn is_within_growth(before: F64, after: F64, growth: F64) -> Bool {
 pub const rounding = 1e-4
 
 // Whether gains, errors and rates are within ±1e4, and the limits and what's stored within ±1e8.
-pub spec fn is_ordinary(last: Step, sample: Sample, gains: Gains, limits: Limits) -> Bool {
+pub spec fn is_ordinary(last: State, sample: Sample, gains: Gains, limits: Limits) -> Bool {
   opaque
 
   last.sample.is_ordinary()
     and sample.is_ordinary()
-    and are_ordinary(last.applied)
+    and are_ordinary(last.in_effect)
     and are_ordinary(gains)
     and is_ordinary_term(last.command.parts.integral)
     and are_ordinary_limits(limits)
-    and last.anchor.is_ordinary()
+    and last.lasting.is_ordinary()
     and if last.passing is some(passing) { passing.is_ordinary() }
 }
 
@@ -161,7 +161,7 @@ spec fn Sample.is_ordinary(self) -> Bool {
   is_ordinary_factor(@error) and is_ordinary_factor(@rate)
 }
 
-spec fn Anchor.is_ordinary(self) -> Bool { is_ordinary_term(@aim) and is_ordinary_term(@sum) }
+spec fn Offset.is_ordinary(self) -> Bool { is_ordinary_term(@aim) and is_ordinary_term(@sum) }
 
 spec fn are_ordinary_limits(limits: Limits) -> Bool {
   is_ordinary_term(limits.low) and is_ordinary_term(limits.high)
@@ -172,29 +172,30 @@ spec fn are_ordinary(gains: Gains) -> Bool {
 }
 
 // Whether going from the kp in effect to `kp` is all of a retune's own change that leads toward
-// the `scheduled` kp, and no more. The retune has made it `in_place` at the last step's conditions.
-pub spec fn is_retunes_share(kp: F64, last: Step, in_place: F64, scheduled: F64) -> Bool {
+// the `scheduled` kp, and no more. The retune has made it `in_place` at the last state's
+// conditions.
+pub spec fn is_retunes_share(kp: F64, last: State, in_place: F64, scheduled: F64) -> Bool {
   opaque
 
   made = in_place - last.command.gains.kp
-  due = scheduled - last.applied.kp
-  if is_ordinary_factor(last.applied.kp)
+  due = scheduled - last.in_effect.kp
+  if is_ordinary_factor(last.in_effect.kp)
       and is_ordinary_factor(last.command.gains.kp)
       and is_ordinary_factor(in_place)
       and is_ordinary_factor(scheduled) {
-    (kp - last.applied.kp).is_near(due.clamp(min(made, 0.0), max(made, 0.0)), 1e-10)
+    (kp - last.in_effect.kp).is_near(due.clamp(min(made, 0.0), max(made, 0.0)), 1e-10)
   }
 }
 
 // The share of the passing offset that's left after this sample, which is all or none.
-pub spec fn passing_share(last: Step, sample: Sample, gains: Gains, limits: Limits) -> F64 {
-  kd = ease(last.applied.kd, gains.kd, last.sample.rate, sample.rate)
+pub spec fn passing_share(last: State, sample: Sample, gains: Gains, limits: Limits) -> F64 {
+  kd = ease(last.in_effect.kd, gains.kd, last.sample.rate, sample.rate)
   passing_share_at(last, sample.rate, kd, limits)
 }
 
 // It can only go when the rate changes, and then not while the derivative part still pulls the same
 // way as it does, and the aim is off the limit that they pull away from.
-spec fn passing_share_at(last: Step, rate: F64, kd: F64, limits: Limits) -> F64 {
+spec fn passing_share_at(last: State, rate: F64, kd: F64, limits: Limits) -> F64 {
   opaque
 
   claim result == 0.0 or result == 1.0
@@ -202,10 +203,10 @@ spec fn passing_share_at(last: Step, rate: F64, kd: F64, limits: Limits) -> F64 
 
   offset = last.passing_offset()
   with_pull = offset + -kd * rate
-  is_held_off = (with_pull < offset < 0.0 and last.command.aim < limits.high)
+  is_helping = (with_pull < offset < 0.0 and last.command.aim < limits.high)
     or (with_pull > offset > 0.0 and last.command.aim > limits.low)
   keeps_its_sign = rate != 0.0 and (rate < 0.0) == (last.sample.rate < 0.0)
-  if rate == last.sample.rate or (keeps_its_sign and is_held_off) { 1.0 } else { 0.0 }
+  if rate == last.sample.rate or (keeps_its_sign and is_helping) { 1.0 } else { 0.0 }
 }
 
 // The share that the fade leaves of what it acts on.
@@ -214,51 +215,52 @@ pub spec fn unfaded(fade: Duration?, elapsed: Duration) -> F64 {
   lag.float_seconds() / (lag.float_seconds() + elapsed.float_seconds())
 }
 
-// How far a term moves while `gain` eases in from `applied`. The new gain is all in once the signal
-// has got to zero, and acts in full on one that grows. On one that shrinks, what's held back goes
-// by the square of its proportion, so long as the term moves by between none and twice `applied`.
-pub spec fn term_move(applied: F64, gain: F64, before: F64, after: F64) -> F64 {
+// How far a term moves while `gain` eases in from `in_effect`. The new gain is all in once the
+// signal has got to zero, and acts in full on one that grows. On one that shrinks, what's held back
+// goes by the square of its proportion, so long as the term moves by between none and twice
+// `in_effect`.
+pub spec fn term_move(in_effect: F64, gain: F64, before: F64, after: F64) -> F64 {
   opaque
 
-  if (before < 0.0) != (after < 0.0) { return gain * after - applied * before }
+  if (before < 0.0) != (after < 0.0) { return gain * after - in_effect * before }
   if after.abs() >= before.abs() { return gain * (after - before) }
-  (applied + bend(applied, gain, after.abs() / before.abs())) * (after - before)
+  (in_effect + bend(in_effect, gain, after.abs() / before.abs())) * (after - before)
 }
 
-// What a term's slope gains over `applied`, when its signal shrinks to this share of its size.
-spec fn bend(applied: F64, gain: F64, share: F64) -> F64 {
-  min(max((applied - gain) * share, -applied.abs()), applied.abs())
+// What a term's slope gains over `in_effect`, when its signal shrinks to this share of its size.
+spec fn bend(in_effect: F64, gain: F64, share: F64) -> F64 {
+  min(max((in_effect - gain) * share, -in_effect.abs()), in_effect.abs())
 }
 
 // How much the fade takes from what would still be held back of the proportional term.
 pub spec fn faded_term(
-  last: Step,
+  last: State,
   sample: Sample,
   gains: Gains,
   elapsed: Duration,
   fade: Duration?,
 ) -> F64 {
-  moved = term_move(last.applied.kp, gains.kp, last.sample.error, sample.error)
-  held = last.applied.kp * last.sample.error + moved - gains.kp * sample.error
-  held * (1.0 - unfaded(fade, elapsed))
+  moved = term_move(last.in_effect.kp, gains.kp, last.sample.error, sample.error)
+  held_back = last.in_effect.kp * last.sample.error + moved - gains.kp * sample.error
+  held_back * (1.0 - unfaded(fade, elapsed))
 }
 
-pub spec fn Step.lasting_offset(self) -> F64 { @anchor.aim - @anchor.sum }
+pub spec fn State.lasting_offset(self) -> F64 { @lasting.aim - @lasting.sum }
 
-pub spec fn Step.passing_offset(self) -> F64 {
+pub spec fn State.passing_offset(self) -> F64 {
   if @passing is some(passing) { passing.aim - passing.sum } else { 0.0 }
 }
 
 // Whether the passing offset pulls away from a limit that a steady reading's aim would be at.
-pub spec fn is_pulled_off(last: Step, limits: Limits) -> Bool {
+pub spec fn is_held_off(last: State, limits: Limits) -> Bool {
   (last.passing_offset() < 0.0 and lasting_aim(last, limits) == limits.high)
     or (last.passing_offset() > 0.0 and lasting_aim(last, limits) == limits.low)
 }
 
 // All that's claimed of how a running loop moves on from `last`, whose offsets have been fitted.
 pub spec fn runs_smoothly(
-  last: Step,
-  after: Step,
+  last: State,
+  after: State,
   elapsed: Duration,
   limits: Limits,
   reach: Reach,
@@ -266,7 +268,7 @@ pub spec fn runs_smoothly(
 ) -> Bool {
   opaque
 
-  (is_pulled_off(last, limits) or moves_by_increments(last, after, elapsed, limits, reach, fade))
+  (is_held_off(last, limits) or moves_by_increments(last, after, elapsed, limits, reach, fade))
     and offsets_only_shrink(last, after, limits)
     and accumulates_at_most(last.command, after.command, elapsed, limits)
     and if limits.apply(last.demand()) == last.command.aim {
@@ -276,8 +278,8 @@ pub spec fn runs_smoothly(
 
 // Whether the aim has moved as an incremental PID's would, to within rounding.
 pub spec fn moves_by_increments(
-  last: Step,
-  after: Step,
+  last: State,
+  after: State,
   elapsed: Duration,
   limits: Limits,
   reach: Reach,
@@ -290,7 +292,7 @@ pub spec fn moves_by_increments(
 }
 
 pub spec fn incremental_aim(
-  last: Step,
+  last: State,
   sample: Sample,
   gains: Gains,
   elapsed: Duration,
@@ -307,7 +309,7 @@ pub spec fn incremental_aim(
 
 // `i` is the error that accumulates.
 pub spec fn incremental_demand(
-  last: Step,
+  last: State,
   sample: Sample,
   gains: Gains,
   i: F64,
@@ -315,19 +317,19 @@ pub spec fn incremental_demand(
   limits: Limits,
   fade: Duration?,
 ) -> F64 {
-  p = term_move(last.applied.kp, gains.kp, last.sample.error, sample.error)
+  p = term_move(last.in_effect.kp, gains.kp, last.sample.error, sample.error)
     - faded_term(last, sample, gains, elapsed, fade)
-  d = term_move(last.applied.kd, gains.kd, last.sample.rate, sample.rate)
+  d = term_move(last.in_effect.kd, gains.kd, last.sample.rate, sample.rate)
   passed = last.passing_offset() * (1.0 - passing_share(last, sample, gains, limits))
   faded = (last.lasting_offset() - limits.resting_output()) * (1.0 - unfaded(fade, elapsed))
   last.demand() + (p + i - d - passed - faded)
 }
 
-// Whether an aim that's pulled off a limit has gone no further off, or else no further than the
+// Whether an aim that's held off a limit has gone no further off, or else no further than the
 // gains would have taken it with no passing offset at all.
 pub spec fn holds_its_ground(
-  last: Step,
-  after: Step,
+  last: State,
+  after: State,
   elapsed: Duration,
   limits: Limits,
   reach: Reach,
@@ -335,12 +337,12 @@ pub spec fn holds_its_ground(
 ) -> Bool {
   opaque
 
-  unaided = Step { ..last, passing: none }
+  unaided = State { ..last, passing: none }
   alone = incremental_aim(unaided, after.sample, after.command.gains, elapsed, limits, reach, fade)
   is_no_further_off(after.command.aim, last, alone)
 }
 
-pub spec fn is_no_further_off(aim: F64, last: Step, alone: F64) -> Bool {
+pub spec fn is_no_further_off(aim: F64, last: State, alone: F64) -> Bool {
   if last.passing_offset() < 0.0 {
     aim >= min(last.command.aim, alone) - 2.0 * rounding
   } else {
@@ -353,8 +355,8 @@ pub spec fn is_no_further_off(aim: F64, last: Step, alone: F64) -> Bool {
 // no fall. No part of this grows with a change of gains unless a signal changes too, or there's a
 // fade.
 pub spec fn has_no_jump(
-  last: Step,
-  after: Step,
+  last: State,
+  after: State,
   elapsed: Duration,
   limits: Limits,
   fade: Duration?,
@@ -377,7 +379,7 @@ spec fn Leeway.plus(self, other: Leeway) -> Leeway {
 spec fn Leeway.allows(self, move: F64) -> Bool { -@fall <= move <= @rise }
 
 spec fn leeway(
-  last: Step,
+  last: State,
   sample: Sample,
   gains: Gains,
   elapsed: Duration,
@@ -388,9 +390,9 @@ spec fn leeway(
   i = (gains.ki * sample.error * elapsed.float_seconds()).clamp(-span, span)
   passed = last.passing_offset() * (1.0 - passing_share(last, sample, gains, limits))
   faded = (last.lasting_offset() - limits.resting_output()) * (1.0 - unfaded(fade, elapsed))
-  called_for(last.applied.kp, gains.kp, sample.error - last.sample.error)
+  called_for(last.in_effect.kp, gains.kp, sample.error - last.sample.error)
     .plus(Leeway.of(i))
-    .plus(called_for(last.applied.kd, gains.kd, -(sample.rate - last.sample.rate)))
+    .plus(called_for(last.in_effect.kd, gains.kd, -(sample.rate - last.sample.rate)))
     .plus(Leeway.of(-passed))
     .plus(Leeway.of(-faded))
     .plus(Leeway.of(-faded_term(last, sample, gains, elapsed, fade)))
@@ -399,10 +401,10 @@ spec fn leeway(
 
 // What a change in a signal is worth, either at the new gain or at the one that's in effect. The
 // latter may count for more by the difference between them, but never for more than double.
-spec fn called_for(applied: F64, gain: F64, change: F64) -> Leeway {
+spec fn called_for(in_effect: F64, gain: F64, change: F64) -> Leeway {
   opaque
 
-  (new, earlier) = (gain * change, (applied + bend(applied, gain, 1.0)) * change)
+  (new, earlier) = (gain * change, (in_effect + bend(in_effect, gain, 1.0)) * change)
   Leeway { fall: max(max(-new, -earlier), 0.0), rise: max(max(new, earlier), 0.0) }
 }
 
@@ -423,9 +425,9 @@ pub spec fn accumulates_at_most(
     and (added >= min(worth, 0.0) - rounding or (after.aim == limits.high and integral >= 0.0))
 }
 
-// Whether no offset has grown since the start of the step: not the lasting one, the passing one, or
+// Whether no offset has grown since `last`: not the lasting one, the passing one, or
 // what's held back of a gain that's easing in.
-pub spec fn offsets_only_shrink(last: Step, after: Step, limits: Limits) -> Bool {
+pub spec fn offsets_only_shrink(last: State, after: State, limits: Limits) -> Bool {
   opaque
 
   gains = after.command.gains
@@ -433,12 +435,12 @@ pub spec fn offsets_only_shrink(last: Step, after: Step, limits: Limits) -> Bool
   is_no_larger(after.lasting_offset() - rest, last.lasting_offset() - rest)
     and is_no_larger(after.passing_offset(), last.passing_offset())
     and is_no_larger(
-      (after.applied.kp - gains.kp) * after.sample.error,
-      (last.applied.kp - gains.kp) * last.sample.error,
+      (after.in_effect.kp - gains.kp) * after.sample.error,
+      (last.in_effect.kp - gains.kp) * last.sample.error,
     )
     and is_no_larger(
-      (after.applied.kd - gains.kd) * after.sample.rate,
-      (last.applied.kd - gains.kd) * last.sample.rate,
+      (after.in_effect.kd - gains.kd) * after.sample.rate,
+      (last.in_effect.kd - gains.kd) * last.sample.rate,
     )
 }
 

@@ -2,15 +2,15 @@
 
 part of law
 
-// Whether two steps differ in nothing but their outputs and the reports of their speed.
-pub spec fn are_alike(a: Step, b: Step) -> Bool {
+// Whether two states differ in nothing but their outputs and the reports of their speed.
+pub spec fn are_alike(a: State, b: State) -> Bool {
   (output, is_at_full_speed) = (a.command.output, a.command.is_at_full_speed)
-  identical(a, Step { ..b, command: Command { ..b.command, output, is_at_full_speed } })
+  identical(a, State { ..b, command: Command { ..b.command, output, is_at_full_speed } })
 }
 
 pub proof fn next_keeps_alike(
-  a: Step,
-  b: Step,
+  a: State,
+  b: State,
   sample: Sample,
   gains: Gains,
   elapsed: Duration,
@@ -35,8 +35,8 @@ pub proof fn next_keeps_alike(
         if advanced(from_b, sample, gains, elapsed, limits, other, fade) returns to_b {
           giving_way_keeps_alike(from_a, from_b, to_a, to_b, elapsed, limits, reach, other)
           unwinding_keeps_alike(to_a, to_b, limits)
-          if given_way(from_a, to_a, elapsed, limits, reach) returns again_a {
-            if given_way(from_b, to_b, elapsed, limits, other) returns again_b {
+          if with_passing_given_way(from_a, to_a, elapsed, limits, reach) returns again_a {
+            if with_passing_given_way(from_b, to_b, elapsed, limits, other) returns again_b {
               unwinding_keeps_alike(again_a, again_b, limits)
             }
           }
@@ -46,7 +46,7 @@ pub proof fn next_keeps_alike(
   }
 }
 
-proof fn carrying_keeps_alike(a: Step, b: Step, limits: Limits) {
+proof fn carrying_keeps_alike(a: State, b: State, limits: Limits) {
   require are_alike(a, b)
 
   claim if carried(a, limits) returns slow {
@@ -55,8 +55,8 @@ proof fn carrying_keeps_alike(a: Step, b: Step, limits: Limits) {
 }
 
 proof fn advancing_keeps_alike(
-  a: Step,
-  b: Step,
+  a: State,
+  b: State,
   sample: Sample,
   gains: Gains,
   elapsed: Duration,
@@ -77,10 +77,10 @@ proof fn advancing_keeps_alike(
 }
 
 proof fn giving_way_keeps_alike(
-  a: Step,
-  b: Step,
-  after_a: Step,
-  after_b: Step,
+  a: State,
+  b: State,
+  after_a: State,
+  after_b: State,
   elapsed: Duration,
   limits: Limits,
   reach: Reach,
@@ -88,14 +88,16 @@ proof fn giving_way_keeps_alike(
 ) {
   require are_alike(a, b), are_alike(after_a, after_b), after_a.command.gains.ki == 0.0
 
-  claim if given_way(a, after_a, elapsed, limits, reach) returns slow {
-    if given_way(b, after_b, elapsed, limits, other) returns instant { are_alike(slow, instant) }
+  claim if with_passing_given_way(a, after_a, elapsed, limits, reach) returns slow {
+    if with_passing_given_way(b, after_b, elapsed, limits, other) returns instant {
+      are_alike(slow, instant)
+    }
   }
 
   prove after_a.command.gains.ki * after_a.sample.error * elapsed.float_seconds() == 0.0
 }
 
-proof fn unwinding_keeps_alike(a: Step, b: Step, limits: Limits) {
+proof fn unwinding_keeps_alike(a: State, b: State, limits: Limits) {
   require are_alike(a, b)
 
   claim if unwound(a, limits) returns slow {

@@ -23,157 +23,160 @@ proof fn blends(from: F64, to: F64, share: F64) {
   claim is_about_between(from + (to - from) * share, from, to, 2e-11)
 }
 
-proof fn tempers(applied: F64, gain: F64, ratio: F64) {
-  spec goal = tempered(applied, gain, ratio)
+proof fn tempers(in_effect: F64, gain: F64, ratio: F64) {
+  spec goal = tempered(in_effect, gain, ratio)
 
-  require is_ordinary_factor(applied), is_ordinary_factor(gain), 0.0 <= ratio <= 1.0
+  require is_ordinary_factor(in_effect), is_ordinary_factor(gain), 0.0 <= ratio <= 1.0
 
-  claim is_about_between(goal, applied, gain, 2e-11)
-  claim ((applied - goal) * ratio - bend(applied, gain, ratio)).abs() <= 5e-11
+  claim is_about_between(goal, in_effect, gain, 2e-11)
+  claim ((in_effect - goal) * ratio - bend(in_effect, gain, ratio)).abs() <= 5e-11
 
-  pull = ((applied - gain) * ratio).abs()
-  if pull > applied.abs() {
-    ratio_undoes(pull, applied.abs())
-    share = applied.abs() / pull
-    prove goal == applied + (gain - applied) * share
-    blends(applied, gain, share)
-    bends_in_full(applied, gain, ratio, share)
+  pull = ((in_effect - gain) * ratio).abs()
+  if pull > in_effect.abs() {
+    ratio_undoes(pull, in_effect.abs())
+    share = in_effect.abs() / pull
+    prove goal == in_effect + (gain - in_effect) * share
+    blends(in_effect, gain, share)
+    bends_in_full(in_effect, gain, ratio, share)
   }
 }
 
-proof fn bends_in_full(applied: F64, gain: F64, ratio: F64, share: F64) {
-  spec pull = ((applied - gain) * ratio).abs()
-  spec goal = applied + (gain - applied) * share
+proof fn bends_in_full(in_effect: F64, gain: F64, ratio: F64, share: F64) {
+  spec pull = ((in_effect - gain) * ratio).abs()
+  spec goal = in_effect + (gain - in_effect) * share
 
-  require is_ordinary_factor(applied), is_ordinary_factor(gain)
+  require is_ordinary_factor(in_effect), is_ordinary_factor(gain)
   require 0.0 <= ratio <= 1.0, 0.0 <= share <= 1.0
-  require pull > applied.abs(), (share * pull - applied.abs()).abs() <= 2e-11
+  require pull > in_effect.abs(), (share * pull - in_effect.abs()).abs() <= 2e-11
 
-  claim ((applied - goal) * ratio - bend(applied, gain, ratio)).abs() <= 5e-11
+  claim ((in_effect - goal) * ratio - bend(in_effect, gain, ratio)).abs() <= 5e-11
 }
 
-proof fn eases_up(applied: F64, gain: F64, before: F64, after: F64, ratio: F64) {
-  spec eased = gain + (applied - gain) * ratio
+proof fn eases_up(in_effect: F64, gain: F64, before: F64, after: F64, ratio: F64) {
+  spec eased = gain + (in_effect - gain) * ratio
 
-  require is_ordinary_factor(applied), is_ordinary_factor(gain), 0.0 <= ratio <= 1.0
+  require is_ordinary_factor(in_effect), is_ordinary_factor(gain), 0.0 <= ratio <= 1.0
   require is_ordinary_factor(before), is_ordinary_factor(after)
   require (ratio * after - before).abs() <= 2e-11
 
-  claim (eased * after - applied * before - gain * (after - before)).abs() <= 3e-6
-  claim ((eased - gain) * after - (applied - gain) * before).abs() <= 3e-6
+  claim (eased * after - in_effect * before - gain * (after - before)).abs() <= 3e-6
+  claim ((eased - gain) * after - (in_effect - gain) * before).abs() <= 3e-6
 }
 
-proof fn eases_down(applied: F64, goal: F64, before: F64, after: F64, ratio: F64, bent: F64) {
-  spec eased = goal + (applied - goal) * ratio
+proof fn eases_down(in_effect: F64, goal: F64, before: F64, after: F64, ratio: F64, bent: F64) {
+  spec eased = goal + (in_effect - goal) * ratio
 
-  require is_ordinary_factor(applied), is_eased_gain(goal), 0.0 <= ratio <= 1.0
+  require is_ordinary_factor(in_effect), is_eased_gain(goal), 0.0 <= ratio <= 1.0
   require is_ordinary_factor(before), is_ordinary_factor(after), is_ordinary_factor(bent)
-  require (ratio * before - after).abs() <= 2e-11, ((applied - goal) * ratio - bent).abs() <= 5e-11
+  require (ratio * before - after).abs() <= 2e-11,
+    ((in_effect - goal) * ratio - bent).abs() <= 5e-11
 
-  claim (eased * after - applied * before - (applied + bent) * (after - before)).abs() <= 3e-6
+  claim (eased * after - in_effect * before - (in_effect + bent) * (after - before)).abs() <= 3e-6
 
-  (moved, about_bent) = (eased * after - applied * before, (applied - goal) * ratio)
-  prove (moved - (applied + about_bent) * (after - before)).abs() <= 1.5e-6
+  (moved, about_bent) = (eased * after - in_effect * before, (in_effect - goal) * ratio)
+  prove (moved - (in_effect + about_bent) * (after - before)).abs() <= 1.5e-6
 }
 
 // A term's new value is its old one plus `term_move`.
-proof fn term_moves(applied: F64, gain: F64, before: Finite, after: Finite) {
-  spec eased = ease(applied, gain, before, after)
-  spec move = term_move(applied, gain, before, after)
+proof fn term_moves(in_effect: F64, gain: F64, before: Finite, after: Finite) {
+  spec eased = ease(in_effect, gain, before, after)
+  spec move = term_move(in_effect, gain, before, after)
 
-  require is_ordinary_factor(applied), is_ordinary_factor(gain)
+  require is_ordinary_factor(in_effect), is_ordinary_factor(gain)
   require is_ordinary_factor(before), is_ordinary_factor(after)
 
   claim is_eased_gain(eased)
     and -1.2e8 <= eased * after <= 1.2e8
-    and -1e8 <= applied * before <= 1e8
+    and -1e8 <= in_effect * before <= 1e8
   claim -4e8 <= move <= 4e8
-  claim (eased * after - applied * before - move).abs() <= 3e-6
+  claim (eased * after - in_effect * before - move).abs() <= 3e-6
 
-  eases_between(applied, gain, before, after)
+  eases_between(in_effect, gain, before, after)
   prove is_eased_gain(eased)
   if before == after {
-    prove move == 0.0 and eased * after == applied * before
+    prove move == 0.0 and eased * after == in_effect * before
   } else if (before < 0.0) != (after < 0.0) {
-    prove eased == gain and move == gain * after - applied * before
+    prove eased == gain and move == gain * after - in_effect * before
   } else if after.abs() > before.abs() {
     ratio_undoes(after, before)
-    prove eased == gain + (applied - gain) * (before.abs() / after.abs())
+    prove eased == gain + (in_effect - gain) * (before.abs() / after.abs())
     prove move == gain * (after - before)
-    eases_up(applied, gain, before, after, before.abs() / after.abs())
+    eases_up(in_effect, gain, before, after, before.abs() / after.abs())
   } else {
     ratio = after.abs() / before.abs()
     ratio_undoes(before, after)
-    tempers(applied, gain, ratio)
-    goal = tempered(applied, gain, ratio)
-    prove eased == goal + (applied - goal) * ratio
-    prove move == (applied + bend(applied, gain, ratio)) * (after - before)
-    eases_down(applied, goal, before, after, ratio, bend(applied, gain, ratio))
+    tempers(in_effect, gain, ratio)
+    goal = tempered(in_effect, gain, ratio)
+    prove eased == goal + (in_effect - goal) * ratio
+    prove move == (in_effect + bend(in_effect, gain, ratio)) * (after - before)
+    eases_down(in_effect, goal, before, after, ratio, bend(in_effect, gain, ratio))
   }
 }
 
-proof fn eases_between(applied: F64, gain: F64, before: Finite, after: Finite) {
-  spec eased = ease(applied, gain, before, after)
+proof fn eases_between(in_effect: F64, gain: F64, before: Finite, after: Finite) {
+  spec eased = ease(in_effect, gain, before, after)
 
-  require is_ordinary_factor(applied), is_ordinary_factor(gain)
+  require is_ordinary_factor(in_effect), is_ordinary_factor(gain)
   require is_ordinary_factor(before), is_ordinary_factor(after)
 
-  claim is_eased_gain(eased) and is_about_between(eased, applied, gain, 1e-10)
+  claim is_eased_gain(eased) and is_about_between(eased, in_effect, gain, 1e-10)
 
   if before != after and (before < 0.0) == (after < 0.0) {
     if after.abs() > before.abs() {
       ratio_undoes(after, before)
-      prove eased == gain + (applied - gain) * (before.abs() / after.abs())
-      blends(gain, applied, before.abs() / after.abs())
+      prove eased == gain + (in_effect - gain) * (before.abs() / after.abs())
+      blends(gain, in_effect, before.abs() / after.abs())
     } else {
       ratio = after.abs() / before.abs()
       ratio_undoes(before, after)
-      tempers(applied, gain, ratio)
-      goal = tempered(applied, gain, ratio)
-      prove eased == goal + (applied - goal) * ratio
+      tempers(in_effect, gain, ratio)
+      goal = tempered(in_effect, gain, ratio)
+      prove eased == goal + (in_effect - goal) * ratio
       prove is_eased_gain(goal)
-      blends(goal, applied, ratio)
-      stays_between(eased, goal, applied, gain)
+      blends(goal, in_effect, ratio)
+      stays_between(eased, goal, in_effect, gain)
     }
   }
 }
 
-proof fn stays_between(eased: F64, goal: F64, applied: F64, gain: F64) {
-  require is_eased_gain(goal), is_ordinary_factor(applied), is_ordinary_factor(gain)
-  require is_about_between(goal, applied, gain, 2e-11),
-    is_about_between(eased, goal, applied, 2e-11)
+proof fn stays_between(eased: F64, goal: F64, in_effect: F64, gain: F64) {
+  require is_eased_gain(goal), is_ordinary_factor(in_effect), is_ordinary_factor(gain)
+  require is_about_between(goal, in_effect, gain, 2e-11),
+    is_about_between(eased, goal, in_effect, 2e-11)
 
-  claim is_eased_gain(eased) and is_about_between(eased, applied, gain, 1e-10)
+  claim is_eased_gain(eased) and is_about_between(eased, in_effect, gain, 1e-10)
 }
 
-proof fn is_nearer(eased: F64, applied: F64, gain: F64) {
-  require is_eased_gain(applied), is_ordinary_factor(gain), -1.2e4 <= eased <= 1.2e4
-  require is_about_between(eased, applied, gain, 1e-10)
+proof fn is_nearer(eased: F64, in_effect: F64, gain: F64) {
+  require is_eased_gain(in_effect), is_ordinary_factor(gain), -1.2e4 <= eased <= 1.2e4
+  require is_about_between(eased, in_effect, gain, 1e-10)
 
-  claim (eased - gain).abs() <= (applied - gain).abs() + 2e-10
+  claim (eased - gain).abs() <= (in_effect - gain).abs() + 2e-10
 }
 
-proof fn holds_back_less(applied: F64, gain: F64, before: Finite, after: Finite) {
-  spec eased = ease(applied, gain, before, after)
-  spec (was_held, held) = ((applied - gain) * before, (eased - gain) * after)
+proof fn holds_back_less(in_effect: F64, gain: F64, before: Finite, after: Finite) {
+  spec eased = ease(in_effect, gain, before, after)
+  spec (was_held_back, held_back) = ((in_effect - gain) * before, (eased - gain) * after)
 
-  require is_ordinary_factor(applied), is_ordinary_factor(gain)
+  require is_ordinary_factor(in_effect), is_ordinary_factor(gain)
   require is_ordinary_factor(before), is_ordinary_factor(after)
 
-  claim is_term(held) and is_term(was_held) and held.abs() <= was_held.abs() + 1e-5
+  claim is_term(held_back)
+    and is_term(was_held_back)
+    and held_back.abs() <= was_held_back.abs() + 1e-5
 
-  eases_between(applied, gain, before, after)
-  prove is_term(held) and is_term(was_held)
+  eases_between(in_effect, gain, before, after)
+  prove is_term(held_back) and is_term(was_held_back)
   if (before < 0.0) != (after < 0.0) {
     prove eased == gain
   } else if after.abs() > before.abs() {
     ratio_undoes(after, before)
-    prove eased == gain + (applied - gain) * (before.abs() / after.abs())
-    eases_up(applied, gain, before, after, before.abs() / after.abs())
-    is_about_as_large(held, was_held)
+    prove eased == gain + (in_effect - gain) * (before.abs() / after.abs())
+    eases_up(in_effect, gain, before, after, before.abs() / after.abs())
+    is_about_as_large(held_back, was_held_back)
   } else {
-    is_nearer(eased, applied, gain)
-    product_is_smaller(applied - gain, before, eased - gain, after)
+    is_nearer(eased, in_effect, gain)
+    product_is_smaller(in_effect - gain, before, eased - gain, after)
   }
 }
 
@@ -200,23 +203,23 @@ proof fn product_is_smaller(gain: F64, signal: F64, less_gain: F64, less_signal:
 }
 
 // A term only moves as the change in its signal calls for.
-proof fn term_is_called_for(applied: F64, gain: F64, before: F64, after: F64) {
-  spec move = term_move(applied, gain, before, after)
+proof fn term_is_called_for(in_effect: F64, gain: F64, before: F64, after: F64) {
+  spec move = term_move(in_effect, gain, before, after)
   spec change = after - before
 
-  require is_ordinary_factor(applied), is_ordinary_factor(gain)
+  require is_ordinary_factor(in_effect), is_ordinary_factor(gain)
   require is_ordinary_factor(before), is_ordinary_factor(after)
 
-  claim is_term(move) and called_for(applied, gain, change).holds(move)
-  claim called_for(applied, gain, -change).holds(-move)
+  claim is_term(move) and called_for(in_effect, gain, change).holds(move)
+  claim called_for(in_effect, gain, -change).holds(-move)
 
-  steepest = applied + bend(applied, gain, 1.0)
-  term_is_between(applied, gain, before, after)
+  steepest = in_effect + bend(in_effect, gain, 1.0)
+  term_is_between(in_effect, gain, before, after)
   is_between_mirrored(move, gain * change, steepest * change, gain * -change, steepest * -change)
-  is_called_for(applied, gain, change, move)
+  is_called_for(in_effect, gain, change, move)
 
   // The derivative term is subtracted, so its change and its move are both the other way.
-  is_called_for(applied, gain, -change, -move)
+  is_called_for(in_effect, gain, -change, -move)
 }
 
 spec fn Leeway.holds(self, move: F64) -> Bool { @is_in_range() and @spares(move, -1e-5) }
@@ -231,33 +234,38 @@ proof fn is_between_mirrored(move: F64, a: F64, b: F64, minus_a: F64, minus_b: F
   claim is_term_between(move, a, b, 7e-6) and is_term_between(-move, minus_a, minus_b, 7e-6)
 }
 
-proof fn is_called_for(applied: F64, gain: F64, change: F64, move: F64) {
-  require is_term_between(move, gain * change, (applied + bend(applied, gain, 1.0)) * change, 7e-6)
+proof fn is_called_for(in_effect: F64, gain: F64, change: F64, move: F64) {
+  require is_term_between(
+    move,
+    gain * change,
+    (in_effect + bend(in_effect, gain, 1.0)) * change,
+    7e-6,
+  )
 
-  claim called_for(applied, gain, change).holds(move)
+  claim called_for(in_effect, gain, change).holds(move)
 }
 
-proof fn term_is_between(applied: F64, gain: F64, before: F64, after: F64) {
-  spec move = term_move(applied, gain, before, after)
+proof fn term_is_between(in_effect: F64, gain: F64, before: F64, after: F64) {
+  spec move = term_move(in_effect, gain, before, after)
   spec change = after - before
-  spec steepest = applied + bend(applied, gain, 1.0)
+  spec steepest = in_effect + bend(in_effect, gain, 1.0)
 
-  require is_ordinary_factor(applied), is_ordinary_factor(gain)
+  require is_ordinary_factor(in_effect), is_ordinary_factor(gain)
   require is_ordinary_factor(before), is_ordinary_factor(after)
 
   claim -2e4 <= steepest <= 2e4 and is_term_between(move, gain * change, steepest * change, 5e-6)
 
-  prove -2e4 <= steepest <= 2e4 and is_about_between(applied, gain, steepest, 1e-10)
+  prove -2e4 <= steepest <= 2e4 and is_about_between(in_effect, gain, steepest, 1e-10)
   prove is_term(gain * change) and is_term(steepest * change)
   if (before < 0.0) != (after < 0.0) {
-    crosses(applied, gain, before, after)
-    slope_is_between(applied, gain, steepest, change)
-    is_within_both(move, applied * change, gain * change, steepest * change)
+    crosses(in_effect, gain, before, after)
+    slope_is_between(in_effect, gain, steepest, change)
+    is_within_both(move, in_effect * change, gain * change, steepest * change)
   } else if after.abs() < before.abs() {
     ratio = after.abs() / before.abs()
     ratio_undoes(before, after)
-    bends_less(applied, gain, ratio)
-    slope_is_between(applied + bend(applied, gain, ratio), gain, steepest, change)
+    bends_less(in_effect, gain, ratio)
+    slope_is_between(in_effect + bend(in_effect, gain, ratio), gain, steepest, change)
     is_within_both(move, move, gain * change, steepest * change)
   } else {
     is_within_both(move, move, gain * change, steepest * change)
@@ -272,26 +280,26 @@ proof fn is_within_both(move: F64, earlier: F64, new: F64, steepest: F64) {
   claim is_term_between(move, new, steepest, 5e-6)
 }
 
-proof fn crosses(applied: F64, gain: F64, before: F64, after: F64) {
-  spec (a, b) = (applied * (after - before), gain * (after - before))
+proof fn crosses(in_effect: F64, gain: F64, before: F64, after: F64) {
+  spec (a, b) = (in_effect * (after - before), gain * (after - before))
 
-  require is_ordinary_factor(applied), is_ordinary_factor(gain)
+  require is_ordinary_factor(in_effect), is_ordinary_factor(gain)
   require is_ordinary_factor(before), is_ordinary_factor(after), (before < 0.0) != (after < 0.0)
 
-  claim is_about_between(gain * after - applied * before, a, b, 1e-6)
+  claim is_about_between(gain * after - in_effect * before, a, b, 1e-6)
 }
 
-proof fn bends_less(applied: F64, gain: F64, ratio: F64) {
-  spec slope = applied + bend(applied, gain, ratio)
+proof fn bends_less(in_effect: F64, gain: F64, ratio: F64) {
+  spec slope = in_effect + bend(in_effect, gain, ratio)
 
-  require is_ordinary_factor(applied), is_ordinary_factor(gain), 0.0 <= ratio <= 1.0
+  require is_ordinary_factor(in_effect), is_ordinary_factor(gain), 0.0 <= ratio <= 1.0
 
   claim -2e4 <= slope <= 2e4
-    and is_about_between(slope, gain, applied + bend(applied, gain, 1.0), 1e-10)
+    and is_about_between(slope, gain, in_effect + bend(in_effect, gain, 1.0), 1e-10)
 
-  prove min(applied - gain, 0.0) - 1e-11
-    <= (applied - gain) * ratio
-    <= max(applied - gain, 0.0) + 1e-11
+  prove min(in_effect - gain, 0.0) - 1e-11
+    <= (in_effect - gain) * ratio
+    <= max(in_effect - gain, 0.0) + 1e-11
 }
 
 proof fn slope_is_between(slope: F64, a: F64, b: F64, change: F64) {
@@ -303,24 +311,24 @@ proof fn slope_is_between(slope: F64, a: F64, b: F64, change: F64) {
 
 // How `advanced` makes the kp that's in effect.
 spec fn next_kp(
-  last: Step,
+  last: State,
   sample: Sample,
   gains: Gains,
   elapsed: Duration,
   fade: Duration?,
 ) -> F64 {
-  eased = ease(last.applied.kp, gains.kp, last.sample.error, sample.error)
+  eased = ease(last.in_effect.kp, gains.kp, last.sample.error, sample.error)
   if fade is none { eased } else { gains.kp + (eased - gains.kp) * unfaded(fade, elapsed) }
 }
 
 spec fn is_ordinary_proportional(
-  last: Step,
+  last: State,
   sample: Sample,
   gains: Gains,
   elapsed: Duration,
   fade: Duration?,
 ) -> Bool {
-  is_ordinary_factor(last.applied.kp)
+  is_ordinary_factor(last.in_effect.kp)
     and is_ordinary_factor(gains.kp)
     and is_ordinary_factor(last.sample.error)
     and is_ordinary_factor(sample.error)
@@ -329,7 +337,7 @@ spec fn is_ordinary_proportional(
 
 // The proportional term moves by `term_move`, less what fades.
 proof fn proportional_moves(
-  last: Step,
+  last: State,
   sample: Sample,
   gains: Gains,
   elapsed: Duration,
@@ -337,22 +345,22 @@ proof fn proportional_moves(
 ) {
   spec term = next_kp(last, sample, gains, elapsed, fade) * sample.error
   spec faded = faded_term(last, sample, gains, elapsed, fade)
-  spec move = term_move(last.applied.kp, gains.kp, last.sample.error, sample.error)
+  spec move = term_move(last.in_effect.kp, gains.kp, last.sample.error, sample.error)
 
   require is_ordinary_proportional(last, sample, gains, elapsed, fade)
 
   claim is_term(term) and is_term(faded) and is_term(move - faded)
-  claim (term - last.applied.kp * last.sample.error - (move - faded)).abs() <= 1e-5
+  claim (term - last.in_effect.kp * last.sample.error - (move - faded)).abs() <= 1e-5
 
-  term_moves(last.applied.kp, gains.kp, last.sample.error, sample.error)
-  eased = ease(last.applied.kp, gains.kp, last.sample.error, sample.error)
+  term_moves(last.in_effect.kp, gains.kp, last.sample.error, sample.error)
+  eased = ease(last.in_effect.kp, gains.kp, last.sample.error, sample.error)
   kp = next_kp(last, sample, gains, elapsed, fade)
   fades(
     kp,
     eased,
     gains.kp,
     sample.error,
-    last.applied.kp * last.sample.error,
+    last.in_effect.kp * last.sample.error,
     move,
     unfaded(fade, elapsed),
   )
@@ -375,15 +383,15 @@ proof fn fades(kp: F64, eased: F64, gain: F64, signal: F64, term: F64, move: F64
   claim (kp * signal - term - (move - faded)).abs() <= 1e-5
 
   prove -4e4 <= kp <= 4e4 and (kp - (gain + (eased - gain) * share)).abs() <= 2e-11
-  held = term + move - gain * signal
-  prove -2.3e8 <= held <= 2.3e8 and (held - (eased - gain) * signal).abs() <= 4e-6
+  held_back = term + move - gain * signal
+  prove -2.3e8 <= held_back <= 2.3e8 and (held_back - (eased - gain) * signal).abs() <= 4e-6
   prove -2.3e8 <= move <= 2.3e8 and -2.3e8 <= faded <= 2.3e8
   prove (faded - (eased - gain) * signal * (1.0 - share)).abs() <= 5e-6
   prove (kp * signal - (eased * signal - (eased - gain) * signal * (1.0 - share))).abs() <= 1e-6
 }
 
 proof fn proportional_holds_back_less(
-  last: Step,
+  last: State,
   sample: Sample,
   gains: Gains,
   elapsed: Duration,
@@ -395,16 +403,16 @@ proof fn proportional_holds_back_less(
 
   claim is_no_larger(
     (kp - gains.kp) * sample.error,
-    (last.applied.kp - gains.kp) * last.sample.error,
+    (last.in_effect.kp - gains.kp) * last.sample.error,
   )
 
-  holds_back_less(last.applied.kp, gains.kp, last.sample.error, sample.error)
-  term_moves(last.applied.kp, gains.kp, last.sample.error, sample.error)
-  eased = ease(last.applied.kp, gains.kp, last.sample.error, sample.error)
+  holds_back_less(last.in_effect.kp, gains.kp, last.sample.error, sample.error)
+  term_moves(last.in_effect.kp, gains.kp, last.sample.error, sample.error)
+  eased = ease(last.in_effect.kp, gains.kp, last.sample.error, sample.error)
   fades_nearer(kp, eased, gains.kp, unfaded(fade, elapsed))
   product_is_smaller(eased - gains.kp, sample.error, kp - gains.kp, sample.error)
   shrinks_twice(
-    (last.applied.kp - gains.kp) * last.sample.error,
+    (last.in_effect.kp - gains.kp) * last.sample.error,
     (eased - gains.kp) * sample.error,
     (kp - gains.kp) * sample.error,
   )
@@ -420,14 +428,14 @@ proof fn fades_nearer(kp: F64, eased: F64, gain: F64, share: F64) {
   is_nearer(kp, eased, gain)
 }
 
-proof fn derivative_holds_back_less(applied: F64, gain: F64, before: Finite, after: Finite) {
-  spec held = (ease(applied, gain, before, after) - gain) * after
+proof fn derivative_holds_back_less(in_effect: F64, gain: F64, before: Finite, after: Finite) {
+  spec held_back = (ease(in_effect, gain, before, after) - gain) * after
 
-  require is_ordinary_factor(applied), is_ordinary_factor(gain)
+  require is_ordinary_factor(in_effect), is_ordinary_factor(gain)
   require is_ordinary_factor(before), is_ordinary_factor(after)
 
-  claim is_no_larger(held, (applied - gain) * before)
+  claim is_no_larger(held_back, (in_effect - gain) * before)
 
-  holds_back_less(applied, gain, before, after)
-  shrinks_twice((applied - gain) * before, held, 0.0)
+  holds_back_less(in_effect, gain, before, after)
+  shrinks_twice((in_effect - gain) * before, held_back, 0.0)
 }

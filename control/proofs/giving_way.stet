@@ -1,10 +1,10 @@
-// Lemmas for what `given_way` claims to within rounding.
+// Lemmas for what `with_passing_given_way` claims to within rounding.
 
 part of law
 
 spec fn runs_on(
-  last: Step,
-  after: Step,
+  last: State,
+  after: State,
   elapsed: Duration,
   limits: Limits,
   fade: Duration?,
@@ -16,9 +16,9 @@ spec fn runs_on(
 
 // Whether `again` keeps what `advanced` claims of `after`, apart from moving by exact increments.
 spec fn is_as_smooth(
-  last: Step,
-  after: Step,
-  again: Step,
+  last: State,
+  after: State,
+  again: State,
   elapsed: Duration,
   limits: Limits,
   fade: Duration?,
@@ -75,11 +75,11 @@ proof fn is_near_between(number: F64, a: F64, b: F64, aim: Finite, most: Leeway)
   claim most.allows(number - aim)
 }
 
-// The main lemma. Its requirements say how `given_way` makes `again` from `after`.
+// The main lemma. Its requirements say how `with_passing_given_way` makes `again` from `after`.
 proof fn gives_way_smoothly(
-  last: Step,
-  after: Step,
-  again: Step,
+  last: State,
+  after: State,
+  again: State,
   wanted: Finite,
   before: Finite,
   grown: Finite,
@@ -88,7 +88,7 @@ proof fn gives_way_smoothly(
   fade: Duration?,
 ) {
   spec moved = after.before_accumulating(last)
-  spec unaided = Step { ..moved, passing: none }
+  spec unaided = State { ..moved, passing: none }
   spec growth = after.growth(elapsed, limits)
   spec sum = grown + (unaided.demand() - before)
   spec demand = again.command.demand
@@ -100,7 +100,7 @@ proof fn gives_way_smoothly(
     is_between(before, moved.demand(), wanted)
   require is_within_growth(before, grown, growth)
   require is_between(demand, grown, sum), is_between(demand, grown, before)
-  require identical(again, Step { ..after, passing: again.passing, command: again.command })
+  require identical(again, State { ..after, passing: again.passing, command: again.command })
   require identical(again.command.gains, gains), has_its_parts(again)
   require again.passing_offset() == demand - sum, again.command.aim == limits.apply(demand)
   require identical(again.command.parts.integral, last.command.parts.integral + (grown - before))
@@ -151,25 +151,31 @@ proof fn gives_way_smoothly(
 }
 
 // Whether `wanted` is the last aim plus some or all of the derivative part's move.
-spec fn follows_rate(last: Step, after: Step, wanted: F64) -> Bool {
+spec fn follows_rate(last: State, after: State, wanted: F64) -> Bool {
   is_term(wanted) and is_part_of(wanted - last.command.aim, last.terms().d - after.terms().d)
 }
 
-proof fn is_in_range(last: Step, after: Step, elapsed: Duration, limits: Limits, fade: Duration?) {
+proof fn is_in_range(
+  last: State,
+  after: State,
+  elapsed: Duration,
+  limits: Limits,
+  fade: Duration?,
+) {
   spec passing = after.passing else no_offset
 
   require runs_on(last, after, elapsed, limits, fade)
 
-  claim is_term(after.applied.kd) and is_term(after.terms().p)
+  claim is_term(after.in_effect.kd) and is_term(after.terms().p)
   claim -3e8 <= after.terms().d <= 3e8 and -1e8 <= last.terms().d <= 1e8
-  claim is_term(after.anchor.aim) and is_term(after.anchor.sum)
+  claim is_term(after.lasting.aim) and is_term(after.lasting.sum)
   claim is_term(passing.aim) and is_term(passing.sum)
   claim -2e8 <= after.growth(elapsed, limits) <= 2e8
   claim -2e8 <= last.passing_offset() <= 2e8
   claim after.passing_offset().abs() <= last.passing_offset().abs() + 1e-5
 
   proportional_moves(last, after.sample, after.command.gains, elapsed, fade)
-  term_moves(last.applied.kd, after.command.gains.kd, last.sample.rate, after.sample.rate)
+  term_moves(last.in_effect.kd, after.command.gains.kd, last.sample.rate, after.sample.rate)
   earlier = last.passing else no_offset
   scales_down(earlier, passing, passing_share(last, after.sample, after.command.gains, limits))
   prove identical(last.passing_offset(), earlier.aim - earlier.sum)
@@ -183,7 +189,7 @@ proof fn grows_in_range(a: F64, b: F64, before: F64, grown: F64, growth: F64) {
   claim -5e9 <= before <= 5e9 and -7e9 <= grown <= 7e9 and (grown - before).abs() <= 3e8
 }
 
-proof fn scales_down(before: Anchor, after: Anchor, share: F64) {
+proof fn scales_down(before: Offset, after: Offset, share: F64) {
   spec from = before.aim - before.sum
   spec to = after.aim - after.sum
 
@@ -242,8 +248,8 @@ proof fn what_is_left_adds_up(
 
 // The leeway covers the growth and the derivative term's move, or any part of that.
 proof fn leeway_covers(
-  last: Step,
-  after: Step,
+  last: State,
+  after: State,
   pulled: F64,
   elapsed: Duration,
   limits: Limits,
@@ -258,15 +264,15 @@ proof fn leeway_covers(
 
   claim most.covers(pulled, after.growth(elapsed, limits))
 
-  term_is_called_for(last.applied.kd, gains.kd, last.sample.rate, sample.rate)
-  term_moves(last.applied.kd, gains.kd, last.sample.rate, sample.rate)
+  term_is_called_for(last.in_effect.kd, gains.kd, last.sample.rate, sample.rate)
+  term_moves(last.in_effect.kd, gains.kd, last.sample.rate, sample.rate)
   causes_are_in_range(last, after, elapsed, limits, fade)
   causes_cover(
     last.causes(after, elapsed, limits, fade),
     pulled,
     last.terms().d,
     after.terms().d,
-    term_move(last.applied.kd, gains.kd, last.sample.rate, sample.rate),
+    term_move(last.in_effect.kd, gains.kd, last.sample.rate, sample.rate),
   )
 }
 
@@ -290,10 +296,10 @@ proof fn causes_cover(causes: Causes, pulled: F64, old_d: F64, d: F64, move: F64
   prove causes.d.spares(pulled, -3e-5)
 }
 
-// The step has no jump with none of its growth, or with all of it.
+// The state has no jump with none of its growth, or with all of it.
 proof fn aided_stays_near(
-  last: Step,
-  after: Step,
+  last: State,
+  after: State,
   elapsed: Duration,
   limits: Limits,
   fade: Duration?,
@@ -321,8 +327,8 @@ proof fn aided_stays_near(
 }
 
 proof fn wanted_stays_near(
-  last: Step,
-  after: Step,
+  last: State,
+  after: State,
   wanted: F64,
   elapsed: Duration,
   limits: Limits,
@@ -355,15 +361,15 @@ proof fn limits_keep_near(wanted: F64, growth: F64, aim: F64, most: Leeway, limi
 }
 
 proof fn rate_pulls(
-  last: Step,
-  after: Step,
+  last: State,
+  after: State,
   limit: F64,
   elapsed: Duration,
   limits: Limits,
   fade: Duration?,
 ) {
-  spec from = limit + -last.applied.kd * last.sample.rate
-  spec to = limit + -after.applied.kd * after.sample.rate
+  spec from = limit + -last.in_effect.kd * last.sample.rate
+  spec to = limit + -after.in_effect.kd * after.sample.rate
 
   require runs_on(last, after, elapsed, limits, fade)
   require limits.contain(last.command.aim), limits.contain(limit)
@@ -396,9 +402,9 @@ proof fn limits_narrow_a_pull(
 }
 
 proof fn giving_way_is_smooth(
-  last: Step,
-  after: Step,
-  again: Step,
+  last: State,
+  after: State,
+  again: State,
   elapsed: Duration,
   limits: Limits,
   reach: Reach,
@@ -407,10 +413,10 @@ proof fn giving_way_is_smooth(
   require runs_on(last, after, elapsed, limits, fade),
     runs_smoothly(last, after, elapsed, limits, reach, fade),
     parts_add_up_closely(after.command)
-  require identical(again, Step { ..after, passing: again.passing, command: again.command })
+  require identical(again, State { ..after, passing: again.passing, command: again.command })
   require identical(again.command.gains, after.command.gains)
   require identical(again, after)
-    or (is_pulled_off(last, limits) and is_as_smooth(last, after, again, elapsed, limits, fade))
+    or (is_held_off(last, limits) and is_as_smooth(last, after, again, elapsed, limits, fade))
 
   claim runs_smoothly(last, again, elapsed, limits, reach, fade)
     and parts_add_up_closely(again.command)

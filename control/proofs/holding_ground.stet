@@ -1,17 +1,17 @@
-// Lemmas for what `given_way` claims at an unchanged rate.
+// Lemmas for what `with_passing_given_way` claims at an unchanged rate.
 
 part of law
 
-spec fn ramps_on(last: Step, after: Step, limits: Limits) -> Bool {
+spec fn ramps_on(last: State, after: State, limits: Limits) -> Bool {
   after.sample.rate == last.sample.rate
     and after.passing is not none
     and limits.contain(last.command.aim)
 }
 
-// The main lemma. Its requirements say how `given_way` works out `demand`.
+// The main lemma. Its requirements say how `with_passing_given_way` works out `demand`.
 proof fn giving_way_holds_ground(
-  last: Step,
-  after: Step,
+  last: State,
+  after: State,
   limit: F64,
   wanted: Finite,
   before: Finite,
@@ -22,11 +22,11 @@ proof fn giving_way_holds_ground(
   reach: Reach,
 ) {
   spec moved = after.before_accumulating(last)
-  spec unaided = Step { ..moved, passing: none }
+  spec unaided = State { ..moved, passing: none }
   spec growth = after.growth(elapsed, limits)
   spec sum = grown + (unaided.demand() - before)
-  spec from = limit + -last.applied.kd * last.sample.rate
-  spec to = limit + -after.applied.kd * after.sample.rate
+  spec from = limit + -last.in_effect.kd * last.sample.rate
+  spec to = limit + -after.in_effect.kd * after.sample.rate
 
   require limits.contain(limit),
     identical(wanted, last.command.aim + (limits.apply(to) - limits.apply(from)))
@@ -36,7 +36,7 @@ proof fn giving_way_holds_ground(
     grown == stopped(before, before + growth, limits, reach)
   require is_between(demand, grown, sum), is_between(demand, sum, before)
 
-  claim every again: Step {
+  claim every again: State {
     every fade: Duration? {
       if runs_on(last, after, elapsed, limits, fade)
           and ramps_on(last, after, limits)
@@ -60,9 +60,9 @@ proof fn giving_way_holds_ground(
 }
 
 proof fn gives_way_in_full(
-  last: Step,
-  after: Step,
-  again: Step,
+  last: State,
+  after: State,
+  again: State,
   wanted: Finite,
   before: Finite,
   grown: Finite,
@@ -73,11 +73,11 @@ proof fn gives_way_in_full(
   fade: Duration?,
 ) {
   spec moved = after.before_accumulating(last)
-  spec unaided = Step { ..moved, passing: none }
+  spec unaided = State { ..moved, passing: none }
   spec growth = after.growth(elapsed, limits)
   spec sum = grown + (unaided.demand() - before)
   spec alone = incremental_aim(
-    Step { ..last, passing: none },
+    State { ..last, passing: none },
     after.sample,
     after.command.gains,
     elapsed,
@@ -120,8 +120,8 @@ proof fn gives_way_in_full(
     unaided.demand(),
     before,
   )
-  prove identical(after.applied.kd, last.applied.kd)
-  term_stands_still(last.applied.kd, last.sample.rate, after.sample.rate)
+  prove identical(after.in_effect.kd, last.in_effect.kd)
+  term_stands_still(last.in_effect.kd, last.sample.rate, after.sample.rate)
   prove last.terms().d - after.terms().d == 0.0
   is_part_of_nothing(wanted - last.command.aim, last.terms().d - after.terms().d)
   unaided_moves_by_increments(last, after, elapsed, limits, reach, fade)
@@ -154,7 +154,7 @@ proof fn is_part_of_nothing(part: F64, whole: F64) {
   claim part.abs() <= 1e-5
 }
 
-proof fn stays_whole(before: Anchor, after: Anchor, share: F64) {
+proof fn stays_whole(before: Offset, after: Offset, share: F64) {
   require before.is_ordinary(), is_scaled(before, after, 0.0, share), share == 1.0
 
   claim (after.aim - after.sum - (before.aim - before.sum)).abs() <= 2e-6
@@ -170,10 +170,10 @@ proof fn pulls_one_way(old_offset: F64, offset: F64, aided: F64, unaided: F64, b
   claim if old_offset < 0.0 { before - unaided <= 1e-5 } else { before - unaided >= -1e-5 }
 }
 
-// The step with its passing offset dropped is the one that a loop without it would have taken.
+// The state with its passing offset dropped is the one that a loop without it would have reached.
 proof fn unaided_moves_by_increments(
-  last: Step,
-  after: Step,
+  last: State,
+  after: State,
   elapsed: Duration,
   limits: Limits,
   reach: Reach,
@@ -181,8 +181,8 @@ proof fn unaided_moves_by_increments(
 ) {
   spec sample = after.sample
   spec gains = after.command.gains
-  spec from = Step { ..last, passing: none }
-  spec to = Step { ..after.before_accumulating(last), passing: none }
+  spec from = State { ..last, passing: none }
+  spec to = State { ..after.before_accumulating(last), passing: none }
   spec i = after.growth(elapsed, limits)
   spec alone = incremental_aim(from, sample, gains, elapsed, limits, reach, fade)
 
@@ -192,7 +192,7 @@ proof fn unaided_moves_by_increments(
     and limits.apply(stopped(to.demand(), to.demand() + i, limits, reach)).is_near(alone, rounding)
 
   is_in_range(last, after, elapsed, limits, fade)
-  unaided = Step { ..after, passing: none }
+  unaided = State { ..after, passing: none }
   prove responds(from, unaided, elapsed, limits, fade)
   prove identical(unaided.before_accumulating(from), to)
   demand_moves_by_increments(from, unaided, i, elapsed, limits, fade)

@@ -2,10 +2,10 @@
 
 part of law
 
-proof fn demand_rises(anchor: Anchor, low: Finite, high: Finite) {
+proof fn demand_rises(offset: Offset, low: Finite, high: Finite) {
   require low <= high
 
-  claim anchor.aim + (low - anchor.sum) <= anchor.aim + (high - anchor.sum)
+  claim offset.aim + (low - offset.sum) <= offset.aim + (high - offset.sum)
 }
 
 proof fn integral_follows(integral: Finite, before: Finite, after: Finite) {
@@ -85,9 +85,9 @@ proof fn worth_rises(per_second: F64, short: Duration, long: Duration) {
 }
 
 proof fn unwinding_is_smooth(
-  last: Step,
-  after: Step,
-  done: Step,
+  last: State,
+  after: State,
+  done: State,
   elapsed: Duration,
   limits: Limits,
   reach: Reach,

@@ -5,17 +5,17 @@
 
 part of law
 
-// The range of anything that one step makes from ordinary numbers.
+// The range of anything that one reading makes from ordinary numbers.
 spec fn is_term(number: F64) -> Bool { -6e8 <= number <= 6e8 }
 
-// Going through the anchors comes to the same as adding their offsets.
-proof fn demand_adds_up(last: Step) {
-  spec p = last.applied.kp * last.sample.error
-  spec d = last.applied.kd * last.sample.rate
+// Going through the offsets comes to the same as adding their amounts.
+proof fn demand_adds_up(last: State) {
+  spec p = last.in_effect.kp * last.sample.error
+  spec d = last.in_effect.kd * last.sample.rate
   spec i = last.command.parts.integral
 
-  require is_term(last.applied.kd), is_term(last.sample.rate)
-  require is_term(p), is_term(d), is_term(i), is_term(last.anchor.aim), is_term(last.anchor.sum)
+  require is_term(last.in_effect.kd), is_term(last.sample.rate)
+  require is_term(p), is_term(d), is_term(i), is_term(last.lasting.aim), is_term(last.lasting.sum)
   require if last.passing is some(passing) { is_term(passing.aim) and is_term(passing.sum) }
 
   claim last.terms().add_up_to(last.demand())
@@ -24,12 +24,12 @@ proof fn demand_adds_up(last: Step) {
       and (last.demand() - (p - d + i + last.lasting_offset())).abs() <= 8e-6
   }
 
-  negates(last.applied.kd, last.sample.rate)
-  prove is_term(-last.applied.kd * last.sample.rate)
+  negates(last.in_effect.kd, last.sample.rate)
+  prove is_term(-last.in_effect.kd * last.sample.rate)
   prove -2e9 <= last.sum() <= 2e9
   prove (last.sum() - (p - d + i)).abs() <= 2e-6
-  offset_adds(last.anchor, last.sum())
-  if last.passing is some(passing) { offset_adds(passing, last.anchor.added_to(last.sum())) }
+  offset_adds(last.lasting, last.sum())
+  if last.passing is some(passing) { offset_adds(passing, last.lasting.added_to(last.sum())) }
 }
 
 proof fn negates(gain: F64, signal: F64) {
@@ -38,27 +38,27 @@ proof fn negates(gain: F64, signal: F64) {
   claim -gain * signal == -(gain * signal)
 }
 
-proof fn offset_adds(anchor: Anchor, sum: F64) {
-  require is_term(anchor.aim), is_term(anchor.sum), -4e9 <= sum <= 4e9
+proof fn offset_adds(offset: Offset, sum: F64) {
+  require is_term(offset.aim), is_term(offset.sum), -4e9 <= sum <= 4e9
 
-  claim (anchor.added_to(sum) - (sum + (anchor.aim - anchor.sum))).abs() <= 4e-6
+  claim (offset.added_to(sum) - (sum + (offset.aim - offset.sum))).abs() <= 4e-6
 }
 
-// The step `after`, before its error had accumulated.
-spec fn Step.before_accumulating(self, last: Step) -> Step {
-  Step { ..self, command: last.command }
+// The state `after`, before its error had accumulated.
+spec fn State.before_accumulating(self, last: State) -> State {
+  State { ..self, command: last.command }
 }
 
-// The error that the step accumulates, unless a limit stops it.
-spec fn Step.growth(self, elapsed: Duration, limits: Limits) -> F64 {
+// The error that the reading accumulates, unless a limit stops it.
+spec fn State.growth(self, elapsed: Duration, limits: Limits) -> F64 {
   span = limits.high - limits.low
   (@command.gains.ki * @sample.error * elapsed.float_seconds()).clamp(-span, span)
 }
 
 // How `advanced` makes the gains and offsets of `after`.
 spec fn responds(
-  last: Step,
-  after: Step,
+  last: State,
+  after: State,
   elapsed: Duration,
   limits: Limits,
   fade: Duration?,
@@ -66,9 +66,12 @@ spec fn responds(
   opaque
 
   (sample, gains) = (after.sample, after.command.gains)
-  identical(after.applied.kp, next_kp(last, sample, gains, elapsed, fade))
-    and identical(after.applied.kd, ease(last.applied.kd, gains.kd, last.sample.rate, sample.rate))
-    and is_scaled(last.anchor, after.anchor, limits.resting_output(), unfaded(fade, elapsed))
+  identical(after.in_effect.kp, next_kp(last, sample, gains, elapsed, fade))
+    and identical(
+      after.in_effect.kd,
+      ease(last.in_effect.kd, gains.kd, last.sample.rate, sample.rate),
+    )
+    and is_scaled(last.lasting, after.lasting, limits.resting_output(), unfaded(fade, elapsed))
     and is_scaled(
       last.passing else no_offset,
       after.passing else no_offset,
@@ -79,8 +82,8 @@ spec fn responds(
 
 // How it makes the aim.
 spec fn grows_within_reach(
-  last: Step,
-  after: Step,
+  last: State,
+  after: State,
   elapsed: Duration,
   limits: Limits,
   reach: Reach,
@@ -92,8 +95,8 @@ spec fn grows_within_reach(
 
 // The main lemma. Its requirements say how `advanced` makes `after` from `last`.
 proof fn advances_by_increments(
-  last: Step,
-  after: Step,
+  last: State,
+  after: State,
   elapsed: Duration,
   limits: Limits,
   reach: Reach,
@@ -127,8 +130,8 @@ proof fn advances_by_increments(
 
   claim offsets_only_shrink(last, after, limits) by {
     proportional_holds_back_less(last, sample, gains, elapsed, fade)
-    derivative_holds_back_less(last.applied.kd, gains.kd, last.sample.rate, sample.rate)
-    scaling_shrinks(last.anchor, after.anchor, rest, unfaded(fade, elapsed))
+    derivative_holds_back_less(last.in_effect.kd, gains.kd, last.sample.rate, sample.rate)
+    scaling_shrinks(last.lasting, after.lasting, rest, unfaded(fade, elapsed))
     scaling_shrinks(
       last.passing else no_offset,
       after.passing else no_offset,
@@ -138,7 +141,7 @@ proof fn advances_by_increments(
   }
 
   proportional_moves(last, sample, gains, elapsed, fade)
-  term_moves(last.applied.kd, gains.kd, last.sample.rate, sample.rate)
+  term_moves(last.in_effect.kd, gains.kd, last.sample.rate, sample.rate)
   demand_adds_up(last)
   demand_adds_up(after.before_accumulating(last))
   aim_moves_by_increments(last, after, before, i, after.command.aim, elapsed, limits, reach, fade)
@@ -146,8 +149,8 @@ proof fn advances_by_increments(
 
 // Wherever its reach stops the demand, it stops an incremental PID's too.
 proof fn aim_moves_by_increments(
-  last: Step,
-  after: Step,
+  last: State,
+  after: State,
   before: F64,
   i: F64,
   aim: F64,
@@ -178,8 +181,8 @@ proof fn aim_moves_by_increments(
 }
 
 proof fn demand_moves_by_increments(
-  last: Step,
-  after: Step,
+  last: State,
+  after: State,
   i: F64,
   elapsed: Duration,
   limits: Limits,
@@ -197,12 +200,12 @@ proof fn demand_moves_by_increments(
 
   rest = limits.resting_output()
   proportional_moves(last, sample, gains, elapsed, fade)
-  term_moves(last.applied.kd, gains.kd, last.sample.rate, sample.rate)
+  term_moves(last.in_effect.kd, gains.kd, last.sample.rate, sample.rate)
   demand_adds_up(last)
   demand_adds_up(after.before_accumulating(last))
-  p = term_move(last.applied.kp, gains.kp, last.sample.error, sample.error)
+  p = term_move(last.in_effect.kp, gains.kp, last.sample.error, sample.error)
     - faded_term(last, sample, gains, elapsed, fade)
-  d = term_move(last.applied.kd, gains.kd, last.sample.rate, sample.rate)
+  d = term_move(last.in_effect.kd, gains.kd, last.sample.rate, sample.rate)
   passed = last.passing_offset() * (1.0 - passing_share(last, sample, gains, limits))
   faded = (last.lasting_offset() - rest) * (1.0 - unfaded(fade, elapsed))
   share_goes(
@@ -279,10 +282,10 @@ proof fn share_goes(before: F64, after: F64, rest: F64, share: F64) {
 // What a demand is made of, or how far each of those has moved. `d` is subtracted.
 data Terms { p: F64, d: F64, i: F64, lasting: F64, passing: F64 }
 
-spec fn Step.terms(self) -> Terms {
+spec fn State.terms(self) -> Terms {
   Terms {
-    p: @applied.kp * @sample.error,
-    d: @applied.kd * @sample.rate,
+    p: @in_effect.kp * @sample.error,
+    d: @in_effect.kd * @sample.rate,
     i: @command.parts.integral,
     lasting: @lasting_offset(),
     passing: @passing_offset(),
@@ -334,23 +337,23 @@ proof fn limits_narrow(aim: F64, a: F64, b: F64, limits: Limits) {
 }
 
 // Whether an offset's distance from `rest` has been multiplied by `share`.
-spec fn is_scaled(before: Anchor, after: Anchor, rest: F64, share: F64) -> Bool {
+spec fn is_scaled(before: Offset, after: Offset, rest: F64, share: F64) -> Bool {
   0.0 <= share <= 1.0
     and is_term(after.aim)
     and is_term(after.sum)
     and (after.aim - after.sum - rest - (before.aim - before.sum - rest) * share).abs() <= 1e-6
 }
 
-proof fn is_unscaled(anchor: Anchor, rest: F64) {
-  require anchor.is_ordinary(), is_ordinary_term(rest)
+proof fn is_unscaled(offset: Offset, rest: F64) {
+  require offset.is_ordinary(), is_ordinary_term(rest)
 
-  claim is_scaled(anchor, anchor, rest, 1.0)
+  claim is_scaled(offset, offset, rest, 1.0)
 }
 
 // A reach only stops the aim short of where all of the growth would take it.
 proof fn advances_with_no_jump(
-  last: Step,
-  after: Step,
+  last: State,
+  after: State,
   elapsed: Duration,
   limits: Limits,
   fade: Duration?,
@@ -377,8 +380,8 @@ proof fn advances_with_no_jump(
 
 // Each increment is within its share of the leeway, and so their sum is within the whole.
 proof fn increments_are_no_jump(
-  last: Step,
-  after: Step,
+  last: State,
+  after: State,
   i: F64,
   elapsed: Duration,
   limits: Limits,
@@ -400,12 +403,12 @@ proof fn increments_are_no_jump(
   limits_narrow(limits.apply(demand), demand, expected, limits)
   causes = last.causes(after, elapsed, limits, fade)
   causes_are_in_range(last, after, elapsed, limits, fade)
-  p = term_move(last.applied.kp, gains.kp, last.sample.error, sample.error)
-  d = term_move(last.applied.kd, gains.kd, last.sample.rate, sample.rate)
-  term_is_called_for(last.applied.kp, gains.kp, last.sample.error, sample.error)
-  term_is_called_for(last.applied.kd, gains.kd, last.sample.rate, sample.rate)
+  p = term_move(last.in_effect.kp, gains.kp, last.sample.error, sample.error)
+  d = term_move(last.in_effect.kd, gains.kd, last.sample.rate, sample.rate)
+  term_is_called_for(last.in_effect.kp, gains.kp, last.sample.error, sample.error)
+  term_is_called_for(last.in_effect.kd, gains.kd, last.sample.rate, sample.rate)
   demand_adds_up(last)
-  move = p - causes.held + i - d - causes.passed - causes.faded
+  move = p - causes.held_back + i - d - causes.passed - causes.faded
   causes_add_up(causes, p, i, d)
   limits_keep_leeway(
     last.command.aim,
@@ -417,24 +420,24 @@ proof fn increments_are_no_jump(
   )
 }
 
-// The parts of a step's `leeway`.
-data Causes { p: Leeway, i: F64, d: Leeway, passed: F64, faded: F64, held: F64 }
+// The parts of a state's `leeway`.
+data Causes { p: Leeway, i: F64, d: Leeway, passed: F64, faded: F64, held_back: F64 }
 
-spec fn Step.causes(
+spec fn State.causes(
   self,
-  after: Step,
+  after: State,
   elapsed: Duration,
   limits: Limits,
   fade: Duration?,
 ) -> Causes {
   (sample, gains) = (after.sample, after.command.gains)
   Causes {
-    p: called_for(@applied.kp, gains.kp, sample.error - @sample.error),
+    p: called_for(@in_effect.kp, gains.kp, sample.error - @sample.error),
     i: after.growth(elapsed, limits),
-    d: called_for(@applied.kd, gains.kd, -(sample.rate - @sample.rate)),
+    d: called_for(@in_effect.kd, gains.kd, -(sample.rate - @sample.rate)),
     passed: @passing_offset() * (1.0 - passing_share(self, sample, gains, limits)),
     faded: (@lasting_offset() - limits.resting_output()) * (1.0 - unfaded(fade, elapsed)),
-    held: faded_term(self, sample, gains, elapsed, fade),
+    held_back: faded_term(self, sample, gains, elapsed, fade),
   }
 }
 
@@ -444,7 +447,7 @@ spec fn Causes.total(self) -> Leeway {
     .plus(@d)
     .plus(Leeway.of(-@passed))
     .plus(Leeway.of(-@faded))
-    .plus(Leeway.of(-@held))
+    .plus(Leeway.of(-@held_back))
     .plus(Leeway { fall: 2.0 * rounding, rise: 2.0 * rounding })
 }
 
@@ -454,7 +457,7 @@ spec fn Causes.are_in_range(self) -> Bool {
     and is_term(@i)
     and is_term(@passed)
     and is_term(@faded)
-    and is_term(@held)
+    and is_term(@held_back)
 }
 
 spec fn Leeway.is_in_range(self) -> Bool { 0.0 <= @fall <= 1e9 and 0.0 <= @rise <= 1e9 }
@@ -465,8 +468,8 @@ spec fn Leeway.spares(self, move: F64, spare: F64) -> Bool {
 }
 
 proof fn causes_are_in_range(
-  last: Step,
-  after: Step,
+  last: State,
+  after: State,
   elapsed: Duration,
   limits: Limits,
   fade: Duration?,
@@ -481,8 +484,8 @@ proof fn causes_are_in_range(
   claim identical(causes.total(), leeway(last, sample, gains, elapsed, limits, fade))
 
   is_in_range(last, after, elapsed, limits, fade)
-  term_is_called_for(last.applied.kp, gains.kp, last.sample.error, sample.error)
-  term_is_called_for(last.applied.kd, gains.kd, last.sample.rate, sample.rate)
+  term_is_called_for(last.in_effect.kp, gains.kp, last.sample.error, sample.error)
+  term_is_called_for(last.in_effect.kd, gains.kd, last.sample.rate, sample.rate)
   proportional_moves(last, sample, gains, elapsed, fade)
   prove 0.0 <= unfaded(fade, elapsed) <= 1.0
   share_is_in_range(last.passing_offset(), passing_share(last, sample, gains, limits))
@@ -496,7 +499,7 @@ proof fn share_is_in_range(offset: F64, share: F64) {
 }
 
 proof fn causes_add_up(causes: Causes, p: F64, i: F64, d: F64) {
-  spec move = p - causes.held + i - d - causes.passed - causes.faded
+  spec move = p - causes.held_back + i - d - causes.passed - causes.faded
 
   require causes.are_in_range(), is_term(p), is_term(d), is_between(i, 0.0, causes.i)
   require causes.p.spares(p, -1e-5), causes.d.spares(-d, -1e-5)
@@ -531,7 +534,7 @@ spec fn is_part_of(part: F64, whole: F64) -> Bool {
   min(whole, 0.0) - 1e-5 <= part <= max(whole, 0.0) + 1e-5
 }
 
-proof fn scaling_shrinks(before: Anchor, after: Anchor, rest: F64, share: F64) {
+proof fn scaling_shrinks(before: Offset, after: Offset, rest: F64, share: F64) {
   spec from = before.aim - before.sum
   spec to = after.aim - after.sum
 
@@ -542,14 +545,14 @@ proof fn scaling_shrinks(before: Anchor, after: Anchor, rest: F64, share: F64) {
 }
 
 // How `step` works out a command's parts.
-spec fn has_its_parts(step: Step) -> Bool {
-  (parts, gains) = (step.command.parts, step.command.gains)
-  applied = step.applied.kp * step.sample.error + -step.applied.kd * step.sample.rate + 0.0
-  eased = applied - (parts.proportional + parts.derivative + 0.0)
-  identical(step.command.error, step.sample.error)
-    and identical(parts.proportional, gains.kp * step.sample.error)
-    and identical(parts.derivative, -gains.kd * step.sample.rate)
-    and identical(parts.offset, step.lasting_offset() + eased + step.passing_offset())
+spec fn has_its_parts(state: State) -> Bool {
+  (parts, gains) = (state.command.parts, state.command.gains)
+  sum = state.in_effect.kp * state.sample.error + -state.in_effect.kd * state.sample.rate + 0.0
+  eased = sum - (parts.proportional + parts.derivative + 0.0)
+  identical(state.command.error, state.sample.error)
+    and identical(parts.proportional, gains.kp * state.sample.error)
+    and identical(parts.derivative, -gains.kd * state.sample.rate)
+    and identical(parts.offset, state.lasting_offset() + eased + state.passing_offset())
 }
 
 // This is `parts_add_up`, with room left for the rounding in `unwound`.
@@ -566,24 +569,25 @@ spec fn parts_add_up_closely(command: Command) -> Bool {
     and (command.demand - total).abs() <= 6e-5
 }
 
-// `integral` and `before` are the step's integral part and demand before its error had accumulated.
-proof fn parts_are_the_terms(step: Step, integral: F64, before: F64, growth: F64) {
-  spec parts = step.command.parts
+// `integral` and `before` are the state's integral part and demand before its error had
+// accumulated.
+proof fn parts_are_the_terms(state: State, integral: F64, before: F64, growth: F64) {
+  spec parts = state.command.parts
 
-  require Terms { ..step.terms(), i: integral }.add_up_to(before), has_its_parts(step)
-  require are_ordinary(step.command.gains), step.sample.is_ordinary(), is_term(step.applied.kd)
-  require is_term(growth), is_within_growth(before, step.command.demand, growth)
-  require parts.integral == integral + (step.command.demand - before)
+  require Terms { ..state.terms(), i: integral }.add_up_to(before), has_its_parts(state)
+  require are_ordinary(state.command.gains), state.sample.is_ordinary(), is_term(state.in_effect.kd)
+  require is_term(growth), is_within_growth(before, state.command.demand, growth)
+  require parts.integral == integral + (state.command.demand - before)
 
-  claim parts_add_up_closely(step.command)
+  claim parts_add_up_closely(state.command)
 
-  terms = step.terms()
-  negates(step.applied.kd, step.sample.rate)
-  prove is_term(-step.applied.kd * step.sample.rate)
+  terms = state.terms()
+  negates(state.in_effect.kd, state.sample.rate)
+  prove is_term(-state.in_effect.kd * state.sample.rate)
   prove is_term(parts.proportional) and is_term(parts.derivative)
-  prove -7e9 <= step.command.demand <= 7e9
+  prove -7e9 <= state.command.demand <= 7e9
   prove -2e10 <= parts.integral <= 2e10 and -7e9 <= parts.offset <= 7e9
-  prove (parts.integral - (integral + step.command.demand - before)).abs() <= 1e-5
+  prove (parts.integral - (integral + state.command.demand - before)).abs() <= 1e-5
   prove (
     parts.proportional
       + parts.derivative
@@ -593,17 +597,17 @@ proof fn parts_are_the_terms(step: Step, integral: F64, before: F64, growth: F64
 }
 
 // The parts still add up when the integral part and the demand both lose the same excess.
-proof fn both_lose(step: Step, excess: F64, limit: F64) {
-  spec integral = step.command.parts.integral
-  spec demand = step.command.demand
-  spec adds_up = parts_add_up_closely(step.command) and is_ordinary_term(limit)
+proof fn both_lose(state: State, excess: F64, limit: F64) {
+  spec integral = state.command.parts.integral
+  spec demand = state.command.demand
+  spec adds_up = parts_add_up_closely(state.command) and is_ordinary_term(limit)
 
   claim if adds_up and 0.0 <= excess <= demand - limit {
-    parts_add_up(step.with_integral(integral - excess, max(demand - excess, limit)).command)
+    parts_add_up(state.with_integral(integral - excess, max(demand - excess, limit)).command)
   }
 
   claim if adds_up and demand - limit <= excess <= 0.0 {
-    parts_add_up(step.with_integral(integral - excess, min(demand - excess, limit)).command)
+    parts_add_up(state.with_integral(integral - excess, min(demand - excess, limit)).command)
   }
 
   if adds_up and 0.0 <= excess <= demand - limit {
