@@ -7,7 +7,7 @@
 pub module
 
 import ./control/command { Reach, anywhere }
-import ./control/law { Sample, State }
+import ./control/law { Sample, State, Step }
 import ./control/number { Finite, is_bounded }
 import ./control/schedule as scheduling
 import ./control/score { Tally }
@@ -151,35 +151,41 @@ pub fn Controller.new(
   Controller { schedule, limits: Limits { low, high }, options, tallies }
 }
 
+// Whether this is the step from the last reading to one at this time.
+spec fn Controller.is_step_to(self, time: Duration, step: Step) -> Bool {
+  identical(step.limits, @limits)
+    and identical(step.fade, @options.offset_fade)
+    and @is_reach_after(step.elapsed, step.reach)
+    and if @latest is some(before) { step.elapsed == @options.counted(time - before.time) }
+}
+
 // The last output less the fall times the step, and plus the rise times the step. With no such
 // speed or no last output, the edge is infinitely far.
-spec fn Controller.stated_reach(self, time: Duration) -> Reach {
+spec fn Controller.is_reach_after(self, elapsed: Duration, reach: Reach) -> Bool {
   opaque
 
-  before = @latest else return anywhere
-  (last, seconds) =
-    (before.state.command.output, @options.counted(time - before.time).float_seconds())
-  lowest = @options.fastest_fall.map(fall => last - fall * seconds) else -F64.infinity()
-  highest = @options.fastest_rise.map(rise => last + rise * seconds) else F64.infinity()
-  Reach { last, lowest, highest }
+  before = @latest else return identical(reach, anywhere)
+  (last, seconds) = (before.state.command.output, elapsed.float_seconds())
+  lowest = if @options.fastest_fall is some(fall) { last - fall * seconds } else { -F64.infinity() }
+  highest = if @options.fastest_rise is some(rise) { last + rise * seconds } else { F64.infinity() }
+  reach.last == last and reach.lowest == lowest and reach.highest == highest
 }
 
 // The point within reach, and within the limits, that's nearest to `aim`.
-spec fn Controller.within_reach(self, time: Duration, aim: F64) -> F64 {
+spec fn within_reach(step: Step, aim: F64) -> F64 {
   opaque
 
-  reach = @stated_reach(time)
-  min(max(aim, max(reach.lowest, @limits.low)), min(reach.highest, @limits.high))
+  min(max(aim, max(step.reach.lowest, step.limits.low)), min(step.reach.highest, step.limits.high))
 }
 
-// Whether a command for this time gets as near to its aim as it can, goes no faster than its speeds
+// Whether a command for this step gets as near to its aim as it can, goes no faster than its speeds
 // allow, and says whether it took all of one. With no speeds, its output is its aim.
-spec fn Controller.keeps_its_speeds(self, time: Duration, command: Command) -> Bool {
+spec fn Controller.keeps_its_speeds(self, step: Step, command: Command) -> Bool {
   opaque
 
-  reach = @stated_reach(time)
+  reach = step.reach
   is_at_edge = command.output == reach.lowest or command.output == reach.highest
-  command.output == @within_reach(time, command.aim)
+  command.output == within_reach(step, command.aim)
     and reach.lowest <= command.output <= reach.highest
     and command.is_at_full_speed == (is_at_edge and command.aim != reach.last)
     and if @options.fastest_rise is none and @options.fastest_fall is none {
@@ -195,7 +201,7 @@ spec fn Controller.begins_settling(self, reading: Reading) -> Bool {
 // Takes in a reading, and returns the command to apply until the next one.
 pub fn Controller.update(edit self, reading: Reading) -> Command fails Refusal {
   spec is_stale = (old self).last_time() is some(time) and reading.time <= time
-  spec reach = (old self).stated_reach(reading.time)
+  spec step = (old self).step_to(reading)
 
   claim if is_stale { fails :not_newer }
   claim if fails { identical(self, old self) }
@@ -224,7 +230,8 @@ pub fn Controller.update(edit self, reading: Reading) -> Command fails Refusal {
 
   claim if succeeds { @limits.low <= result.output <= @limits.high }
   claim if succeeds { result.aim == result.demand.clamp(@limits.low, @limits.high) }
-  claim if succeeds { (old self).keeps_its_speeds(reading.time, result) }
+  claim if succeeds { (old self).is_step_to(reading.time, step) }
+  claim if succeeds { (old self).keeps_its_speeds(step, result) }
 
   // Neither the integral nor an offset grows against a limit, and nor does the integral against a
   // speed.
@@ -287,15 +294,11 @@ pub fn Controller.update(edit self, reading: Reading) -> Command fails Refusal {
       before.state.in_effect.kp
     }
 
-    elapsed = @options.counted(reading.time - before.time)
     law.carries_on(before.state, start, kp, @limits)
       and (old @is_retuned or identical(start.in_effect.kd, before.state.in_effect.kd))
       and if law.is_ordinary(start, after.state.sample, result.gains, @limits) {
-        (law.is_held_off(start, @limits)
-            or law.moves_by_increments(
-              start, after.state, elapsed, @limits, reach, @options.offset_fade,
-            ))
-          and law.has_no_jump(start, after.state, elapsed, @limits, @options.offset_fade)
+        (law.is_held_off(start, @limits) or law.moves_by_increments(start, after.state, step))
+          and law.has_no_jump(start, after.state, step)
           and law.parts_add_up(result)
       }
   }
@@ -308,10 +311,9 @@ pub fn Controller.update(edit self, reading: Reading) -> Command fails Refusal {
       and @latest is some(after)
       and after.state.sample.rate == before.state.sample.rate {
     start = law.carried((old self).tuned(before.state, result.gains), @limits)
-    elapsed = @options.counted(reading.time - before.time)
     if law.is_ordinary(start, after.state.sample, result.gains, @limits)
         and law.is_held_off(start, @limits) {
-      law.holds_its_ground(start, after.state, elapsed, @limits, reach, @options.offset_fade)
+      law.holds_its_ground(start, after.state, step)
     }
   }
 
@@ -323,8 +325,8 @@ pub fn Controller.update(edit self, reading: Reading) -> Command fails Refusal {
       and @latest is some(after) {
     start = law.carried((old self).tuned(before.state, result.gains), @limits)
     if law.is_ordinary(start, after.state.sample, result.gains, @limits) {
-      step = @options.longest_step else (reading.time - before.time)
-      law.accumulates_at_most(before.state.command, result, step, @limits)
+      longest = @options.longest_step else (reading.time - before.time)
+      law.accumulates_at_most(before.state.command, result, longest, @limits)
     }
   }
 
@@ -364,8 +366,7 @@ pub fn Controller.update(edit self, reading: Reading) -> Command fails Refusal {
   // A manual output is obeyed as far as it's within reach, up to and including the first command
   // after manual mode.
   claim if succeeds and old @mode is :manual(output) | :resuming(output) {
-    result.output == (old self).within_reach(reading.time, output)
-      and result.demand == result.output
+    result.output == within_reach(step, output) and result.demand == result.output
   }
 
   claim if succeeds and old @mode is :manual(_) { identical(@mode, old @mode) }
@@ -503,23 +504,23 @@ fn Controller.state_for(self, reading: Reading, gains: Gains) -> State {
   claim result.command.parts.proportional == gains.kp * result.sample.error
   claim result.command.parts.derivative == -gains.kd * result.sample.rate
   claim if @latest is none or @mode is not :automatic { result.command.parts.integral == 0.0 }
-  claim if is_newer { @keeps_its_speeds(reading.time, result.command) }
+  claim if is_newer { @keeps_its_speeds(@step_to(reading), result.command) }
   claim if is_newer and @mode is :manual(output) | :resuming(output) {
-    result.command.output == @within_reach(reading.time, output)
+    result.command.output == within_reach(@step_to(reading), output)
       and result.command.demand == result.command.output
   }
 
   claim if @latest is some(before) { law.has_no_windup(before.state.command, result.command) }
 
   sample = Sample { error: reading.target - reading.measured, rate: @rate_at(reading) }
-  reach = @reach_at(reading)
+  step = @step_to(reading)
   if @mode is :manual(output) | :resuming(output) {
-    return law.by_hand(output, sample, gains, @limits, reach)
+    return law.by_hand(output, sample, gains, step)
   }
 
   latest = @latest else return law.first(sample, gains, @limits)
   last = @tuned(latest.state, gains)
-  law.next(last, sample, gains, @elapsed_at(reading), @limits, reach, @options.offset_fade)
+  law.next(last, sample, gains, step)
 }
 
 // With no ki, a controller in automatic mode gets to the same state as its twin with no speeds, in
@@ -560,11 +561,8 @@ pub proof fn speeds_only_delay(
           from_b,
           sample,
           gains,
-          slow.elapsed_at(reading),
-          slow.limits,
-          slow.reach_at(reading),
-          instant.reach_at(reading),
-          options.offset_fade,
+          slow.step_to(reading),
+          instant.step_to(reading),
         )
       }
     }
@@ -587,6 +585,17 @@ pub proof fn settling_changes_no_step(
   }
 }
 
+// Returns the step from the last reading to this one.
+fn Controller.step_to(self, reading: Reading) -> Step {
+  claim @is_step_to(reading.time, result)
+  claim if @latest is some(before) and reading.time > before.time {
+    result.reach.lowest <= result.reach.last <= result.reach.highest
+  }
+
+  elapsed = @elapsed_at(reading)
+  Step { elapsed, limits: @limits, reach: @reach_after(elapsed), fade: @options.offset_fade }
+}
+
 // Returns the time since the last reading, up to any longest step.
 fn Controller.elapsed_at(self, reading: Reading) -> Duration {
   claim if @latest is some(before) { result == @options.counted(reading.time - before.time) }
@@ -602,17 +611,16 @@ fn Controller.since_settling_began(self, reading: Reading) -> Duration {
   latest.since_settling_began + @elapsed_at(reading)
 }
 
-// Returns how far the speeds let the output go by this reading.
-fn Controller.reach_at(self, reading: Reading) -> Reach {
-  claim identical(result, @stated_reach(reading.time))
-  claim if @latest is some(before) and reading.time > before.time {
-    result.lowest <= result.last <= result.highest
-  }
+// Returns how far the speeds let the output go in this time.
+fn Controller.reach_after(self, elapsed: Duration) -> Reach {
+  claim @is_reach_after(elapsed, result)
+  claim if elapsed >= 0s { result.lowest <= result.last <= result.highest }
 
   last = (@latest else return anywhere).state.command.output
-  seconds = @elapsed_at(reading).float_seconds()
+  seconds = elapsed.float_seconds()
   fall = @options.fastest_fall.map(speed => speed * seconds) else F64.infinity()
   rise = @options.fastest_rise.map(speed => speed * seconds) else F64.infinity()
+  prove if elapsed >= 0s { seconds >= 0.0 and fall >= 0.0 and rise >= 0.0 }
   Reach { last, lowest: last - fall, highest: last + rise }
 }
 

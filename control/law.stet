@@ -16,6 +16,15 @@ part proofs/rounding
 // the error's keeps a new target from kicking the derivative part.
 pub data Sample { error: Finite, rate: Finite }
 
+// The step from one reading to the next: how long it counts for, and what binds the law during it.
+pub data Step {
+  elapsed: Duration,
+  limits: Limits,
+  reach: Reach = anywhere,
+  // The time constant of any offset fade.
+  fade: Duration? = none,
+}
+
 // Ties one value of the PID sum to one aim, and so sets the offset, which is their difference.
 // The two are kept apart so that this sum gives exactly this aim. Adding their difference to the
 // sum would round, and after a large change of gains that rounding would be a jump.
@@ -139,21 +148,21 @@ fn State.is_held_off(self, limits: Limits) -> Bool {
 
 // Returns the gains to multiply the next sample by. What's still held back of kp fades just as the
 // lasting offset does.
-fn State.gains_in_effect(
-  self,
-  sample: Sample,
-  gains: Gains,
-  elapsed: Duration,
-  fade: Duration?,
-) -> Gains {
-  claim identical(result.kp, next_kp(self, sample, gains, elapsed, fade))
+fn State.gains_in_effect(self, sample: Sample, gains: Gains, step: Step) -> Gains {
+  claim identical(result.kp, next_kp(self, sample, gains, step))
   claim identical(result.kd, ease(@in_effect.kd, gains.kd, @sample.rate, sample.rate))
   claim if @in_effect.kp == gains.kp and result.kp.is_finite() { result.kp == gains.kp }
-  claim if fade is none and sample.error == @sample.error { identical(result.kp, @in_effect.kp) }
+  claim if step.fade is none and sample.error == @sample.error {
+    identical(result.kp, @in_effect.kp)
+  }
+
   claim if sample.rate == @sample.rate { identical(result.kd, @in_effect.kd) }
 
   var kp = ease(@in_effect.kp, gains.kp, @sample.error, sample.error)
-  if fade is some(lag) { kp = gains.kp + (kp - gains.kp) * kept_by_fade(lag, elapsed) }
+  if step.fade is some(lag) {
+    kp = gains.kp + (kp - gains.kp) * kept_by_fade(lag, step.elapsed)
+  }
+
   Gains { ..gains, kp, kd: ease(@in_effect.kd, gains.kd, @sample.rate, sample.rate) }
 }
 
@@ -191,83 +200,82 @@ fn State.kept_or_dropped_passing(
 pub fn first(sample: Sample, gains: Gains, limits: Limits) -> State {
   lasting = Offset { aim: limits.resting_output(), sum: 0.0 }
   demand = lasting.demand(pid_sum(sample, gains, 0.0))
-  step(sample, gains, gains, lasting, none, 0.0, demand, limits, anywhere)
+  Draft { sample, gains, in_effect: gains, lasting, passing: none, integral: 0.0, demand }.finished(
+    Step { elapsed: 0s, limits }
+  )
 }
 
-pub fn next(
-  last: State,
-  sample: Sample,
-  gains: Gains,
-  elapsed: Duration,
-  limits: Limits,
-  reach: Reach = anywhere,
-  fade: Duration? = none,
-) -> State {
+pub fn next(last: State, sample: Sample, gains: Gains, step: Step) -> State {
   claim has_no_windup(last.command, result.command)
-  claim follows_its_demand(result.command, limits, reach)
+  claim follows_its_demand(result.command, step)
   claim if last.in_effect.kp == gains.kp { result.in_effect.kp == gains.kp }
   claim identical(result.sample, sample) and identical(result.command.gains, gains)
   claim has_its_parts(result)
-  claim if fade is none { identical(result.lasting, carried(last, limits).lasting) }
+  claim if step.fade is none {
+    identical(result.lasting, carried(last, step.limits).lasting)
+  }
 
   // Whatever the gains were and are, only a new sample or accumulating error moves the aim.
-  claim if fade is none
-      and limits.contain(last.command.aim)
+  claim if step.fade is none
+      and step.limits.contain(last.command.aim)
       and is_at_rest(last.sample, sample, gains) {
     result.command.aim == last.command.aim
   }
 
-  claim if fade is none and limits.contain(last.command.aim) and identical(last.sample, sample) {
-    only_accumulates(last.command, result.command, elapsed)
+  claim if step.fade is none
+      and step.limits.contain(last.command.aim)
+      and identical(last.sample, sample) {
+    only_accumulates(last.command, result.command, step.elapsed)
   }
 
   // Once the reading steadies, its rate has left no trace.
-  claim if fade is none and last.is_fitted(limits) and has_steadied(last.sample, sample, gains) {
-    result.command.aim == lasting_aim(last, limits)
+  claim if step.fade is none
+      and last.is_fitted(step.limits)
+      and has_steadied(last.sample, sample, gains) {
+    result.command.aim == lasting_aim(last, step.limits)
   }
 
   // In a running loop, it moves as an incremental PID's output does.
-  claim if is_ordinary(carried(last, limits), sample, gains, limits)
-      and is_in_order(elapsed, fade) {
-    runs_smoothly(carried(last, limits), result, elapsed, limits, reach, fade)
+  claim if is_ordinary(carried(last, step.limits), sample, gains, step.limits)
+      and step.is_in_order() {
+    runs_smoothly(carried(last, step.limits), result, step)
       and parts_add_up(result.command)
       and every time: Duration {
-        if time >= elapsed {
-          accumulates_at_most(last.command, result.command, time, limits)
+        if time >= step.elapsed {
+          accumulates_at_most(last.command, result.command, time, step.limits)
         }
       }
   }
 
-  claim if is_ordinary(carried(last, limits), sample, gains, limits)
-      and is_in_order(elapsed, fade)
-      and limits.contain(last.command.aim)
-      and is_held_off(carried(last, limits), limits)
+  claim if is_ordinary(carried(last, step.limits), sample, gains, step.limits)
+      and step.is_in_order()
+      and step.limits.contain(last.command.aim)
+      and is_held_off(carried(last, step.limits), step.limits)
       and sample.rate == last.sample.rate {
-    holds_its_ground(carried(last, limits), result, elapsed, limits, reach, fade)
+    holds_its_ground(carried(last, step.limits), result, step)
   }
 
-  start = carried(last, limits)
-  var after = advanced(start, sample, gains, elapsed, limits, reach, fade)
+  start = carried(last, step.limits)
+  var after = advanced(start, sample, gains, step)
   spec plain = after
-  if start.is_held_off(limits) {
-    after = with_passing_given_way(start, after, elapsed, limits, reach)
+  if start.is_held_off(step.limits) { after = with_passing_given_way(start, after, step) }
+
+  prove if step.fade is none
+      and step.limits.contain(last.command.aim)
+      and identical(last.sample, sample) {
+    only_accumulates(last.command, after.command, step.elapsed)
   }
 
-  prove if fade is none and limits.contain(last.command.aim) and identical(last.sample, sample) {
-    only_accumulates(last.command, after.command, elapsed)
-  }
-
-  proof nothing_accumulates(last.command, after.command, elapsed)
-  prove if is_ordinary(start, sample, gains, limits) and is_in_order(elapsed, fade) {
-    runs_smoothly(start, after, elapsed, limits, reach, fade)
-      and parts_add_up_closely(after.command)
+  proof nothing_accumulates(last.command, after.command, step.elapsed)
+  prove if is_ordinary(start, sample, gains, step.limits) and step.is_in_order() {
+    runs_smoothly(start, after, step) and parts_add_up_closely(after.command)
   } by {
-    giving_way_is_smooth(start, plain, after, elapsed, limits, reach, fade)
+    giving_way_is_smooth(start, plain, after, step)
   }
 
-  done = unwound(after, limits)
-  proof unwinding_is_smooth(start, after, done, elapsed, limits, reach, fade)
-  proof longer_is_worth_more(last.command, done.command, elapsed, limits)
+  done = unwound(after, step.limits)
+  proof unwinding_is_smooth(start, after, done, step)
+  proof longer_is_worth_more(last.command, done.command, step.elapsed, step.limits)
   done
 }
 
@@ -287,103 +295,94 @@ pub fn carried(last: State, limits: Limits) -> State {
 }
 
 // Moves on from a state whose offsets have been fitted to its aim.
-fn advanced(
-  last: State,
-  sample: Sample,
-  gains: Gains,
-  elapsed: Duration,
-  limits: Limits,
-  reach: Reach,
-  fade: Duration?,
-) -> State {
+fn advanced(last: State, sample: Sample, gains: Gains, step: Step) -> State {
   claim has_no_windup(last.command, result.command)
-  claim follows_its_demand(result.command, limits, reach)
+  claim follows_its_demand(result.command, step)
   claim if last.in_effect.kp == gains.kp { result.in_effect.kp == gains.kp }
   claim identical(result.sample, sample) and identical(result.command.gains, gains)
   claim has_its_parts(result)
-  claim if fade is none { identical(result.lasting, last.lasting) }
-  claim if fade is none and is_at_rest(last.sample, sample, gains) {
-    result.command.aim == limits.apply(last.demand())
+  claim if step.fade is none { identical(result.lasting, last.lasting) }
+  claim if step.fade is none and is_at_rest(last.sample, sample, gains) {
+    result.command.aim == step.limits.apply(last.demand())
   }
 
-  claim if fade is none
-      and limits.apply(last.demand()) == last.command.aim
+  claim if step.fade is none
+      and step.limits.apply(last.demand()) == last.command.aim
       and identical(last.sample, sample) {
-    only_accumulates(last.command, result.command, elapsed)
+    only_accumulates(last.command, result.command, step.elapsed)
   }
 
-  claim if fade is none and identical(last.sample, sample) {
+  claim if step.fade is none and identical(last.sample, sample) {
     identical(result.in_effect.kd, last.in_effect.kd)
       and identical(result.before_accumulating(last).demand(), last.demand())
   }
 
   claim if sample.rate == last.sample.rate { identical(result.passing, last.passing) }
   claim if has_steadied(last.sample, sample, gains) { result.passing is none }
-  claim if fade is none and has_steadied(last.sample, sample, gains) {
-    result.command.aim == lasting_aim(last, limits)
+  claim if step.fade is none and has_steadied(last.sample, sample, gains) {
+    result.command.aim == lasting_aim(last, step.limits)
   }
 
-  claim if is_ordinary(last, sample, gains, limits) and is_in_order(elapsed, fade) {
-    responds(last, result, elapsed, limits, fade)
-      and grows_within_reach(last, result, elapsed, limits, reach)
-      and moves_by_increments(last, result, elapsed, limits, reach, fade)
-      and offsets_only_shrink(last, result, limits)
-      and accumulates_at_most(last.command, result.command, elapsed, limits)
+  claim if is_ordinary(last, sample, gains, step.limits) and step.is_in_order() {
+    responds(last, result, step)
+      and grows_within_reach(last, result, step)
+      and moves_by_increments(last, result, step)
+      and offsets_only_shrink(last, result, step.limits)
+      and accumulates_at_most(last.command, result.command, step.elapsed, step.limits)
       and parts_add_up_closely(result.command)
-      and if limits.apply(last.demand()) == last.command.aim {
-        has_no_jump(last, result, elapsed, limits, fade)
+      and if step.limits.apply(last.demand()) == last.command.aim {
+        has_no_jump(last, result, step)
       }
   }
 
   var lasting = last.lasting
-  if fade is some(lag) {
-    lasting = lasting.faded(limits.resting_output(), lag, elapsed)
+  if step.fade is some(lag) {
+    lasting = lasting.faded(step.limits.resting_output(), lag, step.elapsed)
   }
 
-  in_effect = last.gains_in_effect(sample, gains, elapsed, fade)
-  passing = last.kept_or_dropped_passing(sample, in_effect, limits)
+  in_effect = last.gains_in_effect(sample, gains, step)
+  passing = last.kept_or_dropped_passing(sample, in_effect, step.limits)
   integral = last.command.parts.integral
   sum = pid_sum(sample, in_effect, integral)
   prove if sample.rate == 0.0 { sum == proportional(sample, in_effect) + integral }
   var before = lasting.demand(sum)
-  prove if fade is none and sample.rate == 0.0 and identical(sample.error, last.sample.error) {
+  prove if step.fade is none and sample.rate == 0.0 and identical(sample.error, last.sample.error) {
     before == lasting.demand(last.steady_sum(last.in_effect))
   }
 
   if passing is some(offset) { before = offset.demand(before) }
-  demand = integrate(before, gains.ki * sample.error * elapsed.float_seconds(), limits, reach)
+  demand = integrate(before, gains.ki * sample.error * step.elapsed.float_seconds(), step)
 
   prove if gains.ki == 0.0 or sample.error == 0.0 { demand == before }
-  prove if fade is none and identical(last.sample, sample) { identical(before, last.demand()) }
+  prove if step.fade is none and identical(last.sample, sample) { identical(before, last.demand()) }
 
   // Without this, the proof that there's no windup takes a minute.
   proof integral_follows(integral, before, demand)
-  after = step(
+  after = Draft {
     sample,
     gains,
     in_effect,
     lasting,
     passing,
-    integral + (demand - before),
+    integral: integral + (demand - before),
     demand,
-    limits,
-    reach,
-  )
-  proof if is_ordinary(last, sample, gains, limits) and is_in_order(elapsed, fade) {
-    prove is_scaled(last.lasting, lasting, limits.resting_output(), unfaded(fade, elapsed)) by {
-      cases fade is none
-      is_unscaled(last.lasting, limits.resting_output())
+  }.finished(step)
+
+  proof if is_ordinary(last, sample, gains, step.limits) and step.is_in_order() {
+    prove is_scaled(last.lasting, lasting, step.limits.resting_output(), step.unfaded()) by {
+      cases step.fade is none
+      is_unscaled(last.lasting, step.limits.resting_output())
     }
 
     prove is_scaled(
       last.passing else no_offset,
       passing else no_offset,
       0.0,
-      passing_share(last, sample, gains, limits),
+      passing_share(last, sample, gains, step.limits),
     )
-    advances_by_increments(last, after, elapsed, limits, reach, fade)
-    if limits.apply(last.demand()) == last.command.aim {
-      advances_with_no_jump(last, after, elapsed, limits, fade)
+    advances_by_increments(last, after, step)
+    if step.limits.apply(last.demand()) == last.command.aim {
+      advances_with_no_jump(last, after, step)
     }
   }
 
@@ -393,36 +392,26 @@ fn advanced(
 // Works out `after` again from `last`, for an aim that's held off a limit. Its passing
 // offset cancels demand from beyond that limit, and so has to shrink as that demand does. Otherwise
 // it would drag the aim away, to snap back when the reading steadied.
-fn with_passing_given_way(
-  last: State,
-  after: State,
-  elapsed: Duration,
-  limits: Limits,
-  reach: Reach,
-) -> State {
+fn with_passing_given_way(last: State, after: State, step: Step) -> State {
   spec stands_still = identical(last.sample, after.sample)
     and identical(last.in_effect.kd, after.in_effect.kd)
-    and limits.apply(after.before_accumulating(last).demand()) == last.command.aim
+    and step.limits.apply(after.before_accumulating(last).demand()) == last.command.aim
 
   claim identical(result, State { ..after, passing: result.passing, command: result.command })
   claim identical(result.command.gains, after.command.gains)
   claim if after.passing is none { identical(result, after) }
   claim identical(result, after) or has_its_parts(result)
   claim identical(result, after) or has_no_windup(last.command, result.command)
-  claim identical(result, after) or follows_its_demand(result.command, limits, reach)
-  claim if stands_still and only_accumulates(last.command, after.command, elapsed) {
-    only_accumulates(last.command, result.command, elapsed)
+  claim identical(result, after) or follows_its_demand(result.command, step)
+  claim if stands_still and only_accumulates(last.command, after.command, step.elapsed) {
+    only_accumulates(last.command, result.command, step.elapsed)
   }
 
-  claim identical(result, after)
-    or every fade: Duration? { is_as_smooth(last, after, result, elapsed, limits, fade) }
-
-  claim every fade: Duration? {
-    if runs_on(last, after, elapsed, limits, fade)
-        and grows_within_reach(last, after, elapsed, limits, reach)
-        and ramps_on(last, after, limits) {
-      holds_its_ground(last, result, elapsed, limits, reach, fade)
-    }
+  claim identical(result, after) or is_as_smooth(last, after, result, step)
+  claim if runs_on(last, after, step)
+      and grows_within_reach(last, after, step)
+      and ramps_on(last, after, step.limits) {
+    holds_its_ground(last, result, step)
   }
 
   passing = after.passing else return after
@@ -432,54 +421,51 @@ fn with_passing_given_way(
 
   // While any of the offset is left, only the derivative part takes the aim further from the
   // limit.
-  limit = limits.apply(last.steady_demand())
-  by_rate = limits.apply(limit + derivative(sample, after.in_effect))
-    - limits.apply(limit + derivative(last.sample, last.in_effect))
+  limit = step.limits.apply(last.steady_demand())
+  by_rate = step.limits.apply(limit + derivative(sample, after.in_effect))
+    - step.limits.apply(limit + derivative(last.sample, last.in_effect))
   wanted = last.command.aim + by_rate
   before = nearest_between(wanted, aided, unaided)
-  growth = gains.ki * sample.error * elapsed.float_seconds()
-  grown = integrate(before, growth, limits, reach)
+  growth = gains.ki * sample.error * step.elapsed.float_seconds()
+  grown = integrate(before, growth, step)
   sum = grown + (unaided - before)
   demand = nearest_between(before, grown, sum)
-  proof giving_way_holds_ground(
-    last, after, limit, wanted, before, grown, demand, elapsed, limits, reach,
-  )
+  proof giving_way_holds_ground(last, after, limit, wanted, before, grown, demand, step)
   if before == aided and demand == grown { return after }
 
   left = if demand == sum { no_offset } else { Offset { aim: demand, sum } }
-  again = step(
+  again = Draft {
     sample,
     gains,
-    after.in_effect,
-    after.lasting,
-    left,
-    integral + (grown - before),
+    in_effect: after.in_effect,
+    lasting: after.lasting,
+    passing: left,
+    integral: integral + (grown - before),
     demand,
-    limits,
-    reach,
-  )
+  }.finished(step)
+
   proof integral_follows(integral, before, grown)
   prove again.passing_offset() == demand - sum
   prove has_no_windup(last.command, again.command)
-  prove if stands_still { only_accumulates(last.command, again.command, elapsed) } by {
+  prove if stands_still { only_accumulates(last.command, again.command, step.elapsed) } by {
     prove by_rate == 0.0
     prove wanted == last.command.aim
-    prove limits.apply(before) == last.command.aim
-    limits_keep_order(demand, grown, before, limits)
+    prove step.limits.apply(before) == last.command.aim
+    limits_keep_order(demand, grown, before, step.limits)
     grows_no_further(
       last.command.aim,
-      limits.apply(before),
-      limits.apply(grown),
-      limits.apply(demand),
+      step.limits.apply(before),
+      step.limits.apply(grown),
+      step.limits.apply(demand),
       growth,
     )
   }
 
-  prove every fade: Duration? { is_as_smooth(last, after, again, elapsed, limits, fade) } by {
-    if runs_on(last, after, elapsed, limits, fade) {
-      if limits.contain(last.command.aim) { rate_pulls(last, after, limit, elapsed, limits, fade) }
+  prove is_as_smooth(last, after, again, step) by {
+    if runs_on(last, after, step) {
+      if step.limits.contain(last.command.aim) { rate_pulls(last, after, limit, step) }
 
-      gives_way_smoothly(last, after, again, wanted, before, grown, elapsed, limits, fade)
+      gives_way_smoothly(last, after, again, wanted, before, grown, step)
     }
   }
 
@@ -541,22 +527,24 @@ fn State.with_integral(self, integral: F64, demand: F64) -> State {
 // gets. The offset takes over from the accumulated error, or else the two would grow in opposite
 // directions with each takeover. kd eases in from zero, which keeps the rate out of that lasting
 // offset.
-pub fn by_hand(
-  manual: Finite,
-  sample: Sample,
-  gains: Gains,
-  limits: Limits,
-  reach: Reach,
-) -> State {
-  claim result.command.output == reach.nearest(manual, limits)
+pub fn by_hand(manual: Finite, sample: Sample, gains: Gains, step: Step) -> State {
+  claim result.command.output == step.reach.nearest(manual, step.limits)
   claim result.command.demand == result.command.output
-  claim lasting_aim(result, limits) == result.command.output
+  claim lasting_aim(result, step.limits) == result.command.output
   claim identical(result.sample, sample) and (result.passing is none) == (sample.rate == 0.0)
 
-  output = reach.nearest(manual, limits)
+  output = step.reach.nearest(manual, step.limits)
   lasting = Offset { aim: output, sum: proportional(sample, gains) }
   in_effect = Gains { ..gains, kd: 0.0 }
-  step(sample, gains, in_effect, lasting, started_passing(sample, none), 0.0, output, limits, reach)
+  Draft {
+    sample,
+    gains,
+    in_effect,
+    lasting,
+    passing: started_passing(sample, none),
+    integral: 0.0,
+    demand: output,
+  }.finished(step)
 }
 
 // Returns the kp to put into effect when a retune has made it `in_place` at this state's
@@ -715,55 +703,60 @@ fn fitted_passing(last: State, lasting: Offset, limits: Limits) -> Offset? {
 
 // Adds one reading's accumulated error to the demand. That may carry the demand up to the edge of
 // its reach, or back from beyond it, but never further out.
-fn integrate(demand: Finite, growth: Finite, limits: Limits, reach: Reach) -> Finite {
-  spec most = limits.high - limits.low
+fn integrate(demand: Finite, growth: Finite, step: Step) -> Finite {
+  spec most = step.limits.high - step.limits.low
 
-  claim if result > reach.high(limits) { result <= demand }
-  claim if result < reach.low(limits) { result >= demand }
+  claim if result > step.reach.high(step.limits) { result <= demand }
+  claim if result < step.reach.low(step.limits) { result >= demand }
   claim if growth == 0.0 { result == demand and identical(result, demand + growth) }
-  claim result == stopped(demand, demand + growth.clamp(-most, most), limits, reach)
-  claim is_within_growth(limits.apply(demand), limits.apply(result), growth)
+  claim result == stopped(demand, demand + growth.clamp(-most, most), step)
+  claim is_within_growth(step.limits.apply(demand), step.limits.apply(result), growth)
   claim is_within_growth(demand, result, growth.clamp(-most, most))
 
   // A wild reading can put the demand far beyond one limit while its error pulls toward the other.
   // Without this cap, the integral would take in that whole distance.
-  span = limits.high - limits.low
-  proof sum_rises(demand, limits.apply(demand), growth.clamp(-span, span), growth)
-  proof sum_rises(limits.apply(demand), demand, growth, growth.clamp(-span, span))
+  span = step.limits.high - step.limits.low
+  proof sum_rises(demand, step.limits.apply(demand), growth.clamp(-span, span), growth)
+  proof sum_rises(step.limits.apply(demand), demand, growth, growth.clamp(-span, span))
   grown = demand + growth.clamp(-span, span)
-  grown.clamp(min(demand, reach.low(limits)), max(demand, reach.high(limits)))
+  grown.clamp(min(demand, step.reach.low(step.limits)), max(demand, step.reach.high(step.limits)))
 }
 
-fn step(
+// A state whose command is still to be made from its demand.
+data Draft {
   sample: Sample,
+  // The schedule's, at the reading's conditions.
   gains: Gains,
   in_effect: Gains,
   lasting: Offset,
   passing: Offset?,
   integral: Finite,
   demand: Finite,
-  limits: Limits,
-  reach: Reach,
-) -> State {
-  claim limits.contain(result.command.aim) and limits.contain(result.command.output)
-  claim follows_its_demand(result.command, limits, reach)
+}
+
+fn Draft.finished(self, step: Step) -> State {
+  claim step.limits.contain(result.command.aim) and step.limits.contain(result.command.output)
+  claim follows_its_demand(result.command, step)
   claim has_its_parts(result)
 
-  eased = pid_sum(sample, in_effect, 0.0) - pid_sum(sample, gains, 0.0)
+  held_back = pid_sum(@sample, @in_effect, 0.0) - pid_sum(@sample, @gains, 0.0)
   parts = Parts {
-    proportional: proportional(sample, gains),
-    integral,
-    derivative: derivative(sample, gains),
-    offset: lasting.amount() + eased + (passing?.amount() else 0.0),
+    proportional: proportional(@sample, @gains),
+    integral: @integral,
+    derivative: derivative(@sample, @gains),
+    offset: @lasting.amount() + held_back + (@passing?.amount() else 0.0),
   }
 
-  aim = limits.apply(demand)
-  (output, is_at_full_speed) = (reach.nearest(aim, limits), reach.takes_full_speed(aim))
-  State {
-    sample,
-    in_effect,
-    lasting,
-    passing,
-    command: Command { output, aim, is_at_full_speed, demand, parts, error: sample.error, gains },
+  aim = step.limits.apply(@demand)
+  command = Command {
+    output: step.reach.nearest(aim, step.limits),
+    aim,
+    is_at_full_speed: step.reach.takes_full_speed(aim),
+    demand: @demand,
+    parts,
+    error: @sample.error,
+    gains: @gains,
   }
+
+  State { sample: @sample, in_effect: @in_effect, lasting: @lasting, passing: @passing, command }
 }

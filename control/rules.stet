@@ -10,15 +10,15 @@ pub spec fn has_no_windup(before: Command, after: Command) -> Bool {
 }
 
 // Whether the aim, the output and the report of its speed all follow from the demand.
-pub spec fn follows_its_demand(command: Command, limits: Limits, reach: Reach) -> Bool {
-  command.aim == limits.apply(command.demand)
-    and command.output == reach.nearest(command.aim, limits)
-    and command.is_at_full_speed == reach.takes_full_speed(command.aim)
+pub spec fn follows_its_demand(command: Command, step: Step) -> Bool {
+  command.aim == step.limits.apply(command.demand)
+    and command.output == step.reach.nearest(command.aim, step.limits)
+    and command.is_at_full_speed == step.reach.takes_full_speed(command.aim)
 }
 
 // How far accumulating error takes the demand on its way from `before` to `grown`.
-pub spec fn stopped(before: F64, grown: F64, limits: Limits, reach: Reach) -> F64 {
-  grown.clamp(min(before, reach.low(limits)), max(before, reach.high(limits)))
+pub spec fn stopped(before: F64, grown: F64, step: Step) -> F64 {
+  grown.clamp(min(before, step.reach.low(step.limits)), max(before, step.reach.high(step.limits)))
 }
 
 // Whether the aim has no reason to move: the sample is the same, and no error is accumulating.
@@ -150,9 +150,7 @@ pub spec fn is_ordinary(last: State, sample: Sample, gains: Gains, limits: Limit
 }
 
 // What `update` and `Options` make sure of.
-pub spec fn is_in_order(elapsed: Duration, fade: Duration?) -> Bool {
-  elapsed >= 0s and (fade else 1s) > 0s
-}
+pub spec fn Step.is_in_order(self) -> Bool { @elapsed >= 0s and (@fade else 1s) > 0s }
 
 spec fn is_ordinary_factor(number: F64) -> Bool { -1e4 <= number <= 1e4 }
 spec fn is_ordinary_term(number: F64) -> Bool { -1e8 <= number <= 1e8 }
@@ -215,6 +213,8 @@ pub spec fn unfaded(fade: Duration?, elapsed: Duration) -> F64 {
   lag.float_seconds() / (lag.float_seconds() + elapsed.float_seconds())
 }
 
+pub spec fn Step.unfaded(self) -> F64 { unfaded(@fade, @elapsed) }
+
 // How far a term moves while `gain` eases in from `in_effect`. The new gain is all in once the
 // signal has got to zero, and acts in full on one that grows. On one that shrinks, what's held back
 // goes by the square of its proportion, so long as the term moves by between none and twice
@@ -233,16 +233,10 @@ spec fn bend(in_effect: F64, gain: F64, share: F64) -> F64 {
 }
 
 // How much the fade takes from what would still be held back of the proportional term.
-pub spec fn faded_term(
-  last: State,
-  sample: Sample,
-  gains: Gains,
-  elapsed: Duration,
-  fade: Duration?,
-) -> F64 {
+pub spec fn faded_term(last: State, sample: Sample, gains: Gains, step: Step) -> F64 {
   moved = term_move(last.in_effect.kp, gains.kp, last.sample.error, sample.error)
   held_back = last.in_effect.kp * last.sample.error + moved - gains.kp * sample.error
-  held_back * (1.0 - unfaded(fade, elapsed))
+  held_back * (1.0 - step.unfaded())
 }
 
 pub spec fn State.lasting_offset(self) -> F64 { @lasting.aim - @lasting.sum }
@@ -258,53 +252,29 @@ pub spec fn is_held_off(last: State, limits: Limits) -> Bool {
 }
 
 // All that's claimed of how a running loop moves on from `last`, whose offsets have been fitted.
-pub spec fn runs_smoothly(
-  last: State,
-  after: State,
-  elapsed: Duration,
-  limits: Limits,
-  reach: Reach,
-  fade: Duration?,
-) -> Bool {
+pub spec fn runs_smoothly(last: State, after: State, step: Step) -> Bool {
   opaque
 
-  (is_held_off(last, limits) or moves_by_increments(last, after, elapsed, limits, reach, fade))
-    and offsets_only_shrink(last, after, limits)
-    and accumulates_at_most(last.command, after.command, elapsed, limits)
-    and if limits.apply(last.demand()) == last.command.aim {
-      has_no_jump(last, after, elapsed, limits, fade)
-    }
+  (is_held_off(last, step.limits) or moves_by_increments(last, after, step))
+    and offsets_only_shrink(last, after, step.limits)
+    and accumulates_at_most(last.command, after.command, step.elapsed, step.limits)
+    and if step.limits.apply(last.demand()) == last.command.aim { has_no_jump(last, after, step) }
 }
 
 // Whether the aim has moved as an incremental PID's would, to within rounding.
-pub spec fn moves_by_increments(
-  last: State,
-  after: State,
-  elapsed: Duration,
-  limits: Limits,
-  reach: Reach,
-  fade: Duration?,
-) -> Bool {
+pub spec fn moves_by_increments(last: State, after: State, step: Step) -> Bool {
   opaque
 
-  expected = incremental_aim(last, after.sample, after.command.gains, elapsed, limits, reach, fade)
+  expected = incremental_aim(last, after.sample, after.command.gains, step)
   after.command.aim.is_near(expected, rounding)
 }
 
-pub spec fn incremental_aim(
-  last: State,
-  sample: Sample,
-  gains: Gains,
-  elapsed: Duration,
-  limits: Limits,
-  reach: Reach,
-  fade: Duration?,
-) -> F64 {
-  span = limits.high - limits.low
-  i = (gains.ki * sample.error * elapsed.float_seconds()).clamp(-span, span)
-  before = incremental_demand(last, sample, gains, 0.0, elapsed, limits, fade)
-  grown = incremental_demand(last, sample, gains, i, elapsed, limits, fade)
-  limits.apply(stopped(before, grown, limits, reach))
+pub spec fn incremental_aim(last: State, sample: Sample, gains: Gains, step: Step) -> F64 {
+  span = step.limits.high - step.limits.low
+  i = (gains.ki * sample.error * step.elapsed.float_seconds()).clamp(-span, span)
+  before = incremental_demand(last, sample, gains, 0.0, step)
+  grown = incremental_demand(last, sample, gains, i, step)
+  step.limits.apply(stopped(before, grown, step))
 }
 
 // `i` is the error that accumulates.
@@ -313,32 +283,23 @@ pub spec fn incremental_demand(
   sample: Sample,
   gains: Gains,
   i: F64,
-  elapsed: Duration,
-  limits: Limits,
-  fade: Duration?,
+  step: Step,
 ) -> F64 {
   p = term_move(last.in_effect.kp, gains.kp, last.sample.error, sample.error)
-    - faded_term(last, sample, gains, elapsed, fade)
+    - faded_term(last, sample, gains, step)
   d = term_move(last.in_effect.kd, gains.kd, last.sample.rate, sample.rate)
-  passed = last.passing_offset() * (1.0 - passing_share(last, sample, gains, limits))
-  faded = (last.lasting_offset() - limits.resting_output()) * (1.0 - unfaded(fade, elapsed))
+  passed = last.passing_offset() * (1.0 - passing_share(last, sample, gains, step.limits))
+  faded = (last.lasting_offset() - step.limits.resting_output()) * (1.0 - step.unfaded())
   last.demand() + (p + i - d - passed - faded)
 }
 
 // Whether an aim that's held off a limit has gone no further off, or else no further than the
 // gains would have taken it with no passing offset at all.
-pub spec fn holds_its_ground(
-  last: State,
-  after: State,
-  elapsed: Duration,
-  limits: Limits,
-  reach: Reach,
-  fade: Duration?,
-) -> Bool {
+pub spec fn holds_its_ground(last: State, after: State, step: Step) -> Bool {
   opaque
 
   unaided = State { ..last, passing: none }
-  alone = incremental_aim(unaided, after.sample, after.command.gains, elapsed, limits, reach, fade)
+  alone = incremental_aim(unaided, after.sample, after.command.gains, step)
   is_no_further_off(after.command.aim, last, alone)
 }
 
@@ -354,17 +315,10 @@ pub spec fn is_no_further_off(aim: F64, last: State, alone: F64) -> Bool {
 // and the rate, the error that accumulated and the offsets that go. What calls for a rise excuses
 // no fall. No part of this grows with a change of gains unless a signal changes too, or there's a
 // fade.
-pub spec fn has_no_jump(
-  last: State,
-  after: State,
-  elapsed: Duration,
-  limits: Limits,
-  fade: Duration?,
-) -> Bool {
+pub spec fn has_no_jump(last: State, after: State, step: Step) -> Bool {
   opaque
 
-  leeway(last, after.sample, after.command.gains, elapsed, limits, fade)
-    .allows(after.command.aim - last.command.aim)
+  leeway(last, after.sample, after.command.gains, step).allows(after.command.aim - last.command.aim)
 }
 
 // How far something may fall, and how far it may rise.
@@ -378,24 +332,17 @@ spec fn Leeway.plus(self, other: Leeway) -> Leeway {
 
 spec fn Leeway.allows(self, move: F64) -> Bool { -@fall <= move <= @rise }
 
-spec fn leeway(
-  last: State,
-  sample: Sample,
-  gains: Gains,
-  elapsed: Duration,
-  limits: Limits,
-  fade: Duration?,
-) -> Leeway {
-  span = limits.high - limits.low
-  i = (gains.ki * sample.error * elapsed.float_seconds()).clamp(-span, span)
-  passed = last.passing_offset() * (1.0 - passing_share(last, sample, gains, limits))
-  faded = (last.lasting_offset() - limits.resting_output()) * (1.0 - unfaded(fade, elapsed))
+spec fn leeway(last: State, sample: Sample, gains: Gains, step: Step) -> Leeway {
+  span = step.limits.high - step.limits.low
+  i = (gains.ki * sample.error * step.elapsed.float_seconds()).clamp(-span, span)
+  passed = last.passing_offset() * (1.0 - passing_share(last, sample, gains, step.limits))
+  faded = (last.lasting_offset() - step.limits.resting_output()) * (1.0 - step.unfaded())
   called_for(last.in_effect.kp, gains.kp, sample.error - last.sample.error)
     .plus(Leeway.of(i))
     .plus(called_for(last.in_effect.kd, gains.kd, -(sample.rate - last.sample.rate)))
     .plus(Leeway.of(-passed))
     .plus(Leeway.of(-faded))
-    .plus(Leeway.of(-faded_term(last, sample, gains, elapsed, fade)))
+    .plus(Leeway.of(-faded_term(last, sample, gains, step)))
     .plus(Leeway { fall: 2.0 * rounding, rise: 2.0 * rounding })
 }
 

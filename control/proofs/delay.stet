@@ -8,36 +8,37 @@ pub spec fn are_alike(a: State, b: State) -> Bool {
   identical(a, State { ..b, command: Command { ..b.command, output, is_at_full_speed } })
 }
 
+// Whether two steps differ in nothing but their reach.
+pub spec fn Step.is_like(self, other: Step) -> Bool {
+  identical(other, Step { ..self, reach: other.reach })
+}
+
 pub proof fn next_keeps_alike(
   a: State,
   b: State,
   sample: Sample,
   gains: Gains,
-  elapsed: Duration,
-  limits: Limits,
-  reach: Reach,
-  other: Reach,
-  fade: Duration?,
+  step: Step,
+  other: Step,
 ) {
+  require step.is_like(other)
   require are_alike(a, b), gains.ki == 0.0
 
-  claim if next(a, sample, gains, elapsed, limits, reach, fade) returns slow {
-    if next(b, sample, gains, elapsed, limits, other, fade) returns instant {
-      are_alike(slow, instant)
-    }
+  claim if next(a, sample, gains, step) returns slow {
+    if next(b, sample, gains, other) returns instant { are_alike(slow, instant) }
   }
 
-  if carried(a, limits) returns from_a {
-    if carried(b, limits) returns from_b {
-      carrying_keeps_alike(a, b, limits)
-      advancing_keeps_alike(from_a, from_b, sample, gains, elapsed, limits, reach, other, fade)
-      if advanced(from_a, sample, gains, elapsed, limits, reach, fade) returns to_a {
-        if advanced(from_b, sample, gains, elapsed, limits, other, fade) returns to_b {
-          giving_way_keeps_alike(from_a, from_b, to_a, to_b, elapsed, limits, reach, other)
-          unwinding_keeps_alike(to_a, to_b, limits)
-          if with_passing_given_way(from_a, to_a, elapsed, limits, reach) returns again_a {
-            if with_passing_given_way(from_b, to_b, elapsed, limits, other) returns again_b {
-              unwinding_keeps_alike(again_a, again_b, limits)
+  if carried(a, step.limits) returns from_a {
+    if carried(b, step.limits) returns from_b {
+      carrying_keeps_alike(a, b, step.limits)
+      advancing_keeps_alike(from_a, from_b, sample, gains, step, other)
+      if advanced(from_a, sample, gains, step) returns to_a {
+        if advanced(from_b, sample, gains, other) returns to_b {
+          giving_way_keeps_alike(from_a, from_b, to_a, to_b, step, other)
+          unwinding_keeps_alike(to_a, to_b, step.limits)
+          if with_passing_given_way(from_a, to_a, step) returns again_a {
+            if with_passing_given_way(from_b, to_b, other) returns again_b {
+              unwinding_keeps_alike(again_a, again_b, step.limits)
             }
           }
         }
@@ -59,21 +60,17 @@ proof fn advancing_keeps_alike(
   b: State,
   sample: Sample,
   gains: Gains,
-  elapsed: Duration,
-  limits: Limits,
-  reach: Reach,
-  other: Reach,
-  fade: Duration?,
+  step: Step,
+  other: Step,
 ) {
+  require step.is_like(other)
   require are_alike(a, b), gains.ki == 0.0
 
-  claim if advanced(a, sample, gains, elapsed, limits, reach, fade) returns slow {
-    if advanced(b, sample, gains, elapsed, limits, other, fade) returns instant {
-      are_alike(slow, instant)
-    }
+  claim if advanced(a, sample, gains, step) returns slow {
+    if advanced(b, sample, gains, other) returns instant { are_alike(slow, instant) }
   }
 
-  prove gains.ki * sample.error * elapsed.float_seconds() == 0.0
+  prove gains.ki * sample.error * step.elapsed.float_seconds() == 0.0
 }
 
 proof fn giving_way_keeps_alike(
@@ -81,20 +78,17 @@ proof fn giving_way_keeps_alike(
   b: State,
   after_a: State,
   after_b: State,
-  elapsed: Duration,
-  limits: Limits,
-  reach: Reach,
-  other: Reach,
+  step: Step,
+  other: Step,
 ) {
+  require step.is_like(other)
   require are_alike(a, b), are_alike(after_a, after_b), after_a.command.gains.ki == 0.0
 
-  claim if with_passing_given_way(a, after_a, elapsed, limits, reach) returns slow {
-    if with_passing_given_way(b, after_b, elapsed, limits, other) returns instant {
-      are_alike(slow, instant)
-    }
+  claim if with_passing_given_way(a, after_a, step) returns slow {
+    if with_passing_given_way(b, after_b, other) returns instant { are_alike(slow, instant) }
   }
 
-  prove after_a.command.gains.ki * after_a.sample.error * elapsed.float_seconds() == 0.0
+  prove after_a.command.gains.ki * after_a.sample.error * step.elapsed.float_seconds() == 0.0
 }
 
 proof fn unwinding_keeps_alike(a: State, b: State, limits: Limits) {

@@ -310,51 +310,33 @@ proof fn slope_is_between(slope: F64, a: F64, b: F64, change: F64) {
 }
 
 // How `advanced` makes the kp that's in effect.
-spec fn next_kp(
-  last: State,
-  sample: Sample,
-  gains: Gains,
-  elapsed: Duration,
-  fade: Duration?,
-) -> F64 {
+spec fn next_kp(last: State, sample: Sample, gains: Gains, step: Step) -> F64 {
   eased = ease(last.in_effect.kp, gains.kp, last.sample.error, sample.error)
-  if fade is none { eased } else { gains.kp + (eased - gains.kp) * unfaded(fade, elapsed) }
+  if step.fade is none { eased } else { gains.kp + (eased - gains.kp) * step.unfaded() }
 }
 
-spec fn is_ordinary_proportional(
-  last: State,
-  sample: Sample,
-  gains: Gains,
-  elapsed: Duration,
-  fade: Duration?,
-) -> Bool {
+spec fn is_ordinary_proportional(last: State, sample: Sample, gains: Gains, step: Step) -> Bool {
   is_ordinary_factor(last.in_effect.kp)
     and is_ordinary_factor(gains.kp)
     and is_ordinary_factor(last.sample.error)
     and is_ordinary_factor(sample.error)
-    and 0.0 <= unfaded(fade, elapsed) <= 1.0
+    and 0.0 <= step.unfaded() <= 1.0
 }
 
 // The proportional term moves by `term_move`, less what fades.
-proof fn proportional_moves(
-  last: State,
-  sample: Sample,
-  gains: Gains,
-  elapsed: Duration,
-  fade: Duration?,
-) {
-  spec term = next_kp(last, sample, gains, elapsed, fade) * sample.error
-  spec faded = faded_term(last, sample, gains, elapsed, fade)
+proof fn proportional_moves(last: State, sample: Sample, gains: Gains, step: Step) {
+  spec term = next_kp(last, sample, gains, step) * sample.error
+  spec faded = faded_term(last, sample, gains, step)
   spec move = term_move(last.in_effect.kp, gains.kp, last.sample.error, sample.error)
 
-  require is_ordinary_proportional(last, sample, gains, elapsed, fade)
+  require is_ordinary_proportional(last, sample, gains, step)
 
   claim is_term(term) and is_term(faded) and is_term(move - faded)
   claim (term - last.in_effect.kp * last.sample.error - (move - faded)).abs() <= 1e-5
 
   term_moves(last.in_effect.kp, gains.kp, last.sample.error, sample.error)
   eased = ease(last.in_effect.kp, gains.kp, last.sample.error, sample.error)
-  kp = next_kp(last, sample, gains, elapsed, fade)
+  kp = next_kp(last, sample, gains, step)
   fades(
     kp,
     eased,
@@ -362,7 +344,7 @@ proof fn proportional_moves(
     sample.error,
     last.in_effect.kp * last.sample.error,
     move,
-    unfaded(fade, elapsed),
+    step.unfaded(),
   )
 }
 
@@ -390,16 +372,10 @@ proof fn fades(kp: F64, eased: F64, gain: F64, signal: F64, term: F64, move: F64
   prove (kp * signal - (eased * signal - (eased - gain) * signal * (1.0 - share))).abs() <= 1e-6
 }
 
-proof fn proportional_holds_back_less(
-  last: State,
-  sample: Sample,
-  gains: Gains,
-  elapsed: Duration,
-  fade: Duration?,
-) {
-  spec kp = next_kp(last, sample, gains, elapsed, fade)
+proof fn proportional_holds_back_less(last: State, sample: Sample, gains: Gains, step: Step) {
+  spec kp = next_kp(last, sample, gains, step)
 
-  require is_ordinary_proportional(last, sample, gains, elapsed, fade)
+  require is_ordinary_proportional(last, sample, gains, step)
 
   claim is_no_larger(
     (kp - gains.kp) * sample.error,
@@ -409,7 +385,7 @@ proof fn proportional_holds_back_less(
   holds_back_less(last.in_effect.kp, gains.kp, last.sample.error, sample.error)
   term_moves(last.in_effect.kp, gains.kp, last.sample.error, sample.error)
   eased = ease(last.in_effect.kp, gains.kp, last.sample.error, sample.error)
-  fades_nearer(kp, eased, gains.kp, unfaded(fade, elapsed))
+  fades_nearer(kp, eased, gains.kp, step.unfaded())
   product_is_smaller(eased - gains.kp, sample.error, kp - gains.kp, sample.error)
   shrinks_twice(
     (last.in_effect.kp - gains.kp) * last.sample.error,

@@ -2,36 +2,21 @@
 
 part of law
 
-spec fn runs_on(
-  last: State,
-  after: State,
-  elapsed: Duration,
-  limits: Limits,
-  fade: Duration?,
-) -> Bool {
-  is_ordinary(last, after.sample, after.command.gains, limits)
-    and is_in_order(elapsed, fade)
-    and responds(last, after, elapsed, limits, fade)
+spec fn runs_on(last: State, after: State, step: Step) -> Bool {
+  is_ordinary(last, after.sample, after.command.gains, step.limits)
+    and step.is_in_order()
+    and responds(last, after, step)
 }
 
 // Whether `again` keeps what `advanced` claims of `after`, apart from moving by exact increments.
-spec fn is_as_smooth(
-  last: State,
-  after: State,
-  again: State,
-  elapsed: Duration,
-  limits: Limits,
-  fade: Duration?,
-) -> Bool {
+spec fn is_as_smooth(last: State, after: State, again: State, step: Step) -> Bool {
   opaque
 
-  if runs_on(last, after, elapsed, limits, fade) {
+  if runs_on(last, after, step) {
     is_no_larger(again.passing_offset(), last.passing_offset())
       and parts_add_up_closely(again.command)
-      and accumulates_at_most(last.command, again.command, elapsed, limits)
-      and if limits.apply(last.demand()) == last.command.aim {
-        has_no_jump(last, again, elapsed, limits, fade)
-      }
+      and accumulates_at_most(last.command, again.command, step.elapsed, step.limits)
+      and if step.limits.apply(last.demand()) == last.command.aim { has_no_jump(last, again, step) }
   }
 }
 
@@ -83,41 +68,39 @@ proof fn gives_way_smoothly(
   wanted: Finite,
   before: Finite,
   grown: Finite,
-  elapsed: Duration,
-  limits: Limits,
-  fade: Duration?,
+  step: Step,
 ) {
   spec moved = after.before_accumulating(last)
   spec unaided = State { ..moved, passing: none }
-  spec growth = after.growth(elapsed, limits)
+  spec growth = after.growth(step)
   spec sum = grown + (unaided.demand() - before)
   spec demand = again.command.demand
   spec gains = after.command.gains
 
-  require runs_on(last, after, elapsed, limits, fade)
-  require if limits.contain(last.command.aim) { follows_rate(last, after, wanted) }
+  require runs_on(last, after, step)
+  require if step.limits.contain(last.command.aim) { follows_rate(last, after, wanted) }
   require is_between(before, moved.demand(), unaided.demand()),
     is_between(before, moved.demand(), wanted)
   require is_within_growth(before, grown, growth)
   require is_between(demand, grown, sum), is_between(demand, grown, before)
   require identical(again, State { ..after, passing: again.passing, command: again.command })
   require identical(again.command.gains, gains), has_its_parts(again)
-  require again.passing_offset() == demand - sum, again.command.aim == limits.apply(demand)
+  require again.passing_offset() == demand - sum, again.command.aim == step.limits.apply(demand)
   require identical(again.command.parts.integral, last.command.parts.integral + (grown - before))
 
   claim is_no_larger(again.passing_offset(), last.passing_offset())
     and parts_add_up_closely(again.command)
-  claim accumulates_at_most(last.command, again.command, elapsed, limits) by {
-    worth = gains.ki * after.sample.error * elapsed.float_seconds()
+  claim accumulates_at_most(last.command, again.command, step.elapsed, step.limits) by {
+    worth = gains.ki * after.sample.error * step.elapsed.float_seconds()
     adds_its_worth(last.command.parts.integral, before, grown, growth, worth)
   }
 
-  claim if limits.apply(last.demand()) == last.command.aim {
-    has_no_jump(last, again, elapsed, limits, fade)
+  claim if step.limits.apply(last.demand()) == last.command.aim {
+    has_no_jump(last, again, step)
   } by {
-    aided_stays_near(last, after, elapsed, limits, fade)
-    wanted_stays_near(last, after, wanted, elapsed, limits, fade)
-    limits_keep_order(demand, before, before + growth, limits)
+    aided_stays_near(last, after, step)
+    wanted_stays_near(last, after, wanted, step)
+    limits_keep_order(demand, before, before + growth, step.limits)
     stays_near_between(
       moved.demand(),
       wanted,
@@ -125,12 +108,12 @@ proof fn gives_way_smoothly(
       growth,
       again.command.aim,
       last.command.aim,
-      leeway(last, after.sample, gains, elapsed, limits, fade),
-      limits,
+      leeway(last, after.sample, gains, step),
+      step.limits,
     )
   }
 
-  is_in_range(last, after, elapsed, limits, fade)
+  is_in_range(last, after, step)
   demand_adds_up(moved)
   demand_adds_up(unaided)
   offset_adds(after.passing else no_offset, unaided.demand())
@@ -155,29 +138,23 @@ spec fn follows_rate(last: State, after: State, wanted: F64) -> Bool {
   is_term(wanted) and is_part_of(wanted - last.command.aim, last.terms().d - after.terms().d)
 }
 
-proof fn is_in_range(
-  last: State,
-  after: State,
-  elapsed: Duration,
-  limits: Limits,
-  fade: Duration?,
-) {
+proof fn is_in_range(last: State, after: State, step: Step) {
   spec passing = after.passing else no_offset
 
-  require runs_on(last, after, elapsed, limits, fade)
+  require runs_on(last, after, step)
 
   claim is_term(after.in_effect.kd) and is_term(after.terms().p)
   claim -3e8 <= after.terms().d <= 3e8 and -1e8 <= last.terms().d <= 1e8
   claim is_term(after.lasting.aim) and is_term(after.lasting.sum)
   claim is_term(passing.aim) and is_term(passing.sum)
-  claim -2e8 <= after.growth(elapsed, limits) <= 2e8
+  claim -2e8 <= after.growth(step) <= 2e8
   claim -2e8 <= last.passing_offset() <= 2e8
   claim after.passing_offset().abs() <= last.passing_offset().abs() + 1e-5
 
-  proportional_moves(last, after.sample, after.command.gains, elapsed, fade)
+  proportional_moves(last, after.sample, after.command.gains, step)
   term_moves(last.in_effect.kd, after.command.gains.kd, last.sample.rate, after.sample.rate)
   earlier = last.passing else no_offset
-  scales_down(earlier, passing, passing_share(last, after.sample, after.command.gains, limits))
+  scales_down(earlier, passing, passing_share(last, after.sample, after.command.gains, step.limits))
   prove identical(last.passing_offset(), earlier.aim - earlier.sum)
   prove identical(after.passing_offset(), passing.aim - passing.sum)
 }
@@ -247,28 +224,21 @@ proof fn what_is_left_adds_up(
 }
 
 // The leeway covers the growth and the derivative term's move, or any part of that.
-proof fn leeway_covers(
-  last: State,
-  after: State,
-  pulled: F64,
-  elapsed: Duration,
-  limits: Limits,
-  fade: Duration?,
-) {
+proof fn leeway_covers(last: State, after: State, pulled: F64, step: Step) {
   spec sample = after.sample
   spec gains = after.command.gains
-  spec most = leeway(last, sample, gains, elapsed, limits, fade)
+  spec most = leeway(last, sample, gains, step)
 
-  require runs_on(last, after, elapsed, limits, fade)
+  require runs_on(last, after, step)
   require is_part_of(pulled, last.terms().d - after.terms().d)
 
-  claim most.covers(pulled, after.growth(elapsed, limits))
+  claim most.covers(pulled, after.growth(step))
 
   term_is_called_for(last.in_effect.kd, gains.kd, last.sample.rate, sample.rate)
   term_moves(last.in_effect.kd, gains.kd, last.sample.rate, sample.rate)
-  causes_are_in_range(last, after, elapsed, limits, fade)
+  causes_are_in_range(last, after, step)
   causes_cover(
-    last.causes(after, elapsed, limits, fade),
+    last.causes(after, step),
     pulled,
     last.terms().d,
     after.terms().d,
@@ -297,53 +267,40 @@ proof fn causes_cover(causes: Causes, pulled: F64, old_d: F64, d: F64, move: F64
 }
 
 // The state has no jump with none of its growth, or with all of it.
-proof fn aided_stays_near(
-  last: State,
-  after: State,
-  elapsed: Duration,
-  limits: Limits,
-  fade: Duration?,
-) {
+proof fn aided_stays_near(last: State, after: State, step: Step) {
   spec aided = after.before_accumulating(last).demand()
-  spec most = leeway(last, after.sample, after.command.gains, elapsed, limits, fade)
+  spec most = leeway(last, after.sample, after.command.gains, step)
 
-  require runs_on(last, after, elapsed, limits, fade)
-  require limits.apply(last.demand()) == last.command.aim
+  require runs_on(last, after, step)
+  require step.limits.apply(last.demand()) == last.command.aim
 
-  claim stays_near(aided, after.growth(elapsed, limits), last.command.aim, most, limits)
+  claim stays_near(aided, after.growth(step), last.command.aim, most, step.limits)
 
-  is_in_range(last, after, elapsed, limits, fade)
-  demand_moves_by_increments(last, after, 0.0, elapsed, limits, fade)
-  prove limits.apply(aided + 0.0) == limits.apply(aided)
-  increments_are_no_jump(last, after, 0.0, elapsed, limits, fade)
+  is_in_range(last, after, step)
+  demand_moves_by_increments(last, after, 0.0, step)
+  prove step.limits.apply(aided + 0.0) == step.limits.apply(aided)
+  increments_are_no_jump(last, after, 0.0, step)
   is_near_between(
-    limits.apply(aided),
-    limits.apply(aided + 0.0),
-    limits.apply(aided + 0.0),
+    step.limits.apply(aided),
+    step.limits.apply(aided + 0.0),
+    step.limits.apply(aided + 0.0),
     last.command.aim,
     most,
   )
-  increments_are_no_jump(last, after, after.growth(elapsed, limits), elapsed, limits, fade)
+  increments_are_no_jump(last, after, after.growth(step), step)
 }
 
-proof fn wanted_stays_near(
-  last: State,
-  after: State,
-  wanted: F64,
-  elapsed: Duration,
-  limits: Limits,
-  fade: Duration?,
-) {
-  spec most = leeway(last, after.sample, after.command.gains, elapsed, limits, fade)
+proof fn wanted_stays_near(last: State, after: State, wanted: F64, step: Step) {
+  spec most = leeway(last, after.sample, after.command.gains, step)
 
-  require runs_on(last, after, elapsed, limits, fade), limits.contain(last.command.aim)
+  require runs_on(last, after, step), step.limits.contain(last.command.aim)
   require follows_rate(last, after, wanted)
 
-  claim stays_near(wanted, after.growth(elapsed, limits), last.command.aim, most, limits)
+  claim stays_near(wanted, after.growth(step), last.command.aim, most, step.limits)
 
-  is_in_range(last, after, elapsed, limits, fade)
-  leeway_covers(last, after, wanted - last.command.aim, elapsed, limits, fade)
-  limits_keep_near(wanted, after.growth(elapsed, limits), last.command.aim, most, limits)
+  is_in_range(last, after, step)
+  leeway_covers(last, after, wanted - last.command.aim, step)
+  limits_keep_near(wanted, after.growth(step), last.command.aim, most, step.limits)
 }
 
 proof fn limits_keep_near(wanted: F64, growth: F64, aim: F64, most: Leeway, limits: Limits) {
@@ -360,24 +317,29 @@ proof fn limits_keep_near(wanted: F64, growth: F64, aim: F64, most: Leeway, limi
   is_near_between(limits.apply(wanted + growth), aim, wanted + growth, aim, most)
 }
 
-proof fn rate_pulls(
-  last: State,
-  after: State,
-  limit: F64,
-  elapsed: Duration,
-  limits: Limits,
-  fade: Duration?,
-) {
+proof fn rate_pulls(last: State, after: State, limit: F64, step: Step) {
   spec from = limit + -last.in_effect.kd * last.sample.rate
   spec to = limit + -after.in_effect.kd * after.sample.rate
 
-  require runs_on(last, after, elapsed, limits, fade)
-  require limits.contain(last.command.aim), limits.contain(limit)
+  require runs_on(last, after, step)
+  require step.limits.contain(last.command.aim), step.limits.contain(limit)
 
-  claim follows_rate(last, after, last.command.aim + (limits.apply(to) - limits.apply(from)))
+  claim follows_rate(
+    last,
+    after,
+    last.command.aim + (step.limits.apply(to) - step.limits.apply(from)),
+  )
 
-  is_in_range(last, after, elapsed, limits, fade)
-  limits_narrow_a_pull(last.command.aim, limit, last.terms().d, after.terms().d, from, to, limits)
+  is_in_range(last, after, step)
+  limits_narrow_a_pull(
+    last.command.aim,
+    limit,
+    last.terms().d,
+    after.terms().d,
+    from,
+    to,
+    step.limits,
+  )
 }
 
 proof fn limits_narrow_a_pull(
@@ -401,23 +363,14 @@ proof fn limits_narrow_a_pull(
   prove is_between(limits.apply(to) - limits.apply(from), 0.0, to - from)
 }
 
-proof fn giving_way_is_smooth(
-  last: State,
-  after: State,
-  again: State,
-  elapsed: Duration,
-  limits: Limits,
-  reach: Reach,
-  fade: Duration?,
-) {
-  require runs_on(last, after, elapsed, limits, fade),
-    runs_smoothly(last, after, elapsed, limits, reach, fade),
+proof fn giving_way_is_smooth(last: State, after: State, again: State, step: Step) {
+  require runs_on(last, after, step),
+    runs_smoothly(last, after, step),
     parts_add_up_closely(after.command)
   require identical(again, State { ..after, passing: again.passing, command: again.command })
   require identical(again.command.gains, after.command.gains)
   require identical(again, after)
-    or (is_held_off(last, limits) and is_as_smooth(last, after, again, elapsed, limits, fade))
+    or (is_held_off(last, step.limits) and is_as_smooth(last, after, again, step))
 
-  claim runs_smoothly(last, again, elapsed, limits, reach, fade)
-    and parts_add_up_closely(again.command)
+  claim runs_smoothly(last, again, step) and parts_add_up_closely(again.command)
 }

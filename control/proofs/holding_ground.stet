@@ -17,45 +17,38 @@ proof fn giving_way_holds_ground(
   before: Finite,
   grown: Finite,
   demand: Finite,
-  elapsed: Duration,
-  limits: Limits,
-  reach: Reach,
+  step: Step,
 ) {
   spec moved = after.before_accumulating(last)
   spec unaided = State { ..moved, passing: none }
-  spec growth = after.growth(elapsed, limits)
+  spec growth = after.growth(step)
   spec sum = grown + (unaided.demand() - before)
   spec from = limit + -last.in_effect.kd * last.sample.rate
   spec to = limit + -after.in_effect.kd * after.sample.rate
 
-  require limits.contain(limit),
-    identical(wanted, last.command.aim + (limits.apply(to) - limits.apply(from)))
+  require step.limits.contain(limit),
+    identical(wanted, last.command.aim + (step.limits.apply(to) - step.limits.apply(from)))
   require is_between(before, moved.demand(), unaided.demand()),
     is_between(before, unaided.demand(), wanted)
-  require is_within_growth(before, grown, growth),
-    grown == stopped(before, before + growth, limits, reach)
+  require is_within_growth(before, grown, growth), grown == stopped(before, before + growth, step)
   require is_between(demand, grown, sum), is_between(demand, sum, before)
 
   claim every again: State {
-    every fade: Duration? {
-      if runs_on(last, after, elapsed, limits, fade)
-          and ramps_on(last, after, limits)
-          and identical(again.sample, after.sample)
-          and identical(again.command.gains, after.command.gains)
-          and again.command.aim == limits.apply(demand) {
-        holds_its_ground(last, again, elapsed, limits, reach, fade)
-      }
+    if runs_on(last, after, step)
+        and ramps_on(last, after, step.limits)
+        and identical(again.sample, after.sample)
+        and identical(again.command.gains, after.command.gains)
+        and again.command.aim == step.limits.apply(demand) {
+      holds_its_ground(last, again, step)
     }
   } by {
-    rate_pulls(last, after, limit, elapsed, limits, fade)
-    gives_way_in_full(
-      last, after, again, wanted, before, grown, demand, elapsed, limits, reach, fade,
-    )
+    rate_pulls(last, after, limit, step)
+    gives_way_in_full(last, after, again, wanted, before, grown, demand, step)
   }
 
   claim if before == moved.demand() and demand == grown {
-    limits.apply(demand)
-      == limits.apply(stopped(moved.demand(), moved.demand() + growth, limits, reach))
+    step.limits.apply(demand)
+      == step.limits.apply(stopped(moved.demand(), moved.demand() + growth, step))
   }
 }
 
@@ -67,49 +60,38 @@ proof fn gives_way_in_full(
   before: Finite,
   grown: Finite,
   demand: Finite,
-  elapsed: Duration,
-  limits: Limits,
-  reach: Reach,
-  fade: Duration?,
+  step: Step,
 ) {
   spec moved = after.before_accumulating(last)
   spec unaided = State { ..moved, passing: none }
-  spec growth = after.growth(elapsed, limits)
+  spec growth = after.growth(step)
   spec sum = grown + (unaided.demand() - before)
-  spec alone = incremental_aim(
-    State { ..last, passing: none },
-    after.sample,
-    after.command.gains,
-    elapsed,
-    limits,
-    reach,
-    fade,
-  )
+  spec alone =
+    incremental_aim(State { ..last, passing: none }, after.sample, after.command.gains, step)
 
-  require runs_on(last, after, elapsed, limits, fade), ramps_on(last, after, limits)
+  require runs_on(last, after, step), ramps_on(last, after, step.limits)
   require follows_rate(last, after, wanted)
   require is_between(before, moved.demand(), unaided.demand()),
     is_between(before, unaided.demand(), wanted)
-  require is_within_growth(before, grown, growth),
-    grown == stopped(before, before + growth, limits, reach)
+  require is_within_growth(before, grown, growth), grown == stopped(before, before + growth, step)
   require is_between(demand, grown, sum), is_between(demand, sum, before)
   require identical(again.sample, after.sample), identical(again.command.gains, after.command.gains)
-  require again.command.aim == limits.apply(demand)
+  require again.command.aim == step.limits.apply(demand)
 
-  claim holds_its_ground(last, again, elapsed, limits, reach, fade)
+  claim holds_its_ground(last, again, step)
 
-  is_in_range(last, after, elapsed, limits, fade)
+  is_in_range(last, after, step)
   demand_adds_up(moved)
   demand_adds_up(unaided)
   offset_adds(after.passing else no_offset, unaided.demand())
   prove (moved.demand() - (unaided.demand() + after.passing_offset())).abs() <= 4e-6
-  prove passing_share(last, after.sample, after.command.gains, limits) == 1.0
+  prove passing_share(last, after.sample, after.command.gains, step.limits) == 1.0
   prove is_term(after.passing_offset())
   prove (after.passing_offset() - last.passing_offset()).abs() <= 2e-6 by {
     stays_whole(
       last.passing else no_offset,
       after.passing else no_offset,
-      passing_share(last, after.sample, after.command.gains, limits),
+      passing_share(last, after.sample, after.command.gains, step.limits),
     )
   }
 
@@ -124,7 +106,7 @@ proof fn gives_way_in_full(
   term_stands_still(last.in_effect.kd, last.sample.rate, after.sample.rate)
   prove last.terms().d - after.terms().d == 0.0
   is_part_of_nothing(wanted - last.command.aim, last.terms().d - after.terms().d)
-  unaided_moves_by_increments(last, after, elapsed, limits, reach, fade)
+  unaided_moves_by_increments(last, after, step)
   ends_no_further_off(
     last.command.aim,
     alone,
@@ -134,8 +116,7 @@ proof fn gives_way_in_full(
     growth,
     grown,
     demand,
-    limits,
-    reach,
+    step,
   )
 }
 
@@ -171,34 +152,27 @@ proof fn pulls_one_way(old_offset: F64, offset: F64, aided: F64, unaided: F64, b
 }
 
 // The state with its passing offset dropped is the one that a loop without it would have reached.
-proof fn unaided_moves_by_increments(
-  last: State,
-  after: State,
-  elapsed: Duration,
-  limits: Limits,
-  reach: Reach,
-  fade: Duration?,
-) {
+proof fn unaided_moves_by_increments(last: State, after: State, step: Step) {
   spec sample = after.sample
   spec gains = after.command.gains
   spec from = State { ..last, passing: none }
   spec to = State { ..after.before_accumulating(last), passing: none }
-  spec i = after.growth(elapsed, limits)
-  spec alone = incremental_aim(from, sample, gains, elapsed, limits, reach, fade)
+  spec i = after.growth(step)
+  spec alone = incremental_aim(from, sample, gains, step)
 
-  require runs_on(last, after, elapsed, limits, fade)
+  require runs_on(last, after, step)
 
-  claim limits.contain(alone)
-    and limits.apply(stopped(to.demand(), to.demand() + i, limits, reach)).is_near(alone, rounding)
+  claim step.limits.contain(alone)
+    and step.limits.apply(stopped(to.demand(), to.demand() + i, step)).is_near(alone, rounding)
 
-  is_in_range(last, after, elapsed, limits, fade)
+  is_in_range(last, after, step)
   unaided = State { ..after, passing: none }
-  prove responds(from, unaided, elapsed, limits, fade)
+  prove responds(from, unaided, step)
   prove identical(unaided.before_accumulating(from), to)
-  demand_moves_by_increments(from, unaided, i, elapsed, limits, fade)
+  demand_moves_by_increments(from, unaided, i, step)
   prove -6e9 <= to.demand() <= 6e9 and is_term(i)
-  aim = limits.apply(stopped(to.demand(), to.demand() + i, limits, reach))
-  aim_moves_by_increments(from, unaided, to.demand(), i, aim, elapsed, limits, reach, fade)
+  aim = step.limits.apply(stopped(to.demand(), to.demand() + i, step))
+  aim_moves_by_increments(from, unaided, to.demand(), i, aim, step)
 }
 
 proof fn ends_no_further_off(
@@ -210,28 +184,32 @@ proof fn ends_no_further_off(
   growth: F64,
   grown: F64,
   demand: F64,
-  limits: Limits,
-  reach: Reach,
+  step: Step,
 ) {
   spec sum = grown + (unaided - before)
-  spec free = stopped(unaided, unaided + growth, limits, reach)
+  spec free = stopped(unaided, unaided + growth, step)
 
-  require are_ordinary_limits(limits), limits.contain(aim), limits.contain(alone)
+  require are_ordinary_limits(step.limits), step.limits.contain(aim), step.limits.contain(alone)
   require is_term(wanted), is_term(growth), -4e9 <= unaided <= 4e9, -6e9 <= before <= 6e9
-  require (wanted - aim).abs() <= 1e-5, limits.apply(free).is_near(alone, rounding)
+  require (wanted - aim).abs() <= 1e-5, step.limits.apply(free).is_near(alone, rounding)
   require is_between(before, unaided, wanted)
-  require grown == stopped(before, before + growth, limits, reach)
+  require grown == stopped(before, before + growth, step)
   require is_between(demand, grown, sum), is_between(demand, sum, before)
 
-  claim if before - unaided <= 1e-5 { limits.apply(demand) >= min(aim, alone) - 2.0 * rounding }
-  claim if before - unaided >= -1e-5 { limits.apply(demand) <= max(aim, alone) + 2.0 * rounding }
+  claim if before - unaided <= 1e-5 {
+    step.limits.apply(demand) >= min(aim, alone) - 2.0 * rounding
+  }
 
-  (low, high) = (reach.low(limits), reach.high(limits))
+  claim if before - unaided >= -1e-5 {
+    step.limits.apply(demand) <= max(aim, alone) + 2.0 * rounding
+  }
+
+  (low, high) = (step.reach.low(step.limits), step.reach.high(step.limits))
   prove is_ordinary_term(low) and is_ordinary_term(high) and low <= high
   prove is_ordinary_term(aim) and is_ordinary_term(alone)
   prove -7e9 <= grown <= 7e9 and -7e9 <= free <= 7e9
   prove -2e10 <= demand <= 2e10
-  prove (limits.apply(free) - alone).abs() <= rounding
+  prove (step.limits.apply(free) - alone).abs() <= rounding
   if before - unaided <= 1e-5 {
     falls_no_further(aim, wanted, unaided, before, growth, grown, free, demand, low, high)
   }
@@ -240,7 +218,7 @@ proof fn ends_no_further_off(
     rises_no_further(aim, wanted, unaided, before, growth, grown, free, demand, low, high)
   }
 
-  limits_keep_bounds(demand, aim, free, alone, limits)
+  limits_keep_bounds(demand, aim, free, alone, step.limits)
 }
 
 // `free` is where the growth would have taken the demand with no passing offset.

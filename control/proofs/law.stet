@@ -84,25 +84,14 @@ proof fn worth_rises(per_second: F64, short: Duration, long: Duration) {
   prove 0.0 <= short.float_seconds() <= long.float_seconds()
 }
 
-proof fn unwinding_is_smooth(
-  last: State,
-  after: State,
-  done: State,
-  elapsed: Duration,
-  limits: Limits,
-  reach: Reach,
-  fade: Duration?,
-) {
+proof fn unwinding_is_smooth(last: State, after: State, done: State, step: Step) {
   require identical(done, after.with_integral(done.command.parts.integral, done.command.demand))
-  require only_unwinds(after.command, done.command, limits)
+  require only_unwinds(after.command, done.command, step.limits)
 
-  claim if holds_its_ground(last, after, elapsed, limits, reach, fade) {
-    holds_its_ground(last, done, elapsed, limits, reach, fade)
-  }
+  claim if holds_its_ground(last, after, step) { holds_its_ground(last, done, step) }
 
-  claim if is_ordinary_term(last.command.parts.integral)
-      and runs_smoothly(last, after, elapsed, limits, reach, fade) {
-    runs_smoothly(last, done, elapsed, limits, reach, fade)
+  claim if is_ordinary_term(last.command.parts.integral) and runs_smoothly(last, after, step) {
+    runs_smoothly(last, done, step)
   } by {
     difference_rises(
       after.command.parts.integral, done.command.parts.integral, last.command.parts.integral,

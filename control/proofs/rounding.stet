@@ -50,101 +50,81 @@ spec fn State.before_accumulating(self, last: State) -> State {
 }
 
 // The error that the reading accumulates, unless a limit stops it.
-spec fn State.growth(self, elapsed: Duration, limits: Limits) -> F64 {
-  span = limits.high - limits.low
-  (@command.gains.ki * @sample.error * elapsed.float_seconds()).clamp(-span, span)
+spec fn State.growth(self, step: Step) -> F64 {
+  span = step.limits.high - step.limits.low
+  (@command.gains.ki * @sample.error * step.elapsed.float_seconds()).clamp(-span, span)
 }
 
 // How `advanced` makes the gains and offsets of `after`.
-spec fn responds(
-  last: State,
-  after: State,
-  elapsed: Duration,
-  limits: Limits,
-  fade: Duration?,
-) -> Bool {
+spec fn responds(last: State, after: State, step: Step) -> Bool {
   opaque
 
   (sample, gains) = (after.sample, after.command.gains)
-  identical(after.in_effect.kp, next_kp(last, sample, gains, elapsed, fade))
+  identical(after.in_effect.kp, next_kp(last, sample, gains, step))
     and identical(
       after.in_effect.kd,
       ease(last.in_effect.kd, gains.kd, last.sample.rate, sample.rate),
     )
-    and is_scaled(last.lasting, after.lasting, limits.resting_output(), unfaded(fade, elapsed))
+    and is_scaled(last.lasting, after.lasting, step.limits.resting_output(), step.unfaded())
     and is_scaled(
       last.passing else no_offset,
       after.passing else no_offset,
       0.0,
-      passing_share(last, sample, gains, limits),
+      passing_share(last, sample, gains, step.limits),
     )
 }
 
 // How it makes the aim.
-spec fn grows_within_reach(
-  last: State,
-  after: State,
-  elapsed: Duration,
-  limits: Limits,
-  reach: Reach,
-) -> Bool {
+spec fn grows_within_reach(last: State, after: State, step: Step) -> Bool {
   before = after.before_accumulating(last).demand()
-  after.command.aim
-    == limits.apply(stopped(before, before + after.growth(elapsed, limits), limits, reach))
+  after.command.aim == step.limits.apply(stopped(before, before + after.growth(step), step))
 }
 
 // The main lemma. Its requirements say how `advanced` makes `after` from `last`.
-proof fn advances_by_increments(
-  last: State,
-  after: State,
-  elapsed: Duration,
-  limits: Limits,
-  reach: Reach,
-  fade: Duration?,
-) {
+proof fn advances_by_increments(last: State, after: State, step: Step) {
   spec sample = after.sample
   spec gains = after.command.gains
-  spec span = limits.high - limits.low
-  spec growth = gains.ki * sample.error * elapsed.float_seconds()
+  spec span = step.limits.high - step.limits.low
+  spec growth = gains.ki * sample.error * step.elapsed.float_seconds()
   spec i = growth.clamp(-span, span)
   spec before = after.before_accumulating(last).demand()
-  spec rest = limits.resting_output()
+  spec rest = step.limits.resting_output()
 
-  require is_ordinary(last, sample, gains, limits), growth.is_finite()
-  require responds(last, after, elapsed, limits, fade)
-  require grows_within_reach(last, after, elapsed, limits, reach), has_its_parts(after)
+  require is_ordinary(last, sample, gains, step.limits), growth.is_finite()
+  require responds(last, after, step)
+  require grows_within_reach(last, after, step), has_its_parts(after)
   require is_within_growth(before, after.command.demand, i)
   require identical(
     after.command.parts.integral,
     last.command.parts.integral + (after.command.demand - before),
   )
 
-  claim moves_by_increments(last, after, elapsed, limits, reach, fade)
+  claim moves_by_increments(last, after, step)
   claim parts_add_up_closely(after.command) by {
     parts_are_the_terms(after, last.command.parts.integral, before, i)
   }
 
-  claim accumulates_at_most(last.command, after.command, elapsed, limits) by {
+  claim accumulates_at_most(last.command, after.command, step.elapsed, step.limits) by {
     adds_its_worth(last.command.parts.integral, before, after.command.demand, i, growth)
   }
 
-  claim offsets_only_shrink(last, after, limits) by {
-    proportional_holds_back_less(last, sample, gains, elapsed, fade)
+  claim offsets_only_shrink(last, after, step.limits) by {
+    proportional_holds_back_less(last, sample, gains, step)
     derivative_holds_back_less(last.in_effect.kd, gains.kd, last.sample.rate, sample.rate)
-    scaling_shrinks(last.lasting, after.lasting, rest, unfaded(fade, elapsed))
+    scaling_shrinks(last.lasting, after.lasting, rest, step.unfaded())
     scaling_shrinks(
       last.passing else no_offset,
       after.passing else no_offset,
       0.0,
-      passing_share(last, sample, gains, limits),
+      passing_share(last, sample, gains, step.limits),
     )
   }
 
-  proportional_moves(last, sample, gains, elapsed, fade)
+  proportional_moves(last, sample, gains, step)
   term_moves(last.in_effect.kd, gains.kd, last.sample.rate, sample.rate)
   demand_adds_up(last)
   demand_adds_up(after.before_accumulating(last))
-  aim_moves_by_increments(last, after, before, i, after.command.aim, elapsed, limits, reach, fade)
+  aim_moves_by_increments(last, after, before, i, after.command.aim, step)
 }
 
 // Wherever its reach stops the demand, it stops an incremental PID's too.
@@ -154,67 +134,57 @@ proof fn aim_moves_by_increments(
   before: F64,
   i: F64,
   aim: F64,
-  elapsed: Duration,
-  limits: Limits,
-  reach: Reach,
-  fade: Duration?,
+  step: Step,
 ) {
   spec sample = after.sample
   spec gains = after.command.gains
-  spec expected = incremental_aim(last, sample, gains, elapsed, limits, reach, fade)
+  spec expected = incremental_aim(last, sample, gains, step)
 
-  require is_ordinary(last, sample, gains, limits), is_term(i)
-  require responds(last, after, elapsed, limits, fade)
+  require is_ordinary(last, sample, gains, step.limits), is_term(i)
+  require responds(last, after, step)
   require identical(before, after.before_accumulating(last).demand())
-  require identical(i, after.growth(elapsed, limits))
-  require aim == limits.apply(stopped(before, before + i, limits, reach))
+  require identical(i, after.growth(step))
+  require aim == step.limits.apply(stopped(before, before + i, step))
 
-  claim limits.contain(expected) and aim.is_near(expected, rounding)
+  claim step.limits.contain(expected) and aim.is_near(expected, rounding)
 
-  demand_moves_by_increments(last, after, 0.0, elapsed, limits, fade)
-  demand_moves_by_increments(last, after, i, elapsed, limits, fade)
-  plain = incremental_demand(last, sample, gains, 0.0, elapsed, limits, fade)
-  grown = incremental_demand(last, sample, gains, i, elapsed, limits, fade)
-  reach_narrows(before, before + i, plain, grown, limits, reach)
-  stop = stopped(before, before + i, limits, reach)
-  limits_narrow(aim, stop, stopped(plain, grown, limits, reach), limits)
+  demand_moves_by_increments(last, after, 0.0, step)
+  demand_moves_by_increments(last, after, i, step)
+  plain = incremental_demand(last, sample, gains, 0.0, step)
+  grown = incremental_demand(last, sample, gains, i, step)
+  reach_narrows(before, before + i, plain, grown, step)
+  stop = stopped(before, before + i, step)
+  limits_narrow(aim, stop, stopped(plain, grown, step), step.limits)
 }
 
-proof fn demand_moves_by_increments(
-  last: State,
-  after: State,
-  i: F64,
-  elapsed: Duration,
-  limits: Limits,
-  fade: Duration?,
-) {
+proof fn demand_moves_by_increments(last: State, after: State, i: F64, step: Step) {
   spec sample = after.sample
   spec gains = after.command.gains
   spec before = after.before_accumulating(last).demand()
-  spec expected = incremental_demand(last, sample, gains, i, elapsed, limits, fade)
+  spec expected = incremental_demand(last, sample, gains, i, step)
 
-  require is_ordinary(last, sample, gains, limits), is_term(i)
-  require responds(last, after, elapsed, limits, fade)
+  require is_ordinary(last, sample, gains, step.limits), is_term(i)
+  require responds(last, after, step)
 
   claim -6e9 <= before <= 6e9 and are_close(before + i, expected)
 
-  rest = limits.resting_output()
-  proportional_moves(last, sample, gains, elapsed, fade)
+  rest = step.limits.resting_output()
+  proportional_moves(last, sample, gains, step)
   term_moves(last.in_effect.kd, gains.kd, last.sample.rate, sample.rate)
   demand_adds_up(last)
   demand_adds_up(after.before_accumulating(last))
   p = term_move(last.in_effect.kp, gains.kp, last.sample.error, sample.error)
-    - faded_term(last, sample, gains, elapsed, fade)
+    - faded_term(last, sample, gains, step)
   d = term_move(last.in_effect.kd, gains.kd, last.sample.rate, sample.rate)
-  passed = last.passing_offset() * (1.0 - passing_share(last, sample, gains, limits))
-  faded = (last.lasting_offset() - rest) * (1.0 - unfaded(fade, elapsed))
+  passed = last.passing_offset() * (1.0 - passing_share(last, sample, gains, step.limits))
+  faded = (last.lasting_offset() - rest) * (1.0 - step.unfaded())
   share_goes(
     last.passing_offset(),
     after.passing_offset(),
     0.0,
-    passing_share(last, sample, gains, limits),
+    passing_share(last, sample, gains, step.limits),
   )
-  share_goes(last.lasting_offset(), after.lasting_offset(), rest, unfaded(fade, elapsed))
+  share_goes(last.lasting_offset(), after.lasting_offset(), rest, step.unfaded())
   moves = Terms { p, d, i, lasting: faded, passing: passed }
   moves_add_up(last.terms(), after.before_accumulating(last).terms(), moves, last.demand(), before)
 }
@@ -224,12 +194,12 @@ spec fn are_close(a: F64, b: F64) -> Bool {
 }
 
 // A reach never takes two demands further apart.
-proof fn reach_narrows(a: F64, grown_a: F64, b: F64, grown_b: F64, limits: Limits, reach: Reach) {
-  require are_ordinary_limits(limits), are_close(a, b), are_close(grown_a, grown_b)
+proof fn reach_narrows(a: F64, grown_a: F64, b: F64, grown_b: F64, step: Step) {
+  require are_ordinary_limits(step.limits), are_close(a, b), are_close(grown_a, grown_b)
 
-  claim are_close(stopped(a, grown_a, limits, reach), stopped(b, grown_b, limits, reach))
+  claim are_close(stopped(a, grown_a, step), stopped(b, grown_b, step))
 
-  (low, high) = (reach.low(limits), reach.high(limits))
+  (low, high) = (step.reach.low(step.limits), step.reach.high(step.limits))
   prove is_ordinary_term(low) and is_ordinary_term(high)
   ends_stay_close(a, b, low, low)
   ends_stay_close(a, b, high, high)
@@ -351,58 +321,44 @@ proof fn is_unscaled(offset: Offset, rest: F64) {
 }
 
 // A reach only stops the aim short of where all of the growth would take it.
-proof fn advances_with_no_jump(
-  last: State,
-  after: State,
-  elapsed: Duration,
-  limits: Limits,
-  fade: Duration?,
-) {
+proof fn advances_with_no_jump(last: State, after: State, step: Step) {
   spec before = after.before_accumulating(last).demand()
-  spec grown = before + after.growth(elapsed, limits)
+  spec grown = before + after.growth(step)
 
-  require runs_on(last, after, elapsed, limits, fade)
-  require limits.apply(last.demand()) == last.command.aim
-  require is_between(after.command.aim, limits.apply(before), limits.apply(grown))
+  require runs_on(last, after, step)
+  require step.limits.apply(last.demand()) == last.command.aim
+  require is_between(after.command.aim, step.limits.apply(before), step.limits.apply(grown))
 
-  claim has_no_jump(last, after, elapsed, limits, fade)
+  claim has_no_jump(last, after, step)
 
-  aided_stays_near(last, after, elapsed, limits, fade)
-  most = leeway(last, after.sample, after.command.gains, elapsed, limits, fade)
+  aided_stays_near(last, after, step)
+  most = leeway(last, after.sample, after.command.gains, step)
   is_near_between(
     after.command.aim,
-    limits.apply(before),
-    limits.apply(grown),
+    step.limits.apply(before),
+    step.limits.apply(grown),
     last.command.aim,
     most,
   )
 }
 
 // Each increment is within its share of the leeway, and so their sum is within the whole.
-proof fn increments_are_no_jump(
-  last: State,
-  after: State,
-  i: F64,
-  elapsed: Duration,
-  limits: Limits,
-  fade: Duration?,
-) {
+proof fn increments_are_no_jump(last: State, after: State, i: F64, step: Step) {
   spec sample = after.sample
   spec gains = after.command.gains
   spec demand = after.before_accumulating(last).demand() + i
 
-  require runs_on(last, after, elapsed, limits, fade)
-  require limits.apply(last.demand()) == last.command.aim
-  require is_term(i), is_between(i, 0.0, after.growth(elapsed, limits))
+  require runs_on(last, after, step)
+  require step.limits.apply(last.demand()) == last.command.aim
+  require is_term(i), is_between(i, 0.0, after.growth(step))
 
-  claim leeway(last, sample, gains, elapsed, limits, fade)
-    .allows(limits.apply(demand) - last.command.aim)
+  claim leeway(last, sample, gains, step).allows(step.limits.apply(demand) - last.command.aim)
 
-  demand_moves_by_increments(last, after, i, elapsed, limits, fade)
-  expected = incremental_demand(last, sample, gains, i, elapsed, limits, fade)
-  limits_narrow(limits.apply(demand), demand, expected, limits)
-  causes = last.causes(after, elapsed, limits, fade)
-  causes_are_in_range(last, after, elapsed, limits, fade)
+  demand_moves_by_increments(last, after, i, step)
+  expected = incremental_demand(last, sample, gains, i, step)
+  limits_narrow(step.limits.apply(demand), demand, expected, step.limits)
+  causes = last.causes(after, step)
+  causes_are_in_range(last, after, step)
   p = term_move(last.in_effect.kp, gains.kp, last.sample.error, sample.error)
   d = term_move(last.in_effect.kd, gains.kd, last.sample.rate, sample.rate)
   term_is_called_for(last.in_effect.kp, gains.kp, last.sample.error, sample.error)
@@ -412,32 +368,26 @@ proof fn increments_are_no_jump(
   causes_add_up(causes, p, i, d)
   limits_keep_leeway(
     last.command.aim,
-    limits.apply(demand),
+    step.limits.apply(demand),
     last.demand(),
     move,
     causes.total(),
-    limits,
+    step.limits,
   )
 }
 
 // The parts of a state's `leeway`.
 data Causes { p: Leeway, i: F64, d: Leeway, passed: F64, faded: F64, held_back: F64 }
 
-spec fn State.causes(
-  self,
-  after: State,
-  elapsed: Duration,
-  limits: Limits,
-  fade: Duration?,
-) -> Causes {
+spec fn State.causes(self, after: State, step: Step) -> Causes {
   (sample, gains) = (after.sample, after.command.gains)
   Causes {
     p: called_for(@in_effect.kp, gains.kp, sample.error - @sample.error),
-    i: after.growth(elapsed, limits),
+    i: after.growth(step),
     d: called_for(@in_effect.kd, gains.kd, -(sample.rate - @sample.rate)),
-    passed: @passing_offset() * (1.0 - passing_share(self, sample, gains, limits)),
-    faded: (@lasting_offset() - limits.resting_output()) * (1.0 - unfaded(fade, elapsed)),
-    held_back: faded_term(self, sample, gains, elapsed, fade),
+    passed: @passing_offset() * (1.0 - passing_share(self, sample, gains, step.limits)),
+    faded: (@lasting_offset() - step.limits.resting_output()) * (1.0 - step.unfaded()),
+    held_back: faded_term(self, sample, gains, step),
   }
 }
 
@@ -467,29 +417,23 @@ spec fn Leeway.spares(self, move: F64, spare: F64) -> Bool {
   spare - @fall <= move <= @rise - spare
 }
 
-proof fn causes_are_in_range(
-  last: State,
-  after: State,
-  elapsed: Duration,
-  limits: Limits,
-  fade: Duration?,
-) {
+proof fn causes_are_in_range(last: State, after: State, step: Step) {
   spec sample = after.sample
   spec gains = after.command.gains
-  spec causes = last.causes(after, elapsed, limits, fade)
+  spec causes = last.causes(after, step)
 
-  require runs_on(last, after, elapsed, limits, fade)
+  require runs_on(last, after, step)
 
   claim causes.are_in_range()
-  claim identical(causes.total(), leeway(last, sample, gains, elapsed, limits, fade))
+  claim identical(causes.total(), leeway(last, sample, gains, step))
 
-  is_in_range(last, after, elapsed, limits, fade)
+  is_in_range(last, after, step)
   term_is_called_for(last.in_effect.kp, gains.kp, last.sample.error, sample.error)
   term_is_called_for(last.in_effect.kd, gains.kd, last.sample.rate, sample.rate)
-  proportional_moves(last, sample, gains, elapsed, fade)
-  prove 0.0 <= unfaded(fade, elapsed) <= 1.0
-  share_is_in_range(last.passing_offset(), passing_share(last, sample, gains, limits))
-  share_is_in_range(last.lasting_offset() - limits.resting_output(), unfaded(fade, elapsed))
+  proportional_moves(last, sample, gains, step)
+  prove 0.0 <= step.unfaded() <= 1.0
+  share_is_in_range(last.passing_offset(), passing_share(last, sample, gains, step.limits))
+  share_is_in_range(last.lasting_offset() - step.limits.resting_output(), step.unfaded())
 }
 
 proof fn share_is_in_range(offset: F64, share: F64) {
