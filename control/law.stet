@@ -175,13 +175,11 @@ fn State.kept_or_dropped_passing(
   in_effect: Gains,
   limits: Limits,
 ) -> Offset? {
-  spec share = passing_share_at(self, sample.rate, in_effect.kd, limits)
+  spec is_kept = keeps_passing_at(self, sample.rate, in_effect.kd, limits)
 
   claim (result is none) == (@passing is none or (sample.rate == 0.0 and @sample.rate != 0.0))
   claim if sample.rate == @sample.rate { identical(result, @passing) }
-  claim if (@passing else no_offset).is_ordinary() {
-    is_scaled(@passing else no_offset, result else no_offset, 0.0, share)
-  }
+  claim is_whole_or_gone(@passing, result, is_kept)
 
   passing = try @passing
   if sample.rate == @sample.rate { return passing }
@@ -374,12 +372,7 @@ fn advanced(last: State, sample: Sample, gains: Gains, step: Step) -> State {
       is_unscaled(last.lasting, step.limits.resting_output())
     }
 
-    prove is_scaled(
-      last.passing else no_offset,
-      passing else no_offset,
-      0.0,
-      passing_share(last, sample, gains, step.limits),
-    )
+    prove is_whole_or_gone(last.passing, passing, keeps_passing(last, sample, gains, step.limits))
     advances_by_increments(last, after, step)
     if step.limits.apply(last.demand()) == last.command.aim {
       advances_with_no_jump(last, after, step)

@@ -185,26 +185,30 @@ pub spec fn is_retunes_share(kp: F64, last: State, in_place: F64, scheduled: F64
   }
 }
 
-// The share of the passing offset that's left after this sample, which is all or none.
-pub spec fn passing_share(last: State, sample: Sample, gains: Gains, limits: Limits) -> F64 {
+// Whether the passing offset is kept for this sample. It's kept whole or not at all.
+pub spec fn keeps_passing(last: State, sample: Sample, gains: Gains, limits: Limits) -> Bool {
   kd = ease(last.in_effect.kd, gains.kd, last.sample.rate, sample.rate)
-  passing_share_at(last, sample.rate, kd, limits)
+  keeps_passing_at(last, sample.rate, kd, limits)
 }
 
 // It can only go when the rate changes, and then not while the derivative part still pulls the same
 // way as it does, and the aim is off the limit that they pull away from.
-spec fn passing_share_at(last: State, rate: F64, kd: F64, limits: Limits) -> F64 {
+spec fn keeps_passing_at(last: State, rate: F64, kd: F64, limits: Limits) -> Bool {
   opaque
 
-  claim result == 0.0 or result == 1.0
-  claim if rate == last.sample.rate { result == 1.0 }
+  claim if rate == last.sample.rate { result }
 
   offset = last.passing_offset()
   with_pull = offset + -kd * rate
   is_helping = (with_pull < offset < 0.0 and last.command.aim < limits.high)
     or (with_pull > offset > 0.0 and last.command.aim > limits.low)
   keeps_its_sign = rate != 0.0 and (rate < 0.0) == (last.sample.rate < 0.0)
-  if rate == last.sample.rate or (keeps_its_sign and is_helping) { 1.0 } else { 0.0 }
+  rate == last.sample.rate or (keeps_its_sign and is_helping)
+}
+
+// Whether `after` is the passing offset `before` if that's kept, and otherwise nothing.
+spec fn is_whole_or_gone(before: Offset?, after: Offset?, is_kept: Bool) -> Bool {
+  identical(after else no_offset, if is_kept { before else no_offset } else { no_offset })
 }
 
 // The share that the fade leaves of what it acts on.
@@ -230,6 +234,22 @@ pub spec fn term_move(in_effect: F64, gain: F64, before: F64, after: F64) -> F64
 // What a term's slope gains over `in_effect`, when its signal shrinks to this share of its size.
 spec fn bend(in_effect: F64, gain: F64, share: F64) -> F64 {
   min(max((in_effect - gain) * share, -in_effect.abs()), in_effect.abs())
+}
+
+// The error that a reading accumulates, unless a limit or a speed stops it.
+pub spec fn growth_for(sample: Sample, gains: Gains, step: Step) -> F64 {
+  span = step.limits.high - step.limits.low
+  (gains.ki * sample.error * step.elapsed.float_seconds()).clamp(-span, span)
+}
+
+// How much of the passing offset goes at this sample.
+pub spec fn passed_offset(last: State, sample: Sample, gains: Gains, step: Step) -> F64 {
+  if keeps_passing(last, sample, gains, step.limits) { 0.0 } else { last.passing_offset() }
+}
+
+// How much the fade takes from the lasting offset.
+pub spec fn faded_offset(last: State, step: Step) -> F64 {
+  (last.lasting_offset() - step.limits.resting_output()) * (1.0 - step.unfaded())
 }
 
 // How much the fade takes from what would still be held back of the proportional term.
@@ -270,8 +290,7 @@ pub spec fn moves_by_increments(last: State, after: State, step: Step) -> Bool {
 }
 
 pub spec fn incremental_aim(last: State, sample: Sample, gains: Gains, step: Step) -> F64 {
-  span = step.limits.high - step.limits.low
-  i = (gains.ki * sample.error * step.elapsed.float_seconds()).clamp(-span, span)
+  i = growth_for(sample, gains, step)
   before = incremental_demand(last, sample, gains, 0.0, step)
   grown = incremental_demand(last, sample, gains, i, step)
   step.limits.apply(stopped(before, grown, step))
@@ -288,9 +307,7 @@ pub spec fn incremental_demand(
   p = term_move(last.in_effect.kp, gains.kp, last.sample.error, sample.error)
     - faded_term(last, sample, gains, step)
   d = term_move(last.in_effect.kd, gains.kd, last.sample.rate, sample.rate)
-  passed = last.passing_offset() * (1.0 - passing_share(last, sample, gains, step.limits))
-  faded = (last.lasting_offset() - step.limits.resting_output()) * (1.0 - step.unfaded())
-  last.demand() + (p + i - d - passed - faded)
+  last.demand() + (p + i - d - passed_offset(last, sample, gains, step) - faded_offset(last, step))
 }
 
 // Whether an aim that's held off a limit has gone no further off, or else no further than the
@@ -318,7 +335,9 @@ pub spec fn is_no_further_off(aim: F64, last: State, alone: F64) -> Bool {
 pub spec fn has_no_jump(last: State, after: State, step: Step) -> Bool {
   opaque
 
-  leeway(last, after.sample, after.command.gains, step).allows(after.command.aim - last.command.aim)
+  last.causes(after.sample, after.command.gains, step)
+    .leeway()
+    .allows(after.command.aim - last.command.aim)
 }
 
 // How far something may fall, and how far it may rise.
@@ -332,17 +351,28 @@ spec fn Leeway.plus(self, other: Leeway) -> Leeway {
 
 spec fn Leeway.allows(self, move: F64) -> Bool { -@fall <= move <= @rise }
 
-spec fn leeway(last: State, sample: Sample, gains: Gains, step: Step) -> Leeway {
-  span = step.limits.high - step.limits.low
-  i = (gains.ki * sample.error * step.elapsed.float_seconds()).clamp(-span, span)
-  passed = last.passing_offset() * (1.0 - passing_share(last, sample, gains, step.limits))
-  faded = (last.lasting_offset() - step.limits.resting_output()) * (1.0 - step.unfaded())
-  called_for(last.in_effect.kp, gains.kp, sample.error - last.sample.error)
-    .plus(Leeway.of(i))
-    .plus(called_for(last.in_effect.kd, gains.kd, -(sample.rate - last.sample.rate)))
-    .plus(Leeway.of(-passed))
-    .plus(Leeway.of(-faded))
-    .plus(Leeway.of(-faded_term(last, sample, gains, step)))
+// What may move the aim at one reading: the changes in the error and the rate, the error that
+// accumulates, and what goes of the passing offset, the lasting one and the kp that's held back.
+data Causes { p: Leeway, i: F64, d: Leeway, passed: F64, faded: F64, held_back: F64 }
+
+spec fn State.causes(self, sample: Sample, gains: Gains, step: Step) -> Causes {
+  Causes {
+    p: called_for(@in_effect.kp, gains.kp, sample.error - @sample.error),
+    i: growth_for(sample, gains, step),
+    d: called_for(@in_effect.kd, gains.kd, -(sample.rate - @sample.rate)),
+    passed: passed_offset(self, sample, gains, step),
+    faded: faded_offset(self, step),
+    held_back: faded_term(self, sample, gains, step),
+  }
+}
+
+spec fn Causes.leeway(self) -> Leeway {
+  @p
+    .plus(Leeway.of(@i))
+    .plus(@d)
+    .plus(Leeway.of(-@passed))
+    .plus(Leeway.of(-@faded))
+    .plus(Leeway.of(-@held_back))
     .plus(Leeway { fall: 2.0 * rounding, rise: 2.0 * rounding })
 }
 

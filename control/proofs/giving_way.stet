@@ -108,7 +108,7 @@ proof fn gives_way_smoothly(
       growth,
       again.command.aim,
       last.command.aim,
-      leeway(last, after.sample, gains, step),
+      last.causes(after.sample, gains, step).leeway(),
       step.limits,
     )
   }
@@ -149,12 +149,11 @@ proof fn is_in_range(last: State, after: State, step: Step) {
   claim is_term(passing.aim) and is_term(passing.sum)
   claim -2e8 <= after.growth(step) <= 2e8
   claim -2e8 <= last.passing_offset() <= 2e8
-  claim after.passing_offset().abs() <= last.passing_offset().abs() + 1e-5
+  claim after.passing_offset().abs() <= last.passing_offset().abs()
 
   proportional_moves(last, after.sample, after.command.gains, step)
   term_moves(last.in_effect.kd, after.command.gains.kd, last.sample.rate, after.sample.rate)
   earlier = last.passing else no_offset
-  scales_down(earlier, passing, passing_share(last, after.sample, after.command.gains, step.limits))
   prove identical(last.passing_offset(), earlier.aim - earlier.sum)
   prove identical(after.passing_offset(), passing.aim - passing.sum)
 }
@@ -164,15 +163,6 @@ proof fn grows_in_range(a: F64, b: F64, before: F64, grown: F64, growth: F64) {
   require -2e8 <= growth <= 2e8, is_within_growth(before, grown, growth)
 
   claim -5e9 <= before <= 5e9 and -7e9 <= grown <= 7e9 and (grown - before).abs() <= 3e8
-}
-
-proof fn scales_down(before: Offset, after: Offset, share: F64) {
-  spec from = before.aim - before.sum
-  spec to = after.aim - after.sum
-
-  require before.is_ordinary(), is_scaled(before, after, 0.0, share)
-
-  claim to.abs() <= from.abs() + 1e-5
 }
 
 proof fn less_is_left(
@@ -227,7 +217,7 @@ proof fn what_is_left_adds_up(
 proof fn leeway_covers(last: State, after: State, pulled: F64, step: Step) {
   spec sample = after.sample
   spec gains = after.command.gains
-  spec most = leeway(last, sample, gains, step)
+  spec most = last.causes(sample, gains, step).leeway()
 
   require runs_on(last, after, step)
   require is_part_of(pulled, last.terms().d - after.terms().d)
@@ -238,7 +228,7 @@ proof fn leeway_covers(last: State, after: State, pulled: F64, step: Step) {
   term_moves(last.in_effect.kd, gains.kd, last.sample.rate, sample.rate)
   causes_are_in_range(last, after, step)
   causes_cover(
-    last.causes(after, step),
+    last.causes(sample, gains, step),
     pulled,
     last.terms().d,
     after.terms().d,
@@ -260,7 +250,7 @@ proof fn causes_cover(causes: Causes, pulled: F64, old_d: F64, d: F64, move: F64
   require (d - old_d - move).abs() <= 3e-6, causes.d.spares(-move, -1e-5)
   require is_part_of(pulled, old_d - d)
 
-  claim causes.total().covers(pulled, causes.i)
+  claim causes.leeway().covers(pulled, causes.i)
 
   prove is_term(pulled)
   prove causes.d.spares(pulled, -3e-5)
@@ -269,7 +259,7 @@ proof fn causes_cover(causes: Causes, pulled: F64, old_d: F64, d: F64, move: F64
 // The state has no jump with none of its growth, or with all of it.
 proof fn aided_stays_near(last: State, after: State, step: Step) {
   spec aided = after.before_accumulating(last).demand()
-  spec most = leeway(last, after.sample, after.command.gains, step)
+  spec most = last.causes(after.sample, after.command.gains, step).leeway()
 
   require runs_on(last, after, step)
   require step.limits.apply(last.demand()) == last.command.aim
@@ -291,7 +281,7 @@ proof fn aided_stays_near(last: State, after: State, step: Step) {
 }
 
 proof fn wanted_stays_near(last: State, after: State, wanted: F64, step: Step) {
-  spec most = leeway(last, after.sample, after.command.gains, step)
+  spec most = last.causes(after.sample, after.command.gains, step).leeway()
 
   require runs_on(last, after, step), step.limits.contain(last.command.aim)
   require follows_rate(last, after, wanted)

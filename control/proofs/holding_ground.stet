@@ -85,23 +85,10 @@ proof fn gives_way_in_full(
   demand_adds_up(unaided)
   offset_adds(after.passing else no_offset, unaided.demand())
   prove (moved.demand() - (unaided.demand() + after.passing_offset())).abs() <= 4e-6
-  prove passing_share(last, after.sample, after.command.gains, step.limits) == 1.0
+  prove keeps_passing(last, after.sample, after.command.gains, step.limits)
   prove is_term(after.passing_offset())
-  prove (after.passing_offset() - last.passing_offset()).abs() <= 2e-6 by {
-    stays_whole(
-      last.passing else no_offset,
-      after.passing else no_offset,
-      passing_share(last, after.sample, after.command.gains, step.limits),
-    )
-  }
-
-  pulls_one_way(
-    last.passing_offset(),
-    after.passing_offset(),
-    moved.demand(),
-    unaided.demand(),
-    before,
-  )
+  prove after.passing_offset() == last.passing_offset()
+  pulls_one_way(after.passing_offset(), moved.demand(), unaided.demand(), before)
   prove identical(after.in_effect.kd, last.in_effect.kd)
   term_stands_still(last.in_effect.kd, last.sample.rate, after.sample.rate)
   prove last.terms().d - after.terms().d == 0.0
@@ -135,20 +122,14 @@ proof fn is_part_of_nothing(part: F64, whole: F64) {
   claim part.abs() <= 1e-5
 }
 
-proof fn stays_whole(before: Offset, after: Offset, share: F64) {
-  require before.is_ordinary(), is_scaled(before, after, 0.0, share), share == 1.0
-
-  claim (after.aim - after.sum - (before.aim - before.sum)).abs() <= 2e-6
-}
-
 // What's left of an offset pulls the same way as all of it did.
-proof fn pulls_one_way(old_offset: F64, offset: F64, aided: F64, unaided: F64, before: F64) {
-  require -2e8 <= old_offset <= 2e8, is_term(offset), (offset - old_offset).abs() <= 2e-6
+proof fn pulls_one_way(offset: F64, aided: F64, unaided: F64, before: F64) {
+  require is_term(offset)
   require -4e9 <= unaided <= 4e9, -6e9 <= aided <= 6e9, (aided - (unaided + offset)).abs() <= 4e-6
   require is_between(before, aided, unaided)
 
   claim -6e9 <= before <= 6e9
-  claim if old_offset < 0.0 { before - unaided <= 1e-5 } else { before - unaided >= -1e-5 }
+  claim if offset < 0.0 { before - unaided <= 1e-5 } else { before - unaided >= -1e-5 }
 }
 
 // The state with its passing offset dropped is the one that a loop without it would have reached.

@@ -49,11 +49,7 @@ spec fn State.before_accumulating(self, last: State) -> State {
   State { ..self, command: last.command }
 }
 
-// The error that the reading accumulates, unless a limit stops it.
-spec fn State.growth(self, step: Step) -> F64 {
-  span = step.limits.high - step.limits.low
-  (@command.gains.ki * @sample.error * step.elapsed.float_seconds()).clamp(-span, span)
-}
+spec fn State.growth(self, step: Step) -> F64 { growth_for(@sample, @command.gains, step) }
 
 // How `advanced` makes the gains and offsets of `after`.
 spec fn responds(last: State, after: State, step: Step) -> Bool {
@@ -66,11 +62,10 @@ spec fn responds(last: State, after: State, step: Step) -> Bool {
       ease(last.in_effect.kd, gains.kd, last.sample.rate, sample.rate),
     )
     and is_scaled(last.lasting, after.lasting, step.limits.resting_output(), step.unfaded())
-    and is_scaled(
-      last.passing else no_offset,
-      after.passing else no_offset,
-      0.0,
-      passing_share(last, sample, gains, step.limits),
+    and is_whole_or_gone(
+      last.passing,
+      after.passing,
+      keeps_passing(last, sample, gains, step.limits),
     )
 }
 
@@ -84,9 +79,8 @@ spec fn grows_within_reach(last: State, after: State, step: Step) -> Bool {
 proof fn advances_by_increments(last: State, after: State, step: Step) {
   spec sample = after.sample
   spec gains = after.command.gains
-  spec span = step.limits.high - step.limits.low
   spec growth = gains.ki * sample.error * step.elapsed.float_seconds()
-  spec i = growth.clamp(-span, span)
+  spec i = after.growth(step)
   spec before = after.before_accumulating(last).demand()
   spec rest = step.limits.resting_output()
 
@@ -112,12 +106,7 @@ proof fn advances_by_increments(last: State, after: State, step: Step) {
     proportional_holds_back_less(last, sample, gains, step)
     derivative_holds_back_less(last.in_effect.kd, gains.kd, last.sample.rate, sample.rate)
     scaling_shrinks(last.lasting, after.lasting, rest, step.unfaded())
-    scaling_shrinks(
-      last.passing else no_offset,
-      after.passing else no_offset,
-      0.0,
-      passing_share(last, sample, gains, step.limits),
-    )
+    passing_stays_or_goes(last, after, step)
   }
 
   proportional_moves(last, sample, gains, step)
@@ -176,14 +165,9 @@ proof fn demand_moves_by_increments(last: State, after: State, i: F64, step: Ste
   p = term_move(last.in_effect.kp, gains.kp, last.sample.error, sample.error)
     - faded_term(last, sample, gains, step)
   d = term_move(last.in_effect.kd, gains.kd, last.sample.rate, sample.rate)
-  passed = last.passing_offset() * (1.0 - passing_share(last, sample, gains, step.limits))
-  faded = (last.lasting_offset() - rest) * (1.0 - step.unfaded())
-  share_goes(
-    last.passing_offset(),
-    after.passing_offset(),
-    0.0,
-    passing_share(last, sample, gains, step.limits),
-  )
+  passed = passed_offset(last, sample, gains, step)
+  faded = faded_offset(last, step)
+  passing_stays_or_goes(last, after, step)
   share_goes(last.lasting_offset(), after.lasting_offset(), rest, step.unfaded())
   moves = Terms { p, d, i, lasting: faded, passing: passed }
   moves_add_up(last.terms(), after.before_accumulating(last).terms(), moves, last.demand(), before)
@@ -238,15 +222,30 @@ proof fn adds_its_worth(integral: F64, before: F64, grown: F64, growth: F64, wor
   prove min(growth, 0.0) - rounding <= added <= max(growth, 0.0) + rounding
 }
 
+proof fn passing_stays_or_goes(last: State, after: State, step: Step) {
+  spec (was, left) = (last.passing_offset(), after.passing_offset())
+  spec passed = passed_offset(last, after.sample, after.command.gains, step)
+
+  require is_ordinary(last, after.sample, after.command.gains, step.limits)
+  require responds(last, after, step)
+
+  claim is_term(passed) and (was - left - passed).abs() <= 3e-6 and is_no_larger(left, was)
+
+  all_or_none_goes(was, left, passed)
+}
+
+proof fn all_or_none_goes(was: F64, left: F64, passed: F64) {
+  require -2e8 <= was <= 2e8, (left == was and passed == 0.0) or (left == 0.0 and passed == was)
+
+  claim is_term(passed) and (was - left - passed).abs() <= 3e-6 and is_no_larger(left, was)
+}
+
 proof fn share_goes(before: F64, after: F64, rest: F64, share: F64) {
   require -2e8 <= before <= 2e8, -2e9 <= after <= 2e9, is_ordinary_term(rest), 0.0 <= share <= 1.0
   require (after - rest - (before - rest) * share).abs() <= 1e-6
 
   claim is_term((before - rest) * (1.0 - share))
   claim (before - after - (before - rest) * (1.0 - share)).abs() <= 3e-6
-  claim if rest == 0.0 {
-    is_term(before * (1.0 - share)) and (before - after - before * (1.0 - share)).abs() <= 3e-6
-  }
 }
 
 // What a demand is made of, or how far each of those has moved. `d` is subtracted.
@@ -332,7 +331,7 @@ proof fn advances_with_no_jump(last: State, after: State, step: Step) {
   claim has_no_jump(last, after, step)
 
   aided_stays_near(last, after, step)
-  most = leeway(last, after.sample, after.command.gains, step)
+  most = last.causes(after.sample, after.command.gains, step).leeway()
   is_near_between(
     after.command.aim,
     step.limits.apply(before),
@@ -352,12 +351,14 @@ proof fn increments_are_no_jump(last: State, after: State, i: F64, step: Step) {
   require step.limits.apply(last.demand()) == last.command.aim
   require is_term(i), is_between(i, 0.0, after.growth(step))
 
-  claim leeway(last, sample, gains, step).allows(step.limits.apply(demand) - last.command.aim)
+  claim last.causes(sample, gains, step)
+    .leeway()
+    .allows(step.limits.apply(demand) - last.command.aim)
 
   demand_moves_by_increments(last, after, i, step)
   expected = incremental_demand(last, sample, gains, i, step)
   limits_narrow(step.limits.apply(demand), demand, expected, step.limits)
-  causes = last.causes(after, step)
+  causes = last.causes(sample, gains, step)
   causes_are_in_range(last, after, step)
   p = term_move(last.in_effect.kp, gains.kp, last.sample.error, sample.error)
   d = term_move(last.in_effect.kd, gains.kd, last.sample.rate, sample.rate)
@@ -371,34 +372,9 @@ proof fn increments_are_no_jump(last: State, after: State, i: F64, step: Step) {
     step.limits.apply(demand),
     last.demand(),
     move,
-    causes.total(),
+    causes.leeway(),
     step.limits,
   )
-}
-
-// The parts of a state's `leeway`.
-data Causes { p: Leeway, i: F64, d: Leeway, passed: F64, faded: F64, held_back: F64 }
-
-spec fn State.causes(self, after: State, step: Step) -> Causes {
-  (sample, gains) = (after.sample, after.command.gains)
-  Causes {
-    p: called_for(@in_effect.kp, gains.kp, sample.error - @sample.error),
-    i: after.growth(step),
-    d: called_for(@in_effect.kd, gains.kd, -(sample.rate - @sample.rate)),
-    passed: @passing_offset() * (1.0 - passing_share(self, sample, gains, step.limits)),
-    faded: (@lasting_offset() - step.limits.resting_output()) * (1.0 - step.unfaded()),
-    held_back: faded_term(self, sample, gains, step),
-  }
-}
-
-spec fn Causes.total(self) -> Leeway {
-  @p
-    .plus(Leeway.of(@i))
-    .plus(@d)
-    .plus(Leeway.of(-@passed))
-    .plus(Leeway.of(-@faded))
-    .plus(Leeway.of(-@held_back))
-    .plus(Leeway { fall: 2.0 * rounding, rise: 2.0 * rounding })
 }
 
 spec fn Causes.are_in_range(self) -> Bool {
@@ -420,19 +396,17 @@ spec fn Leeway.spares(self, move: F64, spare: F64) -> Bool {
 proof fn causes_are_in_range(last: State, after: State, step: Step) {
   spec sample = after.sample
   spec gains = after.command.gains
-  spec causes = last.causes(after, step)
+  spec causes = last.causes(sample, gains, step)
 
   require runs_on(last, after, step)
 
   claim causes.are_in_range()
-  claim identical(causes.total(), leeway(last, sample, gains, step))
 
   is_in_range(last, after, step)
   term_is_called_for(last.in_effect.kp, gains.kp, last.sample.error, sample.error)
   term_is_called_for(last.in_effect.kd, gains.kd, last.sample.rate, sample.rate)
   proportional_moves(last, sample, gains, step)
   prove 0.0 <= step.unfaded() <= 1.0
-  share_is_in_range(last.passing_offset(), passing_share(last, sample, gains, step.limits))
   share_is_in_range(last.lasting_offset() - step.limits.resting_output(), step.unfaded())
 }
 
@@ -448,8 +422,8 @@ proof fn causes_add_up(causes: Causes, p: F64, i: F64, d: F64) {
   require causes.are_in_range(), is_term(p), is_term(d), is_between(i, 0.0, causes.i)
   require causes.p.spares(p, -1e-5), causes.d.spares(-d, -1e-5)
 
-  claim -7e9 <= move <= 7e9 and causes.total().spares(move, 1.3e-4)
-  claim 1.3e-4 <= causes.total().fall <= 1e10 and 1.3e-4 <= causes.total().rise <= 1e10
+  claim -7e9 <= move <= 7e9 and causes.leeway().spares(move, 1.3e-4)
+  claim 1.3e-4 <= causes.leeway().fall <= 1e10 and 1.3e-4 <= causes.leeway().rise <= 1e10
 
   prove is_term(i)
 }
@@ -485,7 +459,6 @@ proof fn scaling_shrinks(before: Offset, after: Offset, rest: F64, share: F64) {
   require before.is_ordinary(), is_ordinary_term(rest), is_scaled(before, after, rest, share)
 
   claim is_no_larger(to - rest, from - rest)
-  claim if rest == 0.0 { is_no_larger(to, from) }
 }
 
 // How `step` works out a command's parts.
