@@ -12,7 +12,12 @@ import ./number { Finite }
 import ./schedule { Gains }
 
 part law/easing, law/integral, law/lasting, law/passing, law/retuning, law/state
-part rules
+
+// The terms that the claims use. None of this is built.
+part rules/increments, rules/leeway, rules/ranges, rules/stages, rules/standing_still, rules/state
+part rules/windup
+
+// The lemmas that prove them.
 part proofs/delay
 part proofs/easing
 part proofs/giving_way

@@ -2,17 +2,6 @@
 
 part of law
 
-// Whether two states differ in nothing but their outputs and the reports of their speed.
-pub spec fn are_alike(a: State, b: State) -> Bool {
-  (output, is_at_full_speed) = (a.command.output, a.command.is_at_full_speed)
-  identical(a, State { ..b, command: Command { ..b.command, output, is_at_full_speed } })
-}
-
-// Whether two steps differ in nothing but their reach.
-pub spec fn Step.is_like(self, other: Step) -> Bool {
-  identical(other, Step { ..self, reach: other.reach })
-}
-
 pub proof fn next_keeps_alike(
   a: State,
   b: State,

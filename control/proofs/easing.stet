@@ -309,12 +309,6 @@ proof fn slope_is_between(slope: F64, a: F64, b: F64, change: F64) {
   claim is_about_between(slope * change, a * change, b * change, 3e-6)
 }
 
-// How `advanced` makes the kp that's in effect.
-spec fn next_kp(last: State, sample: Sample, gains: Gains, step: Step) -> F64 {
-  eased = ease(last.in_effect.kp, gains.kp, last.sample.error, sample.error)
-  if step.fade is none { eased } else { gains.kp + (eased - gains.kp) * step.unfaded() }
-}
-
 spec fn is_ordinary_proportional(last: State, sample: Sample, gains: Gains, step: Step) -> Bool {
   is_ordinary_factor(last.in_effect.kp)
     and is_ordinary_factor(gains.kp)

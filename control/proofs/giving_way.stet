@@ -2,24 +2,6 @@
 
 part of law
 
-spec fn runs_on(last: State, after: State, step: Step) -> Bool {
-  is_ordinary(last, after.sample, after.command.gains, step.limits)
-    and step.is_in_order()
-    and responds(last, after, step)
-}
-
-// Whether `again` keeps what `advanced` claims of `after`, apart from moving by exact increments.
-spec fn is_as_smooth(last: State, after: State, again: State, step: Step) -> Bool {
-  opaque
-
-  if runs_on(last, after, step) {
-    is_no_larger(again.passing_offset(), last.passing_offset())
-      and parts_add_up_closely(again.command)
-      and accumulates_at_most(last.command, again.command, step.elapsed, step.limits)
-      and if step.limits.apply(last.demand()) == last.command.aim { has_no_jump(last, again, step) }
-  }
-}
-
 // Whether a demand's aim is within the leeway `most` of `aim`, with and without the growth.
 spec fn stays_near(demand: F64, growth: F64, aim: F64, most: Leeway, limits: Limits) -> Bool {
   most.allows(limits.apply(demand) - aim) and most.allows(limits.apply(demand + growth) - aim)

@@ -2,12 +2,6 @@
 
 part of law
 
-spec fn ramps_on(last: State, after: State, limits: Limits) -> Bool {
-  after.sample.rate == last.sample.rate
-    and after.passing is not none
-    and limits.contain(last.command.aim)
-}
-
 // The main lemma. Its requirements say how `with_passing_given_way` works out `demand`.
 proof fn giving_way_holds_ground(
   last: State,

@@ -26,8 +26,6 @@ proof fn difference_rises(a: F64, b: F64, from: Finite) {
   claim if a >= b { a - from >= b - from }
 }
 
-spec fn is_between(number: F64, a: F64, b: F64) -> Bool { a <= number <= b or b <= number <= a }
-
 proof fn limits_keep_order(demand: F64, a: F64, b: F64, limits: Limits) {
   require is_between(demand, a, b)
 
@@ -45,14 +43,6 @@ proof fn nothing_accumulates(before: Command, after: Command, elapsed: Duration)
       and (after.gains.ki == 0.0 or after.error == 0.0) {
     after.aim == before.aim
   }
-}
-
-// Whether all that the integral part has lost is some of what pushed against the aim's limit.
-spec fn only_unwinds(before: Command, after: Command, limits: Limits) -> Bool {
-  (from, to) = (before.parts.integral, after.parts.integral)
-  identical(from, to)
-    or (after.aim == limits.high and 0.0 <= to <= from)
-    or (after.aim == limits.low and from <= to <= 0.0)
 }
 
 proof fn longer_is_worth_more(before: Command, after: Command, elapsed: Duration, limits: Limits) {

@@ -5,9 +5,6 @@
 
 part of law
 
-// The range of anything that one reading makes from ordinary numbers.
-spec fn is_term(number: F64) -> Bool { -6e8 <= number <= 6e8 }
-
 // Going through the offsets comes to the same as adding their amounts.
 proof fn demand_adds_up(last: State) {
   spec p = last.in_effect.kp * last.sample.error
@@ -42,37 +39,6 @@ proof fn offset_adds(offset: Offset, sum: F64) {
   require is_term(offset.aim), is_term(offset.sum), -4e9 <= sum <= 4e9
 
   claim (offset.added_to(sum) - (sum + (offset.aim - offset.sum))).abs() <= 4e-6
-}
-
-// The state `after`, before its error had accumulated.
-spec fn State.before_accumulating(self, last: State) -> State {
-  State { ..self, command: last.command }
-}
-
-spec fn State.growth(self, step: Step) -> F64 { growth_for(@sample, @command.gains, step) }
-
-// How `advanced` makes the gains and offsets of `after`.
-spec fn responds(last: State, after: State, step: Step) -> Bool {
-  opaque
-
-  (sample, gains) = (after.sample, after.command.gains)
-  identical(after.in_effect.kp, next_kp(last, sample, gains, step))
-    and identical(
-      after.in_effect.kd,
-      ease(last.in_effect.kd, gains.kd, last.sample.rate, sample.rate),
-    )
-    and is_scaled(last.lasting, after.lasting, step.limits.resting_output(), step.unfaded())
-    and is_whole_or_gone(
-      last.passing,
-      after.passing,
-      keeps_passing(last, sample, gains, step.limits),
-    )
-}
-
-// How it makes the aim.
-spec fn grows_within_reach(last: State, after: State, step: Step) -> Bool {
-  before = after.before_accumulating(last).demand()
-  after.command.aim == step.limits.apply(stopped(before, before + after.growth(step), step))
 }
 
 // The main lemma. Its requirements say how `advanced` makes `after` from `last`.
@@ -305,14 +271,6 @@ proof fn limits_narrow(aim: F64, a: F64, b: F64, limits: Limits) {
   prove (limits.apply(a) - limits.apply(b)).abs() <= (a - b).abs()
 }
 
-// Whether an offset's distance from `rest` has been multiplied by `share`.
-spec fn is_scaled(before: Offset, after: Offset, rest: F64, share: F64) -> Bool {
-  0.0 <= share <= 1.0
-    and is_term(after.aim)
-    and is_term(after.sum)
-    and (after.aim - after.sum - rest - (before.aim - before.sum - rest) * share).abs() <= 1e-6
-}
-
 proof fn is_unscaled(offset: Offset, rest: F64) {
   require offset.is_ordinary(), is_ordinary_term(rest)
 
@@ -459,31 +417,6 @@ proof fn scaling_shrinks(before: Offset, after: Offset, rest: F64, share: F64) {
   require before.is_ordinary(), is_ordinary_term(rest), is_scaled(before, after, rest, share)
 
   claim is_no_larger(to - rest, from - rest)
-}
-
-// How `step` works out a command's parts.
-spec fn has_its_parts(state: State) -> Bool {
-  (parts, gains) = (state.command.parts, state.command.gains)
-  sum = state.in_effect.kp * state.sample.error + -state.in_effect.kd * state.sample.rate + 0.0
-  eased = sum - (parts.proportional + parts.derivative + 0.0)
-  identical(state.command.error, state.sample.error)
-    and identical(parts.proportional, gains.kp * state.sample.error)
-    and identical(parts.derivative, -gains.kd * state.sample.rate)
-    and identical(parts.offset, state.lasting_offset() + eased + state.passing_offset())
-}
-
-// This is `parts_add_up`, with room left for the rounding in `unwound`.
-spec fn parts_add_up_closely(command: Command) -> Bool {
-  opaque
-
-  parts = command.parts
-  total = parts.proportional + parts.integral + parts.derivative + parts.offset
-  is_term(parts.proportional)
-    and is_term(parts.derivative)
-    and -2e10 <= parts.integral <= 2e10
-    and -7e9 <= parts.offset <= 7e9
-    and -7e9 <= command.demand <= 7e9
-    and (command.demand - total).abs() <= 6e-5
 }
 
 // `integral` and `before` are the state's integral part and demand before its error had
