@@ -18,12 +18,8 @@ part rules/increments, rules/leeway, rules/ranges, rules/stages, rules/standing_
 part rules/windup
 
 // The lemmas that prove them.
-part proofs/delay
-part proofs/easing
-part proofs/giving_way
-part proofs/holding_ground
-part proofs/law
-part proofs/rounding
+part proofs/accumulating, proofs/adding_up, proofs/delay, proofs/easing, proofs/giving_way
+part proofs/holding_ground, proofs/increments, proofs/leeway, proofs/order, proofs/shrinking
 
 // What the law needs of a reading. `rate` is the reading's change per second. Using that and not
 // the error's keeps a new target from kicking the derivative part.

@@ -2,11 +2,6 @@
 
 part of law
 
-// Whether a demand's aim is within the leeway `most` of `aim`, with and without the growth.
-spec fn stays_near(demand: F64, growth: F64, aim: F64, most: Leeway, limits: Limits) -> Bool {
-  most.allows(limits.apply(demand) - aim) and most.allows(limits.apply(demand + growth) - aim)
-}
-
 // What holds of two demands holds of those between them, since rounding keeps them in order.
 proof fn stays_near_between(
   a: Finite,
@@ -34,12 +29,6 @@ proof fn stays_near_between(
     aim,
     most,
   )
-}
-
-proof fn is_near_between(number: F64, a: F64, b: F64, aim: Finite, most: Leeway) {
-  require is_between(number, a, b), most.allows(a - aim), most.allows(b - aim)
-
-  claim most.allows(number - aim)
 }
 
 // The main lemma. Its requirements say how `with_passing_given_way` makes `again` from `after`.
@@ -236,30 +225,6 @@ proof fn causes_cover(causes: Causes, pulled: F64, old_d: F64, d: F64, move: F64
 
   prove is_term(pulled)
   prove causes.d.spares(pulled, -3e-5)
-}
-
-// The state has no jump with none of its growth, or with all of it.
-proof fn aided_stays_near(last: State, after: State, step: Step) {
-  spec aided = after.before_accumulating(last).demand()
-  spec most = last.causes(after.sample, after.command.gains, step).leeway()
-
-  require runs_on(last, after, step)
-  require step.limits.apply(last.demand()) == last.command.aim
-
-  claim stays_near(aided, after.growth(step), last.command.aim, most, step.limits)
-
-  is_in_range(last, after, step)
-  demand_moves_by_increments(last, after, 0.0, step)
-  prove step.limits.apply(aided + 0.0) == step.limits.apply(aided)
-  increments_are_no_jump(last, after, 0.0, step)
-  is_near_between(
-    step.limits.apply(aided),
-    step.limits.apply(aided + 0.0),
-    step.limits.apply(aided + 0.0),
-    last.command.aim,
-    most,
-  )
-  increments_are_no_jump(last, after, after.growth(step), step)
 }
 
 proof fn wanted_stays_near(last: State, after: State, wanted: F64, step: Step) {

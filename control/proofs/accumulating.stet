@@ -1,35 +1,10 @@
-// Lemmas for the control law that need no bound on rounding, which never reverses two sums' order.
+// Lemmas for how far accumulated error moves the integral part and the aim, and for unwinding it.
 
 part of law
-
-proof fn demand_rises(offset: Offset, low: Finite, high: Finite) {
-  require low <= high
-
-  claim offset.aim + (low - offset.sum) <= offset.aim + (high - offset.sum)
-}
 
 proof fn integral_follows(integral: Finite, before: Finite, after: Finite) {
   claim if after <= before { integral + (after - before) <= integral }
   claim if after >= before { integral + (after - before) >= integral }
-}
-
-proof fn sum_rises(a: Finite, b: Finite, c: Finite, d: Finite) {
-  claim if a <= b and c <= d { a + c <= b + d }
-  claim if a >= b and c >= d { a + c >= b + d }
-
-  prove if a <= b { a + c <= b + c }
-  prove if a >= b { a + c >= b + c }
-}
-
-proof fn difference_rises(a: F64, b: F64, from: Finite) {
-  claim if a <= b { a - from <= b - from }
-  claim if a >= b { a - from >= b - from }
-}
-
-proof fn limits_keep_order(demand: F64, a: F64, b: F64, limits: Limits) {
-  require is_between(demand, a, b)
-
-  claim is_between(limits.apply(demand), limits.apply(a), limits.apply(b))
 }
 
 proof fn grows_no_further(aim: F64, before: F64, grown: F64, after: F64, growth: F64) {
@@ -43,6 +18,19 @@ proof fn nothing_accumulates(before: Command, after: Command, elapsed: Duration)
       and (after.gains.ki == 0.0 or after.error == 0.0) {
     after.aim == before.aim
   }
+}
+
+// The integral part takes up the demand's growth, which is `worth` or less.
+proof fn adds_its_worth(integral: F64, before: F64, grown: F64, growth: F64, worth: F64) {
+  spec added = integral + (grown - before) - integral
+
+  require is_ordinary_term(integral), -6e9 <= before <= 6e9, is_term(growth)
+  require is_within_growth(before, grown, growth), is_between(growth, 0.0, worth)
+
+  claim min(worth, 0.0) - rounding <= added <= max(worth, 0.0) + rounding
+
+  prove -7e9 <= grown <= 7e9
+  prove min(growth, 0.0) - rounding <= added <= max(growth, 0.0) + rounding
 }
 
 proof fn longer_is_worth_more(before: Command, after: Command, elapsed: Duration, limits: Limits) {
