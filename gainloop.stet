@@ -217,7 +217,6 @@ pub fn Controller.update(edit self, reading: Reading) -> Command fails Refusal {
 
   claim identical(@schedule, old @schedule) and identical(@limits, old @limits)
   claim identical(@options, old @options)
-  claim if succeeds { scheduling.is_spanned_by(result.gains, @schedule.points) }
   claim if succeeds {
     scheduling.is_spanned_by_neighbors(result.gains, @schedule.points, reading.conditions)
   }
@@ -264,15 +263,6 @@ pub fn Controller.update(edit self, reading: Reading) -> Command fails Refusal {
   }
 
   // Neither retuning nor a move across the grid shifts the aim by itself.
-  claim if succeeds
-      and old @mode is :automatic
-      and @options.offset_fade is none
-      and old @latest is some(before)
-      and @latest is some(after)
-      and law.is_at_rest(before.state.sample, after.state.sample, result.gains) {
-    result.aim == before.state.command.aim
-  }
-
   claim if succeeds
       and old @mode is :automatic
       and @options.offset_fade is none

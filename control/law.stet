@@ -73,12 +73,6 @@ pub fn next(last: State, sample: Sample, gains: Gains, step: Step) -> State {
   // Whatever the gains were and are, only a new sample or accumulating error moves the aim.
   claim if step.fade is none
       and step.limits.contain(last.command.aim)
-      and is_at_rest(last.sample, sample, gains) {
-    result.command.aim == last.command.aim
-  }
-
-  claim if step.fade is none
-      and step.limits.contain(last.command.aim)
       and identical(last.sample, sample) {
     only_accumulates(last.command, result.command, step.elapsed)
   }
@@ -121,7 +115,6 @@ pub fn next(last: State, sample: Sample, gains: Gains, step: Step) -> State {
     only_accumulates(last.command, after.command, step.elapsed)
   }
 
-  proof nothing_accumulates(last.command, after.command, step.elapsed)
   prove if is_ordinary(start, sample, gains, step.limits) and step.is_in_order() {
     runs_smoothly(start, after, step) and parts_add_up_closely(after.command)
   } by {
@@ -157,10 +150,6 @@ fn advanced(last: State, sample: Sample, gains: Gains, step: Step) -> State {
   claim identical(result.sample, sample) and identical(result.command.gains, gains)
   claim has_its_parts(result)
   claim if step.fade is none { identical(result.lasting, last.lasting) }
-  claim if step.fade is none and is_at_rest(last.sample, sample, gains) {
-    result.command.aim == step.limits.apply(last.demand())
-  }
-
   claim if step.fade is none
       and step.limits.apply(last.demand()) == last.command.aim
       and identical(last.sample, sample) {

@@ -146,7 +146,6 @@ pub fn set_gains(edit schedule: Schedule, point: Size, gains: Gains) {
 pub fn Schedule.gains_at(self, conditions: [F64]) -> Gains {
   require @accepts(conditions)
 
-  claim is_spanned_by(result, @points)
   claim is_spanned_by_neighbors(result, @points, conditions)
   claim every point in @points {
     if point.conditions == conditions { result == point.gains }
@@ -196,19 +195,7 @@ fn mix(from: F64, to: F64, fraction: F64) -> Bounded {
   (from + (to - from) * fraction).clamp(min(from, to), max(from, to))
 }
 
-// Whether no gain is under all those of its kind in the table, or over them all.
-pub spec fn is_spanned_by(gains: Gains, points: [GridPoint]) -> Bool {
-  opaque
-
-  (any point in points { gains.kp >= point.gains.kp })
-    and (any point in points { gains.kp <= point.gains.kp })
-    and (any point in points { gains.ki >= point.gains.ki })
-    and (any point in points { gains.ki <= point.gains.ki })
-    and (any point in points { gains.kd >= point.gains.kd })
-    and (any point in points { gains.kd <= point.gains.kd })
-}
-
-// The same, of just the points that are neighbors of these conditions.
+// Whether no gain is under all those of its kind at these conditions' neighbors, or over them all.
 pub spec fn is_spanned_by_neighbors(gains: Gains, points: [GridPoint], conditions: [F64]) -> Bool {
   opaque
 

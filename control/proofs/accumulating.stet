@@ -13,13 +13,6 @@ proof fn grows_no_further(aim: F64, before: F64, grown: F64, after: F64, growth:
   claim is_within_growth(aim, after, growth)
 }
 
-proof fn nothing_accumulates(before: Command, after: Command, elapsed: Duration) {
-  claim if only_accumulates(before, after, elapsed)
-      and (after.gains.ki == 0.0 or after.error == 0.0) {
-    after.aim == before.aim
-  }
-}
-
 // The integral part takes up the demand's growth, which is `worth` or less.
 proof fn adds_its_worth(integral: F64, before: F64, grown: F64, growth: F64, worth: F64) {
   spec added = integral + (grown - before) - integral

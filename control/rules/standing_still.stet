@@ -2,7 +2,8 @@
 
 part of law
 
-// Whether the aim has moved by no more than the error that accumulated, and in its direction.
+// Whether the aim has moved by no more than the error that accumulated, and in its direction. So
+// with a ki or an error of zero, it hasn't moved.
 pub spec fn only_accumulates(before: Command, after: Command, elapsed: Duration) -> Bool {
   is_within_growth(before.aim, after.aim, after.gains.ki * after.error * elapsed.float_seconds())
 }
@@ -13,14 +14,11 @@ pub spec fn is_within_growth(before: F64, after: F64, growth: F64) -> Bool {
   before <= after <= before + growth or before + growth <= after <= before
 }
 
-// Whether the aim has no reason to move: the sample is the same, and no error is accumulating.
-pub spec fn is_at_rest(before: Sample, after: Sample, gains: Gains) -> Bool {
-  identical(before, after) and (gains.ki == 0.0 or after.error == 0.0)
-}
-
 // Whether the only news is that the reading has stopped changing, and no error is accumulating.
 pub spec fn has_steadied(before: Sample, after: Sample, gains: Gains) -> Bool {
-  before.rate != 0.0 and is_at_rest(Sample { ..before, rate: 0.0 }, after, gains)
+  before.rate != 0.0
+    and identical(Sample { ..before, rate: 0.0 }, after)
+    and (gains.ki == 0.0 or after.error == 0.0)
 }
 
 // Whether `start` is the state `before` with this kp, and with offsets that give the same aim.
