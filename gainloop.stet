@@ -12,6 +12,8 @@ import ./control/number { Finite, is_bounded }
 import ./control/schedule as scheduling
 import ./control/score { Tally }
 
+part promises/update
+
 pub type Bounded = number.Bounded
 
 pub type Gains = scheduling.Gains
@@ -81,11 +83,6 @@ pub data Options {
     if fastest_fall is some(fall) { fall > 0.0 and is_bounded(fall) },
     if settling_time is some(settling) { settling > 0s }
 
-// How long the time between two readings counts for, in all but the rate.
-spec fn Options.counted(self, gap: Duration) -> Duration {
-  if @longest_step is some(longest) and gap > longest { longest } else { gap }
-}
-
 // Who sets the output. A controller is `resuming` from when it leaves manual mode until its next
 // reading, which still heads for the manual output.
 pub type Mode = automatic | manual(F64) | resuming(F64)
@@ -151,302 +148,83 @@ pub fn Controller.new(
   Controller { schedule, limits: Limits { low, high }, options, tallies }
 }
 
-// Whether this is the step from the last reading to one at this time.
-spec fn Controller.is_step_to(self, time: Duration, step: Step) -> Bool {
-  identical(step.limits, @limits)
-    and identical(step.fade, @options.offset_fade)
-    and @is_reach_after(step.elapsed, step.reach)
-    and if @latest is some(before) { step.elapsed == @options.counted(time - before.time) }
-}
-
-// The last output less the fall times the step, and plus the rise times the step. With no such
-// speed or no last output, the edge is infinitely far.
-spec fn Controller.is_reach_after(self, elapsed: Duration, reach: Reach) -> Bool {
-  opaque
-
-  before = @latest else return identical(reach, anywhere)
-  (last, seconds) = (before.state.command.output, elapsed.float_seconds())
-  lowest = if @options.fastest_fall is some(fall) { last - fall * seconds } else { -F64.infinity() }
-  highest = if @options.fastest_rise is some(rise) { last + rise * seconds } else { F64.infinity() }
-  reach.last == last and reach.lowest == lowest and reach.highest == highest
-}
-
-// The point within reach, and within the limits, that's nearest to `aim`.
-spec fn within_reach(step: Step, aim: F64) -> F64 {
-  opaque
-
-  min(max(aim, max(step.reach.lowest, step.limits.low)), min(step.reach.highest, step.limits.high))
-}
-
-// Whether a command for this step gets as near to its aim as it can, goes no faster than its speeds
-// allow, and says whether it took all of one. With no speeds, its output is its aim.
-spec fn Controller.keeps_its_speeds(self, step: Step, command: Command) -> Bool {
-  opaque
-
-  reach = step.reach
-  is_at_edge = command.output == reach.lowest or command.output == reach.highest
-  command.output == within_reach(step, command.aim)
-    and reach.lowest <= command.output <= reach.highest
-    and command.is_at_full_speed == (is_at_edge and command.aim != reach.last)
-    and if @options.fastest_rise is none and @options.fastest_fall is none {
-      command.output == command.aim and not command.is_at_full_speed
-    }
-}
-
-// Whether settling begins, or begins afresh, at this reading.
-spec fn Controller.begins_settling(self, reading: Reading) -> Bool {
-  @latest is none or @mode is :resuming(_) or @latest?.target != reading.target
-}
-
 // Takes in a reading, and returns the command to apply until the next one.
 pub fn Controller.update(edit self, reading: Reading) -> Command fails Refusal {
-  spec is_stale = (old self).last_time() is some(time) and reading.time <= time
-  spec step = (old self).step_to(reading)
+  // promises/update.stet spells out each rule that's named here.
+  spec was = old self
+  spec step = was.step_to(reading)
+  spec region = was.schedule.region_of(reading.conditions)
 
-  claim if is_stale { fails :not_newer }
-  claim if fails { identical(self, old self) }
-  claim succeeds
-    == (not is_stale
-      and (old @schedule).accepts(reading.conditions)
-      and is_bounded(reading.target)
-      and is_bounded(reading.measured))
+  // Times and refusals.
+  claim if was.is_stale(reading) { fails :not_newer }
+  claim succeeds == (not was.is_stale(reading) and was.can_use(reading))
+  claim if fails { identical(self, was) }
+  claim if succeeds { moves_on(was, self, reading, result) }
+  claim identical(@schedule, was.schedule) and identical(@limits, was.limits)
+  claim identical(@options, was.options)
 
-  claim if succeeds {
-    @last_time() == reading.time and identical(@last_command(), some(result))
+  // The gains and the parts. `settling_changes_no_step` says that a settling time has no say.
+  claim if succeeds and @latest is some(after) {
+    identical(result.gains, @schedule.gains_at(reading.conditions))
+      and is_blended(result.gains, @schedule.points, reading.conditions)
+      and answers(after.state, reading, was.rate_at(reading))
+      and identical(after.state, was.state_for(reading, result.gains))
+      and if was.is_retuned { uses_the_new_kp(was, after.state) }
   }
 
-  claim identical(@schedule, old @schedule) and identical(@limits, old @limits)
-  claim identical(@options, old @options)
-  claim if succeeds {
-    scheduling.is_spanned_by_neighbors(result.gains, @schedule.points, reading.conditions)
-  }
-
-  claim if succeeds {
-    every point in @schedule.points {
-      if point.conditions == reading.conditions { result.gains == point.gains }
-    }
-  }
-
+  // Limits and speeds.
   claim if succeeds { @limits.low <= result.output <= @limits.high }
   claim if succeeds { result.aim == result.demand.clamp(@limits.low, @limits.high) }
-  claim if succeeds { (old self).is_step_to(reading.time, step) }
-  claim if succeeds { (old self).keeps_its_speeds(step, result) }
-
-  // Neither the integral nor an offset grows against a limit, and nor does the integral against a
-  // speed.
-  claim if succeeds and (old self).last_command() is some(before) {
-    law.has_no_windup(before, result)
+  claim if succeeds {
+    was.is_step_to(reading.time, step) and was.keeps_its_speeds(step, result)
   }
 
+  // The integral part never grows against a limit or a speed, and only a running loop has one.
+  claim if succeeds and was.last_command() is some(before) { law.has_no_windup(before, result) }
+  claim if succeeds and (was.latest is none or was.mode is not :automatic) {
+    result.parts.integral == 0.0
+  }
+
+  // Manual mode and handovers.
+  claim if succeeds and was.mode is :manual(output) | :resuming(output) {
+    obeys(result, output, step)
+  }
+
+  claim if succeeds and was.mode is :resuming(_) and @latest is some(after) {
+    lasts_without_the_rate(after.state, @limits)
+  }
+
+  // A running loop has no jumps and no windup. The last five rules hold to within rounding.
   claim if succeeds
-      and old @mode is :automatic
-      and old @latest is some(before)
+      and was.mode is :automatic
+      and was.latest is some(before)
       and @latest is some(after) {
-    tuned = (old self).tuned(before.state, result.gains)
+    tuned = was.tuned(before.state, result.gains)
     start = law.carried(tuned, @limits)
-    (identical(tuned, before.state) or law.offsets_have_no_windup(before.state, tuned, @limits))
-      and law.offsets_have_no_windup(tuned, start, @limits)
-      and law.is_cut_back(tuned, start.lasting, @limits)
-      and (if law.is_ordinary(start, after.state.sample, result.gains, @limits) {
-        law.offsets_only_shrink(start, after.state, @limits)
-      })
-      and if @options.offset_fade is none { identical(after.state.lasting, start.lasting) }
-  }
-
-  claim if succeeds and @latest is some(after) {
-    after.state.sample.error == reading.target - reading.measured
-      and after.state.sample.rate == (old self).rate_at(reading)
-      and after.measured == reading.measured
-      and result.error == after.state.sample.error
-      and result.parts.proportional == result.gains.kp * after.state.sample.error
-      and result.parts.derivative == -result.gains.kd * after.state.sample.rate
-  }
-
-  // Neither retuning nor a move across the grid shifts the aim by itself.
-  claim if succeeds
-      and old @mode is :automatic
-      and @options.offset_fade is none
-      and old @latest is some(before)
-      and @latest is some(after)
-      and identical(before.state.sample, after.state.sample) {
-    law.only_accumulates(before.state.command, result, @options.counted(reading.time - before.time))
-  }
-
-  // In a running loop, it moves from where it was as an incremental PID's output does.
-  claim if succeeds
-      and old @mode is :automatic
-      and old @latest is some(before)
-      and @latest is some(after) {
-    start = law.carried((old self).tuned(before.state, result.gains), @limits)
-    kp = if old @is_retuned {
-      before.state.kp_after_retune((old self).kp_in_place(result.gains), result.gains.kp)
-    } else {
-      before.state.in_effect.kp
-    }
-
-    law.carries_on(before.state, start, kp, @limits)
-      and (old @is_retuned or identical(start.in_effect.kd, before.state.in_effect.kd))
-      and if law.is_ordinary(start, after.state.sample, result.gains, @limits) {
-        (law.is_held_off(start, @limits) or law.moves_by_increments(start, after.state, step))
+    turn = Turn { before: before.state, tuned, start, after: after.state, step }
+    turn.carries_on(was)
+      and turn.takes_just_the_retunes_share(was)
+      and turn.only_accumulates_if_unchanged()
+      and turn.steadies_with_no_trace(was)
+      and turn.offsets_have_no_windup()
+      and if turn.is_ordinary() {
+        turn.moves_by_increments()
           and law.has_no_jump(start, after.state, step)
+          and law.offsets_only_shrink(start, after.state, @limits)
+          and turn.accumulates_at_most(@options, reading.time - before.time)
           and law.parts_add_up(result)
       }
   }
 
-  // That leaves out an aim that a passing offset holds off a limit. At an unchanged rate, no
-  // change in the error takes it further off until the new gains alone would.
-  claim if succeeds
-      and old @mode is :automatic
-      and old @latest is some(before)
-      and @latest is some(after)
-      and after.state.sample.rate == before.state.sample.rate {
-    start = law.carried((old self).tuned(before.state, result.gains), @limits)
-    if law.is_ordinary(start, after.state.sample, result.gains, @limits)
-        and law.is_held_off(start, @limits) {
-      law.holds_its_ground(start, after.state, step)
-    }
-  }
+  // The regions' counts.
+  claim if succeeds { is_counted_once(was, self, region) }
+  claim if succeeds { is_counted_nearby(was, self, reading.conditions) }
 
-  // Whatever its time, no reading accumulates more error than the longest step's worth. Only a
-  // limit cuts back what's stored, and a speed never does.
-  claim if succeeds
-      and old @mode is :automatic
-      and old @latest is some(before)
-      and @latest is some(after) {
-    start = law.carried((old self).tuned(before.state, result.gains), @limits)
-    if law.is_ordinary(start, after.state.sample, result.gains, @limits) {
-      longest = @options.longest_step else (reading.time - before.time)
-      law.accumulates_at_most(before.state.command, result, longest, @limits)
-    }
-  }
-
-  claim if succeeds and (old @latest is none or old @mode is not :automatic) {
-    result.parts.integral == 0.0
-  }
-
-  // A retune puts its own change of kp into effect on the next reading, and is then done with.
-  claim if succeeds {
-    not @is_retuned and identical(@conditions, reading.conditions)
-  }
-
-  claim if succeeds and old @is_retuned and @latest is some(after) {
-    has_moved = old @mode is :automatic
-      and old @latest is some(before)
-      and (before.state.in_effect.kp != before.state.command.gains.kp
-        or (old self).kp_in_place(result.gains) != result.gains.kp)
-    has_moved or after.state.in_effect.kp == result.gains.kp
-  }
-
-  // If a move has changed kp too, no more of the change acts at once than the retune itself made.
-  // That's the difference between the two tables at the last reading's conditions.
-  claim if succeeds {
-    identical(result.gains, @schedule.gains_at(reading.conditions))
-  }
-
-  claim if succeeds
-      and old @is_retuned
-      and old @mode is :automatic
-      and old @latest is some(before)
-      and @schedule.accepts(old @conditions) {
-    start = law.carried((old self).tuned(before.state, result.gains), @limits)
-    in_place = @schedule.gains_at(old @conditions).kp
-    law.is_retunes_share(start.in_effect.kp, before.state, in_place, result.gains.kp)
-  }
-
-  // A manual output is obeyed as far as it's within reach, up to and including the first command
-  // after manual mode.
-  claim if succeeds and old @mode is :manual(output) | :resuming(output) {
-    result.output == within_reach(step, output) and result.demand == result.output
-  }
-
-  claim if succeeds and old @mode is :manual(_) { identical(@mode, old @mode) }
-  claim if succeeds and old @mode is not :manual(_) { @mode is :automatic }
-
-  // The rate leaves no lasting offset. What lasts of a handover gives its output, and when
-  // the reading steadies, the aim is what lasted before.
-  claim if succeeds and old @mode is :resuming(_) and @latest is some(after) {
-    law.lasting_aim(after.state, @limits) == result.output
-      and (after.state.passing is none) == (after.state.sample.rate == 0.0)
-  }
-
-  claim if succeeds
-      and old @mode is :automatic
-      and @options.offset_fade is none
-      and old @latest is some(before)
-      and @latest is some(after)
-      and law.has_steadied(before.state.sample, after.state.sample, result.gains) {
-    if old @is_retuned and not before.state.depends_on_rate() {
-      result.aim == before.state.command.aim
-    } else if old @is_retuned or before.state.is_fitted(@limits) {
-      result.aim == law.lasting_aim(before.state, @limits)
-    }
-  }
-
-  // The reading is counted once in its own region, and no other region's record changes.
-  claim if succeeds { @accepted == old @accepted + 1 }
-  claim if succeeds {
-    every region, tally in @tallies {
-      if region == @schedule.region_of(reading.conditions) {
-        tally.readings == (old @tallies)[region].readings + 1
-      } else {
-        identical(tally, (old @tallies)[region])
-      }
-    }
-  }
-
-  claim if succeeds {
-    every region, point in @schedule.points {
-      if @tallies[region].readings != (old @tallies)[region].readings {
-        scheduling.is_neighbor(point, @schedule.points, reading.conditions)
-          and scheduling.is_nearest(point, @schedule.points, reading.conditions)
-      }
-    }
-  }
-
-  // The time since settling began starts from zero, and otherwise grows by each reading's step.
-  claim if succeeds and @latest is some(after) {
-    after.target == reading.target
-      and if (old self).begins_settling(reading) {
-        after.since_settling_began == 0s
-      } else {
-        old @latest is some(before)
-          and after.since_settling_began
-            == before.since_settling_began + @options.counted(reading.time - before.time)
-      }
-  }
-
-  // In automatic mode, a reading is scored just when that has got to any settling time. Otherwise
-  // it adds nothing to the score.
-  claim if succeeds and @latest is some(after) {
-    region = @schedule.region_of(reading.conditions)
-    (was, tally) = ((old @tallies)[region], @tallies[region])
-    has_passed = if @options.settling_time is some(time) { after.since_settling_began >= time }
-    if old @mode is not :manual(_) and has_passed {
-      tally.scored == was.scored + 1
-    } else {
-      tally.has_the_totals_of(was)
-    }
-  }
-
-  // No region is blamed for the error at a cold start, a handover or a new target.
-  claim if succeeds and @options.settling_time is not none and (old self).begins_settling(reading) {
-    every region, tally in @tallies { tally.has_the_totals_of((old @tallies)[region]) }
-  }
-
-  // Nor can a region that hunts escape its score: no error makes a settled loop unsettled.
-  claim if succeeds
-      and old @mode is :automatic
-      and old @latest is some(before)
-      and reading.target == before.target
-      and (if @options.settling_time is some(time) { before.since_settling_began >= time }) {
-    region = @schedule.region_of(reading.conditions)
-    @tallies[region].scored == (old @tallies)[region].scored + 1
-  }
-
-  // `settling_changes_no_step` says that a settling time has no part in this.
-  claim if succeeds and @latest is some(after) {
-    identical(after.state, (old self).state_for(reading, result.gains))
-  }
+  // Settling and scores.
+  claim if succeeds and @latest is some(after) { times_settling(was, after, reading) }
+  claim if succeeds { is_scored_once_settled(was, self, region) }
+  claim if succeeds { spares_a_warm_up(was, self, reading) }
+  claim if succeeds { stays_settled(was, self, reading, region) }
 
   if @refusal(reading) is some(reason) { fail reason }
   state = @state_for(reading, @schedule.gains_at(reading.conditions))
