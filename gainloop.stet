@@ -12,7 +12,7 @@ import ./control/number { Finite, is_bounded }
 import ./control/schedule as scheduling
 import ./control/score { Tally }
 
-part promises/update
+part promises/record, promises/twins, promises/update
 
 pub type Bounded = number.Bounded
 
@@ -131,15 +131,9 @@ pub fn Controller.new(
     identical(result.schedule, old schedule) and identical(result.options, options)
   }
 
+  claim if succeeds { result.has_a_new_record() }
   claim if succeeds {
-    every tally in result.tallies { tally.is_empty() }
-  }
-
-  claim if succeeds {
-    result.mode is :automatic
-      and result.latest is none
-      and not result.is_retuned
-      and result.accepted == 0
+    result.mode is :automatic and result.latest is none and not result.is_retuned
   }
 
   if not is_bounded(low) or not is_bounded(high) { fail :bad_number }
@@ -255,173 +249,6 @@ pub fn Controller.update(edit self, reading: Reading) -> Command fails Refusal {
   state.command
 }
 
-fn Controller.refusal(self, reading: Reading) -> Refusal? {
-  if @last_time() is some(time) and reading.time <= time { return :not_newer }
-  if reading.conditions.size != @schedule.condition_count() { return :wrong_condition_count }
-  if not is_bounded(reading.target) or not is_bounded(reading.measured) { return :bad_number }
-  if not reading.conditions.all(is_bounded) { return :bad_number }
-  none
-}
-
-fn Controller.state_for(self, reading: Reading, gains: Gains) -> State {
-  spec is_newer = if @latest is some(before) { reading.time > before.time }
-
-  claim identical(result.command.gains, gains)
-  claim result.command.aim == @limits.apply(result.command.demand)
-  claim @limits.contain(result.command.output) and @limits.contain(result.command.aim)
-  claim result.command.parts.proportional == gains.kp * result.sample.error
-  claim result.command.parts.derivative == -gains.kd * result.sample.rate
-  claim if @latest is none or @mode is not :automatic { result.command.parts.integral == 0.0 }
-  claim if is_newer { @keeps_its_speeds(@step_to(reading), result.command) }
-  claim if is_newer and @mode is :manual(output) | :resuming(output) {
-    result.command.output == within_reach(@step_to(reading), output)
-      and result.command.demand == result.command.output
-  }
-
-  claim if @latest is some(before) { law.has_no_windup(before.state.command, result.command) }
-
-  sample = Sample { error: reading.target - reading.measured, rate: @rate_at(reading) }
-  step = @step_to(reading)
-  if @mode is :manual(output) | :resuming(output) {
-    return law.by_hand(output, sample, gains, step)
-  }
-
-  latest = @latest else return law.first(sample, gains, @limits)
-  last = @tuned(latest.state, gains)
-  law.next(last, sample, gains, step)
-}
-
-// With no ki, a controller in automatic mode gets to the same state as its twin with no speeds, in
-// all but the output. That's so however far its output had fallen behind.
-pub proof fn speeds_only_delay(
-  slow: Controller,
-  instant: Controller,
-  reading: Reading,
-  gains: Gains,
-) {
-  spec options = Options { ..slow.options, fastest_rise: none, fastest_fall: none }
-
-  require gains.ki == 0.0, slow.mode is :automatic
-  require identical(instant, Controller {
-    ..slow,
-    options,
-    latest: instant.latest,
-    tallies: instant.tallies,
-  })
-
-  require (slow.latest is none) == (instant.latest is none)
-  require if slow.latest is some(a) and instant.latest is some(b) {
-    identical(a, Latest { ..b, state: a.state }) and law.are_alike(a.state, b.state)
-  }
-
-  claim if slow.state_for(reading, gains) returns late {
-    if instant.state_for(reading, gains) returns prompt { law.are_alike(late, prompt) }
-  }
-
-  if slow.latest is some(a) and instant.latest is some(b) {
-    if slow.tuned(a.state, gains) returns from_a {
-      if instant.tuned(b.state, gains) returns from_b {
-        sample = Sample { error: reading.target - reading.measured, rate: slow.rate_at(reading) }
-        prove identical(slow.rate_at(reading), instant.rate_at(reading))
-        prove slow.elapsed_at(reading) == instant.elapsed_at(reading)
-        law.next_keeps_alike(
-          from_a,
-          from_b,
-          sample,
-          gains,
-          slow.step_to(reading),
-          instant.step_to(reading),
-        )
-      }
-    }
-  }
-}
-
-// Whatever its settling time and whatever it has scored, a controller gets to the same state.
-pub proof fn settling_changes_no_step(
-  a: Controller,
-  b: Controller,
-  reading: Reading,
-  gains: Gains,
-) {
-  spec options = Options { ..a.options, settling_time: b.options.settling_time }
-
-  require identical(b, Controller { ..a, options, tallies: b.tallies })
-
-  claim if a.state_for(reading, gains) returns from_a {
-    if b.state_for(reading, gains) returns from_b { identical(from_a, from_b) }
-  }
-}
-
-// Returns the step from the last reading to this one.
-fn Controller.step_to(self, reading: Reading) -> Step {
-  claim @is_step_to(reading.time, result)
-  claim if @latest is some(before) and reading.time > before.time {
-    result.reach.lowest <= result.reach.last <= result.reach.highest
-  }
-
-  elapsed = @elapsed_at(reading)
-  Step { elapsed, limits: @limits, reach: @reach_after(elapsed), fade: @options.offset_fade }
-}
-
-// Returns the time since the last reading, up to any longest step.
-fn Controller.elapsed_at(self, reading: Reading) -> Duration {
-  claim if @latest is some(before) { result == @options.counted(reading.time - before.time) }
-
-  gap = reading.time - (@last_time() else return 0s)
-  min(gap, @options.longest_step else gap)
-}
-
-// Returns the time from when settling last began to this reading, which may begin it afresh.
-fn Controller.since_settling_began(self, reading: Reading) -> Duration {
-  latest = @latest else return 0s
-  if @mode is :resuming(_) or reading.target != latest.target { return 0s }
-  latest.since_settling_began + @elapsed_at(reading)
-}
-
-// Returns how far the speeds let the output go in this time.
-fn Controller.reach_after(self, elapsed: Duration) -> Reach {
-  claim @is_reach_after(elapsed, result)
-  claim if elapsed >= 0s { result.lowest <= result.last <= result.highest }
-
-  last = (@latest else return anywhere).state.command.output
-  seconds = elapsed.float_seconds()
-  fall = @options.fastest_fall.map(speed => speed * seconds) else F64.infinity()
-  rise = @options.fastest_rise.map(speed => speed * seconds) else F64.infinity()
-  prove if elapsed >= 0s { seconds >= 0.0 and fall >= 0.0 and rise >= 0.0 }
-  Reach { last, lowest: last - fall, highest: last + rise }
-}
-
-// Returns the last state, made up for any retune since.
-fn Controller.tuned(self, last: State, gains: Gains) -> State {
-  claim if not @is_retuned { identical(result, last) }
-  claim identical(result.sample, last.sample) and identical(result.command, last.command)
-
-  if not @is_retuned { return last }
-  kp = last.kp_after_retune(@kp_in_place(gains), gains.kp)
-  law.retuned(last, Gains { ..gains, kp }, @limits)
-}
-
-// Returns the schedule's kp at the latest reading's conditions, which tells a retune apart from a
-// move. A new table with more or fewer conditions has no such place, so all of `gains` is its
-// doing.
-fn Controller.kp_in_place(self, gains: Gains) -> F64 {
-  if @schedule.accepts(@conditions) { @schedule.gains_at(@conditions).kp } else { gains.kp }
-}
-
-// Returns the reading's filtered change per second.
-fn Controller.rate_at(self, reading: Reading) -> Finite {
-  claim if @latest is none { result == 0.0 }
-  claim if @options.derivative_filter == 0s and @latest is some(latest) {
-    result == (reading.measured - latest.measured) / (reading.time - latest.time).float_seconds()
-  }
-
-  latest = @latest else return 0.0
-  lag = @options.derivative_filter.float_seconds()
-  seconds = (reading.time - latest.time).float_seconds()
-  (latest.state.sample.rate * lag + (reading.measured - latest.measured)) / (lag + seconds)
-}
-
 // Changes the gains at one grid point. The next command carries on from the last one's aim.
 pub fn Controller.retune(edit self, conditions: [F64], gains: Gains) fails Refusal {
   claim succeeds
@@ -522,23 +349,18 @@ pub fn Controller.worst_regions(self, min_readings: Int = 1) -> List<Region> {
 
 // Returns every region's record and starts a new one, as you might after retuning.
 pub fn Controller.take_regions(edit self) -> List<Region> {
-  claim identical(result, (old self).regions())
-  claim result.sum(region => region.readings) == old @accepted
-  claim every tally in @tallies { tally.is_empty() }
+  claim (old self).has_the_record(result) and @has_a_new_record()
   claim identical(self, Controller { ..old self, accepted: 0, tallies: @tallies })
 
   regions = @regions()
-  @tallies = List.filled(@tallies.size, Tally())
-  @accepted = 0
+  restart_record(edit @tallies, edit @accepted, regions.size)
   regions
 }
 
 // Swaps in a whole new table, which may have a different grid. The next command carries on from the
 // last one's aim. The old regions no longer exist, so their record is returned.
 pub fn Controller.replace_schedule(edit self, take schedule: Schedule) -> List<Region> {
-  claim identical(result, (old self).regions())
-  claim result.sum(region => region.readings) == old @accepted
-  claim every tally in @tallies { tally.is_empty() }
+  claim (old self).has_the_record(result) and @has_a_new_record()
   claim identical(self, Controller {
     ..old self,
     schedule: old schedule,
@@ -548,9 +370,121 @@ pub fn Controller.replace_schedule(edit self, take schedule: Schedule) -> List<R
   })
 
   regions = @regions()
-  @tallies = List.filled(schedule.points.size, Tally())
-  @accepted = 0
+  restart_record(edit @tallies, edit @accepted, schedule.points.size)
   @schedule = schedule
   @is_retuned = true
   regions
+}
+
+fn Controller.refusal(self, reading: Reading) -> Refusal? {
+  if @last_time() is some(time) and reading.time <= time { return :not_newer }
+  if reading.conditions.size != @schedule.condition_count() { return :wrong_condition_count }
+  if not is_bounded(reading.target) or not is_bounded(reading.measured) { return :bad_number }
+  if not reading.conditions.all(is_bounded) { return :bad_number }
+  none
+}
+
+// Returns the law's state after this reading, which has its command.
+fn Controller.state_for(self, reading: Reading, gains: Gains) -> State {
+  spec is_newer = if @latest is some(before) { reading.time > before.time }
+
+  claim identical(result.command.gains, gains)
+  claim result.command.aim == @limits.apply(result.command.demand)
+  claim @limits.contain(result.command.output) and @limits.contain(result.command.aim)
+  claim result.command.parts.proportional == gains.kp * result.sample.error
+  claim result.command.parts.derivative == -gains.kd * result.sample.rate
+  claim if @latest is none or @mode is not :automatic { result.command.parts.integral == 0.0 }
+  claim if is_newer { @keeps_its_speeds(@step_to(reading), result.command) }
+  claim if is_newer and @mode is :manual(output) | :resuming(output) {
+    result.command.output == within_reach(@step_to(reading), output)
+      and result.command.demand == result.command.output
+  }
+
+  claim if @latest is some(before) { law.has_no_windup(before.state.command, result.command) }
+
+  sample = Sample { error: reading.target - reading.measured, rate: @rate_at(reading) }
+  step = @step_to(reading)
+  if @mode is :manual(output) | :resuming(output) {
+    return law.by_hand(output, sample, gains, step)
+  }
+
+  latest = @latest else return law.first(sample, gains, @limits)
+  last = @tuned(latest.state, gains)
+  law.next(last, sample, gains, step)
+}
+
+// Returns the reading's filtered change per second.
+fn Controller.rate_at(self, reading: Reading) -> Finite {
+  claim if @latest is none { result == 0.0 }
+  claim if @options.derivative_filter == 0s and @latest is some(latest) {
+    result == (reading.measured - latest.measured) / (reading.time - latest.time).float_seconds()
+  }
+
+  latest = @latest else return 0.0
+  lag = @options.derivative_filter.float_seconds()
+  seconds = (reading.time - latest.time).float_seconds()
+  (latest.state.sample.rate * lag + (reading.measured - latest.measured)) / (lag + seconds)
+}
+
+// Returns the step from the last reading to this one.
+fn Controller.step_to(self, reading: Reading) -> Step {
+  claim @is_step_to(reading.time, result)
+  claim if @latest is some(before) and reading.time > before.time {
+    result.reach.lowest <= result.reach.last <= result.reach.highest
+  }
+
+  elapsed = @elapsed_at(reading)
+  Step { elapsed, limits: @limits, reach: @reach_after(elapsed), fade: @options.offset_fade }
+}
+
+// Returns the time since the last reading, up to any longest step.
+fn Controller.elapsed_at(self, reading: Reading) -> Duration {
+  claim if @latest is some(before) { result == @options.counted(reading.time - before.time) }
+
+  gap = reading.time - (@last_time() else return 0s)
+  min(gap, @options.longest_step else gap)
+}
+
+// Returns how far the speeds let the output go in this time.
+fn Controller.reach_after(self, elapsed: Duration) -> Reach {
+  claim @is_reach_after(elapsed, result)
+  claim if elapsed >= 0s { result.lowest <= result.last <= result.highest }
+
+  last = (@latest else return anywhere).state.command.output
+  seconds = elapsed.float_seconds()
+  fall = @options.fastest_fall.map(speed => speed * seconds) else F64.infinity()
+  rise = @options.fastest_rise.map(speed => speed * seconds) else F64.infinity()
+  prove if elapsed >= 0s { seconds >= 0.0 and fall >= 0.0 and rise >= 0.0 }
+  Reach { last, lowest: last - fall, highest: last + rise }
+}
+
+// Returns the last state, made up for any retune since.
+fn Controller.tuned(self, last: State, gains: Gains) -> State {
+  claim if not @is_retuned { identical(result, last) }
+  claim identical(result.sample, last.sample) and identical(result.command, last.command)
+
+  if not @is_retuned { return last }
+  kp = last.kp_after_retune(@kp_in_place(gains), gains.kp)
+  law.retuned(last, Gains { ..gains, kp }, @limits)
+}
+
+// Returns the schedule's kp at the latest reading's conditions, which tells a retune apart from a
+// move. A new table with more or fewer conditions has no such place, so all of `gains` is its
+// doing.
+fn Controller.kp_in_place(self, gains: Gains) -> F64 {
+  if @schedule.accepts(@conditions) { @schedule.gains_at(@conditions).kp } else { gains.kp }
+}
+
+// Returns the time from when settling last began to this reading, which may begin it afresh.
+fn Controller.since_settling_began(self, reading: Reading) -> Duration {
+  latest = @latest else return 0s
+  if @mode is :resuming(_) or reading.target != latest.target { return 0s }
+  latest.since_settling_began + @elapsed_at(reading)
+}
+
+// A new table changes the number of regions, so this can't take the controller, whose claims don't
+// hold partway through that.
+fn restart_record(edit tallies: List<Tally>, edit accepted: Int, region_count: Size) {
+  tallies = List.filled(region_count, Tally())
+  accepted = 0
 }
