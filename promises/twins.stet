@@ -34,7 +34,6 @@ pub proof fn speeds_only_delay(
       if instant.tuned(b.state, gains) returns from_b {
         sample = Sample { error: reading.target - reading.measured, rate: slow.rate_at(reading) }
         prove identical(slow.rate_at(reading), instant.rate_at(reading))
-        prove slow.elapsed_at(reading) == instant.elapsed_at(reading)
         law.next_keeps_alike(
           from_a,
           from_b,

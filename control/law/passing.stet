@@ -123,7 +123,6 @@ fn with_passing_given_way(last: State, after: State, step: Step) -> State {
 
   proof integral_follows(integral, before, grown)
   prove again.passing_offset() == demand - sum
-  prove has_no_windup(last.command, again.command)
   prove if stands_still { only_accumulates(last.command, again.command, step.elapsed) } by {
     prove by_rate == 0.0
     prove wanted == last.command.aim

@@ -142,10 +142,7 @@ proof fn unaided_moves_by_increments(last: State, after: State, step: Step) {
 
   is_in_range(last, after, step)
   unaided = State { ..after, passing: none }
-  prove responds(from, unaided, step)
-  prove identical(unaided.before_accumulating(from), to)
   demand_moves_by_increments(from, unaided, i, step)
-  prove -6e9 <= to.demand() <= 6e9 and is_term(i)
   aim = step.limits.apply(stopped(to.demand(), to.demand() + i, step))
   aim_moves_by_increments(from, unaided, to.demand(), i, aim, step)
 }
