@@ -17,8 +17,11 @@ pub proof fn next_keeps_alike(
     if next(b, sample, gains, other) returns instant { are_alike(slow, instant) }
   }
 
+  // Without this, the proof needs the prover's longer search.
+  prove identical(other.limits, step.limits)
+
   if carried(a, step.limits) returns from_a {
-    if carried(b, step.limits) returns from_b {
+    if carried(b, other.limits) returns from_b {
       carrying_keeps_alike(a, b, step.limits)
       advancing_keeps_alike(from_a, from_b, sample, gains, step, other)
       if advanced(from_a, sample, gains, step) returns to_a {

@@ -54,7 +54,7 @@ pub spec fn follows_its_demand(command: Command, step: Step) -> Bool {
     and command.is_at_full_speed == step.reach.takes_full_speed(command.aim)
 }
 
-// How `step` works out a command's parts.
+// How `Draft.finished` works out a command's parts.
 spec fn has_its_parts(state: State) -> Bool {
   (parts, gains) = (state.command.parts, state.command.gains)
   sum = state.in_effect.kp * state.sample.error + -state.in_effect.kd * state.sample.rate + 0.0
